@@ -1,0 +1,115 @@
+// Which stations saw a jump at one moment, and what that lets it be called.
+import ../readings/recording { Recording, Station }
+
+// A jump is a change of at least the threshold over this long.
+pub const jump_seconds = 2
+
+// In microhertz.
+pub type Threshold = Int where it > 0
+
+pub type Direction = fall | rise
+pub type Motion = unknown | steady | jumped(Direction)
+pub type Scope = one_station | regional | grid_wide
+
+pub fn Direction.sign(self) -> F64 {
+  if self == :fall { -1.0 } else { 1.0 }
+}
+
+fn Direction.opposite(self) -> Direction {
+  if self == :fall { :rise } else { :fall }
+}
+
+// How a station has moved since `lag` samples ago.
+pub fn motion_of(station: Station, sample: Size, lag: Size, threshold: Threshold) -> Motion {
+  now = station.microhertz(sample) else return :unknown
+  before = station.microhertz(sample - lag) else return :unknown
+  if before - now >= threshold { return :jumped(:fall) }
+  if now - before >= threshold { return :jumped(:rise) }
+  :steady
+}
+
+// `along` stations jumped one way and `against` jumped the other, of those that were `reporting`.
+pub fn scope_of(along: Size, against: Size, reporting: Size) -> Scope {
+  if along >= 2 and along * 2 > reporting { return :grid_wide }
+  if along + against >= 2 { :regional } else { :one_station }
+}
+
+// Only `Sighting.new` can make one, so every scope on the page comes from asking the stations.
+pub type Sighting {
+  pub readonly sample: Size,
+  pub readonly direction: Direction,
+  pub readonly along: List<Int>,
+  pub readonly against: List<Int>,
+  pub readonly reporting: Size,
+  pub readonly scope: Scope,
+}
+  claim (@scope == :grid_wide) == (@along.size >= 2 and @along.size * 2 > @reporting)
+  claim (@scope == :one_station) == (@along.size + @against.size <= 1)
+
+pub fn Sighting.new(
+  recording: Recording,
+  sample: Size,
+  direction: Direction,
+  threshold: Threshold,
+) -> Sighting {
+  claim result.sample == sample and result.direction == direction
+  claim every station in 0..recording.stations.size {
+    result.along.has(station) == saw(recording, station, sample, direction, threshold)
+  }
+
+  claim is_borne_out(result, recording, threshold)
+
+  lag = jump_seconds * recording.rate
+  motions = recording.stations.map(station => motion_of(station, sample, lag, threshold))
+  along = positions_of(motions, :jumped(direction))
+  against = positions_of(motions, :jumped(direction.opposite()))
+  reporting = motions.count(motion => motion != :unknown)
+  scope = scope_of(along.size, against.size, reporting)
+  Sighting { sample, direction, along, against, reporting, scope }
+}
+
+// Every station that jumped, either way.
+pub fn Sighting.witnesses(self) -> List<Int> { (@along + @against).sorted() }
+
+fn positions_of(motions: [Motion], wanted: Motion) -> List<Int> {
+  claim every position in result { 0 <= position < motions.size and motions[position] == wanted }
+  claim every position in 0..motions.size {
+    if motions[position] == wanted { result.has(position) }
+  }
+
+  claim every i in 1..result.size { result[i - 1] < result[i] }
+
+  var positions = List<Int>()
+  for position, motion in motions {
+    if motion == wanted { positions.push(position) }
+  }
+
+  positions
+}
+
+// Whether a station's own readings show the jump. This is written apart from `motion_of`, so that
+// a slip in one can't hide in the other.
+pub spec fn saw(
+  recording: Recording,
+  station: Int,
+  sample: Int,
+  direction: Direction,
+  threshold: Int,
+) -> Bool {
+  if not (0 <= station < recording.stations.size) { return false }
+  readings = recording.stations[station].readings
+  earlier = sample - 2 * recording.rate
+  if earlier < 0 or sample >= readings.size { return false }
+  if readings[earlier] == 0 or readings[sample] == 0 { return false }
+  change = Int(readings[sample]) - Int(readings[earlier])
+  if direction == :fall { -change >= threshold } else { change >= threshold }
+}
+
+// The harm to rule out: nothing is grid-wide unless two different stations really saw it.
+pub spec fn is_borne_out(sighting: Sighting, recording: Recording, threshold: Int) -> Bool {
+  if sighting.scope != :grid_wide { return true }
+  sighting.along.size >= 2
+    and sighting.along[0] != sighting.along[1]
+    and saw(recording, sighting.along[0], sighting.sample, sighting.direction, threshold)
+    and saw(recording, sighting.along[1], sighting.sample, sighting.direction, threshold)
+}
