@@ -1,0 +1,157 @@
+// Finds a recording's disturbances. The search here only proposes moments to look at. What each
+// one is called comes from `Sighting`, which asks the stations again.
+import ../readings/recording { Recording }
+import ./sighting { Direction, Sighting, Threshold, is_borne_out, jump_seconds, motion_of }
+
+// Jumps belong to one disturbance until this long has passed without any.
+const quiet_seconds = 10
+
+// The fall, its swings and the start of the recovery all belong to the trip that caused them.
+const shortest_grid_wide_seconds = 60
+
+// The time that a disturbance is given to reach the farthest station.
+const spread_seconds = 3
+
+pub data Disturbance { key id: Int, first_sample: Int, last_sample: Int, sighting: Sighting }
+
+// How many stations are jumping each way, at every sample.
+data Tally { falling: List<u16>, rising: List<u16> }
+
+data Episode { first: Size, last: Size }
+
+pub fn find_disturbances(recording: Recording, threshold: Threshold) -> List<Disturbance> {
+  claim every disturbance in result { is_borne_out(disturbance.sighting, recording, threshold) }
+
+  var found = List<Disturbance>()
+  for proposal in propose(recording, threshold) {
+    invariant every disturbance in found {
+      is_borne_out(disturbance.sighting, recording, threshold)
+    }
+
+    found.push(Disturbance {
+      id: found.size,
+      first_sample: proposal.episode.first,
+      last_sample: proposal.episode.last,
+      sighting: Sighting(recording, proposal.peak, proposal.direction, threshold),
+    })
+  }
+
+  found
+}
+
+// `peak` is the sample at which the most stations are jumping.
+data Proposal { episode: Episode, peak: Size, direction: Direction }
+
+// Wider disturbances are found first, so that a faulty meter can never hide one.
+fn propose(recording: Recording, threshold: Threshold) -> List<Proposal> {
+  jumps = recording.every_station().map(station => jumps_at(recording, station, threshold))
+  tally = count_jumps(jumps, recording.sample_count)
+  shared = samples_with_several_jumps(tally)
+  everywhere = shared.filter(sample => is_grid_wide(recording, tally, sample, threshold))
+
+  var proposals = List<Proposal>()
+  for episode in episodes_in(everywhere, recording.rate, shortest_grid_wide_seconds) {
+    proposals.push(widest_moment(tally, episode, everywhere, recording.rate))
+  }
+
+  for episode in apart_from(proposals, episodes_in(shared, recording.rate, 0), recording.rate) {
+    proposals.push(widest_moment(tally, episode, shared, recording.rate))
+  }
+
+  lone = jumps.flat_map(own => lone_jumps(own, proposals, recording.rate))
+  (proposals + lone).sorted_by(proposal => proposal.episode.first)
+}
+
+// The samples at which one station is jumping.
+data Jumps { falls: List<Size> = [], rises: List<Size> = [] }
+
+fn jumps_at(recording: Recording, station: Int, threshold: Threshold) -> Jumps {
+  source = recording.stations[station]
+  lag = jump_seconds * recording.rate
+  var jumps = Jumps {}
+  for sample in 0..recording.sample_count {
+    match motion_of(source, sample, lag, threshold) {
+      :jumped(:fall) => jumps.falls.push(sample)
+      :jumped(:rise) => jumps.rises.push(sample)
+      :steady | :unknown => continue
+    }
+  }
+
+  jumps
+}
+
+fn count_jumps(jumps: [Jumps], sample_count: Size) -> Tally {
+  nobody = List.filled(sample_count, u16(0))
+  var tally = Tally { falling: nobody, rising: nobody }
+  for own in jumps {
+    for sample in own.falls { tally.falling[sample] += 1 }
+    for sample in own.rises { tally.rising[sample] += 1 }
+  }
+
+  tally
+}
+
+fn Tally.direction(self, sample: Size) -> Direction {
+  if @falling[sample] >= @rising[sample] { :fall } else { :rise }
+}
+
+fn Tally.agreeing(self, sample: Size) -> Int { max(@falling[sample], @rising[sample]) }
+
+fn samples_with_several_jumps(tally: Tally) -> List<Size> {
+  var samples = List<Size>()
+  for sample in 0..tally.falling.size {
+    if tally.falling[sample] + tally.rising[sample] >= 2 { samples.push(sample) }
+  }
+
+  samples
+}
+
+fn is_grid_wide(recording: Recording, tally: Tally, sample: Size, threshold: Threshold) -> Bool {
+  Sighting(recording, sample, tally.direction(sample), threshold).scope == :grid_wide
+}
+
+// Joins samples, which are in order, into stretches that have quiet between them.
+fn episodes_in(samples: [Size], rate: Int, shortest_seconds: Int) -> List<Episode> {
+  var episodes = List<Episode>()
+  for sample in samples {
+    if episodes.last() is some(latest) and sample <= latest.last + quiet_seconds * rate {
+      episodes[episodes.size - 1].last = max(latest.last, sample)
+    } else {
+      episodes.push(Episode { first: sample, last: sample + shortest_seconds * rate })
+    }
+  }
+
+  episodes
+}
+
+// Leaves out the episodes that are only the leading edge or the tail of a wider disturbance.
+fn apart_from(wider: [Proposal], episodes: [Episode], rate: Int) -> List<Episode> {
+  episodes.filter(episode => {
+    not wider.any(other => {
+      from = other.episode.first - spread_seconds * rate
+      from <= episode.first <= other.episode.last + quiet_seconds * rate
+    })
+  })
+}
+
+// Picks the sample, of those that opened the episode, at which the most stations agree.
+fn widest_moment(tally: Tally, episode: Episode, samples: [Size], rate: Int) -> Proposal {
+  direction = tally.direction(episode.first)
+  var peak = episode.first
+  for sample in samples[samples.partition_point(it => it < episode.first)..] {
+    if sample > episode.first + spread_seconds * rate { break }
+    if tally.direction(sample) == direction and tally.agreeing(sample) > tally.agreeing(peak) {
+      peak = sample
+    }
+  }
+
+  Proposal { episode, peak, direction }
+}
+
+fn lone_jumps(jumps: Jumps, wider: [Proposal], rate: Int) -> List<Proposal> {
+  episodes = episodes_in((jumps.falls + jumps.rises).sorted(), rate, 0)
+  apart_from(wider, episodes, rate).map(episode => {
+    direction: Direction = if jumps.falls.has(episode.first) { :fall } else { :rise }
+    Proposal { episode, peak: episode.first, direction }
+  })
+}

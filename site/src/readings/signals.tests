@@ -1,0 +1,47 @@
+// Recordings with known answers, for tests. They're written as formulas, and owe nothing to the
+// made-up day's model of a grid.
+import math { tau }
+import ./recording { Recording, Station, missed, to_reading }
+
+pub const station_names: List<Text> = ["Ayr", "Bude", "Crewe", "Deal", "Ely", "Filey"]
+
+// `offset` gives each station's millihertz from 50 Hz at each time, or NaN for a missed reading.
+pub fn record(
+  stations: Size,
+  seconds: Size,
+  offset: fn(Int, F64) -> F64,
+  rate: Int = 10,
+) -> Recording {
+  var all = List<Station>()
+  for station in 0..stations {
+    readings = List.filled_by(seconds * rate, sample => {
+      millihertz = offset(station, F64(sample) / F64(rate))
+      if millihertz.is_nan() { missed } else { to_reading(50.0 + millihertz / 1000.0) }
+    })
+
+    all.push(Station { name: station_names[station], readings })
+  }
+
+  Recording { stations: all, sample_count: seconds * rate, rate }
+}
+
+// From time 0, this falls at 60 mHz a second for 5 s, and then climbs back at 5 mHz a second.
+pub fn trip(time: F64) -> F64 {
+  if time <= 5.0 { -60.0 * max(time, 0.0) } else { min(-300.0 + 5.0 * (time - 5.0), 0.0) }
+}
+
+// A swing of height 1 that begins at time 0. `damping` is its damping ratio.
+pub fn ringing(time: F64, period: F64, damping: F64) -> F64 {
+  if time <= 0.0 { return 0.0 }
+  speed = tau / period
+  (-damping / (1.0 - damping * damping).sqrt() * speed * time).exp() * (speed * time).sin()
+}
+
+// `height` from one time until just before another, and otherwise 0.
+pub fn pulse(time: F64, from: F64, to: F64, height: F64) -> F64 {
+  if from - 0.001 < time < to - 0.001 { height } else { 0.0 }
+}
+
+pub fn only_at(station: Int, wanted: Int, value: F64) -> F64 {
+  if station == wanted { value } else { 0.0 }
+}
