@@ -1,0 +1,67 @@
+import ../readings/signals { only_at, pulse, record, ringing, trip }
+import ./trace { average }
+
+fn trace_of(seconds: Size, offset: fn(F64) -> F64) -> Trace {
+  average(record(1, seconds, (_, time) => offset(time)), [0], 0, seconds * 10)
+}
+
+fn fall_of(common: Trace, direction: Direction = :fall) -> Fall {
+  measure_fall(common, 100, direction, 10) else panic("there's a fall")
+}
+
+test "the average leaves out equal and opposite swings, and stations that it isn't asked for" {
+  recording = record(3, 30, (station, time) => {
+    swing = 40.0 * ringing(time, 2.0, 0.0)
+    trip(time - 10.0)
+      + only_at(station, 0, swing)
+      - only_at(station, 2, swing)
+      + only_at(station, 1, 500.0)
+  })
+
+  expect (average(recording, [0, 2], -5, 999).at(125) else 0.0).is_near(49.85, 1e-9)
+}
+
+test "a trip's slope, lowest point and recovery are those that it was made with" {
+  common = trace_of(100, time => 20.0 + trip(time - 10.0))
+  fall = fall_of(common)
+  expect (first_slope(common, 100, 10)?.hertz_per_second(10) else 0.0).is_near(-0.060, 1e-9)
+  expect fall.before_hertz.is_near(50.02, 1e-9) and fall.change_hertz().is_near(-0.3, 1e-9)
+  expect fall.extreme.sample == 150 and not fall.is_cut_short
+
+  // The climb passes each level exactly at a sample, so rounding may put it at the next one.
+  expect fall.half_back?.sample is some(450 | 451)
+  expect fall.nine_tenths_back?.sample is some(690 | 691)
+}
+
+test "a rise has a highest point" {
+  fall = fall_of(trace_of(100, time => -trip(time - 10.0)), direction: :rise)
+  expect fall.extreme == Point { sample: 150, hertz: 50.3 }
+  expect fall.half_back?.sample is some(450 | 451)
+}
+
+test "a brief crest isn't a recovery" {
+  fall = fall_of(trace_of(40, time => trip(time - 10.0) + pulse(time, 20.0, 22.0, 280.0)))
+  expect fall.half_back is none and fall.nine_tenths_back is none
+}
+
+test "a fall that runs into the end of the readings, or into a gap, is cut short" {
+  expect fall_of(trace_of(13, time => trip(time - 10.0))).is_cut_short
+  expect fall_of(
+    trace_of(99, time => trip(time - 10.0) + pulse(time, 14.9, 20.0, F64.nan()))
+  ).is_cut_short
+}
+
+test "there's no fall or slope to quote where the readings are missing" {
+  common = trace_of(40, time => trip(time - 10.0) + pulse(time, 8.0, 10.5, F64.nan()))
+  expect measure_fall(common, 100, :fall, 10) is none
+  expect first_slope(common, 100, 10) is none
+  expect measure_between(common, 90, 105) is none
+}
+
+test "the ruler's slope is the least-squares one, and not the slope between its ends" {
+  // The readings are 0, 0, 0 and -100 mHz, and the line through them falls 30 mHz a sample.
+  common = trace_of(2, time => pulse(time, 0.3, 0.4, -100.0))
+  ruler = measure_between(common, 0, 3) else panic("there are four readings")
+  expect ruler.line.hertz_per_second(10).is_near(-0.3, 1e-9)
+  expect (ruler.first.sample, ruler.last.sample, ruler.lowest.sample) == (0, 3, 3)
+}

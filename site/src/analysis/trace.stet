@@ -1,0 +1,71 @@
+// A stretch of frequency in hertz, and the plain measurements that can be made on one.
+import ../readings/recording { Recording, microhertz_per_hertz }
+
+pub data Point { sample: Int, hertz: F64 }
+
+// A value is NaN where there was no reading. `at` and `points` keep that from spreading.
+pub type Trace { pub readonly first: Int, values: List<F64> }
+
+// The average of some stations, from sample `from` until just before `to`. A station counts at
+// the samples where it has a reading.
+pub fn average(recording: Recording, stations: [Int], from: Int, to: Int) -> Trace {
+  first = max(from, 0)
+  size = max(min(to, recording.sample_count) - first, 0)
+  values =
+    List.filled_by(size, offset => average_at(recording, stations, first + offset) else F64.nan())
+  Trace { first, values }
+}
+
+pub fn average_at(recording: Recording, stations: [Int], sample: Int) -> F64? {
+  var total = 0.0, count = 0.0
+  for station in stations {
+    total += F64(recording.stations[station].microhertz(sample) else continue)
+    count += 1.0
+  }
+
+  if count > 0.0 { total / count / microhertz_per_hertz } else { none }
+}
+
+pub fn Trace.end(self) -> Int { @first + @values.size }
+
+pub fn Trace.at(self, sample: Int) -> F64? {
+  value = try @values.get(sample - @first)
+  if value.is_nan() { none } else { value }
+}
+
+// The readings from `from` to `through`, with both ends.
+pub fn Trace.points(self, from: Int, through: Int) -> List<Point> {
+  var points = List<Point>()
+  for sample in max(from, @first)..min(through + 1, @end()) {
+    points.push(Point { sample, hertz: @at(sample) else continue })
+  }
+
+  points
+}
+
+pub fn mean_hertz(points: [Point]) -> F64? {
+  if points.is_empty() { none } else { points.sum(point => point.hertz) / F64(points.size) }
+}
+
+// A straight line, given by its height at the sample `middle`.
+pub data Line { middle: F64, hertz: F64, hertz_per_sample: F64 }
+
+pub fn Line.at(self, sample: Int) -> F64 { @hertz + @hertz_per_sample * (F64(sample) - @middle) }
+
+pub fn Line.hertz_per_second(self, rate: Int) -> F64 { @hertz_per_sample * F64(rate) }
+
+// The least-squares line. It takes two points to make one.
+pub fn fit_line(points: [Point]) -> Line? {
+  if points.size < 2 { return none }
+  hertz = try mean_hertz(points)
+  middle = points.sum(point => F64(point.sample)) / F64(points.size)
+  spread = points.sum(point => (F64(point.sample) - middle).powi(2))
+  lean = points.sum(point => (F64(point.sample) - middle) * (point.hertz - hertz))
+  Line { middle, hertz, hertz_per_sample: lean / spread }
+}
+
+// The root mean square of the points' distances from a line.
+pub fn scatter(points: [Point], line: Line) -> F64 {
+  squares = points.sum(point => (point.hertz - line.at(point.sample)).powi(2))
+  (squares / F64(max(points.size, 1))).sqrt()
+}
