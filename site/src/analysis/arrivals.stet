@@ -1,0 +1,72 @@
+// When a disturbance reached each station: the sample at which the station left a narrow band
+// round its earlier course. All stations get the same band, or a quiet meter would seem early.
+import ../readings/recording { Recording }
+import ./ranking { Arrival }
+import ./sighting { Direction }
+import ./trace { Line, Trace, average, fit_line, scatter }
+
+const narrowest_band_hertz = 0.005
+const band_over_noise = 5.0
+
+// These are counted from the moment when the disturbance was noticed, which is after it began.
+const calm_begins_seconds_before = 9
+const calm_ends_seconds_before = 3
+const latest_arrival_seconds_after = 6
+
+pub data Timing { band_hertz: F64, arrivals: List<Arrival> }
+
+// A station's readings, and the line that they followed while all was calm.
+data Course { station: Int, trace: Trace, line: Line, noise_hertz: F64 }
+
+// A station has no arrival if its readings can't fix the moment, as when that falls in a gap.
+pub fn time_arrivals(
+  recording: Recording,
+  stations: [Int],
+  noticed: Int,
+  direction: Direction,
+) -> Timing {
+  rate = recording.rate
+  calm_end = max(noticed - calm_ends_seconds_before * rate, rate)
+  courses = stations.filter_map(station => course_of(recording, station, noticed, calm_end))
+  noise = courses.map(course => course.noise_hertz).max() else 0.0
+  band_hertz = max(narrowest_band_hertz, band_over_noise * noise)
+  arrivals = courses.filter_map(course => course.arrival(calm_end, band_hertz, direction))
+  Timing { band_hertz, arrivals }
+}
+
+fn course_of(recording: Recording, station: Int, noticed: Int, calm_end: Int) -> Course? {
+  from = noticed - calm_begins_seconds_before * recording.rate
+  trace =
+    average(recording, [station], from, noticed + latest_arrival_seconds_after * recording.rate)
+  calm = trace.points(from, calm_end)
+  if calm.size < recording.rate { return none }
+  line = try fit_line(calm)
+  Course { station, trace, line, noise_hertz: scatter(calm, line) }
+}
+
+// How far the station has gone from its course, in the disturbance's direction.
+fn Course.departure(self, sample: Int, direction: Direction) -> F64? {
+  direction.sign() * ((try @trace.at(sample)) - @line.at(sample))
+}
+
+// Finds where the station is plainly on its way, and walks back from there to the band's edge.
+fn Course.arrival(self, calm_end: Int, band: F64, direction: Direction) -> Arrival? {
+  var sample = try @first_well_outside(calm_end, band, direction)
+  while (try @departure(sample - 1, direction)) > band {
+    sample -= 1
+    if sample <= calm_end { return none }
+  }
+
+  Arrival { station: @station, sample }
+}
+
+// It takes two samples running, so that a stray reading doesn't count.
+fn Course.first_well_outside(self, calm_end: Int, band: F64, direction: Direction) -> Int? {
+  for sample in calm_end + 1..@trace.end() {
+    here = @departure(sample, direction) else continue
+    next = @departure(sample + 1, direction) else continue
+    if min(here, next) > 2.0 * band { return sample }
+  }
+
+  none
+}
