@@ -53,7 +53,7 @@ pub fn fit_ringdown(signals: Signals) -> Ringdown {
     better = fit_with(signals, tuned)
     gain = fit.unexplained() - better.unexplained()
     if gain <= max(least_share_of_rest * fit.unexplained(), least_share_of_whole * whole) { break }
-    if not are_distinct(tuned, signals) { break }
+    if not are_distinct(better.waves, signals) { break }
     (waves, fit) = (tuned, better)
   }
 
@@ -62,17 +62,31 @@ pub fn fit_ringdown(signals: Signals) -> Ringdown {
 
 fn Ringdown.unexplained(self) -> F64 { @leftovers.sum(row => math.dot(row, row)) }
 
-fn Signals.seconds(self) -> F64 { F64(@count) * @step_seconds }
+pub fn Signals.seconds(self) -> F64 { F64(@count) * @step_seconds }
 
-// Two waves of almost one period can mimic nearly anything by canceling, and then neither one's
-// decay is real. So they have to drift a full turn apart over the signals, and differ by a tenth.
-fn are_distinct(waves: [Wave], signals: Signals) -> Bool {
-  hertz = waves.sorted_by(wave => wave.hertz).map(wave => wave.hertz)
-  for i in 1..hertz.size {
-    if hertz[i] - hertz[i - 1] < max(1.0 / signals.seconds(), 0.1 * hertz[i]) { return false }
+// A cluster of waves with nearby periods can mimic almost anything by canceling one another, such
+// as a swing that's kicked a second time, and then none of their decays is real. So two waves have
+// to drift a full turn apart over the signals. If they move the same stations in the same way,
+// their periods also have to be far apart.
+fn are_distinct(fits: [FittedWave], signals: Signals) -> Bool {
+  for i, a in fits {
+    for b in fits[..i] {
+      (slower, faster) = (min(a.wave.hertz, b.wave.hertz), max(a.wave.hertz, b.wave.hertz))
+      if (faster - slower) * signals.seconds() < 1.0 { return false }
+      if faster < 1.6 * slower and likeness(a.phasors, b.phasors) > 0.9 { return false }
+    }
   }
 
   true
+}
+
+// This is 1 for two patterns that differ only in size and timing, and 0 for unrelated ones. It's
+// known as the modal assurance criterion.
+fn likeness(a: [Phasor], b: [Phasor]) -> F64 {
+  in_step = math.sum_of_pairs(a, b, (x, y) => x.cosine * y.cosine + x.sine * y.sine)
+  across = math.sum_of_pairs(a, b, (x, y) => x.cosine * y.sine - x.sine * y.cosine)
+  in_step.hypot(across).powi(2)
+    / (a.sum(it => it.height().powi(2)) * b.sum(it => it.height().powi(2)))
 }
 
 fn fit_with(signals: Signals, waves: [Wave]) -> Ringdown {

@@ -1,0 +1,71 @@
+// Takes the common fall out of the stations' readings, which leaves their swings.
+import ../readings/recording { Recording }
+import ./ringdown { Signals }
+import ./trace { average, mean_hertz }
+
+// Faster readings are averaged in blocks down to about this rate, which is plenty for a swing.
+const fitting_rate = 10
+
+// A straight line is drawn across this many empty blocks. A longer gap ends a station's readings.
+const longest_bridge = 2
+
+const shortest_seconds = 3
+
+// Row `i` of the signals is how far `stations[i]` is from the average of them all, in hertz.
+pub data Separated { stations: List<Int>, first_sample: Int, signals: Signals }
+
+// Uses the longest stretch after `from` that most of the stations, and at least two, cover.
+pub fn separate(recording: Recording, stations: [Int], from: Int, seconds: Int) -> Separated? {
+  block = max(recording.rate / fitting_rate, 1)
+  runs =
+    stations.map(station => unbroken_run(recording, station, from, seconds * recording.rate, block))
+  count = try runs.map(run => run.size).sorted().reversed().get(max(stations.size / 2, 1))
+  if count * block < shortest_seconds * recording.rate { return none }
+
+  var kept = List<Int>(), rows = List<List<F64>>()
+  for position, run in runs {
+    if run.size < count { continue }
+    kept.push(stations[position])
+    rows.push(run[..count])
+  }
+
+  remove_common(edit rows, count)
+  Separated {
+    stations: kept,
+    first_sample: from,
+    signals: Signals { rows, count, step_seconds: recording.seconds_in(block) },
+  }
+}
+
+fn remove_common(edit rows: List<List<F64>>, count: Size) {
+  for i in 0..count {
+    common = rows.sum(row => row[i]) / F64(rows.size)
+    for edit row in rows { row[i] -= common }
+  }
+}
+
+// A station's average over each block, as far as its first long gap.
+fn unbroken_run(
+  recording: Recording,
+  station: Int,
+  from: Int,
+  samples: Int,
+  block: Int,
+) -> List<F64> {
+  trace = average(recording, [station], from, from + samples)
+  var run = List<F64>()
+  for position in 0..samples / block {
+    start = from + position * block
+    value = mean_hertz(trace.points(start, start + block - 1)) else continue
+    empty = position - run.size
+    if empty > longest_bridge { break }
+    before = run.last() else value
+    for step in 1..=empty {
+      run.push(before + (value - before) * F64(step) / F64(empty + 1))
+    }
+
+    run.push(value)
+  }
+
+  run
+}

@@ -1,0 +1,148 @@
+// Everything that's measured about one disturbance.
+import ../readings/recording { Recording }
+import ./arrivals { time_arrivals }
+import ./disturbances { Disturbance }
+import ./fall { Fall, measure_fall }
+import ./glitches { first_glitch }
+import ./ranking { Ranked, rank }
+import ./swings { Mode, Swings, find_swings }
+import ./trace { Point, Trace, average }
+
+// The common frequency is followed from a little before a disturbance for this long, or until the
+// next grid-wide one.
+const lead_seconds = 10
+const longest_recovery_seconds = 15 * 60
+
+// A glitch within this time could pass for the lowest point.
+const glitch_watch_seconds = 120
+
+// Why a station isn't part of the common frequency.
+pub type Reason = no_readings | saw_nothing | glitched(sample: Int) | jumped_alone
+pub data LeftOut { key station: Int, reason: Reason }
+
+pub data Study {
+  disturbance: Disturbance,
+  // The last sample before anything moved, from which times are counted.
+  onset: Int,
+  // The stations whose average is the common frequency.
+  members: List<Int>,
+  left_out: List<LeftOut>,
+  common: Trace,
+  // Only a grid-wide disturbance has a fall and arrivals, and one station's jump has no swings.
+  fall: Fall? = none,
+  arrivals: List<Ranked> = [],
+  band_hertz: F64 = 0.0,
+  swings: Swings? = none,
+}
+
+pub fn Study.modes(self) -> List<Mode> { @swings?.modes else [] }
+
+pub fn study(recording: Recording, disturbances: [Disturbance], position: Size) -> Study {
+  disturbance = disturbances[position]
+  from = disturbance.first_sample - lead_seconds * recording.rate
+  to = end_of(recording, disturbance, disturbances[position + 1..])
+  left_out = left_out_of(recording, disturbance, from, to)
+  members =
+    recording.every_station().filter(station => not left_out.any(it => it.station == station))
+  var result = Study {
+    disturbance,
+    onset: disturbance.first_sample - 1,
+    members,
+    left_out,
+    common: average(recording, members, from, to),
+  }
+
+  if disturbance.sighting.scope == :grid_wide { result.measure(recording) }
+  if disturbance.sighting.scope != :one_station {
+    result.swings = find_swings(recording, members, result.onset)
+  }
+
+  result
+}
+
+fn end_of(recording: Recording, disturbance: Disturbance, later: [Disturbance]) -> Int {
+  latest = disturbance.first_sample + longest_recovery_seconds * recording.rate
+  next = later.first_where(it => it.sighting.scope == :grid_wide) else return latest
+  min(latest, next.first_sample - lead_seconds * recording.rate)
+}
+
+fn left_out_of(
+  recording: Recording,
+  disturbance: Disturbance,
+  from: Int,
+  to: Int,
+) -> List<LeftOut> {
+  watch_end = min(to, disturbance.first_sample + glitch_watch_seconds * recording.rate)
+  recording.every_station().filter_map(station => {
+    LeftOut {
+      station,
+      reason: try reason_to_leave_out(recording, disturbance, station, from, watch_end),
+    }
+  })
+}
+
+fn reason_to_leave_out(
+  recording: Recording,
+  disturbance: Disturbance,
+  station: Int,
+  from: Int,
+  to: Int,
+) -> Reason? {
+  sighting = disturbance.sighting
+  if sighting.scope == :one_station {
+    return if sighting.witnesses().has(station) { :jumped_alone } else { none }
+  }
+
+  if not has_readings_near(recording, station, sighting.sample) { return :no_readings }
+  if first_glitch(recording, station, from, to) is some(sample) { return :glitched(sample) }
+  if sighting.scope == :grid_wide and not has_moved(recording, station, disturbance) {
+    return :saw_nothing
+  }
+
+  none
+}
+
+fn has_readings_near(recording: Recording, station: Int, sample: Int) -> Bool {
+  own = average(recording, [station], sample - recording.rate, sample + recording.rate)
+  not own.points(own.first, own.end()).is_empty()
+}
+
+// A station that was slow to feel the disturbance still counts. One that's stuck, or cut off from
+// the rest, would water the fall down, and it's known by moving under a quarter as far as is
+// typical.
+fn has_moved(recording: Recording, station: Int, disturbance: Disturbance) -> Bool {
+  reaches =
+    disturbance.sighting.along.map(other => reach_of(recording, other, disturbance)).sorted()
+  reach_of(recording, station, disturbance) >= reaches[reaches.size / 2] / 4.0
+}
+
+// The distance between a station's lowest and highest readings round the start of a disturbance.
+fn reach_of(recording: Recording, station: Int, disturbance: Disturbance) -> F64 {
+  lead = lead_seconds * recording.rate
+  own = average(
+    recording,
+    [station],
+    disturbance.first_sample - lead,
+    disturbance.first_sample + lead,
+  )
+  values = own.points(own.first, own.end()).map(point => point.hertz)
+  (values.max() else 0.0) - (values.min() else 0.0)
+}
+
+fn Study.measure(edit self, recording: Recording) {
+  direction = @disturbance.sighting.direction
+  timing =
+    time_arrivals(recording, @stations_to_time(recording), @disturbance.first_sample, direction)
+  @arrivals = rank(timing.arrivals)
+  @band_hertz = timing.band_hertz
+  if @arrivals.first() is some(first) { @onset = first.arrival.sample - 1 }
+  @fall = measure_fall(@common, @onset, direction, recording.rate)
+}
+
+// A glitch only spoils an arrival if it comes first. The station nearest a trip often spikes as
+// the trip reaches it, and that's the very one whose arrival matters most.
+fn Study.stations_to_time(self, recording: Recording) -> List<Int> {
+  earliest = @disturbance.first_sample - recording.rate
+  late_glitches = @left_out.filter(it => it.reason is :glitched(sample) and sample >= earliest)
+  (@members + late_glitches.map(it => it.station)).sorted()
+}

@@ -1,0 +1,72 @@
+import ../readings/signals { only_at, pulse, record, ringing, trip }
+import ./disturbances { find_disturbances }
+
+fn studies_of(recording: Recording) -> List<Study> {
+  found = find_disturbances(recording, 20_000)
+  List.filled_by(found.size, position => study(recording, found, position))
+}
+
+fn lowest_of(found: Study) -> Text { found.fall?.extreme.hertz.to_fixed(3) else "none" }
+
+test "times are counted from the sample before the first arrival" {
+  found = studies_of(record(3, 200, (station, time) => trip(time - 30.0 - 0.5 * F64(station))))[0]
+  expect found.onset == 300 and found.left_out.is_empty()
+  expect found.arrivals.map(it => Int(it.arrival.sample)) == [301, 306, 311]
+}
+
+test "a meter that spikes, sticks or falls silent doesn't change the lowest point" {
+  found = studies_of(record(6, 200, (station, time) => match station {
+    0 => trip(time - 30.0) + pulse(time, 36.0, 36.1, -900.0)
+    1 => 0.0
+    2 => F64.nan()
+    else => trip(time - 30.0)
+  }))[0]
+
+  expect found.left_out.map(it => it.reason) == [:glitched(360), :saw_nothing, :no_readings]
+  expect found.members == [3, 4, 5] and lowest_of(found) == "49.700"
+  expect found.arrivals.map(it => it.arrival.station) == [0, 3, 4, 5]
+}
+
+test "a meter that jumps just before a trip isn't taken for the first arrival" {
+  found = studies_of(record(4, 200, (station, time) => {
+    trip(time - 30.0) + only_at(station, 2, pulse(time, 28.0, 34.0, -200.0))
+  }))
+
+  expect found.size == 1 and found[0].onset == 300
+  expect found[0].arrivals.map(it => it.arrival.station) == [0, 1, 3]
+}
+
+test "a trip's lowest point isn't borrowed from the next trip" {
+  found = studies_of(record(2, 300, (_, time) => trip(time - 30.0) + 2.0 * trip(time - 120.0)))
+  expect found.map(lowest_of) == ["49.700", "49.400"]
+}
+
+test "one station's jump is set against the others, and isn't measured as a fall" {
+  found = studies_of(record(3, 100, (station, time) => only_at(station, 1, trip(time - 30.0))))[0]
+  expect found.members == [0, 2]
+    and found.left_out == [LeftOut { station: 1, reason: :jumped_alone }]
+  expect found.fall is none and found.arrivals.is_empty() and found.swings is none
+}
+
+test "a regional disturbance has swings but no fall" {
+  found = studies_of(record(5, 100, (station, time) => {
+    swing = 30.0 * ringing(time - 30.0, 2.0, 0.04)
+    only_at(station, 1, swing) - only_at(station, 4, swing)
+  }))[0]
+
+  expect found.fall is none
+  expect found.modes().map(mode => mode.period_seconds.to_fixed(2)) == ["2.00"]
+}
+
+test "no readings, however wild or full of holes, stop a study" (levels: List<i8>, step: u8) {
+  set_time_limit(120s)
+  recording = record(3, 15, (station, time) => {
+    level = levels.get((time * F64(1 + step % 4)).to_int_clamped() + station * Int(step % 2)) else 0
+    if level % 5 == 1 { F64.nan() } else { 10.0 * F64(level) }
+  }, rate: 5)
+
+  for found in studies_of(recording) {
+    expect found.fall?.change_hertz().is_finite() else true
+    expect found.modes().all(mode => mode.seen.all(it => it.is_finite()))
+  }
+}

@@ -1,0 +1,167 @@
+// The swings that follow a disturbance: their periods, who moves with whom, and how well each fits.
+import math { tau }
+import ../readings/recording { Recording }
+import ./decay { Decay, FullSwing, Verdict }
+import ./ringdown { FittedWave, Phasor, fit_ringdown }
+import ./separation { Separated, separate }
+import ./trace { Point, fit_line, scatter }
+
+// The fit begins once the shock has spread, and covers this long.
+const settling_seconds = 2
+pub const fitted_seconds = 40
+
+// A full swing is clear if it's this many times the noise from before the disturbance. The noise
+// is never taken as less than a floor, or the faintest tail of a clean swing would be judged too.
+const clear_over_noise = 3.0
+const noise_seconds = 20
+const least_noise_hertz = 0.0001
+const least_noise_share = 0.01
+
+// A station that swings less than this share of the widest one takes no side.
+const still_share = 0.2
+
+// Which way a station moves, compared with the one that swings most widely.
+pub type Side = along | against | between | still
+
+// `degrees` is how far the station lags the widest one, from -180 to 180.
+pub data Part { key station: Int, height_hertz: F64, share: F64, degrees: F64, side: Side }
+
+// `seen` is the swing as the readings show it, with the other swings taken out and each station
+// weighted by its part. `fitted` is the model's answer. Both are at the widest station's scale.
+pub data Mode {
+  period_seconds: F64,
+  parts: List<Part>,
+  seen: List<F64>,
+  fitted: List<F64>,
+  step_seconds: F64,
+  verdict: Verdict,
+}
+
+pub fn Mode.stations_on(self, side: Side) -> List<Int> {
+  @parts.filter(part => part.side == side).map(part => part.station)
+}
+
+pub data Swings { stations: List<Int>, first_sample: Int, seconds: F64, modes: List<Mode> }
+
+// It's none if too few of the stations have enough readings. The slowest mode comes first.
+pub fn find_swings(recording: Recording, stations: [Int], onset: Int) -> Swings? {
+  separated =
+    try separate(recording, stations, onset + settling_seconds * recording.rate, fitted_seconds)
+  fit = fit_ringdown(separated.signals)
+  var modes = List<Mode>()
+  for strength, wave in fit.waves {
+    mode = describe(recording, separated, wave, fit.leftovers, onset)
+
+    // A lesser wave that never fits well is only patching up the others.
+    is_shown = mode.verdict.count(:good) > 0 or (strength == 0 and mode.verdict.count(:poor) > 0)
+    if is_shown { modes.push(mode) }
+  }
+
+  Swings {
+    stations: separated.stations,
+    first_sample: separated.first_sample,
+    seconds: separated.signals.seconds(),
+    modes: modes.sorted_by(mode => -mode.period_seconds),
+  }
+}
+
+fn describe(
+  recording: Recording,
+  separated: Separated,
+  fit: FittedWave,
+  leftovers: [List<F64>],
+  onset: Int,
+) -> Mode {
+  (wave, step_seconds) = (fit.wave, separated.signals.step_seconds)
+  parts = parts_of(separated.stations, fit.phasors)
+  weights = weights_of(parts)
+  blend = Phasor {
+    cosine: math.dot(weights, fit.phasors.map(it => it.cosine)),
+    sine: math.dot(weights, fit.phasors.map(it => it.sine)),
+  }
+
+  fitted = List.filled_by(separated.signals.count, i => wave.at(blend, F64(i) * step_seconds))
+  seen =
+    List.filled_by(fitted.size, i => fitted[i] + math.dot(weights, leftovers.map(row => row[i])))
+  noise = noise_before(recording, separated.stations, weights, onset)
+  swings = full_swings(seen, fitted, 1.0 / wave.hertz / step_seconds, noise)
+  decay = Decay {
+    damping_permille: (wave.damping_ratio() * 1000.0).floor().to_int_clamped(),
+    per_second: wave.decay_per_second,
+  }
+
+  Mode {
+    period_seconds: 1.0 / wave.hertz,
+    parts,
+    seen,
+    fitted,
+    step_seconds,
+    verdict: Verdict(swings, decay),
+  }
+}
+
+fn parts_of(stations: [Int], phasors: [Phasor]) -> List<Part> {
+  widest = phasors.max_by(phasor => phasor.height()) else panic("a fit has two stations or more")
+  List.filled_by(stations.size, i => {
+    phasor = phasors[i]
+    share = phasor.height() / widest.height()
+    turn = phasor.sine.atan2(phasor.cosine) - widest.sine.atan2(widest.cosine)
+    degrees = (turn.to_degrees() + 180.0).floor_mod(360.0) - 180.0
+    Part {
+      station: stations[i],
+      height_hertz: phasor.height(),
+      share,
+      degrees,
+      side: side_of(share, degrees),
+    }
+  })
+}
+
+fn side_of(share: F64, degrees: F64) -> Side {
+  if share < still_share { return :still }
+  if degrees.abs() <= 60.0 { return :along }
+  if degrees.abs() >= 120.0 { :against } else { :between }
+}
+
+// A station's share, which is negative if it moves against the widest one.
+pub fn Part.lean(self) -> F64 { @share * (@degrees / 360.0 * tau).cos() }
+
+// Adding up the stations with these weights gives the widest one's swing, with less noise.
+fn weights_of(parts: [Part]) -> List<F64> {
+  total = parts.sum(part => part.lean().powi(2))
+  parts.map(part => part.lean() / total)
+}
+
+// The weights add up to nothing, so the common frequency drops out of this by itself.
+fn noise_before(recording: Recording, stations: [Int], weights: [F64], onset: Int) -> F64 {
+  var points = List<Point>()
+  for sample in onset - noise_seconds * recording.rate..onset - recording.rate {
+    readings = stations.filter_map(station => recording.stations[station].hertz(sample))
+    if readings.size == stations.size {
+      points.push(Point { sample, hertz: math.dot(weights, readings) })
+    }
+  }
+
+  if fit_line(points) is some(line) { scatter(points, line) } else { 0.0 }
+}
+
+// Grades each whole period, which is `period` values long. A part of one at the end isn't counted.
+fn full_swings(seen: [F64], fitted: [F64], period: F64, noise: F64) -> List<FullSwing> {
+  tallest = seen.map(value => value.abs()).max() else 0.0
+  faintest = clear_over_noise * max(noise, max(least_noise_hertz, least_noise_share * tallest))
+  List.filled_by((F64(seen.size) / period).to_int_clamped(0, seen.size), swing => {
+    from = (F64(swing) * period).round().to_int_clamped()
+    to = (F64(swing + 1) * period).round().to_int_clamped()
+    grade_swing(seen[from..to], fitted[from..to], faintest)
+  })
+}
+
+fn grade_swing(seen: [F64], fitted: [F64], faintest: F64) -> FullSwing {
+  energy = math.dot(seen, seen)
+  if max(energy, math.dot(fitted, fitted)) < faintest * faintest * F64(seen.size) {
+    return :lost_in_noise
+  }
+
+  misfit = math.sum_of_pairs(seen, fitted, (a, b) => (a - b) * (a - b))
+  :clear((100.0 * (1.0 - misfit / energy)).floor().to_int_clamped(0, 100))
+}

@@ -1,0 +1,94 @@
+import random
+import ../readings/signals { only_at, pulse, record, ringing, trip }
+
+// A trip at 30 s with a swing on top. The first two stations move against the last two, and the
+// third sits near the pivot.
+fn shaken(swing: fn(F64) -> F64, seconds: Size = 90, rate: Int = 10) -> Recording {
+  var rng = random.new(3)
+  noise = List.filled_by(5 * seconds * rate, _ => 0.3 * rng.normal())
+  record(5, seconds, (station, time) => {
+    sample = (time * F64(rate)).round().to_int_clamped()
+    trip(time - 30.0)
+      + [40.0, 30.0, -4.0, -32.0, -34.0][station] * swing(time - 30.0)
+      + noise[5 * sample + station]
+  }, rate: rate)
+}
+
+fn swings_in(recording: Recording) -> Swings {
+  find_swings(recording, recording.every_station(), 30 * recording.rate)
+    else panic("there are readings to fit")
+}
+
+fn only_mode(recording: Recording) -> Mode {
+  modes = swings_in(recording).modes
+  expect modes.size == 1
+  modes[0]
+}
+
+fn quotes_nothing(recording: Recording) -> Bool {
+  modes = swings_in(recording).modes
+  not modes.is_empty() and modes.all(mode => mode.verdict.decay() is none)
+}
+
+test "a swing's period, decay and sides are found under the fall, at any rate" {
+  mode = only_mode(shaken(time => ringing(time, 2.5, 0.0325), rate: each(5, 10, 25, 60)))
+  expect mode.period_seconds.to_fixed(2) == "2.50"
+  expect mode.verdict.decay()?.damping_permille == 32
+  expect mode.parts.map(part => part.side) == [:along, :along, :still, :against, :against]
+  expect mode.parts.map(part => part.share.to_fixed(2)) == ["1.00", "0.75", "0.10", "0.80", "0.85"]
+}
+
+test "a fall with no swing has no modes" { expect swings_in(shaken(_ => 0.0)).modes.is_empty() }
+
+test "a swing that grows is quoted as growing" {
+  expect only_mode(shaken(time => ringing(time, 3.0, -0.01))).verdict.decay()?.pace() == :growing
+}
+
+test "a swing that's gone in two turns has a period but no decay" {
+  mode = only_mode(shaken(time => ringing(time, 4.0, 0.25)))
+  expect mode.period_seconds.is_near(4.0, 0.05)
+  expect mode.verdict.finding == :withheld(:too_few_swings)
+}
+
+test "a part of a swing at the end of the readings doesn't count" {
+  // The fit starts at 32 s, so 15 s of readings hold 3.75 swings and 17 s hold 4.25.
+  expect only_mode(shaken(time => ringing(time, 4.0, 0.03), seconds: 47)).verdict.finding
+    == :withheld(:too_few_swings)
+  expect only_mode(shaken(time => ringing(time, 4.0, 0.03), seconds: 49)).verdict.finding
+    is :quoted(_)
+}
+
+test "no decay is quoted for a swing that's kicked again, or whose period slides" {
+  kick = each(8.3, 13.0, 16.5, 21.2, 25.0)
+  expect quotes_nothing(shaken(time => ringing(time, 3.0, 0.06) + ringing(time - kick, 3.0, 0.06)))
+  expect quotes_nothing(shaken(time => ringing(time + time * time / 60.0, 3.0, 0.01)))
+}
+
+test "a missed reading is bridged, and a station with a long gap is left out" {
+  var recording = shaken(time => ringing(time, 2.5, 0.0325))
+  recording.stations[0].readings[330] = 0
+  for sample in 400..420 { recording.stations[2].readings[sample] = 0 }
+  expect swings_in(recording).stations == [0, 1, 3, 4]
+  expect only_mode(recording).verdict.decay()?.damping_permille == 32
+}
+
+test "a gap at every station ends the fit there" {
+  recording = shaken(time => ringing(time, 2.5, 0.0325) + pulse(time, 22.0, 25.0, F64.nan()))
+  expect swings_in(recording).seconds.is_near(20.0, 1e-9)
+}
+
+test "one station, or a moment's readings, can't be fitted" {
+  expect find_swings(shaken(_ => 0.0), [0], 300) is none
+  expect find_swings(shaken(_ => 0.0, seconds: 34), [0, 1], 300) is none
+}
+
+test "a decay that's quoted is the true one, for any period and damping" (slow: u8, damped: u8) {
+  set_time_limit(120s)
+  period = 0.6 + F64(slow) / 32.0
+  damping = F64(damped) / 800.0
+  for mode in swings_in(shaken(time => ringing(time, period, damping), seconds: 75)).modes {
+    decay = mode.verdict.decay() else continue
+    expect mode.period_seconds.is_near(period, 0.02 * period)
+    expect F64(decay.damping_permille).is_near(1000.0 * damping, 2.0 + 100.0 * damping)
+  }
+}
