@@ -28,9 +28,11 @@ const lines: List<Line> = [
   Line { from: :marlow_cross, to: :penhale, stiffness: 6500.0 },
 ]
 
-// These three are megawatts for each hertz, at each station. Loads ease off at once, governors
-// answer within seconds, and the control room makes up the rest at this much a second.
-const load_relief = 160.0
+// These four are megawatts for each hertz, at each station. Loads and batteries answer at once,
+// governors within seconds, and the control room makes up the rest at this much a second. The
+// batteries and the control room follow the grid's average, so they don't damp its swings.
+const load_relief = 50.0
+const battery_gain = 110.0
 const governor_gain = 420.0
 const control_room_gain = 4.0
 const governor_lag_seconds = 9.0
@@ -43,17 +45,20 @@ pub data Shock { place: Place, megawatts: F64, after: F64 = 0.0 }
 // Each of these is a change from before the shock.
 data Machine { hertz: F64 = 0.0, radians: F64 = 0.0, governor_megawatts: F64 = 0.0 }
 
-type Grid { machines: List<Machine>, stabilizer_seconds: F64, control_room_megawatts: F64 = 0.0 }
+// The stabilizers resist a line's swinging as if they saw `stabilizer_seconds` ahead, so a larger
+// number damps the swings harder. `spinning` scales the inertia, as plant comes on and goes off.
+pub data Conditions { stabilizer_seconds: F64, spinning: F64 }
 
-// Each place's change in frequency, in hertz, at each sample. The stabilizers resist a line's
-// swinging as if they saw `stabilizer_seconds` ahead, so a larger number damps the swings harder.
+type Grid { machines: List<Machine>, conditions: Conditions, control_room_megawatts: F64 = 0.0 }
+
+// Each place's change in frequency, in hertz, at each sample.
 pub fn response(
   shocks: [Shock],
-  stabilizer_seconds: F64,
+  conditions: Conditions,
   samples: Size,
   rate: Int,
 ) -> List<List<F64>> {
-  var grid = Grid { machines: List.filled(Place.all.size, Machine {}), stabilizer_seconds }
+  var grid = Grid { machines: List.filled(Place.all.size, Machine {}), conditions }
   var traces = List.filled(Place.all.size, List<F64>())
   step = 1.0 / F64(rate * steps_per_sample)
   for sample in 0..samples {
@@ -77,15 +82,17 @@ fn surplus_at(shocks: [Shock], seconds: F64) -> List<F64> {
 // Speeds move first and then angles, since that order neither feeds a swing nor drains it.
 fn Grid.advance(edit self, surplus: [F64], seconds: F64) {
   inflow = @inflow()
-  @control_room_megawatts -= control_room_gain * @machines[Int(Place.ashmoor)].hertz * seconds
-  support = @control_room_megawatts
+  average = @machines.sum(machine => machine.hertz) / F64(@machines.size)
+  @control_room_megawatts -= control_room_gain * average * seconds
+  (support, spinning) = (@control_room_megawatts, @conditions.spinning)
   for place in Place.all {
     edit machine = @machines[Int(place)]
     wanted = support - governor_gain * machine.hertz
     machine.governor_megawatts += (wanted - machine.governor_megawatts) * seconds
       / governor_lag_seconds
     power = surplus[Int(place)] + inflow[Int(place)] + machine.governor_megawatts
-    machine.hertz += (power - load_relief * machine.hertz) / place.inertia * seconds
+    relief = -load_relief * machine.hertz - battery_gain * average
+    machine.hertz += (power + relief) / (place.inertia * spinning) * seconds
     machine.radians += tau * machine.hertz * seconds
   }
 }
@@ -96,7 +103,8 @@ fn Grid.inflow(self) -> List<F64> {
   for line in lines {
     from = @machines[Int(line.from)]
     to = @machines[Int(line.to)]
-    lead = from.radians - to.radians + @stabilizer_seconds * tau * (from.hertz - to.hertz)
+    lead =
+      from.radians - to.radians + @conditions.stabilizer_seconds * tau * (from.hertz - to.hertz)
     inflow[Int(line.from)] -= line.stiffness * lead
     inflow[Int(line.to)] += line.stiffness * lead
   }
@@ -105,10 +113,11 @@ fn Grid.inflow(self) -> List<F64> {
 }
 
 test "the grid as a whole first falls at the lost power over its inertia, and then recovers" {
-  traces = response([Shock { place: :skail, megawatts: -800.0 }], 0.1, 9000, 10)
+  conditions = Conditions { stabilizer_seconds: 0.1, spinning: 1.0 }
+  traces = response([Shock { place: :skail, megawatts: -800.0 }], conditions, 9000, 10)
   momentum = Place.all.sum(place => place.inertia * traces[Int(place)][2])
 
-  // Over those 0.2 s the grid is 10 mHz low on average, so the loads give back 12.8 MW.
+  // Over those 0.2 s the grid is 10 mHz low on average, so loads and batteries give 12.8 MW.
   expect (momentum / 0.2).is_near(-800.0 + 12.8, 1.0)
   expect traces[Int(Place.skail)][2] < -0.05 and traces[Int(Place.penhale)][2] > -0.001
   expect traces.all(trace => trace[8999].abs() < 0.001)

@@ -1,7 +1,7 @@
 // A made-up day: a wandering grid frequency, a few shocks to the model grid, and some meter faults.
 import math { tau }
 import random { Rng }
-import ./grid_model { Place, Shock }
+import ./grid_model { Conditions, Place, Shock }
 import ./recording { Recording, Station, microhertz_per_hertz, missed }
 
 const rate = 10
@@ -15,7 +15,7 @@ const response_samples = 20 * 60 * rate
 const meter_noise = 0.0007
 
 pub type Mishap =
-  | shock(shocks: List<Shock>, stabilizer_seconds: F64)
+  | shock(shocks: List<Shock>, conditions: Conditions)
   | false_jump(place: Place, hertz: F64, samples: Int)
   | outage(place: Place, samples: Int)
 
@@ -25,8 +25,8 @@ pub data Incident { sample: Int, story: Text, mishap: Mishap }
 pub fn incidents(seed: Int) -> List<Incident> {
   var rng = random.new(seed)
   var planned: List<Incident> = [
-    trip(edit rng, 0.085, ""),
-    trip(edit rng, 0.008, ", with the stabilizers switched off"),
+    trip(edit rng, 0.07, ""),
+    trip(edit rng, 0.012, ", with the stabilizers almost off"),
     trip(edit rng, 0.3, ", with the stabilizers turned right up"),
     double_trip(edit rng),
     lost_load(edit rng),
@@ -54,15 +54,21 @@ fn outlying_place(edit rng: Rng) -> Place {
 
 fn any_place(edit rng: Rng) -> Place { Place.all[rng.below(Place.all.size)] }
 
-fn shaken(story: Str, take shocks: List<Shock>, stabilizer_seconds: F64) -> Incident {
-  Incident { sample: 0, story, mishap: :shock(shocks, stabilizer_seconds) }
+fn shaken(
+  edit rng: Rng,
+  story: Str,
+  take shocks: List<Shock>,
+  stabilizer_seconds: F64,
+) -> Incident {
+  conditions = Conditions { stabilizer_seconds, spinning: 0.8 + 0.6 * rng.float() }
+  Incident { sample: 0, story, mishap: :shock(shocks, conditions) }
 }
 
 fn trip(edit rng: Rng, stabilizer_seconds: F64, aside: Str) -> Incident {
   place = outlying_place(edit rng)
   megawatts = 10 * rng.between(60, 130)
   story = "{megawatts.with_commas()} MW of generation tripped at {place.label}{aside}."
-  shaken(story, [Shock { place, megawatts: -F64(megawatts) }], stabilizer_seconds)
+  shaken(edit rng, story, [Shock { place, megawatts: -F64(megawatts) }], stabilizer_seconds)
 }
 
 fn double_trip(edit rng: Rng) -> Incident {
@@ -74,14 +80,14 @@ fn double_trip(edit rng: Rng) -> Incident {
   }
 
   story = "700 MW tripped at {first.place.label}, and 800 MW at {second.place.label} {second.after.to_fixed(0)} s later."
-  shaken(story, [first, second], 0.06)
+  shaken(edit rng, story, [first, second], 0.06)
 }
 
 fn lost_load(edit rng: Rng) -> Incident {
   place = outlying_place(edit rng)
   megawatts = 10 * rng.between(45, 70)
   story = "A smelter at {place.label} dropped {megawatts} MW of load."
-  shaken(story, [Shock { place, megawatts: F64(megawatts) }], 0.07)
+  shaken(edit rng, story, [Shock { place, megawatts: F64(megawatts) }], 0.07)
 }
 
 // The power isn't lost, but has to find another way between two neighbors.
@@ -93,10 +99,10 @@ fn line_switching(edit rng: Rng) -> Incident {
   }
 
   shocks: List<Shock> = [
-    Shock { place: from, megawatts: 420.0 },
-    Shock { place: to, megawatts: -420.0 },
+    Shock { place: from, megawatts: 500.0 },
+    Shock { place: to, megawatts: -500.0 },
   ]
-  shaken("A line between {from.label} and {to.label} was switched out.", shocks, 0.02)
+  shaken(edit rng, "A line between {from.label} and {to.label} was switched out.", shocks, 0.04)
 }
 
 fn false_jump(edit rng: Rng, samples: Int) -> Incident {
@@ -166,8 +172,8 @@ fn in_microhertz(hertz: F64) -> i32 { i32((hertz * microhertz_per_hertz).to_int_
 fn plant(edit stations: List<Station>, incident: Incident) {
   start = incident.sample
   match incident.mishap {
-    :shock(shocks, stabilizer_seconds) => {
-      for place, trace in grid_model.response(shocks, stabilizer_seconds, response_samples, rate) {
+    :shock(shocks, conditions) => {
+      for place, trace in grid_model.response(shocks, conditions, response_samples, rate) {
         for offset, hertz in trace {
           stations[place].readings[start + offset] += in_microhertz(hertz)
         }

@@ -1,5 +1,6 @@
 import ../analysis/disturbances { find_disturbances }
 import ../analysis/sighting { Scope }
+import ../analysis/study { study }
 
 fn expected_scope(mishap: Mishap) -> Scope? {
   match mishap {
@@ -23,4 +24,25 @@ test "all that's planted in a made-up day is found, under the right name, and no
 test "every incident has run its course before the next, and before midnight" (seed: Int) {
   starts = incidents(seed).map(it => it.sample) + [sample_count]
   for next in 1..starts.size { expect starts[next - 1] + 25 * 60 * rate < starts[next] }
+}
+
+test "a made-up day has swings that are fast enough, too slow, too few and badly fitted" {
+  set_time_limit(120s)
+  seed = each(1, 2, 3)
+  day = made_up_day(seed)
+  found = find_disturbances(day, 20_000)
+  planted = incidents(seed).filter(it => expected_scope(it.mishap) is not none)
+  for position, incident in planted {
+    if expected_scope(incident.mishap) != :grid_wide { continue }
+    verdict = study(day, found, position).modes()[0].verdict
+    if incident.story.contains("almost off") {
+      expect verdict.decay()?.pace() == :too_slow
+    } else if incident.story.contains("right up") {
+      expect verdict.finding == :withheld(:too_few_swings)
+    } else if incident.story.contains("later") {
+      expect verdict.finding == :withheld(:poor_fit)
+    } else {
+      expect verdict.decay()?.pace() == :fast_enough
+    }
+  }
 }
