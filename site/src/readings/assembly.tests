@@ -1,0 +1,69 @@
+import ./sheet { read_sheet }
+
+fn assembled(texts: [Str]) -> Assembled {
+  var sheets = List<Sheet>()
+  for position, text in texts { sheets.push(read_sheet("{position + 1}.csv", text)) }
+  assemble(sheets)
+}
+
+fn refusal(texts: [Str]) -> Text {
+  _ = assembled(texts) catch problem { return problem.message }
+  "It was accepted."
+}
+
+fn hertz_in(recording: Recording, station: Int) -> List<F64> {
+  List.filled_by(
+    recording.sample_count,
+    sample => recording.stations[station].hertz(sample) else 0.0,
+  )
+}
+
+test "a missing row leaves a gap, and rows may come in any order" {
+  recording = assembled(["t,Ayr\n5.4,50.4\n5.3,50.3\n5.1,50.1\n5.0,50\n"]).recording
+  expect hertz_in(recording, 0) == [50.0, 50.1, 0.0, 50.3, 50.4]
+  expect recording.rate == 10 and recording.clock_at(0) == "00:00:05.0" and recording.date is none
+}
+
+test "times rounded to a millisecond keep their rate across a long gap" {
+  rate = each(30, 60, 120, 240)
+  var text = "t,Ayr\n"
+  for sample in 0..200 { text.add("{(F64(sample) / F64(rate)).to_fixed(3)},60\n") }
+  recording = assembled([text + "100.000,60.5\n"]).recording
+  expect recording.rate == rate and recording.nominal_hertz == 60.0
+  expect recording.stations[0].hertz(100 * rate) == 60.5
+}
+
+test "files are lined up by their times, and a station may run on into another file" {
+  recording = assembled([
+    "t,Ayr\n2027-01-09 12:00:00.1,50.1\n2027-01-09 12:00:00.2,50.2\n",
+    "t,Bude,AYR\n2027-01-09 12:00:00.2,49.2,\n2027-01-09 12:00:00.3,49.3,50.3\n",
+  ]).recording
+
+  expect recording.names([0, 1]) == ["Ayr", "Bude"]
+  expect hertz_in(recording, 0) == [50.1, 50.2, 50.3]
+    and hertz_in(recording, 1) == [0.0, 49.2, 49.3]
+  expect recording.date == time.Date.of(2027, 1, 9) and recording.clock_at(0) == "12:00:00.1"
+}
+
+test "a file that's opened twice is still one station, and a renamed copy is pointed out" {
+  file = "t,Ayr\n0,50\n0.1,49.9\n"
+  expect assembled([file, file]).recording.stations.size == 1
+  expect assembled([file, file.replace("Ayr", "Bude")]).notes[0]
+    .starts_with("Bude has exactly the same readings as Ayr.")
+}
+
+test "readings that can't share a clock or a grid are refused with the reason" {
+  file = "t,Ayr\n0,50\n0.1,49.9\n"
+  expect refusal([]) == "There's no file to read."
+  expect refusal(["t,Ayr\n0,50\n1,50\n"]).starts_with("1.csv has a reading every 1 s.")
+  expect refusal(["t,Ayr\n0,50\n0.08,50\n"]).starts_with("1.csv has a reading every 0.08 s.")
+  expect refusal(["t,Ayr\n0,50\n0,50\n0,50\n1,50\n"])
+    .starts_with("1.csv has several rows for each time.")
+  expect refusal([file, "t,Bude\n0,50\n0.02,50\n"])
+    == "1.csv has 10 readings a second and 2.csv has 50. They have to match."
+  expect refusal([file + "0.2,50\n0.2,49\n"])
+    == "1.csv, line 5: Ayr already has a different reading for this time."
+  expect refusal([file + "0.2,50\n1799496000,50\n"]).starts_with("The times span 499,860 hours")
+  expect refusal([file, "t,Bude\n0,60\n0.1,60\n"])
+    == "Ayr is near 50 Hz and Bude is near 60 Hz, so they aren't on one grid."
+}
