@@ -6,7 +6,7 @@ import ./fall { Fall, measure_fall }
 import ./glitches { first_glitch }
 import ./ranking { Ranked, rank }
 import ./swings { Mode, Swings, find_swings }
-import ./trace { Point, Trace, average }
+import ./trace { Trace, average }
 
 // The common frequency is followed from a little before a disturbance for this long, or until the
 // next grid-wide one.
@@ -116,17 +116,9 @@ fn has_moved(recording: Recording, station: Int, disturbance: Disturbance) -> Bo
   reach_of(recording, station, disturbance) >= reaches[reaches.size / 2] / 4.0
 }
 
-// The distance between a station's lowest and highest readings round the start of a disturbance.
 fn reach_of(recording: Recording, station: Int, disturbance: Disturbance) -> F64 {
-  lead = lead_seconds * recording.rate
-  own = average(
-    recording,
-    [station],
-    disturbance.first_sample - lead,
-    disturbance.first_sample + lead,
-  )
-  values = own.points(own.first, own.end()).map(point => point.hertz)
-  (values.max() else 0.0) - (values.min() else 0.0)
+  (noticed, lead) = (disturbance.first_sample, lead_seconds * recording.rate)
+  average(recording, [station], noticed - lead, noticed + lead).reach()
 }
 
 fn Study.measure(edit self, recording: Recording) {

@@ -43,6 +43,12 @@ pub fn Trace.points(self, from: Int, through: Int) -> List<Point> {
   points
 }
 
+// The distance between the lowest reading and the highest.
+pub fn Trace.reach(self) -> F64 {
+  values = @values.filter(value => not value.is_nan())
+  (values.max() else 0.0) - (values.min() else 0.0)
+}
+
 pub fn mean_hertz(points: [Point]) -> F64? {
   if points.is_empty() { none } else { points.sum(point => point.hertz) / F64(points.size) }
 }

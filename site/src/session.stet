@@ -1,0 +1,97 @@
+// What's open, what was found in it, and what the analyst is looking at.
+import ./analysis/disturbances { Disturbance, find_disturbances }
+import ./analysis/sighting { Threshold }
+import ./analysis/study { Study }
+import ./framing { Framing, most_notable }
+import ./plot/series { Outline }
+import ./plot/span { Span }
+import ./readings/made_up_day { Incident }
+import ./readings/recording { Recording, clock }
+
+// Where the readings came from. Only a made-up day has `incidents`.
+pub data Source { title: Text, notes: List<Text> = [], incidents: List<Incident> = [] }
+
+pub var source: Source? = none
+pub var recording = Recording { stations: [], sample_count: 0, rate: 10 }
+pub var outlines = List<Outline>()
+
+pub var threshold: Threshold = 20_000
+pub live disturbances = find_disturbances(@recording, @threshold)
+
+pub var current: Study? = none
+pub live selected = @current?.disturbance.id
+
+// The studies of the disturbances that several stations saw, by id. They're filled in one at a
+// time, since a rough day may have hundreds.
+pub var studies = Map<Int, Study>()
+pub live is_studied = @studies.size == @disturbances.count(it => it.sighting.scope != :one_station)
+var search_count = 0
+
+pub var span = Span.whole(0)
+
+// The ready-made view that was last chosen. It's kept from one disturbance to the next.
+var framing = Framing.swings
+
+task study_each {
+  restart on @search_count
+
+  for id in 0..@disturbances.size {
+    if @disturbances[id].sighting.scope == :one_station { continue }
+    await sleep(0ms)
+    @studies[id] = study_of(id)
+  }
+}
+
+fn study_of(id: Int) -> Study {
+  @studies.get(id) else study.study(@recording, @disturbances, id)
+}
+
+// When a disturbance began, to the second. Its study knows that better than the search does.
+pub fn start_of(disturbance: Disturbance) -> Text {
+  sample = @studies.get(disturbance.id)?.onset else disturbance.first_sample - 1
+  clock(@recording.ms_at(sample), 0)
+}
+
+pub fn open(take from: Source, take readings: Recording) {
+  @outlines = readings.stations.map(station => Outline(station))
+  @source = from
+  @recording = readings
+  @framing = :swings
+  forget_findings()
+  select(most_notable(@recording, @disturbances))
+}
+
+// Stays with the same disturbance if it's still found.
+pub fn set_threshold(microhertz: Threshold) {
+  was_at = @current?.onset
+  @threshold = microhertz
+  forget_findings()
+  nearest = was_at.map(sample => nearest_to(sample)) else none
+  select(nearest else most_notable(@recording, @disturbances))
+}
+
+fn forget_findings() {
+  @studies = Map()
+  @search_count += 1
+}
+
+fn nearest_to(sample: Int) -> Int? {
+  @disturbances.min_by(it => (it.first_sample - sample).abs())?.id
+}
+
+pub fn select(id: Int?) {
+  @current = id.map(it => study_of(it))
+  frame(if @framing == :everything { :swings } else { @framing })
+}
+
+pub fn frame(chosen: Framing) {
+  @framing = chosen
+  @span = span_for(chosen)
+}
+
+pub fn span_for(chosen: Framing) -> Span {
+  found = @current else return Span.whole(@recording.sample_count)
+  chosen.span(@recording, found)
+}
+
+pub fn show(next: Span) { @span = next }

@@ -1,0 +1,75 @@
+// The whole recording at a glance, with a pin for each disturbance and a frame round what's shown.
+import ../plot/axes { Scale, path_of, time_ticks }
+import ../plot/series { station_series }
+import ../plot/span { Span }
+import ../session
+import ../wording
+import ./plot_parts { Line, TimeAxis }
+
+// Any more would run together, and the list has them all.
+const most_pins = 60
+
+live whole = Span.whole(session.recording.sample_count)
+
+live all_series = session.recording.every_station().map(station => {
+  station_series(session.recording.stations[station], session.outlines[station], @whole)
+})
+
+live scale = Scale.around(@all_series, session.recording.nominal_hertz)
+live paths = @all_series.map(series => path_of(series, @whole, @scale))
+
+live pinned = session.disturbances
+  .sorted_by(it => -Int(it.sighting.scope))[..min(session.disturbances.size, most_pins)]
+  .sorted_by(it => it.id)
+
+pub view DayStrip() {
+  var is_held = false
+
+  <section class="day" aria-label="The whole recording">
+    <div class="pins">
+      for disturbance in @pinned {
+        <button
+          class="plain pin {disturbance.sighting.scope.name}"
+          style.left="{@whole.percent(disturbance.first_sample)}%"
+          aria-label="Go to disturbance {disturbance.id + 1}"
+          aria-pressed={session.selected == disturbance.id}
+          data-tip="{wording.kind(disturbance.sighting)} at {session.start_of(disturbance)}"
+          on.click={session.select(disturbance.id)}
+        >
+          "{disturbance.id + 1}"
+        </button>
+      }
+    </div>
+    <div
+      class="strip"
+      on.pointerdown={
+        @is_held = true
+        center_on(event)
+      }
+      on.pointermove={if @is_held { center_on(event) }}
+      on.pointerup={@is_held = false}
+      on.pointercancel={@is_held = false}
+    >
+      <svg
+        viewBox="0 0 100 100"
+        preserveAspectRatio="none"
+        role="img"
+        aria-label="Every station's frequency, from start to end"
+      >
+        for station, path in @paths key station { <Line path={path}/> }
+      </svg>
+      <div
+        class="window"
+        style.left="{100.0 * session.span.from / @whole.width}%"
+        style.width="{100.0 * session.span.width / @whole.width}%"
+      ></div>
+    </div>
+    <TimeAxis ticks={time_ticks(session.recording, @whole, none)}/>
+  </section>
+}
+
+fn center_on(event: PointerEvent) {
+  middle = F64(@whole.sample_at(event.x / max(event.width, 1.0)))
+  half = session.span.width / 2.0
+  session.show(Span(middle - half, middle + half, session.recording.sample_count))
+}

@@ -1,0 +1,58 @@
+// The list of what was found, and the setting that decides how small a jump counts.
+import ../analysis/disturbances { Disturbance }
+import ../analysis/sighting { Threshold, jump_seconds }
+import ../analysis/study { Study }
+import ../session
+import ../wording
+
+const thresholds: List<Threshold> = [5000, 10_000, 20_000, 40_000, 80_000]
+
+pub view DisturbanceList() {
+  <aside class="found" aria-label="Disturbances">
+    <h2>{session.disturbances.size.with_noun("disturbance", "disturbances")}</h2>
+    <ol>
+      for disturbance in session.disturbances row_height 64 {
+        <li><Entry disturbance={disturbance}/></li>
+      }
+    </ol>
+    <label>
+      "Smallest jump"
+      <select value={session.threshold} on.change={session.set_threshold(value)}>
+        for threshold in thresholds {
+          <option value="{threshold}">"{threshold / 1000} mHz in {jump_seconds} s"</option>
+        }
+      </select>
+    </label>
+  </aside>
+}
+
+view Entry(disturbance: Disturbance) {
+  sighting = disturbance.sighting
+
+  <button
+    class="plain entry"
+    aria-current={session.selected == disturbance.id}
+    on.click={session.select(disturbance.id)}
+  >
+    <span class="pin {sighting.scope.name}">"{disturbance.id + 1}"</span>
+    <strong>{wording.kind(sighting)}</strong>
+    <small>
+      "{session.start_of(disturbance)} · {wording.seen_at(session.recording, sighting)}"
+    </small>
+    if session.studies.get(disturbance.id) is some(found) { <Highlights found={found}/> }
+  </button>
+}
+
+view Highlights(found: Study) {
+  if found.fall is some(fall) {
+    <span class="size">{wording.change(fall.change_hertz())}</span>
+  }
+
+  paces = found.modes().filter_map(mode => mode.verdict.decay()?.pace())
+
+  if paces.has(:growing) {
+    <span class="badge danger">"A swing grows"</span>
+  } else if paces.has(:too_slow) {
+    <span class="badge danger">"Swings die too slowly"</span>
+  }
+}

@@ -1,0 +1,68 @@
+// How figures and findings are put into words, so that every part of the page says them alike.
+import ./analysis/sighting { Sighting }
+import ./readings/recording { Recording }
+
+// With a real minus sign, and none on a number that rounds to zero.
+pub fn signed(value: F64, decimals: Int) -> Text {
+  size = value.abs().to_fixed(decimals)
+  if size.to_float() == 0.0 { size } else if value < 0.0 { "−{size}" } else { "+{size}" }
+}
+
+pub fn hertz(value: F64) -> Text { "{value.to_fixed(3)} Hz" }
+
+pub fn change(in_hertz: F64) -> Text { "{signed(1000.0 * in_hertz, 0)} mHz" }
+
+pub fn slope(hertz_per_second: F64) -> Text { "{signed(1000.0 * hertz_per_second, 1)} mHz/s" }
+
+// A count of samples, in seconds, with the decimals that it takes to tell samples apart.
+pub fn exact_seconds(recording: Recording, samples: Int) -> Text {
+  "{recording.seconds_in(samples).to_fixed(recording.decimals())} s".replace("-", "−")
+}
+
+pub fn duration(seconds: F64) -> Text {
+  if seconds < 59.95 { return "{seconds.to_fixed(1)} s" }
+  whole = seconds.round().to_int_clamped()
+  if whole < 3600 {
+    "{whole / 60} min {whole % 60} s"
+  } else {
+    "{whole / 3600} h {whole % 3600 / 60} min"
+  }
+}
+
+// Such as "Ayr, Bude and Crewe".
+pub fn list(names: [Text]) -> Text {
+  last = names.last() else return ""
+  if names.size == 1 { last } else { "{names[..names.size - 1].join(", ")} and {last}" }
+}
+
+pub fn kind(sighting: Sighting) -> Str {
+  claim result.starts_with("Grid-wide") == (sighting.scope == :grid_wide)
+
+  match sighting.scope {
+    :grid_wide => if sighting.direction == :fall { "Grid-wide fall" } else { "Grid-wide rise" }
+    :regional => "Regional disturbance"
+    :one_station => "Jump at one station"
+  }
+}
+
+pub fn seen_at(recording: Recording, sighting: Sighting) -> Text {
+  match sighting.scope {
+    :grid_wide => "{sighting.along.size} of {sighting.reporting} stations"
+    :regional => "{sighting.witnesses().size} of {sighting.reporting} stations"
+    :one_station => "{list(recording.names(sighting.witnesses()))} only"
+  }
+}
+
+pub fn summary(recording: Recording) -> Text {
+  stations = recording.stations.size.with_noun("station", "stations")
+  length = duration(recording.seconds_in(recording.sample_count))
+  day = if recording.date is some(date) { " from {date}" } else { "" }
+  "{stations}, {recording.rate} readings a second, {length}{day}"
+}
+
+expect [signed(-0.04, 1), signed(-0.06, 1), signed(2.0, 0)] == ["0.0", "−0.1", "+2"]
+
+expect [duration(59.9), duration(59.96), duration(86_400.0)]
+  == ["59.9 s", "1 min 0 s", "24 h 0 min"]
+
+expect [list([]), list(["A"]), list(["A", "B", "C"])] == ["", "A", "A, B and C"]
