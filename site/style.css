@@ -13,10 +13,15 @@ body { background: var(--sidebar); font-variant-numeric: tabular-nums }
 
 /* The frame of the page */
 
-.page { max-width: 96rem; min-height: 100dvh; margin-inline: auto; padding: 1rem 1.5rem 3rem }
+.page { display: block; border: 0; max-width: 96rem; min-height: 100dvh; margin-inline: auto; padding: 1rem 1.5rem 3rem }
 .masthead { display: flex; flex-wrap: wrap; gap: 0.5rem 1.5rem; align-items: center; justify-content: space-between }
 .masthead h1 { font-size: 1.65rem; letter-spacing: -0.01em }
 .masthead .row { --gap: 0.25rem }
+.page.dropping { outline: 3px dashed var(--measure); outline-offset: -0.5rem }
+.notice { display: flex; gap: 1rem; align-items: center; justify-content: space-between; margin-top: 0.75rem; overflow-wrap: anywhere }
+.notice ul { margin: 0; padding: 0; list-style: none }
+.busy { position: fixed; top: 1rem; left: 50%; z-index: 5; display: flex; gap: 0.5rem; align-items: center; margin: 0; translate: -50% }
+.busy:has(.spinner) { padding: 0.5rem 1rem; border: 1px solid var(--border); border-radius: 2rem; background: var(--popover); box-shadow: 0 4px 16px #0002 }
 .desk { display: grid; grid-template-columns: 18.5rem minmax(0, 1fr); gap: 1.25rem; align-items: start; margin-top: 0.75rem }
 .desk main { display: grid; grid-template-columns: minmax(0, 1fr); gap: 1.25rem; padding: 0 }
 

@@ -1,4 +1,5 @@
 import icons { Icon }
+import uploads
 import widgets/tooltips
 import ./loading
 import ./session
@@ -7,11 +8,10 @@ import ./views/disturbance_list { DisturbanceList }
 import ./wording
 
 view Page() {
-  <div class="page">
+  <uploads.DropZone class="page" on.files={open_files(value)}>
     <Masthead/>
-    if session.source is none {
-      <p class="empty" role="status">"Making up a day…"</p>
-    } else {
+    <Notices/>
+    if session.source is not none {
       <DayStrip/>
       <div class="desk">
         <DisturbanceList/>
@@ -19,7 +19,34 @@ view Page() {
       </div>
     }
     <tooltips.Tooltips/>
-  </div>
+  </uploads.DropZone>
+}
+
+fn open_files(files: List<File>) {
+  if not files.is_empty() { loading.open_files(files) }
+}
+
+view Notices() {
+  <p class="busy" role="status">
+    if loading.open_files.running {
+      <span class="spinner"></span>"Reading…"
+    } else if loading.make_up_day.running {
+      <span class="spinner"></span>"Making up a day…"
+    }
+  </p>
+  if loading.problem is some(problem) {
+    <div class="alert danger notice" role="alert">
+      <span>{problem}</span>
+      <button class="ghost small" on.click={loading.dismiss_problem()}>"Dismiss"</button>
+    </div>
+  }
+  if session.source is some(source) and not source.notes.is_empty() {
+    <div class="alert warning notice">
+      <ul>
+        for i, note in source.notes key i { <li>{note}</li> }
+      </ul>
+    </div>
+  }
 }
 
 view Masthead() {
@@ -31,13 +58,12 @@ view Masthead() {
       }
     </hgroup>
     <div class="row">
-      <button
-        class="ghost"
-        aria-busy={loading.make_up_day.running}
-        on.click={loading.make_up_day()}
-      >
+      <button class="ghost" on.click={loading.make_up_day()}>
         <Icon name={icons.dices}/>"Make up a day"
       </button>
+      <uploads.FileButton class="primary" accept=".csv,.tsv,.txt" on.files={open_files(value)}>
+        <Icon name={icons.folder_open}/>"Open readings"
+      </uploads.FileButton>
     </div>
   </header>
 }

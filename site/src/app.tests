@@ -1,4 +1,6 @@
-import test_tabs { css, open_tab, wait }
+import test_tabs { css, open_tab, role, wait }
+import ./fixtures { csv_of, open_file, page_with, trip_file }
+import ./readings/signals { record, trip }
 
 with test_tabs
 
@@ -13,4 +15,58 @@ test "the page opens on a made-up day, with its largest trip selected" {
   expect kinds.count(it => it == "Grid-wide fall") == 4
     and kinds.count(it => it == "Jump at one station") == 2
   expect tab.has_text(css(".entry[aria-current=true]"), "Swings die too slowly")
+}
+
+test "a file's disturbances are listed, and one station's jump isn't called grid-wide" {
+  tab = page_with(trip_file())
+  expect tab.texts(css(".masthead p"))
+    == ["noon.csv · 4 stations, 10 readings a second, 2 min 30 s"]
+  expect tab.texts(css(".entry strong")) == ["Grid-wide fall", "Jump at one station"]
+  expect tab.texts(css(".entry small")) == ["12:00:20 · 4 of 4 stations", "12:02:10 · Crewe only"]
+  expect tab.texts(css(".entry .size")) == ["−300 mHz"]
+  expect tab.texts(css(".entry .badge")) == ["Swings die too slowly"]
+}
+
+test "a larger threshold drops the small jump, and a smaller one finds it again" {
+  tab = page_with(trip_file())
+  tab.click("Go to disturbance 2")
+  tab.type("Smallest jump", "80 mHz in 2 s")
+  wait(100ms)
+  expect tab.texts(css(".entry strong")) == ["Grid-wide fall"]
+  expect tab.texts(css(".entry[aria-current=true] .size")) == ["−300 mHz"]
+  tab.type("Smallest jump", "40 mHz in 2 s")
+  expect tab.count(css(".entry")) == 2
+}
+
+test "a bad file is refused with the reason, and what was open stays" {
+  tab = page_with(trip_file())
+  open_file(tab, "bad.csv", "time,Ayr\n0,50\nsoon,50\n")
+  expect tab.has_text(role(:alert), "bad.csv, line 3: \"soon\" isn't a time")
+  expect tab.texts(css(".masthead strong")) == ["noon.csv"] and tab.count(css(".entry")) == 2
+  open_file(tab, "calm.csv", "time,Ayr,kV\n0,50,400\n0.1,50,400\n")
+  expect tab.count(role(:alert)) == 0 and tab.is_visible("0 disturbances")
+  expect tab.is_visible("kV doesn't hold frequencies, so it's left out.")
+}
+
+test "several files open as one recording" {
+  tab = open_tab("/")
+  for name in ["Ayr.csv", "Bude.csv"] {
+    offset = F64(name.size)
+    text = csv_of(record(1, 60, (_, time) => offset + trip(time - 20.0))).replace("Ayr", "Hz")
+    tab.add_file(name, "text/csv", text.bytes)
+  }
+
+  tab.drop_files(css(".page"), ["Ayr.csv", "Bude.csv"])
+  wait(200ms)
+  expect tab.texts(css(".masthead strong")) == ["2 files"]
+  expect tab.texts(css(".entry small")) == ["00:00:20 · 2 of 2 stations"]
+}
+
+test "a file that's opened while a day is being made up is the one that's shown" {
+  tab = page_with(trip_file())
+  tab.click("Make up a day")
+  open_file(tab, "later.csv", trip_file(damping: 0.08))
+  wait(1s)
+  expect tab.texts(css(".masthead strong")) == ["later.csv"]
+  expect tab.count(css(".entry .size")) == 1 and tab.count(css(".entry .badge")) == 0
 }

@@ -48,7 +48,7 @@ fn study_of(id: Int) -> Study {
 
 // When a disturbance began, to the second. Its study knows that better than the search does.
 pub fn start_of(disturbance: Disturbance) -> Text {
-  sample = @studies.get(disturbance.id)?.onset else disturbance.first_sample - 1
+  sample = @studies.get(disturbance.id)?.onset else disturbance.first_sample
   clock(@recording.ms_at(sample), 0)
 }
 

@@ -14,6 +14,9 @@ const spread_seconds = 3
 
 pub data Disturbance { key id: Int, first_sample: Int, last_sample: Int, sighting: Sighting }
 
+// Until this sample, a jump at one station is taken as part of the disturbance, and isn't listed.
+pub fn Disturbance.quiet_from(self, rate: Int) -> Int { @last_sample + quiet_seconds * rate }
+
 // How many stations are jumping each way, at every sample.
 data Tally { falling: List<u16>, rising: List<u16> }
 

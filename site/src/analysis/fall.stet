@@ -3,8 +3,6 @@
 import ./sighting { Direction }
 import ./trace { Line, Point, Trace, fit_line, mean_hertz }
 
-const extreme_search_seconds = 120
-
 // A recovery has to last this long, so that the crest of a swing isn't taken for one.
 const hold_seconds = 3
 
@@ -21,10 +19,17 @@ pub data Fall {
 
 pub fn Fall.change_hertz(self) -> F64 { @extreme.hertz - @before_hertz }
 
-// It's none if there are no readings in the second up to the onset, or none after it.
-pub fn measure_fall(common: Trace, onset: Int, direction: Direction, rate: Int) -> Fall? {
+// The extreme is looked for as far as the sample `through`. It's none if there are no readings in
+// the second up to the onset, or none after it.
+pub fn measure_fall(
+  common: Trace,
+  onset: Int,
+  through: Int,
+  direction: Direction,
+  rate: Int,
+) -> Fall? {
   before_hertz = try mean_hertz(common.points(onset - rate, onset))
-  after = common.points(onset + 1, onset + extreme_search_seconds * rate)
+  after = common.points(onset + 1, through)
   extreme = try after.min_by(point => -direction.sign() * point.hertz)
   change = extreme.hertz - before_hertz
   Fall {
@@ -32,7 +37,7 @@ pub fn measure_fall(common: Trace, onset: Int, direction: Direction, rate: Int) 
     before_hertz,
     extreme,
     is_cut_short: common.points(extreme.sample + 1, extreme.sample + rate).size * 2 < rate
-      or extreme.sample > onset + (extreme_search_seconds - 1) * rate,
+      or extreme.sample > through - rate,
     half_back: return_to(common, before_hertz + change / 2.0, extreme.sample, direction, rate),
     nine_tenths_back: return_to(
       common,

@@ -6,7 +6,7 @@ fn trace_of(seconds: Size, offset: fn(F64) -> F64) -> Trace {
 }
 
 fn fall_of(common: Trace, direction: Direction = :fall) -> Fall {
-  measure_fall(common, 100, direction, 10) else panic("there's a fall")
+  measure_fall(common, 100, 700, direction, 10) else panic("there's a fall")
 }
 
 test "the average leaves out equal and opposite swings, and stations that it isn't asked for" {
@@ -44,7 +44,8 @@ test "a brief crest isn't a recovery" {
   expect fall.half_back is none and fall.nine_tenths_back is none
 }
 
-test "a fall that runs into the end of the readings, or into a gap, is cut short" {
+test "a fall that outlasts the search or the readings, or runs into a gap, is cut short" {
+  expect fall_of(trace_of(99, time => -time)).is_cut_short
   expect fall_of(trace_of(13, time => trip(time - 10.0))).is_cut_short
   expect fall_of(
     trace_of(99, time => trip(time - 10.0) + pulse(time, 14.9, 20.0, F64.nan()))
@@ -53,7 +54,7 @@ test "a fall that runs into the end of the readings, or into a gap, is cut short
 
 test "there's no fall or slope to quote where the readings are missing" {
   common = trace_of(40, time => trip(time - 10.0) + pulse(time, 8.0, 10.5, F64.nan()))
-  expect measure_fall(common, 100, :fall, 10) is none
+  expect measure_fall(common, 100, 700, :fall, 10) is none
   expect first_slope(common, 100, 10) is none
   expect measure_between(common, 90, 105) is none
 }

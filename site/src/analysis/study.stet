@@ -5,7 +5,7 @@ import ./disturbances { Disturbance }
 import ./fall { Fall, measure_fall }
 import ./glitches { first_glitch }
 import ./ranking { Ranked, rank }
-import ./swings { Mode, Swings, find_swings }
+import ./swings { Mode, Swings, find_swings, fitted_seconds, settling_seconds }
 import ./trace { Trace, average }
 
 // The common frequency is followed from a little before a disturbance for this long, or until the
@@ -13,16 +13,14 @@ import ./trace { Trace, average }
 const lead_seconds = 10
 const longest_recovery_seconds = 15 * 60
 
-// A glitch within this time could pass for the lowest point.
-const glitch_watch_seconds = 120
-
 // Why a station isn't part of the common frequency.
 pub type Reason = no_readings | saw_nothing | glitched(sample: Int) | jumped_alone
 pub data LeftOut { key station: Int, reason: Reason }
 
 pub data Study {
   disturbance: Disturbance,
-  // The last sample before anything moved, from which times are counted.
+  // Times are counted from here. It's the sample before the first arrival, or if there are no
+  // arrivals, the one at which the disturbance was noticed.
   onset: Int,
   // The stations whose average is the common frequency.
   members: List<Int>,
@@ -46,7 +44,7 @@ pub fn study(recording: Recording, disturbances: [Disturbance], position: Size) 
     recording.every_station().filter(station => not left_out.any(it => it.station == station))
   var result = Study {
     disturbance,
-    onset: disturbance.first_sample - 1,
+    onset: disturbance.first_sample,
     members,
     left_out,
     common: average(recording, members, from, to),
@@ -72,7 +70,10 @@ fn left_out_of(
   from: Int,
   to: Int,
 ) -> List<LeftOut> {
-  watch_end = min(to, disturbance.first_sample + glitch_watch_seconds * recording.rate)
+  fit_end = disturbance.first_sample + (settling_seconds + fitted_seconds) * recording.rate
+
+  // Glitches are watched for as long as the lowest point is searched for, and the swings fitted.
+  watch_end = min(to, max(disturbance.quiet_from(recording.rate), fit_end))
   recording.every_station().filter_map(station => {
     LeftOut {
       station,
@@ -128,7 +129,8 @@ fn Study.measure(edit self, recording: Recording) {
   @arrivals = rank(timing.arrivals)
   @band_hertz = timing.band_hertz
   if @arrivals.first() is some(first) { @onset = first.arrival.sample - 1 }
-  @fall = measure_fall(@common, @onset, direction, recording.rate)
+  through = @disturbance.quiet_from(recording.rate)
+  @fall = measure_fall(@common, @onset, through, direction, recording.rate)
 }
 
 // A glitch only spoils an arrival if it comes first. The station nearest a trip often spikes as

@@ -27,6 +27,14 @@ test "a meter that spikes, sticks or falls silent doesn't change the lowest poin
   expect found.arrivals.map(it => it.arrival.station) == [0, 3, 4, 5]
 }
 
+test "a spike well after a trip neither sets its lowest point nor costs it a station" {
+  found = studies_of(record(3, 200, (station, time) => {
+    trip(time - 30.0) + only_at(station, 2, pulse(time, 120.0, 120.1, -3000.0))
+  }))
+
+  expect found.size == 2 and found[0].members == [0, 1, 2] and lowest_of(found[0]) == "49.700"
+}
+
 test "a meter that jumps just before a trip isn't taken for the first arrival" {
   found = studies_of(record(4, 200, (station, time) => {
     trip(time - 30.0) + only_at(station, 2, pulse(time, 28.0, 34.0, -200.0))

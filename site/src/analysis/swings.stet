@@ -7,7 +7,7 @@ import ./separation { Separated, separate }
 import ./trace { Point, fit_line, scatter }
 
 // The fit begins once the shock has spread, and covers this long.
-const settling_seconds = 2
+pub const settling_seconds = 2
 pub const fitted_seconds = 40
 
 // A full swing is clear if it's this many times the noise from before the disturbance. The noise
