@@ -1,11 +1,11 @@
 @import "stet/look";
 
-@palette { color: #b45309; gray: cool; buttons: ink }
+@palette { color: #a21caf; gray: cool; buttons: ink }
 
 :root {
   --font-size: 15px;
   --font-heading: "Iowan Old Style", "Palatino Linotype", Palatino, Charter, Georgia, serif;
-  --measure: light-dark(#b45309, #fbbf24);
+  --measure: light-dark(#a21caf, #f0abfc);
   --grid-line: color-mix(in oklab, var(--foreground) 8%, transparent);
 }
 
@@ -25,13 +25,21 @@ body { background: var(--sidebar); font-variant-numeric: tabular-nums }
 .desk { display: grid; grid-template-columns: 18.5rem minmax(0, 1fr); gap: 1.25rem; align-items: start; margin-top: 0.75rem }
 .desk main { display: grid; grid-template-columns: minmax(0, 1fr); gap: 1.25rem; padding: 0 }
 
+.sheet { padding: 1rem 1.25rem; border: 1px solid var(--border); border-radius: 12px; background: var(--card) }
+
 @media (width < 62rem) {
-  .page { padding-inline: 0.75rem }
+  .page, .sheet { padding-inline: 0.75rem }
   .desk { grid-template-columns: minmax(0, 1fr) }
 }
 
 /* What the charts share */
 
+.drawing { position: relative; display: block; width: 100%; height: 100% }
+.station { color: light-dark(oklch(0.6 0.15 var(--hue)), oklch(0.76 0.14 var(--hue))) }
+.station-name { display: inline-flex; gap: 0.35rem; align-items: center; white-space: nowrap }
+.station-name i { flex: none; width: 0.65rem; height: 0.65rem; border-radius: 50%; background: currentColor }
+.value-axis div { position: absolute; inset-inline: 0; border-top: 1px solid var(--grid-line) }
+.value-axis span { position: absolute; right: calc(100% + 0.4rem); color: var(--muted-foreground); font-size: 0.75rem; translate: 0 -50% }
 .line { fill: none; stroke: currentColor; stroke-width: 1.1; stroke-linejoin: round; stroke-linecap: round; vector-effect: non-scaling-stroke }
 .time-axis { position: relative; height: 1.4rem; font-size: 0.75rem; color: var(--muted-foreground) }
 .time-axis span { position: absolute; top: 0.25rem; translate: -50%; white-space: nowrap }

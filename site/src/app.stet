@@ -3,6 +3,7 @@ import uploads
 import widgets/tooltips
 import ./loading
 import ./session
+import ./views/chart { Chart }
 import ./views/day_strip { DayStrip }
 import ./views/disturbance_list { DisturbanceList }
 import ./wording
@@ -15,7 +16,7 @@ view Page() {
       <DayStrip/>
       <div class="desk">
         <DisturbanceList/>
-        <main></main>
+        <main><section class="sheet"><Chart/></section></main>
       </div>
     }
     <tooltips.Tooltips/>

@@ -36,3 +36,47 @@ pub fn page_with(text: Str) -> BrowserTab {
   open_file(tab, "noon.csv", text)
   tab
 }
+
+// The percentage in an element's style, as in "top: 12.5%".
+pub fn style_percent(tab: BrowserTab, target: Str, property: Str) -> F64 {
+  style = tab.attribute(target, "style") else panic("it has a style")
+  rest = style.cut_text("{property}:").1 else panic("it has that property")
+  rest.cut('%').0.trim().to_float() else panic("that's a percentage")
+}
+
+// The corners of an SVG path that has no gaps.
+pub fn corners(tab: BrowserTab, selector: Str) -> List<(F64, F64)> {
+  path = tab.attribute(css(selector), "d") else panic("it's a path")
+  path.replace("M", "").replace("h0", "").split('L').list().map(corner => {
+    (x, y) = corner.cut(' ')
+    (x.to_float() else panic("that's a number"), y?.to_float() else panic("that's a number"))
+  })
+}
+
+// Where a value lies on an axis, judged by two of its labels as a person would judge it.
+pub fn between_labels(
+  tab: BrowserTab,
+  axis: Str,
+  property: Str,
+  a: Str,
+  b: Str,
+  share: F64,
+) -> F64 {
+  start = style_percent(tab, css(axis, text: a), property)
+  start + share * (style_percent(tab, css(axis, text: b), property) - start)
+}
+
+// How far across the chart a time is, in the view of the fall and its swings.
+pub fn across(tab: BrowserTab, seconds: F64) -> F64 {
+  between_labels(tab, ".surface .time-axis span", "left", "10 s", "20 s", (seconds - 10.0) / 10.0)
+}
+
+// How far down the frequency chart a frequency is, in that same view.
+pub fn down(tab: BrowserTab, hertz: F64) -> F64 {
+  between_labels(tab, ".frequency .value-axis div", "top", "49.80", "49.90", (hertz - 49.8) / 0.1)
+}
+
+// Moves the pointer to a time on the chart, in that same view.
+pub fn point_at_time(tab: BrowserTab, seconds: F64) {
+  tab.point_at("Chart", tab.bounding_box("Chart").width * across(tab, seconds) / 100.0, 60.0)
+}

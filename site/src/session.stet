@@ -27,6 +27,10 @@ pub var studies = Map<Int, Study>()
 pub live is_studied = @studies.size == @disturbances.count(it => it.sighting.scope != :one_station)
 var search_count = 0
 
+// The stations whose average is the common frequency. Hiding a station's line doesn't change it.
+pub live members: List<Int> = @current?.members else @recording.every_station()
+pub var hidden = Set<Int>()
+
 pub var span = Span.whole(0)
 
 // The ready-made view that was last chosen. It's kept from one disturbance to the next.
@@ -57,6 +61,7 @@ pub fn open(take from: Source, take readings: Recording) {
   @source = from
   @recording = readings
   @framing = :swings
+  @hidden = Set()
   forget_findings()
   select(most_notable(@recording, @disturbances))
 }
@@ -95,3 +100,11 @@ pub fn span_for(chosen: Framing) -> Span {
 }
 
 pub fn show(next: Span) { @span = next }
+
+pub fn pan(share: F64) { @span = @span.moved(share, @recording.sample_count) }
+
+pub fn zoom(scale: F64, share: F64) { @span = @span.zoomed(scale, share, @recording.sample_count) }
+
+pub fn toggle_hidden(station: Int) {
+  if @hidden.has(station) { _ = @hidden.swap_remove(station) } else { _ = @hidden.add(station) }
+}

@@ -49,7 +49,8 @@ pub fn fit_ringdown(signals: Signals) -> Ringdown {
   var fit = fit_with(signals, waves)
   whole = fit.unexplained()
   while waves.size < most_waves {
-    tuned = tune(signals, waves + [strongest_wave(Signals { ..signals, rows: fit.leftovers })])
+    rest = Signals { ..signals, rows: copy fit.leftovers }
+    tuned = tune(signals, waves + [strongest_wave(rest)])
     better = fit_with(signals, tuned)
     gain = fit.unexplained() - better.unexplained()
     if gain <= max(least_share_of_rest * fit.unexplained(), least_share_of_whole * whole) { break }

@@ -53,10 +53,10 @@ pub fn Scale.ticks(self, about: Int, unit: F64) -> List<Tick> {
   ticks
 }
 
-// The smallest of 1, 2 or 5 times a power of ten that's at least `rough`.
+// Whichever of 1, 2 or 5 times a power of ten is about the nearest to `rough`.
 fn round_step(rough: F64) -> F64 {
   power = F64(10).pow(rough.log10().floor())
-  power * ([1.0, 2.0, 5.0].first_where(it => it * power >= rough) else 10.0)
+  power * ([1.0, 2.0, 5.0].first_where(it => it * power >= 0.7 * rough) else 10.0)
 }
 
 // Ticks are counted from the sample `origin` if there is one, and otherwise show the time of day.

@@ -29,3 +29,12 @@ test "a line is broken where a reading is missing" {
 test "a flat line, or no line, still has a scale" {
   expect Scale.around([], 50.0).percent(50.0).is_near(50.0, 1e-6)
 }
+
+test "a scale always has two labels to be read by" (low: i16, height: u16) {
+  scale = Scale {
+    low: F64(low) / 1000.0,
+    high: F64(low) / 1000.0 + least_height + F64(height) / 1000.0,
+  }
+
+  expect 2 <= scale.ticks(4, 0.001).size <= 6
+}

@@ -2,7 +2,7 @@
 .pins { position: relative; height: 1.9rem }
 .pins button { position: absolute; top: 0; width: auto; translate: -50% }
 .strip { position: relative; height: 4.25rem; border-bottom: 1px solid var(--border); cursor: ew-resize; touch-action: pan-y; user-select: none }
-.strip svg { display: block; width: 100%; height: 100%; color: light-dark(#64748b, #8b9bb4) }
+.line { color: light-dark(#64748b, #8b9bb4) }
 
 /* A minute is far less than a pixel of a day, so the outline is what keeps this in sight. */
 .window { position: absolute; top: 0; bottom: 0; background: color-mix(in oklab, var(--measure) 12%, transparent); outline: 1.5px solid var(--measure); outline-offset: 3px; border-radius: 1px; pointer-events: none }

@@ -4,7 +4,7 @@ import ../plot/series { station_series }
 import ../plot/span { Span }
 import ../session
 import ../wording
-import ./plot_parts { Line, TimeAxis }
+import ./plot_parts { Drawing, TimeAxis }
 
 // Any more would run together, and the list has them all.
 const most_pins = 60
@@ -50,14 +50,9 @@ pub view DayStrip() {
       on.pointerup={@is_held = false}
       on.pointercancel={@is_held = false}
     >
-      <svg
-        viewBox="0 0 100 100"
-        preserveAspectRatio="none"
-        role="img"
-        aria-label="Every station's frequency, from start to end"
-      >
-        for station, path in @paths key station { <Line path={path}/> }
-      </svg>
+      <Drawing label="Every station's frequency, from start to end">
+        for station, path in @paths key station { <path class="line" d={path}/> }
+      </Drawing>
       <div
         class="window"
         style.left="{100.0 * session.span.from / @whole.width}%"

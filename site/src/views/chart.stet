@@ -1,0 +1,216 @@
+// The chart that the analyst zooms into, with its toolbar and its key.
+import icons { Icon }
+import extra/gestures { Motion }
+import ../analysis/trace { average_at }
+import ../framing { Framing }
+import ../plot/axes { time_ticks }
+import ../plot/scene { Panel, scene_of }
+import ../session
+import ./plot_parts { Drawing, StationName, TimeAxis, ValueAxis, hue_of }
+
+// Time is counted from the onset while the chart is within this of it.
+const near_onset_seconds = 20 * 60
+
+live shown = session.recording.every_station().filter(station => not session.hidden.has(station))
+live picture = scene_of(session.recording, session.outlines, @shown, session.members, session.span)
+
+live origin: Int? = origin_for(
+  session.current?.onset,
+  session.span.first(),
+  session.span.last(),
+  session.recording.rate,
+)
+
+// How far across the chart the pointer is, and the station whose name it's resting on.
+var pointer_share: F64? = none
+var spotlit: Int? = none
+live cursor = @pointer_share.map(share => session.span.sample_at(share))
+
+fn origin_for(onset: Int?, first: Int, last: Int, rate: Int) -> Int? {
+  sample = try onset
+  if max(sample - first, last - sample) <= near_onset_seconds * rate { sample } else { none }
+}
+
+pub view Chart() {
+  <div class="chart">
+    <Toolbar/>
+    <Surface/>
+    <Key/>
+  </div>
+}
+
+view Toolbar() {
+  <div class="toolbar">
+    <div class="segmented" role="group" aria-label="Show">
+      for choice in Framing.all {
+        <button
+          aria-pressed={
+            session.span == session.span_for(choice)
+              and (choice == :everything or session.current is not none)
+          }
+          disabled={session.current is none and choice != :everything}
+          on.click={session.frame(choice)}
+        >
+          {choice.label}
+        </button>
+      }
+    </div>
+    <div class="row end">
+      <button
+        class="ghost icon"
+        aria-label="Zoom in"
+        data-tip="Zoom in"
+        disabled={not session.span.can_zoom_in()}
+        on.click={session.zoom(2.0, zoom_anchor())}
+      >
+        <Icon name={icons.zoom_in}/>
+      </button>
+      <button
+        class="ghost icon"
+        aria-label="Zoom out"
+        data-tip="Zoom out"
+        disabled={not session.span.can_zoom_out(session.recording.sample_count)}
+        on.click={session.zoom(0.5, zoom_anchor())}
+      >
+        <Icon name={icons.zoom_out}/>
+      </button>
+    </div>
+  </div>
+}
+
+// The buttons close in on the onset while that's in sight, since it's what she came to see.
+fn zoom_anchor() -> F64 {
+  if session.current?.onset is some(onset) and session.span.shows(onset) {
+    session.span.percent(onset) / 100.0
+  } else {
+    0.5
+  }
+}
+
+fn follow(motion: Motion, width: F64) {
+  session.pan(-motion.dx / width)
+  session.zoom(motion.scale, motion.x / width)
+}
+
+// The wheel by itself still scrolls the page.
+fn turn_wheel(event: PointerEvent) {
+  if not (event.ctrl or event.meta or event.dx.abs() > event.dy.abs()) { return }
+  event.prevent_default()
+  follow(gestures.wheel(event), event.width)
+}
+
+fn press_key(event: KeyEvent) {
+  if event.ctrl or event.meta or event.alt { return }
+  match event.key {
+    "ArrowLeft" => session.pan(-0.1)
+    "ArrowRight" => session.pan(0.1)
+    "+" | "=" => session.zoom(2.0, zoom_anchor())
+    "-" => session.zoom(0.5, zoom_anchor())
+    else => return
+  }
+
+  event.prevent_default()
+}
+
+view Surface() {
+  var pointers = gestures.Pointers.new()
+
+  fn move(event: PointerEvent) {
+    @pointer_share = event.x / event.width
+    if @pointers.move(event) is some(motion) { follow(motion, event.width) }
+  }
+
+  <div
+    class="surface"
+    tabindex="0"
+    role="group"
+    aria-label="Chart"
+    on.pointerdown={
+      @pointers.press(event)
+      @pointer_share = event.x / event.width
+    }
+    on.pointermove={move(event)}
+    on.pointerup={@pointers.lift(event)}
+    on.pointercancel={@pointers.cancel(event)}
+    on.pointerleave={if not event.touch { @pointer_share = none }}
+    on.dblclick={session.zoom(3.0, event.x / event.width)}
+    on.wheel={turn_wheel(event)}
+    on.keydown={press_key(event)}
+  >
+    <FrequencyPanel/>
+    <SwingPanel/>
+    if @cursor is some(sample) and session.span.shows(sample) {
+      <div class="cursor" style.left="{session.span.percent(sample)}%">
+        <span>{session.recording.clock_at(sample)}</span>
+      </div>
+    }
+    <TimeAxis ticks={time_ticks(session.recording, session.span, @origin)}/>
+  </div>
+}
+
+view FrequencyPanel() {
+  <div class="panel frequency">
+    <h3>"Frequency" <small>"Hz"</small></h3>
+    <ValueAxis ticks={@picture.frequency.scale.ticks(6, 1.0)}/>
+    <Drawing label="Each station's frequency, and the common frequency">
+      <StationLines panel={@picture.frequency}/>
+      if @picture.common_path is some(path) { <path class="line common" d={path}/> }
+    </Drawing>
+  </div>
+}
+
+view SwingPanel() {
+  <div class="panel swings">
+    <h3>"Swings" <small>"each station less the common frequency, mHz"</small></h3>
+    if @picture.swings is some(panel) {
+      <ValueAxis ticks={panel.scale.ticks(4, 0.001)}/>
+      <Drawing label="Each station's distance from the common frequency">
+        <StationLines panel={panel}/>
+      </Drawing>
+    } else if session.members.is_empty() {
+      <p>"There's no sound station to take a common frequency from."</p>
+    } else {
+      <p>"Zoom in to 20 minutes or less to see the swings."</p>
+    }
+  </div>
+}
+
+view StationLines(panel: Panel) {
+  for line in panel.lines {
+    <path
+      class="line station"
+      class.faded={@spotlit is some(station) and station != line.station and @shown.has(station)}
+      style.--hue={hue_of(line.station)}
+      d={line.path}
+    />
+  }
+}
+
+// Names the lines, gives their readings under the pointer, and hides or shows each station.
+view Key() {
+  <div class="key">
+    for station, it in session.recording.stations key station {
+      <button
+        class="plain"
+        aria-label="Show {it.name}"
+        aria-pressed={not session.hidden.has(station)}
+        on.click={session.toggle_hidden(station)}
+        on.pointerenter={if not event.touch { @spotlit = station }}
+        on.pointerleave={@spotlit = none}
+      >
+        <StationName station={station}/>
+        <small>
+          if @cursor is some(sample) { {it.hertz(sample)?.to_fixed(3) else "missed"} }
+        </small>
+      </button>
+    }
+    <div>
+      <span class="station-name"><i></i>"Common"</span>
+      <small>
+        if @cursor is some(sample) {
+          {average_at(session.recording, session.members, sample)?.to_fixed(3) else "missed"}
+        }
+      </small>
+    </div>
+  </div>
+}
