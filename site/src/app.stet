@@ -6,6 +6,7 @@ import ./session
 import ./views/chart { Chart }
 import ./views/day_strip { DayStrip }
 import ./views/disturbance_list { DisturbanceList }
+import ./views/overview { Figures, Heading, LeftOutNote, NothingFound }
 import ./wording
 
 view Page() {
@@ -16,11 +17,26 @@ view Page() {
       <DayStrip/>
       <div class="desk">
         <DisturbanceList/>
-        <main><section class="sheet"><Chart/></section></main>
+        <Findings/>
       </div>
     }
     <tooltips.Tooltips/>
   </uploads.DropZone>
+}
+
+view Findings() {
+  <main>
+    <section class="sheet">
+      if session.current is some(found) {
+        <Heading found={found}/>
+        <Figures found={found}/>
+      } else {
+        <NothingFound/>
+      }
+      <Chart/>
+      if session.current is some(found) { <LeftOutNote found={found}/> }
+    </section>
+  </main>
 }
 
 fn open_files(files: List<File>) {

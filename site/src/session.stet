@@ -1,7 +1,9 @@
 // What's open, what was found in it, and what the analyst is looking at.
 import ./analysis/disturbances { Disturbance, find_disturbances }
+import ./analysis/fall { first_slope }
 import ./analysis/sighting { Threshold }
 import ./analysis/study { Study }
+import ./analysis/trace { Line }
 import ./framing { Framing, most_notable }
 import ./plot/series { Outline }
 import ./plot/span { Span }
@@ -20,6 +22,16 @@ pub live disturbances = find_disturbances(@recording, @threshold)
 
 pub var current: Study? = none
 pub live selected = @current?.disturbance.id
+
+// How long after the onset the initial slope is measured over.
+pub var slope_ms = 1000
+pub live slope_samples = @slope_ms * @recording.rate / 1000
+
+pub live slope: Line? = if @current is some(found) {
+  first_slope(found.common, found.onset, @slope_samples)
+} else {
+  none
+}
 
 // The studies of the disturbances that several stations saw, by id. They're filled in one at a
 // time, since a rough day may have hundreds.
@@ -88,6 +100,14 @@ pub fn select(id: Int?) {
   @current = id.map(it => study_of(it))
   frame(if @framing == :everything { :swings } else { @framing })
 }
+
+// Goes to an earlier or a later disturbance, if there is one.
+pub fn step(by: Int) {
+  id = (@selected else return) + by
+  if 0 <= id < @disturbances.size { select(id) }
+}
+
+pub fn set_slope_ms(ms: Int) { @slope_ms = ms }
 
 pub fn frame(chosen: Framing) {
   @framing = chosen

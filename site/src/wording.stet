@@ -1,5 +1,6 @@
 // How figures and findings are put into words, so that every part of the page says them alike.
-import ./analysis/sighting { Sighting }
+import ./analysis/sighting { Sighting, jump_seconds }
+import ./analysis/study { LeftOut }
 import ./readings/recording { Recording }
 
 // With a real minus sign, and none on a number that rounds to zero.
@@ -50,6 +51,29 @@ pub fn seen_at(recording: Recording, sighting: Sighting) -> Text {
     :grid_wide => "{sighting.along.size} of {sighting.reporting} stations"
     :regional => "{sighting.witnesses().size} of {sighting.reporting} stations"
     :one_station => "{list(recording.names(sighting.witnesses()))} only"
+  }
+}
+
+// Why a disturbance is called what it is.
+pub fn explanation(recording: Recording, sighting: Sighting, threshold: Int) -> Text {
+  jump = "by {threshold / 1000} mHz or more in {jump_seconds} s"
+  names = list(recording.names(sighting.witnesses()))
+  match sighting.scope {
+    :grid_wide => "{seen_at(recording, sighting)} {if sighting.direction == :fall { "fell" } else { "rose" }} together, {jump}."
+    :regional => "{names} moved {jump}. No more than half of the stations moved the same way, so it isn't called grid-wide."
+    :one_station if sighting.reporting == 1 =>
+      "{names} moved {jump}, but no other station was reporting, so nothing bears it out."
+    :one_station => "Only {names} moved {jump}. It may be the meter or something close by, so it isn't called grid-wide."
+  }
+}
+
+pub fn left_out(recording: Recording, it: LeftOut) -> Text {
+  name = recording.stations[it.station].name
+  match it.reason {
+    :no_readings => "{name}, which had no readings"
+    :saw_nothing => "{name}, which hardly moved"
+    :glitched(sample) => "{name}, which jumped by itself at {recording.clock_at(sample)}"
+    :jumped_alone => "{name}, to show what the rest did"
   }
 }
 

@@ -6,6 +6,7 @@ import ../framing { Framing }
 import ../plot/axes { time_ticks }
 import ../plot/scene { Panel, scene_of }
 import ../session
+import ./marks { FallLines, FallMarks }
 import ./plot_parts { Drawing, StationName, TimeAxis, ValueAxis, hue_of }
 
 // Time is counted from the onset while the chart is within this of it.
@@ -155,7 +156,15 @@ view FrequencyPanel() {
     <Drawing label="Each station's frequency, and the common frequency">
       <StationLines panel={@picture.frequency}/>
       if @picture.common_path is some(path) { <path class="line common" d={path}/> }
+      if session.current?.fall is some(it) { <FallLines it={it} scale={@picture.frequency.scale}/> }
     </Drawing>
+    if session.current is some(found) and found.fall is some(it) {
+      <FallMarks
+        it={it}
+        direction={found.disturbance.sighting.direction}
+        scale={@picture.frequency.scale}
+      />
+    }
   </div>
 }
 

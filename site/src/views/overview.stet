@@ -1,0 +1,138 @@
+// The heading of the selected disturbance, and its main figures.
+import icons { Icon }
+import ../analysis/fall { Fall }
+import ../analysis/sighting { jump_seconds }
+import ../analysis/study { Study }
+import ../analysis/trace { Point }
+import ../session
+import ../wording
+
+const slope_windows_ms: List<Int> = [500, 1000, 2000]
+
+// A planted incident belongs to a disturbance that's found within this time of it.
+const story_seconds = 30
+
+pub view Heading(found: Study) {
+  id = found.disturbance.id
+
+  <header class="heading">
+    <hgroup>
+      <h2>
+        "{wording.kind(found.disturbance.sighting)} at {session.recording.clock_at(found.onset)}"
+      </h2>
+      <p>{wording.explanation(session.recording, found.disturbance.sighting, session.threshold)}</p>
+      if session.source is some(source) {
+        for incident in source.incidents key incident.sample {
+          if (incident.sample - found.onset).abs() <= story_seconds * session.recording.rate {
+            <p class="story">"What was made up: {incident.story}"</p>
+          }
+        }
+      }
+    </hgroup>
+    <button
+      class="ghost icon"
+      aria-label="Previous disturbance"
+      data-tip="Previous disturbance"
+      disabled={id == 0}
+      on.click={session.step(-1)}
+    >
+      <Icon name={icons.chevron_left}/>
+    </button>
+    <button
+      class="ghost icon"
+      aria-label="Next disturbance"
+      data-tip="Next disturbance"
+      disabled={id + 1 >= session.disturbances.size}
+      on.click={session.step(1)}
+    >
+      <Icon name={icons.chevron_right}/>
+    </button>
+  </header>
+}
+
+pub view NothingFound() {
+  <header class="heading">
+    <hgroup>
+      <h2>"No disturbances"</h2>
+      <p>
+        "No station moved by {session.threshold / 1000} mHz in {jump_seconds} s. You can still zoom and measure, or look for smaller jumps."
+      </p>
+    </hgroup>
+  </header>
+}
+
+pub view Figures(found: Study) {
+  if found.fall is some(it) {
+    is_fall = found.disturbance.sighting.direction == :fall
+    <dl class="figures">
+      <Slope/>
+      <div>
+        <dt>
+          if is_fall { "Lowest point" } else { "Highest point" }
+        </dt>
+        <dd class="figure">{wording.hertz(it.extreme.hertz)}</dd>
+        <dd>"{wording.change(it.change_hertz())}, after {since_onset(it, it.extreme)}"</dd>
+        if it.is_cut_short {
+          <dd class="warning">"So far. It hadn't been seen to turn."</dd>
+        }
+      </div>
+      <Recovery found={found} label="Halfway back" reached={it.half_back}/>
+      <Recovery found={found} label="90% back" reached={it.nine_tenths_back}/>
+    </dl>
+  } else if found.disturbance.sighting.scope == :grid_wide {
+    <p class="alert warning">
+      "There are no sound readings round its start, so it can't be measured."
+    </p>
+  }
+}
+
+fn since_onset(it: Fall, point: Point) -> Text {
+  wording.duration(session.recording.seconds_in(point.sample - it.onset))
+}
+
+view Slope() {
+  <div>
+    <dt>"Initial slope"</dt>
+    <dd class="figure">
+      if session.slope is some(line) {
+        {wording.slope(line.hertz_per_second(session.recording.rate))}
+      } else {
+        "Unknown"
+      }
+    </dd>
+    <dd>
+      if session.slope is none { "readings are missing in the first " } else { "over the first " }
+      <select
+        aria-label="Slope window"
+        value={session.slope_ms}
+        on.change={session.set_slope_ms(value)}
+      >
+        for ms in slope_windows_ms { <option value="{ms}">"{F64(ms) / 1000.0} s"</option> }
+      </select>
+    </dd>
+  </div>
+}
+
+view Recovery(found: Study, label: Str, reached: Point?) {
+  <div>
+    <dt>{label}</dt>
+    if reached is some(point) {
+      <dd class="figure">
+        {wording.duration(session.recording.seconds_in(point.sample - found.onset))}
+      </dd>
+      <dd>"at {wording.hertz(point.hertz)}"</dd>
+    } else {
+      <dd class="figure">"Not yet"</dd>
+      <dd>
+        "after {wording.duration(session.recording.seconds_in(found.common.end() - found.onset))}"
+      </dd>
+    }
+  </div>
+}
+
+pub view LeftOutNote(found: Study) {
+  if not found.left_out.is_empty() {
+    reasons = found.left_out.map(it => wording.left_out(session.recording, it))
+    <p class="left-out">"The common frequency leaves out {reasons.join("; and ")}."</p>
+  }
+}
