@@ -45,6 +45,13 @@ pub var hidden = Set<Int>()
 
 pub var span = Span.whole(0)
 
+// The samples between which the analyst is measuring.
+pub data Ruler { from: Int, to: Int } where from <= to
+
+pub fn Ruler.between(a: Int, b: Int) -> Ruler { Ruler { from: min(a, b), to: max(a, b) } }
+
+pub var ruler: Ruler? = none
+
 // The ready-made view that was last chosen. It's kept from one disturbance to the next.
 var framing = Framing.swings
 
@@ -98,6 +105,7 @@ fn nearest_to(sample: Int) -> Int? {
 
 pub fn select(id: Int?) {
   @current = id.map(it => study_of(it))
+  @ruler = none
   frame(if @framing == :everything { :swings } else { @framing })
 }
 
@@ -108,6 +116,8 @@ pub fn step(by: Int) {
 }
 
 pub fn set_slope_ms(ms: Int) { @slope_ms = ms }
+
+pub fn set_ruler(next: Ruler?) { @ruler = next }
 
 pub fn frame(chosen: Framing) {
   @framing = chosen

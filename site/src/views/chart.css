@@ -2,6 +2,7 @@
 .toolbar .row { --gap: 0.25rem; margin-inline-start: auto }
 .surface { position: relative; margin: 0.75rem 0.75rem 0 3.1rem; cursor: grab; touch-action: pan-y; user-select: none }
 .surface:active { cursor: grabbing }
+.surface.measuring { cursor: crosshair }
 .panel { position: relative; border-bottom: 1px solid var(--border) }
 .frequency { height: clamp(14rem, 31vh, 26rem) }
 .swings { height: clamp(7rem, 14vh, 12rem); margin-top: 0.5rem }

@@ -8,6 +8,7 @@ import ../plot/scene { Panel, scene_of }
 import ../session
 import ./marks { FallLines, FallMarks }
 import ./plot_parts { Drawing, StationName, TimeAxis, ValueAxis, hue_of }
+import ./ruler { RulerLines, RulerReadout }
 
 // Time is counted from the onset while the chart is within this of it.
 const near_onset_seconds = 20 * 60
@@ -35,6 +36,7 @@ fn origin_for(onset: Int?, first: Int, last: Int, rate: Int) -> Int? {
 pub view Chart() {
   <div class="chart">
     <Toolbar/>
+    if session.ruler is some(it) { <RulerReadout it={it}/> }
     <Surface/>
     <Key/>
   </div>
@@ -57,6 +59,9 @@ view Toolbar() {
       }
     </div>
     <div class="row end">
+      <button aria-pressed={session.ruler is not none} on.click={ruler.toggle()}>
+        <Icon name={icons.ruler}/>"Measure"
+      </button>
       <button
         class="ghost icon"
         aria-label="Zoom in"
@@ -107,6 +112,7 @@ fn press_key(event: KeyEvent) {
     "ArrowRight" => session.pan(0.1)
     "+" | "=" => session.zoom(2.0, zoom_anchor())
     "-" => session.zoom(0.5, zoom_anchor())
+    "Escape" => ruler.cancel_drag()
     else => return
   }
 
@@ -116,23 +122,34 @@ fn press_key(event: KeyEvent) {
 view Surface() {
   var pointers = gestures.Pointers.new()
 
+  // While the ruler is out, one pointer draws it. Two fingers still move and zoom the chart.
+  fn press(event: PointerEvent) {
+    @pointer_share = event.x / event.width
+    if event.button != 0 { return }
+    @pointers.press(event)
+    if @pointers.count() == 1 { ruler.begin_drag(event) } else { ruler.cancel_drag() }
+  }
+
   fn move(event: PointerEvent) {
     @pointer_share = event.x / event.width
-    if @pointers.move(event) is some(motion) { follow(motion, event.width) }
+    motion = @pointers.move(event) else return
+    if session.ruler is none or motion.pointer_count > 1 {
+      follow(motion, event.width)
+    } else {
+      ruler.continue_drag(event)
+    }
   }
 
   <div
     class="surface"
+    class.measuring={session.ruler is not none}
     tabindex="0"
     role="group"
     aria-label="Chart"
-    on.pointerdown={
-      @pointers.press(event)
-      @pointer_share = event.x / event.width
-    }
+    on.pointerdown={press(event)}
     on.pointermove={move(event)}
-    on.pointerup={@pointers.lift(event)}
-    on.pointercancel={@pointers.cancel(event)}
+    on.pointerup={@pointers.lift(event); ruler.end_drag()}
+    on.pointercancel={@pointers.cancel(event); ruler.cancel_drag()}
     on.pointerleave={if not event.touch { @pointer_share = none }}
     on.dblclick={session.zoom(3.0, event.x / event.width)}
     on.wheel={turn_wheel(event)}
@@ -157,6 +174,7 @@ view FrequencyPanel() {
       <StationLines panel={@picture.frequency}/>
       if @picture.common_path is some(path) { <path class="line common" d={path}/> }
       if session.current?.fall is some(it) { <FallLines it={it} scale={@picture.frequency.scale}/> }
+      if session.ruler is some(it) { <RulerLines it={it} scale={@picture.frequency.scale}/> }
     </Drawing>
     if session.current is some(found) and found.fall is some(it) {
       <FallMarks
