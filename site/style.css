@@ -26,6 +26,10 @@ body { background: var(--sidebar); font-variant-numeric: tabular-nums }
 .desk main { display: grid; grid-template-columns: minmax(0, 1fr); gap: 1.25rem; padding: 0 }
 
 .sheet { padding: 1rem 1.25rem; border: 1px solid var(--border); border-radius: 12px; background: var(--card) }
+.sheet > hgroup { margin-bottom: 0.75rem }
+.sheet > hgroup h2 { margin: 0; font-size: 1.2rem }
+.sheet > hgroup p { max-width: 52rem; margin: 0.1rem 0 0; font-size: 0.93rem }
+.footnote { margin: 0.6rem 0 0; color: var(--muted-foreground); font-size: 0.85rem }
 
 @media (width < 62rem) {
   .page, .sheet { padding-inline: 0.75rem }

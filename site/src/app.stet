@@ -3,6 +3,7 @@ import uploads
 import widgets/tooltips
 import ./loading
 import ./session
+import ./views/arrival_table { Arrivals }
 import ./views/chart { Chart }
 import ./views/day_strip { DayStrip }
 import ./views/disturbance_list { DisturbanceList }
@@ -36,6 +37,9 @@ view Findings() {
       <Chart/>
       if session.current is some(found) { <LeftOutNote found={found}/> }
     </section>
+    if session.current is some(found) and found.disturbance.sighting.scope == :grid_wide {
+      <Arrivals found={found}/>
+    }
   </main>
 }
 
