@@ -8,6 +8,7 @@ import ./views/chart { Chart }
 import ./views/day_strip { DayStrip }
 import ./views/disturbance_list { DisturbanceList }
 import ./views/overview { Figures, Heading, LeftOutNote, NothingFound }
+import ./views/swing_cards { SwingCards }
 import ./wording
 
 view Page() {
@@ -37,8 +38,10 @@ view Findings() {
       <Chart/>
       if session.current is some(found) { <LeftOutNote found={found}/> }
     </section>
-    if session.current is some(found) and found.disturbance.sighting.scope == :grid_wide {
-      <Arrivals found={found}/>
+    if session.current is some(found) {
+      scope = found.disturbance.sighting.scope
+      if scope != :one_station { <SwingCards found={found}/> }
+      if scope == :grid_wide { <Arrivals found={found}/> }
     }
   </main>
 }

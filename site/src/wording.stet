@@ -1,6 +1,8 @@
 // How figures and findings are put into words, so that every part of the page says them alike.
+import ./analysis/decay { Decay, Verdict, fewest_good_swings }
 import ./analysis/sighting { Sighting, jump_seconds }
 import ./analysis/study { LeftOut }
+import ./analysis/swings { Mode }
 import ./readings/recording { Recording }
 
 // With a real minus sign, and none on a number that rounds to zero.
@@ -75,6 +77,55 @@ pub fn left_out(recording: Recording, it: LeftOut) -> Text {
     :glitched(sample) => "{name}, which jumped by itself at {recording.clock_at(sample)}"
     :jumped_alone => "{name}, to show what the rest did"
   }
+}
+
+pub fn damping_percent(it: Decay) -> Text { (F64(it.damping_permille) / 10.0).to_fixed(1) }
+
+// The decay and what it rests on, or else why it isn't quoted.
+pub fn decay_finding(verdict: Verdict) -> Text {
+  good = verdict.count(:good)
+  tally =
+    "{good} of {(good + verdict.count(:poor)).with_noun("clear full swing", "clear full swings")}"
+  match verdict.finding {
+    :quoted(it) => "Its height {halving(it)}. The model fits {tally} well."
+    :withheld(:too_few_swings) =>
+      "The model fits {tally} well, and it takes {fewest_good_swings} to quote a decay."
+    :withheld(:poor_fit) => "The model fits only {tally} well, which is too poor to quote a decay. The period is rough too."
+  }
+}
+
+// Within a tenth of a percent of no damping, the time would mostly be noise.
+fn halving(it: Decay) -> Text {
+  if it.damping_permille is -1 | 0 { return "hardly changes" }
+  time = duration(F64(2).ln() / it.per_second.abs())
+  if it.per_second > 0.0 { "halves every {time}" } else { "doubles every {time}" }
+}
+
+// Who moves with whom. The group with the first station is named first, whichever is the wider.
+pub fn sides(recording: Recording, mode: Mode) -> Text {
+  groups =
+    [mode.stations_on(:along), mode.stations_on(:against)].filter(it => not it.is_empty()).sorted()
+  main = match groups {
+    [first, second] =>
+      "{subject(recording, first, "swings", "swing")} against {list(recording.names(second))}."
+    else => "{subject(recording, mode.stations_on(:along), "swings by itself", "swing together")}."
+  }
+
+  var sentences: List<Text> = [main]
+  (between, still) = (mode.stations_on(:between), mode.stations_on(:still))
+  if not between.is_empty() {
+    sentences.push("{subject(recording, between, "is", "are")} out of step with that.")
+  }
+
+  if not still.is_empty() {
+    sentences.push("{subject(recording, still, "takes", "take")} little part.")
+  }
+
+  sentences.join(" ")
+}
+
+fn subject(recording: Recording, stations: [Int], singular: Str, plural: Str) -> Text {
+  "{list(recording.names(stations))} {if stations.size == 1 { singular } else { plural }}"
 }
 
 pub fn summary(recording: Recording) -> Text {

@@ -1,3 +1,4 @@
+.arrivals { --background: var(--card) }
 .place { font-weight: 600 }
 .ties { color: var(--muted-foreground) }
 .track { position: relative; display: block; width: clamp(9rem, 22vw, 22rem); height: 0.6rem; border-right: 1px solid var(--border); background: linear-gradient(to right, var(--border) 1px, transparent 1px) 0 0 / calc(100% / var(--samples)) 100%, linear-gradient(var(--border), var(--border)) 0 50% / 100% 1px no-repeat }

@@ -148,8 +148,14 @@ view Surface() {
     aria-label="Chart"
     on.pointerdown={press(event)}
     on.pointermove={move(event)}
-    on.pointerup={@pointers.lift(event); ruler.end_drag()}
-    on.pointercancel={@pointers.cancel(event); ruler.cancel_drag()}
+    on.pointerup={
+      @pointers.lift(event)
+      ruler.end_drag()
+    }
+    on.pointercancel={
+      @pointers.cancel(event)
+      ruler.cancel_drag()
+    }
     on.pointerleave={if not event.touch { @pointer_share = none }}
     on.dblclick={session.zoom(3.0, event.x / event.width)}
     on.wheel={turn_wheel(event)}

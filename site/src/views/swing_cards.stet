@@ -1,0 +1,81 @@
+// A card for each swing: its period and decay, how well they fit, and who moves with whom.
+import icons { Icon }
+import ../analysis/study { Study }
+import ../analysis/swings { Mode }
+import ../session
+import ../wording
+import ./swing_pictures { FitPicture, ShapePicture }
+
+pub view SwingCards(found: Study) {
+  var is_moving = false
+
+  <section class="sheet modes">
+    <hgroup>
+      <h2>"How the regions swung"</h2>
+      <p>{introduction(found)}</p>
+    </hgroup>
+    if found.swings is some(swings) and not swings.modes.is_empty() {
+      <button
+        class="small set-swinging"
+        aria-pressed={@is_moving}
+        on.click={@is_moving = not @is_moving}
+      >
+        <Icon name={if @is_moving { icons.pause } else { icons.play }}/>"Set them swinging"
+      </button>
+      for i, mode in swings.modes key i {
+        <Card
+          mode={mode}
+          start_seconds={session.recording.seconds_in(swings.first_sample - found.onset)}
+          is_moving={@is_moving}
+        />
+      }
+    }
+  </section>
+}
+
+fn introduction(found: Study) -> Text {
+  swings = found.swings
+    else return "There aren't enough unbroken readings from two stations to fit a swing."
+  gapped =
+    session.recording.names(found.members.filter(station => not swings.stations.has(station)))
+  without = if gapped.is_empty() {
+    ""
+  } else {
+    " Gaps in the readings keep {wording.list(gapped)} out of the fit."
+  }
+
+  seconds = "{swings.seconds.to_fixed(0)} s"
+  if swings.modes.is_empty() {
+    "With the common frequency taken out, no swing stands clear of the noise in the next {seconds}.{without}"
+  } else {
+    "With the common frequency taken out, {swings.modes.size.with_noun("swing stands", "swings stand")} clear of the noise in the next {seconds}. One with a damping ratio under 5% dies out too slowly.{without}"
+  }
+}
+
+view Card(mode: Mode, start_seconds: F64, is_moving: Bool) {
+  <article class="mode">
+    <header>
+      <h3>
+        "Every {mode.period_seconds.to_fixed(2)} s"
+        <small>"{(1.0 / mode.period_seconds).to_fixed(2)} Hz"</small>
+      </h3>
+      if mode.verdict.decay() is some(it) {
+        <strong>"{wording.damping_percent(it).replace("-", "−")}% damping"</strong>
+      }
+      match mode.verdict.decay()?.pace() {
+        some(:fast_enough) => <span class="badge success">"Dies out fast enough"</span>
+        some(:too_slow) => <span class="badge danger">"Dies out too slowly"</span>
+        some(:growing) => <span class="badge danger">"Doesn't die out"</span>
+        none => <span class="badge">"Decay not quoted"</span>
+      }
+    </header>
+    <div class="fit">
+      <p class="decay">{wording.decay_finding(mode.verdict)}</p>
+      <FitPicture mode={mode} start_seconds={start_seconds}/>
+    </div>
+    <div class="shape">
+      <p class="sides">{wording.sides(session.recording, mode)}</p>
+      <ShapePicture mode={mode} is_moving={is_moving}/>
+    </div>
+  </article>
+}
