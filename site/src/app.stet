@@ -1,4 +1,3 @@
-import icons { Icon }
 import uploads
 import widgets/tooltips
 import ./loading
@@ -7,12 +6,12 @@ import ./views/arrival_table { Arrivals }
 import ./views/chart { Chart }
 import ./views/day_strip { DayStrip }
 import ./views/disturbance_list { DisturbanceList }
+import ./views/masthead { Masthead }
 import ./views/overview { Figures, Heading, LeftOutNote, NothingFound }
 import ./views/swing_cards { SwingCards }
-import ./wording
 
 view Page() {
-  <uploads.DropZone class="page" on.files={open_files(value)}>
+  <uploads.DropZone class="page" on.files={loading.open(value)}>
     <Masthead/>
     <Notices/>
     if session.source is not none {
@@ -46,10 +45,6 @@ view Findings() {
   </main>
 }
 
-fn open_files(files: List<File>) {
-  if not files.is_empty() { loading.open_files(files) }
-}
-
 view Notices() {
   <p class="busy" role="status">
     if loading.open_files.running {
@@ -71,23 +66,4 @@ view Notices() {
       </ul>
     </div>
   }
-}
-
-view Masthead() {
-  <header class="masthead">
-    <hgroup>
-      <h1>"After the Generator Trips"</h1>
-      if session.source is some(source) {
-        <p><strong>{source.title}</strong>" · {wording.summary(session.recording)}"</p>
-      }
-    </hgroup>
-    <div class="row">
-      <button class="ghost" on.click={loading.make_up_day()}>
-        <Icon name={icons.dices}/>"Make up a day"
-      </button>
-      <uploads.FileButton class="primary" accept=".csv,.tsv,.txt" on.files={open_files(value)}>
-        <Icon name={icons.folder_open}/>"Open readings"
-      </uploads.FileButton>
-    </div>
-  </header>
 }

@@ -35,6 +35,11 @@ pub action make_up_day() {
 data NamedText { name: Text, text: Text }
 type Outcome = opened(Assembled) | refused(Text)
 
+// A paste or a drop may have no files in it.
+pub fn open(files: List<File>) {
+  if not files.is_empty() { open_files(files) }
+}
+
 pub action open_files(files: List<File>) {
   restart if running
 

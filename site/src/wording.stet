@@ -1,5 +1,5 @@
 // How figures and findings are put into words, so that every part of the page says them alike.
-import ./analysis/decay { Decay, Verdict, fewest_good_swings }
+import ./analysis/decay { Decay, Pace, Verdict, fewest_good_swings }
 import ./analysis/sighting { Sighting, jump_seconds }
 import ./analysis/study { LeftOut }
 import ./analysis/swings { Mode }
@@ -80,6 +80,13 @@ pub fn left_out(recording: Recording, it: LeftOut) -> Text {
 }
 
 pub fn damping_percent(it: Decay) -> Text { (F64(it.damping_permille) / 10.0).to_fixed(1) }
+
+pub table pace(of: Pace?) -> Str {
+  some(:fast_enough) => "Dies out fast enough"
+  some(:too_slow)    => "Dies out too slowly"
+  some(:growing)     => "Doesn't die out"
+  none               => "Decay not quoted"
+}
 
 // The decay and what it rests on, or else why it isn't quoted.
 pub fn decay_finding(verdict: Verdict) -> Text {

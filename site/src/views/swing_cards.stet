@@ -62,12 +62,14 @@ view Card(mode: Mode, start_seconds: F64, is_moving: Bool) {
       if mode.verdict.decay() is some(it) {
         <strong>"{wording.damping_percent(it).replace("-", "−")}% damping"</strong>
       }
-      match mode.verdict.decay()?.pace() {
-        some(:fast_enough) => <span class="badge success">"Dies out fast enough"</span>
-        some(:too_slow) => <span class="badge danger">"Dies out too slowly"</span>
-        some(:growing) => <span class="badge danger">"Doesn't die out"</span>
-        none => <span class="badge">"Decay not quoted"</span>
-      }
+      pace = mode.verdict.decay()?.pace()
+      <span
+        class="badge"
+        class.success={pace == :fast_enough}
+        class.danger={pace is some(:too_slow | :growing)}
+      >
+        {wording.pace(pace)}
+      </span>
     </header>
     <div class="fit">
       <p class="decay">{wording.decay_finding(mode.verdict)}</p>

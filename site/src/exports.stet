@@ -1,0 +1,102 @@
+// The two files that the page offers: its findings, and the readings round one disturbance.
+import csv
+import ./analysis/fall { first_slope }
+import ./analysis/disturbances { Disturbance }
+import ./analysis/study { Study }
+import ./analysis/swings { Mode }
+import ./analysis/trace { Point }
+import ./readings/recording { Recording, clock }
+import ./wording
+
+const excerpt_lead_seconds = 30
+
+const disturbance_columns: List<Text> = ["Number", "Time", "Kind", "Seen at"]
+
+const fall_columns: List<Text> = [
+  "Initial slope (mHz/s)", "Slope window (s)", "Extreme (Hz)", "Extreme after (s)", "Seen to turn",
+  "Halfway back (s)", "90% back (s)", "First arrival",
+]
+
+const swing_columns: List<Text> = ["Swing period (s)", "Damping ratio (%)", "Decay", "Sides"]
+
+// A row for each swing, or one for a disturbance that has none.
+pub fn findings_csv(
+  recording: Recording,
+  disturbances: [Disturbance],
+  studies: Map<Int, Study>,
+  slope_samples: Int,
+) -> Text {
+  var out = csv.Writer.for_people(',')
+  out.write_row(disturbance_columns + fall_columns + swing_columns)
+  for disturbance in disturbances {
+    found = studies.get(disturbance.id)
+    cells = disturbance_cells(recording, disturbance, found?.onset else disturbance.first_sample)
+      + (fall_cells(recording, found, slope_samples) else List.filled(fall_columns.size, ""))
+    modes = found?.modes() else []
+    if modes.is_empty() { out.write_row(cells + List.filled(swing_columns.size, "")) }
+    for mode in modes { out.write_row(cells + swing_cells(recording, mode)) }
+  }
+
+  out.take_text()
+}
+
+fn disturbance_cells(recording: Recording, disturbance: Disturbance, onset: Int) -> List<Text> {
+  sighting = disturbance.sighting
+  [
+    "{disturbance.id + 1}",
+    timestamp(recording, onset),
+    wording.kind(sighting),
+    wording.seen_at(recording, sighting),
+  ]
+}
+
+fn fall_cells(recording: Recording, maybe: read Study?, slope_samples: Int) -> List<Text>? {
+  found = try maybe
+  it = try found.fall
+  slope = first_slope(found.common, found.onset, slope_samples)?.hertz_per_second(recording.rate)
+  first =
+    recording.names(found.arrivals.filter(row => row.place == 1).map(row => row.arrival.station))
+  [
+    slope.map(value => (1000.0 * value).to_fixed(1)) else "",
+    recording.seconds_in(slope_samples).to_fixed(2),
+    it.extreme.hertz.to_fixed(3),
+    seconds_to(recording, found, it.extreme),
+    if it.is_cut_short { "no" } else { "yes" },
+    seconds_to(recording, found, it.half_back),
+    seconds_to(recording, found, it.nine_tenths_back),
+    if first.size > 1 { "{wording.list(first)} (tied)" } else { wording.list(first) },
+  ]
+}
+
+fn seconds_to(recording: Recording, found: Study, point: Point?) -> Text {
+  point.map(it => recording.seconds_in(it.sample - found.onset).to_fixed(1)) else ""
+}
+
+fn swing_cells(recording: Recording, mode: Mode) -> List<Text> {
+  [
+    mode.period_seconds.to_fixed(2),
+    mode.verdict.decay().map(it => wording.damping_percent(it)) else "",
+    wording.pace(mode.verdict.decay()?.pace()),
+    wording.sides(recording, mode),
+  ]
+}
+
+// The page can open this again, so it's also an example of the format.
+pub fn readings_csv(recording: Recording, found: Study) -> Text {
+  var out = csv.Writer.for_people(',')
+  heading: List<Text> = ["Time"]
+  out.write_row(heading + recording.names(recording.every_station()))
+  for sample in max(found.onset - excerpt_lead_seconds * recording.rate, 0)..found.common.end() {
+    out.write_cell(timestamp(recording, sample))
+    for station in recording.stations { out.write_cell(station.hertz(sample)?.to_fixed(6) else "") }
+    out.end_row()
+  }
+
+  out.take_text()
+}
+
+fn timestamp(recording: Recording, sample: Int) -> Text {
+  ms = recording.ms_at(sample)
+  day = recording.date?.plus_days(ms / 86_400_000) else return clock(ms, 3)
+  "{day} {clock(ms, 3)}"
+}

@@ -1,0 +1,41 @@
+import csv
+import test_tabs { css }
+import time
+import ./fixtures { open_file, page_with, trip_file }
+
+test "the findings have a row for each swing, and no figure for a decay that's withheld"
+    with test_tabs {
+  (damping, decay) = each((0.0325, "3.2,Dies out too slowly"), (0.2, ",Decay not quoted"))
+  tab = page_with(trip_file(damping: damping))
+  tab.click("Download")
+  tab.click("Findings for every disturbance")
+  rows = csv.rows(tab.downloads()[0].text(), ',').map(row => row.join(","))
+  expect rows[0].starts_with("Number,Time,Kind,Seen at,Initial slope (mHz/s),") and rows.size == 3
+  expect rows[1]
+    == "1,12:00:20.000,Grid-wide fall,4 of 4 stations,-60.0,1.00,49.700,5.0,yes,35.0,59.0,"
+      + "Ayr, Bude, Crewe and Deal (tied),2.50,{decay},Ayr and Bude swing against Crewe and Deal."
+  expect rows[2] == "2,12:02:10.000,Jump at one station,Crewe only,,,,,,,,,,,,"
+}
+
+test "a disturbance's readings can be opened again, and give the same findings" with test_tabs {
+  tab = page_with(trip_file())
+  findings = css(".heading h2, .figure, .mode header, .place")
+  before = tab.texts(findings)
+  tab.click("Download")
+  tab.click("Readings round this disturbance")
+  open_file(tab, "again.csv", tab.downloads()[0].text())
+  expect tab.texts(css(".masthead strong")) == ["again.csv"]
+  expect tab.texts(findings) == before and before.size == 10
+}
+
+test "a timestamp's date moves on at midnight" {
+  recording = Recording {
+    stations: [],
+    sample_count: 0,
+    rate: 30,
+    date: time.Date.of(2027, 1, 31),
+    start_ms: 86_399_000,
+  }
+
+  expect timestamp(recording, 31) == "2027-02-01 00:00:00.033"
+}
