@@ -1,4 +1,5 @@
 import uploads
+import widgets/shortcuts
 import widgets/tooltips
 import ./loading
 import ./session
@@ -6,13 +7,33 @@ import ./views/arrival_table { Arrivals }
 import ./views/chart { Chart }
 import ./views/day_strip { DayStrip }
 import ./views/disturbance_list { DisturbanceList }
+import ./views/help { Help, Shortcut }
 import ./views/masthead { Masthead }
 import ./views/overview { Figures, Heading, LeftOutNote, NothingFound }
+import ./views/ruler
 import ./views/swing_cards { SwingCards }
 
+var is_help_open = false
+
+fn run(shortcut: Shortcut) {
+  match shortcut {
+    :previous => session.step(-1)
+    :next => session.step(1)
+    :show(framing) => session.frame(framing)
+    :measure => ruler.toggle()
+    :help => @is_help_open = true
+  }
+}
+
 view Page() {
-  <uploads.DropZone class="page" on.files={loading.open(value)}>
-    <Masthead/>
+  var keys = shortcuts.Listener()
+
+  <uploads.DropZone
+    class="page"
+    on.files={loading.open(value)}
+    on.keydown={if @keys.press(event, help.commands) is some(shortcut) { run(shortcut) }}
+  >
+    <Masthead on.help={run(:help)}/>
     <Notices/>
     if session.source is not none {
       <DayStrip/>
@@ -21,6 +42,7 @@ view Page() {
         <Findings/>
       </div>
     }
+    if @is_help_open { <Help on.close={@is_help_open = false}/> }
     <tooltips.Tooltips/>
   </uploads.DropZone>
 }

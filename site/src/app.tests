@@ -70,3 +70,36 @@ test "a file that's opened while a day is being made up is the one that's shown"
   expect tab.texts(css(".masthead strong")) == ["later.csv"]
   expect tab.count(css(".entry .size")) == 1 and tab.count(css(".entry .badge")) == 0
 }
+
+test "the keys that the help lists do what it says" {
+  tab = page_with(trip_file())
+  tab.press("?")
+  expect tab.has_text(role(:dialog), "Next disturbance")
+  tab.press("escape")
+  tab.press("1")
+  tab.press("n")
+  tab.press("n")
+  expect tab.texts(css(".heading h2")) == ["Jump at one station at 12:02:10.0"]
+  expect tab.texts(css(".toolbar [aria-pressed=true]")) == ["First seconds"]
+  tab.press("p")
+  tab.press("m")
+  expect tab.count(css(".figure")) == 4 and tab.count(css(".readout")) == 1
+}
+
+test "the help's example of a file can be opened" {
+  tab = page_with(trip_file())
+  tab.click("How it works")
+  example = tab.texts(css("dialog pre"))[0].replace(" 2027", "\n2027")
+  tab.click("Close")
+  open_file(tab, "example.csv", example)
+  expect tab.texts(css(".masthead p"))
+    == ["example.csv · 3 stations, 10 readings a second, 0.2 s from 2027-01-09"]
+  expect tab.is_visible("No disturbances") and tab.is_disabled("Download")
+}
+
+test "the page fits a phone" {
+  tab = page_with(trip_file())
+  tab.resize(360, 740)
+  tab.click("Measure")
+  expect not tab.overflows_horizontally(css("html"))
+}

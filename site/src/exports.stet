@@ -29,12 +29,12 @@ pub fn findings_csv(
   var out = csv.Writer.for_people(',')
   out.write_row(disturbance_columns + fall_columns + swing_columns)
   for disturbance in disturbances {
-    found = studies.get(disturbance.id)
+    found: read Study? = studies.get(disturbance.id)
     cells = disturbance_cells(recording, disturbance, found?.onset else disturbance.first_sample)
       + (fall_cells(recording, found, slope_samples) else List.filled(fall_columns.size, ""))
     modes = found?.modes() else []
     if modes.is_empty() { out.write_row(cells + List.filled(swing_columns.size, "")) }
-    for mode in modes { out.write_row(cells + swing_cells(recording, mode)) }
+    for mode in modes { out.write_row((copy cells) + swing_cells(recording, mode)) }
   }
 
   out.take_text()

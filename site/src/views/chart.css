@@ -1,5 +1,11 @@
 .toolbar { display: flex; flex-wrap: wrap; gap: 0.5rem; align-items: center }
 .toolbar .row { --gap: 0.25rem; margin-inline-start: auto }
+.toolbar [aria-pressed="true"].ghost { background: color-mix(in oklab, var(--measure) 15%, transparent); color: var(--measure) }
+
+@media (width < 40rem) {
+  .segmented { display: grid; grid-template-columns: 1fr 1fr; width: 100%; height: auto }
+}
+
 .surface { position: relative; margin: 0.75rem 0.75rem 0 3.1rem; cursor: grab; touch-action: pan-y; user-select: none }
 .surface:active { cursor: grabbing }
 .surface.measuring { cursor: crosshair }

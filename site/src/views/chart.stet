@@ -59,7 +59,7 @@ view Toolbar() {
       }
     </div>
     <div class="row end">
-      <button aria-pressed={session.ruler is not none} on.click={ruler.toggle()}>
+      <button class="ghost" aria-pressed={session.ruler is not none} on.click={ruler.toggle()}>
         <Icon name={icons.ruler}/>"Measure"
       </button>
       <button

@@ -7,7 +7,7 @@ import ../loading
 import ../session
 import ../wording
 
-pub view Masthead() {
+pub view Masthead(on.help) {
   <header class="masthead">
     <hgroup>
       <h1>"After the Generator Trips"</h1>
@@ -16,6 +16,7 @@ pub view Masthead() {
       }
     </hgroup>
     <div class="row">
+      <button class="ghost" on.click={on.help()}><Icon name={icons.book_open}/>"How it works"</button>
       <Downloads/>
       <button class="ghost" on.click={loading.make_up_day()}>
         <Icon name={icons.dices}/>"Make up a day"

@@ -1,0 +1,86 @@
+// How the page measures things, what files it reads, and its keys.
+import widgets/dialog
+import widgets/shortcuts { Command }
+import ../analysis/decay { fewest_good_swings, good_fit_percent }
+import ../analysis/ringdown { fastest_hertz, slowest_hertz }
+import ../analysis/sighting { jump_seconds }
+import ../analysis/swings { fitted_seconds, settling_seconds }
+import ../framing { Framing }
+import ../readings/recording { fastest_rate, slowest_rate }
+
+pub type Shortcut = previous | next | show(Framing) | measure | help
+
+pub live commands: List<Command<Shortcut>> = [
+  Command { id: :previous, label: "Previous disturbance", keys: "p" },
+  Command { id: :next, label: "Next disturbance", keys: "n" },
+  Command { id: :show(:first_seconds), label: Framing.first_seconds.label, keys: "1" },
+  Command { id: :show(:swings), label: Framing.swings.label, keys: "2" },
+  Command { id: :show(:recovery), label: Framing.recovery.label, keys: "3" },
+  Command { id: :show(:everything), label: Framing.everything.label, keys: "4" },
+  Command { id: :measure, label: "Measure", keys: "m" },
+  Command { id: :help, label: "Help", keys: "?" },
+]
+
+const example_file = """
+  time,North,Middle,South
+  2027-01-09 14:05:09.0,50.002,50.001,50.002
+  2027-01-09 14:05:09.1,49.961,49.998,50.001
+  """
+
+pub view Help(on.close) {
+  <dialog.Dialog class="help" aria-label="Help" on.close={on.close()}>
+    <header>
+      <h2>"How it works"</h2>
+      <button autofocus on.click={on.close()}>"Close"</button>
+    </header>
+    <p>
+      "When a power station drops out, every generator on the grid slows down together, and distant "
+      "regions swing against one another like weights on a spring. This page finds those moments and measures both."
+    </p>
+    <Methods/>
+    <h3>"Your own readings"</h3>
+    <p>
+      "Open or drop one CSV file or several. They stay on this device. The first column is the time, "
+      "and each other one is a station's frequency in hertz, at {slowest_rate} to {fastest_rate} readings a second. "
+      "A time may also be a time of day, or a number of seconds. One that names a zone is shown in UTC. "
+      "Leave a missed reading blank."
+    </p>
+    <pre>{example_file}</pre>
+    <h3>"Getting around"</h3>
+    <p>
+      "Drag the chart to move it. To zoom, double-click, pinch, or hold Ctrl and scroll. "
+      "While the chart has the focus, ← and → move it, and + and − zoom."
+    </p>
+    <shortcuts.Sheet commands={@commands}/>
+  </dialog.Dialog>
+}
+
+view Methods() {
+  <dl class="methods">
+    <dt>"Grid-wide"</dt>
+    <dd>
+      "At least two stations, and more than half of those reporting, have moved the same way over the same {jump_seconds} s. "
+      "Whatever follows in the next minute is part of the same disturbance."
+    </dd>
+    <dt>"Common frequency"</dt>
+    <dd>
+      "The average of the stations, without any that was stuck or that jumped by itself. "
+      "The slope, the lowest point and the recovery are all measured on it."
+    </dd>
+    <dt>"Slope and recovery"</dt>
+    <dd>
+      "The slope is that of the best straight line. Times are counted from the sample before the first arrival, "
+      "and a recovery counts once it has held for 3 s."
+    </dd>
+    <dt>"Swings"</dt>
+    <dd>
+      "Fading sine waves from {slowest_hertz} to {fastest_hertz} Hz are fitted to all the stations at once, "
+      "over {fitted_seconds} s that begin {settling_seconds} s in. A station's height is its height at that time."
+    </dd>
+    <dt>"Decay"</dt>
+    <dd>
+      "A full swing fits well if the model accounts for {good_fit_percent}% of it. A decay is quoted when at least "
+      "{fewest_good_swings} do, and they make up three quarters of the swings that stand clear of the noise."
+    </dd>
+  </dl>
+}
