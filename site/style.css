@@ -5,7 +5,7 @@
 :root {
   --font-size: 15px;
   --font-heading: "Iowan Old Style", "Palatino Linotype", Palatino, Charter, Georgia, serif;
-  --measure: light-dark(#a21caf, #f0abfc);
+  --measure: light-dark(#a21caf, #e36bf7);
   --grid-line: color-mix(in oklab, var(--foreground) 8%, transparent);
 }
 
@@ -34,6 +34,9 @@ body { background: var(--sidebar); font-variant-numeric: tabular-nums }
 @media (width < 62rem) {
   .page, .sheet { padding-inline: 0.75rem }
   .desk { grid-template-columns: minmax(0, 1fr) }
+
+  /* The pins already lead to each disturbance, so on a narrow screen the list comes last. */
+  .desk main { order: -1 }
 }
 
 /* What the charts share */

@@ -48,7 +48,7 @@ view Page() {
 }
 
 view Findings() {
-  <main>
+  <main id="findings">
     <section class="sheet">
       if session.current is some(found) {
         <Heading found={found}/>

@@ -8,8 +8,7 @@ test "the page opens on a made-up day, with its largest trip selected" {
   set_time_limit(120s)
   tab = open_tab("/")
   wait(1s)
-  expect tab.texts(css(".masthead p"))
-    == ["Made-up day 1 · 8 stations, 10 readings a second, 24 h 0 min"]
+  expect tab.texts(css(".masthead p")) == ["Made-up day 1 · 8 stations, 10 readings a second, 24 h"]
   kinds = tab.texts(css(".entry strong"))
   expect kinds.size == 8 and tab.count(css(".pins button")) == 8
   expect kinds.count(it => it == "Grid-wide fall") == 4
@@ -97,9 +96,12 @@ test "the help's example of a file can be opened" {
   expect tab.is_visible("No disturbances") and tab.is_disabled("Download")
 }
 
-test "the page fits a phone" {
+test "the page fits a phone, where a choice from the list brings the chart into sight" {
   tab = page_with(trip_file())
   tab.resize(360, 740)
   tab.click("Measure")
   expect not tab.overflows_horizontally(css("html"))
+  tab.click(css(".entry", showing: "Grid-wide fall"))
+  wait(1s)
+  expect 0.0 <= tab.bounding_box(css(".heading")).y < 740.0
 }

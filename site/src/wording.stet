@@ -25,11 +25,9 @@ pub fn exact_seconds(recording: Recording, samples: Int) -> Text {
 pub fn duration(seconds: F64) -> Text {
   if seconds < 59.95 { return "{seconds.to_fixed(1)} s" }
   whole = seconds.round().to_int_clamped()
-  if whole < 3600 {
-    "{whole / 60} min {whole % 60} s"
-  } else {
-    "{whole / 3600} h {whole % 3600 / 60} min"
-  }
+  if whole < 3600 { return "{whole / 60} min {whole % 60} s" }
+  minutes = whole % 3600 / 60
+  if minutes == 0 { "{whole / 3600} h" } else { "{whole / 3600} h {minutes} min" }
 }
 
 // Such as "Ayr, Bude and Crewe".
@@ -97,7 +95,7 @@ pub fn decay_finding(verdict: Verdict) -> Text {
     :quoted(it) => "Its height {halving(it)}. The model fits {tally} well."
     :withheld(:too_few_swings) =>
       "The model fits {tally} well, and it takes {fewest_good_swings} to quote a decay."
-    :withheld(:poor_fit) => "The model fits only {tally} well, which is too poor to quote a decay. The period is rough too."
+    :withheld(:poor_fit) => "The model fits only {tally} well, which is too poor to quote a decay."
   }
 }
 
@@ -144,7 +142,6 @@ pub fn summary(recording: Recording) -> Text {
 
 expect [signed(-0.04, 1), signed(-0.06, 1), signed(2.0, 0)] == ["0.0", "−0.1", "+2"]
 
-expect [duration(59.9), duration(59.96), duration(86_400.0)]
-  == ["59.9 s", "1 min 0 s", "24 h 0 min"]
+expect [duration(59.9), duration(59.96), duration(86_400.0)] == ["59.9 s", "1 min 0 s", "24 h"]
 
 expect [list([]), list(["A"]), list(["A", "B", "C"])] == ["", "A", "A, B and C"]

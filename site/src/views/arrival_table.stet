@@ -23,10 +23,10 @@ fn row_of(recording: Recording, ranked: Ranked, first_sample: Int) -> Row {
 }
 
 live columns = [
-  data_table.column("place", "Place", numeric: false, cell_class: "card-top"),
-  data_table.column("name", "Station", cell_class: "card-top"),
+  data_table.column("place", "Place"),
+  data_table.column("name", "Station"),
   data_table.column("delay", "Delay"),
-  data_table.column("track", "A mark for each sample", cell_class: "wide-only", has_data: false),
+  data_table.column("track", "Sample by sample", has_data: false),
   data_table.column("tied_with", "Tied with", sortable: false, cell_class: "wrap"),
 ]
 
@@ -40,10 +40,15 @@ pub view Arrivals(found: Study) {
       <h2>"Where it arrived first"</h2>
       <p>
         "A station's arrival is when it left its course by {(1000.0 * found.band_hertz).to_fixed(0)} mHz. "
-        "Arrivals within one sample, or {wording.exact_seconds(session.recording, 1)}, can't be told apart, so they're tied."
+        "Arrivals within one sample, or {wording.exact_seconds(session.recording, 1)}, can't be told apart, so they're tied. The view of the first seconds has a ring at each."
       </p>
     </hgroup>
-    <data_table.Table table={@table} label="Arrivals" empty="No arrival could be timed.">
+    <data_table.Table
+      table={@table}
+      label="Arrivals"
+      cards={false}
+      empty="No arrival could be timed."
+    >
       view cell(row, field) { <Cell row={row} field={field} longest={@longest}/> }
     </data_table.Table>
     <Footnotes found={found}/>

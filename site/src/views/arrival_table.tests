@@ -22,6 +22,16 @@ test "stations a sample apart are tied, and stations two samples apart aren't" {
   expect column(tab, "footnote").is_empty()
 }
 
+test "the first seconds have a ring where each station arrived" {
+  tab = page_with_delays([0.0, 0.5])
+  expect tab.count(css(".arrival")) == 0
+  tab.click("First seconds")
+
+  // That view runs from -1 s to 4 s, and the arrivals are at 0.1 s and 0.6 s.
+  expect style_percent(tab, css(".arrival:nth-of-type(1)"), "left").is_near(22.0, 0.01)
+  expect style_percent(tab, css(".arrival:nth-of-type(2)"), "left").is_near(32.0, 0.01)
+}
+
 test "a chain of ties shares a place, and the page says so" {
   tab = page_with_delays([0.0, 0.1, 0.2])
   expect column(tab, "place") == ["=1", "=1", "=1"]

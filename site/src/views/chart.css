@@ -1,6 +1,11 @@
 .toolbar { display: flex; flex-wrap: wrap; gap: 0.5rem; align-items: center }
+.hint { margin-inline-start: 0.5rem; color: var(--muted-foreground); font-size: 0.8rem }
 .toolbar .row { --gap: 0.25rem; margin-inline-start: auto }
 .toolbar [aria-pressed="true"].ghost { background: color-mix(in oklab, var(--measure) 15%, transparent); color: var(--measure) }
+
+@media (width < 82rem) {
+  .hint { display: none }
+}
 
 @media (width < 40rem) {
   .segmented { display: grid; grid-template-columns: 1fr 1fr; width: 100%; height: auto }
@@ -10,9 +15,10 @@
 .surface:active { cursor: grabbing }
 .surface.measuring { cursor: crosshair }
 .panel { position: relative; border-bottom: 1px solid var(--border) }
-.frequency { height: clamp(14rem, 31vh, 26rem) }
-.swings { height: clamp(7rem, 14vh, 12rem); margin-top: 0.5rem }
+.frequency { height: clamp(14rem, 100vh - 42.5rem, 28rem) }
+.swings { height: clamp(6.5rem, 12vh, 12rem); margin-top: 1.4rem }
 .panel h3 { position: absolute; top: 0; right: 0; z-index: 1; margin: 0; padding-inline: 0.4rem 0; background: color-mix(in oklab, var(--card) 80%, transparent); font: 600 0.8rem/1.4 var(--font-sans) }
+.swings h3 { top: -1.1rem; white-space: nowrap }
 .panel h3 small { margin-inline-start: 0.4rem; color: var(--muted-foreground); font-size: inherit; font-weight: 400 }
 .panel p { display: grid; place-items: center; height: 100%; margin: 0; color: var(--muted-foreground); text-align: center }
 .common { stroke: var(--foreground); stroke-width: 2.2 }

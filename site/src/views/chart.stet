@@ -6,7 +6,7 @@ import ../framing { Framing }
 import ../plot/axes { time_ticks }
 import ../plot/scene { Panel, scene_of }
 import ../session
-import ./marks { FallLines, FallMarks }
+import ./marks { ArrivalMarks, FallLines, FallMarks }
 import ./plot_parts { Drawing, StationName, TimeAxis, ValueAxis, hue_of }
 import ./ruler { RulerLines, RulerReadout }
 
@@ -58,6 +58,10 @@ view Toolbar() {
         </button>
       }
     </div>
+    <span class="hint">
+      if session.ruler is none { "Drag to move. " }
+      "Double-click or Ctrl-scroll to zoom."
+    </span>
     <div class="row end">
       <button class="ghost" aria-pressed={session.ruler is not none} on.click={ruler.toggle()}>
         <Icon name={icons.ruler}/>"Measure"
@@ -182,6 +186,9 @@ view FrequencyPanel() {
       if session.current?.fall is some(it) { <FallLines it={it} scale={@picture.frequency.scale}/> }
       if session.ruler is some(it) { <RulerLines it={it} scale={@picture.frequency.scale}/> }
     </Drawing>
+    if session.current is some(found) {
+      <ArrivalMarks arrivals={found.arrivals} scale={@picture.frequency.scale}/>
+    }
     if session.current is some(found) and found.fall is some(it) {
       <FallMarks
         it={it}
@@ -194,7 +201,7 @@ view FrequencyPanel() {
 
 view SwingPanel() {
   <div class="panel swings">
-    <h3>"Swings" <small>"each station less the common frequency, mHz"</small></h3>
+    <h3>"Swings" <small>"mHz from the common frequency"</small></h3>
     if @picture.swings is some(panel) {
       <ValueAxis ticks={panel.scale.ticks(4, 0.001)}/>
       <Drawing label="Each station's distance from the common frequency">

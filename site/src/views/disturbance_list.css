@@ -12,5 +12,5 @@ li { margin: 0; padding-bottom: 2px }
 .badge { grid-area: 3 / 2 / 4 / 4; justify-self: start; margin-top: 0.25rem }
 
 @media (width < 62rem) {
-  .found { position: static; max-height: 17rem }
+  .found { position: static; max-height: 36rem }
 }

@@ -26,13 +26,19 @@ pub view DisturbanceList() {
   </aside>
 }
 
+// On a narrow screen the list is below the chart, so a choice would otherwise seem to do nothing.
+fn choose(disturbance: Disturbance) {
+  session.select(disturbance.id)
+  if Window.matches_media("(width < 62rem)") { Window.scroll_to("findings") }
+}
+
 view Entry(disturbance: Disturbance) {
   sighting = disturbance.sighting
 
   <button
     class="plain entry"
     aria-current={session.selected == disturbance.id}
-    on.click={session.select(disturbance.id)}
+    on.click={choose(disturbance)}
   >
     <span class="pin {sighting.scope.name}">"{disturbance.id + 1}"</span>
     <strong>{wording.kind(sighting)}</strong>

@@ -1,13 +1,18 @@
 // What's been measured, drawn on the chart where it was measured.
 import ../analysis/fall { Fall }
+import ../analysis/ranking { Ranked }
 import ../analysis/sighting { Direction }
 import ../analysis/trace { Line, Point }
 import ../plot/axes { Scale }
 import ../session
 import ../wording
+import ./plot_parts { hue_of }
 
 // A label is left off once its mark is this close to the onset, as a percentage of the chart.
 const crowded_percent = 4.0
+
+// Arrivals are marked once the chart shows no more than this long.
+const arrivals_seconds = 13.0
 
 // These go inside the chart's drawing.
 pub view FallLines(it: Fall, scale: Scale) {
@@ -56,6 +61,22 @@ pub view FallMarks(it: Fall, direction: Direction, scale: Scale) {
   }
   if it.nine_tenths_back is some(point) {
     <Mark label="90% back" point={point} onset={it.onset} scale={scale} is_above={is_rise}/>
+  }
+}
+
+pub view ArrivalMarks(arrivals: [Ranked], scale: Scale) {
+  if session.span.width > arrivals_seconds * F64(session.recording.rate) { return }
+  for row in arrivals key row.arrival.station {
+    (station, sample) = (row.arrival.station, row.arrival.sample)
+    hertz = session.recording.stations[station].hertz(sample) else continue
+    if session.span.shows(sample) and not session.hidden.has(station) {
+      <i
+        class="arrival station"
+        style.--hue={hue_of(station)}
+        style.left="{session.span.percent(sample)}%"
+        style.top="{scale.percent(hertz)}%"
+      ></i>
+    }
   }
 }
 

@@ -16,7 +16,9 @@ pub view Masthead(on.help) {
       }
     </hgroup>
     <div class="row">
-      <button class="ghost" on.click={on.help()}><Icon name={icons.book_open}/>"How it works"</button>
+      <button class="ghost" on.click={on.help()}>
+        <Icon name={icons.book_open}/>"How it works"
+      </button>
       <Downloads/>
       <button class="ghost" on.click={loading.make_up_day()}>
         <Icon name={icons.dices}/>"Make up a day"

@@ -48,7 +48,15 @@ fn introduction(found: Study) -> Text {
   if swings.modes.is_empty() {
     "With the common frequency taken out, no swing stands clear of the noise in the next {seconds}.{without}"
   } else {
-    "With the common frequency taken out, {swings.modes.size.with_noun("swing stands", "swings stand")} clear of the noise in the next {seconds}. One with a damping ratio under 5% dies out too slowly.{without}"
+    "With the common frequency taken out, {swings.modes.size.with_noun("pattern of swinging stands", "patterns of swinging stand")} clear of the noise in the next {seconds}. One with a damping ratio under 5% dies out too slowly.{without}"
+  }
+}
+
+fn period_text(mode: Mode) -> Text {
+  if mode.verdict.finding == :withheld(:poor_fit) {
+    "Roughly every {mode.period_seconds.to_fixed(1)} s"
+  } else {
+    "Every {mode.period_seconds.to_fixed(2)} s"
   }
 }
 
@@ -56,7 +64,7 @@ view Card(mode: Mode, start_seconds: F64, is_moving: Bool) {
   <article class="mode">
     <header>
       <h3>
-        "Every {mode.period_seconds.to_fixed(2)} s"
+        {period_text(mode)}
         <small>"{(1.0 / mode.period_seconds).to_fixed(2)} Hz"</small>
       </h3>
       if mode.verdict.decay() is some(it) {

@@ -72,6 +72,7 @@ test "a swing that's kicked again fits badly, and its decay is nowhere to be see
   })))
 
   expect on_card(tab, ".decay")[0].contains("too poor to quote a decay")
+  expect on_card(tab, "h3")[0].starts_with("Roughly every")
   expect on_card(tab, ".sides") == ["Ayr swings against Bude."]
   expect tab.count(css(".grades .poor")) > 0 and not quotes_decay(tab)
 }
