@@ -47,7 +47,7 @@ pub fn study(recording: Recording, disturbances: [Disturbance], position: Size) 
     onset: disturbance.first_sample,
     members,
     left_out,
-    common: average(recording, members, from, to),
+    common: common_of(recording, members, from, to, disturbances[position + 1..]),
   }
 
   if disturbance.sighting.scope == :grid_wide { result.measure(recording) }
@@ -62,6 +62,28 @@ fn end_of(recording: Recording, disturbance: Disturbance, later: [Disturbance]) 
   latest = disturbance.first_sample + longest_recovery_seconds * recording.rate
   next = later.first_where(it => it.sighting.scope == :grid_wide) else return latest
   min(latest, next.first_sample - lead_seconds * recording.rate)
+}
+
+// A meter that jumps by itself during the recovery is dropped from then on, or it could pass for
+// the recovery. The swings have died down by then, so the average doesn't miss it.
+fn common_of(
+  recording: Recording,
+  members: [Int],
+  from: Int,
+  to: Int,
+  later: [Disturbance],
+) -> Trace {
+  var common = average(recording, members, from, to)
+  var sound: List<Int> = members
+  for it in later {
+    if it.first_sample >= common.end() or sound.size <= 1 { break }
+    jumper = it.sighting.along.first() else continue
+    if it.sighting.scope != :one_station or not sound.has(jumper) { continue }
+    sound.retain(station => station != jumper)
+    common.continue_with(average(recording, sound, it.first_sample, to))
+  }
+
+  common
 }
 
 fn left_out_of(

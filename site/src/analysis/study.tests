@@ -35,6 +35,17 @@ test "a spike well after a trip neither sets its lowest point nor costs it a sta
   expect found.size == 2 and found[0].members == [0, 1, 2] and lowest_of(found[0]) == "49.700"
 }
 
+test "a meter that jumps during the recovery doesn't bring it forward" {
+  // The climb is 1 mHz a second from 300 mHz down, so it's halfway back 150 s after the lowest
+  // point.
+  found = studies_of(record(3, 400, (station, time) => {
+    climb = trip(min(time - 30.0, 5.0)) + max(time - 35.05, 0.0)
+    climb + only_at(station, 2, pulse(time, 120.0, 150.0, 600.0))
+  }))
+
+  expect found[0].fall?.half_back?.sample == 1851
+}
+
 test "a meter that jumps just before a trip isn't taken for the first arrival" {
   found = studies_of(record(4, 200, (station, time) => {
     trip(time - 30.0) + only_at(station, 2, pulse(time, 28.0, 34.0, -200.0))

@@ -52,8 +52,9 @@ pub fn find_swings(recording: Recording, stations: [Int], onset: Int) -> Swings?
   for strength, wave in fit.waves {
     mode = describe(recording, separated, wave, fit.leftovers, onset)
 
-    // A lesser wave that never fits well is only patching up the others.
-    is_shown = mode.verdict.count(:good) > 0 or (strength == 0 and mode.verdict.count(:poor) > 0)
+    // A lesser wave that can't fit two full swings is only patching up the others.
+    good = mode.verdict.count(:good)
+    is_shown = good >= 2 or (strength == 0 and good + mode.verdict.count(:poor) > 0)
     if is_shown { modes.push(mode) }
   }
 

@@ -26,6 +26,14 @@ pub fn average_at(recording: Recording, stations: [Int], sample: Int) -> F64? {
   if count > 0.0 { total / count / microhertz_per_hertz } else { none }
 }
 
+// Takes another trace's values, from where that one begins.
+pub fn Trace.continue_with(edit self, rest: Trace) {
+  require self.first <= rest.first <= self.end()
+
+  @values.truncate(rest.first - @first)
+  @values.extend(rest.values)
+}
+
 pub fn Trace.end(self) -> Int { @first + @values.size }
 
 pub fn Trace.at(self, sample: Int) -> F64? {
