@@ -1,6 +1,6 @@
 import test_tabs { css, open_tab, role, wait }
 import ./fixtures { csv_of, open_file, page_with, trip_file }
-import ./readings/signals { record, trip }
+import ./readings/signals { hiss, record, trip }
 
 with test_tabs
 
@@ -35,6 +35,17 @@ test "a larger threshold drops the small jump, and a smaller one finds it again"
   expect tab.texts(css(".entry[aria-current=true] .size")) == ["−300 mHz"]
   tab.type("Smallest jump", "40 mHz in 2 s")
   expect tab.count(css(".entry")) == 2
+}
+
+test "noisy readings open with a larger threshold, and a smaller one brings a warning" {
+  tab = page_with(
+    csv_of(record(3, 100, (station, time) => trip(time - 20.0) + 4.0 * hiss(station, time)))
+  )
+  expect tab.value("Smallest jump") == "40000"
+    and tab.texts(css(".entry strong")) == ["Grid-wide fall"]
+  expect tab.count(css(".found .alert")) == 0
+  tab.type("Smallest jump", "20 mHz in 2 s")
+  expect tab.has_text(css(".found .alert"), "some of these may be chance")
 }
 
 test "a bad file is refused with the reason, and what was open stays" {
@@ -104,4 +115,9 @@ test "the page fits a phone, where a choice from the list brings the chart into 
   tab.click(css(".entry", showing: "Grid-wide fall"))
   wait(1s)
   expect 0.0 <= tab.bounding_box(css(".heading")).y < 740.0
+}
+
+test "nothing that someone does at random breaks the page" {
+  set_time_limit(300s)
+  page_with(trip_file()).run_random_steps(40)
 }

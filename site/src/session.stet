@@ -1,6 +1,7 @@
 // What's open, what was found in it, and what the analyst is looking at.
 import ./analysis/disturbances { Disturbance, find_disturbances }
 import ./analysis/fall { first_slope }
+import ./analysis/noise { noise_jump, threshold_above }
 import ./analysis/sighting { Threshold }
 import ./analysis/study { Study }
 import ./analysis/trace { Line }
@@ -17,6 +18,7 @@ pub var source: Source? = none
 pub var recording = Recording { stations: [], sample_count: 0, rate: 10 }
 pub var outlines = List<Outline>()
 
+pub live noise_microhertz = noise_jump(@recording)
 pub var threshold: Threshold = 20_000
 pub live disturbances = find_disturbances(@recording, @threshold)
 
@@ -79,6 +81,7 @@ pub fn open(take from: Source, take readings: Recording) {
   @outlines = readings.stations.map(station => Outline(station))
   @source = from
   @recording = readings
+  @threshold = threshold_above(@noise_microhertz)
   @framing = :swings
   @hidden = Set()
   forget_findings()

@@ -28,7 +28,7 @@ pub fn average_at(recording: Recording, stations: [Int], sample: Int) -> F64? {
 
 // Takes another trace's values, from where that one begins.
 pub fn Trace.continue_with(edit self, rest: Trace) {
-  require self.first <= rest.first <= self.end()
+  require @first <= rest.first <= @end()
 
   @values.truncate(rest.first - @first)
   @values.extend(rest.values)

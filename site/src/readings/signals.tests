@@ -1,6 +1,7 @@
 // Recordings with known answers, for tests. They're written as formulas, and owe nothing to the
 // made-up day's model of a grid.
 import math { tau }
+import random
 import ./recording { Recording, Station, missed, to_reading }
 
 pub const station_names: List<Text> = ["Ayr", "Bude", "Crewe", "Deal", "Ely", "Filey"]
@@ -44,4 +45,10 @@ pub fn pulse(time: F64, from: F64, to: F64, height: F64) -> F64 {
 
 pub fn only_at(station: Int, wanted: Int, value: F64) -> F64 {
   if station == wanted { value } else { 0.0 }
+}
+
+// Noise that's the same on every run, with a standard deviation of 1.
+pub fn hiss(station: Int, time: F64) -> F64 {
+  var rng = random.stream(station, (time * 1000.0).round().to_int_clamped())
+  rng.normal()
 }

@@ -57,6 +57,20 @@ test "a drag moves the chart, and a move after it doesn't" {
   expect times(tab) == ["10 s", "20 s", "30 s", "40 s", "50 s"]
 }
 
+test "two fingers zoom the chart, and leave the ruler alone" {
+  tab = page_with(trip_file())
+  tab.click("Measure")
+  before = tab.texts(css(".readout dd"))
+  tab.finger_down("Chart", 100.0, 50.0)
+  tab.finger_move("Chart", 130.0, 50.0)
+  expect tab.texts(css(".readout dd")) != before
+  tab.finger_down("Chart", 230.0, 50.0, finger: 2)
+  tab.finger_move("Chart", 330.0, 50.0, finger: 2)
+  tab.finger_up(finger: 2)
+  tab.finger_up()
+  expect times(tab).has("15 s") and tab.texts(css(".readout dd")) == before
+}
+
 test "a press on the strip of the whole recording moves the chart there" {
   tab = page_with(trip_file())
   tab.point_at(css(".strip"), tab.bounding_box(css(".strip")).width * 100.0 / 150.0, 20.0)

@@ -1,11 +1,10 @@
 // The list of what was found, and the setting that decides how small a jump counts.
 import ../analysis/disturbances { Disturbance }
-import ../analysis/sighting { Threshold, jump_seconds }
+import ../analysis/noise { thresholds }
+import ../analysis/sighting { jump_seconds }
 import ../analysis/study { Study }
 import ../session
 import ../wording
-
-const thresholds: List<Threshold> = [5000, 10_000, 20_000, 40_000, 80_000]
 
 pub view DisturbanceList() {
   <aside class="found" aria-label="Disturbances">
@@ -23,6 +22,11 @@ pub view DisturbanceList() {
         }
       </select>
     </label>
+    if session.threshold < session.noise_microhertz {
+      <p class="alert warning">
+        "Noise alone can make jumps of about {session.noise_microhertz.ceil_div(1000)} mHz in these readings, so some of these may be chance."
+      </p>
+    }
   </aside>
 }
 
