@@ -19,8 +19,8 @@ pub data LeftOut { key station: Int, reason: Reason }
 
 pub data Study {
   disturbance: Disturbance,
-  // Times are counted from here. It's the sample before the first arrival, or if there are no
-  // arrivals, the one at which the disturbance was noticed.
+  // Times are counted from here. For a grid-wide disturbance it's the sample before the first
+  // arrival, and for others the one at which it was noticed.
   onset: Int,
   // The stations whose average is the common frequency.
   members: List<Int>,
@@ -113,7 +113,8 @@ fn reason_to_leave_out(
 ) -> Reason? {
   sighting = disturbance.sighting
   if sighting.scope == :one_station {
-    return if sighting.witnesses().has(station) { :jumped_alone } else { none }
+    has_company = sighting.reporting > 1
+    return if has_company and sighting.witnesses().has(station) { :jumped_alone } else { none }
   }
 
   if not has_readings_near(recording, station, sighting.sample) { return :no_readings }
@@ -150,7 +151,7 @@ fn Study.measure(edit self, recording: Recording) {
     time_arrivals(recording, @stations_to_time(recording), @disturbance.first_sample, direction)
   @arrivals = rank(timing.arrivals)
   @band_hertz = timing.band_hertz
-  if @arrivals.first() is some(first) { @onset = first.arrival.sample - 1 }
+  @onset = (@arrivals.first()?.arrival.sample else @disturbance.first_sample) - 1
   through = @disturbance.quiet_from(recording.rate)
   @fall = measure_fall(@common, @onset, through, direction, recording.rate)
 }

@@ -79,6 +79,11 @@ pub view Figures(found: Study) {
       <Recovery found={found} label="Halfway back" reached={it.half_back}/>
       <Recovery found={found} label="90% back" reached={it.nine_tenths_back}/>
     </dl>
+    if found.arrivals.is_empty() {
+      <p class="alert warning">
+        "No arrival could be timed, so these count from when it was noticed, which may be late."
+      </p>
+    }
   } else if found.disturbance.sighting.scope == :grid_wide {
     <p class="alert warning">
       "There are no sound readings round its start, so it can't be measured."

@@ -58,6 +58,18 @@ test "a trip in a file with one station isn't called grid-wide" {
   tab = page_with(csv_of(record(1, 60, (_, time) => trip(time - 20.0))))
   expect tab.texts(css(".entry strong")) == ["Jump at one station"]
   expect tab.has_text(css(".heading"), "no other station was reporting")
+
+  // It can still be measured by hand. The ruler starts on the climb.
+  tab.click("Measure")
+  expect tab.texts(css(".readout dd"))[0] == "+5.0 mHz/s"
+}
+
+test "a dip of one sample at every station is measured, with a warning about its start" {
+  tab = page_with(
+    csv_of(record(3, 60, (station, time) => F64(station - 1) + pulse(time, 20.0, 20.1, -200.0)))
+  )
+  expect tab.texts(css(".figure"))[1] == "49.800 Hz"
+  expect tab.has_text(css("main .alert"), "No arrival could be timed")
 }
 
 test "the page says which stations it left out, and when a fall was still going at the end" {
