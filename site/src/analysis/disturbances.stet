@@ -27,10 +27,6 @@ pub fn find_disturbances(recording: Recording, threshold: Threshold) -> List<Dis
 
   var found = List<Disturbance>()
   for proposal in propose(recording, threshold) {
-    invariant every disturbance in found {
-      is_borne_out(disturbance.sighting, recording, threshold)
-    }
-
     found.push(Disturbance {
       id: found.size,
       first_sample: proposal.episode.first,

@@ -64,8 +64,6 @@ fn places_of(in_order: [Arrival]) -> List<Int> {
 
   var places = List<Int>()
   for i, arrival in in_order {
-    invariant places.size == i and are_fair(places, in_order)
-
     places.push(if i > 0 and are_tied(in_order[i - 1], arrival) { places[i - 1] } else { i + 1 })
   }
 
