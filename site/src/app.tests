@@ -1,5 +1,5 @@
 import test_tabs { css, open_tab, role, wait }
-import ./fixtures { csv_of, open_file, page_with, trip_file }
+import ./fixtures { csv_of, open_file, page_with, style_percent, trip_file }
 import ./readings/signals { hiss, record, trip }
 
 with test_tabs
@@ -14,6 +14,9 @@ test "the page opens on a made-up day, with its largest trip selected" {
   expect kinds.count(it => it == "Grid-wide fall") == 4
     and kinds.count(it => it == "Jump at one station") == 2
   expect tab.has_text(css(".entry[aria-current=true]"), "Swings die too slowly")
+  expect tab.texts(css(".story")) == [
+    "What was made up: 1,300 MW of generation tripped at Penhale, with the stabilizers almost off.",
+  ]
 }
 
 test "a file's disturbances are listed, and one station's jump isn't called grid-wide" {
@@ -35,6 +38,36 @@ test "a larger threshold drops the small jump, and a smaller one finds it again"
   expect tab.texts(css(".entry[aria-current=true] .size")) == ["−300 mHz"]
   tab.type("Smallest jump", "40 mHz in 2 s")
   expect tab.count(css(".entry")) == 2
+  tab.click("Go to disturbance 2")
+  tab.type("Smallest jump", "10 mHz in 2 s")
+  expect tab.texts(css(".entry[aria-current=true] small")) == ["12:02:10 · Crewe only"]
+}
+
+test "the pins and the frame on the strip are at their times" {
+  // The strip is 149.9 s long. The trip is noticed at 20.4 s, and the chart runs from 16 to 64 s.
+  tab = page_with(trip_file())
+  expect style_percent(tab, "Go to disturbance 1", "left").is_near(20.4 / 1.499, 0.01)
+  expect style_percent(tab, "Go to disturbance 2", "left").is_near(130.0 / 1.499, 0.01)
+  expect style_percent(tab, css(".window"), "left").is_near(16.0 / 1.499, 0.01)
+  expect style_percent(tab, css(".window"), "width").is_near(48.0 / 1.499, 0.01)
+}
+
+test "a new file starts with every station shown and the ruler put away" {
+  tab = page_with(trip_file())
+  tab.click("Show Deal")
+  tab.click("Measure")
+  open_file(tab, "next.csv", trip_file())
+  expect tab.count(css(".frequency path.station")) == 4 and tab.count(css(".readout")) == 0
+}
+
+test "asking for a made-up day abandons a file that's still being read" {
+  tab = page_with(trip_file())
+  tab.add_file("late.csv", "text/csv", trip_file().bytes)
+  tab.drop_files(css(".page"), ["late.csv"])
+  expect tab.is_visible("Reading…")
+  tab.click("Make up a day")
+  wait(30ms)
+  expect tab.is_visible("Making up a day…") and tab.texts(css(".masthead strong")) == ["noon.csv"]
 }
 
 test "noisy readings open with a larger threshold, and a smaller one brings a warning" {

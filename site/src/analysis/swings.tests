@@ -1,5 +1,5 @@
 import random
-import ../readings/signals { only_at, pulse, record, ringing, trip }
+import ../readings/signals { hiss, pulse, record, ringing, trip }
 
 // A trip at 30 s with a swing on top. The first two stations move against the last two, and the
 // third sits near the pivot.
@@ -36,6 +36,24 @@ test "a swing's period, decay and sides are found under the fall, at any rate" {
   expect mode.verdict.decay()?.damping_permille == 32
   expect mode.parts.map(part => part.side) == [:along, :along, :still, :against, :against]
   expect mode.parts.map(part => part.share.to_fixed(2)) == ["1.00", "0.75", "0.10", "0.80", "0.85"]
+}
+
+test "a station a quarter of a swing behind takes neither side" {
+  mode = only_mode(record(5, 90, (station, time) => {
+    [40.0, -38.0, 20.0, -20.0, -2.0][station]
+      * ringing(time - 30.0 - [0.0, 0.0, 0.6, 0.6, 0.0][station], 2.4, 0.02)
+  }))
+
+  expect mode.parts.map(part => part.side) == [:along, :against, :between, :between, :still]
+  expect mode.parts[2].degrees.is_near(90.0, 1.0)
+}
+
+test "swings that have sunk into the noise don't count against the model" {
+  mode = only_mode(record(2, 90, (station, time) => {
+    [30.0, -30.0][station] * ringing(time - 30.0, 2.0, 0.05) + 2.0 * hiss(station, time)
+  }))
+
+  expect mode.verdict.count(:faint) >= 10 and mode.verdict.finding is :quoted(_)
 }
 
 test "a fall with no swing has no modes" { expect swings_in(shaken(_ => 0.0)).modes.is_empty() }

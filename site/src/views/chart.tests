@@ -25,6 +25,7 @@ test "the key reads each station under the pointer, and hiding one leaves the co
   tab = page_with(trip_file())
   tab.click("Show Ayr")
   expect tab.count(css(".frequency path.station")) == 3
+  expect passes_through(tab, ".common", across(tab, 2.6), down(tab, 49.844))
   point_at_time(tab, 2.6)
   expect tab.texts(css(".key small")) == ["49.882", "49.863", "49.821", "49.810", "49.844"]
   expect tab.texts(css(".cursor")) == ["12:00:22.6"]
@@ -42,6 +43,8 @@ test "the ready-made views, the buttons and the keys all zoom" {
   expect times(tab) == ["5 s", "10 s", "15 s", "20 s"]
   tab.click("First seconds")
   expect times(tab) == ["−1 s", "0 s", "1 s", "2 s", "3 s", "4 s"]
+  tab.click("Recovery")
+  expect tab.texts(css(".mark")) == ["Lowest 49.700 Hz", "Halfway back", "90% back"]
   tab.click("Everything")
   expect tab.is_disabled("Zoom out") and not tab.is_disabled("Zoom in")
 }

@@ -39,6 +39,15 @@ test "an end of the ruler can be dragged by itself" {
   expect readings(tab) == ["+5.0 mHz/s", "+150 mHz", "49.700 Hz at 5.0 s", "49.850 Hz at 35.0 s"]
 }
 
+test "the ruler leaves out a meter that the common frequency leaves out" {
+  tab = measuring()
+  tab.click("Next disturbance")
+  tab.click("Measure")
+  tab.type("From, in seconds", "-1")
+  tab.press("enter")
+  expect readings(tab)[2].starts_with("50.000 Hz")
+}
+
 test "a click, or a drag that's broken off, leaves the ruler as it was" {
   tab = measuring()
   drag_between(tab, 1.0, 4.0)
