@@ -57,6 +57,7 @@ pub fn Sighting.new(
     result.along.has(station) == saw(recording, station, sample, direction, threshold)
   }
 
+  claim result.reporting == recording.stations.count(it => has_both(it, sample, recording.rate))
   claim is_borne_out(result, recording, threshold)
 
   lag = jump_seconds * recording.rate
@@ -87,6 +88,13 @@ fn positions_of(motions: [Motion], wanted: Motion) -> List<Int> {
   positions
 }
 
+// Whether a station has the two readings that it takes to see a jump.
+spec fn has_both(station: Station, sample: Int, rate: Int) -> Bool {
+  earlier = sample - 2 * rate
+  if earlier < 0 or sample >= station.readings.size { return false }
+  station.readings[earlier] != 0 and station.readings[sample] != 0
+}
+
 // Whether a station's own readings show the jump. This is written apart from `motion_of`, so that
 // a slip in one can't hide in the other.
 pub spec fn saw(
@@ -97,11 +105,9 @@ pub spec fn saw(
   threshold: Int,
 ) -> Bool {
   if not (0 <= station < recording.stations.size) { return false }
+  if not has_both(recording.stations[station], sample, recording.rate) { return false }
   readings = recording.stations[station].readings
-  earlier = sample - 2 * recording.rate
-  if earlier < 0 or sample >= readings.size { return false }
-  if readings[earlier] == 0 or readings[sample] == 0 { return false }
-  change = Int(readings[sample]) - Int(readings[earlier])
+  change = Int(readings[sample]) - Int(readings[sample - 2 * recording.rate])
   if direction == :fall { -change >= threshold } else { change >= threshold }
 }
 
