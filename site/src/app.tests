@@ -1,6 +1,6 @@
 import test_tabs { css, open_tab, role, wait }
 import ./fixtures { csv_of, open_file, page_with, style_percent, trip_file }
-import ./readings/signals { hiss, record, trip }
+import ./readings/signals { hiss, only_at, pulse, record, trip }
 
 with test_tabs
 
@@ -50,6 +50,19 @@ test "the pins and the frame on the strip are at their times" {
   expect style_percent(tab, "Go to disturbance 2", "left").is_near(130.0 / 1.499, 0.01)
   expect style_percent(tab, css(".window"), "left").is_near(16.0 / 1.499, 0.01)
   expect style_percent(tab, css(".window"), "width").is_near(48.0 / 1.499, 0.01)
+}
+
+test "among many jumps, the trip has a pin and is scrolled into sight in the list" {
+  tab = page_with(csv_of(record(3, 1100, (station, time) => {
+    spike = if time < 1000.0 { pulse(time.floor_mod(14.0), 5.0, 5.1, 100.0) } else { 0.0 }
+    F64(station) + trip(time - 1030.0) + only_at(station, 0, spike)
+  })))
+
+  expect tab.is_visible("73 disturbances") and tab.count(css(".pins button")) < 40
+  expect tab.texts(css(".pins .grid_wide")) == ["73"]
+  expect tab.bounding_box(css(".entry[aria-current=true]"))
+    .overlaps(tab.bounding_box(css(".found ol")))
+  expect tab.bounding_box(css("h1")).y >= 0.0
 }
 
 test "a new file starts with every station shown and the ruler put away" {

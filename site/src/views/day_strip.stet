@@ -1,4 +1,5 @@
 // The whole recording at a glance, with a pin for each disturbance and a frame round what's shown.
+import ../analysis/disturbances { Disturbance }
 import ../plot/axes { Scale, path_of, time_ticks }
 import ../plot/series { station_series }
 import ../plot/span { Span }
@@ -6,8 +7,8 @@ import ../session
 import ../wording
 import ./plot_parts { Drawing, TimeAxis }
 
-// Any more would run together, and the list has them all.
-const most_pins = 60
+// Pins that are closer than this share of the strip would run together. The list has them all.
+const pin_gap_percent = 1.5
 
 live whole = Span.whole(session.recording.sample_count)
 
@@ -18,9 +19,18 @@ live all_series = session.recording.every_station().map(station => {
 live scale = Scale.around(@all_series, session.recording.nominal_hertz)
 live paths = @all_series.map(series => path_of(series, @whole, @scale))
 
-live pinned = session.disturbances
-  .sorted_by(it => -Int(it.sighting.scope))[..min(session.disturbances.size, most_pins)]
-  .sorted_by(it => it.id)
+live pinned = pins_with_room(session.disturbances, session.selected, @whole)
+
+// The selected disturbance gets room first, and then the ones that were seen most widely.
+fn pins_with_room(all: [Disturbance], selected: Int?, strip: Span) -> List<Disturbance> {
+  var pins = List<Disturbance>()
+  for candidate in all.sorted_by(it => (selected != it.id, -Int(it.sighting.scope))) {
+    at = strip.percent(candidate.first_sample)
+    if pins.all(pin => (strip.percent(pin.first_sample) - at).abs() >= pin_gap_percent) { pins.push(candidate) }
+  }
+
+  pins.sorted_by(pin => pin.id)
+}
 
 pub view DayStrip() {
   var is_held = false

@@ -1,4 +1,5 @@
 // The list of what was found, and the setting that decides how small a jump counts.
+import page
 import ../analysis/disturbances { Disturbance }
 import ../analysis/noise { thresholds }
 import ../analysis/sighting { jump_seconds }
@@ -6,10 +7,22 @@ import ../analysis/study { Study }
 import ../session
 import ../wording
 
+// A list that's no longer than this hardly scrolls, and is left where it is.
+const short_list = 12
+
 pub view DisturbanceList() {
+  task follow_selection {
+    restart on session.selected
+
+    id = session.selected else return
+    if session.disturbances.size <= short_list { return }
+    await next_draw()
+    if not is_selection_in_sight() { Window.scroll_to_row("entries", "{id}", 0.0) }
+  }
+
   <aside class="found" aria-label="Disturbances">
     <h2>{session.disturbances.size.with_noun("disturbance", "disturbances")}</h2>
-    <ol>
+    <ol id="entries">
       for disturbance in session.disturbances row_height 64 {
         <li><Entry disturbance={disturbance}/></li>
       }
@@ -28,6 +41,12 @@ pub view DisturbanceList() {
       </p>
     }
   </aside>
+}
+
+fn is_selection_in_sight() -> Bool {
+  entry = page.rect("#entries [aria-current=true]") else return false
+  box = page.rect("#entries") else return false
+  box.y <= entry.y and entry.y + entry.height <= box.y + box.height
 }
 
 // On a narrow screen the list is below the chart, so a choice would otherwise seem to do nothing.
