@@ -15,9 +15,9 @@ whose pages are experimental, and it has only been tried in Chromium.
 ## Using it
 
 The page opens on a made-up day, from a small simulated grid, and says what was planted in it so
-that you can check the findings. Pick a disturbance from the pins or the list. Drag the chart to move
-it, and double-click, pinch or Ctrl-scroll to zoom. **Measure** lays a ruler over it, **Download**
-gives the findings as CSV, and **How it works** has the methods and the keys.
+that you can check the findings. Pick a disturbance from the pins or the list. Drag the chart to
+move it, and double-click, pinch or Ctrl-scroll to zoom. **Measure** lays a ruler over it,
+**Download** gives the findings as CSV, and **How it works** has the methods and the keys.
 
 **Open readings** takes one CSV file or several, with a time and then a column for each station:
 
@@ -41,8 +41,8 @@ least the chosen threshold. That starts at 20 mHz, or higher if the meters are n
 - The page takes each name to be a meter of its own. If two have identical readings, it warns you.
 
 **Decay is quoted only when enough full swings fit the model well.** A full swing fits well if the
-model accounts for 85% of it. At least four have to, and they have to be three quarters of the swings
-that stand clear of the noise. A damping ratio under 5% is too slow.
+model accounts for 85% of it. At least four have to, and they have to be three quarters of the
+swings that stand clear of the noise. A damping ratio under 5% is too slow.
 
 - *Proved:* given each swing's score, a decay is handed to the page exactly when that holds. One
   that's quoted is judged fast enough exactly when it's 5.0% or more.

@@ -26,7 +26,9 @@ fn pins_with_room(all: [Disturbance], selected: Int?, strip: Span) -> List<Distu
   var pins = List<Disturbance>()
   for candidate in all.sorted_by(it => (selected != it.id, -Int(it.sighting.scope))) {
     at = strip.percent(candidate.first_sample)
-    if pins.all(pin => (strip.percent(pin.first_sample) - at).abs() >= pin_gap_percent) { pins.push(candidate) }
+    if pins.all(pin => (strip.percent(pin.first_sample) - at).abs() >= pin_gap_percent) {
+      pins.push(candidate)
+    }
   }
 
   pins.sorted_by(pin => pin.id)
