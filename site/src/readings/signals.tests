@@ -31,6 +31,19 @@ pub fn trip(time: F64) -> F64 {
   if time <= 5.0 { -60.0 * max(time, 0.0) } else { min(-300.0 + 5.0 * (time - 5.0), 0.0) }
 }
 
+// From time 0, this falls at 50 mHz a second for 4 s, sinks at 2 mHz a second for 100 s more, and
+// then climbs back at that pace.
+pub fn sag(time: F64) -> F64 {
+  if time <= 4.0 { -50.0 * max(time, 0.0) } else { min(-400.0 + 2.0 * (time - 104.0).abs(), 0.0) }
+}
+
+// A trip at 20 s. From 22 s four stations swing, by amounts that add up to nothing.
+pub fn swinging_trip(station: Int, time: F64) -> F64 {
+  since = max(time - 22.0, 0.0)
+  swing = (-0.08 * since).exp() * (tau * since / 2.5).sin()
+  trip(time - 20.0) + [40.0, 20.0, -24.0, -36.0][station] * swing
+}
+
 // A swing of height 1 that begins at time 0. `damping` is its damping ratio.
 pub fn ringing(time: F64, period: F64, damping: F64) -> F64 {
   if time <= 0.0 { return 0.0 }

@@ -1,0 +1,67 @@
+// The figures that go into an incident report, as the page shows them and as they're downloaded.
+import csv
+import test_tabs { BrowserTab, css }
+import ./fixtures { csv_of, page_with }
+import ./readings/recording { Recording }
+import ./readings/signals { only_at, pulse, record, sag, swinging_trip }
+
+with test_tabs
+
+const trip_figures: List<Text> = ["−60.0 mHz/s", "49.700 Hz", "35.0 s", "59.0 s"]
+const sag_figures: List<Text> = ["−50.0 mHz/s", "49.600 Hz", "3 min 24 s", "4 min 44 s"]
+
+// Four stations from noon, with the last row at `seconds`.
+fn page_of(seconds: Size, offset: fn(Int, F64) -> F64) -> BrowserTab {
+  recording = record(4, seconds + 1, offset)
+  page_with(csv_of(Recording { ..recording, sample_count: seconds * 10 + 1, start_ms: 43_200_000 }))
+}
+
+fn figures(tab: BrowserTab) -> List<Text> { tab.texts(css(".figure")) }
+
+// The downloaded findings' first row, under each column's name.
+fn findings(tab: BrowserTab) -> Map<Text, Text> {
+  tab.click("Download")
+  tab.click("Findings for every disturbance")
+  rows = csv.rows(tab.downloads()[0].text(), ',')
+  var cells = Map<Text, Text>()
+  for position, name in rows[0] { cells[name] = rows[1][position] }
+
+  cells
+}
+
+// Those from the slope to the 90% recovery.
+fn measured(row: Map<Text, Text>) -> Text { row.values()[4..11].join(",") }
+
+test "a slow fall is followed to its turn" {
+  tab = page_of(400, (_, time) => sag(time - 20.0))
+  expect figures(tab) == sag_figures and tab.is_visible("−400 mHz, after 1 min 44 s")
+  expect tab.count(css("main .warning")) == 0 and tab.texts(css(".entry .size")) == ["−400 mHz"]
+  tab.click("Recovery")
+  expect tab.texts(css(".mark")) == ["Lowest 49.600 Hz", "Halfway back", "90% back"]
+  expect measured(findings(tab)) == "-50.0,1.00,49.600,104.0,yes,204.0,284.0"
+}
+
+test "one meter's spike late in a slow fall is its own, and isn't the lowest point" {
+  tab = page_of(400, (station, time) => {
+    sag(time - 20.0) + only_at(station, 2, pulse(time, 110.0, 110.1, -900.0))
+  })
+
+  expect figures(tab) == sag_figures and tab.is_visible("−400 mHz, after 1 min 44 s")
+  expect tab.texts(css(".entry small")) == ["12:00:20 · 4 of 4 stations", "12:01:50 · Crewe only"]
+}
+
+test "a slow fall that outlasts the readings hadn't been seen to turn" {
+  tab = page_of(110, (_, time) => sag(time - 20.0))
+  expect figures(tab) == ["−50.0 mHz/s", "49.628 Hz", "Not yet", "Not yet"]
+  expect tab.is_visible("−372 mHz, after 1 min 30 s")
+  expect tab.is_visible("So far. It hadn't been seen to turn.")
+  expect measured(findings(tab)) == "-50.0,1.00,49.628,90.0,no,,"
+}
+
+test "drift long after the turn isn't the lowest point" {
+  tab = page_of(600, (station, time) => {
+    swinging_trip(station, time) - (2.0 * (time - 200.0)).clamp(0.0, 350.0)
+  })
+
+  expect figures(tab) == trip_figures and tab.is_visible("−300 mHz, after 5.0 s")
+}
