@@ -69,6 +69,9 @@ in the built page. All of the test readings are synthetic, and none came from a 
 - Whatever happens in the minute after a grid-wide disturbance is part of it. A second trip then
   deepens the lowest point, and usually spoils the fit.
 - A recovery is followed for 15 minutes, or until the next grid-wide disturbance.
+- The lowest point is looked for over the first 70 s at least, and then for as long as a new low has
+  come within the last minute, but no further than a recovery is followed. If that limit or the
+  readings end the search as it's still falling, the page says that it hadn't been seen to turn.
 - Swings are only looked for after a jump, and only from 0.1 to 2 Hz.
 
 ## The code

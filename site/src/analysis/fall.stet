@@ -1,17 +1,25 @@
 // The first slope, the lowest point and the recovery of the common frequency. A rise is measured
 // in the same way, upside down.
 import ./sighting { Direction }
-import ./trace { Line, Point, Trace, fit_line, mean_hertz }
+import ./trace { Line, Point, Trace, fit_line, mean_hertz, scatter }
 
 // A recovery has to last this long, so that the crest of a swing isn't taken for one.
 const hold_seconds = 3
+
+// The search for the lowest point goes on for as long as a new low has come within this time.
+const patience_seconds = 60
+
+// A climb that's under this many times the readings' scatter may only be noise.
+const climb_over_noise = 4.0
 
 pub data Fall {
   // The last sample before anything moved.
   onset: Int,
   before_hertz: F64,
   extreme: Point,
-  // The readings that were searched end at the extreme, so the true one may come later.
+  // The last sample that was searched for the extreme.
+  searched_through: Int,
+  // The readings that were searched end while it's still falling, so the true extreme comes later.
   is_cut_short: Bool,
   half_back: Point?,
   nine_tenths_back: Point?,
@@ -19,8 +27,8 @@ pub data Fall {
 
 pub fn Fall.change_hertz(self) -> F64 { @extreme.hertz - @before_hertz }
 
-// The extreme is looked for as far as the sample `through`. It's none if there are no readings in
-// the second up to the onset, or none after it.
+// The extreme is looked for at least as far as the sample `through`. It's none if there are no
+// readings in the second up to the onset, or none after it.
 pub fn measure_fall(
   common: Trace,
   onset: Int,
@@ -29,15 +37,19 @@ pub fn measure_fall(
   rate: Int,
 ) -> Fall? {
   before_hertz = try mean_hertz(common.points(onset - rate, onset))
-  after = common.points(onset + 1, through)
-  extreme = try after.min_by(point => -direction.sign() * point.hertz)
+  (extreme, searched_through) = try find_extreme(common, onset, through, direction, rate)
   change = extreme.hertz - before_hertz
   Fall {
     onset,
     before_hertz,
     extreme,
-    is_cut_short: common.points(extreme.sample + 1, extreme.sample + rate).size * 2 < rate
-      or extreme.sample > through - rate,
+    searched_through,
+    is_cut_short: is_still_falling(
+      common.points(onset + 1, searched_through),
+      extreme,
+      direction,
+      rate,
+    ),
     half_back: return_to(common, before_hertz + change / 2.0, extreme.sample, direction, rate),
     nine_tenths_back: return_to(
       common,
@@ -47,6 +59,45 @@ pub fn measure_fall(
       rate,
     ),
   }
+}
+
+// Gives the last sample that was searched too.
+fn find_extreme(
+  common: Trace,
+  onset: Int,
+  through: Int,
+  direction: Direction,
+  rate: Int,
+) -> (Point, Int)? {
+  var extreme: Point? = none, last = through
+  for point in common.points(onset + 1, common.end()) {
+    if point.sample > last { break }
+    if extreme is some(so_far) and direction.sign() * (point.hertz - so_far.hertz) <= 0.0 {
+      continue
+    }
+
+    extreme = point
+    last = max(through, point.sample + patience_seconds * rate)
+  }
+
+  (try extreme, min(last, common.end() - 1))
+}
+
+// It takes half a second of readings to see a turn. In a slow fall, noise can put the lowest
+// reading earlier than that, though the last second is the lowest and there's been no clear climb.
+fn is_still_falling(searched: [Point], extreme: Point, direction: Direction, rate: Int) -> Bool {
+  turn = searched.partition_point(point => point.sample <= extreme.sample)
+  (before, after) = (searched[..turn].last_items(2 * rate), searched[turn..])
+  if after.size * 2 < rate { return true }
+  if after[after.size - 1].sample >= extreme.sample + patience_seconds * rate { return false }
+
+  noise = scatter(before, fit_line(before) else return false)
+  climb = after.sum(point => (point.hertz - extreme.hertz).abs()) / F64(after.size)
+  depths = searched.reversed()
+    .chunks(rate)
+    .list()
+    .filter_map(second => direction.sign() * (try mean_hertz(second)))
+  climb < climb_over_noise * noise and depths[1..].all(earlier => earlier < depths[0])
 }
 
 // Where the frequency first gets back to `level` and stays there.

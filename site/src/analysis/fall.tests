@@ -1,4 +1,4 @@
-import ../readings/signals { only_at, pulse, record, ringing, trip }
+import ../readings/signals { hiss, only_at, pulse, record, ringing, trip }
 import ./trace { average }
 
 fn trace_of(seconds: Size, offset: fn(F64) -> F64) -> Trace {
@@ -44,12 +44,31 @@ test "a brief crest isn't a recovery" {
   expect fall.half_back is none and fall.nine_tenths_back is none
 }
 
-test "a fall that outlasts the search or the readings, or runs into a gap, is cut short" {
+test "a fall is cut short if the readings end or stop as it's falling, and not if they come back" {
   expect fall_of(trace_of(99, time => -time)).is_cut_short
   expect fall_of(trace_of(13, time => trip(time - 10.0))).is_cut_short
   expect fall_of(
+    trace_of(99, time => trip(time - 10.0) + pulse(time, 14.9, 99.0, F64.nan()))
+  ).is_cut_short
+  expect not fall_of(
     trace_of(99, time => trip(time - 10.0) + pulse(time, 14.9, 20.0, F64.nan()))
   ).is_cut_short
+  expect not fall_of(trace_of(16, time => trip(time - 10.0))).is_cut_short
+}
+
+test "a stray low reading near the end of a slow fall isn't a turn, and level noise isn't a fall" {
+  sinking =
+    fall_of(trace_of(99, time => -2.0 * time + hiss(0, time) + pulse(time, 98.0, 98.1, -4.0)))
+  expect sinking.extreme.sample == 980 and sinking.is_cut_short
+  expect not fall_of(
+    trace_of(each(40, 60, 99), time => trip(min(time - 10.0, 5.0)) + hiss(0, time))
+  ).is_cut_short
+}
+
+test "a new low counts if it comes within a minute of the last, or within the least search" {
+  (dip, through, lowest) = each((75.0, 700, 750), (75.1, 700, 150), (90.0, 900, 900))
+  common = trace_of(200, time => trip(time - 10.0) + pulse(time, dip, dip + 1.0, -400.0))
+  expect measure_fall(common, 100, through, :fall, 10)?.extreme.sample == lowest
 }
 
 test "there's no fall or slope to quote where the readings are missing" {

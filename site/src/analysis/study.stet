@@ -5,6 +5,7 @@ import ./disturbances { Disturbance }
 import ./fall { Fall, measure_fall }
 import ./glitches { first_glitch }
 import ./ranking { Ranked, rank }
+import ./sighting { jump_seconds }
 import ./swings { Mode, Swings, find_swings, fitted_seconds, settling_seconds }
 import ./trace { Trace, average }
 
@@ -64,8 +65,8 @@ fn end_of(recording: Recording, disturbance: Disturbance, later: [Disturbance]) 
   min(latest, next.first_sample - lead_seconds * recording.rate)
 }
 
-// A meter that jumps by itself during the recovery is dropped from then on, or it could pass for
-// the recovery. The swings have died down by then, so the average doesn't miss it.
+// A meter that jumps by itself later on is dropped from then on, or it could pass for the lowest
+// point or the recovery. The swings have died down by then, so the average doesn't miss it.
 fn common_of(
   recording: Recording,
   members: [Int],
@@ -75,15 +76,33 @@ fn common_of(
 ) -> Trace {
   var common = average(recording, members, from, to)
   var sound: List<Int> = members
-  for it in later {
-    if it.first_sample >= common.end() or sound.size <= 1 { break }
-    jumper = it.sighting.along.first() else continue
-    if it.sighting.scope != :one_station or not sound.has(jumper) { continue }
+  jumps = members.filter_map(station => (try own_jump(recording, station, common, later), station))
+  for (sample, jumper) in jumps.sorted() {
+    // Noise can have every station listed in turn, so it takes a glitch to drop the last one.
+    dropped_at = if sound.size > 1 {
+      sample
+    } else {
+      first_glitch(recording, jumper, sample, to) else break
+    }
+
     sound.retain(station => station != jumper)
-    common.continue_with(average(recording, sound, it.first_sample, to))
+    common.continue_with(average(recording, sound, dropped_at, to))
   }
 
   common
+}
+
+// When a station's first jump of its own may have begun. One that's under the threshold, or that
+// comes during another disturbance, isn't listed, so it's looked for as a glitch too.
+fn own_jump(recording: Recording, station: Int, common: Trace, later: [Disturbance]) -> Int? {
+  listed: read Disturbance? = later.first_where(it => {
+    it.first_sample < common.end()
+      and it.sighting.scope == :one_station
+      and it.sighting.along.has(station)
+  })
+
+  began = listed.map(it => max(it.first_sample - jump_seconds * recording.rate, common.first))
+  first_glitch(recording, station, common.first, began else common.end()) else began
 }
 
 fn left_out_of(
@@ -94,7 +113,7 @@ fn left_out_of(
 ) -> List<LeftOut> {
   fit_end = disturbance.first_sample + (settling_seconds + fitted_seconds) * recording.rate
 
-  // Glitches are watched for as long as the lowest point is searched for, and the swings fitted.
+  // A glitch that comes while the stations may still be swinging keeps its station out altogether.
   watch_end = min(to, max(disturbance.quiet_from(recording.rate), fit_end))
   recording.every_station().filter_map(station => {
     LeftOut {

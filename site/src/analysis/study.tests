@@ -1,5 +1,6 @@
-import ../readings/signals { only_at, pulse, record, ringing, trip }
+import ../readings/signals { only_at, pulse, record, ringing, sag, trip }
 import ./disturbances { find_disturbances }
+import ./trace { Point }
 
 fn studies_of(recording: Recording) -> List<Study> {
   found = find_disturbances(recording, 20_000)
@@ -44,6 +45,21 @@ test "a meter that jumps during the recovery doesn't bring it forward" {
   }))
 
   expect found[0].fall?.half_back?.sample == 1851
+}
+
+test "a late jump isn't the lowest point, even if it isn't listed, or its meter is the last sound one" {
+  recording = record(2, 300, (station, time) => {
+    sag(time - 20.0) + pulse(time, 110.0 + 25.0 * F64(station), 115.0 + 25.0 * F64(station), -70.0)
+  })
+
+  found = study(recording, find_disturbances(recording, each(20_000, 80_000)), 0)
+  expect found.fall?.extreme == Point { sample: 1240, hertz: 49.6 }
+}
+
+test "the search for the lowest point stops after 15 minutes" {
+  recording = record(2, 1000, (_, time) => trip(min(time - 20.0, 5.0)) - 0.2 * time, rate: 5)
+  fall = studies_of(recording)[0].fall else panic("there's a fall")
+  expect fall.extreme.sample == 102 + 900 * 5 - 1 and fall.is_cut_short
 }
 
 test "a meter that jumps just before a trip isn't taken for the first arrival" {

@@ -72,6 +72,8 @@ view Methods() {
       "The slope is that of the best straight line. Times are counted from the sample before the first arrival, "
       "and a recovery counts once it has held for 3 s."
     </dd>
+    <dt>"Lowest point"</dt>
+    <dd>"The search for it goes on for as long as a new low has come within the last minute."</dd>
     <dt>"Swings"</dt>
     <dd>
       "Fading sine waves from {slowest_hertz} to {fastest_hertz} Hz are fitted to all the stations at once, "
