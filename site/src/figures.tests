@@ -18,6 +18,8 @@ fn page_of(seconds: Size, offset: fn(Int, F64) -> F64) -> BrowserTab {
 
 fn figures(tab: BrowserTab) -> List<Text> { tab.texts(css(".figure")) }
 
+fn warnings(tab: BrowserTab) -> List<Text> { tab.texts(css("main .warning")) }
+
 // The downloaded findings' first row, under each column's name.
 fn findings(tab: BrowserTab) -> Map<Text, Text> {
   tab.click("Download")
@@ -32,10 +34,16 @@ fn findings(tab: BrowserTab) -> Map<Text, Text> {
 // Those from the slope to the 90% recovery.
 fn measured(row: Map<Text, Text>) -> Text { row.values()[4..11].join(",") }
 
+fn trip_with_ayr_blank(from: F64, through: F64) -> BrowserTab {
+  page_of(150, (station, time) => {
+    swinging_trip(station, time) + only_at(station, 0, pulse(time, from, through + 0.1, F64.nan()))
+  })
+}
+
 test "a slow fall is followed to its turn" {
   tab = page_of(400, (_, time) => sag(time - 20.0))
   expect figures(tab) == sag_figures and tab.is_visible("−400 mHz, after 1 min 44 s")
-  expect tab.count(css("main .warning")) == 0 and tab.texts(css(".entry .size")) == ["−400 mHz"]
+  expect warnings(tab) == [] and tab.texts(css(".entry .size")) == ["−400 mHz"]
   tab.click("Recovery")
   expect tab.texts(css(".mark")) == ["Lowest 49.600 Hz", "Halfway back", "90% back"]
   expect measured(findings(tab)) == "-50.0,1.00,49.600,104.0,yes,204.0,284.0"
@@ -64,4 +72,24 @@ test "drift long after the turn isn't the lowest point" {
   })
 
   expect figures(tab) == trip_figures and tab.is_visible("−300 mHz, after 5.0 s")
+}
+
+test "one missed reading doesn't move the lowest point" {
+  tab = trip_with_ayr_blank(25.0, 25.0)
+  expect figures(tab) == trip_figures and tab.is_visible("−300 mHz, after 5.1 s")
+  expect warnings(tab) == [] and tab.texts(css(".entry .size")) == ["−300 mHz"]
+  expect findings(tab).get("Notes") == ""
+}
+
+test "a long gap in the search is warned of, on the page and in the findings" {
+  tab = trip_with_ayr_blank(23.0, 28.0)
+  note = "Ayr has a gap in its readings from 12:00:23.0, which may have moved the lowest point."
+  expect warnings(tab) == [note] and figures(tab).size == 4
+  expect findings(tab).get("Notes") == note
+}
+
+test "a long gap after the search isn't warned of" {
+  tab = trip_with_ayr_blank(120.0, 125.0)
+  expect figures(tab) == trip_figures and tab.is_visible("−300 mHz, after 5.0 s")
+  expect warnings(tab) == [] and findings(tab).get("Notes") == ""
 }
