@@ -1,14 +1,44 @@
 // Draws falls whose answers are known, spoils them as real recordings are spoiled, and checks that
 // the figures are still the grid's.
-import ../readings/recording { Recording }
-import ../readings/signals { only_at, pulse, record }
+import ../exports { findings_csv }
+import ../readings/recording { Recording, missed }
+import ../readings/signals { only_at, pulse, record, swinging_trip }
 import ./disturbances { find_disturbances }
+import ./fall { first_slope }
 import ./sighting { Direction }
 import ./study { Study, study }
 
 fn first_study(recording: Recording) -> Study {
   study(recording, find_disturbances(recording, 20_000), 0)
 }
+
+fn findings_of(recording: Recording, found: Study) -> Text {
+  findings_csv(recording, [found.disturbance], Map.of([found], it => (0, it)), recording.rate)
+}
+
+// Expects the figures of `swinging_trip`, or of that upside down, as nearly as two lost samples
+// allow.
+fn expect_the_trip(found: Study, direction: Direction, rate: Int) {
+  fall = found.fall else panic("there's a fall")
+  slope = first_slope(found.common, fall.onset, rate)?.hertz_per_second(rate)
+    else panic("there's a slope")
+  expect slope.is_near(direction.sign() * 0.060, 0.001)
+  expect fall.extreme.hertz.is_near(50.0 + direction.sign() * 0.3, 0.0016) and not fall.is_cut_short
+  for (point, seconds) in [
+    (some(fall.extreme), 5.0),
+    (fall.half_back, 35.0),
+    (fall.nine_tenths_back, 59.0),
+  ] {
+    sample = point?.sample else panic("it recovers")
+    expect (F64(sample - fall.onset) / F64(rate)).is_near(seconds, 0.41)
+  }
+}
+
+fn trip_in(direction: Direction, rate: Int = 10) -> Recording {
+  record(4, 100, (station, time) => -direction.sign() * swinging_trip(station, time), rate: rate)
+}
+
+type StationNumber = Int where 0 <= it < 4
 
 // In millihertz. From 20 s it moves 200 mHz in 4 s, goes on at 2 mHz a second until `turn`, and
 // comes back at that pace.
@@ -50,4 +80,37 @@ test "wherever one meter jumps in a slow fall, the lowest point is the turn" (
 
   fall = first_study(recording).fall else panic("there's a fall")
   expect fall.extreme.sample == 1100 and fall.change_hertz().abs().is_near(0.592, 1e-6)
+}
+
+test "a gap of up to 0.2 s, wherever it is, leaves the figures alone and isn't remarked on" (
+  station: StationNumber,
+  at: u8,
+  is_double: Bool,
+  direction: Direction,
+) {
+  set_time_limit(120s)
+  var recording = trip_in(direction)
+  for first in [190 + Int(at), 549, 789] {
+    recording.stations[station].readings[first..=first + Int(is_double)].fill(missed)
+  }
+
+  found = first_study(recording)
+  expect_the_trip(found, direction, 10)
+  expect not findings_of(recording, found).contains("gap")
+}
+
+test "a gap of any length either leaves the lowest point alone, or is named in the findings" (
+  station: StationNumber,
+  at: u8,
+  samples: u8,
+) {
+  set_time_limit(120s)
+  var recording = trip_in(:fall)
+  first = 180 + Int(at)
+  recording.stations[station].readings[first..first + Int(samples)].fill(missed)
+  found = first_study(recording)
+  note =
+    "{recording.stations[station].name} has a gap in its readings from {recording.clock_at(first)}"
+  expect findings_of(recording, found).contains(note)
+    or (found.fall?.extreme.hertz else 0.0).is_near(49.7, 0.001)
 }
