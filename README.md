@@ -72,6 +72,12 @@ in the built page. All of the test readings are synthetic, and none came from a 
 - The lowest point is looked for over the first 70 s at least, and then for as long as a new low has
   come within the last minute, but no further than a recovery is followed. If that limit or the
   readings end the search as it's still falling, the page says that it hadn't been seen to turn.
+- In the common frequency, a straight line bridges a station's gap of up to 0.2 s. A bridge never
+  counts as seeing a jump and never fixes an arrival, so if the first arrival is itself in a gap,
+  times count from the first one that could be timed.
+- A longer gap isn't guessed at. The page and the findings' Notes warn of each station's first in the
+  stretch that's searched for the lowest point. They also warn of one that kept its station out of
+  the common frequency, unless the station was silent throughout.
 - Swings are only looked for after a jump, and only from 0.1 to 2 Hz.
 
 ## The code

@@ -27,14 +27,20 @@ pub fn findings_csv(
   slope_samples: Int,
 ) -> Text {
   var out = csv.Writer.for_people(',')
-  out.write_row(disturbance_columns + fall_columns + swing_columns)
+  out.write_row(disturbance_columns + fall_columns + swing_columns + ["Notes"])
   for disturbance in disturbances {
     found: read Study? = studies.get(disturbance.id)
     cells = disturbance_cells(recording, disturbance, found?.onset else disturbance.first_sample)
       + (fall_cells(recording, found, slope_samples) else List.filled(fall_columns.size, ""))
+    notes = if found is some(it) { wording.notes(recording, it).join(" ") } else { "" }
     modes = found?.modes() else []
-    if modes.is_empty() { out.write_row(cells + List.filled(swing_columns.size, "")) }
-    for mode in modes { out.write_row((copy cells) + swing_cells(recording, mode)) }
+    if modes.is_empty() {
+      out.write_row(cells + List.filled(swing_columns.size, "") + [notes])
+    }
+
+    for mode in modes {
+      out.write_row((copy cells) + swing_cells(recording, mode) + [notes])
+    }
   }
 
   out.take_text()

@@ -11,10 +11,11 @@ test "the findings have a row for each swing, and no figure for a decay that's w
   tab.click("Findings for every disturbance")
   rows = csv.rows(tab.downloads()[0].text(), ',').map(row => row.join(","))
   expect rows[0].starts_with("Number,Time,Kind,Seen at,Initial slope (mHz/s),") and rows.size == 3
+  expect rows[0].ends_with(",Sides,Notes")
   expect rows[1]
     == "1,12:00:20.000,Grid-wide fall,4 of 4 stations,-60.0,1.00,49.700,5.0,yes,35.0,59.0,"
-      + "Ayr, Bude, Crewe and Deal (tied),2.50,{decay},Ayr and Bude swing against Crewe and Deal."
-  expect rows[2] == "2,12:02:10.000,Jump at one station,Crewe only,,,,,,,,,,,,"
+      + "Ayr, Bude, Crewe and Deal (tied),2.50,{decay},Ayr and Bude swing against Crewe and Deal.,"
+  expect rows[2] == "2,12:02:10.000,Jump at one station,Crewe only,,,,,,,,,,,,,"
 }
 
 test "a disturbance's readings can be opened again, and give the same findings" with test_tabs {

@@ -1,7 +1,7 @@
 // The figures that go into an incident report, as the page shows them and as they're downloaded.
 import csv
 import test_tabs { BrowserTab, css }
-import ./fixtures { csv_of, page_with }
+import ./fixtures { csv_of, page_with, point_at_time }
 import ./readings/recording { Recording }
 import ./readings/signals { only_at, pulse, record, sag, swinging_trip }
 
@@ -76,9 +76,43 @@ test "drift long after the turn isn't the lowest point" {
 
 test "one missed reading doesn't move the lowest point" {
   tab = trip_with_ayr_blank(25.0, 25.0)
-  expect figures(tab) == trip_figures and tab.is_visible("−300 mHz, after 5.1 s")
+
+  // The lowest reading that's left is 0.5 mHz up the climb, so each level comes a sample later.
+  expect figures(tab) == ["−60.0 mHz/s", "49.700 Hz", "35.1 s", "59.1 s"]
+  expect tab.is_visible("−300 mHz, after 5.1 s")
   expect warnings(tab) == [] and tab.texts(css(".entry .size")) == ["−300 mHz"]
   expect findings(tab).get("Notes") == ""
+
+  // The chart and the ruler have the same common frequency, and Ayr still shows its gap. The bridge
+  // cuts the corner, which lifts the average by 0.6 mHz.
+  point_at_time(tab, 5.0)
+  expect tab.texts(css(".key small")) == ["missed", "49.715", "49.682", "49.673", "49.701"]
+  tab.click("Measure")
+  tab.type("From, in seconds", "1")
+  tab.press("tab")
+  expect tab.texts(css(".readout dd"))[2] == "49.700 Hz at 5.1 s"
+}
+
+test "a missed reading is no witness to a jump, and fixes no arrival" {
+  tab = page_of(
+    150,
+    (station, time) => swinging_trip(station, time) + pulse(time, 20.1, 20.2, F64.nan()),
+  )
+  expect tab.count(css(".place")) == 0 and figures(tab)[1] == "49.700 Hz"
+  expect tab.has_text(css("main .alert"), "No arrival could be timed")
+
+  // Whatever the others did as Ayr dipped, they didn't report it.
+  other = page_of(60, (station, time) => {
+    blank = if station == 0 {
+      0.0
+    } else {
+      pulse(time, 20.0, 20.2, F64.nan()) + pulse(time, 22.0, 22.2, F64.nan())
+    }
+
+    pulse(time, 20.0, 20.2, -100.0) + blank
+  })
+
+  expect other.texts(css(".entry small")) == ["12:00:20 · Ayr only"]
 }
 
 test "a long gap in the search is warned of, on the page and in the findings" {

@@ -1,7 +1,7 @@
 // How figures and findings are put into words, so that every part of the page says them alike.
 import ./analysis/decay { Decay, Pace, Verdict, fewest_good_swings }
 import ./analysis/sighting { Sighting, jump_seconds }
-import ./analysis/study { LeftOut }
+import ./analysis/study { LeftOut, Study }
 import ./analysis/swings { Mode }
 import ./readings/recording { Recording }
 
@@ -75,6 +75,15 @@ pub fn left_out(recording: Recording, it: LeftOut) -> Text {
     :glitched(sample) => "{name}, which jumped by itself at {recording.clock_at(sample)}"
     :jumped_alone => "{name}, to show what the rest did"
   }
+}
+
+// What has to be read along with a disturbance's figures, on the page and in the findings.
+pub fn notes(recording: Recording, found: Study) -> List<Text> {
+  extreme = if found.disturbance.sighting.direction == :fall { "lowest" } else { "highest" }
+  found.gaps.map(gap => {
+    (name, began) = (recording.stations[gap.station].name, recording.clock_at(gap.first_sample))
+    "{name} has a gap in its readings from {began}, which may have moved the {extreme} point."
+  })
 }
 
 pub fn damping_percent(it: Decay) -> Text { (F64(it.damping_permille) / 10.0).to_fixed(1) }

@@ -3,11 +3,12 @@ import ../readings/recording { Recording }
 import ./arrivals { time_arrivals }
 import ./disturbances { Disturbance }
 import ./fall { Fall, measure_fall }
+import ./gaps { Gap, first_long_gap, longest_short_gap }
 import ./glitches { first_glitch }
 import ./ranking { Ranked, rank }
 import ./sighting { jump_seconds }
 import ./swings { Mode, Swings, find_swings, fitted_seconds, settling_seconds }
-import ./trace { Trace, average }
+import ./trace { Trace, average, common_frequency }
 
 // The common frequency is followed from a little before a disturbance for this long, or until the
 // next grid-wide one.
@@ -29,6 +30,8 @@ pub data Study {
   common: Trace,
   // Only a grid-wide disturbance has a fall and arrivals, and one station's jump has no swings.
   fall: Fall? = none,
+  // Each station's first long gap that may have moved the lowest point.
+  gaps: List<Gap> = [],
   arrivals: List<Ranked> = [],
   band_hertz: F64 = 0.0,
   swings: Swings? = none,
@@ -74,7 +77,7 @@ fn common_of(
   to: Int,
   later: [Disturbance],
 ) -> Trace {
-  var common = average(recording, members, from, to)
+  var common = common_frequency(recording, members, from, to)
   var sound: List<Int> = members
   jumps = members.filter_map(station => (try own_jump(recording, station, common, later), station))
   for (sample, jumper) in jumps.sorted() {
@@ -86,7 +89,7 @@ fn common_of(
     }
 
     sound.retain(station => station != jumper)
-    common.continue_with(average(recording, sound, dropped_at, to))
+    common.continue_with(common_frequency(recording, sound, dropped_at, to))
   }
 
   common
@@ -136,7 +139,8 @@ fn reason_to_leave_out(
     return if has_company and sighting.witnesses().has(station) { :jumped_alone } else { none }
   }
 
-  if not has_readings_near(recording, station, sighting.sample) { return :no_readings }
+  (earlier, later) = (sighting.sample - recording.rate, sighting.sample + recording.rate)
+  if not has_readings(recording, station, earlier, later) { return :no_readings }
   if first_glitch(recording, station, from, to) is some(sample) { return :glitched(sample) }
   if sighting.scope == :grid_wide and not has_moved(recording, station, disturbance) {
     return :saw_nothing
@@ -145,8 +149,8 @@ fn reason_to_leave_out(
   none
 }
 
-fn has_readings_near(recording: Recording, station: Int, sample: Int) -> Bool {
-  own = average(recording, [station], sample - recording.rate, sample + recording.rate)
+fn has_readings(recording: Recording, station: Int, from: Int, to: Int) -> Bool {
+  own = average(recording, [station], from, to)
   not own.points(own.first, own.end()).is_empty()
 }
 
@@ -173,6 +177,27 @@ fn Study.measure(edit self, recording: Recording) {
   @onset = (@arrivals.first()?.arrival.sample else @disturbance.first_sample) - 1
   through = @disturbance.quiet_from(recording.rate)
   @fall = measure_fall(@common, @onset, through, direction, recording.rate)
+  @gaps = recording.every_station().filter_map(station => @gap_at(recording, station))
+}
+
+// A member's gap matters if it's in the stretch that was searched. A gap can also be why a station
+// isn't a member, unless the station was silent throughout.
+fn Study.gap_at(self, recording: Recording, station: Int) -> Gap? {
+  searched_through = try @fall?.searched_through
+  judged_until = @disturbance.first_sample + lead_seconds * recording.rate - 1
+  (from, through) = match @left_out.first_where(it => it.station == station)?.reason {
+    none => (@onset + 1, searched_through)
+    some(:no_readings) if has_readings(recording, station, @common.first, @common.end()) =>
+      (@disturbance.sighting.sample, @disturbance.sighting.sample)
+    some(:saw_nothing) => (judged_until, judged_until)
+    else => return none
+  }
+
+  longest = longest_short_gap(recording.rate)
+  Gap {
+    station,
+    first_sample: try first_long_gap(recording.stations[station], from, through, longest),
+  }
 }
 
 // A glitch only spoils an arrival if it comes first. The station nearest a trip often spikes as

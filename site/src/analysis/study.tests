@@ -62,6 +62,27 @@ test "the search for the lowest point stops after 15 minutes" {
   expect fall.extreme.sample == 102 + 900 * 5 - 1 and fall.is_cut_short
 }
 
+test "a gap is warned of if it's over 0.2 s and in the search, or if it kept its station out" {
+  // The trip is at 30 s, and the search ends at 100.4 s.
+  (from, to, began) = each(
+    (50.0, 50.2, none),
+    (50.0, 50.3, some(500)),
+    (100.4, 100.7, some(1004)),
+    (100.5, 110.0, none),
+    (25.0, 30.1, none),
+    (25.0, 30.2, some(250)),
+    (10.0, 120.0, some(100)),
+    (30.5, 45.0, some(305)),
+    (0.0, 200.0, none),
+  )
+
+  found = studies_of(record(3, 200, (station, time) => {
+    trip(time - 30.0) + only_at(station, 1, pulse(time, from, to, F64.nan()))
+  }))[0]
+
+  expect found.gaps.first() == began.map(first_sample => Gap { station: 1, first_sample })
+}
+
 test "a meter that jumps just before a trip isn't taken for the first arrival" {
   found = studies_of(record(4, 200, (station, time) => {
     trip(time - 30.0) + only_at(station, 2, pulse(time, 28.0, 34.0, -200.0))

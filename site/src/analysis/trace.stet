@@ -1,5 +1,6 @@
 // A stretch of frequency in hertz, and the plain measurements that can be made on one.
 import ../readings/recording { Recording, microhertz_per_hertz }
+import ./gaps { bridged, longest_short_gap }
 
 pub data Point { sample: Int, hertz: F64 }
 
@@ -7,19 +8,31 @@ pub data Point { sample: Int, hertz: F64 }
 pub type Trace { pub readonly first: Int, values: List<F64> }
 
 // The average of some stations, from sample `from` until just before `to`. A station counts at
-// the samples where it has a reading.
-pub fn average(recording: Recording, stations: [Int], from: Int, to: Int) -> Trace {
+// the samples where it has a reading, and through any gap of up to `bridge` samples.
+pub fn average(
+  recording: Recording,
+  stations: [Int],
+  from: Int,
+  to: Int,
+  bridge: Size = 0,
+) -> Trace {
   first = max(from, 0)
   size = max(min(to, recording.sample_count) - first, 0)
-  values =
-    List.filled_by(size, offset => average_at(recording, stations, first + offset) else F64.nan())
+  values = List.filled_by(
+    size,
+    offset => average_at(recording, stations, first + offset, bridge) else F64.nan(),
+  )
   Trace { first, values }
 }
 
-pub fn average_at(recording: Recording, stations: [Int], sample: Int) -> F64? {
+pub fn common_frequency(recording: Recording, stations: [Int], from: Int, to: Int) -> Trace {
+  average(recording, stations, from, to, bridge: longest_short_gap(recording.rate))
+}
+
+fn average_at(recording: Recording, stations: [Int], sample: Int, bridge: Size) -> F64? {
   var total = 0.0, count = 0.0
   for station in stations {
-    total += F64(recording.stations[station].microhertz(sample) else continue)
+    total += F64(bridged(recording.stations[station], sample, bridge) else continue)
     count += 1.0
   }
 

@@ -1,6 +1,6 @@
 // The lines of the two charts: the stations with their common frequency, and below that each
 // station's distance from the common frequency.
-import ../analysis/trace { average }
+import ../analysis/trace { common_frequency }
 import ../readings/recording { Recording }
 import ./axes { Scale, path_of }
 import ./series { Outline, Series, station_series, thin }
@@ -29,7 +29,7 @@ pub fn scene_of(
     }
   }
 
-  common = average(recording, members, span.first(), span.last() + 1)
+  common = common_frequency(recording, members, span.first(), span.last() + 1)
   common_series = thin(span, sample => common.at(sample))
   scale = Scale.around(stations + [common_series], recording.nominal_hertz)
   swings = shown.map(station => {

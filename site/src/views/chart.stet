@@ -1,7 +1,7 @@
 // The chart that the analyst zooms into, with its toolbar and its key.
 import icons { Icon }
 import extra/gestures { Motion }
-import ../analysis/trace { average_at }
+import ../analysis/trace { common_frequency }
 import ../framing { Framing }
 import ../plot/axes { time_ticks }
 import ../plot/scene { Panel, scene_of }
@@ -248,7 +248,8 @@ view Key() {
       <span class="station-name"><i></i>"Common"</span>
       <small>
         if @cursor is some(sample) {
-          {average_at(session.recording, session.members, sample)?.to_fixed(3) else "missed"}
+          common = common_frequency(session.recording, session.members, sample, sample + 1)
+          {common.at(sample)?.to_fixed(3) else "missed"}
         }
       </small>
     </div>

@@ -65,6 +65,7 @@ view Methods() {
     <dt>"Common frequency"</dt>
     <dd>
       "The average of the stations, without any that was stuck or that jumped by itself. "
+      "A station's gap of up to 0.2 s is bridged by a straight line. "
       "The slope, the lowest point and the recovery are all measured on it."
     </dd>
     <dt>"Slope and recovery"</dt>
