@@ -40,6 +40,11 @@ fn trip_with_ayr_blank(from: F64, through: F64) -> BrowserTab {
   })
 }
 
+// Downward, from one time until just before another.
+fn kick(station: Int, time: F64, from: F64, to: F64) -> F64 {
+  pulse(time, from, to, [-800.0, -500.0, -300.0, -200.0][station])
+}
+
 test "a slow fall is followed to its turn" {
   tab = page_of(400, (_, time) => sag(time - 20.0))
   expect figures(tab) == sag_figures and tab.is_visible("−400 mHz, after 1 min 44 s")
@@ -126,4 +131,28 @@ test "a long gap after the search isn't warned of" {
   tab = trip_with_ayr_blank(120.0, 125.0)
   expect figures(tab) == trip_figures and tab.is_visible("−300 mHz, after 5.0 s")
   expect warnings(tab) == [] and findings(tab).get("Notes") == ""
+}
+
+test "a kick at the start of a trip is passed over, and the page and the findings say when" {
+  tab = page_of(
+    150,
+    (station, time) => swinging_trip(station, time) + kick(station, time, 20.1, 20.2),
+  )
+  note = "A kick at 12:00:20.1 was passed over."
+  expect figures(tab) == trip_figures and tab.is_visible("−300 mHz, after 5.0 s")
+  expect warnings(tab) == [note] and tab.texts(css(".entry .size")) == ["−300 mHz"]
+  expect tab.texts(css(".mark")) == ["Lowest 49.700 Hz", "Halfway back"]
+  expect tab.texts(css(".place")) == ["=1", "=1", "=1", "=1"]
+  row = findings(tab)
+  expect measured(row) == "-60.0,1.00,49.700,5.0,yes,35.0,59.0" and row.get("Notes") == note
+}
+
+test "a kick by itself is listed, but has no figures or size" {
+  tab = page_of(150, (station, time) => kick(station, time, 20.1, 20.2))
+  note = "This was only a kick, at 12:00:20.1, so there's no slope, lowest point or recovery."
+  expect tab.texts(css(".entry strong, .entry small"))
+    == ["Grid-wide fall", "12:00:20 · 4 of 4 stations"]
+  expect tab.count(css(".figure, .mark, .entry .size, line.slope")) == 0 and warnings(tab) == [note]
+  row = findings(tab)
+  expect measured(row) == ",,,,,," and row.get("Notes") == note
 }
