@@ -2,7 +2,7 @@
 // the figures are still the grid's.
 import ../exports { findings_csv }
 import ../readings/recording { Recording, missed }
-import ../readings/signals { only_at, pulse, record, swinging_trip }
+import ../readings/signals { hiss, only_at, pulse, record, swinging_trip }
 import ./disturbances { find_disturbances }
 import ./fall { first_slope }
 import ./sighting { Direction }
@@ -39,6 +39,33 @@ fn trip_in(direction: Direction, rate: Int = 10) -> Recording {
 }
 
 type StationNumber = Int where 0 <= it < 4
+
+type KickSize = Int where 100 <= it <= 2000
+
+// A kick of up to 0.2 s at two stations or more. `at` counts tenths of a second.
+data Throw {
+  at: u8,
+  length: u8,
+  ayr: KickSize,
+  bude: KickSize,
+  crewe: KickSize?,
+  deal: KickSize?,
+  direction: Direction,
+}
+
+// Returns the kick's first sample.
+fn throw_off(edit recording: Recording, it: Throw, from_seconds: Int) -> Int {
+  first = from_seconds * recording.rate + Int(it.at) * recording.rate / 10
+  for station, millihertz in [it.ayr, it.bude, it.crewe else 0, it.deal else 0] {
+    for sample in first..=first + Int(it.length) % (recording.rate / 5) {
+      recording.stations[station].readings[sample] += i32(
+        if it.direction == :fall { -1000 * millihertz } else { 1000 * millihertz }
+      )
+    }
+  }
+
+  first
+}
 
 // In millihertz. From 20 s it moves 200 mHz in 4 s, goes on at 2 mHz a second until `turn`, and
 // comes back at that pace.
@@ -113,4 +140,23 @@ test "a gap of any length either leaves the lowest point alone, or is named in t
     "{recording.stations[station].name} has a gap in its readings from {recording.clock_at(first)}"
   expect findings_of(recording, found).contains(note)
     or (found.fall?.extreme.hertz else 0.0).is_near(49.7, 0.001)
+}
+
+test "a kick of any size, either way, before or during a trip, leaves its figures alone" (
+  kick: Throw,
+  direction: Direction,
+) {
+  set_time_limit(120s)
+  var recording = trip_in(direction, rate: each(10, 25))
+  first = throw_off(edit recording, kick, each(18, 54))
+  found = first_study(recording)
+  expect_the_trip(found, direction, recording.rate)
+  expect findings_of(recording, found).contains("kick at {recording.clock_at(first)}")
+}
+
+test "a kick on a steady grid never has a lowest point" (kick: Throw) {
+  set_time_limit(120s)
+  var recording = record(4, 60, (station, time) => hiss(station, time), rate: each(5, 10, 60))
+  _ = throw_off(edit recording, kick, 20)
+  expect first_study(recording).fall is none
 }
