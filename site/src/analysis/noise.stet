@@ -14,8 +14,10 @@ const noise_over_bend = 6.0 * 1.41 / 1.65
 
 // The largest jump, in microhertz, that noise is likely to make. It goes by the typical station,
 // so that one bad meter doesn't blind the page to small trips.
-pub fn noise_jump(recording: Recording) -> Int {
-  (noise_over_bend * F64(middle_of(recording.stations.map(typical_bend)))).to_int_clamped()
+pub fn noise_jump(recording: Recording) -> Int { middle_of(recording.stations.map(noise_jump_at)) }
+
+pub fn noise_jump_at(station: Station) -> Int {
+  (noise_over_bend * F64(typical_bend(station))).to_int_clamped()
 }
 
 pub fn threshold_above(noise: Int) -> Threshold {

@@ -51,6 +51,18 @@ pub fn Recording.names(self, stations: [Int]) -> List<Text> {
   stations.map(station => @stations[station].name)
 }
 
+// A copy of the samples from `from` until just before `to`.
+pub fn Recording.excerpt(self, from: Size, to: Size) -> Recording {
+  Recording {
+    stations: @stations.map(it => Station { name: it.name, readings: it.readings[from..to] }),
+    sample_count: to - from,
+    rate: @rate,
+    nominal_hertz: @nominal_hertz,
+    date: @date,
+    start_ms: @ms_at(from),
+  }
+}
+
 // The number of samples that's nearest to a length of time.
 pub fn Recording.samples_in(self, seconds: F64) -> Int {
   (seconds * F64(@rate)).round().to_int_clamped()
