@@ -1,7 +1,8 @@
 // How figures and findings are put into words, so that every part of the page says them alike.
 import ./analysis/decay { Decay, Pace, Verdict, fewest_good_swings }
+import ./analysis/members { LeftOut }
 import ./analysis/sighting { Sighting, jump_seconds }
-import ./analysis/study { LeftOut, Study }
+import ./analysis/study { Study }
 import ./analysis/swings { Mode }
 import ./readings/recording { Recording }
 

@@ -1,0 +1,112 @@
+// Which stations make up a disturbance's common frequency, and for how long.
+import ../readings/recording { Recording }
+import ./disturbances { Disturbance }
+import ./glitches { first_glitch }
+import ./sighting { jump_seconds }
+import ./study { lead_seconds }
+import ./swings { fitted_seconds, settling_seconds }
+import ./trace { Trace, average, common_frequency }
+
+// Why a station isn't part of the common frequency.
+pub type Reason = no_readings | saw_nothing | glitched(sample: Int) | jumped_alone
+pub data LeftOut { key station: Int, reason: Reason }
+
+// A meter that jumps by itself later on is dropped from then on, or it could pass for the lowest
+// point or the recovery. The swings have died down by then, so the average doesn't miss it.
+pub fn common_of(
+  recording: Recording,
+  members: [Int],
+  from: Int,
+  to: Int,
+  later: [Disturbance],
+) -> Trace {
+  var common = common_frequency(recording, members, from, to)
+  var sound: List<Int> = members
+  jumps = members.filter_map(station => (try own_jump(recording, station, common, later), station))
+  for (sample, jumper) in jumps.sorted() {
+    // Noise can have every station listed in turn, so it takes a glitch to drop the last one.
+    dropped_at = if sound.size > 1 {
+      sample
+    } else {
+      first_glitch(recording, jumper, sample, to) else break
+    }
+
+    sound.retain(station => station != jumper)
+    common.continue_with(common_frequency(recording, sound, dropped_at, to))
+  }
+
+  common
+}
+
+// When a station's first jump of its own may have begun. One that's under the threshold, or that
+// comes during another disturbance, isn't listed, so it's looked for as a glitch too.
+fn own_jump(recording: Recording, station: Int, common: Trace, later: [Disturbance]) -> Int? {
+  listed: read Disturbance? = later.first_where(it => {
+    it.first_sample < common.end()
+      and it.sighting.scope == :one_station
+      and it.sighting.along.has(station)
+  })
+
+  began = listed.map(it => max(it.first_sample - jump_seconds * recording.rate, common.first))
+  first_glitch(recording, station, common.first, began else common.end()) else began
+}
+
+pub fn left_out_of(
+  recording: Recording,
+  disturbance: Disturbance,
+  from: Int,
+  to: Int,
+) -> List<LeftOut> {
+  fit_end = disturbance.first_sample + (settling_seconds + fitted_seconds) * recording.rate
+
+  // A glitch that comes while the stations may still be swinging keeps its station out altogether.
+  watch_end = min(to, max(disturbance.quiet_from(recording.rate), fit_end))
+  recording.every_station().filter_map(station => {
+    LeftOut {
+      station,
+      reason: try reason_to_leave_out(recording, disturbance, station, from, watch_end),
+    }
+  })
+}
+
+fn reason_to_leave_out(
+  recording: Recording,
+  disturbance: Disturbance,
+  station: Int,
+  from: Int,
+  to: Int,
+) -> Reason? {
+  sighting = disturbance.sighting
+  if sighting.scope == :one_station {
+    has_company = sighting.reporting > 1
+    return if has_company and sighting.witnesses().has(station) { :jumped_alone } else { none }
+  }
+
+  (earlier, later) = (sighting.sample - recording.rate, sighting.sample + recording.rate)
+  if not has_readings(recording, station, earlier, later) { return :no_readings }
+  if first_glitch(recording, station, from, to) is some(sample) { return :glitched(sample) }
+  if sighting.scope == :grid_wide and not has_moved(recording, station, disturbance) {
+    return :saw_nothing
+  }
+
+  none
+}
+
+pub fn has_readings(recording: Recording, station: Int, from: Int, to: Int) -> Bool {
+  own = average(recording, [station], from, to)
+  not own.points(own.first, own.end()).is_empty()
+}
+
+// A station that was slow to feel the disturbance still counts. One that's stuck, or cut off from
+// the rest, would water the fall down, and it's known by moving under a quarter as far as is
+// typical.
+fn has_moved(recording: Recording, station: Int, disturbance: Disturbance) -> Bool {
+  reaches =
+    disturbance.sighting.along.map(other => reach_of(recording, other, disturbance)).sorted()
+  reach_of(recording, station, disturbance) >= reaches[reaches.size / 2] / 4.0
+}
+
+fn reach_of(recording: Recording, station: Int, disturbance: Disturbance) -> F64 {
+  (noticed, lead) = (disturbance.first_sample, lead_seconds * recording.rate)
+  average(recording, [station], noticed - lead, noticed + lead).reach()
+}
