@@ -68,10 +68,20 @@ in the built page. All of the test readings are synthetic, and none came from a 
   of the stations are in one region, that region will seem to swing less than it does.
 - Whatever happens in the minute after a grid-wide disturbance is part of it. A second trip then
   deepens the lowest point, and usually spoils the fit.
-- A recovery is followed for 15 minutes, or until the next grid-wide disturbance.
+- A recovery is followed for 15 minutes, or until the next grid-wide disturbance that isn't only a
+  kick.
 - The lowest point is looked for over the first 70 s at least, and then for as long as a new low has
   come within the last minute, but no further than a recovery is followed. If that limit or the
   readings end the search as it's still falling, the page says that it hadn't been seen to turn.
+- A kick is up to 0.2 s of readings, at two stations or more, that stray from the straight line
+  across them by at least 5 mHz, by more than that meter's noise can, and three times as far as the
+  readings for 0.2 s on either side do, other kicks apart. The figures pass over it, and the page and
+  the findings' Notes say when it was. The chart and the ruler still show it.
+- That rule has limits. A dip that lasts longer, or that the readings end in, is measured as a fall.
+  So is a kick of a few tens of mHz just where the frequency bends sharply. The first crest of a
+  swing that's over 1.7 Hz and dies at once can be taken for a kick.
+- A disturbance keeps the label and the time that its kick gave it. If the fall itself goes the other
+  way or begins at another moment, the figures are the fall's, and the note says so.
 - In the common frequency, a straight line bridges a station's gap of up to 0.2 s. A bridge never
   counts as seeing a jump and never fixes an arrival, so if the first arrival is itself in a gap,
   times count from the first one that could be timed.

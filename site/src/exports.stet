@@ -1,6 +1,6 @@
 // The two files that the page offers: its findings, and the readings round one disturbance.
 import csv
-import ./analysis/fall { first_slope }
+import ./analysis/fall { Fall, first_slope }
 import ./analysis/disturbances { Disturbance }
 import ./analysis/study { Study }
 import ./analysis/swings { Mode }
@@ -58,24 +58,32 @@ fn disturbance_cells(recording: Recording, disturbance: Disturbance, onset: Int)
 
 fn fall_cells(recording: Recording, maybe: read Study?, slope_samples: Int) -> List<Text>? {
   found = try maybe
+  if found.is_only_kick {
+    return List.filled(fall_columns.size - 1, "") + [first_arrival(recording, found)]
+  }
+
   it = try found.fall
-  slope = first_slope(found.common, found.onset, slope_samples)?.hertz_per_second(recording.rate)
-  first =
-    recording.names(found.arrivals.filter(row => row.place == 1).map(row => row.arrival.station))
+  slope = first_slope(found.common, it.onset, slope_samples)?.hertz_per_second(recording.rate)
   [
     slope.map(value => (1000.0 * value).to_fixed(1)) else "",
     recording.seconds_in(slope_samples).to_fixed(2),
     it.extreme.hertz.to_fixed(3),
-    seconds_to(recording, found, it.extreme),
+    seconds_to(recording, it, it.extreme),
     if it.is_cut_short { "no" } else { "yes" },
-    seconds_to(recording, found, it.half_back),
-    seconds_to(recording, found, it.nine_tenths_back),
-    if first.size > 1 { "{wording.list(first)} (tied)" } else { wording.list(first) },
+    seconds_to(recording, it, it.half_back),
+    seconds_to(recording, it, it.nine_tenths_back),
+    first_arrival(recording, found),
   ]
 }
 
-fn seconds_to(recording: Recording, found: Study, point: Point?) -> Text {
-  point.map(it => recording.seconds_in(it.sample - found.onset).to_fixed(1)) else ""
+fn first_arrival(recording: Recording, found: Study) -> Text {
+  first =
+    recording.names(found.arrivals.filter(row => row.place == 1).map(row => row.arrival.station))
+  if first.size > 1 { "{wording.list(first)} (tied)" } else { wording.list(first) }
+}
+
+fn seconds_to(recording: Recording, fall: Fall, point: Point?) -> Text {
+  point.map(it => recording.seconds_in(it.sample - fall.onset).to_fixed(1)) else ""
 }
 
 fn swing_cells(recording: Recording, mode: Mode) -> List<Text> {

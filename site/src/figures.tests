@@ -153,6 +153,57 @@ test "a kick by itself is listed, but has no figures or size" {
   expect tab.texts(css(".entry strong, .entry small"))
     == ["Grid-wide fall", "12:00:20 · 4 of 4 stations"]
   expect tab.count(css(".figure, .mark, .entry .size, line.slope")) == 0 and warnings(tab) == [note]
+  expect tab.has_text(css(".entry"), "only a kick")
   row = findings(tab)
   expect measured(row) == ",,,,,," and row.get("Notes") == note
+}
+
+test "an upward kick keeps its label, but the figures are those of the fall" {
+  tab = page_of(
+    150,
+    (station, time) => swinging_trip(station, time) - kick(station, time, 20.1, 20.2),
+  )
+  expect tab.texts(css(".heading h2")) == ["Grid-wide rise at 12:00:20.0"]
+  expect figures(tab) == trip_figures and tab.texts(css(".figures dt"))[1] == "Lowest point"
+  expect tab.texts(css(".mark"))[0] == "Lowest 49.700 Hz"
+    and tab.texts(css(".entry .size")) == ["−300 mHz"]
+  expect warnings(tab) == [
+    "A kick at 12:00:20.1 was passed over. The figures are for the fall that began at 12:00:20.0, and count from then.",
+  ]
+}
+
+test "a kick well before a trip isn't where the figures count from" {
+  tab = page_of(
+    150,
+    (station, time) => swinging_trip(station, time)
+      + kick(station, time, 12.0, 12.2)
+      + kick(station, time, 25.5, 25.6),
+  )
+  expect tab.texts(css(".heading h2")) == ["Grid-wide fall at 12:00:11.9"]
+  expect figures(tab) == trip_figures and tab.is_visible("−300 mHz, after 5.0 s")
+  expect warnings(tab) == [
+    "Kicks at 12:00:12.0 and 12:00:25.5 were passed over. The figures are for the fall that began at 12:00:20.0, and count from then.",
+  ]
+  expect measured(findings(tab)) == "-60.0,1.00,49.700,5.0,yes,35.0,59.0"
+}
+
+test "the slope is unknown if a kick leaves too few readings" {
+  tab = page_of(
+    150,
+    (station, time) => swinging_trip(station, time) + kick(station, time, 20.1, 20.3),
+  )
+  expect figures(tab) == trip_figures
+  tab.type("Slope window", "0.5 s")
+  expect figures(tab)[0] == "Unknown" and tab.has_text(css(".figures"), "too few readings remain")
+  expect measured(findings(tab)) == ",0.50,49.700,5.0,yes,35.0,59.0"
+}
+
+test "a kick that's far larger at one station doesn't keep it out of the common frequency" {
+  tab = page_of(150, (station, time) => {
+    swinging_trip(station, time)
+      + pulse(time, 20.1, 20.2, if station == 0 { -900.0 } else { -100.0 })
+  })
+
+  expect figures(tab) == trip_figures and tab.count(css(".left-out")) == 0
+  expect tab.has_text(css(".modes"), "A kick or a missed reading keeps Ayr out of the fit.")
 }

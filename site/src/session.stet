@@ -29,8 +29,8 @@ pub live selected = @current?.disturbance.id
 pub var slope_ms = 1000
 pub live slope_samples = @slope_ms * @recording.rate / 1000
 
-pub live slope: Line? = if @current is some(found) {
-  first_slope(found.common, found.onset, @slope_samples)
+pub live slope: Line? = if @current is some(found) and found.fall is some(fall) {
+  first_slope(found.common, fall.onset, @slope_samples)
 } else {
   none
 }
@@ -68,7 +68,7 @@ task study_each {
 }
 
 fn study_of(id: Int) -> Study {
-  @studies.get(id) else study.study(@recording, @disturbances, id)
+  @studies.get(id) else study.study(@recording, @disturbances, id, @threshold)
 }
 
 // When a disturbance began, to the second. Its study knows that better than the search does.

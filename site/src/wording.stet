@@ -80,11 +80,39 @@ pub fn left_out(recording: Recording, it: LeftOut) -> Text {
 
 // What has to be read along with a disturbance's figures, on the page and in the findings.
 pub fn notes(recording: Recording, found: Study) -> List<Text> {
-  extreme = if found.disturbance.sighting.direction == :fall { "lowest" } else { "highest" }
-  found.gaps.map(gap => {
+  extreme = if (found.fall?.direction else found.disturbance.sighting.direction) == :fall {
+    "lowest"
+  } else {
+    "highest"
+  }
+
+  var all = List<Text>()
+  times = list(found.kicks.map(sample => recording.clock_at(sample)))
+  if found.is_only_kick {
+    all.push("This was only a kick, at {times}, so there's no slope, {extreme} point or recovery.")
+  } else if not found.kicks.is_empty() {
+    kicks = if found.kicks.size == 1 { "A kick at {times} was" } else { "Kicks at {times} were" }
+    all.push("{kicks} passed over.{fall_without_kick(recording, found) else ""}")
+  }
+
+  for gap in found.gaps {
     (name, began) = (recording.stations[gap.station].name, recording.clock_at(gap.first_sample))
-    "{name} has a gap in its readings from {began}, which may have moved the {extreme} point."
-  })
+    all.push(
+      "{name} has a gap in its readings from {began}, which may have moved the {extreme} point."
+    )
+  }
+
+  all
+}
+
+// The heading goes by the kick, so the figures may be of another direction or moment than it gives.
+fn fall_without_kick(recording: Recording, found: Study) -> Text? {
+  fall = try found.fall
+  if fall.onset == found.onset and fall.direction == found.disturbance.sighting.direction {
+    return none
+  }
+
+  " The figures are for the {fall.direction.name} that began at {recording.clock_at(fall.onset)}, and count from then."
 }
 
 pub fn damping_percent(it: Decay) -> Text { (F64(it.damping_permille) / 10.0).to_fixed(1) }

@@ -4,7 +4,7 @@ import ./sighting { Direction }
 import ./trace { Line, Point, Trace, fit_line, mean_hertz, scatter }
 
 // A recovery has to last this long, so that the crest of a swing isn't taken for one.
-const hold_seconds = 3
+pub const hold_seconds = 3
 
 // The search for the lowest point goes on for as long as a new low has come within this time.
 const patience_seconds = 60
@@ -15,6 +15,7 @@ const climb_over_noise = 4.0
 pub data Fall {
   // The last sample before anything moved.
   onset: Int,
+  direction: Direction,
   before_hertz: F64,
   extreme: Point,
   // The last sample that was searched for the extreme.
@@ -41,6 +42,7 @@ pub fn measure_fall(
   change = extreme.hertz - before_hertz
   Fall {
     onset,
+    direction,
     before_hertz,
     extreme,
     searched_through,

@@ -9,7 +9,7 @@ import ./sighting { Direction }
 import ./study { Study, study }
 
 fn first_study(recording: Recording) -> Study {
-  study(recording, find_disturbances(recording, 20_000), 0)
+  study(recording, find_disturbances(recording, 20_000), 0, 20_000)
 }
 
 fn findings_of(recording: Recording, found: Study) -> Text {

@@ -1,6 +1,6 @@
 // Missed readings. A short gap is bridged, so that the average doesn't lurch while a station is out
 // of it. A long one can't be made good, and is only found.
-import ../readings/recording { Rate, Station, missed }
+import ../readings/recording { Rate, Recording, Station, missed }
 
 // The most missed readings that fit in 0.2 s.
 pub fn longest_short_gap(rate: Rate) -> Size {
@@ -29,6 +29,18 @@ pub fn bridged(station: Station, sample: Int, longest: Size) -> Int? {
   before = station.microhertz(first - 1) else return station.microhertz(last + 1)
   after = station.microhertz(last + 1) else before
   before + (after - before) * (sample - first + 1) / (last - first + 2)
+}
+
+pub fn with_short_gaps_bridged(take recording: Recording) -> Recording {
+  longest = longest_short_gap(recording.rate)
+  for edit station in recording.stations {
+    station.readings = List.filled_by(
+      station.readings.size,
+      sample => i32(bridged(station, sample, longest) else missed),
+    )
+  }
+
+  recording
 }
 
 // Where the first gap of over `longest` samples began, of those that reach into a stretch.

@@ -11,6 +11,16 @@ import ./trace { Trace, average, common_frequency }
 pub type Reason = no_readings | saw_nothing | glitched(sample: Int) | jumped_alone
 pub data LeftOut { key station: Int, reason: Reason }
 
+// The same, with its samples counted from `samples` earlier.
+pub fn LeftOut.moved(self, samples: Int) -> LeftOut {
+  :glitched(sample) = @reason else return self
+  LeftOut { station: @station, reason: :glitched(sample + samples) }
+}
+
+pub fn members_of(recording: Recording, left_out: [LeftOut]) -> List<Int> {
+  recording.every_station().filter(station => not left_out.any(it => it.station == station))
+}
+
 // A meter that jumps by itself later on is dropped from then on, or it could pass for the lowest
 // point or the recovery. The swings have died down by then, so the average doesn't miss it.
 pub fn common_of(

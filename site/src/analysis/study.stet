@@ -1,23 +1,26 @@
 // Everything that's measured about one disturbance.
 import ../readings/recording { Recording }
 import ./arrivals { time_arrivals }
-import ./disturbances { Disturbance }
-import ./fall { Fall, measure_fall }
-import ./gaps { Gap, first_long_gap, longest_short_gap }
-import ./members { LeftOut, common_of, has_readings, left_out_of }
+import ./disturbances { Disturbance, find_disturbances }
+import ./fall { Fall, hold_seconds, measure_fall }
+import ./gaps { Gap, first_long_gap, longest_short_gap, with_short_gaps_bridged }
+import ./kicks { Kick, Steadied }
+import ./members { LeftOut, common_of, has_readings, left_out_of, members_of }
 import ./ranking { Ranked, rank }
+import ./sighting { Threshold, jump_seconds }
 import ./swings { Mode, Swings, find_swings }
-import ./trace { Trace }
+import ./trace { Trace, common_frequency }
 
 // The common frequency is followed from a little before a disturbance for this long, or until the
-// next grid-wide one.
+// next grid-wide one that isn't only a kick.
 pub const lead_seconds = 10
 const longest_recovery_seconds = 15 * 60
 
 pub data Study {
   disturbance: Disturbance,
-  // Times are counted from here. For a grid-wide disturbance it's the sample before the first
-  // arrival, and for others the one at which it was noticed.
+  // Times are counted from here, though a fall that began with a kick may have its own. For a
+  // grid-wide disturbance it's the sample before the first arrival, and for others the one at which
+  // it was noticed.
   onset: Int,
   // The stations whose average is the common frequency.
   members: List<Int>,
@@ -25,31 +28,49 @@ pub data Study {
   common: Trace,
   // Only a grid-wide disturbance has a fall and arrivals, and one station's jump has no swings.
   fall: Fall? = none,
+  // The fall's onset comes from an arrival, and not just from when it was noticed.
+  is_fall_timed: Bool = false,
+  // The first sample of each kick that was passed over.
+  kicks: List<Int> = [],
+  is_only_kick: Bool = false,
   // Each station's first long gap that may have moved the lowest point.
   gaps: List<Gap> = [],
   arrivals: List<Ranked> = [],
   band_hertz: F64 = 0.0,
+  // The swings are fitted to what the meters gave, so fewer stations may be sound enough for them.
+  swing_members: List<Int>,
   swings: Swings? = none,
 }
 
 pub fn Study.modes(self) -> List<Mode> { @swings?.modes else [] }
 
-pub fn study(recording: Recording, disturbances: [Disturbance], position: Size) -> Study {
+// `threshold` is the one by which the disturbances were found.
+pub fn study(
+  recording: Recording,
+  disturbances: [Disturbance],
+  position: Size,
+  threshold: Threshold,
+) -> Study {
   disturbance = disturbances[position]
   from = disturbance.first_sample - lead_seconds * recording.rate
-  to = end_of(recording, disturbance, disturbances[position + 1..])
+  to = end_of(recording, disturbance, disturbances[position + 1..], threshold)
   left_out = left_out_of(recording, disturbance, from, to)
-  members =
-    recording.every_station().filter(station => not left_out.any(it => it.station == station))
+  members = members_of(recording, left_out)
   var result = Study {
     disturbance,
     onset: disturbance.first_sample,
     members,
     left_out,
-    common: common_of(recording, members, from, to, disturbances[position + 1..]),
+    common: common_frequency(recording, members, from, to),
+    swing_members: members,
   }
 
-  if disturbance.sighting.scope == :grid_wide { result.measure(recording) }
+  if is_grid_wide(disturbance) {
+    Start { onset, arrivals, band_hertz } = time_start(recording, disturbance, left_out)
+    result = Study { ..result, onset, arrivals, band_hertz }
+    result.measure(recording, threshold)
+  }
+
   if disturbance.sighting.scope != :one_station {
     result.swings = find_swings(recording, members, result.onset)
   }
@@ -57,33 +78,126 @@ pub fn study(recording: Recording, disturbances: [Disturbance], position: Size) 
   result
 }
 
-fn end_of(recording: Recording, disturbance: Disturbance, later: [Disturbance]) -> Int {
+fn is_grid_wide(disturbance: Disturbance) -> Bool { disturbance.sighting.scope == :grid_wide }
+
+fn end_of(
+  recording: Recording,
+  disturbance: Disturbance,
+  later: [Disturbance],
+  threshold: Threshold,
+) -> Int {
   latest = disturbance.first_sample + longest_recovery_seconds * recording.rate
-  next = later.first_where(it => it.sighting.scope == :grid_wide) else return latest
-  min(latest, next.first_sample - lead_seconds * recording.rate)
+  for next in later {
+    end = next.first_sample - lead_seconds * recording.rate
+    if end >= latest { break }
+    if not is_grid_wide(next) { continue }
+    steady = steadied(recording, next, next.last_sample)
+    if find_disturbances(steady.recording, threshold).any(is_grid_wide) { return end }
+  }
+
+  latest
 }
 
-fn Study.measure(edit self, recording: Recording) {
-  direction = @disturbance.sighting.direction
-  timing =
-    time_arrivals(recording, @stations_to_time(recording), @disturbance.first_sample, direction)
-  @arrivals = rank(timing.arrivals)
-  @band_hertz = timing.band_hertz
-  @onset = (@arrivals.first()?.arrival.sample else @disturbance.first_sample) - 1
-  through = @disturbance.quiet_from(recording.rate)
-  @fall = measure_fall(@common, @onset, through, direction, recording.rate)
-  @gaps = recording.every_station().filter_map(station => @gap_at(recording, station))
+// The margins let a jump be seen right up to each end, but are too short to show a neighbor's.
+fn steadied(recording: Recording, disturbance: Disturbance, to: Int) -> Steadied {
+  margin = jump_seconds * recording.rate
+  Steadied(
+    recording,
+    disturbance.first_sample - lead_seconds * recording.rate - margin,
+    to + margin,
+  )
+}
+
+data Start { onset: Int, arrivals: List<Ranked>, band_hertz: F64 }
+
+// A glitch only spoils an arrival if it comes first. The station nearest a trip often spikes as
+// the trip reaches it, and that's the very one whose arrival matters most.
+fn time_start(recording: Recording, disturbance: Disturbance, left_out: [LeftOut]) -> Start {
+  noticed = disturbance.first_sample
+  spoiled = left_out.filter(
+    it => not (it.reason is :glitched(sample) and sample >= noticed - recording.rate)
+  )
+  timing = time_arrivals(
+    recording,
+    members_of(recording, spoiled),
+    noticed,
+    disturbance.sighting.direction,
+  )
+  arrivals = rank(timing.arrivals)
+  Start {
+    onset: (arrivals.first()?.arrival.sample else noticed) - 1,
+    arrivals,
+    band_hertz: timing.band_hertz,
+  }
+}
+
+// A kick can sway which way a disturbance seems to go, when it begins and which stations seem
+// sound. So it's found again, as `jump`, in a copy of the readings that has no kicks.
+fn Study.measure(edit self, recording: Recording, threshold: Threshold) {
+  (rate, quiet_from) = (recording.rate, @disturbance.quiet_from(recording.rate))
+  steady = steadied(recording, @disturbance, @common.end())
+  shared = steady.kicks.filter(kick => kick.is_shared())
+  found = find_disturbances(steady.recording, threshold)
+  position = found.find_where(is_grid_wide) else {
+    // Meters' own spikes can line up as a grid-wide jump too.
+    @kicks = starts_of(shared, quiet_from)
+    if @kicks.is_empty() { @kicks = starts_of(steady.kicks, quiet_from) }
+    @is_only_kick = true
+    return
+  }
+
+  (jump, offset) = (found[position], steady.offset)
+  @choose_common(steady, jump, found[position + 1..])
+  for kick in shared {
+    for sample in kick.samples { @common.pass_over(sample) }
+  }
+
+  var onset = @onset
+  @is_fall_timed = not @arrivals.is_empty()
+  if not starts_of(shared, offset + jump.first_sample).is_empty() {
+    start = time_start(steady.recording, jump, @left_out.map(it => it.moved(-offset)))
+    onset = offset + start.onset
+    @is_fall_timed = not start.arrivals.is_empty()
+  }
+
+  through = max(quiet_from, offset + jump.quiet_from(rate))
+  @fall = measure_fall(@common, onset, through, jump.sighting.direction, rate)
+  fall = @fall else return
+  recovered = fall.nine_tenths_back.map(it => it.sample + hold_seconds * rate) else @common.end()
+  @kicks = starts_of(shared, max(fall.searched_through, recovered))
+  @gaps = recording.every_station().filter_map(station => @gap_at(recording, station, jump, offset))
+}
+
+fn starts_of(kicks: [Kick], through: Int) -> List<Int> {
+  kicks.map(kick => kick.samples[0]).filter(sample => sample <= through)
+}
+
+// Neither a kick nor a short gap may put a station in or out. Its own spike still keeps it out.
+fn Study.choose_common(edit self, steady: Steadied, jump: Disturbance, later: [Disturbance]) {
+  (from, to) = (@common.first - steady.offset, @common.end() - steady.offset)
+  mended = with_short_gaps_bridged(steady.recording)
+  spiked = @left_out.filter(it => {
+    it.reason is :glitched(sample)
+      and steady.kicks.any(kick => kick.stations == [it.station] and kick.samples.has(sample))
+  })
+
+  others = left_out_of(mended, jump, from, to)
+    .filter(it => not spiked.any(own => own.station == it.station))
+  @left_out = (spiked + others.map(it => it.moved(steady.offset))).sorted_by(it => it.station)
+  @members = members_of(mended, @left_out)
+  @common = common_of(mended, @members, from, to, later).moved(steady.offset)
 }
 
 // A member's gap matters if it's in the stretch that was searched. A gap can also be why a station
 // isn't a member, unless the station was silent throughout.
-fn Study.gap_at(self, recording: Recording, station: Int) -> Gap? {
-  searched_through = try @fall?.searched_through
-  judged_until = @disturbance.first_sample + lead_seconds * recording.rate - 1
+fn Study.gap_at(self, recording: Recording, station: Int, jump: Disturbance, offset: Int) -> Gap? {
+  fall = try @fall
+  seen = offset + jump.sighting.sample
+  judged_until = offset + jump.first_sample + lead_seconds * recording.rate - 1
   (from, through) = match @left_out.first_where(it => it.station == station)?.reason {
-    none => (@onset + 1, searched_through)
+    none => (fall.onset + 1, fall.searched_through)
     some(:no_readings) if has_readings(recording, station, @common.first, @common.end()) =>
-      (@disturbance.sighting.sample, @disturbance.sighting.sample)
+      (seen, seen)
     some(:saw_nothing) => (judged_until, judged_until)
     else => return none
   }
@@ -93,12 +207,4 @@ fn Study.gap_at(self, recording: Recording, station: Int) -> Gap? {
     station,
     first_sample: try first_long_gap(recording.stations[station], from, through, longest),
   }
-}
-
-// A glitch only spoils an arrival if it comes first. The station nearest a trip often spikes as
-// the trip reaches it, and that's the very one whose arrival matters most.
-fn Study.stations_to_time(self, recording: Recording) -> List<Int> {
-  earliest = @disturbance.first_sample - recording.rate
-  late_glitches = @left_out.filter(it => it.reason is :glitched(sample) and sample >= earliest)
-  (@members + late_glitches.map(it => it.station)).sorted()
 }

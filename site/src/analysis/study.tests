@@ -4,7 +4,7 @@ import ./trace { Point }
 
 fn studies_of(recording: Recording) -> List<Study> {
   found = find_disturbances(recording, 20_000)
-  List.filled_by(found.size, position => study(recording, found, position))
+  List.filled_by(found.size, position => study(recording, found, position, 20_000))
 }
 
 fn lowest_of(found: Study) -> Text { found.fall?.extreme.hertz.to_fixed(3) else "none" }
@@ -52,7 +52,8 @@ test "a late jump isn't the lowest point, even if it isn't listed, or its meter 
     sag(time - 20.0) + pulse(time, 110.0 + 25.0 * F64(station), 115.0 + 25.0 * F64(station), -70.0)
   })
 
-  found = study(recording, find_disturbances(recording, each(20_000, 80_000)), 0)
+  threshold = each(20_000, 80_000)
+  found = study(recording, find_disturbances(recording, threshold), 0, threshold)
   expect found.fall?.extreme == Point { sample: 1240, hertz: 49.6 }
 }
 
@@ -81,6 +82,37 @@ test "a gap is warned of if it's over 0.2 s and in the search, or if it kept its
   }))[0]
 
   expect found.gaps.first() == began.map(first_sample => Gap { station: 1, first_sample })
+}
+
+test "a kick that's listed by itself doesn't end a slow fall, and is only noted while it matters" {
+  found = studies_of(record(3, 400, (_, time) => {
+    sag(time - 20.0) + pulse(time, 110.0, 110.2, -500.0) + pulse(time, 350.0, 350.1, 500.0)
+  }))
+
+  expect found.map(lowest_of) == ["49.600", "none", "none"]
+  expect found.map(it => it.is_only_kick) == [false, true, true]
+  expect found.map(it => it.kicks) == [[1100], [1100], [3500]]
+  expect found[0].fall?.nine_tenths_back?.sample is some(3040 | 3041)
+}
+
+test "a meter's own jump isn't the lowest point when a kick or a missed reading hides its edge" {
+  (kick, blank) = each((-800.0, 0.0), (0.0, F64.nan()))
+  found = studies_of(record(3, 200, (station, time) => {
+    own = pulse(time, 33.0, 200.0, -200.0) + pulse(time, 33.0, 33.1, blank)
+    trip(time - 30.0) + pulse(time, 32.0, 32.1, kick) + only_at(station, 1, own)
+  }))[0]
+
+  expect found.members == [0, 2] and lowest_of(found) == "49.700"
+}
+
+test "a step that stays is measured, and a late spike at one meter isn't called a kick" {
+  found = studies_of(record(3, 200, (station, time) => {
+    pulse(time, 30.0, 200.0, -200.0) + only_at(station, 1, pulse(time, 150.0, 150.1, -900.0))
+  }))[0]
+
+  expect lowest_of(found) == "49.800"
+    and found.kicks.is_empty()
+    and found.fall?.is_cut_short == false
 }
 
 test "a meter that jumps just before a trip isn't taken for the first arrival" {

@@ -47,6 +47,15 @@ pub fn Trace.continue_with(edit self, rest: Trace) {
   @values.extend(rest.values)
 }
 
+// The same values, `samples` later.
+pub fn Trace.moved(take self, samples: Int) -> Trace {
+  Trace { first: @first + samples, values: @values }
+}
+
+pub fn Trace.pass_over(edit self, sample: Int) {
+  if @first <= sample < @end() { @values[sample - @first] = F64.nan() }
+}
+
 pub fn Trace.end(self) -> Int { @first + @values.size }
 
 pub fn Trace.at(self, sample: Int) -> F64? {

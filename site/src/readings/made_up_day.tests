@@ -34,7 +34,9 @@ test "a made-up day has swings that are fast enough, too slow, too few and badly
   planted = incidents(seed).filter(it => expected_scope(it.mishap) is not none)
   for position, incident in planted {
     if expected_scope(incident.mishap) != :grid_wide { continue }
-    verdict = study(day, found, position).modes()[0].verdict
+    it = study(day, found, position, 20_000)
+    expect it.fall is not none and it.kicks.is_empty() and it.gaps.is_empty()
+    verdict = it.modes()[0].verdict
     if incident.story.contains("almost off") {
       expect verdict.decay()?.pace() == :too_slow
     } else if incident.story.contains("right up") {

@@ -189,13 +189,7 @@ view FrequencyPanel() {
     if session.current is some(found) {
       <ArrivalMarks arrivals={found.arrivals} scale={@picture.frequency.scale}/>
     }
-    if session.current is some(found) and found.fall is some(it) {
-      <FallMarks
-        it={it}
-        direction={found.disturbance.sighting.direction}
-        scale={@picture.frequency.scale}
-      />
-    }
+    if session.current?.fall is some(it) { <FallMarks it={it} scale={@picture.frequency.scale}/> }
   </div>
 }
 

@@ -75,6 +75,8 @@ view Entry(disturbance: Disturbance) {
 view Highlights(found: Study) {
   if found.fall is some(fall) {
     <span class="size">{wording.change(fall.change_hertz())}</span>
+  } else if found.is_only_kick {
+    <span class="only-kick">"only a kick"</span>
   }
 
   paces = found.modes().filter_map(mode => mode.verdict.decay()?.pace())

@@ -75,6 +75,11 @@ view Methods() {
     </dd>
     <dt>"Lowest point"</dt>
     <dd>"The search for it goes on for as long as a new low has come within the last minute."</dd>
+    <dt>"Kicks"</dt>
+    <dd>
+      "A short circuit can throw several meters off their course for an instant. If they're back within 0.2 s, "
+      "those readings are left out of the slope, the lowest point and the recovery, though the chart and the ruler still show them."
+    </dd>
     <dt>"Swings"</dt>
     <dd>
       "Fading sine waves from {slowest_hertz} to {fastest_hertz} Hz are fitted to all the stations at once, "

@@ -1,7 +1,6 @@
 // What's been measured, drawn on the chart where it was measured.
 import ../analysis/fall { Fall }
 import ../analysis/ranking { Ranked }
-import ../analysis/sighting { Direction }
 import ../analysis/trace { Line, Point }
 import ../plot/axes { Scale }
 import ../session
@@ -50,10 +49,10 @@ pub view FittedLine(line: Line, from: Int, to: Int, scale: Scale, ...line) {
   />
 }
 
-pub view FallMarks(it: Fall, direction: Direction, scale: Scale) {
+pub view FallMarks(it: Fall, scale: Scale) {
   extreme =
-    "{if direction == :fall { "Lowest" } else { "Highest" }} {wording.hertz(it.extreme.hertz)}"
-  is_rise = direction == :rise
+    "{if it.direction == :fall { "Lowest" } else { "Highest" }} {wording.hertz(it.extreme.hertz)}"
+  is_rise = it.direction == :rise
 
   <Mark label={extreme} point={it.extreme} onset={it.onset} scale={scale} is_above={is_rise}/>
   if it.half_back is some(point) {

@@ -63,12 +63,11 @@ pub view NothingFound() {
 
 pub view Figures(found: Study) {
   if found.fall is some(it) {
-    is_fall = found.disturbance.sighting.direction == :fall
     <dl class="figures">
-      <Slope/>
+      <Slope has_kick={not found.kicks.is_empty()}/>
       <div>
         <dt>
-          if is_fall { "Lowest point" } else { "Highest point" }
+          if it.direction == :fall { "Lowest point" } else { "Highest point" }
         </dt>
         <dd class="figure">{wording.hertz(it.extreme.hertz)}</dd>
         <dd>"{wording.change(it.change_hertz())}, after {since_onset(it, it.extreme)}"</dd>
@@ -76,15 +75,15 @@ pub view Figures(found: Study) {
           <dd class="warning">"So far. It hadn't been seen to turn."</dd>
         }
       </div>
-      <Recovery found={found} label="Halfway back" reached={it.half_back}/>
-      <Recovery found={found} label="90% back" reached={it.nine_tenths_back}/>
+      <Recovery it={it} end={found.common.end()} label="Halfway back" reached={it.half_back}/>
+      <Recovery it={it} end={found.common.end()} label="90% back" reached={it.nine_tenths_back}/>
     </dl>
-    if found.arrivals.is_empty() {
+    if not found.is_fall_timed {
       <p class="alert warning">
         "No arrival could be timed, so these count from when it was noticed, which may be late."
       </p>
     }
-  } else if found.disturbance.sighting.scope == :grid_wide {
+  } else if found.disturbance.sighting.scope == :grid_wide and not found.is_only_kick {
     <p class="alert warning">
       "There are no sound readings round its start, so it can't be measured."
     </p>
@@ -96,7 +95,7 @@ fn since_onset(it: Fall, point: Point) -> Text {
   wording.duration(session.recording.seconds_in(point.sample - it.onset))
 }
 
-view Slope() {
+view Slope(has_kick: Bool) {
   <div>
     <dt>"Initial slope"</dt>
     <dd class="figure">
@@ -107,7 +106,13 @@ view Slope() {
       }
     </dd>
     <dd>
-      if session.slope is none { "readings are missing in the first " } else { "over the first " }
+      if session.slope is not none {
+        "over the first "
+      } else if has_kick {
+        "too few readings remain in the first "
+      } else {
+        "readings are missing in the first "
+      }
       <select
         aria-label="Slope window"
         value={session.slope_ms}
@@ -119,19 +124,15 @@ view Slope() {
   </div>
 }
 
-view Recovery(found: Study, label: Str, reached: Point?) {
+view Recovery(it: Fall, end: Int, label: Str, reached: Point?) {
   <div>
     <dt>{label}</dt>
     if reached is some(point) {
-      <dd class="figure">
-        {wording.duration(session.recording.seconds_in(point.sample - found.onset))}
-      </dd>
+      <dd class="figure">{since_onset(it, point)}</dd>
       <dd>"at {wording.hertz(point.hertz)}"</dd>
     } else {
       <dd class="figure">"Not yet"</dd>
-      <dd>
-        "after {wording.duration(session.recording.seconds_in(found.common.end() - found.onset))}"
-      </dd>
+      <dd>"after {wording.duration(session.recording.seconds_in(end - it.onset))}"</dd>
     }
   </div>
 }
