@@ -16,8 +16,12 @@ pub fn first_glitch(recording: Recording, station: Int, from: Int, to: Int) -> I
     if step < smallest_glitch_microhertz { continue }
     others = recording.every_station().filter(other => other != station)
     is_shared = others.any(other => {
-      steepest_step(recording.stations[other], sample - nearby, sample + nearby) * times_larger
-        >= step
+      has_step(
+        recording.stations[other],
+        sample - nearby,
+        sample + nearby,
+        step.ceil_div(times_larger),
+      )
     })
 
     if not is_shared { return sample }
@@ -33,9 +37,10 @@ fn step_at(station: Station, sample: Int) -> Int {
   (now - before).abs()
 }
 
-fn steepest_step(station: Station, from: Int, through: Int) -> Int {
-  var steepest = 0
-  for sample in from..=through { steepest = max(steepest, step_at(station, sample)) }
+fn has_step(station: Station, from: Int, through: Int, least: Int) -> Bool {
+  for sample in from..=through {
+    if step_at(station, sample) >= least { return true }
+  }
 
-  steepest
+  false
 }

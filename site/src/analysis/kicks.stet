@@ -8,7 +8,7 @@ const smallest_kick_microhertz = 5000
 
 // A kick strays this many times as far from a station's course as the readings beside it do. The
 // edge of a step, the turn of a fall and the crest of a swing all stray less.
-const times_farther = 3
+const times_farther = 3.0
 
 // The samples in 0.2 s.
 fn longest_kick(rate: Rate) -> Size { rate / 5 }
@@ -39,66 +39,50 @@ pub fn Steadied.new(recording: Recording, from: Int, to: Int) -> Steadied {
 // One calm side isn't enough, or the first crest of a fast swing would do. But two kicks close
 // together mustn't hide each other, so a reading with one calm side isn't held against another.
 fn thrown_samples(station: Station, longest: Size) -> List<Int> {
-  smallest = max(smallest_kick_microhertz, noise_jump_at(station))
-  nobody = Set<Int>()
-  var suspects = List<Int>()
-  for sample in 0..station.readings.size {
-    if is_level(station, sample, longest, smallest / 2) { continue }
-    if stands_out(station, sample, longest, smallest, nobody, sides => sides.has(:calm)) {
-      suspects.push(sample)
+  smallest = F64(max(smallest_kick_microhertz, noise_jump_at(station)))
+  (width, nobody) = (max(longest, 2), Set<Int>())
+  var suspects = Set<Int>(), courses = List<Course>(), last_uneven = -longest
+  for last in 0..station.readings.size {
+    if not is_level(station, last, longest, smallest / 2.0) { last_uneven = last }
+    if last - last_uneven >= longest { continue }
+    course = course_across(station, last - longest + 1, last, longest) else continue
+    strayed = course.farthest(station, course.from + 1, course.to, nobody) else continue
+    if strayed < smallest { continue }
+    calmer = course.beside(station, width, nobody).min() else continue
+    if strayed < times_farther * calmer { continue }
+    for sample in course.strays(station, max(smallest, times_farther * calmer)) {
+      _ = suspects.add(sample)
+    }
+
+    courses.push(course)
+  }
+
+  var thrown = Set<Int>()
+  for course in courses {
+    rougher = course.beside(station, width, suspects).max() else 0.0
+    for sample in course.strays(station, max(smallest, times_farther * rougher)) {
+      _ = thrown.add(sample)
     }
   }
 
-  excused = Set.of(suspects)
-  suspects.filter(
-    sample => stands_out(
-      station,
-      sample,
-      longest,
-      smallest,
-      excused,
-      sides => not sides.has(:rough),
-    )
-  )
+  thrown.keys().sorted()
 }
 
 // A quick way past the many readings that can't be part of a kick.
-fn is_level(station: Station, sample: Int, longest: Size, within: Int) -> Bool {
+fn is_level(station: Station, sample: Int, longest: Size, within: F64) -> Bool {
   now = station.microhertz(sample) else return true
   before = station.microhertz(sample - longest) else return false
   after = station.microhertz(sample + longest) else return false
-  (now - before).abs() < within and (now - after).abs() < within
+  F64(max((now - before).abs(), (now - after).abs())) < within
 }
 
-// The straight line through two of a station's readings.
-data Course { from: Int, to: Int, start: Int, end: Int }
+// The straight line through two of a station's readings, in microhertz.
+data Course { from: Int, to: Int, start: F64, per_sample: F64 }
 
-// How well the readings beyond one end of a course keep to it.
-type Side = calm | rough | empty
-
-// Draws a course across each 0.2 s that holds the sample, and looks beside those that it strays
-// from.
-fn stands_out(
-  station: Station,
-  sample: Int,
-  longest: Size,
-  smallest: Int,
-  excused: Set<Int>,
-  will_do: fn([Side]) -> Bool,
-) -> Bool {
-  for first in sample - longest + 1..=sample {
-    (from, start) = nearest_reading(station, first - 1, -1, longest) else continue
-    (to, end) = nearest_reading(station, first + longest, 1, longest) else continue
-    course = Course { from, to, start, end }
-    strayed = course.distance(station, sample) else return false
-    if strayed < smallest { continue }
-    (width, within) = (max(longest, 2), strayed / times_farther)
-    before = course.side(station, from - width, from, within, excused)
-    after = course.side(station, to + 1, to + 1 + width, within, excused)
-    if will_do([before, after]) { return true }
-  }
-
-  false
+fn course_across(station: Station, first: Int, last: Int, longest: Size) -> Course? {
+  (from, start) = try nearest_reading(station, first - 1, -1, longest)
+  (to, end) = try nearest_reading(station, last + 1, 1, longest)
+  Course { from, to, start: F64(start), per_sample: F64(end - start) / F64(to - from) }
 }
 
 // The sample and its reading, looking earlier or later across a short gap.
@@ -110,20 +94,31 @@ fn nearest_reading(station: Station, sample: Int, way: Int, longest: Size) -> (I
   none
 }
 
-fn Course.distance(self, station: Station, sample: Int) -> Int? {
-  on_course = @start + (@end - @start) * (sample - @from) / (@to - @from)
-  ((try station.microhertz(sample)) - on_course).abs()
+fn Course.distance(self, station: Station, sample: Int) -> F64? {
+  (F64(try station.microhertz(sample)) - @start - @per_sample * F64(sample - @from)).abs()
 }
 
-fn Course.side(self, station: Station, from: Int, to: Int, within: Int, excused: Set<Int>) -> Side {
-  var side = Side.empty
+// It's none if there's no reading from `from` until just before `to`, but for those excused.
+fn Course.farthest(self, station: Station, from: Int, to: Int, excused: Set<Int>) -> F64? {
+  var most = -1.0
   for sample in from..to {
     distance = @distance(station, sample) else continue
-    if distance > within and not excused.has(sample) { return :rough }
-    side = :calm
+    if distance > most and (excused.is_empty() or not excused.has(sample)) { most = distance }
   }
 
-  side
+  if most < 0.0 { none } else { most }
+}
+
+// How far the readings get from the course, on each side that has any.
+fn Course.beside(self, station: Station, width: Int, excused: Set<Int>) -> List<F64> {
+  [@from - width, @to + 1].filter_map(first => @farthest(station, first, first + width, excused))
+}
+
+// The readings between its ends that are at least this far from it.
+fn Course.strays(self, station: Station, least: F64) -> List<Int> {
+  List
+    .filled_by(@to - @from - 1, step => @from + 1 + step)
+    .filter(sample => @distance(station, sample) is some(distance) and distance >= least)
 }
 
 // The line may also have to cross a short gap on each side, but those readings stay missed.
