@@ -27,13 +27,23 @@ pub fn Steadied.new(recording: Recording, from: Int, to: Int) -> Steadied {
   (offset, longest) = (max(from, 0), longest_kick(recording.rate))
   var excerpt = recording.excerpt(offset, min(to, recording.sample_count))
   var thrown = List<(Int, Int)>()
-  for position, edit station in excerpt.stations {
-    samples = thrown_samples(station, longest)
-    smooth_over(edit station, samples, longest)
-    thrown.extend(samples.map(sample => (offset + sample, position)))
+  for position, station in excerpt.stations {
+    thrown.extend(thrown_samples(station, longest).map(sample => (offset + sample, position)))
   }
 
-  Steadied { recording: excerpt, offset, kicks: grouped(thrown.sorted(), longest) }
+  // A shared kick is taken out at every station, as one may be too noisy or broken up to show it.
+  kicks = grouped(thrown.sorted(), longest)
+  for position, edit station in excerpt.stations {
+    own = kicks.filter(kick => kick.is_shared() or kick.stations.has(position))
+    samples = own.flat_map(kick => kick.samples.map(sample => sample - offset))
+    smooth_over(
+      edit station,
+      samples.filter(sample => station.microhertz(sample) is not none),
+      longest,
+    )
+  }
+
+  Steadied { recording: excerpt, offset, kicks }
 }
 
 // One calm side isn't enough, or the first crest of a fast swing would do. But two kicks close
@@ -65,7 +75,7 @@ fn thrown_samples(station: Station, longest: Size) -> List<Int> {
     }
   }
 
-  thrown.keys().sorted()
+  thrown.keys()
 }
 
 // A quick way past the many readings that can't be part of a kick.

@@ -105,6 +105,17 @@ test "a meter's own jump isn't the lowest point when a kick or a missed reading 
   expect found.members == [0, 2] and lowest_of(found) == "49.700"
 }
 
+test "a station that falls silent in a kick has a gap, and not a jump of its own" {
+  found = studies_of(record(3, 200, (station, time) => {
+    trip(time - 30.0)
+      + pulse(time, 32.0, 32.1, -800.0)
+      + only_at(station, 1, pulse(time, 32.1, 37.0, F64.nan()))
+  }))[0]
+
+  expect found.left_out.is_empty() and found.kicks == [320] and lowest_of(found) == "49.700"
+  expect found.gaps == [Gap { station: 1, first_sample: 321 }]
+}
+
 test "a step that stays is measured, and a late spike at one meter isn't called a kick" {
   found = studies_of(record(3, 200, (station, time) => {
     pulse(time, 30.0, 200.0, -200.0) + only_at(station, 1, pulse(time, 150.0, 150.1, -900.0))
