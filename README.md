@@ -58,6 +58,35 @@ swings that stand clear of the noise. A damping ratio under 5% is too slow.
 - Ties can overlap, as at samples 0, 1 and 2. The whole chain then shares a place, and each row
   names only its own ties.
 
+**A kick, or one meter's own jump, is never given as the lowest point.** A kick is up to 0.2 s of
+readings, at two stations or more, that stray from the straight line across them: by at least 5 mHz,
+by more than the meter's noise can, and three times as far as the readings for 0.2 s on either side
+do, other kicks apart. The slope, the lowest point and the recovery pass over it, and the page and
+the findings' Notes say when it was. With no grid-wide jump left, there are no figures.
+
+- *Only tested:* all of it, on falls and rises with known answers, and kicks and jumps that are
+  drawn at random.
+- The rule has limits. A dip that lasts longer, or that all the readings begin or end in, is
+  measured as a fall. So is a kick of a few tens of mHz just where the frequency bends sharply. The
+  first crest of a swing that's over 1.7 Hz and dies at once can be taken for a kick.
+- In the first 70 s, a meter's own jump that lasts over 0.2 s is known by a step of 20 mHz in one
+  sample, four times any other station's nearby. One that creeps in can't be told from a swing.
+- A disturbance keeps the label and the time that its kick gave it. If the fall itself goes the
+  other way or begins at another moment, the figures are the fall's, and the note says so. The chart
+  and the ruler still show the kick.
+
+**A missed reading never counts as seeing a jump or fixes an arrival, and a long gap that may have
+moved the lowest point is warned of.** In the common frequency, a straight line bridges a station's
+gap of up to 0.2 s. For a longer one in the stretch that's searched for the lowest point, the page
+and the Notes name the station and when its first began. They do the same for a gap that kept its
+station out of the common frequency, unless the station was silent throughout.
+
+- *Proved:* bridging changes no real reading and fills in no gap of over 0.2 s. Given a station and
+  a stretch, the first longer gap that reaches into it is found, with the sample at which it began.
+- *Only tested:* the bridge's values, which stations and stretches are asked about, the warnings,
+  and that jumps and arrivals never use a bridge.
+- If the first arrival is itself in a gap, times count from the first one that could be timed.
+
 No claim covers what's drawn, the figures for a fall, or reading and writing files. Page tests read
 those back and compare them with answers worked out by hand, and test/whole_day.py opens a 74 MB day
 in the built page. All of the test readings are synthetic, and none came from a real grid.
@@ -73,28 +102,14 @@ in the built page. All of the test readings are synthetic, and none came from a 
 - The lowest point is looked for over the first 70 s at least, and then for as long as a new low has
   come within the last minute, but no further than a recovery is followed. If that limit or the
   readings end the search as it's still falling, the page says that it hadn't been seen to turn.
-- A kick is up to 0.2 s of readings, at two stations or more, that stray from the straight line
-  across them by at least 5 mHz, by more than that meter's noise can, and three times as far as the
-  readings for 0.2 s on either side do, other kicks apart. The figures pass over it, and the page and
-  the findings' Notes say when it was. The chart and the ruler still show it.
-- That rule has limits. A dip that lasts longer, or that the readings end in, is measured as a fall.
-  So is a kick of a few tens of mHz just where the frequency bends sharply. The first crest of a
-  swing that's over 1.7 Hz and dies at once can be taken for a kick.
-- A disturbance keeps the label and the time that its kick gave it. If the fall itself goes the other
-  way or begins at another moment, the figures are the fall's, and the note says so.
-- In the common frequency, a straight line bridges a station's gap of up to 0.2 s. A bridge never
-  counts as seeing a jump and never fixes an arrival, so if the first arrival is itself in a gap,
-  times count from the first one that could be timed.
-- A longer gap isn't guessed at. The page and the findings' Notes warn of each station's first in the
-  stretch that's searched for the lowest point. They also warn of one that kept its station out of
-  the common frequency, unless the station was silent throughout.
 - Swings are only looked for after a jump, and only from 0.1 to 2 Hz.
 
 ## The code
 
 In site/src, readings/ makes and reads recordings, analysis/ has the rules and the measurements, and
 plot/ has the charts' geometry. None of those has any state. session.stet and loading.stet hold the
-state, and views/ draws it. The three rules are in sighting.stet, decay.stet and ranking.stet.
+state, and views/ draws it. The rules are in sighting.stet, decay.stet, ranking.stet, kicks.stet and
+gaps.stet.
 
 The page uses Stet's look, data table, gestures, uploads, dialog, menus, shortcuts, tooltips and
 icons. It leaves out extra/zoomable, which magnifies a picture where a chart has to be redrawn along
