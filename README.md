@@ -32,7 +32,9 @@ same name are one station. Nothing is kept after a reload.
 ## The rules that it keeps
 
 **A jump seen at only one station is never called grid-wide.** A jump is a change over 2 s of at
-least the chosen threshold. That starts at 20 mHz, or higher if the meters are noisy.
+least the chosen threshold. That starts at 20 mHz, or higher if the meters are noisy. Coming back
+from a spike isn't a second jump: at least half of the change has to have come since the reading of
+1 s ago, or since that of 3 s ago.
 
 - *Proved:* whatever the readings, a disturbance that's labeled grid-wide has two different stations
   whose own readings jump the same way at the same sample. The label is given just when the stations

@@ -1,7 +1,7 @@
 // Finds a recording's disturbances. The search here only proposes moments to look at. What each
 // one is called comes from `Sighting`, which asks the stations again.
 import ../readings/recording { Recording }
-import ./sighting { Direction, Sighting, Threshold, is_borne_out, jump_seconds, motion_of }
+import ./sighting { Direction, Sighting, Threshold, is_borne_out, motion_of }
 
 // Jumps belong to one disturbance until this long has passed without any.
 const quiet_seconds = 10
@@ -66,10 +66,9 @@ data Jumps { falls: List<Size> = [], rises: List<Size> = [] }
 
 fn jumps_at(recording: Recording, station: Int, threshold: Threshold) -> Jumps {
   source = recording.stations[station]
-  lag = jump_seconds * recording.rate
   var jumps = Jumps {}
   for sample in 0..recording.sample_count {
-    match motion_of(source, sample, lag, threshold) {
+    match motion_of(source, sample, recording.rate, threshold) {
       :jumped(:fall) => jumps.falls.push(sample)
       :jumped(:rise) => jumps.rises.push(sample)
       :steady | :unknown => continue

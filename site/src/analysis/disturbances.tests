@@ -46,7 +46,7 @@ test "a meter that jumps all day hides no trip" {
   })
 
   expect found_in(recording).map(it => (it.0, it.1))
-    == [(21, :one_station), (1004, :grid_wide), (3004, :grid_wide)]
+    == [(23, :one_station), (1004, :grid_wide), (3004, :grid_wide)]
 }
 
 test "swings that outlast the first minute belong to their trip" {
@@ -73,4 +73,74 @@ test "whatever one station does, nothing is grid-wide" (readings: List<i16>) {
   })
 
   expect found_in(recording).all(it => it.1 == :one_station and it.2 == [0])
+}
+
+test "one station's return from a spike isn't a jump that another station's spike can join" {
+  (first, second) = (each(100.0, -100.0), each(100.0, -100.0))
+  recording = record(3, 200, (station, time) => {
+    only_at(station, 0, pulse(time, 100.0, 100.1, first))
+      + only_at(station, 1, pulse(time, 102.0, 102.1, second))
+  })
+
+  expect found_in(recording) == [(1000, :one_station, [0]), (1020, :one_station, [1])]
+}
+
+test "nor is it when the readings that would show the spike's start are missing" {
+  (at, blank_from, blank_to) = each((0.5, 0.0, 0.0), (30.0, 20.0, 30.0), (30.0, 30.1, 32.0))
+  recording = record(3, 60, (station, time) => {
+    own = pulse(time, at, at + 0.1, 100.0) + pulse(time, blank_from, blank_to, F64.nan())
+    only_at(station, 0, own) + only_at(station, 1, pulse(time, at + 2.0, at + 2.1, -100.0))
+  })
+
+  expect found_in(recording).all(it => it.1 == :one_station)
+}
+
+type Tenths = Int where 1 <= it <= 10
+type Pause = Int where 0 <= it <= 25
+type Drift = Int where -9 <= it <= 9
+
+// It begins `pause` after the one before has ended. The times are in tenths of a second.
+data Spike { pause: Pause, length: Tenths, size: u8, direction: Direction }
+
+test "spikes that take turns are each one station's own, even as the grid drifts" (
+  ayr: Spike,
+  bude: Spike,
+  crewe: Spike,
+  millihertz_per_second: Drift,
+) {
+  rate = each(10, 30)
+  var recording = record(3, 20, (_, time) => F64(millihertz_per_second) * time, rate: rate)
+  var expected = List<(Int, Scope, List<Int>)>(), ended = 5 * rate
+  for station, spike in [ayr, bude, crewe] {
+    first = ended + spike.pause * rate / 10
+    ended = first + spike.length * rate / 10
+    microhertz = (40 + 5 * Int(spike.size)) * if spike.direction == :fall { -1000 } else { 1000 }
+    for sample in first..ended {
+      recording.stations[station].readings[sample] += i32(microhertz)
+    }
+
+    expected.push((first, :one_station, [station]))
+  }
+
+  expect found_in(recording) == expected
+}
+
+test "a step that takes almost 2 s to reach the next station is still grid-wide" (delay: u8) {
+  tenths = Int(delay) % 20
+  recording = record(2, 60, (station, time) => {
+    pulse(time, 30.0 + F64(station * tenths) / 10.0, 60.0, -100.0)
+  })
+
+  expect found_in(recording) == [(300 + tenths, :grid_wide, [0, 1])]
+}
+
+test "a lasting swing of any period isn't taken for a train of spikes" {
+  period = each(0.6, 0.8, 1.3, 1.6, 3.0, 4.0, 6.0)
+  recording = record(5, 200, (station, time) => {
+    swing = min(time / 2.0, 25.0) * ringing(time, period, 0.0)
+    only_at(station, 1, swing) - only_at(station, 4, swing)
+  })
+
+  found = find_disturbances(recording, 20_000)
+  expect found.map(it => it.sighting.scope) == [:regional] and found[0].last_sample > 1950
 }

@@ -1,5 +1,5 @@
 // Which stations saw a jump at one moment, and what that lets it be called.
-import ../readings/recording { Recording, Station }
+import ../readings/recording { Rate, Recording, Station }
 
 // A jump is a change of at least the threshold over this long.
 pub const jump_seconds = 2
@@ -19,13 +19,22 @@ fn Direction.opposite(self) -> Direction {
   if self == :fall { :rise } else { :fall }
 }
 
-// How a station has moved since `lag` samples ago.
-pub fn motion_of(station: Station, sample: Size, lag: Size, threshold: Threshold) -> Motion {
+// How a station has moved in the last 2 s. A spike would show twice: as it happens, and the other
+// way 2 s later, when all that the station has done is to come back. So a reading that's a second
+// before or after the earlier one has to bear it out, by being at least as near to it as to now.
+pub fn motion_of(station: Station, sample: Size, rate: Rate, threshold: Threshold) -> Motion {
+  earlier = sample - jump_seconds * rate
   now = station.microhertz(sample) else return :unknown
-  before = station.microhertz(sample - lag) else return :unknown
-  if before - now >= threshold { return :jumped(:fall) }
-  if now - before >= threshold { return :jumped(:rise) }
-  :steady
+  before = station.microhertz(earlier) else return :unknown
+  if (now - before).abs() < threshold { return :steady }
+  was_held = bears_out(station, earlier - rate, before, now)
+    or bears_out(station, earlier + rate, before, now)
+  if not was_held { return :steady }
+  if now < before { :jumped(:fall) } else { :jumped(:rise) }
+}
+
+fn bears_out(station: Station, sample: Int, before: Int, now: Int) -> Bool {
+  station.microhertz(sample) is some(it) and (it - before).abs() <= (it - now).abs()
 }
 
 // `along` stations jumped one way and `against` jumped the other, of those that were `reporting`.
@@ -60,8 +69,7 @@ pub fn Sighting.new(
   claim result.reporting == recording.stations.count(it => has_both(it, sample, recording.rate))
   claim is_borne_out(result, recording, threshold)
 
-  lag = jump_seconds * recording.rate
-  motions = recording.stations.map(station => motion_of(station, sample, lag, threshold))
+  motions = recording.stations.map(station => motion_of(station, sample, recording.rate, threshold))
   along = positions_of(motions, :jumped(direction))
   against = positions_of(motions, :jumped(direction.opposite()))
   reporting = motions.count(motion => motion != :unknown)
@@ -106,9 +114,18 @@ pub spec fn saw(
 ) -> Bool {
   if not (0 <= station < recording.stations.size) { return false }
   if not has_both(recording.stations[station], sample, recording.rate) { return false }
-  readings = recording.stations[station].readings
-  change = Int(readings[sample]) - Int(readings[sample - 2 * recording.rate])
-  if direction == :fall { -change >= threshold } else { change >= threshold }
+  (readings, rate) = (recording.stations[station].readings, recording.rate)
+  way = if direction == :fall { -1 } else { 1 }
+  change = way * (Int(readings[sample]) - Int(readings[sample - 2 * rate]))
+  change >= threshold
+    and (has_come_half(readings, sample - 3 * rate, sample, way, change)
+      or has_come_half(readings, sample - rate, sample, way, change))
+}
+
+// Whether there's a reading at `from`, and at least half of the change has come since.
+spec fn has_come_half(readings: [i32], from: Int, sample: Int, way: Int, change: Int) -> Bool {
+  if not (0 <= from <= sample < readings.size) { return false }
+  readings[from] != 0 and 2 * way * (Int(readings[sample]) - Int(readings[from])) >= change
 }
 
 // The harm to rule out: nothing is grid-wide unless two different stations really saw it.

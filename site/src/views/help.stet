@@ -60,6 +60,7 @@ view Methods() {
     <dt>"Grid-wide"</dt>
     <dd>
       "At least two stations, and more than half of those reporting, have moved the same way over the same {jump_seconds} s. "
+      "A station that has only come back from a spike of up to 1 s doesn't count. "
       "Whatever follows in the next minute is part of the same disturbance."
     </dd>
     <dt>"Common frequency"</dt>
