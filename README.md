@@ -69,8 +69,10 @@ the findings' Notes say when it was. With no grid-wide jump left, there are no f
 - *Only tested:* all of it, on falls and rises with known answers, and kicks and jumps that are
   drawn at random.
 - The rule has limits. A dip that lasts longer, or that all the readings begin or end in, is
-  measured as a fall. So is a kick of a few tens of mHz just where the frequency bends sharply. The
-  first crest of a swing that's over 1.7 Hz and dies at once can be taken for a kick.
+  measured as a fall. So is a kick right beside a sharp bend, if it's smaller than about 0.6 s of
+  the fall, or 1.2 s at 5 readings a second. The first crest of a swing that's over 1.7 Hz and dies
+  at once can be taken for a kick.
+- If a kick hides the start of a fall, the start is found by following the fall back into the kick.
 - In the first 70 s, a meter's own jump that lasts over 0.2 s is known by a step of 20 mHz in one
   sample, four times any other station's nearby. One that creeps in can't be told from a swing.
 - A disturbance keeps the label and the time that its kick gave it. If the fall itself goes the

@@ -207,3 +207,16 @@ test "a kick that's far larger at one station doesn't keep it out of the common 
   expect figures(tab) == trip_figures and tab.count(css(".left-out")) == 0
   expect tab.has_text(css(".modes"), "A kick or a missed reading keeps Ayr out of the fit.")
 }
+
+test "a kick that ends just as the fall begins doesn't count toward the slope" {
+  recording = record(4, 150, (station, time) => {
+    swinging_trip(station, time) + kick(station, time, 20.0, 20.2)
+  }, rate: 5)
+
+  tab = page_with(csv_of(Recording { ..recording, start_ms: 43_200_000 }))
+  expect figures(tab) == trip_figures and tab.is_visible("−300 mHz, after 5.0 s")
+  expect warnings(tab) == [
+    "A kick at 12:00:20.0 was passed over. The figures are for the fall that began at 12:00:20.0, and count from then.",
+  ]
+  expect measured(findings(tab)) == "-60.0,1.00,49.700,5.0,yes,35.0,59.0"
+}

@@ -160,3 +160,45 @@ test "a kick on a steady grid never has a lowest point" (kick: Throw) {
   _ = throw_off(edit recording, kick, 20)
   expect first_study(recording).fall is none
 }
+
+type Steepness = Int where 60 <= it <= 300
+
+test "a kick that ends, begins or lies anywhere near the start of a fall leaves its slope alone" (
+  millihertz_per_second: Steepness,
+  is_double: Bool,
+  way: Direction,
+  direction: Direction,
+) {
+  set_time_limit(120s)
+  (rate, steepness) = (each(5, 10), direction.sign() * F64(millihertz_per_second))
+  var recording = record(4, 28, (_, time) => steepness * (time - 20.0).clamp(0.0, 5.0), rate: rate)
+  kick = Throw {
+    at: each(6, 8, 9, 10, 11, 12, 14),
+    length: u8(is_double),
+    ayr: 800,
+    bude: 500,
+    crewe: 300,
+    deal: 200,
+    direction: way,
+  }
+
+  first = throw_off(edit recording, kick, 19)
+  found = first_study(recording)
+  fall = found.fall else panic("there's a fall")
+  expect found.kicks == [first] and fall.onset == 20 * rate
+  slope = first_slope(found.common, fall.onset, rate)?.hertz_per_second(rate)
+  expect (1000.0 * (slope else panic("there's a slope"))).is_near(steepness, 0.001)
+}
+
+test "a kick just before a noisy fall that levels off gives the start that it has without one" {
+  (rate, steepness) = each((5, 60.0), (5, 300.0), (10, 150.0), (10, 600.0))
+  meters = 4 * each(0..8)
+  var recording = record(4, 28, (station, time) => {
+    hiss(meters + station, time) - 4.0 * steepness * (1.0 - (-max(time - 20.0, 0.0) / 4.0).exp())
+  }, rate: rate)
+
+  expect first_study(recording).fall?.onset == 20 * rate
+  kick = Throw { at: 0, length: 0, ayr: 800, bude: 500, crewe: 300, deal: 200, direction: :fall }
+  _ = throw_off(edit recording, kick, 20)
+  expect first_study(recording).fall?.onset == 20 * rate
+}

@@ -19,7 +19,7 @@ pub data Kick { samples: List<Int>, stations: List<Int> }
 // If it isn't, it's a spike of one meter's own.
 pub fn Kick.is_shared(self) -> Bool { @stations.size >= 2 }
 
-// A stretch with a straight line in place of whatever was thrown off. Its `recording` counts
+// A stretch with a stand-in for each reading that was thrown off. Its `recording` counts
 // samples from `offset`, but its kicks have the samples of the whole recording.
 pub data Steadied { recording: Recording, offset: Int, kicks: List<Kick> }
 
@@ -79,19 +79,31 @@ fn thrown_samples(station: Station, longest: Size) -> List<Int> {
 }
 
 // A quick way past the many readings that can't be part of a kick.
-fn is_level(station: Station, sample: Int, longest: Size, within: F64) -> Bool {
+fn is_level(station: Station, sample: Int, longest: Size, band: F64) -> Bool {
   now = station.microhertz(sample) else return true
   before = station.microhertz(sample - longest) else return false
   after = station.microhertz(sample + longest) else return false
-  F64(max((now - before).abs(), (now - after).abs())) < within
+  F64(max((now - before).abs(), (now - after).abs())) < band
 }
 
 // The straight line through two of a station's readings, in microhertz.
 data Course { from: Int, to: Int, start: F64, per_sample: F64 }
 
 fn course_across(station: Station, first: Int, last: Int, longest: Size) -> Course? {
-  (from, start) = try nearest_reading(station, first - 1, -1, longest)
-  (to, end) = try nearest_reading(station, last + 1, 1, longest)
+  course_through(
+    try nearest_reading(station, first - 1, -1, longest),
+    try nearest_reading(station, last + 1, 1, longest),
+  )
+}
+
+// The course that the readings keep for 0.4 s on one side of a hole. It starts at the nearest.
+fn course_outside(station: Station, sample: Int, way: Int, longest: Size) -> Course? {
+  near = try nearest_reading(station, sample, way, 3 * longest)
+  course_through(near, try nearest_reading(station, near.0 + 2 * way * longest, way, longest))
+}
+
+fn course_through(first: (Int, Int), second: (Int, Int)) -> Course {
+  ((from, start), (to, end)) = (first, second)
   Course { from, to, start: F64(start), per_sample: F64(end - start) / F64(to - from) }
 }
 
@@ -104,8 +116,10 @@ fn nearest_reading(station: Station, sample: Int, way: Int, longest: Size) -> (I
   none
 }
 
+fn Course.at(self, sample: Int) -> F64 { @start + @per_sample * F64(sample - @from) }
+
 fn Course.distance(self, station: Station, sample: Int) -> F64? {
-  (F64(try station.microhertz(sample)) - @start - @per_sample * F64(sample - @from)).abs()
+  (F64(try station.microhertz(sample)) - @at(sample)).abs()
 }
 
 // It's none if there's no reading from `from` until just before `to`, but for those excused.
@@ -131,14 +145,32 @@ fn Course.strays(self, station: Station, least: F64) -> List<Int> {
     .filter(sample => @distance(station, sample) is some(distance) and distance >= least)
 }
 
-// The line may also have to cross a short gap on each side, but those readings stay missed.
+// There may also be a short gap on each side, but those readings stay missed.
 fn smooth_over(edit station: Station, samples: [Int], longest: Size) {
   for sample in samples { station.readings[sample] = missed }
-  line = samples.map(sample => bridged(station, sample, 3 * longest))
+  stand_ins = samples.map(sample => stand_in(station, sample, longest))
   for position, sample in samples {
-    if line[position] is some(microhertz) { station.readings[sample] = i32(microhertz) }
+    if stand_ins[position] is some(microhertz) { station.readings[sample] = i32(microhertz) }
   }
 }
+
+// A straight line across a kick would cut the corner where a fall begins, and so start it early.
+// The middle one of that line and the courses on its two sides follows the corner. It's kept
+// between the readings on either side, so that it can't make a new low.
+fn stand_in(station: Station, sample: Int, longest: Size) -> Int? {
+  across = try bridged(station, sample, 3 * longest)
+  before = course_outside(station, sample, -1, longest) else return across
+  after = course_outside(station, sample, 1, longest) else return across
+  middle = within(F64(across), before.at(sample), after.at(sample))
+
+  // Under half a sample's worth of the fall may only be noise, or the fall's own curve.
+  has_begun = (middle - before.start).abs() >= after.per_sample.abs() / 2.0
+  within(if has_begun { middle } else { before.start }, before.start, after.start)
+    .round()
+    .to_int_clamped()
+}
+
+fn within(value: F64, a: F64, b: F64) -> F64 { value.clamp(min(a, b), max(a, b)) }
 
 // Each of `thrown` is a sample and a station, in order.
 fn grouped(thrown: [(Int, Int)], longest: Size) -> List<Kick> {

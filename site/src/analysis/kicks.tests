@@ -63,3 +63,19 @@ test "the copy has a line in place of a kick or a spike, and keeps its gaps" {
     == [49_880_000, 49_874_000, missed, 49_862_000]
   expect steady.recording.stations[2].hertz(40) == 49.76
 }
+
+test "the copy follows a corner that's hidden in a kick, but never to a new low" {
+  // The fall begins at 10 s and turns at 15 s.
+  (from, expected) = each(
+    (99, [50_000_000, 50_000_000]),
+    (100, [50_000_000, 49_994_000]),
+    (149, [49_706_000, 49_700_500]),
+  )
+
+  recording = record(2, 30, (_, time) => {
+    trip(time - 10.0) + pulse(time, F64(from) / 10.0, F64(from + 2) / 10.0, -500.0)
+  })
+
+  copied = Steadied(recording, 0, 999).recording.stations[0].readings[from..from + 2]
+  expect copied.map(it => Int(it)) == expected
+}

@@ -1,6 +1,6 @@
 // Everything that's measured about one disturbance.
 import ../readings/recording { Recording }
-import ./arrivals { time_arrivals }
+import ./arrivals { latest_arrival_seconds_after, time_arrivals }
 import ./disturbances { Disturbance, find_disturbances }
 import ./fall { Fall, hold_seconds, measure_fall }
 import ./gaps { Gap, first_long_gap, longest_short_gap, with_short_gaps_bridged }
@@ -154,7 +154,8 @@ fn Study.measure(edit self, recording: Recording, threshold: Threshold) {
 
   var onset = @onset
   @is_fall_timed = not @arrivals.is_empty()
-  if not starts_of(shared, offset + jump.first_sample).is_empty() {
+  timed_through = offset + jump.first_sample + latest_arrival_seconds_after * rate
+  if not starts_of(shared, timed_through).is_empty() {
     start = time_start(steady.recording, jump, @left_out.map(it => it.moved(-offset)))
     onset = offset + start.onset
     @is_fall_timed = not start.arrivals.is_empty()
