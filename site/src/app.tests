@@ -29,6 +29,19 @@ test "a file's disturbances are listed, and one station's jump isn't called grid
   expect tab.texts(css(".entry .badge")) == ["Swings die too slowly"]
 }
 
+test "two stations that jump opposite ways are regional, and two spikes 2 s apart are each one's own" {
+  tab = page_with(csv_of(record(3, 150, (station, time) => {
+    [pulse(time, 100.0, 100.1, 100.0), pulse(time, 102.0, 102.1, -100.0), 0.0][station]
+      + pulse(time, 30.0, 150.0, [-50.0, 0.0, 50.0][station])
+  })))
+
+  expect tab.texts(css(".entry strong"))
+    == ["Regional disturbance", "Jump at one station", "Jump at one station"]
+  expect tab.texts(css(".entry small"))
+    == ["00:00:30 · 2 of 3 stations", "00:01:40 · Ayr only", "00:01:42 · Bude only"]
+  expect tab.has_text(css(".heading"), "Ayr and Crewe moved by 20 mHz or more in 2 s.")
+}
+
 test "a larger threshold drops the small jump, and a smaller one finds it again" {
   tab = page_with(trip_file())
   tab.click("Go to disturbance 2")

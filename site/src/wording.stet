@@ -39,6 +39,10 @@ pub fn list(names: [Text]) -> Text {
 
 pub fn kind(sighting: Sighting) -> Str {
   claim result.starts_with("Grid-wide") == (sighting.scope == :grid_wide)
+  claim (result == "Grid-wide fall")
+    == (sighting.scope == :grid_wide and sighting.direction == :fall)
+  claim result.starts_with("Regional") == (sighting.scope == :regional)
+  claim result.ends_with("one station") == (sighting.scope == :one_station)
 
   match sighting.scope {
     :grid_wide => if sighting.direction == :fall { "Grid-wide fall" } else { "Grid-wide rise" }

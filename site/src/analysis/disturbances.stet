@@ -1,7 +1,7 @@
 // Finds a recording's disturbances. The search here only proposes moments to look at. What each
 // one is called comes from `Sighting`, which asks the stations again.
-import ../readings/recording { Recording }
-import ./sighting { Direction, Sighting, Threshold, is_borne_out, motion_of }
+import ../readings/recording { Recording, Station }
+import ./sighting { Direction, Sighting, Threshold, is_borne_out, is_true_to, motion_of }
 
 // Jumps belong to one disturbance until this long has passed without any.
 const quiet_seconds = 10
@@ -23,6 +23,7 @@ data Tally { falling: List<u16>, rising: List<u16> }
 data Episode { first: Size, last: Size }
 
 pub fn find_disturbances(recording: Recording, threshold: Threshold) -> List<Disturbance> {
+  claim every disturbance in result { is_true_to(disturbance.sighting, recording, threshold) }
   claim every disturbance in result { is_borne_out(disturbance.sighting, recording, threshold) }
 
   var found = List<Disturbance>()
@@ -152,4 +153,47 @@ fn lone_jumps(jumps: Jumps, wider: [Proposal], rate: Int) -> List<Proposal> {
     direction: Direction = if jumps.falls.has(episode.first) { :fall } else { :rise }
     Proposal { episode, peak: episode.first, direction }
   })
+}
+
+// The harm to rule out, in words that owe nothing to the rule for a jump. Say that each meter keeps
+// to a level of its own but for spikes, and that no two are ever off their levels at once. Then
+// nothing has happened at two stations, however large the spikes are and however they're spaced.
+pub proof fn spikes_in_turn_are_not_shared(
+  recording: Recording,
+  levels: [Int],
+  threshold: Threshold,
+) {
+  require levels.size == recording.stations.size
+  require every i, station in recording.stations {
+    only_spikes(station, levels[i], recording.rate, threshold)
+  }
+
+  require every i, station in recording.stations {
+    every j, other in recording.stations {
+      every sample in 0..station.readings.size {
+        if is_off(station, sample, levels[i], threshold) {
+          i == j or not is_off(other, sample, levels[j], threshold)
+        }
+      }
+    }
+  }
+
+  claim if find_disturbances(recording, threshold) returns found {
+    every disturbance in found { disturbance.sighting.scope == :one_station }
+  }
+}
+
+// Noise of under a quarter of the threshold doesn't count, and nor does a missed reading.
+spec fn is_off(station: Station, sample: Int, level: Int, threshold: Int) -> Bool {
+  0 <= sample < station.readings.size
+    and station.readings[sample] != 0
+    and 4 * (Int(station.readings[sample]) - level).abs() >= threshold
+}
+
+// A second after it's been off its level, it isn't.
+spec fn only_spikes(station: Station, level: Int, rate: Int, threshold: Int) -> Bool {
+  every sample in 0..station.readings.size {
+    not (is_off(station, sample, level, threshold)
+      and is_off(station, sample + rate, level, threshold))
+  }
 }

@@ -144,3 +144,40 @@ test "a lasting swing of any period isn't taken for a train of spikes" {
   found = find_disturbances(recording, 20_000)
   expect found.map(it => it.sighting.scope) == [:regional] and found[0].last_sample > 1950
 }
+
+type StationNumber = Int where 0 <= it < 3
+
+// From `at` seconds on, a station reads 100 mHz lower or higher.
+data Step { station: StationNumber, at: u8, direction: Direction }
+
+test "whenever most stations step the same way within 2 s, a grid-wide disturbance covers it" (
+  steps: List<Step>,
+) {
+  set_time_limit(120s)
+
+  // Each station takes only the first of its steps in any 5 s, so none of them makes a spike.
+  var taken = List<Step>()
+  for step in steps {
+    at = 5 + step.at % 16 * 10 + step.at / 16 % 3
+    is_apart = taken.all(it => it.station != step.station or (Int(it.at) - Int(at)).abs() > 5)
+    if is_apart { taken.push(Step { ..step, at }) }
+  }
+
+  recording = record(3, 165, (station, time) => {
+    taken
+      .filter(it => it.station == station and F64(it.at) <= time)
+      .sum(it => 100.0 * it.direction.sign())
+  }, rate: 5)
+
+  found = find_disturbances(recording, 20_000).filter(it => it.sighting.scope == :grid_wide)
+  moments = taken
+    .filter(step => taken.any(other => {
+      other.station != step.station
+        and other.direction == step.direction
+        and 0 <= Int(step.at) - Int(other.at) < 2
+    }))
+    .map(step => 5 * Int(step.at))
+
+  expect moments.all(moment => found.any(it => it.first_sample <= moment <= it.last_sample))
+  expect found.all(it => moments.has(it.first_sample))
+}

@@ -62,11 +62,7 @@ pub fn Sighting.new(
   threshold: Threshold,
 ) -> Sighting {
   claim result.sample == sample and result.direction == direction
-  claim every station in 0..recording.stations.size {
-    result.along.has(station) == saw(recording, station, sample, direction, threshold)
-  }
-
-  claim result.reporting == recording.stations.count(it => has_both(it, sample, recording.rate))
+  claim is_true_to(result, recording, threshold)
   claim is_borne_out(result, recording, threshold)
 
   motions = recording.stations.map(station => motion_of(station, sample, recording.rate, threshold))
@@ -78,7 +74,11 @@ pub fn Sighting.new(
 }
 
 // Every station that jumped, either way.
-pub fn Sighting.witnesses(self) -> List<Int> { (@along + @against).sorted() }
+pub fn Sighting.witnesses(self) -> List<Int> {
+  claim is_permutation(result, @along + @against)
+
+  (@along + @against).sorted()
+}
 
 fn positions_of(motions: [Motion], wanted: Motion) -> List<Int> {
   claim every position in result { 0 <= position < motions.size and motions[position] == wanted }
@@ -128,11 +128,49 @@ spec fn has_come_half(readings: [i32], from: Int, sample: Int, way: Int, change:
   readings[from] != 0 and 2 * way * (Int(readings[sample]) - Int(readings[from])) >= change
 }
 
-// The harm to rule out: nothing is grid-wide unless two different stations really saw it.
+// Its two lists have just the stations that jumped each way, once each, and its count is right.
+pub spec fn is_true_to(sighting: Sighting, recording: Recording, threshold: Int) -> Bool {
+  other_way: Direction = if sighting.direction == :fall { :rise } else { :fall }
+  lists_who_saw(sighting.along, recording, sighting.sample, sighting.direction, threshold)
+    and lists_who_saw(sighting.against, recording, sighting.sample, other_way, threshold)
+    and sighting.reporting
+      == recording.stations.count(it => has_both(it, sighting.sample, recording.rate))
+}
+
+spec fn lists_who_saw(
+  listed: [Int],
+  recording: Recording,
+  sample: Int,
+  direction: Direction,
+  threshold: Int,
+) -> Bool {
+  (every station in listed { saw(recording, station, sample, direction, threshold) })
+    and (every station in 0..recording.stations.size {
+      if saw(recording, station, sample, direction, threshold) { listed.has(station) }
+    })
+    and every i in 1..listed.size { listed[i - 1] < listed[i] }
+}
+
+// The harms to rule out: nothing is grid-wide or regional unless two different stations really saw
+// it, and nothing is blamed on one station if another saw it too.
 pub spec fn is_borne_out(sighting: Sighting, recording: Recording, threshold: Int) -> Bool {
-  if sighting.scope != :grid_wide { return true }
-  sighting.along.size >= 2
-    and sighting.along[0] != sighting.along[1]
-    and saw(recording, sighting.along[0], sighting.sample, sighting.direction, threshold)
-    and saw(recording, sighting.along[1], sighting.sample, sighting.direction, threshold)
+  (sample, along, all) = (sighting.sample, sighting.along, sighting.along + sighting.against)
+  match sighting.scope {
+    :grid_wide => along.size >= 2
+      and along[0] != along[1]
+      and saw(recording, along[0], sample, sighting.direction, threshold)
+      and saw(recording, along[1], sample, sighting.direction, threshold)
+    :regional => all.size >= 2
+      and all[0] != all[1]
+      and saw_either(recording, all[0], sample, threshold)
+      and saw_either(recording, all[1], sample, threshold)
+    :one_station => every station in 0..recording.stations.size {
+      if saw_either(recording, station, sample, threshold) { all == [station] }
+    }
+  }
+}
+
+pub spec fn saw_either(recording: Recording, station: Int, sample: Int, threshold: Int) -> Bool {
+  saw(recording, station, sample, :fall, threshold)
+    or saw(recording, station, sample, :rise, threshold)
 }
