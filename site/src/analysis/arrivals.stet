@@ -3,7 +3,7 @@
 import ../readings/recording { Recording }
 import ./ranking { Arrival }
 import ./sighting { Direction }
-import ./trace { Line, Trace, average, fit_line, scatter }
+import ./trace { Line, Trace, average, fit_line, has_reading, scatter }
 
 const narrowest_band_hertz = 0.005
 const band_over_noise = 5.0
@@ -25,6 +25,8 @@ pub fn time_arrivals(
   noticed: Int,
   direction: Direction,
 ) -> Timing {
+  claim every arrival in result.arrivals { is_between_readings(recording, arrival) }
+
   rate = recording.rate
   calm_end = max(noticed - calm_ends_seconds_before * rate, rate)
   courses = stations.filter_map(station => course_of(recording, station, noticed, calm_end))
@@ -34,7 +36,23 @@ pub fn time_arrivals(
   Timing { band_hertz, arrivals }
 }
 
+// The station has a real reading both at its arrival and just before it, so no gap hides the
+// moment.
+pub spec fn is_between_readings(recording: Recording, arrival: Arrival) -> Bool {
+  if not (0 <= arrival.station < recording.stations.size) { return false }
+  readings = recording.stations[arrival.station].readings
+  1 <= arrival.sample < readings.size
+    and readings[arrival.sample - 1] != 0
+    and readings[arrival.sample] != 0
+}
+
 fn course_of(recording: Recording, station: Int, noticed: Int, calm_end: Int) -> Course? {
+  claim if result is some(it) {
+    it.station == station and every sample in it.trace.first..it.trace.end() {
+      if it.trace.at(sample) is not none { has_reading(recording, [station], sample) }
+    }
+  }
+
   from = noticed - calm_begins_seconds_before * recording.rate
   trace =
     average(recording, [station], from, noticed + latest_arrival_seconds_after * recording.rate)
@@ -51,6 +69,12 @@ fn Course.departure(self, sample: Int, direction: Direction) -> F64? {
 
 // Finds where the station is plainly on its way, and walks back from there to the band's edge.
 fn Course.arrival(self, calm_end: Int, band: F64, direction: Direction) -> Arrival? {
+  claim if result is some(it) {
+    it.station == @station
+      and @trace.at(it.sample) is not none
+      and @trace.at(it.sample - 1) is not none
+  }
+
   var sample = try @first_well_outside(calm_end, band, direction)
   while (try @departure(sample - 1, direction)) > band {
     sample -= 1

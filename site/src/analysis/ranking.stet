@@ -8,47 +8,61 @@ pub data Ranked { arrival: Arrival, place: Int, tied_with: List<Int> }
 
 pub fn rank(arrivals: [Arrival]) -> List<Ranked> {
   claim is_permutation(result.map(row => row.arrival), arrivals)
-
-  // Arrivals within one sample of each other share a place, and each names the other.
-  claim every a in result {
-    every b in result {
-      if (a.arrival.sample - b.arrival.sample).abs() <= 1 { a.place == b.place }
-    }
-  }
-
-  claim every row in result {
-    every other in arrivals {
-      if other.station != row.arrival.station and (other.sample - row.arrival.sample).abs() <= 1 {
-        row.tied_with.has(other.station)
-      }
-    }
-  }
-
-  // No other tie is named, and a gap of two samples or more always starts a new place.
-  claim every row in result {
-    every station in row.tied_with {
-      any other in arrivals {
-        other.station == station and (other.sample - row.arrival.sample).abs() <= 1
-      }
-    }
-  }
-
-  claim every i in 1..result.size {
-    if result[i].arrival.sample - result[i - 1].arrival.sample >= 2 { result[i].place == i + 1 }
-  }
-
-  // The harm to rule out: no station is put ahead of another unless it was clearly earlier.
-  claim every a in result {
-    every b in result {
-      if a.place < b.place { a.arrival.sample + 2 <= b.arrival.sample }
-    }
-  }
+  claim is_ranking(result)
 
   in_order = arrivals.sorted_by(arrival => arrival.sample)
   places = places_of(in_order)
   List.filled_by(in_order.size, i => {
     Ranked { arrival: in_order[i], place: places[i], tied_with: ties_of(in_order[i], arrivals) }
   })
+}
+
+pub spec fn is_ranking(rows: [Ranked]) -> Bool {
+  has_every_tie(rows) and has_no_false_tie(rows) and is_in_order(rows) and is_never_unfair(rows)
+}
+
+// Arrivals within one sample of each other share a place, and each names the other.
+spec fn has_every_tie(rows: [Ranked]) -> Bool {
+  every a in rows {
+    every b in rows {
+      if (a.arrival.sample - b.arrival.sample).abs() <= 1 {
+        a.place == b.place
+          and (a.arrival.station == b.arrival.station or a.tied_with.has(b.arrival.station))
+      }
+    }
+  }
+}
+
+spec fn has_no_false_tie(rows: [Ranked]) -> Bool {
+  every row in rows {
+    every station in row.tied_with {
+      station != row.arrival.station and any other in rows {
+        other.arrival.station == station and (other.arrival.sample - row.arrival.sample).abs() <= 1
+      }
+    }
+  }
+}
+
+// The earliest comes first, and a gap of two samples or more always starts a new place.
+spec fn is_in_order(rows: [Ranked]) -> Bool {
+  every later in 0..rows.size {
+    (every earlier in 0..later {
+      rows[earlier].arrival.sample <= rows[later].arrival.sample
+        and rows[earlier].place <= rows[later].place
+    })
+      and if later == 0 or rows[later].arrival.sample - rows[later - 1].arrival.sample >= 2 {
+        rows[later].place == later + 1
+      }
+  }
+}
+
+// The harm to rule out: no station is put ahead of another unless it was clearly earlier.
+spec fn is_never_unfair(rows: [Ranked]) -> Bool {
+  every a in rows {
+    every b in rows {
+      if a.place < b.place { a.arrival.sample + 2 <= b.arrival.sample }
+    }
+  }
 }
 
 fn are_tied(a: Arrival, b: Arrival) -> Bool {
@@ -74,8 +88,7 @@ fn places_of(in_order: [Arrival]) -> List<Int> {
 spec fn are_fair(places: [Int], in_order: [Arrival]) -> Bool {
   every later in 0..places.size {
     places[later] <= later + 1
-      and (later == 0
-        or are_tied(in_order[later - 1], in_order[later])
+      and ((later > 0 and are_tied(in_order[later - 1], in_order[later]))
         or places[later] == later + 1)
       and every earlier in 0..later {
         places[earlier] <= places[later]
@@ -91,7 +104,8 @@ fn ties_of(arrival: Arrival, arrivals: [Arrival]) -> List<Int> {
   }
 
   claim every station in result {
-    any other in arrivals { other.station == station and are_tied(arrival, other) }
+    station != arrival.station
+      and any other in arrivals { other.station == station and are_tied(arrival, other) }
   }
 
   var stations = List<Int>()

@@ -1,12 +1,12 @@
 // Everything that's measured about one disturbance.
 import ../readings/recording { Recording }
-import ./arrivals { latest_arrival_seconds_after, time_arrivals }
+import ./arrivals { Timing, is_between_readings, latest_arrival_seconds_after, time_arrivals }
 import ./disturbances { Disturbance, find_disturbances }
 import ./fall { Fall, hold_seconds, measure_fall }
 import ./gaps { Gap, first_long_gap, longest_short_gap, with_short_gaps_bridged }
 import ./kicks { Kick, Steadied }
 import ./members { LeftOut, common_of, has_readings, left_out_of, members_of }
-import ./ranking { Ranked, rank }
+import ./ranking { Ranked, is_ranking, rank }
 import ./sighting { Threshold, jump_seconds }
 import ./swings { Mode, Swings, find_swings }
 import ./trace { Trace, common_frequency }
@@ -16,31 +16,33 @@ import ./trace { Trace, common_frequency }
 pub const lead_seconds = 10
 const longest_recovery_seconds = 15 * 60
 
-pub data Study {
-  disturbance: Disturbance,
+// Only this file can make or change one, so its claims hold of whatever is shown or downloaded.
+pub type Study {
+  pub readonly disturbance: Disturbance,
   // Times are counted from here, though a fall that began with a kick may have its own. For a
   // grid-wide disturbance it's the sample before the first arrival, and for others the one at which
   // it was noticed.
-  onset: Int,
+  pub readonly onset: Int,
   // The stations whose average is the common frequency.
-  members: List<Int>,
-  left_out: List<LeftOut>,
-  common: Trace,
+  pub readonly members: List<Int>,
+  pub readonly left_out: List<LeftOut>,
+  pub readonly common: Trace,
   // Only a grid-wide disturbance has a fall and arrivals, and one station's jump has no swings.
-  fall: Fall? = none,
+  pub readonly fall: Fall? = none,
   // The fall's onset comes from an arrival, and not just from when it was noticed.
-  is_fall_timed: Bool = false,
+  pub readonly is_fall_timed: Bool = false,
   // The first sample of each kick that was passed over.
-  kicks: List<Int> = [],
-  is_only_kick: Bool = false,
+  pub readonly kicks: List<Int> = [],
+  pub readonly is_only_kick: Bool = false,
   // Each station's first long gap that may have moved the lowest point.
-  gaps: List<Gap> = [],
-  arrivals: List<Ranked> = [],
-  band_hertz: F64 = 0.0,
+  pub readonly gaps: List<Gap> = [],
+  pub readonly arrivals: List<Ranked> = [],
+  pub readonly band_hertz: F64 = 0.0,
   // The swings are fitted to what the meters gave, so fewer stations may be sound enough for them.
-  swing_members: List<Int>,
-  swings: Swings? = none,
+  pub readonly swing_members: List<Int>,
+  pub readonly swings: Swings? = none,
 }
+  claim is_ranking(@arrivals)
 
 pub fn Study.modes(self) -> List<Mode> { @swings?.modes else [] }
 
@@ -51,6 +53,8 @@ pub fn study(
   position: Size,
   threshold: Threshold,
 ) -> Study {
+  claim every row in result.arrivals { is_between_readings(recording, row.arrival) }
+
   disturbance = disturbances[position]
   from = disturbance.first_sample - lead_seconds * recording.rate
   to = end_of(recording, disturbance, disturbances[position + 1..], threshold)
@@ -110,30 +114,41 @@ fn steadied(recording: Recording, disturbance: Disturbance, to: Int) -> Steadied
 
 data Start { onset: Int, arrivals: List<Ranked>, band_hertz: F64 }
 
-// A glitch only spoils an arrival if it comes first. The station nearest a trip often spikes as
-// the trip reaches it, and that's the very one whose arrival matters most.
 fn time_start(recording: Recording, disturbance: Disturbance, left_out: [LeftOut]) -> Start {
-  noticed = disturbance.first_sample
-  spoiled = left_out.filter(
-    it => not (it.reason is :glitched(sample) and sample >= noticed - recording.rate)
+  claim is_ranking(result.arrivals)
+  claim is_permutation(
+    result.arrivals.map(row => row.arrival),
+    timing_of(recording, disturbance, left_out).arrivals,
   )
-  timing = time_arrivals(
-    recording,
-    members_of(recording, spoiled),
-    noticed,
-    disturbance.sighting.direction,
-  )
+
+  claim every row in result.arrivals {
+    is_between_readings(recording, row.arrival) and result.onset < row.arrival.sample
+  }
+
+  timing = timing_of(recording, disturbance, left_out)
   arrivals = rank(timing.arrivals)
   Start {
-    onset: (arrivals.first()?.arrival.sample else noticed) - 1,
+    onset: (arrivals.first()?.arrival.sample else disturbance.first_sample) - 1,
     arrivals,
     band_hertz: timing.band_hertz,
   }
 }
 
+// A glitch only spoils an arrival if it comes first. The station nearest a trip often spikes as
+// the trip reaches it, and that's the very one whose arrival matters most.
+fn timing_of(recording: Recording, disturbance: Disturbance, left_out: [LeftOut]) -> Timing {
+  noticed = disturbance.first_sample
+  spoiled = left_out.filter(
+    it => not (it.reason is :glitched(sample) and sample >= noticed - recording.rate)
+  )
+  time_arrivals(recording, members_of(recording, spoiled), noticed, disturbance.sighting.direction)
+}
+
 // A kick can sway which way a disturbance seems to go, when it begins and which stations seem
 // sound. So it's found again, as `jump`, in a copy of the readings that has no kicks.
 fn Study.measure(edit self, recording: Recording, threshold: Threshold) {
+  claim @arrivals == old @arrivals
+
   (rate, quiet_from) = (recording.rate, @disturbance.quiet_from(recording.rate))
   steady = steadied(recording, @disturbance, @common.end())
   shared = steady.kicks.filter(kick => kick.is_shared())

@@ -5,7 +5,7 @@ import ./gaps { bridged, longest_short_gap }
 pub data Point { sample: Int, hertz: F64 }
 
 // A value is NaN where there was no reading. `at` and `points` keep that from spreading.
-pub type Trace { pub readonly first: Int, values: List<F64> }
+pub type Trace { pub readonly first: Size, values: List<F64> }
 
 // The average of some stations, from sample `from` until just before `to`. A station counts at
 // the samples where it has a reading, and through any gap of up to `bridge` samples.
@@ -16,6 +16,11 @@ pub fn average(
   to: Int,
   bridge: Size = 0,
 ) -> Trace {
+  // Without a bridge, it has no value where none of the stations has a reading.
+  claim every sample in result.first..result.end() {
+    if bridge == 0 and result.at(sample) is not none { has_reading(recording, stations, sample) }
+  }
+
   first = max(from, 0)
   size = max(min(to, recording.sample_count) - first, 0)
   values = List.filled_by(
@@ -30,6 +35,8 @@ pub fn common_frequency(recording: Recording, stations: [Int], from: Int, to: In
 }
 
 fn average_at(recording: Recording, stations: [Int], sample: Int, bridge: Size) -> F64? {
+  claim if bridge == 0 and result is not none { has_reading(recording, stations, sample) }
+
   var total = 0.0, count = 0.0
   for station in stations {
     total += F64(bridged(recording.stations[station], sample, bridge) else continue)
@@ -37,6 +44,14 @@ fn average_at(recording: Recording, stations: [Int], sample: Int, bridge: Size) 
   }
 
   if count > 0.0 { total / count / microhertz_per_hertz } else { none }
+}
+
+pub spec fn has_reading(recording: Recording, stations: [Int], sample: Int) -> Bool {
+  any station in stations {
+    0 <= station < recording.stations.size
+      and 0 <= sample < recording.stations[station].readings.size
+      and recording.stations[station].readings[sample] != 0
+  }
 }
 
 // Takes another trace's values, from where that one begins.
@@ -59,7 +74,8 @@ pub fn Trace.pass_over(edit self, sample: Int) {
 pub fn Trace.end(self) -> Int { @first + @values.size }
 
 pub fn Trace.at(self, sample: Int) -> F64? {
-  value = try @values.get(sample - @first)
+  if not (@first <= sample < @end()) { return none }
+  value = @values[sample - @first]
   if value.is_nan() { none } else { value }
 }
 
