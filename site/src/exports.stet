@@ -2,6 +2,7 @@
 import csv
 import ./analysis/fall { Fall, first_slope }
 import ./analysis/disturbances { Disturbance }
+import ./analysis/ranking { first_stations }
 import ./analysis/study { Study }
 import ./analysis/swings { Mode }
 import ./analysis/trace { Point }
@@ -10,16 +11,15 @@ import ./wording
 
 const excerpt_lead_seconds = 30
 
-const disturbance_columns: List<Text> = ["Number", "Time", "Kind", "Seen at"]
-
-const fall_columns: List<Text> = [
-  "Initial slope (mHz/s)", "Slope window (s)", "Extreme (Hz)", "Extreme after (s)", "Seen to turn",
-  "Halfway back (s)", "90% back (s)", "First arrival",
+const columns: List<Text> = [
+  "Number", "Time", "Kind", "Seen at", "Initial slope (mHz/s)", "Slope window (s)", "Extreme (Hz)",
+  "Extreme after (s)", "Seen to turn", "Halfway back (s)", "90% back (s)", "First arrival",
+  "Swing period (s)", "Damping ratio (%)", "Decay", "Sides", "Notes",
 ]
 
-const swing_columns: List<Text> = ["Swing period (s)", "Damping ratio (%)", "Decay", "Sides"]
+const fall_column_count = 7
+const swing_column_count = 4
 
-// A row for each swing, or one for a disturbance that has none.
 pub fn findings_csv(
   recording: Recording,
   disturbances: [Disturbance],
@@ -27,23 +27,43 @@ pub fn findings_csv(
   slope_samples: Int,
 ) -> Text {
   var out = csv.Writer.for_people(',')
-  out.write_row(disturbance_columns + fall_columns + swing_columns + ["Notes"])
+  out.write_row(columns)
   for disturbance in disturbances {
-    found: read Study? = studies.get(disturbance.id)
-    cells = disturbance_cells(recording, disturbance, found?.onset else disturbance.first_sample)
-      + (fall_cells(recording, found, slope_samples) else List.filled(fall_columns.size, ""))
-    notes = if found is some(it) { wording.notes(recording, it).join(" ") } else { "" }
-    modes = found?.modes() else []
-    if modes.is_empty() {
-      out.write_row(cells + List.filled(swing_columns.size, "") + [notes])
-    }
-
-    for mode in modes {
-      out.write_row((copy cells) + swing_cells(recording, mode) + [notes])
+    for row in rows_of(recording, disturbance, studies.get(disturbance.id), slope_samples) {
+      out.write_row(row)
     }
   }
 
   out.take_text()
+}
+
+// A row for each swing, or one for a disturbance that has none.
+fn rows_of(
+  recording: Recording,
+  disturbance: Disturbance,
+  found: read Study?,
+  slope_samples: Int,
+) -> List<List<Text>> {
+  claim result.size >= 1 and every row in result { row.size == columns.size }
+  claim every row in result { is_under(row, "Kind", wording.kind(disturbance.sighting)) }
+  claim if found is some(it) {
+    every row in result { is_under(row, "First arrival", first_arrival(recording, it)) }
+  }
+
+  var cells = disturbance_cells(recording, disturbance, found?.onset else disturbance.first_sample)
+  cells.append(fall_cells(recording, found, slope_samples) else List.filled(fall_column_count, ""))
+  cells.push(if found is some(it) { first_arrival(recording, it) } else { "" })
+  notes = if found is some(it) { wording.notes(recording, it).join(" ") } else { "" }
+  modes = found?.modes() else []
+  if modes.is_empty() {
+    return [cells + List.filled(swing_column_count, "") + [notes]]
+  }
+
+  modes.map(mode => (copy cells) + swing_cells(recording, mode) + [notes])
+}
+
+spec fn is_under(row: [Text], column: Str, cell: Str) -> Bool {
+  any i in 0..min(row.size, columns.size) { columns[i] == column and row[i] == cell }
 }
 
 fn disturbance_cells(recording: Recording, disturbance: Disturbance, onset: Int) -> List<Text> {
@@ -58,10 +78,6 @@ fn disturbance_cells(recording: Recording, disturbance: Disturbance, onset: Int)
 
 fn fall_cells(recording: Recording, maybe: read Study?, slope_samples: Int) -> List<Text>? {
   found = try maybe
-  if found.is_only_kick {
-    return List.filled(fall_columns.size - 1, "") + [first_arrival(recording, found)]
-  }
-
   it = try found.fall
   slope = first_slope(found.common, it.onset, slope_samples)?.hertz_per_second(recording.rate)
   [
@@ -72,13 +88,26 @@ fn fall_cells(recording: Recording, maybe: read Study?, slope_samples: Int) -> L
     if it.is_cut_short { "no" } else { "yes" },
     seconds_to(recording, it, it.half_back),
     seconds_to(recording, it, it.nine_tenths_back),
-    first_arrival(recording, found),
   ]
 }
 
 fn first_arrival(recording: Recording, found: Study) -> Text {
-  first =
-    recording.names(found.arrivals.filter(row => row.place == 1).map(row => row.arrival.station))
+  spec rows = found.arrivals
+  spec is_tied = rows.size >= 2 and rows[1].arrival.sample - rows[0].arrival.sample <= 1
+
+  // The harm to rule out: a station is given as the first, though another was within a sample.
+  claim every row in rows {
+    if row.arrival.sample - rows[0].arrival.sample <= 1 {
+      result.contains(recording.stations[row.arrival.station].name)
+    }
+  }
+
+  claim if is_tied { result.ends_with(" (tied)") }
+  claim if rows.size >= 1 and not is_tied {
+    result == recording.stations[rows[0].arrival.station].name
+  }
+
+  first = recording.names(first_stations(found.arrivals))
   if first.size > 1 { "{wording.list(first)} (tied)" } else { wording.list(first) }
 }
 

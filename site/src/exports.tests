@@ -1,7 +1,10 @@
 import csv
 import test_tabs { css }
 import time
+import ./analysis/disturbances { find_disturbances }
+import ./analysis/study { study }
 import ./fixtures { open_file, page_with, trip_file }
+import ./readings/signals { record, trip }
 
 test "the findings have a row for each swing, and no figure for a decay that's withheld"
     with test_tabs {
@@ -16,6 +19,20 @@ test "the findings have a row for each swing, and no figure for a decay that's w
     == "1,12:00:20.000,Grid-wide fall,4 of 4 stations,-60.0,1.00,49.700,5.0,yes,35.0,59.0,"
       + "Ayr, Bude, Crewe and Deal (tied),2.50,{decay},Ayr and Bude swing against Crewe and Deal.,"
   expect rows[2] == "2,12:02:10.000,Jump at one station,Crewe only,,,,,,,,,,,,,"
+}
+
+test "the first arrival is one station, or all that share first place, and no others" {
+  (delays, expected) = each(
+    ([0.2, 0.0, 0.2, 0.5], "Bude"),
+    ([0.3, 0.1, 0.0, 0.3], "Crewe and Bude (tied)"),
+    ([0.2, 0.4, 0.1, 0.0], "Deal, Crewe and Ayr (tied)"),
+  )
+
+  recording = record(4, 30, (station, seconds) => trip(seconds - 20.0 - delays[station]))
+  found = find_disturbances(recording, 20_000)
+  studies = Map.of(found, it => (it.id, study(recording, found, it.id, 20_000)))
+  rows = csv.rows(findings_csv(recording, found, studies, 10), ',')
+  expect rows[0][11] == "First arrival" and rows[1][11] == expected
 }
 
 test "a disturbance's readings can be opened again, and give the same findings" with test_tabs {

@@ -33,6 +33,8 @@ pub fn duration(seconds: F64) -> Text {
 
 // Such as "Ayr, Bude and Crewe".
 pub fn list(names: [Text]) -> Text {
+  claim every name in names { result.contains(name) }
+
   last = names.last() else return ""
   if names.size == 1 { last } else { "{names[..names.size - 1].join(", ")} and {last}" }
 }

@@ -17,6 +17,27 @@ pub fn rank(arrivals: [Arrival]) -> List<Ranked> {
   })
 }
 
+// The stations that share first place.
+pub fn first_stations(rows: [Ranked]) -> List<Int> {
+  proved require is_ranking(rows)
+  claim result.size <= rows.size
+  claim every i, row in rows {
+    if i < result.size {
+      row.place == 1 and result[i] == row.arrival.station
+    } else {
+      row.place > 1
+    }
+  }
+
+  var stations = List<Int>()
+  for row in rows {
+    if row.place > 1 { break }
+    stations.push(row.arrival.station)
+  }
+
+  stations
+}
+
 pub spec fn is_ranking(rows: [Ranked]) -> Bool {
   has_every_tie(rows) and has_no_false_tie(rows) and is_in_order(rows) and is_never_unfair(rows)
 }
