@@ -50,6 +50,13 @@ fn rows_of(
     every row in result { is_under(row, "First arrival", first_arrival(recording, it)) }
   }
 
+  claim if found is some(it) {
+    every i, mode in it.modes() {
+      i < result.size
+        and if mode.verdict.finding is :withheld(_) { is_under(result[i], "Damping ratio (%)", "") }
+    }
+  }
+
   var cells = disturbance_cells(recording, disturbance, found?.onset else disturbance.first_sample)
   cells.append(fall_cells(recording, found, slope_samples) else List.filled(fall_column_count, ""))
   cells.push(if found is some(it) { first_arrival(recording, it) } else { "" })

@@ -25,6 +25,7 @@ pub type Pace = growing | too_slow | fast_enough
 
 pub fn Decay.pace(self) -> Pace {
   claim (result == :fast_enough) == (@damping_permille >= 50)
+  claim (result == :growing) == (@damping_permille < 0)
 
   if @damping_permille < 0 { return :growing }
   if @damping_permille < slow_damping_permille { :too_slow } else { :fast_enough }

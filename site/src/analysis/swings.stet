@@ -2,6 +2,7 @@
 import math { tau }
 import ../readings/recording { Recording }
 import ./decay { Decay, FullSwing, Verdict }
+import ./periods { Stretch, are_full_periods, full_periods, one_step, period_of }
 import ./ringdown { FittedWave, Phasor, fit_ringdown }
 import ./separation { Separated, separate }
 import ./trace { Point, fit_line, scatter }
@@ -28,14 +29,31 @@ pub data Part { key station: Int, height_hertz: F64, share: F64, degrees: F64, s
 
 // `seen` is the swing as the readings show it, with the other swings taken out and each station
 // weighted by its part. `fitted` is the model's answer. Both are at the widest station's scale.
-pub data Mode {
-  period_seconds: F64,
-  parts: List<Part>,
-  seen: List<F64>,
-  fitted: List<F64>,
-  step_seconds: F64,
-  verdict: Verdict,
+pub type Mode {
+  pub readonly period_seconds: F64,
+  pub readonly parts: List<Part>,
+  pub readonly seen: List<F64>,
+  pub readonly fitted: List<F64>,
+  pub readonly step_seconds: F64,
+  pub readonly verdict: Verdict,
+  // Where each full swing is, and the size under which one is lost in the noise.
+  stretches: List<Stretch>,
+  faintest: F64,
 }
+  claim are_full_periods(@stretches, @seen.size, period_of(@period_seconds, @step_seconds))
+
+  // The verdict has one score for each full swing, which is that of the swing's own values.
+  claim @fitted.size == @seen.size
+    and @verdict.swings.size == @stretches.size
+    and every turn, it in @stretches {
+      @verdict.swings[turn]
+        == grade_swing(@seen[it.from..it.to], @fitted[it.from..it.to], @faintest)
+    }
+
+  // The harm to rule out: a decay from readings that are too short to hold four swings.
+  claim if @verdict.finding is :quoted(_) {
+    4 * period_of(@period_seconds, @step_seconds) <= @seen.size * one_step
+  }
 
 pub fn Mode.stations_on(self, side: Side) -> List<Int> {
   @parts.filter(part => part.side == side).map(part => part.station)
@@ -85,19 +103,23 @@ fn describe(
   seen =
     List.filled_by(fitted.size, i => fitted[i] + math.dot(weights, leftovers.map(row => row[i])))
   noise = noise_before(recording, separated.stations, weights, onset)
-  swings = full_swings(seen, fitted, 1.0 / wave.hertz / step_seconds, noise)
+  (period_seconds, faintest) = (1.0 / wave.hertz, faintest_clear(seen, noise))
+  stretches = full_periods(seen.size, period_of(period_seconds, step_seconds))
+  swings = stretches.map(it => grade_swing(seen[it.from..it.to], fitted[it.from..it.to], faintest))
   decay = Decay {
     damping_permille: (wave.damping_ratio() * 1000.0).floor().to_int_clamped(),
     per_second: wave.decay_per_second,
   }
 
   Mode {
-    period_seconds: 1.0 / wave.hertz,
+    period_seconds,
     parts,
     seen,
     fitted,
     step_seconds,
     verdict: Verdict(swings, decay),
+    stretches,
+    faintest,
   }
 }
 
@@ -146,15 +168,9 @@ fn noise_before(recording: Recording, stations: [Int], weights: [F64], onset: In
   if fit_line(points) is some(line) { scatter(points, line) } else { 0.0 }
 }
 
-// Grades each whole period, which is `period` values long. A part of one at the end isn't counted.
-fn full_swings(seen: [F64], fitted: [F64], period: F64, noise: F64) -> List<FullSwing> {
+fn faintest_clear(seen: [F64], noise: F64) -> F64 {
   tallest = seen.map(value => value.abs()).max() else 0.0
-  faintest = clear_over_noise * max(noise, max(least_noise_hertz, least_noise_share * tallest))
-  List.filled_by((F64(seen.size) / period).to_int_clamped(0, seen.size), swing => {
-    from = (F64(swing) * period).round().to_int_clamped()
-    to = (F64(swing + 1) * period).round().to_int_clamped()
-    grade_swing(seen[from..to], fitted[from..to], faintest)
-  })
+  clear_over_noise * max(noise, max(least_noise_hertz, least_noise_share * tallest))
 }
 
 fn grade_swing(seen: [F64], fitted: [F64], faintest: F64) -> FullSwing {

@@ -110,3 +110,20 @@ test "a decay that's quoted is the true one, for any period and damping" (slow: 
     expect F64(decay.damping_permille).is_near(1000.0 * damping, 2.0 + 100.0 * damping)
   }
 }
+
+test "a swing's score is the share of it that the model accounts for, rounded down" {
+  // The swing's squares add up to 100, and the misfit's to 0, 14.44, 15.21, 100 and 400.
+  seen = [5.0, 5.0, -5.0, -5.0]
+  expect grade_swing(seen, seen, 1.0) == :clear(100)
+  expect grade_swing(seen, [5.0, 1.2, -5.0, -5.0], 1.0) == :clear(85)
+  expect grade_swing(seen, [5.0, 5.0, -5.0, -8.9], 1.0) == :clear(84)
+  expect grade_swing(seen, [0.0; 4], 1.0) == :clear(0)
+  expect grade_swing(seen, seen.reversed(), 1.0) == :clear(0)
+}
+
+test "a swing is only lost in the noise if the readings and the model are both faint" {
+  (faint, tall) = ([0.9, -0.9], [1.0, -1.0])
+  expect grade_swing(faint, faint, 1.0) == :lost_in_noise
+  expect grade_swing(tall, faint, 1.0) is :clear(_) and grade_swing(faint, tall, 1.0) is :clear(_)
+  expect grade_swing([0.0, 0.0], tall, 1.0) == :clear(0)
+}
