@@ -1,5 +1,6 @@
 // The first slope, the lowest point and the recovery of the common frequency. A rise is measured
 // in the same way, upside down.
+import ../readings/recording { Rate }
 import ./sighting { Direction }
 import ./trace { Line, Point, Trace, fit_line, mean_hertz, scatter }
 
@@ -28,15 +29,29 @@ pub data Fall {
 
 pub fn Fall.change_hertz(self) -> F64 { @extreme.hertz - @before_hertz }
 
-// The extreme is looked for at least as far as the sample `through`. It's none if there are no
-// readings in the second up to the onset, or none after it.
+// The extreme is looked for at least as far as the sample `through`.
 pub fn measure_fall(
   common: Trace,
   onset: Int,
   through: Int,
   direction: Direction,
-  rate: Int,
+  rate: Rate,
 ) -> Fall? {
+  claim (result is none)
+    == (common.is_blank(onset - rate, onset) or common.is_blank(onset + 1, through))
+  claim if result is some(fall) {
+    fall.onset == onset
+      and fall.direction == direction
+      and has_its_extreme(fall, common)
+      and fall.searched_through
+        == min(max(through, fall.extreme.sample + 60 * rate), common.end() - 1)
+  }
+
+  // The search went no further than it had to, so later drift isn't taken for the lowest point.
+  claim if result is some(fall) {
+    is_first_to_last(common, onset, through, fall.extreme.sample, direction, rate)
+  }
+
   before_hertz = try mean_hertz(common.points(onset - rate, onset))
   (extreme, searched_through) = try find_extreme(common, onset, through, direction, rate)
   change = extreme.hertz - before_hertz
@@ -63,26 +78,88 @@ pub fn measure_fall(
   }
 }
 
+// The extreme is a reading in the stretch that was searched, and no other there is beyond it.
+pub spec fn has_its_extreme(fall: Fall, common: Trace) -> Bool {
+  fall.onset < fall.extreme.sample <= fall.searched_through < common.end()
+    and is_unbeaten(common, fall.extreme, fall.onset, fall.searched_through, fall.direction)
+}
+
+spec fn is_unbeaten(
+  common: Trace,
+  point: Point,
+  onset: Int,
+  through: Int,
+  direction: Direction,
+) -> Bool {
+  common.at(point.sample) == point.hertz
+    and every sample in max(onset + 1, common.first)..min(through + 1, common.end()) {
+      if common.at(sample) is some(hertz) {
+        if direction == :fall { hertz >= point.hertz } else { hertz <= point.hertz }
+      }
+    }
+}
+
+// Every reading before `extreme` was beaten by the sample `through`, or within a minute.
+spec fn is_first_to_last(
+  common: Trace,
+  onset: Int,
+  through: Int,
+  extreme: Int,
+  direction: Direction,
+  rate: Int,
+) -> Bool {
+  every sample in max(onset + 1, common.first)..min(extreme, common.end()) {
+    if common.at(sample) is some(hertz) {
+      not is_unbeaten(
+        common,
+        Point { sample, hertz },
+        onset,
+        max(through, sample + 60 * rate),
+        direction,
+      )
+    }
+  }
+}
+
 // Gives the last sample that was searched too.
 fn find_extreme(
   common: Trace,
   onset: Int,
   through: Int,
   direction: Direction,
-  rate: Int,
+  rate: Rate,
 ) -> (Point, Int)? {
+  claim (result is none) == common.is_blank(onset + 1, through)
+  claim if result is some((point, last)) {
+    onset < point.sample <= last
+      and last == min(max(through, point.sample + 60 * rate), common.end() - 1)
+      and is_unbeaten(common, point, onset, last, direction)
+      and is_first_to_last(common, onset, through, point.sample, direction, rate)
+  }
+
   var extreme: Point? = none, last = through
-  for point in common.points(onset + 1, common.end()) {
-    if point.sample > last { break }
-    if extreme is some(so_far) and direction.sign() * (point.hertz - so_far.hertz) <= 0.0 {
-      continue
+  for sample in max(onset + 1, common.first)..common.end() {
+    invariant if extreme is some(it) {
+      onset < it.sample < sample
+        and last == max(through, it.sample + 60 * rate)
+        and is_unbeaten(common, it, onset, sample - 1, direction)
+        and is_first_to_last(common, onset, through, it.sample, direction, rate)
+    } else {
+      last == through and common.is_blank(onset + 1, sample - 1)
     }
 
-    extreme = point
-    last = max(through, point.sample + patience_seconds * rate)
+    if sample > last { break }
+    hertz = common.at(sample) else continue
+    if extreme is some(so_far) and not is_beyond(hertz, so_far.hertz, direction) { continue }
+    extreme = Point { sample, hertz }
+    last = max(through, sample + patience_seconds * rate)
   }
 
   (try extreme, min(last, common.end() - 1))
+}
+
+fn is_beyond(hertz: F64, other: F64, direction: Direction) -> Bool {
+  if direction == :fall { hertz < other } else { hertz > other }
 }
 
 // It takes half a second of readings to see a turn. In a slow fall, noise can put the lowest

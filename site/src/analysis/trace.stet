@@ -81,12 +81,18 @@ pub fn Trace.at(self, sample: Int) -> F64? {
 
 // The readings from `from` to `through`, with both ends.
 pub fn Trace.points(self, from: Int, through: Int) -> List<Point> {
+  claim result.is_empty() == @is_blank(from, through)
+
   var points = List<Point>()
   for sample in max(from, @first)..min(through + 1, @end()) {
     points.push(Point { sample, hertz: @at(sample) else continue })
   }
 
   points
+}
+
+pub spec fn Trace.is_blank(self, from: Int, through: Int) -> Bool {
+  every sample in max(from, @first)..min(through + 1, @end()) { @at(sample) is none }
 }
 
 // The distance between the lowest reading and the highest.
