@@ -32,6 +32,8 @@ pub fn bridged(station: Station, sample: Int, longest: Size) -> Int? {
 }
 
 pub fn with_short_gaps_bridged(take recording: Recording) -> Recording {
+  claim result.sample_count == old recording.sample_count
+
   longest = longest_short_gap(recording.rate)
   for edit station in recording.stations {
     station.readings = List.filled_by(

@@ -24,6 +24,9 @@ pub fn Kick.is_shared(self) -> Bool { @stations.size >= 2 }
 pub data Steadied { recording: Recording, offset: Int, kicks: List<Kick> }
 
 pub fn Steadied.new(recording: Recording, from: Int, to: Int) -> Steadied {
+  claim result.offset == max(from, 0)
+  claim result.offset + result.recording.sample_count == min(to, recording.sample_count)
+
   (offset, longest) = (max(from, 0), longest_kick(recording.rate))
   var excerpt = recording.excerpt(offset, min(to, recording.sample_count))
   var thrown = List<(Int, Int)>()

@@ -30,6 +30,8 @@ pub fn common_of(
   to: Int,
   later: [Disturbance],
 ) -> Trace {
+  claim result.covers(recording, from, to)
+
   var common = common_frequency(recording, members, from, to)
   var sound: List<Int> = members
   jumps = members.filter_map(station => (try own_jump(recording, station, common, later), station))

@@ -2,7 +2,7 @@
 import ../readings/recording { Recording }
 import ./arrivals { Timing, is_between_readings, latest_arrival_seconds_after, time_arrivals }
 import ./disturbances { Disturbance, find_disturbances }
-import ./fall { Fall, hold_seconds, measure_fall }
+import ./fall { Fall, has_its_extreme, hold_seconds, measure_fall }
 import ./gaps { Gap, first_long_gap, longest_short_gap, with_short_gaps_bridged }
 import ./kicks { Kick, Steadied }
 import ./members { LeftOut, common_of, has_readings, left_out_of, members_of }
@@ -43,6 +43,7 @@ pub type Study {
   pub readonly swings: Swings? = none,
 }
   claim is_ranking(@arrivals)
+  claim if @fall is some(fall) { has_its_extreme(fall, @common) }
 
 pub fn Study.modes(self) -> List<Mode> { @swings?.modes else [] }
 
@@ -54,6 +55,16 @@ pub fn study(
   threshold: Threshold,
 ) -> Study {
   claim every row in result.arrivals { is_between_readings(recording, row.arrival) }
+  claim result.disturbance == disturbances[position]
+  claim is_searched_far_enough(result, recording.rate)
+  claim if result.fall is not none {
+    is_recovery_end(
+      result.common.end(),
+      recording,
+      result.disturbance,
+      disturbances[position + 1..],
+    )
+  }
 
   disturbance = disturbances[position]
   from = disturbance.first_sample - lead_seconds * recording.rate
@@ -82,6 +93,29 @@ pub fn study(
   result
 }
 
+// The search for the lowest point covers the disturbance, 10 s more, and a minute after the point,
+// unless the common frequency ends first.
+spec fn is_searched_far_enough(found: Study, rate: Int) -> Bool {
+  fall = found.fall else return true
+  wanted = max(found.disturbance.last_sample + 10 * rate, fall.extreme.sample + 60 * rate)
+  fall.searched_through >= min(wanted, found.common.end() - 1)
+}
+
+// It's followed for 15 minutes at most, and only the end of the readings or a later grid-wide
+// disturbance stops it sooner.
+spec fn is_recovery_end(
+  end: Int,
+  recording: Recording,
+  disturbance: Disturbance,
+  later: [Disturbance],
+) -> Bool {
+  latest = disturbance.first_sample + 15 * 60 * recording.rate
+  end <= latest
+    and (end == latest or end == recording.sample_count or any next in later {
+      next.sighting.scope == :grid_wide and end == next.first_sample - 10 * recording.rate
+    })
+}
+
 fn is_grid_wide(disturbance: Disturbance) -> Bool { disturbance.sighting.scope == :grid_wide }
 
 fn end_of(
@@ -90,6 +124,8 @@ fn end_of(
   later: [Disturbance],
   threshold: Threshold,
 ) -> Int {
+  claim is_recovery_end(result, recording, disturbance, later)
+
   latest = disturbance.first_sample + longest_recovery_seconds * recording.rate
   for next in later {
     end = next.first_sample - lead_seconds * recording.rate
@@ -147,7 +183,12 @@ fn timing_of(recording: Recording, disturbance: Disturbance, left_out: [LeftOut]
 // A kick can sway which way a disturbance seems to go, when it begins and which stations seem
 // sound. So it's found again, as `jump`, in a copy of the readings that has no kicks.
 fn Study.measure(edit self, recording: Recording, threshold: Threshold) {
-  claim @arrivals == old @arrivals
+  proved require @fall is none
+  proved require @common.first >= @disturbance.first_sample - 10 * recording.rate
+  proved require @common.end() <= max(@common.first, recording.sample_count)
+  claim @arrivals == old @arrivals and @disturbance == old @disturbance
+  claim @common.end() == old @common.end()
+  claim is_searched_far_enough(self, recording.rate)
 
   (rate, quiet_from) = (recording.rate, @disturbance.quiet_from(recording.rate))
   steady = steadied(recording, @disturbance, @common.end())
@@ -190,6 +231,10 @@ fn starts_of(kicks: [Kick], through: Int) -> List<Int> {
 
 // Neither a kick nor a short gap may put a station in or out. Its own spike still keeps it out.
 fn Study.choose_common(edit self, steady: Steadied, jump: Disturbance, later: [Disturbance]) {
+  proved require @fall is none and steady.offset <= @common.first
+  proved require @common.end() <= max(@common.first, steady.offset + steady.recording.sample_count)
+  claim @common.first == old @common.first and @common.end() == old @common.end()
+
   (from, to) = (@common.first - steady.offset, @common.end() - steady.offset)
   mended = with_short_gaps_bridged(steady.recording)
   spiked = @left_out.filter(it => {

@@ -16,6 +16,8 @@ pub fn average(
   to: Int,
   bridge: Size = 0,
 ) -> Trace {
+  claim result.covers(recording, from, to)
+
   // Without a bridge, it has no value where none of the stations has a reading.
   claim every sample in result.first..result.end() {
     if bridge == 0 and result.at(sample) is not none { has_reading(recording, stations, sample) }
@@ -44,6 +46,11 @@ fn average_at(recording: Recording, stations: [Int], sample: Int, bridge: Size) 
   }
 
   if count > 0.0 { total / count / microhertz_per_hertz } else { none }
+}
+
+// It has a place for just those samples from `from` until before `to` that the recording has.
+pub spec fn Trace.covers(self, recording: Recording, from: Int, to: Int) -> Bool {
+  @first == max(from, 0) and @end() == max(min(to, recording.sample_count), @first)
 }
 
 pub spec fn has_reading(recording: Recording, stations: [Int], sample: Int) -> Bool {
