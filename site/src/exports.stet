@@ -57,6 +57,14 @@ fn rows_of(
     }
   }
 
+  claim if found is some(it) {
+    every row in result {
+      columns.last() == "Notes"
+        and row.last() is some(cell)
+        and every gap in it.gaps { wording.tells_of(cell, recording, gap) }
+    }
+  }
+
   var cells = disturbance_cells(recording, disturbance, found?.onset else disturbance.first_sample)
   cells.append(fall_cells(recording, found, slope_samples) else List.filled(fall_column_count, ""))
   cells.push(if found is some(it) { first_arrival(recording, it) } else { "" })

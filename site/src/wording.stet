@@ -1,5 +1,6 @@
 // How figures and findings are put into words, so that every part of the page says them alike.
 import ./analysis/decay { Decay, Pace, Verdict, fewest_good_swings }
+import ./analysis/gaps { Gap }
 import ./analysis/members { LeftOut }
 import ./analysis/sighting { Sighting, jump_seconds }
 import ./analysis/study { Study }
@@ -86,6 +87,10 @@ pub fn left_out(recording: Recording, it: LeftOut) -> Text {
 
 // What has to be read along with a disturbance's figures, on the page and in the findings.
 pub fn notes(recording: Recording, found: Study) -> List<Text> {
+  claim every gap in found.gaps {
+    any note in result { tells_of(note, recording, gap) }
+  }
+
   extreme = if (found.fall?.direction else found.disturbance.sighting.direction) == :fall {
     "lowest"
   } else {
@@ -109,6 +114,12 @@ pub fn notes(recording: Recording, found: Study) -> List<Text> {
   }
 
   all
+}
+
+pub spec fn tells_of(text: Str, recording: Recording, gap: Gap) -> Bool {
+  if not (0 <= gap.station < recording.stations.size) { return false }
+  (name, began) = (recording.stations[gap.station].name, recording.clock_at(gap.first_sample))
+  text.contains("{name} has a gap in its readings from {began}")
 }
 
 // The heading goes by the kick, so the figures may be of another direction or moment than it gives.

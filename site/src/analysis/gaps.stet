@@ -78,7 +78,7 @@ fn is_missed(station: Station, sample: Int) -> Bool {
   0 <= sample < station.readings.size and station.readings[sample] == missed
 }
 
-spec fn are_missed(station: Station, first: Int, last: Int) -> Bool {
+pub spec fn are_missed(station: Station, first: Int, last: Int) -> Bool {
   0 <= first
     and last < station.readings.size
     and every sample in first..=last { station.readings[sample] == 0 }

@@ -18,6 +18,10 @@ pub fn LeftOut.moved(self, samples: Int) -> LeftOut {
 }
 
 pub fn members_of(recording: Recording, left_out: [LeftOut]) -> List<Int> {
+  claim every station in result {
+    every it in left_out { it.station != station }
+  }
+
   recording.every_station().filter(station => not left_out.any(it => it.station == station))
 }
 

@@ -3,7 +3,7 @@ import ../readings/recording { Recording }
 import ./arrivals { Timing, is_between_readings, latest_arrival_seconds_after, time_arrivals }
 import ./disturbances { Disturbance, find_disturbances }
 import ./fall { Fall, has_its_extreme, hold_seconds, measure_fall }
-import ./gaps { Gap, first_long_gap, longest_short_gap, with_short_gaps_bridged }
+import ./gaps { Gap, are_missed, first_long_gap, longest_short_gap, with_short_gaps_bridged }
 import ./kicks { Kick, Steadied }
 import ./members { LeftOut, common_of, has_readings, left_out_of, members_of }
 import ./ranking { Ranked, is_ranking, rank }
@@ -44,6 +44,9 @@ pub type Study {
 }
   claim is_ranking(@arrivals)
   claim if @fall is some(fall) { has_its_extreme(fall, @common) }
+  claim every station in @members {
+    every it in @left_out { it.station != station }
+  }
 
 pub fn Study.modes(self) -> List<Mode> { @swings?.modes else [] }
 
@@ -57,6 +60,7 @@ pub fn study(
   claim every row in result.arrivals { is_between_readings(recording, row.arrival) }
   claim result.disturbance == disturbances[position]
   claim is_searched_far_enough(result, recording.rate)
+  claim has_every_long_gap(result, recording) and has_no_false_gap(result, recording)
   claim if result.fall is not none {
     is_recovery_end(
       result.common.end(),
@@ -84,6 +88,9 @@ pub fn study(
     Start { onset, arrivals, band_hertz } = time_start(recording, disturbance, left_out)
     result = Study { ..result, onset, arrivals, band_hertz }
     result.measure(recording, threshold)
+
+    // A fall has a reading, so the common frequency isn't empty and ends where it was asked to.
+    prove if result.fall is not none { result.common.end() == min(to, recording.sample_count) }
   }
 
   if disturbance.sighting.scope != :one_station {
@@ -114,6 +121,34 @@ spec fn is_recovery_end(
     and (end == latest or end == recording.sample_count or any next in later {
       next.sighting.scope == :grid_wide and end == next.first_sample - 10 * recording.rate
     })
+}
+
+// If a station that isn't left out has a gap of over 0.2 s which reaches into the stretch that was
+// searched, then that gap or an earlier one of the station's is listed.
+spec fn has_every_long_gap(found: Study, recording: Recording) -> Bool {
+  fall = found.fall else return true
+  longest = recording.rate / 5
+  every station, source in recording.stations {
+    every first in fall.onset + 1 - longest..=fall.searched_through {
+      if found.left_out.all(it => it.station != station)
+          and are_missed(source, first, first + longest) {
+        any gap in found.gaps { gap.station == station and gap.first_sample <= first }
+      }
+    }
+  }
+}
+
+// Each one that's listed is a gap of over 0.2 s, which began at just that sample.
+spec fn has_no_false_gap(found: Study, recording: Recording) -> Bool {
+  every gap in found.gaps {
+    0 <= gap.station < recording.stations.size
+      and are_missed(
+        recording.stations[gap.station],
+        gap.first_sample,
+        gap.first_sample + recording.rate / 5,
+      )
+      and not are_missed(recording.stations[gap.station], gap.first_sample - 1, gap.first_sample)
+  }
 }
 
 fn is_grid_wide(disturbance: Disturbance) -> Bool { disturbance.sighting.scope == :grid_wide }
@@ -183,12 +218,13 @@ fn timing_of(recording: Recording, disturbance: Disturbance, left_out: [LeftOut]
 // A kick can sway which way a disturbance seems to go, when it begins and which stations seem
 // sound. So it's found again, as `jump`, in a copy of the readings that has no kicks.
 fn Study.measure(edit self, recording: Recording, threshold: Threshold) {
-  proved require @fall is none
+  proved require @fall is none and @gaps.is_empty()
   proved require @common.first >= @disturbance.first_sample - 10 * recording.rate
   proved require @common.end() <= max(@common.first, recording.sample_count)
   claim @arrivals == old @arrivals and @disturbance == old @disturbance
   claim @common.end() == old @common.end()
   claim is_searched_far_enough(self, recording.rate)
+  claim has_every_long_gap(self, recording) and has_no_false_gap(self, recording)
 
   (rate, quiet_from) = (recording.rate, @disturbance.quiet_from(recording.rate))
   steady = steadied(recording, @disturbance, @common.end())
