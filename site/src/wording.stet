@@ -87,6 +87,10 @@ pub fn left_out(recording: Recording, it: LeftOut) -> Text {
 
 // What has to be read along with a disturbance's figures, on the page and in the findings.
 pub fn notes(recording: Recording, found: Study) -> List<Text> {
+  claim every kick in found.kicks {
+    result.size >= 1 and result[0].contains(recording.clock_at(kick))
+  }
+
   claim every gap in found.gaps {
     any note in result { tells_of(note, recording, gap) }
   }

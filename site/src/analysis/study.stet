@@ -62,6 +62,10 @@ pub fn study(
   claim is_searched_far_enough(result, recording.rate)
   claim has_every_long_gap(result, recording) and has_no_false_gap(result, recording)
   claim if result.fall is not none {
+    passes_over(result, steadied(recording, result.disturbance, result.common.end()).kicks)
+  }
+
+  claim if result.fall is not none {
     is_recovery_end(
       result.common.end(),
       recording,
@@ -151,6 +155,22 @@ spec fn has_no_false_gap(found: Study, recording: Recording) -> Bool {
   }
 }
 
+// The common frequency has no value in a kick that two stations share, so the lowest point isn't in
+// one. Each that begins before the search ends is listed.
+spec fn passes_over(found: Study, kicks: [Kick]) -> Bool {
+  fall = found.fall else return true
+  every kick in kicks {
+    if kick.stations.size >= 2 {
+      (every sample in kick.samples {
+        found.common.at(sample) is none and sample != fall.extreme.sample
+      })
+        and if kick.samples.first() is some(start) and start <= fall.searched_through {
+          found.kicks.has(start)
+        }
+    }
+  }
+}
+
 fn is_grid_wide(disturbance: Disturbance) -> Bool { disturbance.sighting.scope == :grid_wide }
 
 fn end_of(
@@ -225,6 +245,7 @@ fn Study.measure(edit self, recording: Recording, threshold: Threshold) {
   claim @common.end() == old @common.end()
   claim is_searched_far_enough(self, recording.rate)
   claim has_every_long_gap(self, recording) and has_no_false_gap(self, recording)
+  claim passes_over(self, steadied(recording, @disturbance, @common.end()).kicks)
 
   (rate, quiet_from) = (recording.rate, @disturbance.quiet_from(recording.rate))
   steady = steadied(recording, @disturbance, @common.end())
@@ -240,9 +261,7 @@ fn Study.measure(edit self, recording: Recording, threshold: Threshold) {
 
   (jump, offset) = (found[position], steady.offset)
   @choose_common(steady, jump, found[position + 1..])
-  for kick in shared {
-    for sample in kick.samples { @common.pass_over(sample) }
-  }
+  @common.pass_over(shared.flat_map(kick => kick.samples))
 
   var onset = @onset
   @is_fall_timed = not @arrivals.is_empty()

@@ -74,8 +74,16 @@ pub fn Trace.moved(take self, samples: Int) -> Trace {
   Trace { first: @first + samples, values: @values }
 }
 
-pub fn Trace.pass_over(edit self, sample: Int) {
-  if @first <= sample < @end() { @values[sample - @first] = F64.nan() }
+pub fn Trace.pass_over(edit self, samples: [Int]) {
+  claim @first == old @first and @end() == old @end()
+  claim every sample in samples { @at(sample) is none }
+  claim every sample in @first..@end() {
+    samples.has(sample) or @at(sample) == (old self).at(sample)
+  }
+
+  for sample in samples {
+    if @first <= sample < @end() { @values[sample - @first] = F64.nan() }
+  }
 }
 
 pub fn Trace.end(self) -> Int { @first + @values.size }
