@@ -57,21 +57,31 @@ pub fn study(
   position: Size,
   threshold: Threshold,
 ) -> Study {
-  claim every row in result.arrivals { is_between_readings(recording, row.arrival) }
-  claim result.disturbance == disturbances[position]
-  claim is_searched_far_enough(result, recording.rate)
-  claim has_every_long_gap(result, recording) and has_no_false_gap(result, recording)
-  claim if result.fall is not none {
-    passes_over(result, steadied(recording, result.disturbance, result.common.end()).kicks)
+  spec chosen = disturbances[position]
+  spec later = disturbances[position + 1..]
+  claim result.disturbance == chosen
+
+  // Every arrival that was timed is ranked, once, and no gap fixes one.
+  claim if chosen.sighting.scope == :grid_wide {
+    lead = chosen.first_sample - lead_seconds * recording.rate
+    unsound = left_out_of(recording, chosen, lead, end_of(recording, chosen, later, threshold))
+    is_permutation(
+      result.arrivals.map(row => row.arrival),
+      timing_of(recording, chosen, unsound).arrivals,
+    )
   }
 
+  claim every row in result.arrivals { is_between_readings(recording, row.arrival) }
+
+  // The search for the lowest point, and the gaps and kicks that are in it.
+  claim is_searched_far_enough(result, recording.rate)
   claim if result.fall is not none {
-    is_recovery_end(
-      result.common.end(),
-      recording,
-      result.disturbance,
-      disturbances[position + 1..],
-    )
+    is_recovery_end(result.common.end(), recording, chosen, later)
+  }
+
+  claim has_every_long_gap(result, recording) and has_no_false_gap(result, recording)
+  claim if result.fall is not none {
+    passes_over(result, steadied(recording, chosen, result.common.end()).kicks)
   }
 
   disturbance = disturbances[position]
