@@ -4,7 +4,13 @@ import time
 import ./analysis/disturbances { find_disturbances }
 import ./analysis/study { study }
 import ./fixtures { open_file, page_with, trip_file }
-import ./readings/signals { record, trip }
+import ./readings/signals { record, ringing, trip }
+
+fn findings_of(recording: Recording) -> List<List<Text>> {
+  found = find_disturbances(recording, 20_000)
+  studies = Map.of(found, it => (it.id, study(recording, found, it.id, 20_000)))
+  csv.rows(findings_csv(recording, found, studies, 10), ',')
+}
 
 test "the findings have a row for each swing, and no figure for a decay that's withheld"
     with test_tabs {
@@ -29,10 +35,22 @@ test "the first arrival is one station, or all that share first place, and no ot
   )
 
   recording = record(4, 30, (station, seconds) => trip(seconds - 20.0 - delays[station]))
-  found = find_disturbances(recording, 20_000)
-  studies = Map.of(found, it => (it.id, study(recording, found, it.id, 20_000)))
-  rows = csv.rows(findings_csv(recording, found, studies, 10), ',')
+  rows = findings_of(recording)
   expect rows[0][11] == "First arrival" and rows[1][11] == expected
+}
+
+test "each of two swings has a row, with its own period and its own decay or none" {
+  rows = findings_of(record(4, 80, (station, seconds) => {
+    trip(seconds - 20.0)
+      + [40.0, 40.0, -40.0, -40.0][station] * ringing(seconds - 22.0, 4.0, 0.2)
+      + [10.0, -10.0, 0.0, 0.0][station] * ringing(seconds - 22.0, 1.0, 0.0205)
+  }))
+
+  expect rows.map(row => row[12..15].join(",")) == [
+    "Swing period (s),Damping ratio (%),Decay",
+    "4.00,,Decay not quoted",
+    "1.00,2.0,Dies out too slowly",
+  ]
 }
 
 test "a disturbance's readings can be opened again, and give the same findings" with test_tabs {

@@ -220,3 +220,17 @@ test "a kick that ends just as the fall begins doesn't count toward the slope" {
   ]
   expect measured(findings(tab)) == "-60.0,1.00,49.700,5.0,yes,35.0,59.0"
 }
+
+test "a kick and two stations' gaps are all told of, on the page and in the findings" {
+  tab = page_of(150, (station, time) => {
+    blank = [pulse(time, 60.0, 61.0, F64.nan()), 0.0, pulse(time, 40.0, 40.3, F64.nan()), 0.0]
+    swinging_trip(station, time) + kick(station, time, 20.1, 20.2) + blank[station]
+  })
+
+  notes: List<Text> = [
+    "A kick at 12:00:20.1 was passed over.",
+    "Ayr has a gap in its readings from 12:01:00.0, which may have moved the lowest point.",
+    "Crewe has a gap in its readings from 12:00:40.0, which may have moved the lowest point.",
+  ]
+  expect warnings(tab) == notes and findings(tab).get("Notes") == notes.join(" ")
+}

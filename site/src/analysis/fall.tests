@@ -1,5 +1,5 @@
 import ../readings/signals { hiss, only_at, pulse, record, ringing, trip }
-import ./trace { average }
+import ./trace { average, common_frequency }
 
 fn trace_of(seconds: Size, offset: fn(F64) -> F64) -> Trace {
   average(record(1, seconds, (_, time) => offset(time)), [0], 0, seconds * 10)
@@ -19,6 +19,13 @@ test "the average leaves out equal and opposite swings, and stations that it isn
   })
 
   expect (average(recording, [0, 2], -5, 999).at(125) else 0.0).is_near(49.85, 1e-9)
+}
+
+test "the common frequency bridges a gap of 0.2 s, and does without a station in a longer one" {
+  (until, hertz) = each((1.2, 50.05), (1.3, 50.0))
+  recording =
+    record(2, 3, (station, time) => only_at(station, 1, 100.0 + pulse(time, 1.0, until, F64.nan())))
+  expect (common_frequency(recording, [0, 1], 0, 30).at(11) else 0.0).is_near(hertz, 1e-9)
 }
 
 test "a trip's slope, lowest point and recovery are those that it was made with" {
@@ -42,6 +49,12 @@ test "a rise has a highest point" {
 test "a brief crest isn't a recovery" {
   fall = fall_of(trace_of(40, time => trip(time - 10.0) + pulse(time, 20.0, 22.0, 280.0)))
   expect fall.half_back is none and fall.nine_tenths_back is none
+}
+
+test "a recovery counts once it has held for 3 s" {
+  (until, reached) = each((23.0, none), (23.1, some(200)))
+  fall = fall_of(trace_of(40, time => trip(time - 10.0) + pulse(time, 20.0, until, 280.0)))
+  expect fall.half_back?.sample == reached and fall.nine_tenths_back?.sample == reached
 }
 
 test "a fall is cut short if the readings end or stop as it's falling, and not if they come back" {

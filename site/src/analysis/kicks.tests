@@ -79,3 +79,9 @@ test "the copy follows a corner that's hidden in a kick, but never to a new low"
   copied = Steadied(recording, 0, 999).recording.stations[0].readings[from..from + 2]
   expect copied.map(it => Int(it)) == expected
 }
+
+test "a kick strays by 5 mHz at least, and three times as far as the readings beside it" {
+  (height, beside, expected) = each((4.9, 0.0, 0), (5.1, 0.0, 1), (11.9, 4.0, 0), (12.1, 4.0, 1))
+  found = kicks_in(time => pulse(time, 10.0, 10.1, height) + pulse(time, 9.8, 10.3, beside))
+  expect found.size == expected and found.all(samples => samples == [100])
+}

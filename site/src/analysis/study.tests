@@ -63,6 +63,12 @@ test "the search for the lowest point stops after 15 minutes" {
   expect fall.extreme.sample == 102 + 900 * 5 - 1 and fall.is_cut_short
 }
 
+test "the search covers the 70 s after a trip is noticed, even if a kick came first" {
+  kick = each(0.0, -500.0)
+  found = studies_of(record(3, 200, (_, time) => trip(time - 30.0) + pulse(time, 22.0, 22.1, kick)))
+  expect found[0].fall?.searched_through == 304 + 700
+}
+
 test "a gap is warned of if it's over 0.2 s and in the search, or if it kept its station out" {
   // The trip is at 30 s, and the search ends at 100.4 s.
   (from, to, began) = each(

@@ -90,6 +90,13 @@ test "a missed reading is bridged, and a station with a long gap is left out" {
   expect only_mode(recording).verdict.decay()?.damping_permille == 32
 }
 
+test "no swing is scored on a line across more than 0.2 s" {
+  (missing, seconds) = each((0.2, 40.0), (0.3, 20.0))
+  recording =
+    shaken(time => ringing(time, 2.5, 0.0325) + pulse(time, 22.0, 22.0 + missing, F64.nan()))
+  expect swings_in(recording).seconds.is_near(seconds, 1e-9)
+}
+
 test "a gap at every station ends the fit there" {
   recording = shaken(time => ringing(time, 2.5, 0.0325) + pulse(time, 22.0, 25.0, F64.nan()))
   expect swings_in(recording).seconds.is_near(20.0, 1e-9)
