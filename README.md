@@ -78,9 +78,9 @@ than a recovery is followed. If that limit or the readings end the search as it'
 page says that it hadn't been seen to turn. A rise is treated like a fall, upside down.
 
 - *Proved:* it's a value of the common frequency, and none from the fall's start to the search's end
-  is lower. The search runs until 10 s after the disturbance ends and a minute after the lowest
-  point. Only the end of the readings, the 15 minutes or a later grid-wide disturbance cuts it
-  short. Given how far it has to go at least, it stops at the first low that stands for a minute.
+  is lower. The search runs at least until 10 s after the disturbance ends and a minute after the
+  lowest point. Only the end of the readings, the 15 minutes or a later grid-wide disturbance cuts
+  it short. Given how far it has to go at least, it stops at the first low that stands for a minute.
 - *Only tested:* the common frequency's stations and values, whether there's a fall to measure and
   when it starts, that the least search is 70 s, which later disturbance ends it, and whether it was
   seen to turn.
