@@ -4,7 +4,7 @@ import ../exports { findings_csv }
 import ../readings/recording { Recording, missed }
 import ../readings/signals { hiss, only_at, pulse, record, swinging_trip }
 import ./disturbances { find_disturbances }
-import ./fall { first_slope }
+import ./fall { Fall, first_slope }
 import ./sighting { Direction }
 import ./study { Study, study }
 
@@ -92,6 +92,19 @@ test "however late a fall turns, its lowest point is the turn, or else the last 
   expect fall.is_cut_short == (seconds <= turn)
 }
 
+// The fall turns at 220 s, and one of its three meters is off for a time.
+fn fall_with_jump(from: F64, seconds: F64, height: F64, direction: Direction) -> Fall {
+  recording = record(3, 300, (station, time) => {
+    jump = pulse(time, from, from + seconds, direction.sign() * height)
+    slow_fall(time, 220.0, direction) + only_at(station, 1, jump)
+  }, rate: 5)
+
+  first_study(recording).fall else panic("there's a fall")
+}
+
+// The readings on either side of the turn are 0.4 mHz short of it, and one meter has only those.
+const depth_without_one_reading = 0.592 - 0.0004 / 3.0
+
 test "wherever one meter jumps in a slow fall, the lowest point is the turn" (
   at: u8,
   samples: u8,
@@ -99,14 +112,16 @@ test "wherever one meter jumps in a slow fall, the lowest point is the turn" (
   direction: Direction,
 ) {
   set_time_limit(120s)
-  (from, height) = (30.0 + F64(at), direction.sign() * (30.0 + 4.0 * F64(size)))
-  recording = record(3, 300, (station, time) => {
-    jump = pulse(time, from, from + 0.2 * (1.0 + F64(samples)), height)
-    slow_fall(time, 220.0, direction) + only_at(station, 1, jump)
-  }, rate: 5)
+  (from, seconds) = (30.0 + F64(at), 0.2 * (1.0 + F64(samples)))
+  fall = fall_with_jump(from, seconds, 30.0 + 4.0 * F64(size), direction)
+  depth = if from == 220.0 and samples == 0 { depth_without_one_reading } else { 0.592 }
+  expect fall.extreme.sample == 1100 and fall.change_hertz().abs().is_near(depth, 1e-6)
+}
 
-  fall = first_study(recording).fall else panic("there's a fall")
-  expect fall.extreme.sample == 1100 and fall.change_hertz().abs().is_near(0.592, 1e-6)
+test "one meter's spike on the very turn counts as a missed reading there would" {
+  fall = fall_with_jump(220.0, 0.2, each(30.0, 900.0, F64.nan()), :fall)
+  expect fall.extreme.sample == 1100
+  expect fall.change_hertz().is_near(-depth_without_one_reading, 1e-6)
 }
 
 test "a gap of up to 0.2 s, wherever it is, leaves the figures alone and isn't remarked on" (
