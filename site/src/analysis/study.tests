@@ -175,3 +175,11 @@ test "no readings, however wild or full of holes, stop a study" (levels: List<i8
     expect found.modes().all(mode => mode.seen.all(it => it.is_finite()))
   }
 }
+
+test "a swing that grows out of nothing is quoted as growing" {
+  found = studies_of(record(4, 400, (station, time) => {
+    [0.5, -0.5, 0.1, -0.1][station] * ringing(time, 2.5, -0.0045)
+  }))[0]
+
+  expect found.modes().map(mode => mode.verdict.decay()?.damping_permille) == [some(-5)]
+}
