@@ -1,4 +1,4 @@
-import ../readings/signals { only_at, pulse, record, ringing, sag, trip }
+import ../readings/signals { hiss, only_at, pulse, record, ringing, sag, trip }
 import ./disturbances { find_disturbances }
 import ./trace { Point }
 
@@ -182,4 +182,33 @@ test "a swing that grows out of nothing is quoted as growing" {
   }))[0]
 
   expect found.modes().map(mode => mode.verdict.decay()?.damping_permille) == [some(-5)]
+}
+
+test "a swing that's as large as a jump is quoted, however much of it there was before" (
+  earlier: u8,
+  slow: u8,
+  lag: u8,
+) {
+  set_time_limit(120s)
+  (period, damping) = (1.0 + F64(slow) / 64.0, each(-0.002, 0.0, 0.004))
+  found = studies_of(record(4, 90, (station, time) => {
+    swing = if time < 30.0 {
+      F64(earlier) / 30.0 * ringing(time + F64(lag) / 50.0, period, 0.0)
+    } else {
+      15.0 * ringing(time - 30.0, period, damping)
+    }
+
+    trip(time - 30.0) + [1.0, 0.5, -0.6, -0.9][station] * swing + 0.3 * hiss(station, time)
+  }))[0]
+
+  decay = found.modes().first()?.verdict.decay() else panic("a decay is quoted")
+  expect F64(decay.damping_permille).is_near(1000.0 * damping, 1.5)
+}
+
+test "a faint swing that a trip doesn't add to is still only noise" {
+  found = studies_of(record(2, 90, (station, time) => {
+    trip(time - 30.0) + [4.0, -4.0][station] * ringing(time, 2.5, 0.0)
+  }))[0]
+
+  expect found.modes().is_empty()
 }
