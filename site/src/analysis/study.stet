@@ -108,7 +108,7 @@ pub fn study(
   }
 
   if disturbance.sighting.scope != :one_station {
-    result.swings = find_swings(recording, members, result.onset)
+    result.swings = find_swings(recording, members, result.onset, threshold)
   }
 
   result

@@ -1,10 +1,11 @@
 // The swings that follow a disturbance: their periods, who moves with whom, and how well each fits.
 import math { tau }
-import ../readings/recording { Recording }
+import ../readings/recording { Recording, microhertz_per_hertz }
 import ./decay { Decay, FullSwing, Verdict }
 import ./periods { Stretch, are_full_periods, full_periods, one_step, period_of }
 import ./ringdown { FittedWave, Phasor, fit_ringdown }
 import ./separation { Separated, separate }
+import ./sighting { Threshold }
 import ./trace { Point, fit_line, scatter }
 
 // The fit begins once the shock has spread, and covers this long.
@@ -17,6 +18,10 @@ const clear_over_noise = 3.0
 const noise_seconds = 20
 const least_noise_hertz = 0.0001
 const least_noise_share = 0.01
+
+// If what came before stands clear of what the model leaves over, it may have been the swing itself
+// as it built up. No more than this share of the smallest jump is then taken for noise.
+const most_noise_share_of_jump = 0.08
 
 // A station that swings less than this share of the widest one takes no side.
 const still_share = 0.2
@@ -62,13 +67,18 @@ pub fn Mode.stations_on(self, side: Side) -> List<Int> {
 pub data Swings { stations: List<Int>, first_sample: Int, seconds: F64, modes: List<Mode> }
 
 // It's none if too few of the stations have enough readings. The slowest mode comes first.
-pub fn find_swings(recording: Recording, stations: [Int], onset: Int) -> Swings? {
+pub fn find_swings(
+  recording: Recording,
+  stations: [Int],
+  onset: Int,
+  threshold: Threshold,
+) -> Swings? {
   separated =
     try separate(recording, stations, onset + settling_seconds * recording.rate, fitted_seconds)
   fit = fit_ringdown(separated.signals)
   var modes = List<Mode>()
   for strength, wave in fit.waves {
-    mode = describe(recording, separated, wave, fit.leftovers, onset)
+    mode = describe(recording, separated, wave, fit.leftovers, onset, threshold)
 
     // A lesser wave that can't fit two full swings is only patching up the others.
     good = mode.verdict.count(:good)
@@ -90,6 +100,7 @@ fn describe(
   fit: FittedWave,
   leftovers: [List<F64>],
   onset: Int,
+  threshold: Threshold,
 ) -> Mode {
   (wave, step_seconds) = (fit.wave, separated.signals.step_seconds)
   parts = parts_of(separated.stations, fit.phasors)
@@ -103,7 +114,7 @@ fn describe(
   seen =
     List.filled_by(fitted.size, i => fitted[i] + math.dot(weights, leftovers.map(row => row[i])))
   noise = noise_before(recording, separated.stations, weights, onset)
-  (period_seconds, faintest) = (1.0 / wave.hertz, faintest_clear(seen, noise))
+  (period_seconds, faintest) = (1.0 / wave.hertz, faintest_clear(seen, fitted, noise, threshold))
   stretches = full_periods(seen.size, period_of(period_seconds, step_seconds))
   swings = stretches.map(it => grade_swing(seen[it.from..it.to], fitted[it.from..it.to], faintest))
   decay = Decay {
@@ -168,9 +179,21 @@ fn noise_before(recording: Recording, stations: [Int], weights: [F64], onset: In
   if fit_line(points) is some(line) { scatter(points, line) } else { 0.0 }
 }
 
-fn faintest_clear(seen: [F64], noise: F64) -> F64 {
+fn faintest_clear(seen: [F64], fitted: [F64], earlier_noise: F64, threshold: Threshold) -> F64 {
+  left_over = (misfit(seen, fitted) / F64(seen.size)).sqrt()
+  most_noise = most_noise_share_of_jump * F64(threshold) / microhertz_per_hertz
+  noise = if earlier_noise > clear_over_noise * left_over {
+    max(min(earlier_noise, most_noise), left_over)
+  } else {
+    earlier_noise
+  }
+
   tallest = seen.map(value => value.abs()).max() else 0.0
   clear_over_noise * max(noise, max(least_noise_hertz, least_noise_share * tallest))
+}
+
+fn misfit(seen: [F64], fitted: [F64]) -> F64 {
+  math.sum_of_pairs(seen, fitted, (a, b) => (a - b) * (a - b))
 }
 
 fn grade_swing(seen: [F64], fitted: [F64], faintest: F64) -> FullSwing {
@@ -179,6 +202,5 @@ fn grade_swing(seen: [F64], fitted: [F64], faintest: F64) -> FullSwing {
     return :lost_in_noise
   }
 
-  misfit = math.sum_of_pairs(seen, fitted, (a, b) => (a - b) * (a - b))
-  :clear((100.0 * (1.0 - misfit / energy)).floor().to_int_clamped(0, 100))
+  :clear((100.0 * (1.0 - misfit(seen, fitted) / energy)).floor().to_int_clamped(0, 100))
 }

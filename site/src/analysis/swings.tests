@@ -15,7 +15,7 @@ fn shaken(swing: fn(F64) -> F64, seconds: Size = 90, rate: Int = 10) -> Recordin
 }
 
 fn swings_in(recording: Recording) -> Swings {
-  find_swings(recording, recording.every_station(), 30 * recording.rate)
+  find_swings(recording, recording.every_station(), 30 * recording.rate, 20_000)
     else panic("there are readings to fit")
 }
 
@@ -103,8 +103,8 @@ test "a gap at every station ends the fit there" {
 }
 
 test "one station, or a moment's readings, can't be fitted" {
-  expect find_swings(shaken(_ => 0.0), [0], 300) is none
-  expect find_swings(shaken(_ => 0.0, seconds: 34), [0, 1], 300) is none
+  expect find_swings(shaken(_ => 0.0), [0], 300, 20_000) is none
+  expect find_swings(shaken(_ => 0.0, seconds: 34), [0, 1], 300, 20_000) is none
 }
 
 test "a decay that's quoted is the true one, for any period and damping" (slow: u8, damped: u8) {
