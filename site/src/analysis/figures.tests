@@ -2,7 +2,7 @@
 // the figures are still the grid's.
 import ../exports { findings_csv }
 import ../readings/recording { Recording, missed }
-import ../readings/signals { hiss, only_at, pulse, record, swinging_trip }
+import ../readings/signals { hiss, only_at, pulse, record, ringing, swinging_trip, trip }
 import ./disturbances { find_disturbances }
 import ./fall { Fall, first_slope }
 import ./sighting { Direction }
@@ -216,4 +216,22 @@ test "a kick just before a noisy fall that levels off gives the start that it ha
   kick = Throw { at: 0, length: 0, ayr: 800, bude: 500, crewe: 300, deal: 200, direction: :fall }
   _ = throw_off(edit recording, kick, 20)
   expect first_study(recording).fall?.onset == 20 * rate
+}
+
+// A trip at 60 s, and from 62 s a swing with a damping ratio of 4.05%.
+fn slow_dying_trip() -> Recording {
+  record(4, 110, (station, time) => {
+    trip(time - 60.0) + [40.0, 20.0, -24.0, -36.0][station] * ringing(time - 62.0, 2.5, 0.0405)
+  })
+}
+
+fn dampings_in(recording: Recording) -> List<Int?> {
+  first_study(recording).modes().map(mode => mode.verdict.decay()?.damping_permille)
+}
+
+test "a kick among a trip's swings, or well before them, doesn't change their verdict" {
+  var recording = slow_dying_trip()
+  kick = Throw { at: 0, length: 1, ayr: 800, bude: 500, crewe: 300, deal: 200, direction: :fall }
+  _ = throw_off(edit recording, kick, each(85, 15))
+  expect dampings_in(recording) == [some(40)]
 }
