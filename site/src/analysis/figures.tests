@@ -225,8 +225,12 @@ fn slow_dying_trip() -> Recording {
   })
 }
 
+// A kick at only two stations is listed by itself, ahead of the trip.
 fn dampings_in(recording: Recording) -> List<Int?> {
-  first_study(recording).modes().map(mode => mode.verdict.decay()?.damping_permille)
+  found = find_disturbances(recording, 20_000)
+  study(recording, found, found.size - 1, 20_000)
+    .modes()
+    .map(mode => mode.verdict.decay()?.damping_permille)
 }
 
 test "a kick among a trip's swings, or well before them, doesn't change their verdict" {
@@ -234,4 +238,13 @@ test "a kick among a trip's swings, or well before them, doesn't change their ve
   kick = Throw { at: 0, length: 1, ayr: 800, bude: 500, crewe: 300, deal: 200, direction: :fall }
   _ = throw_off(edit recording, kick, each(85, 15))
   expect dampings_in(recording) == [some(40)]
+}
+
+test "wherever a kick comes, before a trip or among its swings, the decay is the grid's" (
+  kick: Throw,
+) {
+  set_time_limit(120s)
+  var recording = slow_dying_trip()
+  _ = throw_off(edit recording, kick, each(10, 35, 60, 80))
+  expect dampings_in(recording) is [some(39..=41)]
 }
