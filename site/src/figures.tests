@@ -198,14 +198,14 @@ test "the slope is unknown if a kick leaves too few readings" {
   expect measured(findings(tab)) == ",0.50,49.700,5.0,yes,35.0,59.0"
 }
 
-test "a kick that's far larger at one station doesn't keep it out of the common frequency" {
+test "a kick that's far larger at one station doesn't keep it out of the figures or the swings" {
   tab = page_of(150, (station, time) => {
     swinging_trip(station, time)
       + pulse(time, 20.1, 20.2, if station == 0 { -900.0 } else { -100.0 })
   })
 
   expect figures(tab) == trip_figures and tab.count(css(".left-out")) == 0
-  expect tab.has_text(css(".modes"), "A kick or a missed reading keeps Ayr out of the fit.")
+  expect tab.texts(css(".mode .sides")) == ["Ayr and Bude swing against Crewe and Deal."]
 }
 
 test "a kick that ends just as the fall begins doesn't count toward the slope" {

@@ -12,7 +12,7 @@ const longest_bridge = 2
 const shortest_seconds = 3
 
 // Row `i` of the signals is how far `stations[i]` is from the average of them all, in hertz.
-pub data Separated { stations: List<Int>, first_sample: Int, signals: Signals }
+pub data Separated { stations: List<Int>, signals: Signals }
 
 // Uses the longest stretch after `from` that most of the stations, and at least two, cover.
 pub fn separate(recording: Recording, stations: [Int], from: Int, seconds: Int) -> Separated? {
@@ -32,7 +32,6 @@ pub fn separate(recording: Recording, stations: [Int], from: Int, seconds: Int) 
   remove_common(edit rows, count)
   Separated {
     stations: kept,
-    first_sample: from,
     signals: Signals { rows, count, step_seconds: recording.seconds_in(block) },
   }
 }

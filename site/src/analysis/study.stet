@@ -38,8 +38,6 @@ pub type Study {
   pub readonly gaps: List<Gap> = [],
   pub readonly arrivals: List<Ranked> = [],
   pub readonly band_hertz: F64 = 0.0,
-  // The swings are fitted to what the meters gave, so fewer stations may be sound enough for them.
-  pub readonly swing_members: List<Int>,
   pub readonly swings: Swings? = none,
 }
   claim is_ranking(@arrivals)
@@ -95,7 +93,6 @@ pub fn study(
     members,
     left_out,
     common: common_frequency(recording, members, from, to),
-    swing_members: members,
   }
 
   if is_grid_wide(disturbance) {
@@ -108,7 +105,8 @@ pub fn study(
   }
 
   if disturbance.sighting.scope != :one_station {
-    result.swings = find_swings(recording, members, result.onset, threshold)
+    result.swings =
+      find_swings(recording, result.members, result.fall?.onset else result.onset, threshold)
   }
 
   result

@@ -2,6 +2,7 @@
 import math { tau }
 import ../readings/recording { Recording, microhertz_per_hertz }
 import ./decay { Decay, FullSwing, Verdict }
+import ./kicks { Steadied }
 import ./periods { Stretch, are_full_periods, full_periods, one_step, period_of }
 import ./ringdown { FittedWave, Phasor, fit_ringdown }
 import ./separation { Separated, separate }
@@ -73,12 +74,17 @@ pub fn find_swings(
   onset: Int,
   threshold: Threshold,
 ) -> Swings? {
-  separated =
-    try separate(recording, stations, onset + settling_seconds * recording.rate, fitted_seconds)
+  (rate, fit_begins) = (recording.rate, onset + settling_seconds * recording.rate)
+
+  // A kick spoils only one swing's score, which the rule allows, but it would bend the whole fit.
+  steady =
+    Steadied(recording, onset - noise_seconds * rate, fit_begins + (fitted_seconds + 1) * rate)
+  separated = try separate(steady.recording, stations, fit_begins - steady.offset, fitted_seconds)
   fit = fit_ringdown(separated.signals)
   var modes = List<Mode>()
   for strength, wave in fit.waves {
-    mode = describe(recording, separated, wave, fit.leftovers, onset, threshold)
+    mode =
+      describe(steady.recording, separated, wave, fit.leftovers, onset - steady.offset, threshold)
 
     // A lesser wave that can't fit two full swings is only patching up the others.
     good = mode.verdict.count(:good)
@@ -88,7 +94,7 @@ pub fn find_swings(
 
   Swings {
     stations: separated.stations,
-    first_sample: separated.first_sample,
+    first_sample: fit_begins,
     seconds: separated.signals.seconds(),
     modes: modes.sorted_by(mode => -mode.period_seconds),
   }

@@ -79,7 +79,7 @@ view Methods() {
     <dt>"Kicks"</dt>
     <dd>
       "A short circuit can throw several meters off their course for an instant. If they're back within 0.2 s, "
-      "those readings are left out of the slope, the lowest point and the recovery, though the chart and the ruler still show them."
+      "those readings are left out of the slope, the lowest point, the recovery and the swings, though the chart and the ruler still show them."
     </dd>
     <dt>"Swings"</dt>
     <dd>

@@ -37,17 +37,11 @@ fn introduction(found: Study) -> Text {
   swings = found.swings
     else return "There aren't enough unbroken readings from two stations to fit a swing."
   gapped =
-    session.recording.names(found.swing_members.filter(station => not swings.stations.has(station)))
-  var without = if gapped.is_empty() {
+    session.recording.names(found.members.filter(station => not swings.stations.has(station)))
+  without = if gapped.is_empty() {
     ""
   } else {
     " Gaps in the readings keep {wording.list(gapped)} out of the fit."
-  }
-
-  spoiled =
-    session.recording.names(found.members.filter(station => not found.swing_members.has(station)))
-  if not spoiled.is_empty() {
-    without.add(" A kick or a missed reading keeps {wording.list(spoiled)} out of the fit.")
   }
 
   seconds = "{swings.seconds.to_fixed(0)} s"
