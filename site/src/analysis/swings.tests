@@ -134,3 +134,7 @@ test "a swing is only lost in the noise if the readings and the model are both f
   expect grade_swing(tall, faint, 1.0) is :clear(_) and grade_swing(faint, tall, 1.0) is :clear(_)
   expect grade_swing([0.0, 0.0], tall, 1.0) == :clear(0)
 }
+
+test "a ripple at 9.2 Hz isn't taken for a slow swing" {
+  expect swings_in(shaken(time => ringing(time, 1.0 / 9.2, 0.001), rate: 50)).modes.is_empty()
+}
