@@ -138,3 +138,19 @@ test "a swing is only lost in the noise if the readings and the model are both f
 test "a ripple at 9.2 Hz isn't taken for a slow swing" {
   expect swings_in(shaken(time => ringing(time, 1.0 / 9.2, 0.001), rate: 50)).modes.is_empty()
 }
+
+test "whatever ripple the readings can show, the only swing is the real one" (fast: u8) {
+  set_time_limit(120s)
+  rate = each(25, 60)
+  hertz = 7.5 + (F64(rate) / 2.0 - 7.5) * F64(fast) / 256.0
+  mode = only_mode(
+    shaken(
+      time => 0.5 * ringing(time, 2.5, 0.0325) + ringing(time, 1.0 / hertz, 0.0005),
+      seconds: 75,
+      rate: rate,
+    )
+  )
+
+  expect mode.period_seconds.to_fixed(2) == "2.50"
+  expect mode.verdict.decay()?.damping_permille == 32
+}
