@@ -248,3 +248,13 @@ test "wherever a kick comes, before a trip or among its swings, the decay is the
   _ = throw_off(edit recording, kick, each(10, 35, 60, 80))
   expect dampings_in(recording) is [some(39..=41)]
 }
+
+test "one meter's spike just before a trip isn't its first arrival, or where its slope begins" {
+  (at, height) = each((19.5, -300.0), (18.0, -15.0))
+  found = first_study(record(4, 100, (station, time) => {
+    swinging_trip(station, time) + only_at(station, 3, pulse(time, at, at + 0.2, height))
+  }))
+
+  expect found.arrivals.map(it => Int(it.arrival.sample)) == [201, 201, 201, 201]
+  expect found.fall?.onset == 200
+}
