@@ -225,12 +225,14 @@ fn slow_dying_trip() -> Recording {
   })
 }
 
-// A kick at only two stations is listed by itself, ahead of the trip.
-fn dampings_in(recording: Recording) -> List<Int?> {
+// A jump at only one or two stations may be listed by itself, ahead of the trip.
+fn last_study(recording: Recording) -> Study {
   found = find_disturbances(recording, 20_000)
   study(recording, found, found.size - 1, 20_000)
-    .modes()
-    .map(mode => mode.verdict.decay()?.damping_permille)
+}
+
+fn dampings_in(recording: Recording) -> List<Int?> {
+  last_study(recording).modes().map(mode => mode.verdict.decay()?.damping_permille)
 }
 
 test "a kick among a trip's swings, or well before them, doesn't change their verdict" {
@@ -257,4 +259,32 @@ test "one meter's spike just before a trip isn't its first arrival, or where its
 
   expect found.arrivals.map(it => Int(it.arrival.sample)) == [201, 201, 201, 201]
   expect found.fall?.onset == 200
+}
+
+// The jump begins up to 3 s before the trip. One that runs on into the trip looks like its arrival,
+// but keeps its station out of the common frequency if it's over four of the trip's 6 mHz steps.
+test "whatever one meter does just before a trip, the slope begins with the trip" (
+  station: StationNumber,
+  earlier: u8,
+  lasting: u8,
+  size: u8,
+  direction: Direction,
+) {
+  set_time_limit(120s)
+  (first, millihertz) = (199 - Int(earlier) % 30, 11 + Int(size))
+  end = first + 1 + Int(lasting) % (if millihertz <= 24 { 200 - first } else { 60 })
+  var recording = record(4, 40, (_, time) => -direction.sign() * trip(time - 20.0))
+  for sample in first..end {
+    recording.stations[station].readings[sample] += i32(
+      if direction == :fall { -1000 * millihertz } else { 1000 * millihertz }
+    )
+  }
+
+  found = last_study(recording)
+
+  // Until 3 s before the trip is noticed, a jump counts as noise, which widens everyone's band.
+  is_noise = first <= 174
+  expect found.fall?.onset is some(onset)
+    and if is_noise { 200 <= onset <= 204 } else { onset == 200 }
+  if end <= 200 and not is_noise { expect found.arrivals.all(it => it.arrival.sample == 201) }
 }
