@@ -107,7 +107,9 @@ pub fn notes(recording: Recording, found: Study) -> List<Text> {
     all.push("This was only a kick, at {times}, so there's no slope, {extreme} point or recovery.")
   } else if not found.kicks.is_empty() {
     kicks = if found.kicks.size == 1 { "A kick at {times} was" } else { "Kicks at {times} were" }
-    all.push("{kicks} passed over.{fall_without_kick(recording, found) else ""}")
+    all.push("{kicks} passed over.{own_start(recording, found).map(it => " {it}") else ""}")
+  } else if own_start(recording, found) is some(note) {
+    all.push(note)
   }
 
   for gap in found.gaps {
@@ -126,14 +128,14 @@ pub spec fn tells_of(text: Str, recording: Recording, gap: Gap) -> Bool {
   text.contains("{name} has a gap in its readings from {began}")
 }
 
-// The heading goes by the kick, so the figures may be of another direction or moment than it gives.
-fn fall_without_kick(recording: Recording, found: Study) -> Text? {
+// The heading goes by what the meters gave, so the figures may be of another direction or moment.
+fn own_start(recording: Recording, found: Study) -> Text? {
   fall = try found.fall
   if fall.onset == found.onset and fall.direction == found.disturbance.sighting.direction {
     return none
   }
 
-  " The figures are for the {fall.direction.name} that began at {recording.clock_at(fall.onset)}, and count from then."
+  "The figures are for the {fall.direction.name} that began at {recording.clock_at(fall.onset)}, and count from then."
 }
 
 pub fn damping_percent(it: Decay) -> Text { (F64(it.damping_permille) / 10.0).to_fixed(1) }

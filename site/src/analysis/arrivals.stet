@@ -11,7 +11,7 @@ const band_over_noise = 5.0
 // These are counted from the moment when the disturbance was noticed, which is after it began.
 const calm_begins_seconds_before = 9
 const calm_ends_seconds_before = 3
-pub const latest_arrival_seconds_after = 6
+const latest_arrival_seconds_after = 6
 
 pub data Timing { band_hertz: F64, arrivals: List<Arrival> }
 
@@ -32,8 +32,21 @@ pub fn time_arrivals(
   courses = stations.filter_map(station => course_of(recording, station, noticed, calm_end))
   noise = courses.map(course => course.noise_hertz).max() else 0.0
   band_hertz = max(narrowest_band_hertz, band_over_noise * noise)
-  arrivals = courses.filter_map(course => course.arrival(calm_end, band_hertz, direction))
+  from = after_false_starts(courses, calm_end, band_hertz, direction)
+  arrivals = courses.filter_map(course => course.arrival(from, band_hertz, direction))
   Timing { band_hertz, arrivals }
+}
+
+// A station that's back on its course before any other has left hadn't been reached yet.
+fn after_false_starts(courses: [Course], calm_end: Int, band: F64, direction: Direction) -> Int {
+  var from = calm_end
+  loop {
+    starts = courses
+      .filter_map(it => (try it.arrival(from, band, direction), it))
+      .sorted_by(start => start.0.sample)
+    [(first, course), (second, _), ..] = starts else return from
+    from = course.first_inside(first.sample, second.sample, band, direction) else return from
+  }
 }
 
 // The station has a real reading both at its arrival and just before it, so no gap hides the
@@ -90,6 +103,14 @@ fn Course.first_well_outside(self, calm_end: Int, band: F64, direction: Directio
     here = @departure(sample, direction) else continue
     next = @departure(sample + 1, direction) else continue
     if min(here, next) > 2.0 * band { return sample }
+  }
+
+  none
+}
+
+fn Course.first_inside(self, from: Int, to: Int, band: F64, direction: Direction) -> Int? {
+  for sample in from..to {
+    if @departure(sample, direction) is some(it) and it <= band { return sample }
   }
 
   none

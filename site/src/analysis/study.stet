@@ -1,6 +1,6 @@
 // Everything that's measured about one disturbance.
 import ../readings/recording { Recording }
-import ./arrivals { Timing, is_between_readings, latest_arrival_seconds_after, time_arrivals }
+import ./arrivals { Timing, is_between_readings, time_arrivals }
 import ./disturbances { Disturbance, find_disturbances }
 import ./fall { Fall, has_its_extreme, hold_seconds, measure_fall }
 import ./gaps { Gap, are_missed, first_long_gap, longest_short_gap, with_short_gaps_bridged }
@@ -19,7 +19,7 @@ const longest_recovery_seconds = 15 * 60
 // Only this file can make or change one, so its claims hold of whatever is shown or downloaded.
 pub type Study {
   pub readonly disturbance: Disturbance,
-  // Times are counted from here, though a fall that began with a kick may have its own. For a
+  // Times are counted from here, though its fall may have a start of its own. For a
   // grid-wide disturbance it's the sample before the first arrival, and for others the one at which
   // it was noticed.
   pub readonly onset: Int,
@@ -271,14 +271,10 @@ fn Study.measure(edit self, recording: Recording, threshold: Threshold) {
   @choose_common(steady, jump, found[position + 1..])
   @common.pass_over(shared.flat_map(kick => kick.samples))
 
-  var onset = @onset
-  @is_fall_timed = not @arrivals.is_empty()
-  timed_through = offset + jump.first_sample + latest_arrival_seconds_after * rate
-  if not starts_of(shared, timed_through).is_empty() {
-    start = time_start(steady.recording, jump, @left_out.map(it => it.moved(-offset)))
-    onset = offset + start.onset
-    @is_fall_timed = not start.arrivals.is_empty()
-  }
+  // A station that's left out may have jumped first, but the common frequency hasn't.
+  timing = time_arrivals(steady.recording, @members, jump.first_sample, jump.sighting.direction)
+  onset = offset + (timing.arrivals.map(it => Int(it.sample)).min() else jump.first_sample) - 1
+  @is_fall_timed = not timing.arrivals.is_empty()
 
   through = max(quiet_from, offset + jump.quiet_from(rate))
   @fall = measure_fall(@common, onset, through, jump.sighting.direction, rate)

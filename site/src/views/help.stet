@@ -71,7 +71,7 @@ view Methods() {
     </dd>
     <dt>"Slope and recovery"</dt>
     <dd>
-      "The slope is that of the best straight line. Times are counted from the sample before the first arrival, "
+      "The slope is that of the best straight line. Times are counted from the sample before the common frequency's first arrival, "
       "and a recovery counts once it has held for 3 s."
     </dd>
     <dt>"Lowest point"</dt>
