@@ -288,3 +288,16 @@ test "whatever one meter does just before a trip, the slope begins with the trip
     and if is_noise { 200 <= onset <= 204 } else { onset == 200 }
   if end <= 200 and not is_noise { expect found.arrivals.all(it => it.arrival.sample == 201) }
 }
+
+// The trip reaches Ayr at 20 s, and each other station 0.4 s after the one before.
+fn spreading_trip(steepness: F64) -> Recording {
+  record(4, 30, (station, time) => steepness * trip(time - 20.0 - 0.4 * F64(station)))
+}
+
+test "one missed reading at the first station doesn't move the start, or go untold" {
+  var recording = spreading_trip(1.0)
+  recording.stations[0].readings[200] = missed
+  found = first_study(recording)
+  expect found.fall?.onset == 200
+  expect findings_of(recording, found).contains("Ayr missed readings as it began")
+}
