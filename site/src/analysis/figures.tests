@@ -5,6 +5,7 @@ import ../readings/recording { Recording, missed }
 import ../readings/signals { hiss, only_at, pulse, record, ringing, swinging_trip, trip }
 import ./disturbances { find_disturbances }
 import ./fall { Fall, first_slope }
+import ./ranking { Arrival }
 import ./sighting { Direction }
 import ./study { Study, study }
 
@@ -300,4 +301,30 @@ test "one missed reading at the first station doesn't move the start, or go unto
   found = first_study(recording)
   expect found.fall?.onset == 200
   expect findings_of(recording, found).contains("Ayr missed readings as it began")
+}
+
+test "a gap near the start leaves the first arrival alone, or else the findings name its station" {
+  set_time_limit(120s)
+  var recording = spreading_trip(1.0)
+  (station, first, count) = (each(0, 1), each(192..206), each(1, 2, 3, 8))
+  recording.stations[station].readings[first..first + count].fill(missed)
+  found = first_study(recording)
+  findings = findings_of(recording, found)
+  expect found.arrivals[0].arrival == Arrival { station: 0, sample: 201 }
+    or findings.contains("Ayr missed readings as it began")
+}
+
+test "a gap of up to 0.2 s, at one station or all, leaves the start of a trip where it was" {
+  var recording = spreading_trip(each(1.0, 5.0, -10.0))
+  (first, count, stations) = (each(196..206), each(1, 2), each(1, 4))
+  for station in 0..stations {
+    recording.stations[station].readings[first..first + count].fill(missed)
+  }
+
+  expect first_study(recording).fall?.onset == 200
+}
+
+test "if the start of a fall can't be timed at all, the findings say so" {
+  recording = record(4, 30, (_, time) => trip(time - 20.0) + pulse(time, 19.9, 20.3, F64.nan()))
+  expect findings_of(recording, first_study(recording)).contains("No arrival could be timed")
 }
