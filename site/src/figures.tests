@@ -104,7 +104,10 @@ test "a missed reading is no witness to a jump, and fixes no arrival" {
     (station, time) => swinging_trip(station, time) + pulse(time, 20.1, 20.2, F64.nan()),
   )
   expect tab.count(css(".place")) == 0 and figures(tab)[1] == "49.700 Hz"
-  expect tab.has_text(css("main .alert"), "No arrival could be timed")
+  expect warnings(tab) == [
+    "The figures are for the fall that began at 12:00:20.0, and count from then.",
+    "Ayr, Bude, Crewe and Deal missed readings as it began, and may have been reached first.",
+  ]
 
   // Whatever the others did as Ayr dipped, they didn't report it.
   other = page_of(60, (station, time) => {

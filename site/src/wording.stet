@@ -112,6 +112,18 @@ pub fn notes(recording: Recording, found: Study) -> List<Text> {
     all.push(note)
   }
 
+  if found.fall is not none and not found.is_fall_timed {
+    all.push(
+      "No arrival could be timed, so the figures count from when it was noticed, which may be late."
+    )
+  }
+
+  if not found.unseen.is_empty() {
+    all.push(
+      "{list(recording.names(found.unseen))} missed readings as it began, and may have been reached first."
+    )
+  }
+
   for gap in found.gaps {
     (name, began) = (recording.stations[gap.station].name, recording.clock_at(gap.first_sample))
     all.push(

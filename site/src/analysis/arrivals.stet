@@ -10,7 +10,7 @@ const band_over_noise = 5.0
 
 // These are counted from the moment when the disturbance was noticed, which is after it began.
 const calm_begins_seconds_before = 9
-const calm_ends_seconds_before = 3
+pub const calm_ends_seconds_before = 3
 const latest_arrival_seconds_after = 6
 
 pub data Timing { band_hertz: F64, arrivals: List<Arrival> }

@@ -125,7 +125,7 @@ test "one meter's spike on the very turn counts as a missed reading there would"
   expect fall.change_hertz().is_near(-depth_without_one_reading, 1e-6)
 }
 
-test "a gap of up to 0.2 s, wherever it is, leaves the figures alone and isn't remarked on" (
+test "a gap of up to 0.2 s, wherever it is, leaves the figures alone and isn't warned of as one" (
   station: StationNumber,
   at: u8,
   is_double: Bool,

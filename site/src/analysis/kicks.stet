@@ -148,6 +148,22 @@ fn Course.strays(self, station: Station, least: F64) -> List<Int> {
     .filter(sample => @distance(station, sample) is some(distance) and distance >= least)
 }
 
+// For timing the start of a fall, which a straight line across a short gap would put early.
+pub fn with_stand_ins_for_short_gaps(take recording: Recording) -> Recording {
+  longest = longest_kick(recording.rate)
+  for edit station in recording.stations {
+    samples = List
+      .filled_by(station.readings.size, sample => sample)
+      .filter(
+        sample => station.microhertz(sample) is none
+          and bridged(station, sample, longest) is not none
+      )
+    smooth_over(edit station, samples, longest)
+  }
+
+  recording
+}
+
 // There may also be a short gap on each side, but those readings stay missed.
 fn smooth_over(edit station: Station, samples: [Int], longest: Size) {
   for sample in samples { station.readings[sample] = missed }

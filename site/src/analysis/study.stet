@@ -1,10 +1,10 @@
 // Everything that's measured about one disturbance.
 import ../readings/recording { Recording }
-import ./arrivals { Timing, is_between_readings, time_arrivals }
+import ./arrivals { Timing, calm_ends_seconds_before, is_between_readings, time_arrivals }
 import ./disturbances { Disturbance, find_disturbances }
 import ./fall { Fall, has_its_extreme, hold_seconds, measure_fall }
 import ./gaps { Gap, are_missed, first_long_gap, longest_short_gap, with_short_gaps_bridged }
-import ./kicks { Kick, Steadied }
+import ./kicks { Kick, Steadied, with_stand_ins_for_short_gaps }
 import ./members { LeftOut, common_of, has_readings, left_out_of, members_of }
 import ./ranking { Ranked, is_ranking, rank }
 import ./sighting { Threshold, jump_seconds }
@@ -37,6 +37,8 @@ pub type Study {
   // Each station's first long gap that may have moved the lowest point.
   pub readonly gaps: List<Gap> = [],
   pub readonly arrivals: List<Ranked> = [],
+  // The members that have no arrival and missed readings at the start, so may have been the first.
+  pub readonly unseen: List<Int> = [],
   pub readonly band_hertz: F64 = 0.0,
   pub readonly swings: Swings? = none,
 }
@@ -272,7 +274,12 @@ fn Study.measure(edit self, recording: Recording, threshold: Threshold) {
   @common.pass_over(shared.flat_map(kick => kick.samples))
 
   // A station that's left out may have jumped first, but the common frequency hasn't.
-  timing = time_arrivals(steady.recording, @members, jump.first_sample, jump.sighting.direction)
+  timing = time_arrivals(
+    with_stand_ins_for_short_gaps(steady.recording),
+    @members,
+    jump.first_sample,
+    jump.sighting.direction,
+  )
   onset = offset + (timing.arrivals.map(it => Int(it.sample)).min() else jump.first_sample) - 1
   @is_fall_timed = not timing.arrivals.is_empty()
 
@@ -281,7 +288,15 @@ fn Study.measure(edit self, recording: Recording, threshold: Threshold) {
   fall = @fall else return
   recovered = fall.nine_tenths_back.map(it => it.sample + hold_seconds * rate) else @common.end()
   @kicks = starts_of(shared, max(fall.searched_through, recovered))
+  @unseen = @members.filter(station => @may_have_been_first(recording, station))
   @gaps = recording.every_station().filter_map(station => @gap_at(recording, station, jump, offset))
+}
+
+// The first arrival is the sample after the onset, and one more would still be a tie.
+fn Study.may_have_been_first(self, recording: Recording, station: Int) -> Bool {
+  from = max(min(@disturbance.first_sample - calm_ends_seconds_before * recording.rate, @onset), 0)
+  not @arrivals.any(row => row.arrival.station == station)
+    and first_long_gap(recording.stations[station], from, @onset + 2, 0) is not none
 }
 
 fn starts_of(kicks: [Kick], through: Int) -> List<Int> {

@@ -78,11 +78,6 @@ pub view Figures(found: Study) {
       <Recovery it={it} end={found.common.end()} label="Halfway back" reached={it.half_back}/>
       <Recovery it={it} end={found.common.end()} label="90% back" reached={it.nine_tenths_back}/>
     </dl>
-    if not found.is_fall_timed {
-      <p class="alert warning">
-        "No arrival could be timed, so these count from when it was noticed, which may be late."
-      </p>
-    }
   } else if found.disturbance.sighting.scope == :grid_wide and not found.is_only_kick {
     <p class="alert warning">
       "There are no sound readings round its start, so it can't be measured."

@@ -64,13 +64,13 @@ test "a trip in a file with one station isn't called grid-wide" {
   expect tab.texts(css(".readout dd"))[0] == "+5.0 mHz/s"
 }
 
-test "a dip that begins in a gap at every station is measured, with a warning about its start" {
+test "a dip that begins in a long gap at every station is measured, with a warning about its start" {
   tab = page_with(csv_of(record(3, 60, (station, time) => {
-    F64(station - 1) + pulse(time, 20.0, 20.1, F64.nan()) + pulse(time, 20.1, 20.4, -200.0)
+    F64(station - 1) + pulse(time, 19.8, 20.1, F64.nan()) + pulse(time, 20.1, 20.4, -200.0)
   })))
 
   expect tab.texts(css(".figure"))[1] == "49.800 Hz"
-  expect tab.has_text(css("main .alert"), "No arrival could be timed")
+  expect tab.texts(css("main .alert"))[0].starts_with("No arrival could be timed")
 }
 
 test "the page says which stations it left out, and when a fall was still going at the end" {
