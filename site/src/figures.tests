@@ -130,7 +130,15 @@ test "a long gap in the search is warned of, on the page and in the findings" {
   expect findings(tab).get("Notes") == note
 }
 
-test "a long gap after the search isn't warned of" {
+test "a long gap that hides the recovery is warned of, on the page and in the findings" {
+  tab = page_of(400, (_, time) => sag(time - 20.0) + pulse(time, 210.0, 350.0, F64.nan()))
+
+  note = "Ayr has a gap in its readings from 12:03:30.0, which may have moved the recovery."
+  expect warnings(tab).size == 4 and warnings(tab)[0] == note
+  expect findings(tab).get("Notes") == warnings(tab).join(" ")
+}
+
+test "a long gap after the search and the recovery isn't warned of" {
   tab = trip_with_ayr_blank(120.0, 125.0)
   expect figures(tab) == trip_figures and tab.is_visible("−300 mHz, after 5.0 s")
   expect warnings(tab) == [] and findings(tab).get("Notes") == ""
