@@ -138,12 +138,19 @@ spec fn is_recovery_end(
 }
 
 // If a station that isn't left out has a gap of over 0.2 s which reaches into the stretch that was
-// searched, then that gap or an earlier one of the station's is listed.
+// searched, or comes before the recovery was seen, then that gap or an earlier one of the station's
+// is listed.
 spec fn has_every_long_gap(found: Study, recording: Recording) -> Bool {
   fall = found.fall else return true
   longest = recording.rate / 5
+  recovered = if fall.nine_tenths_back is some(it) {
+    it.sample + 3 * recording.rate
+  } else {
+    found.common.end() - 1
+  }
+
   every station, source in recording.stations {
-    every first in fall.onset + 1 - longest..=fall.searched_through {
+    every first in fall.onset + 1 - longest..=max(fall.searched_through, recovered) {
       if found.left_out.all(it => it.station != station)
           and are_missed(source, first, first + longest) {
         any gap in found.gaps { gap.station == station and gap.first_sample <= first }
