@@ -126,9 +126,9 @@ pub fn notes(recording: Recording, found: Study) -> List<Text> {
 
   for gap in found.gaps {
     (name, began) = (recording.stations[gap.station].name, recording.clock_at(gap.first_sample))
-    all.push(
-      "{name} has a gap in its readings from {began}, which may have moved the {extreme} point."
-    )
+    is_later = found.fall is some(fall) and gap.first_sample > fall.searched_through
+    figure = if is_later { "recovery" } else { "{extreme} point" }
+    all.push("{name} has a gap in its readings from {began}, which may have moved the {figure}.")
   }
 
   all

@@ -5,7 +5,7 @@ import ./sighting { Direction }
 import ./trace { Line, Point, Trace, fit_line, mean_hertz, scatter }
 
 // A recovery has to last this long, so that the crest of a swing isn't taken for one.
-pub const hold_seconds = 3
+const hold_seconds = 3
 
 // The search for the lowest point goes on for as long as a new low has come within this time.
 const patience_seconds = 60
@@ -28,6 +28,17 @@ pub data Fall {
 }
 
 pub fn Fall.change_hertz(self) -> F64 { @extreme.hertz - @before_hertz }
+
+// The last sample that its lowest point or its recovery rests on.
+pub fn Fall.measured_through(self, common: Trace, rate: Rate) -> Int {
+  recovered = if @nine_tenths_back is some(it) {
+    it.sample + hold_seconds * rate
+  } else {
+    common.end() - 1
+  }
+
+  max(@searched_through, recovered)
+}
 
 // The extreme is looked for at least as far as the sample `through`.
 pub fn measure_fall(

@@ -2,7 +2,7 @@
 import ../readings/recording { Recording }
 import ./arrivals { Timing, calm_ends_seconds_before, is_between_readings, time_arrivals }
 import ./disturbances { Disturbance, find_disturbances }
-import ./fall { Fall, has_its_extreme, hold_seconds, measure_fall }
+import ./fall { Fall, has_its_extreme, measure_fall }
 import ./gaps { Gap, are_missed, first_long_gap, longest_short_gap, with_short_gaps_bridged }
 import ./kicks { Kick, Steadied, with_stand_ins_for_short_gaps }
 import ./members { LeftOut, common_of, has_readings, left_out_of, members_of }
@@ -34,7 +34,7 @@ pub type Study {
   // The first sample of each kick that was passed over.
   pub readonly kicks: List<Int> = [],
   pub readonly is_only_kick: Bool = false,
-  // Each station's first long gap that may have moved the lowest point.
+  // Each station's first long gap that may have moved the lowest point or the recovery.
   pub readonly gaps: List<Gap> = [],
   pub readonly arrivals: List<Ranked> = [],
   // The members that have no arrival and missed readings at the start, so may have been the first.
@@ -293,8 +293,7 @@ fn Study.measure(edit self, recording: Recording, threshold: Threshold) {
   through = max(quiet_from, offset + jump.quiet_from(rate))
   @fall = measure_fall(@common, onset, through, jump.sighting.direction, rate)
   fall = @fall else return
-  recovered = fall.nine_tenths_back.map(it => it.sample + hold_seconds * rate) else @common.end()
-  @kicks = starts_of(shared, max(fall.searched_through, recovered))
+  @kicks = starts_of(shared, fall.measured_through(@common, rate))
   @unseen = @members.filter(station => @may_have_been_first(recording, station))
   @gaps = recording.every_station().filter_map(station => @gap_at(recording, station, jump, offset))
 }
@@ -330,14 +329,14 @@ fn Study.choose_common(edit self, steady: Steadied, jump: Disturbance, later: [D
   @common = common_of(mended, @members, from, to, later).moved(steady.offset)
 }
 
-// A member's gap matters if it's in the stretch that was searched. A gap can also be why a station
+// A member's gap matters if it's in the stretch that was measured. A gap can also be why a station
 // isn't a member, unless the station was silent throughout.
 fn Study.gap_at(self, recording: Recording, station: Int, jump: Disturbance, offset: Int) -> Gap? {
   fall = try @fall
   seen = offset + jump.sighting.sample
   judged_until = offset + jump.first_sample + lead_seconds * recording.rate - 1
   (from, through) = match @left_out.first_where(it => it.station == station)?.reason {
-    none => (fall.onset + 1, fall.searched_through)
+    none => (fall.onset + 1, fall.measured_through(@common, recording.rate))
     some(:no_readings) if has_readings(recording, station, @common.first, @common.end()) =>
       (seen, seen)
     some(:saw_nothing) => (judged_until, judged_until)
