@@ -212,3 +212,18 @@ test "a faint swing that a trip doesn't add to is still only noise" {
 
   expect found.modes().is_empty()
 }
+
+test "a meter that freezes, creeps off or is cut off from the grid isn't in the lowest point" {
+  fault = each(0..3)
+  found = studies_of(record(4, 150, (station, time) => {
+    own = [
+      trip(min(time - 20.0, 2.0)),
+      trip(time - 20.0) - (100.0 * (time - 30.0)).clamp(0.0, 800.0),
+      -2.0 * trip(time - 20.0),
+    ]
+
+    if station == 3 { own[fault] } else { trip(time - 20.0) }
+  }))[0]
+
+  expect lowest_of(found) == "49.700" and found.members == [0, 1, 2]
+}
