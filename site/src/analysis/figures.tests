@@ -328,3 +328,39 @@ test "if the start of a fall can't be timed at all, the findings say so" {
   recording = record(4, 30, (_, time) => trip(time - 20.0) + pulse(time, 19.9, 20.3, F64.nan()))
   expect findings_of(recording, first_study(recording)).contains("No arrival could be timed")
 }
+
+type Fault = frozen | creeping(Direction)
+
+test "whenever one meter leaves the others for good, the figures are those of the rest" (
+  at: u8,
+  fault: Fault,
+  speed: u8,
+  direction: Direction,
+) {
+  set_time_limit(120s)
+  left = 21.0 + F64(at)
+  found = first_study(
+    record(each(3, 4), 450, (station, time) => {
+      if station != 1 or time <= left { return slow_fall(time, 220.0, direction) }
+      match fault {
+        :frozen => slow_fall(left, 220.0, direction)
+        :creeping(way) => slow_fall(time, 220.0, direction)
+          + way.sign() * min((1.0 + F64(speed) / 4.0) * (time - left), 900.0)
+      }
+    }, rate: 5)
+  )
+
+  fall = found.fall else panic("there's a fall")
+  expect fall.extreme.sample == 1100 and fall.change_hertz().abs().is_near(0.592, 1e-6)
+  expect fall.half_back?.sample is some(1840 | 1841)
+}
+
+test "no swing, however slow or wide, and no meter that always reads off, leaves a station out" {
+  (period, offset) = (each(4.0, 7.0, 10.0), each(0.0, 60.0))
+  found = first_study(record(3, 120, (station, time) => {
+    swing = [150.0, -75.0, -75.0][station] * ringing(time - 22.0, period, 0.01)
+    trip(time - 20.0) + swing + only_at(station, 0, offset)
+  }))
+
+  expect found.members == [0, 1, 2]
+}
