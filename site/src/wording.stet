@@ -81,6 +81,7 @@ pub fn left_out(recording: Recording, it: LeftOut) -> Text {
     :no_readings => "{name}, which had no readings"
     :saw_nothing => "{name}, which hardly moved"
     :glitched(sample) => "{name}, which jumped by itself at {recording.clock_at(sample)}"
+    :parted(sample) => "{name}, which parted from the others at {recording.clock_at(sample)}"
     :jumped_alone => "{name}, to show what the rest did"
   }
 }

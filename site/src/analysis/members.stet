@@ -1,20 +1,31 @@
 // Which stations make up a disturbance's common frequency, and for how long.
 import ../readings/recording { Recording }
+import ./arrivals { calm_ends_seconds_before }
 import ./disturbances { Disturbance }
 import ./glitches { first_glitch }
+import ./parting { Watched, until_parting }
 import ./sighting { jump_seconds }
 import ./study { lead_seconds }
 import ./swings { fitted_seconds, settling_seconds }
 import ./trace { Trace, average, common_frequency }
 
 // Why a station isn't part of the common frequency.
-pub type Reason = no_readings | saw_nothing | glitched(sample: Int) | jumped_alone
+pub type Reason =
+  | no_readings
+  | saw_nothing
+  | glitched(sample: Int)
+  | parted(sample: Int)
+  | jumped_alone
+
 pub data LeftOut { key station: Int, reason: Reason }
 
 // The same, with its samples counted from `samples` earlier.
 pub fn LeftOut.moved(self, samples: Int) -> LeftOut {
-  :glitched(sample) = @reason else return self
-  LeftOut { station: @station, reason: :glitched(sample + samples) }
+  match @reason {
+    :glitched(sample) => LeftOut { station: @station, reason: :glitched(sample + samples) }
+    :parted(sample) => LeftOut { station: @station, reason: :parted(sample + samples) }
+    else => self
+  }
 }
 
 pub fn members_of(recording: Recording, left_out: [LeftOut]) -> List<Int> {
@@ -25,10 +36,12 @@ pub fn members_of(recording: Recording, left_out: [LeftOut]) -> List<Int> {
   recording.every_station().filter(station => not left_out.any(it => it.station == station))
 }
 
-// A meter that jumps by itself later on is dropped from then on, or it could pass for the lowest
-// point or the recovery. The swings have died down by then, so the average doesn't miss it.
+// A meter that jumps by itself or leaves the others later on is dropped from then on, or it could
+// pass for the lowest point or the recovery. The swings have died down by then, so the average
+// doesn't miss it.
 pub fn common_of(
   recording: Recording,
+  disturbance: Disturbance,
   members: [Int],
   from: Int,
   to: Int,
@@ -38,8 +51,15 @@ pub fn common_of(
 
   var common = common_frequency(recording, members, from, to)
   var sound: List<Int> = members
-  jumps = members.filter_map(station => (try own_jump(recording, station, common, later), station))
-  for (sample, jumper) in jumps.sorted() {
+  watched = members.map(station => Watched {
+    station,
+    until: own_jump(recording, station, common, later) else common.end(),
+  })
+
+  leavers = with_the_others(recording, disturbance, watched).filter(it => it.until < common.end())
+  for leaver in leavers.sorted_by(it => it.until) {
+    (jumper, sample) = (leaver.station, max(leaver.until, common.first))
+
     // Noise can have every station listed in turn, so it takes a glitch to drop the last one.
     dropped_at = if sound.size > 1 {
       sample
@@ -77,12 +97,33 @@ pub fn left_out_of(
 
   // A glitch that comes while the stations may still be swinging keeps its station out altogether.
   watch_end = min(to, max(disturbance.quiet_from(recording.rate), fit_end))
-  recording.every_station().filter_map(station => {
+  faulty = recording.every_station().filter_map(station => {
     LeftOut {
       station,
       reason: try reason_to_leave_out(recording, disturbance, station, from, watch_end),
     }
   })
+
+  if disturbance.sighting.scope != :grid_wide { return faulty }
+  watched = members_of(recording, faulty).map(station => Watched { station, until: watch_end })
+  parted = with_the_others(recording, disturbance, watched)
+    .filter(it => it.until < watch_end)
+    .map(it => LeftOut { station: it.station, reason: :parted(it.until) })
+  (faulty + parted).sorted_by(it => it.station)
+}
+
+fn with_the_others(
+  recording: Recording,
+  disturbance: Disturbance,
+  watched: [Watched],
+) -> List<Watched> {
+  (noticed, rate) = (disturbance.first_sample, recording.rate)
+  until_parting(
+    recording,
+    watched,
+    noticed - lead_seconds * rate,
+    noticed - calm_ends_seconds_before * rate,
+  )
 }
 
 fn reason_to_leave_out(

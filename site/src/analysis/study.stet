@@ -246,9 +246,12 @@ fn time_start(recording: Recording, disturbance: Disturbance, left_out: [LeftOut
 // the trip reaches it, and that's the very one whose arrival matters most.
 fn timing_of(recording: Recording, disturbance: Disturbance, left_out: [LeftOut]) -> Timing {
   noticed = disturbance.first_sample
-  spoiled = left_out.filter(
-    it => not (it.reason is :glitched(sample) and sample >= noticed - recording.rate)
-  )
+  spoiled = left_out.filter(it => match it.reason {
+    :glitched(sample) => sample < noticed - recording.rate
+    :parted(_) => false
+    else => true
+  })
+
   time_arrivals(recording, members_of(recording, spoiled), noticed, disturbance.sighting.direction)
 }
 
@@ -326,7 +329,7 @@ fn Study.choose_common(edit self, steady: Steadied, jump: Disturbance, later: [D
     .filter(it => not spiked.any(own => own.station == it.station))
   @left_out = (spiked + others.map(it => it.moved(steady.offset))).sorted_by(it => it.station)
   @members = members_of(mended, @left_out)
-  @common = common_of(mended, @members, from, to, later).moved(steady.offset)
+  @common = common_of(mended, jump, @members, from, to, later).moved(steady.offset)
 }
 
 // A member's gap matters if it's in the stretch that was measured. A gap can also be why a station

@@ -227,3 +227,12 @@ test "a meter that freezes, creeps off or is cut off from the grid isn't in the 
 
   expect lowest_of(found) == "49.700" and found.members == [0, 1, 2]
 }
+
+test "two frozen meters don't outvote one that still moves" {
+  found = studies_of(record(3, 150, (station, time) => {
+    hiss(station, if station == 0 { time } else { min(time, 22.0) })
+      + trip(if station == 0 { time - 20.0 } else { min(time - 20.0, 2.0) })
+  }))[0]
+
+  expect found.members.has(0)
+}

@@ -65,7 +65,7 @@ view Methods() {
     </dd>
     <dt>"Common frequency"</dt>
     <dd>
-      "The average of the stations, without any that was stuck or that jumped by itself. "
+      "The average of the stations, without any that was stuck, jumped by itself or parted from the others. "
       "A station's gap of up to 0.2 s is bridged by a straight line. "
       "The slope, the lowest point and the recovery are all measured on it."
     </dd>

@@ -88,3 +88,13 @@ test "the page says which stations it left out, and when a fall was still going 
   expect tab.texts(css(".figure"))[1] == "49.766 Hz"
     and tab.is_visible("So far. It hadn't been seen to turn.")
 }
+
+test "the page says when a station that it left out parted from the others" {
+  tab = page_with(csv_of(record(3, 60, (station, time) => {
+    trip(if station == 1 { min(time - 20.0, 2.1) } else { time - 20.0 })
+  })))
+
+  expect tab.texts(css(".left-out"))
+    == ["The common frequency leaves out Bude, which parted from the others at 00:00:22.2."]
+  expect tab.texts(css(".figure"))[1] == "49.700 Hz" and tab.count(css(".place")) == 3
+}
