@@ -364,3 +364,16 @@ test "no swing, however slow or wide, and no meter that always reads off, leaves
 
   expect found.members == [0, 1, 2]
 }
+
+// From 20 s three stations swing against the fourth, by enough to be grid-wide.
+fn trip_amid_swinging(trip_at: F64, swing_ends: F64, seconds: Size) -> Recording {
+  record(4, seconds, (station, time) => {
+    swing = if time < swing_ends { ringing(time - 20.0, 4.0, 0.0) } else { 0.0 }
+    trip(time - trip_at) + [15.0, 15.0, 15.0, -45.0][station] * swing
+  }, rate: 5)
+}
+
+test "a trip that comes in the middle of lasting swings isn't lost without a word" {
+  recording = trip_amid_swinging(1200.0, 1300.0, 1400)
+  expect findings_of(recording, first_study(recording)).contains("kept jumping until 00:21:39.4")
+}
