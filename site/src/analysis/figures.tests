@@ -377,3 +377,16 @@ test "a trip that comes in the middle of lasting swings isn't lost without a wor
   recording = trip_amid_swinging(1200.0, 1300.0, 1400)
   expect findings_of(recording, first_study(recording)).contains("kept jumping until 00:21:39.4")
 }
+
+test "a trip over a minute after another disturbance is listed, or that one's notes reach to it" (
+  later: u8,
+  swinging: u8,
+) {
+  set_time_limit(120s)
+  trip_at = 82 + Int(later)
+  recording = trip_amid_swinging(F64(trip_at), 24.0 + 4.0 * F64(swinging / 3), 400)
+  found = find_disturbances(recording, 20_000)
+  is_listed = found.any(it => (it.first_sample - 5 * trip_at).abs() <= 10)
+  told_until = findings_of(recording, first_study(recording)).cut_text("kept jumping until ").1
+  expect is_listed or (told_until is some(time) and time > recording.clock_at(5 * trip_at))
+}
