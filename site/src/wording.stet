@@ -125,6 +125,12 @@ pub fn notes(recording: Recording, found: Study) -> List<Text> {
     )
   }
 
+  if found.disturbance.runs_on(recording.rate) {
+    all.push(
+      "Most stations kept jumping until {recording.clock_at(found.disturbance.last_sample)}. Anything that happened by then, even another trip, isn't listed by itself."
+    )
+  }
+
   for gap in found.gaps {
     (name, began) = (recording.stations[gap.station].name, recording.clock_at(gap.first_sample))
     is_later = found.fall is some(fall) and gap.first_sample > fall.searched_through

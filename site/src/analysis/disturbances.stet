@@ -17,6 +17,11 @@ pub data Disturbance { key id: Int, first_sample: Int, last_sample: Int, sightin
 // Until this sample, a jump at one station is taken as part of the disturbance, and isn't listed.
 pub fn Disturbance.quiet_from(self, rate: Int) -> Int { @last_sample + quiet_seconds * rate }
 
+// It took in grid-wide jumps from after its first minute, which may have had causes of their own.
+pub fn Disturbance.runs_on(self, rate: Int) -> Bool {
+  @sighting.scope == :grid_wide and @last_sample > @first_sample + shortest_grid_wide_seconds * rate
+}
+
 // How many stations are jumping each way, at every sample.
 data Tally { falling: List<u16>, rising: List<u16> }
 

@@ -61,7 +61,7 @@ view Methods() {
     <dd>
       "At least two stations, and more than half of those reporting, have moved the same way over the same {jump_seconds} s. "
       "A station that has only come back from a spike of up to 1 s doesn't count. "
-      "Whatever follows in the next minute is part of the same disturbance."
+      "Whatever follows in the next minute is part of the same disturbance, which goes on until there's been no grid-wide jump for 10 s."
     </dd>
     <dt>"Common frequency"</dt>
     <dd>
