@@ -390,3 +390,14 @@ test "a trip over a minute after another disturbance is listed, or that one's no
   told_until = findings_of(recording, first_study(recording)).cut_text("kept jumping until ").1
   expect is_listed or (told_until is some(time) and time > recording.clock_at(5 * trip_at))
 }
+
+// A trip from noisy meters, whose readings are rounded to `step` millihertz.
+fn rounded_trip(level: F64, noise: F64, step: F64, rate: Int) -> Recording {
+  record(4, 100, (station, time) => {
+    step * ((level + trip(time - 20.0) + noise * hiss(station, time)) / step).round()
+  }, rate: rate)
+}
+
+test "a last digit that flickers is no kick" {
+  expect first_study(rounded_trip(3.0, 1.0, 10.0, 50)).kicks == []
+}
