@@ -401,3 +401,11 @@ fn rounded_trip(level: F64, noise: F64, step: F64, rate: Int) -> Recording {
 test "a last digit that flickers is no kick" {
   expect first_study(rounded_trip(3.0, 1.0, 10.0, 50)).kicks == []
 }
+
+test "however the readings are rounded, the only kick is a real one" (level: u8, noise: u8) {
+  set_time_limit(120s)
+  var recording = rounded_trip(F64(level) / 25.0, F64(noise) / 128.0, each(1.0, 5.0, 10.0), 10)
+  kick = Throw { at: 0, length: 0, ayr: 100, bude: 100, crewe: 100, deal: 100, direction: :fall }
+  first = throw_off(edit recording, kick, 40)
+  expect first_study(recording).kicks == [first]
+}
