@@ -8,6 +8,9 @@ const usual_threshold = 20_000
 
 const most_samples = 5000
 
+// In microhertz. Any finer rounding is well under the smallest jump or kick.
+const rounding_steps = [10_000, 5000]
+
 // For random noise, the middle size of a bend is 1.65 standard deviations, and a change over two
 // seconds has 1.41. Six of the second kind are passed about once in a billion samples.
 const noise_over_bend = 6.0 * 1.41 / 1.65
@@ -16,8 +19,13 @@ const noise_over_bend = 6.0 * 1.41 / 1.65
 // so that one bad meter doesn't blind the page to small trips.
 pub fn noise_jump(recording: Recording) -> Int { middle_of(recording.stations.map(noise_jump_at)) }
 
+// Rounded readings mostly have no bend at all, but can still flicker a step to either side.
 pub fn noise_jump_at(station: Station) -> Int {
-  (noise_over_bend * F64(typical_bend(station))).to_int_clamped()
+  max((noise_over_bend * F64(typical_bend(station))).to_int_clamped(), 2 * rounding_step(station))
+}
+
+fn rounding_step(station: Station) -> Int {
+  rounding_steps.first_where(step => station.readings.all(it => Int(it) % step == 0)) else 0
 }
 
 pub fn threshold_above(noise: Int) -> Threshold {
