@@ -67,3 +67,12 @@ test "readings that can't share a clock or a grid are refused with the reason" {
   expect refusal([file, "t,Bude\n0,60\n0.1,60\n"])
     == "Ayr is near 50 Hz and Bude is near 60 Hz, so they aren't on one grid."
 }
+
+test "files with only times of day line up across midnight" {
+  recording = assembled([
+    "t,Ayr\n23:59:59.9,49.9\n00:00:00.0,50\n00:00:00.1,50.1\n",
+    "t,Bude\n00:00:00.0,49\n00:00:00.1,49.1\n",
+  ]).recording
+
+  expect recording.sample_count == 3 and hertz_in(recording, 1) == [0.0, 49.0, 49.1]
+}
