@@ -1,3 +1,4 @@
+import ./recording { clock }
 import ./sheet { read_sheet }
 
 fn assembled(texts: [Str]) -> Assembled {
@@ -75,4 +76,44 @@ test "files with only times of day line up across midnight" {
   ]).recording
 
   expect recording.sample_count == 3 and hertz_in(recording, 1) == [0.0, 49.0, 49.1]
+}
+
+// Rows at 5 a second, from each of the moments for `seconds`. Only a time of day is written.
+fn file_of(name: Str, moments_ms: [Int], seconds: Int) -> Text {
+  var text = "t,{name}\n"
+  for ms in moments_ms {
+    for row in 0..5 * seconds { text.add("{clock(ms + 200 * row, 3)},50\n") }
+  }
+
+  text
+}
+
+fn first_reading_of(recording: Recording, station: Int) -> Int? {
+  recording.stations[station].readings.find_where(it => it != missed)
+}
+
+test "files that mostly overlap are lined up, wherever midnight falls in them" (ayr: i8, lag: i8) {
+  starts = [200 * Int(ayr), 200 * (Int(ayr) + Int(lag) % 40)]
+  recording =
+    assembled([file_of("Ayr", [starts[0]], 20), file_of("Bude", [starts[1]], 20)]).recording
+  expect recording.sample_count == 100 + (Int(lag) % 40).abs()
+  expect first_reading_of(recording, 1) == max(Int(lag) % 40, 0)
+}
+
+test "a later stretch of the same day comes later, however long the gap" {
+  (morning, hours) = (each(0, 6), each(1, 11, 13, 17))
+  recording =
+    assembled([file_of("Ayr", [morning, morning + hours].map(it => it * 3_600_000), 1)]).recording
+  expect recording.start_ms == morning * 3_600_000
+    and recording.sample_count == 5 * (hours * 3600 + 1)
+}
+
+test "a day's last file may run just past midnight without moving its first" {
+  recording = assembled([file_of("Ayr", [0], 20), file_of("Ayr", [86_390_000], 12)]).recording
+  expect recording.start_ms == 0 and recording.sample_count == 5 * 86_402
+}
+
+test "rows that come newest first pass midnight backward" {
+  recording = assembled(["t,Ayr\n00:00:00.1,50.1\n00:00:00.0,50\n23:59:59.9,49.9\n"]).recording
+  expect hertz_in(recording, 0) == [49.9, 50.0, 50.1]
 }
