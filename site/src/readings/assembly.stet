@@ -1,7 +1,9 @@
 // Puts the rows of one or more files onto a single clock, as a recording.
 import time
 import ./recording { Rate, Recording, Station, fastest_rate, missed, slowest_rate }
-import ./sheet { Sheet, Unreadable, earliest_unix_seconds, is_same_name, problem_at }
+import ./sheet {
+  Sheet, Unreadable, day_of, earliest_unix_seconds, is_same_name, problem_at, seconds_per_day,
+}
 
 // These keep the charts legible, and the readings within about 200 MB.
 const most_stations = 24
@@ -13,14 +15,17 @@ pub data Assembled { recording: Recording, notes: List<Text> }
 // Columns that have the same name are one station, so a day may come as a file for each hour.
 pub fn assemble(sheets: [Sheet]) -> Assembled fails Unreadable {
   rate = shared_rate(sheets)
-  start = sheets.map(sheet => sheet.seconds.min() else 0.0).min() else 0.0
-  end = sheets.map(sheet => sheet.seconds.max() else 0.0).max() else 0.0
+  extents = extents_of(sheets)
+  start = extents.map(it => it.first + it.shift).min() else 0.0
+  end = extents.map(it => it.last + it.shift).max() else 0.0
   sample_count = sample_at(end, start, rate) + 1
   names = station_names(sheets)
   check_size(names.size, sample_count, end - start)
 
   var stations = names.map(name => Station { name, readings: List.filled(sample_count, missed) })
-  for sheet in sheets { place(edit stations, sheet, start, rate) }
+  for position, sheet in sheets {
+    place(edit stations, sheet, start - extents[position].shift, rate)
+  }
 
   notes = sheets.flat_map(sheet => sheet.notes) + copies_among(stations)
   nominal_hertz = shared_nominal(stations)
@@ -36,6 +41,33 @@ pub fn assemble(sheets: [Sheet]) -> Assembled fails Unreadable {
     recording: Recording { stations, sample_count, rate, nominal_hertz, date, start_ms },
     notes,
   }
+}
+
+// A file's earliest and latest times, and the whole days that it's moved by, in seconds.
+data Extent { first: F64, last: F64, shift: F64 = 0.0 }
+
+// Files with only times of day are taken to begin on the same day. But if one runs across midnight,
+// another is moved a day if the two then mostly overlap.
+fn extents_of(sheets: [Sheet]) -> List<Extent> {
+  own = sheets.map(it => Extent {
+    first: it.seconds.min() else 0.0,
+    last: it.seconds.max() else 0.0,
+  })
+
+  if not sheets.all(sheet => sheet.has_times_of_day) { return own }
+  overnight =
+    own.filter(it => day_of(it.first) != day_of(it.last)).max_by(it => it.length()) else return own
+  own.map(extent => {
+    days = [0.0, 1.0, -1.0].map(day => Extent { ..extent, shift: day * seconds_per_day })
+    days.first_where(it => it.mostly_overlaps(overnight)) else extent
+  })
+}
+
+fn Extent.length(self) -> F64 { @last - @first }
+
+fn Extent.mostly_overlaps(self, other: Extent) -> Bool {
+  shared = min(@last + @shift, other.last) - max(@first + @shift, other.first)
+  2.0 * shared > min(@length(), other.length())
 }
 
 fn sample_at(seconds: F64, start: F64, rate: Rate) -> Size {

@@ -13,7 +13,10 @@ pub const earliest_unix_seconds = 1e8
 const earliest_unix_ms = 1e11
 const latest_seconds = 1e10
 
-const seconds_per_day = 86_400.0
+pub const seconds_per_day = 86_400.0
+
+// Rows that come oldest first may still be this far out of order.
+const most_disorder_seconds = 3600.0
 
 // A file with one column that's called one of these is named for its station instead.
 const unhelpful_names: List<Text> = [
@@ -27,6 +30,7 @@ pub data Unreadable { message: Text }
 pub data Sheet {
   name: Text,
   seconds: List<F64> = [],
+  has_times_of_day: Bool = false,
   lines: List<Int> = [],
   stations: List<Station> = [],
   notes: List<Text> = [],
@@ -111,14 +115,27 @@ fn Sheet.add_time(edit self, cell: Str, line: Int) {
     "\"{cell.first_bytes(40)}\" isn't a time such as 2027-01-09 14:05:09.1, 14:05:09.1 or 12.5",
   )
 
-  // A time of day has no date, so it goes on the day that's nearest to the row before.
-  if is_time_of_day(cell) and @seconds.last() is some(previous) {
-    seconds += ((previous - seconds) / seconds_per_day).round() * seconds_per_day
+  if is_time_of_day(cell) {
+    seconds = @on_its_day(seconds)
+    @has_times_of_day = true
   }
 
   @seconds.push(seconds)
   @lines.push(line)
 }
+
+// A time of day has no date, so it goes on the day that's nearest to the row before. But only rows
+// that come newest first go far back past a midnight.
+fn Sheet.on_its_day(self, time_of_day: F64) -> F64 {
+  previous = @seconds.last() else return time_of_day
+  day = ((previous - time_of_day) / seconds_per_day).round()
+  nearest = time_of_day + day * seconds_per_day
+  is_newest_first = @seconds.size >= 2 and previous < @seconds[@seconds.size - 2]
+  goes_back = day < day_of(previous) and previous - nearest > most_disorder_seconds
+  if goes_back and not is_newest_first { nearest + seconds_per_day } else { nearest }
+}
+
+pub fn day_of(seconds: F64) -> F64 { (seconds / seconds_per_day).floor() }
 
 fn is_time_of_day(cell: Str) -> Bool { cell.size > 2 and (cell[1] == ':' or cell[2] == ':') }
 
