@@ -117,3 +117,12 @@ test "rows that come newest first pass midnight backward" {
   recording = assembled(["t,Ayr\n00:00:00.1,50.1\n00:00:00.0,50\n23:59:59.9,49.9\n"]).recording
   expect hertz_in(recording, 0) == [49.9, 50.0, 50.1]
 }
+
+test "a file whose clock is half a sample behind another's keeps every row" {
+  recording = assembled([
+    "t,Ayr\n12:00:00.0,50\n12:00:00.1,50\n",
+    "t,Bude\n12:00:00.05,49\n12:00:00.15,49.1\n12:00:00.25,49.2\n12:00:00.35,49.3\n",
+  ]).recording
+
+  expect hertz_in(recording, 1) == [0.0, 49.0, 49.1, 49.2, 49.3]
+}
