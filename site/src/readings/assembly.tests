@@ -126,3 +126,18 @@ test "a file whose clock is half a sample behind another's keeps every row" {
 
   expect hertz_in(recording, 1) == [0.0, 49.0, 49.1, 49.2, 49.3]
 }
+
+test "whatever its clock's offset, a file's rows go to samples in turn, from the nearest" {
+  (rate, offset_ms) = (each(10, 30, 50), each(0..100))
+  var text = "t,Bude\n"
+  for row in 0..60 {
+    text.add("{clock(43_200_000 + offset_ms + 1000 * row / rate, 3)},49.{row.zero_pad(2)}\n")
+  }
+
+  ayr = "t,Ayr\n12:00:00,50\n12:00:0{(1.0 / F64(rate)).to_fixed(6)},50\n"
+  recording = assembled([ayr, text]).recording
+  first = first_reading_of(recording, 1) else panic("Bude has readings")
+  expect (1000 * first - offset_ms * rate).abs() <= 500
+  expect recording.stations[1].readings[first..first + 60].map(it => Int(it))
+    == List.filled_by(60, row => 49_000_000 + 10_000 * row)
+}
