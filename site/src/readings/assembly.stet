@@ -18,14 +18,12 @@ pub fn assemble(sheets: [Sheet]) -> Assembled fails Unreadable {
   extents = extents_of(sheets)
   start = extents.map(it => it.first + it.shift).min() else 0.0
   end = extents.map(it => it.last + it.shift).max() else 0.0
-  sample_count = sample_at(end, start, rate) + 1
+  sample_count = (extents.map(it => it.sample_at(it.last, start, rate)).max() else 0) + 1
   names = station_names(sheets)
   check_size(names.size, sample_count, end - start)
 
   var stations = names.map(name => Station { name, readings: List.filled(sample_count, missed) })
-  for position, sheet in sheets {
-    place(edit stations, sheet, start - extents[position].shift, rate)
-  }
+  for position, sheet in sheets { place(edit stations, sheet, extents[position], start, rate) }
 
   notes = sheets.flat_map(sheet => sheet.notes) + copies_among(stations)
   nominal_hertz = shared_nominal(stations)
@@ -70,8 +68,12 @@ fn Extent.mostly_overlaps(self, other: Extent) -> Bool {
   2.0 * shared > min(@length(), other.length())
 }
 
-fn sample_at(seconds: F64, start: F64, rate: Rate) -> Size {
-  ((seconds - start) * F64(rate)).round().to_int_clamped(0, 1 << 50)
+// A file's earliest row goes to the nearest sample, and the rest are counted from that row. If each
+// were rounded by itself, a clock that's half a sample off would put two rows on one sample.
+fn Extent.sample_at(self, seconds: F64, start: F64, rate: Rate) -> Size {
+  // Whichever way floats have rounded an exact half, it goes up.
+  earliest = ((@first + @shift - start) * F64(rate) + 0.0005).round()
+  (earliest + ((seconds - @first) * F64(rate)).round()).to_int_clamped(0, 1 << 50)
 }
 
 fn shared_rate(sheets: [Sheet]) -> Rate {
@@ -140,16 +142,15 @@ fn check_size(station_count: Size, sample_count: Size, seconds: F64) {
   }
 }
 
-// Each row goes to the nearest sample. Two readings that disagree about a sample are refused, since
-// picking one would be a guess.
-fn place(edit stations: List<Station>, sheet: Sheet, start: F64, rate: Rate) {
+// Two readings that disagree about a sample are refused, since picking one would be a guess.
+fn place(edit stations: List<Station>, sheet: Sheet, extent: Extent, start: F64, rate: Rate) {
   for column in sheet.stations {
     position = stations.find_where(it => is_same_name(it.name, column.name))
       else panic("every column was named")
     edit readings = stations[position].readings
     for row, reading in column.readings {
       if reading == missed { continue }
-      sample = sample_at(sheet.seconds[row], start, rate)
+      sample = extent.sample_at(sheet.seconds[row], start, rate)
       if readings[sample] != missed and readings[sample] != reading {
         fail problem_at(
           sheet.name,
