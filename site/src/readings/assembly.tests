@@ -141,3 +141,9 @@ test "whatever its clock's offset, a file's rows go to samples in turn, from the
   expect recording.stations[1].readings[first..first + 60].map(it => Int(it))
     == List.filled_by(60, row => 49_000_000 + 10_000 * row)
 }
+
+test "a renamed copy is pointed out, though it stops a row sooner" {
+  file = "t,Ayr\n0,50\n0.1,49.9\n0.2,49.8\n"
+  notes = assembled([file + "0.3,49.7\n", file.replace("Ayr", "Bude")]).notes
+  expect notes.size == 1 and notes[0].starts_with("Bude has exactly the same readings as Ayr")
+}
