@@ -147,3 +147,24 @@ test "a renamed copy is pointed out, though it stops a row sooner" {
   notes = assembled([file + "0.3,49.7\n", file.replace("Ayr", "Bude")]).notes
   expect notes.size == 1 and notes[0].starts_with("Bude has exactly the same readings as Ayr")
 }
+
+// Rows `from` until just before `to` of a meter whose every reading differs from the last.
+fn export_of(name: Str, from: Int, to: Int, meter: Int) -> Text {
+  var text = "t,{name}\n"
+  for row in from..to {
+    text.add("{F64(row) / 10.0},50.{(row + meter).zero_pad(3)}\n")
+  }
+
+  text
+}
+
+test "two exports are pointed out just when they're from one meter and overlap" (
+  from: u8,
+  length: u8,
+  is_same_meter: Bool,
+) {
+  to = Int(from) + 2 + Int(length)
+  files = [export_of("Ayr", 100, 200, 0), export_of("Bude", from, to, Int(not is_same_meter))]
+  shared = min(to, 200) - max(Int(from), 100)
+  expect assembled([files[0], files[1]]).notes.size == Int(is_same_meter and shared >= 2)
+}
