@@ -168,13 +168,26 @@ fn place(edit stations: List<Station>, sheet: Sheet, extent: Extent, start: F64,
 fn copies_among(stations: [Station]) -> List<Text> {
   var notes = List<Text>()
   for position, station in stations {
-    original = stations[..position].first_where(it => it.readings == station.readings) else continue
+    original = stations[..position].first_where(it => is_copy(it, station)) else continue
     notes.push(
-      "{station.name} has exactly the same readings as {original.name}. If they're one meter, its jumps will look shared."
+      "{station.name} has exactly the same readings as {original.name}, wherever both have one. If they're one meter, its jumps will look shared."
     )
   }
 
   notes
+}
+
+// They agree at every sample that both have. One sample, or a level stretch, may be chance.
+fn is_copy(a: Station, b: Station) -> Bool {
+  var shared = missed, has_varied = false
+  for sample, reading in a.readings {
+    if reading == missed or b.readings[sample] == missed { continue }
+    if reading != b.readings[sample] { return false }
+    has_varied = has_varied or (shared != missed and shared != reading)
+    shared = reading
+  }
+
+  has_varied
 }
 
 fn shared_nominal(stations: [Station]) -> F64 {

@@ -50,7 +50,7 @@ test "a file that's opened twice is still one station, and a renamed copy is poi
   file = "t,Ayr\n0,50\n0.1,49.9\n"
   expect assembled([file, file]).recording.stations.size == 1
   expect assembled([file, file.replace("Ayr", "Bude")]).notes[0]
-    .starts_with("Bude has exactly the same readings as Ayr.")
+    .starts_with("Bude has exactly the same readings as Ayr, wherever both have one.")
 }
 
 test "readings that can't share a clock or a grid are refused with the reason" {
