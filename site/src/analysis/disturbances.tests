@@ -181,3 +181,19 @@ test "whenever most stations step the same way within 2 s, a grid-wide disturban
   expect moments.all(moment => found.any(it => it.first_sample <= moment <= it.last_sample))
   expect found.all(it => moments.has(it.first_sample))
 }
+
+// After a trip, Ayr and Bude swing for good. The others step in turn at 200 s, `apart` samples
+// apart.
+fn steps_amid_swinging(steppers: Int, apart: Int) -> Recording {
+  record(6, 230, (station, time) => {
+    swing = [30.0, -30.0, 0.0, 0.0, 0.0, 0.0][station] * ringing(time - 20.0, 3.0, 0.0)
+    height = if 2 <= station < 2 + steppers { [80.0, -80.0][station % 2] } else { 0.0 }
+    trip(time - 20.0)
+      + swing
+      + pulse(time, 200.0 + F64((station - 2) * apart) / 10.0, 230.0, height)
+  })
+}
+
+test "a regional jump during a trip's lasting swings is listed once" {
+  expect found_in(steps_amid_swinging(2, 0))[1..] == [(2000, :regional, [2, 3])]
+}
