@@ -197,3 +197,9 @@ fn steps_amid_swinging(steppers: Int, apart: Int) -> Recording {
 test "a regional jump during a trip's lasting swings is listed once" {
   expect found_in(steps_amid_swinging(2, 0))[1..] == [(2000, :regional, [2, 3])]
 }
+
+test "however many stations jump then, together or in turn, no moment is listed twice" {
+  starts = found_in(steps_amid_swinging(each(1..5), each(0..4))).map(it => it.0)
+  expect starts.has(2000)
+  for next in 1..starts.size { expect starts[next - 1] < starts[next] }
+}
