@@ -63,8 +63,10 @@ fn propose(recording: Recording, threshold: Threshold) -> List<Proposal> {
     proposals.push(widest_moment(tally, episode, shared, recording.rate))
   }
 
-  lone = jumps.flat_map(own => lone_jumps(own, proposals, recording.rate))
-  (proposals + lone).sorted_by(proposal => proposal.episode.first)
+  // In the lasting swings of a wider disturbance, several stations may propose the same moment.
+  lone =
+    Map.of(jumps.flat_map(own => lone_jumps(own, proposals, recording.rate)), it => (it.peak, it))
+  (proposals + lone.values()).sorted_by(proposal => proposal.episode.first)
 }
 
 // The samples at which one station is jumping.
