@@ -33,6 +33,16 @@ test "the key reads each station under the pointer, and hiding one leaves the co
   expect tab.count(css(".frequency path.station")) == 4
 }
 
+test "the keyboard can read each station at any sample too" {
+  tab = page_with(trip_file())
+  tab.click("First seconds")
+  for _ in 0..27 { tab.press_in("Chart", "shift+right") }
+
+  tab.press_in("Chart", "shift+left")
+  expect tab.texts(css(".cursor")) == ["12:00:22.6"]
+  expect tab.texts(css(".key small")) == ["49.882", "49.863", "49.821", "49.810", "49.844"]
+}
+
 test "the ready-made views, the buttons and the keys all zoom" {
   tab = page_with(trip_file())
   expect times(tab) == ["0 s", "10 s", "20 s", "30 s", "40 s"]

@@ -1,4 +1,4 @@
-import test_tabs { BrowserTab, css }
+import test_tabs { BrowserTab, css, role, wait }
 import ../fixtures { between_labels, corners, csv_of, page_with, style_percent, trip_file }
 import ../readings/signals { record, ringing, trip }
 
@@ -63,6 +63,17 @@ test "with too few full swings, the period is given and the decay is nowhere to 
   expect tab.count(css(".grades .good")) == 3 and tab.count(css(".grades .poor")) == 0
   expect style_percent(tab, css(".grades i:first-child"), "width").is_near(100.0 * 2.5 / 40.0, 0.01)
   expect not quotes_decay(tab)
+}
+
+test "the keyboard can read each full swing's score too" {
+  tab = page_with(trip_file(damping: 0.2))
+  tab.press_in("Set them swinging", "tab")
+  wait(1s)
+  expect tab.has_text(
+    role(:tooltip),
+    "accounts for 99% of swing 1, 99% of swing 2 and 99% of swing 3.",
+  )
+  expect tab.has_text(role(:tooltip), " {tab.count(css(".grades .faint"))} are lost in the noise.")
 }
 
 test "a swing that's kicked again fits badly, and its decay is nowhere to be seen" {
