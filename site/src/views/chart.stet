@@ -23,7 +23,8 @@ live origin: Int? = origin_for(
   session.recording.rate,
 )
 
-// How far across the chart the pointer is, and the station whose name it's resting on.
+// How far across the chart the pointer is, or the keys have put the cursor, and the station whose
+// name the pointer is resting on.
 var pointer_share: F64? = none
 var spotlit: Int? = none
 live cursor = @pointer_share.map(share => session.span.sample_at(share))
@@ -109,9 +110,18 @@ fn turn_wheel(event: PointerEvent) {
   follow(gestures.wheel(event), event.width)
 }
 
+// A step is a hundredth of the chart, or one sample once that's more.
+fn move_cursor(way: Int) {
+  from = session.span.sample_at(@pointer_share else zoom_anchor())
+  step = max((session.span.width / 100.0).to_int_clamped(), 1)
+  @pointer_share = (session.span.percent(from + way * step) / 100.0).clamp(0.0, 1.0)
+}
+
 fn press_key(event: KeyEvent) {
   if event.ctrl or event.meta or event.alt { return }
   match event.key {
+    "ArrowLeft" if event.shift => move_cursor(-1)
+    "ArrowRight" if event.shift => move_cursor(1)
     "ArrowLeft" => session.pan(-0.1)
     "ArrowRight" => session.pan(0.1)
     "+" | "=" => session.zoom(2.0, zoom_anchor())

@@ -49,7 +49,8 @@ pub view Help(on.close) {
     <h3>"Getting around"</h3>
     <p>
       "Drag the chart to move it. To zoom, double-click, pinch, or hold Ctrl and scroll. "
-      "While the chart has the focus, ← and → move it, and + and − zoom."
+      "While the chart has the focus, ← and → move it, + and − zoom, "
+      "and Shift with ← or → reads each station at a moment."
     </p>
     <shortcuts.Sheet commands={@commands}/>
   </dialog.Dialog>

@@ -2,6 +2,7 @@
 import ../analysis/decay { FullSwing }
 import ../analysis/swings { Mode, Part }
 import ../plot/axes { Scale, Tick }
+import ../wording
 import ./plot_parts { Drawing, StationName, TimeAxis, ValueAxis, hue_of }
 
 const seconds_between_ticks = 5
@@ -11,6 +12,7 @@ pub view FitPicture(mode: Mode, start_seconds: F64) {
   seconds = F64(mode.seen.size) * mode.step_seconds
   reach = 1.1 * ((mode.seen + mode.fitted).map(value => value.abs()).max() else 0.001)
   scale = Scale { low: -reach, high: reach }
+  scores = scores_text(mode.verdict.swings)
 
   <figure>
     <div class="plot">
@@ -20,7 +22,7 @@ pub view FitPicture(mode: Mode, start_seconds: F64) {
         <path class="line model" d={path_through(mode.fitted, scale)}/>
       </Drawing>
     </div>
-    <div class="grades">
+    <div class="grades" tabindex="0" role="img" aria-label={scores} data-tip={scores}>
       for i, swing in mode.verdict.swings key i {
         <i
           class="{swing.grade().name}"
@@ -45,6 +47,17 @@ fn grade_text(swing: FullSwing) -> Text {
     :clear(fit_percent) => "is {fit_percent}% accounted for by the model"
     :lost_in_noise => "is lost in the noise"
   }
+}
+
+fn scores_text(swings: [FullSwing]) -> Text {
+  var clear = List<Text>()
+  for i, swing in swings {
+    if swing is :clear(fit_percent) { clear.push("{fit_percent}% of swing {i + 1}") }
+  }
+
+  lost = swings.size - clear.size
+  rest = if lost == 0 { "" } else { " {lost.with_noun("is", "are")} lost in the noise." }
+  "The model accounts for {wording.list(clear)}.{rest}"
 }
 
 fn path_through(values: [F64], scale: Scale) -> Text {
