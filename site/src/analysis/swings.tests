@@ -154,3 +154,16 @@ test "whatever ripple the readings can show, the only swing is the real one" (fa
   expect mode.period_seconds.to_fixed(2) == "2.50"
   expect mode.verdict.decay()?.damping_permille == 32
 }
+
+// A swing with a damping ratio of 4%, and a burst of 0.3 s, which is too long to be a kick.
+fn with_burst(at: F64, size: F64) -> Recording {
+  record(4, 80, (station, time) => {
+    [40.0, 20.0, -24.0, -36.0][station] * ringing(time - 32.0, 2.5, 0.04)
+      + pulse(time, at, at + 0.3, size * [-800.0, -500.0, -300.0, -200.0][station])
+  })
+}
+
+test "a burst among the swings doesn't pass one that dies too slowly" {
+  expect swings_in(with_burst(55.0, 1.0)).modes
+    .all(it => it.verdict.decay()?.pace() != :fast_enough)
+}
