@@ -167,3 +167,15 @@ test "a burst among the swings doesn't pass one that dies too slowly" {
   expect swings_in(with_burst(55.0, 1.0)).modes
     .all(it => it.verdict.decay()?.pace() != :fast_enough)
 }
+
+test "whatever the burst, a decay that's quoted has no tall swing lost in the noise" (
+  at: u8,
+  size: u8,
+) {
+  set_time_limit(120s)
+  modes = swings_in(with_burst(45.0 + F64(at) / 10.0, F64(size) / 128.0)).modes
+  for mode in modes.filter(it => it.verdict.finding is :quoted(_)) {
+    // Eight swings last 20 s, and the last of them is still 6 mHz high.
+    expect mode.verdict.swings[..8].all(it => it != :lost_in_noise)
+  }
+}
