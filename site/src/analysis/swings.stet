@@ -194,7 +194,8 @@ fn faintest_clear(seen: [F64], fitted: [F64], earlier_noise: F64, threshold: Thr
     earlier_noise
   }
 
-  tallest = seen.map(value => value.abs()).max() else 0.0
+  // The tallest reading may be a burst, which mustn't hide the swings that tell against the model.
+  tallest = fitted.map(value => value.abs()).max() else 0.0
   clear_over_noise * max(noise, max(least_noise_hertz, least_noise_share * tallest))
 }
 
