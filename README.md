@@ -12,6 +12,38 @@ whose pages are experimental, and it has only been tried in Chromium.
     stet prove             # proves the claims
     stet test --scripts    # runs the tests, most of which need Chromium
 
+## Questions for the owner
+
+Each of these can give a wrong or missing answer, and SPEC.md doesn't say what's wanted.
+
+1. **Should a decay come with a margin?** It's judged against 5% as if it were exact. On a grid that
+   also rings by itself at 2 mHz, a true 6% was quoted as anything from 3.4% to 7.2%. A burst of
+   over 0.2 s among the swings can do as much. The alternative is a range, and no verdict if it
+   spans 5%.
+2. **Should a second trip be listed by itself?** One that comes within a minute, or while most
+   stations are still swinging, is part of the disturbance before. After 15 minutes of that, it
+   isn't measured at all. Past the first minute, a note says how long the disturbance ran.
+3. **Should a dip of over 0.2 s count as the fall?** One of 0.3 s at a trip's start gives a lowest
+   point of 49.482 Hz for a fall to 49.700, and a slope of the wrong sign, with no warning. A kick
+   that's missed beside a very steep fall gave −527 mHz/s for −600. A longer or looser limit would
+   pass over some real dips.
+4. **Should the page warn when it can't tell a bad meter from the grid?** The lowest point is wrong,
+   with no warning, if one of only two meters freezes, if two jump within 2 s of each other, or if
+   one creeps off and is back within 10 s. It could say so whenever the stations disagree.
+5. **Should one station's swing be fitted?** One that's seen only there isn't, and at 10 readings a
+   second a fast, wide one during a trip is left out as the meter's own jump. Either could be a
+   plant whose swings die too slowly.
+6. **Should a gap be listed?** A trip whose whole fall is in a gap at every station isn't found, and
+   nor is a spike whose meter missed the reading 2 s before.
+7. **Should files with only times of day follow one another across midnight?** One for 23:00 and one
+   for 00:00 are taken as the two ends of one day, so a trip at midnight is cut in two.
+8. **Should a file be named for its station if it has other columns too?** Two that are headed
+   `time,frequency,kV` are taken for one station, and refused if they disagree.
+9. **Should "only a kick" still be called grid-wide?** With three stations, one meter's step and
+   another's spike within 2 s are a "Grid-wide fall", though it has no figures and says why.
+10. **May the findings' Notes tell of more than kicks and long gaps?** They were to be empty
+    otherwise. They now also have the page's warnings about a start and a disturbance that ran on.
+
 ## Using it
 
 The page opens on a made-up day, from a small simulated grid, and says what was planted in it so
@@ -26,8 +58,10 @@ move it, and double-click, pinch or Ctrl-scroll to zoom. **Measure** lays a rule
     2027-01-09 14:05:09.1,49.961,49.998,50.001
 
 The grid may be at 50 or 60 Hz, with a whole number of readings a second from 5 to 240, up to 24
-stations, 50 million readings and 400 MB. Each row goes to the nearest sample, and columns with the
-same name are one station. Nothing is kept after a reload.
+stations, 50 million readings and 400 MB. A file's earliest row goes to the nearest sample, and the
+rest are counted from it. Columns with the same name in different files are one station. Files with
+only times of day begin on the same day, unless one mostly overlaps another that runs across
+midnight. Nothing is kept after a reload.
 
 ## The rules that it keeps
 
@@ -47,7 +81,8 @@ from a spike isn't a second jump: at least half of the change has to have come s
 - Two meters that each move the same way within 2 s can't be told from a disturbance that's
   spreading, unless one has only come back from a spike of up to 1 s. A spike isn't listed if its
   meter has no reading 2 s before it.
-- The page takes each name to be a meter of its own. If two have identical readings, it warns you.
+- The page takes each name to be a meter of its own. If two agree wherever both have a reading, it
+  warns you, though the findings don't.
 
 **Decay is quoted only when enough full swings fit the model well.** A full swing fits well if the
 model accounts for 85% of it. At least four have to, and they have to be three quarters of the
@@ -59,6 +94,9 @@ swings that stand clear of the noise. A damping ratio under 5% is too slow.
   findings. One that's quoted is judged fast enough exactly when it's 5.0% or more.
 - *Only tested:* the fit and the period that it gives, the formula for a score, and the noise. The
   tests use swings with known periods and decays, and swings that no single decay describes.
+- The noise is what the stations did in the 20 s before. If that's over three times what the model
+  leaves over, it may have been the swing building up, so no more of it counts than 8% of the
+  threshold.
 - When a decay is withheld, the period and the model's curve are still shown, so you can see why.
 
 **Stations whose arrivals fall within one sample of each other are shown as tied.**
@@ -69,6 +107,9 @@ swings that stand clear of the noise. A damping ratio under 5% is too slow.
   names every station within a sample of the earliest and says "(tied)", or else names it alone.
 - *Only tested:* which stations are timed, finding each one's arrival, and that a tied "First
   arrival" names nobody from a later place.
+- A station that's back on its course before any other has left it hasn't been reached yet. A
+  meter's own jump that runs on into the trip, or comes after another station's arrival, is taken
+  for its arrival.
 - Ties can overlap, as at samples 0, 1 and 2. The whole chain then shares a place, and each row
   names only its own ties.
 
@@ -87,9 +128,10 @@ page says that it hadn't been seen to turn. A rise is treated like a fall, upsid
 
 **A kick, or one meter's own jump, is never given as the lowest point.** A kick is up to 0.2 s of
 readings, at two stations or more, that stray from the straight line across them: by at least 5 mHz,
-by more than the meter's noise can, and three times as far as the readings for 0.2 s on either side
-do, other kicks apart. The slope, the lowest point and the recovery pass over it, and the page and
-the findings' Notes say when it was. With no grid-wide jump left, there are no figures.
+by more than the meter's noise or rounding can, and three times as far as the readings for 0.2 s on
+either side do, other kicks apart. The slope, the lowest point, the recovery and the swings pass
+over it, and the page and the findings' Notes say when it was. With no grid-wide jump left, there
+are no figures.
 
 - *Proved:* once a kick has been found, the common frequency has no value in it, so the lowest point
   isn't there. If it begins before the search ends, the notes for the page give its time.
@@ -101,26 +143,31 @@ the findings' Notes say when it was. With no grid-wide jump left, there are no f
   at once can be taken for a kick.
 - If a kick hides the start of a fall, the start is found by following the fall back into the kick.
 - In the first 70 s, a meter's own jump that lasts over 0.2 s is known by a step of 20 mHz in one
-  sample, four times any other station's nearby. One that creeps in can't be told from a swing.
-- A disturbance keeps the label and the time that its kick gave it. If the fall itself goes the
-  other way or begins at another moment, the figures are the fall's, and the note says so. The chart
-  and the ruler still show the kick.
+  sample, four times any other station's nearby.
+- A meter that freezes, creeps off or is cut off from the grid is left out if it stays 20 mHz to one
+  side of most stations for 10 s. That takes three stations, most of which are still moving.
+- A disturbance keeps the label, the time and the arrivals that its kick gave it. If the fall itself
+  goes the other way or begins at another moment, the figures and the swings are the fall's, and the
+  note says so. The chart and the ruler still show the kick.
 
 **A missed reading never counts as seeing a jump or fixes an arrival, and a long gap that may have
-moved the lowest point is warned of.** In the common frequency, a straight line bridges a station's
-gap of up to 0.2 s. For a longer one in the stretch that's searched for the lowest point, the page
-and the Notes name the station and when its first began. They do the same for a gap that kept its
-station out of the common frequency, unless the station was silent throughout.
+moved the lowest point or the recovery is warned of.** In the common frequency, a straight line
+bridges a station's gap of up to 0.2 s. For a longer one in the stretch that's searched for the
+lowest point, or before the recovery is seen, the page and the Notes name the station and when its
+first began. They do the same for a gap that kept its station out of the common frequency, unless
+the station was silent throughout.
 
 - *Proved:* a listed jump has real readings at both ends, and a listed arrival has them at its
   sample and the one before. Bridging changes no real reading and fills in no gap of over 0.2 s.
 - *Proved:* if a station in the common frequency has a longer gap that reaches into the stretch that
-  was searched, the notes for the page and every one of the disturbance's rows in the findings name
-  the station and when that gap or an earlier one began. Each gap that's named is real and that
-  long.
+  was searched, or comes before 90% back has held, the notes for the page and every one of the
+  disturbance's rows in the findings name the station and when that gap or an earlier one began.
+  Each gap that's named is real and that long.
 - *Only tested:* the bridge's values, the warning for a gap that kept its station out, and timing a
-  fall's start again after a kick.
-- If the first arrival is itself in a gap, times count from the first one that could be timed.
+  fall's start.
+- The figures count from the first arrival among the common frequency's stations, which for this is
+  followed across a gap of up to 0.2 s. If one of them missed readings that may hide an earlier
+  arrival than the first that's listed, the page and the Notes name it.
 
 The proofs stop at the values and sentences that are handed to the views, and at the findings' rows.
 No claim covers what's drawn, which study the page picks, the slope and the recovery, or reading and
@@ -133,19 +180,22 @@ indexes, sums and `require` lines that the compiler can't prove are checked as t
 
 - The common frequency is a plain average of the stations, and swings are measured from it. If most
   of the stations are in one region, that region will seem to swing less than it does.
-- Whatever happens in the minute after a grid-wide disturbance is part of it. A second trip then
-  deepens the lowest point, and usually spoils the fit.
+- Whatever happens in the minute after a grid-wide disturbance is part of it, and it goes on until
+  there's been no grid-wide jump for 10 s. A second trip then deepens the lowest point, and usually
+  spoils the fit.
 - A recovery is followed for 15 minutes, or until the next grid-wide disturbance that isn't only a
   kick.
-- Swings are only looked for after a jump, and only from 0.1 to 2 Hz.
+- Swings are only looked for after a jump, and only from 0.1 to 2 Hz. One that's just outside that
+  is shown with the nearest period inside it. A ripple that's faster than half the rate of the
+  readings can pass for a slow swing.
 
 ## The code
 
 In site/src, readings/ makes and reads recordings, analysis/ has the rules and the measurements, and
 plot/ has the charts' geometry. None of those has any state. session.stet and loading.stet hold the
 state, and views/ draws it. The rules are in sighting.stet, decay.stet, periods.stet, ranking.stet,
-fall.stet, kicks.stet and gaps.stet. The claims in disturbances.stet, swings.stet, study.stet,
-wording.stet and exports.stet carry them to what's shown and downloaded.
+fall.stet, kicks.stet, parting.stet and gaps.stet. The claims in disturbances.stet, swings.stet,
+study.stet, wording.stet and exports.stet carry them to what's shown and downloaded.
 
 The page uses Stet's look, data table, gestures, uploads, dialog, menus, shortcuts, tooltips and
 icons. It leaves out extra/zoomable, which magnifies a picture where a chart has to be redrawn along
