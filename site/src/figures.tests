@@ -1,7 +1,6 @@
 // The figures that go into an incident report, as the page shows them and as they're downloaded.
-import csv
 import test_tabs { BrowserTab, css }
-import ./fixtures { csv_of, page_with, point_at_time }
+import ./fixtures { csv_of, figures, findings, page_of, page_with, point_at_time, warnings }
 import ./readings/recording { Recording }
 import ./readings/signals { only_at, pulse, record, sag, swinging_trip }
 
@@ -9,27 +8,6 @@ with test_tabs
 
 const trip_figures: List<Text> = ["−60.0 mHz/s", "49.700 Hz", "35.0 s", "59.0 s"]
 const sag_figures: List<Text> = ["−50.0 mHz/s", "49.600 Hz", "3 min 24 s", "4 min 44 s"]
-
-// Four stations from noon, with the last row at `seconds`.
-fn page_of(seconds: Size, offset: fn(Int, F64) -> F64) -> BrowserTab {
-  recording = record(4, seconds + 1, offset)
-  page_with(csv_of(Recording { ..recording, sample_count: seconds * 10 + 1, start_ms: 43_200_000 }))
-}
-
-fn figures(tab: BrowserTab) -> List<Text> { tab.texts(css(".figure")) }
-
-fn warnings(tab: BrowserTab) -> List<Text> { tab.texts(css("main .warning")) }
-
-// The downloaded findings' first row, under each column's name.
-fn findings(tab: BrowserTab) -> Map<Text, Text> {
-  tab.click("Download")
-  tab.click("Findings for every disturbance")
-  rows = csv.rows(tab.downloads()[0].text(), ',')
-  var cells = Map<Text, Text>()
-  for position, name in rows[0] { cells[name] = rows[1][position] }
-
-  cells
-}
 
 // Those from the slope to the 90% recovery.
 fn measured(row: Map<Text, Text>) -> Text { row.values()[4..11].join(",") }

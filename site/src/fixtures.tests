@@ -1,4 +1,5 @@
 // Files with answers that can be worked out by hand, for the page's tests.
+import csv
 import test_tabs { BrowserTab, css, open_tab, wait }
 import ./readings/recording { Recording }
 import ./readings/signals { only_at, pulse, record, ringing, trip }
@@ -35,6 +36,27 @@ pub fn page_with(text: Str) -> BrowserTab {
   tab = open_tab("/")
   open_file(tab, "noon.csv", text)
   tab
+}
+
+// Four stations from noon, with the last row at `seconds`.
+pub fn page_of(seconds: Size, offset: fn(Int, F64) -> F64) -> BrowserTab {
+  recording = record(4, seconds + 1, offset)
+  page_with(csv_of(Recording { ..recording, sample_count: seconds * 10 + 1, start_ms: 43_200_000 }))
+}
+
+pub fn figures(tab: BrowserTab) -> List<Text> { tab.texts(css(".figure")) }
+
+pub fn warnings(tab: BrowserTab) -> List<Text> { tab.texts(css("main .warning")) }
+
+// The downloaded findings' first row, under each column's name.
+pub fn findings(tab: BrowserTab) -> Map<Text, Text> {
+  tab.click("Download")
+  tab.click("Findings for every disturbance")
+  rows = csv.rows(tab.downloads()[0].text(), ',')
+  var cells = Map<Text, Text>()
+  for position, name in rows[0] { cells[name] = rows[1][position] }
+
+  cells
 }
 
 // The percentage in an element's style, as in "top: 12.5%".
