@@ -1,5 +1,8 @@
+import math { tau }
 import test_tabs { BrowserTab, css, role, wait }
-import ../fixtures { between_labels, corners, csv_of, page_with, style_percent, trip_file }
+import ../fixtures {
+  between_labels, corners, csv_of, findings, page_of, page_with, style_percent, trip_file,
+}
 import ../readings/signals { record, ringing, trip }
 
 with test_tabs
@@ -100,4 +103,47 @@ test "the bars can be set swinging, and stopped" {
   expect tab.count(css(".parts.moving")) == 1
   tab.click("Set them swinging")
   expect tab.count(css(".parts.moving")) == 0
+}
+
+// The swing shrinks at `decay` a second. All through the file the grid also rings by itself, at
+// `share` of the swing's first height.
+fn ringing_grid(decay: F64, share: F64) -> BrowserTab {
+  page_of(150, (station, time) => {
+    height = share + if time < 22.0 { 0.0 } else { (-decay * (time - 22.0)).exp() }
+    trip(time - 20.0)
+      + [40.0, 20.0, -24.0, -36.0][station] * height * (tau * (time - 22.0) / 2.5).sin()
+  })
+}
+
+fn range_in(row: Map<Text, Text>) -> (F64, F64) {
+  ends = ["Damping from (%)", "Damping to (%)"].map(
+    name => row.get(name)?.to_float() else panic("there's a range")
+  )
+  (ends[0], ends[1])
+}
+
+test "a swing on a grid that rings by itself is too close to call, and its range holds the truth" {
+  (decay, share, percent) = each((0.151, 0.08, 6.0), (0.1006, -0.1, 4.0))
+  tab = ringing_grid(decay, share)
+  expect on_card(tab, ".badge") == ["Too close to call"]
+  expect tab.texts(css(".entry .badge")) == ["Swings may die too slowly"]
+  row = findings(tab)
+  (low, high) = range_in(row)
+  expect low <= percent <= high and row.get("Decay") == "Too close to call"
+  expect on_card(tab, ".range") == ["{low.to_fixed(1)}% to {high.to_fixed(1)}%"]
+}
+
+test "a swing on a quiet grid has a narrow range, and its verdict" {
+  (decay, percent, verdict) = each(
+    (0.08, 3.2, "Dies out too slowly"),
+    (0.151, 6.0, "Dies out fast enough"),
+    (0.1006, 4.0, "Dies out too slowly"),
+  )
+
+  tab = ringing_grid(decay, 0.0)
+  expect on_card(tab, ".badge") == [verdict] and tab.count(css(".warning")) == 0
+  row = findings(tab)
+  (low, high) = range_in(row)
+  expect low <= percent <= high <= low + 0.25
+  expect row.get("Decay") == verdict and row.get("Notes") == ""
 }
