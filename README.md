@@ -86,18 +86,41 @@ from a spike isn't a second jump: at least half of the change has to have come s
 
 **Decay is quoted only when enough full swings fit the model well.** A full swing fits well if the
 model accounts for 85% of it. At least four have to, and they have to be three quarters of the
-swings that stand clear of the noise. A damping ratio under 5% is too slow.
+swings that stand clear of the noise.
 
 - *Proved:* the fitted stretch is cut into as many whole periods as it holds, each to the nearest
   value. They don't overlap, and each is scored once, on its own values. A decay is handed to the
-  page exactly when those scores meet the rule, and one that's withheld has no damping ratio in the
-  findings. One that's quoted is judged fast enough exactly when it's 5.0% or more.
+  page exactly when those scores meet the rule, and one that's withheld has no damping ratio, range
+  or verdict in the findings.
 - *Only tested:* the fit and the period that it gives, the formula for a score, and the noise. The
   tests use swings with known periods and decays, and swings that no single decay describes.
 - The noise is what the stations did in the 20 s before. If that's over three times what the model
   leaves over, it may have been the swing building up, so no more of it counts than 8% of the
   threshold.
 - When a decay is withheld, the period and the model's curve are still shown, so you can see why.
+
+**A quoted damping ratio has a range, and one that spans 5% is "Too close to call".** The ends are
+rounded outward to 0.1%. A swing dies out fast enough if the whole range is 5.0% or more, and too
+slowly, or not at all, if the whole of it is under 5.0%. So 4.9% to 5.0% is too close to call. The
+list then says "Swings may die too slowly", unless another swing certainly does.
+
+The range allows for the grid's own ringing. Its height at the swing's period is measured in the
+20 s before, one period at a time. The margin on each side is 1.25 times the most that ringing of
+that height could move the fitted ratio, to first order, by taking from the early swings and adding
+to the late ones. The height is taken as at least that of the ringing that the model leaves over,
+and at most ten times that, since any more was the swing itself as it built up.
+
+- *Proved:* given its range, a decay gets just that verdict, and the findings give the range's ends
+  and say "Too close to call" exactly when it spans 5%. That a range includes its figure is checked
+  on every call.
+- *Only tested:* the margin. Of 2,707 ranges on drawn trips, **98% held the true ratio**, and two
+  swings were put on the wrong side of 5%. The swings were 20 to 60 mHz high, with periods of 1 to
+  5 s and 1 to 9% damping, under 0.5 or 2 mHz rms of random ringing of three kinds. The worst share
+  was 96%, for 2 mHz that hardly dies away. analysis/margin.tests draws more of the same.
+- The range is cautious: at 2 mHz, about half of those swings were too close to call. It's no
+  guarantee, though. It's the same width on both sides, it can miss if steady ringing is over about
+  a seventh of the swing's height, and it doesn't allow for two swings whose periods are too near to
+  be told apart. With no readings before the disturbance, it rests on what's left over alone.
 
 **Stations whose arrivals fall within one sample of each other are shown as tied.**
 

@@ -1,5 +1,6 @@
 // The two files that the page offers: its findings, and the readings round one disturbance.
 import csv
+import ./analysis/decay { Finding }
 import ./analysis/fall { Fall, first_slope }
 import ./analysis/disturbances { Disturbance }
 import ./analysis/ranking { first_stations }
@@ -12,13 +13,29 @@ import ./wording
 const excerpt_lead_seconds = 30
 
 const columns: List<Text> = [
-  "Number", "Time", "Kind", "Seen at", "Initial slope (mHz/s)", "Slope window (s)", "Extreme (Hz)",
-  "Extreme after (s)", "Seen to turn", "Halfway back (s)", "90% back (s)", "First arrival",
-  "Swing period (s)", "Damping ratio (%)", "Decay", "Sides", "Notes",
+  "Number",
+  "Time",
+  "Kind",
+  "Seen at",
+  "Initial slope (mHz/s)",
+  "Slope window (s)",
+  "Extreme (Hz)",
+  "Extreme after (s)",
+  "Seen to turn",
+  "Halfway back (s)",
+  "90% back (s)",
+  "First arrival",
+  "Swing period (s)",
+  "Damping ratio (%)",
+  "Damping from (%)",
+  "Damping to (%)",
+  "Decay",
+  "Sides",
+  "Notes",
 ]
 
 const fall_column_count = 7
-const swing_column_count = 4
+const swing_column_count = 6
 
 pub fn findings_csv(
   recording: Recording,
@@ -52,8 +69,7 @@ fn rows_of(
 
   claim if found is some(it) {
     every i, mode in it.modes() {
-      i < result.size
-        and if mode.verdict.finding is :withheld(_) { is_under(result[i], "Damping ratio (%)", "") }
+      i < result.size and gives_decay(result[i], mode.verdict.finding)
     }
   }
 
@@ -79,6 +95,19 @@ fn rows_of(
 
 spec fn is_under(row: [Text], column: Str, cell: Str) -> Bool {
   any i in 0..min(row.size, columns.size) { columns[i] == column and row[i] == cell }
+}
+
+// A withheld decay has no figure, range or verdict, and a range that spans 5% is never judged.
+spec fn gives_decay(row: [Text], finding: Finding) -> Bool {
+  match finding {
+    :withheld(_) => is_under(row, "Damping ratio (%)", "")
+      and is_under(row, "Damping from (%)", "")
+      and is_under(row, "Damping to (%)", "")
+      and is_under(row, "Decay", "Decay not quoted")
+    :quoted(it) => is_under(row, "Damping from (%)", wording.percent(it.low_permille))
+      and is_under(row, "Damping to (%)", wording.percent(it.high_permille))
+      and is_under(row, "Decay", "Too close to call") == (it.low_permille < 50 <= it.high_permille)
+  }
 }
 
 fn disturbance_cells(recording: Recording, disturbance: Disturbance, onset: Int) -> List<Text> {
@@ -131,10 +160,13 @@ fn seconds_to(recording: Recording, fall: Fall, point: Point?) -> Text {
 }
 
 fn swing_cells(recording: Recording, mode: Mode) -> List<Text> {
+  decay = mode.verdict.decay()
   [
     mode.period_seconds.to_fixed(2),
-    mode.verdict.decay().map(it => wording.damping_percent(it)) else "",
-    wording.pace(mode.verdict.decay()?.pace()),
+    decay.map(it => wording.percent(it.damping_permille)) else "",
+    decay.map(it => wording.percent(it.low_permille)) else "",
+    decay.map(it => wording.percent(it.high_permille)) else "",
+    wording.pace(decay?.pace()),
     wording.sides(recording, mode),
   ]
 }

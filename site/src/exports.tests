@@ -14,7 +14,7 @@ fn findings_of(recording: Recording) -> List<List<Text>> {
 
 test "the findings have a row for each swing, and no figure for a decay that's withheld"
     with test_tabs {
-  (damping, decay) = each((0.0325, "3.2,Dies out too slowly"), (0.2, ",Decay not quoted"))
+  (damping, decay) = each((0.0325, "3.2,3.2,3.3,Dies out too slowly"), (0.2, ",,,Decay not quoted"))
   tab = page_with(trip_file(damping: damping))
   tab.click("Download")
   tab.click("Findings for every disturbance")
@@ -24,7 +24,7 @@ test "the findings have a row for each swing, and no figure for a decay that's w
   expect rows[1]
     == "1,12:00:20.000,Grid-wide fall,4 of 4 stations,-60.0,1.00,49.700,5.0,yes,35.0,59.0,"
       + "Ayr, Bude, Crewe and Deal (tied),2.50,{decay},Ayr and Bude swing against Crewe and Deal.,"
-  expect rows[2] == "2,12:02:10.000,Jump at one station,Crewe only,,,,,,,,,,,,,"
+  expect rows[2] == "2,12:02:10.000,Jump at one station,Crewe only,,,,,,,,,,,,,,,"
 }
 
 test "the first arrival is one station, or all that share first place, and no others" {
@@ -46,10 +46,10 @@ test "each of two swings has a row, with its own period and its own decay or non
       + [10.0, -10.0, 0.0, 0.0][station] * ringing(seconds - 22.0, 1.0, 0.0205)
   }))
 
-  expect rows.map(row => row[12..15].join(",")) == [
-    "Swing period (s),Damping ratio (%),Decay",
-    "4.00,,Decay not quoted",
-    "1.00,2.0,Dies out too slowly",
+  expect rows.map(row => row[12..17].join(",")) == [
+    "Swing period (s),Damping ratio (%),Damping from (%),Damping to (%),Decay",
+    "4.00,,,,Decay not quoted",
+    "1.00,2.0,2.0,2.1,Dies out too slowly",
   ]
 }
 

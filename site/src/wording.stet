@@ -157,11 +157,12 @@ fn own_start(recording: Recording, found: Study) -> Text? {
   "The figures are for the {fall.direction.name} that began at {recording.clock_at(fall.onset)}, and count from then."
 }
 
-pub fn damping_percent(it: Decay) -> Text { (F64(it.damping_permille) / 10.0).to_fixed(1) }
+pub fn percent(permille: Int) -> Text { (F64(permille) / 10.0).to_fixed(1) }
 
 pub table pace(of: Pace?) -> Str {
   some(:fast_enough) => "Dies out fast enough"
   some(:too_slow)    => "Dies out too slowly"
+  some(:too_close)   => "Too close to call"
   some(:growing)     => "Doesn't die out"
   none               => "Decay not quoted"
 }

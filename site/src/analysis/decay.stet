@@ -19,16 +19,35 @@ pub fn FullSwing.grade(self) -> Grade {
 }
 
 // The damping ratio is rounded down, so that a figure shown as 5.0% is never one that's too slow.
-pub data Decay { damping_permille: Int, per_second: F64 }
+// The true one is likely to be in the range, whose ends are rounded outward.
+pub data Decay { damping_permille: Int, low_permille: Int, high_permille: Int, per_second: F64 }
+  where low_permille <= damping_permille <= high_permille
 
-pub type Pace = growing | too_slow | fast_enough
+// The true damping ratio may be `margin` to either side of the fitted one.
+pub fn Decay.around(ratio: F64, margin: F64, per_second: F64) -> Decay {
+  Decay {
+    damping_permille: (ratio * 1000.0).floor().to_int_clamped(),
+    low_permille: ((ratio - margin) * 1000.0).floor().to_int_clamped(),
+    high_permille: ((ratio + margin) * 1000.0).ceil().to_int_clamped(),
+    per_second,
+  }
+}
+
+pub type Pace = growing | too_slow | too_close | fast_enough
 
 pub fn Decay.pace(self) -> Pace {
-  claim (result == :fast_enough) == (@damping_permille >= 50)
-  claim (result == :growing) == (@damping_permille < 0)
+  claim (result == :fast_enough) == (@low_permille >= 50)
+  claim (result == :too_slow) == (@high_permille < 50 and @damping_permille >= 0)
+  claim (result == :growing) == (@high_permille < 50 and @damping_permille < 0)
 
-  if @damping_permille < 0 { return :growing }
-  if @damping_permille < slow_damping_permille { :too_slow } else { :fast_enough }
+  // The harm to rule out: a verdict that some figure in the range would overturn.
+  claim every permille in @low_permille..=@high_permille {
+    result == :too_close or (result == :fast_enough) == (permille >= 50)
+  }
+
+  if @low_permille >= slow_damping_permille { return :fast_enough }
+  if @high_permille >= slow_damping_permille { return :too_close }
+  if @damping_permille < 0 { :growing } else { :too_slow }
 }
 
 pub type Doubt = too_few_swings | poor_fit
@@ -82,7 +101,7 @@ fn finding_for(good: Size, poor: Size, faint: Size) -> Finding {
   swings = List.filled(good, FullSwing.clear(85))
     + List.filled(poor, FullSwing.clear(84))
     + List.filled(faint, FullSwing.lost_in_noise)
-  Verdict(swings, Decay { damping_permille: 80, per_second: 0.2 }).finding
+  Verdict(swings, Decay.around(0.08, 0.0, 0.2)).finding
 }
 
 expect finding_for(0, 0, 0) == :withheld(:too_few_swings)
@@ -91,6 +110,16 @@ expect finding_for(4, 0, 9) is :quoted(_)
 expect finding_for(6, 2, 0) is :quoted(_)
 expect finding_for(8, 3, 0) == :withheld(:poor_fit)
 
-expect Decay { damping_permille: -1, per_second: -0.001 }.pace() == :growing
-expect Decay { damping_permille: 49, per_second: 0.1 }.pace() == :too_slow
-expect Decay { damping_permille: 50, per_second: 0.1 }.pace() == :fast_enough
+fn judged(ratio: F64, margin: F64) -> (Int, Int, Int, Pace) {
+  decay = Decay.around(ratio, margin, 0.1)
+  (decay.low_permille, decay.damping_permille, decay.high_permille, decay.pace())
+}
+
+test judged {
+  -0.0005, 0.0   => (-1, -1, 0, :growing)
+  -0.0005, 0.05  => (-51, -1, 50, :too_close)
+  0.0485, 0.0004 => (48, 48, 49, :too_slow)
+  0.0485, 0.0006 => (47, 48, 50, :too_close)
+  0.0505, 0.0006 => (49, 50, 52, :too_close)
+  0.0505, 0.0004 => (50, 50, 51, :fast_enough)
+}

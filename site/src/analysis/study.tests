@@ -184,6 +184,15 @@ test "a swing that grows out of nothing is quoted as growing" {
   expect found.modes().map(mode => mode.verdict.decay()?.damping_permille) == [some(-5)]
 }
 
+test "a slow swing isn't too close to call because of its own building up" {
+  period = each(5.0, 8.0)
+  found = studies_of(record(4, 400, (station, time) => {
+    [2.0, -2.0, 0.4, -0.4][station] * ringing(time, period, -0.008) + 0.3 * hiss(station, time)
+  }))[0]
+
+  expect found.modes().map(mode => mode.verdict.decay()?.pace()) == [some(:growing)]
+}
+
 test "a swing that's as large as a jump is quoted, however much of it there was before" (
   earlier: u8,
   slow: u8,

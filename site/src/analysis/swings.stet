@@ -3,6 +3,7 @@ import math { tau }
 import ../readings/recording { Recording, microhertz_per_hertz }
 import ./decay { Decay, FullSwing, Verdict }
 import ./kicks { Steadied }
+import ./margin { damping_margin, ringing_among, ringing_height }
 import ./periods { Stretch, are_full_periods, full_periods, one_step, period_of }
 import ./ringdown { FittedWave, Phasor, fit_ringdown }
 import ./separation { Separated, separate }
@@ -119,15 +120,20 @@ fn describe(
   fitted = List.filled_by(separated.signals.count, i => wave.at(blend, F64(i) * step_seconds))
   seen =
     List.filled_by(fitted.size, i => fitted[i] + math.dot(weights, leftovers.map(row => row[i])))
-  noise = noise_before(recording, separated.stations, weights, onset)
+  before = blend_before(recording, separated.stations, weights, onset)
+  noise = if fit_line(before) is some(line) { scatter(before, line) } else { 0.0 }
   (period_seconds, faintest) = (1.0 / wave.hertz, faintest_clear(seen, fitted, noise, threshold))
   stretches = full_periods(seen.size, period_of(period_seconds, step_seconds))
   swings = stretches.map(it => grade_swing(seen[it.from..it.to], fitted[it.from..it.to], faintest))
-  decay = Decay {
-    damping_permille: (wave.damping_ratio() * 1000.0).floor().to_int_clamped(),
-    per_second: wave.decay_per_second,
-  }
 
+  left_over = List.filled_by(seen.size, i => Point { sample: i, hertz: seen[i] - fitted[i] })
+  ringing = ringing_among(
+    ringing_height(before, period_seconds * F64(recording.rate)),
+    ringing_height(left_over, period_seconds / step_seconds),
+  )
+
+  margin = damping_margin(wave, ringing / blend.height(), separated.signals)
+  decay = Decay.around(wave.damping_ratio(), margin, wave.decay_per_second)
   Mode {
     period_seconds,
     parts,
@@ -173,7 +179,7 @@ fn weights_of(parts: [Part]) -> List<F64> {
 }
 
 // The weights add up to nothing, so the common frequency drops out of this by itself.
-fn noise_before(recording: Recording, stations: [Int], weights: [F64], onset: Int) -> F64 {
+fn blend_before(recording: Recording, stations: [Int], weights: [F64], onset: Int) -> List<Point> {
   var points = List<Point>()
   for sample in onset - noise_seconds * recording.rate..onset - recording.rate {
     readings = stations.filter_map(station => recording.stations[station].hertz(sample))
@@ -182,7 +188,7 @@ fn noise_before(recording: Recording, stations: [Int], weights: [F64], onset: In
     }
   }
 
-  if fit_line(points) is some(line) { scatter(points, line) } else { 0.0 }
+  points
 }
 
 fn faintest_clear(seen: [F64], fitted: [F64], earlier_noise: F64, threshold: Threshold) -> F64 {

@@ -168,6 +168,18 @@ test "a burst among the swings doesn't pass one that dies too slowly" {
     .all(it => it.verdict.decay()?.pace() != :fast_enough)
 }
 
+test "with a burst among the swings, or ringing and no readings before them, a range still holds" {
+  steady = record(4, 80, (station, time) => {
+    swing = ringing(time - 32.0, 2.5, 0.04) - 0.05 * ringing(time - 2.0, 2.5, 0.0)
+    [40.0, 20.0, -24.0, -36.0][station] * swing + pulse(time, 0.0, 30.0, F64.nan())
+  })
+
+  decay = swings_in(each(steady, with_burst(35.0, 0.1), with_burst(55.0, 0.2))).modes[0].verdict
+      .decay()
+    else panic("a decay is quoted")
+  expect decay.low_permille <= 40 <= decay.high_permille
+}
+
 test "whatever the burst, a decay that's quoted has no tall swing lost in the noise" (
   at: u8,
   size: u8,

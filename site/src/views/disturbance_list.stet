@@ -85,5 +85,7 @@ view Highlights(found: Study) {
     <span class="badge danger">"A swing grows"</span>
   } else if paces.has(:too_slow) {
     <span class="badge danger">"Swings die too slowly"</span>
+  } else if paces.has(:too_close) {
+    <span class="badge warning">"Swings may die too slowly"</span>
   }
 }

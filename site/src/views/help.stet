@@ -92,5 +92,10 @@ view Methods() {
       "A full swing fits well if the model accounts for {good_fit_percent}% of it. A decay is quoted when at least "
       "{fewest_good_swings} do, and they make up three quarters of the swings that stand clear of the noise."
     </dd>
+    <dt>"Its range"</dt>
+    <dd>
+      "Every grid rings a little by itself. The range beside a damping ratio is how far the ringing from before the disturbance, "
+      "or what the model leaves over, could have moved it. If the range spans 5%, the swing is too close to call."
+    </dd>
   </dl>
 }

@@ -5,6 +5,7 @@
 .mode h3 { margin: 0; font-size: 1.15rem }
 .mode h3 small { margin-inline-start: 0.5rem; color: var(--muted-foreground); font-weight: 400 }
 .mode header strong { margin-inline-start: 0.5rem; font-size: 1.15rem; font-weight: 600 }
+.range { color: var(--muted-foreground) }
 .fit, .shape { display: grid; grid-row: span 2; grid-template-columns: minmax(0, 1fr); grid-template-rows: subgrid }
 .mode p { margin: 0 0 0.4rem; font-size: 0.93rem; overflow-wrap: anywhere }
 

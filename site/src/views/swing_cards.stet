@@ -60,6 +60,8 @@ fn period_text(mode: Mode) -> Text {
   }
 }
 
+fn percent(permille: Int) -> Text { "{wording.percent(permille).replace("-", "−")}%" }
+
 view Card(mode: Mode, start_seconds: F64, is_moving: Bool) {
   <article class="mode">
     <header>
@@ -68,12 +70,14 @@ view Card(mode: Mode, start_seconds: F64, is_moving: Bool) {
         <small>"{(1.0 / mode.period_seconds).to_fixed(2)} Hz"</small>
       </h3>
       if mode.verdict.decay() is some(it) {
-        <strong>"{wording.damping_percent(it).replace("-", "−")}% damping"</strong>
+        <strong>"{percent(it.damping_permille)} damping"</strong>
+        <span class="range">"{percent(it.low_permille)} to {percent(it.high_permille)}"</span>
       }
       pace = mode.verdict.decay()?.pace()
       <span
         class="badge"
         class.success={pace == :fast_enough}
+        class.warning={pace == :too_close}
         class.danger={pace is some(:too_slow | :growing)}
       >
         {wording.pace(pace)}

@@ -12,9 +12,10 @@ fn on_card(tab: BrowserTab, selector: Str) -> List<Text> { tab.texts(css(".mode 
 // Whether any figure for a decay shows anywhere on the page.
 fn quotes_decay(tab: BrowserTab) -> Bool {
   screen = tab.screen()
-  ["% damping", "halves every", "doubles every", "Dies out", "Swings die"].any(
-    it => screen.contains(it)
-  )
+  [
+    "% damping", "halves every", "doubles every", "Dies out", "Swings die", "% to ", "Too close",
+    "Swings may",
+  ].any(it => screen.contains(it))
 }
 
 test "a swing's card has the period, the decay and the sides that it was made with" {
@@ -50,7 +51,8 @@ test "the pictures show the swing's height, and a bar on the right side for each
 
 test "the verdict changes at 5% damping, and again where the swing grows" {
   (damping, badge) = each(
-    (0.0495, "Dies out too slowly"),
+    (0.0485, "Dies out too slowly"),
+    (0.0495, "Too close to call"),
     (0.0505, "Dies out fast enough"),
     (-0.005, "Doesn't die out"),
   )
@@ -146,4 +148,16 @@ test "a swing on a quiet grid has a narrow range, and its verdict" {
   (low, high) = range_in(row)
   expect low <= percent <= high <= low + 0.25
   expect row.get("Decay") == verdict and row.get("Notes") == ""
+}
+
+test "the list only says that swings may die too slowly if none certainly does" {
+  (damping, badge) = each((0.0205, "Swings die too slowly"), (0.0605, "Swings may die too slowly"))
+  tab = page_of(80, (station, time) => {
+    trip(time - 20.0)
+      + [40.0, 40.0, -40.0, -40.0][station] * ringing(time - 22.0, 4.0, 0.0495)
+      + [20.0, -20.0, 0.0, 0.0][station] * ringing(time - 22.0, 1.5, damping)
+  })
+
+  expect on_card(tab, ".badge")[0] == "Too close to call" and tab.count(css(".range")) == 2
+  expect tab.texts(css(".entry .badge")) == [badge]
 }
