@@ -223,3 +223,45 @@ test "a kick and two stations' gaps are all told of, on the page and in the find
   ]
   expect warnings(tab) == notes and findings(tab).get("Notes") == notes.join(" ")
 }
+
+const slope_dip = "A brief dip may have set the slope."
+const lowest_dip = "A brief dip may have set the lowest point and the recovery."
+const slope_kick = "A kick was passed over in the slope's window, so the slope may be off."
+
+fn trip_with_dip(from: F64, through: F64) -> BrowserTab {
+  page_of(
+    150,
+    (station, time) => swinging_trip(station, time) + pulse(time, from, through + 0.1, -100.0),
+  )
+}
+
+test "a dip that's too long for a kick sets the figures, and is warned of" {
+  tab = page_of(
+    150,
+    (station, time) => swinging_trip(station, time) + kick(station, time, 20.1, 20.4),
+  )
+  expect figures(tab)[..2] == ["+308.2 mHz/s", "49.532 Hz"]
+  expect warnings(tab) == [slope_dip, lowest_dip]
+  expect findings(tab).get("Notes") == warnings(tab).join(" ")
+}
+
+test "a brief dip is only held against the figures that it may have set" {
+  (from, slope, lowest, note) = each(
+    (20.1, "+21.8 mHz/s", "49.700 Hz", slope_dip),
+    (25.0, "−60.0 mHz/s", "49.600 Hz", lowest_dip),
+  )
+
+  tab = trip_with_dip(from, from + 0.2)
+  expect figures(tab)[..2] == [slope, lowest]
+  expect warnings(tab) == [note] and findings(tab).get("Notes") == note
+}
+
+test "the warnings about the slope follow its window" {
+  (through, note) = each((21.5, slope_dip), (21.3, slope_kick))
+  tab = trip_with_dip(21.3, through)
+  before = warnings(tab)
+  expect not before.any(it => it.contains("slope"))
+  tab.type("Slope window", "2 s")
+  expect warnings(tab) == before + [note]
+  expect findings(tab).get("Notes") == warnings(tab).join(" ")
+}
