@@ -409,3 +409,45 @@ test "however the readings are rounded, the only kick is a real one" (level: u8,
   first = throw_off(edit recording, kick, 40)
   expect first_study(recording).kicks == [first]
 }
+
+test "a dip of up to 0.5 s leaves the slope and the lowest point alone, or each is warned of" (
+  at: u8,
+  longer: u8,
+  size: KickSize,
+  direction: Direction,
+) {
+  set_time_limit(120s)
+  first = each(180 + Int(at), 195 + Int(at) % 20)
+  end = first + 3 + Int(longer) % 3
+  var recording = trip_in(direction)
+  for edit station in recording.stations {
+    for sample in first..end {
+      station.readings[sample] += i32(if direction == :fall { -1000 * size } else { 1000 * size })
+    }
+  }
+
+  found = first_study(recording)
+  fall = found.fall else panic("there's a fall")
+  slope =
+    first_slope(found.common, fall.onset, 10)?.hertz_per_second(10) else panic("there's a slope")
+  findings = findings_of(recording, found)
+
+  // One that runs on past the slope's window hasn't turned back within it.
+  expect slope.is_near(direction.sign() * 0.060, 0.001)
+    or findings.contains("may have set the slope")
+    or first <= 210 < end
+  is_true = fall.extreme.hertz.is_near(50.0 + direction.sign() * 0.3, 1e-6)
+  expect findings.contains("point and the recovery") == not is_true
+}
+
+test "wherever a kick takes readings from the slope, the findings say that it may be off" (
+  kick: Throw,
+  direction: Direction,
+) {
+  set_time_limit(120s)
+  var recording = trip_in(direction)
+  first = throw_off(edit recording, Throw { ..kick, at: kick.at % 30 }, 19)
+  findings = findings_of(recording, first_study(recording))
+  expect findings.contains("slope may be off")
+    == (first <= 210 and first + Int(kick.length) % 2 >= 200)
+}
