@@ -173,6 +173,15 @@ are no figures.
   goes the other way or begins at another moment, the figures and the swings are the fall's, and the
   note says so. The chart and the ruler still show the kick.
 
+**A figure that a brief dip or a kick may have set is warned of.** If the common frequency turns
+back by the threshold or more within the slope's window, a brief dip may have set the slope. If it
+does so within 0.5 s after the lowest point, one may have set that point and the recovery. If a kick
+was passed over in the slope's window, the slope may be off. The figures stay as they're measured.
+
+- *Only tested:* all of it, on drawn dips and kicks. In a rise, a dip is called a surge.
+- A dip that runs on past the end of the slope's window, or for over 0.5 s after its lowest reading,
+  isn't warned of. Nor is one that comes back by less than the threshold.
+
 **A missed reading never counts as seeing a jump or fixes an arrival, and a long gap that may have
 moved the lowest point or the recovery is warned of.** In the common frequency, a straight line
 bridges a station's gap of up to 0.2 s. For a longer one in the stretch that's searched for the

@@ -84,7 +84,7 @@ fn rows_of(
   var cells = disturbance_cells(recording, disturbance, found?.onset else disturbance.first_sample)
   cells.append(fall_cells(recording, found, slope_samples) else List.filled(fall_column_count, ""))
   cells.push(if found is some(it) { first_arrival(recording, it) } else { "" })
-  notes = if found is some(it) { wording.notes(recording, it).join(" ") } else { "" }
+  notes = if found is some(it) { wording.notes(recording, it, slope_samples).join(" ") } else { "" }
   modes = found?.modes() else []
   if modes.is_empty() {
     return [cells + List.filled(swing_column_count, "") + [notes]]

@@ -9,6 +9,10 @@ with test_tabs
 const trip_figures: List<Text> = ["−60.0 mHz/s", "49.700 Hz", "35.0 s", "59.0 s"]
 const sag_figures: List<Text> = ["−50.0 mHz/s", "49.600 Hz", "3 min 24 s", "4 min 44 s"]
 
+const slope_dip = "A brief dip may have set the slope."
+const lowest_dip = "A brief dip may have set the lowest point and the recovery."
+const slope_kick = "A kick was passed over in the slope's window, so the slope may be off."
+
 // Those from the slope to the 90% recovery.
 fn measured(row: Map<Text, Text>) -> Text { row.values()[4..11].join(",") }
 
@@ -127,13 +131,14 @@ test "a kick at the start of a trip is passed over, and the page and the finding
     150,
     (station, time) => swinging_trip(station, time) + kick(station, time, 20.1, 20.2),
   )
-  note = "A kick at 12:00:20.1 was passed over."
+  notes: List<Text> = ["A kick at 12:00:20.1 was passed over.", slope_kick]
   expect figures(tab) == trip_figures and tab.is_visible("−300 mHz, after 5.0 s")
-  expect warnings(tab) == [note] and tab.texts(css(".entry .size")) == ["−300 mHz"]
+  expect warnings(tab) == notes and tab.texts(css(".entry .size")) == ["−300 mHz"]
   expect tab.texts(css(".mark")) == ["Lowest 49.700 Hz", "Halfway back"]
   expect tab.texts(css(".place")) == ["=1", "=1", "=1", "=1"]
   row = findings(tab)
-  expect measured(row) == "-60.0,1.00,49.700,5.0,yes,35.0,59.0" and row.get("Notes") == note
+  expect measured(row) == "-60.0,1.00,49.700,5.0,yes,35.0,59.0"
+    and row.get("Notes") == notes.join(" ")
 }
 
 test "a kick by itself is listed, but has no figures or size" {
@@ -158,6 +163,7 @@ test "an upward kick keeps its label, but the figures are those of the fall" {
     and tab.texts(css(".entry .size")) == ["−300 mHz"]
   expect warnings(tab) == [
     "A kick at 12:00:20.1 was passed over. The figures are for the fall that began at 12:00:20.0, and count from then.",
+    slope_kick,
   ]
 }
 
@@ -206,6 +212,7 @@ test "a kick that ends just as the fall begins doesn't count toward the slope" {
   expect figures(tab) == trip_figures and tab.is_visible("−300 mHz, after 5.0 s")
   expect warnings(tab) == [
     "A kick at 12:00:20.0 was passed over. The figures are for the fall that began at 12:00:20.0, and count from then.",
+    slope_kick,
   ]
   expect measured(findings(tab)) == "-60.0,1.00,49.700,5.0,yes,35.0,59.0"
 }
@@ -218,15 +225,12 @@ test "a kick and two stations' gaps are all told of, on the page and in the find
 
   notes: List<Text> = [
     "A kick at 12:00:20.1 was passed over.",
+    slope_kick,
     "Ayr has a gap in its readings from 12:01:00.0, which may have moved the lowest point.",
     "Crewe has a gap in its readings from 12:00:40.0, which may have moved the lowest point.",
   ]
   expect warnings(tab) == notes and findings(tab).get("Notes") == notes.join(" ")
 }
-
-const slope_dip = "A brief dip may have set the slope."
-const lowest_dip = "A brief dip may have set the lowest point and the recovery."
-const slope_kick = "A kick was passed over in the slope's window, so the slope may be off."
 
 fn trip_with_dip(from: F64, through: F64) -> BrowserTab {
   page_of(

@@ -87,7 +87,7 @@ pub fn left_out(recording: Recording, it: LeftOut) -> Text {
 }
 
 // What has to be read along with a disturbance's figures, on the page and in the findings.
-pub fn notes(recording: Recording, found: Study) -> List<Text> {
+pub fn notes(recording: Recording, found: Study, slope_samples: Int) -> List<Text> {
   claim every kick in found.kicks {
     result.size >= 1 and result[0].contains(recording.clock_at(kick))
   }
@@ -96,12 +96,8 @@ pub fn notes(recording: Recording, found: Study) -> List<Text> {
     any note in result { tells_of(note, recording, gap) }
   }
 
-  extreme = if (found.fall?.direction else found.disturbance.sighting.direction) == :fall {
-    "lowest"
-  } else {
-    "highest"
-  }
-
+  is_fall = (found.fall?.direction else found.disturbance.sighting.direction) == :fall
+  (extreme, dip) = if is_fall { ("lowest", "dip") } else { ("highest", "surge") }
   var all = List<Text>()
   times = list(found.kicks.map(sample => recording.clock_at(sample)))
   if found.is_only_kick {
@@ -111,6 +107,15 @@ pub fn notes(recording: Recording, found: Study) -> List<Text> {
     all.push("{kicks} passed over.{own_start(recording, found).map(it => " {it}") else ""}")
   } else if own_start(recording, found) is some(note) {
     all.push(note)
+  }
+
+  if found.has_kick_in_slope(slope_samples) {
+    all.push("A kick was passed over in the slope's window, so the slope may be off.")
+  }
+
+  if found.has_dip_in_slope(slope_samples) { all.push("A brief {dip} may have set the slope.") }
+  if found.has_dip_at_extreme(recording.rate) {
+    all.push("A brief {dip} may have set the {extreme} point and the recovery.")
   }
 
   if found.fall is not none and not found.is_fall_timed {

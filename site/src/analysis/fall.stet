@@ -1,7 +1,7 @@
 // The first slope, the lowest point and the recovery of the common frequency. A rise is measured
 // in the same way, upside down.
-import ../readings/recording { Rate }
-import ./sighting { Direction }
+import ../readings/recording { Rate, microhertz_per_hertz }
+import ./sighting { Direction, Threshold }
 import ./trace { Line, Point, Trace, fit_line, mean_hertz, scatter }
 
 // A recovery has to last this long, so that the crest of a swing isn't taken for one.
@@ -211,6 +211,18 @@ fn return_to(common: Trace, level: F64, from: Int, direction: Direction, rate: I
 pub fn first_slope(trace: Trace, onset: Int, samples: Int) -> Line? {
   points = trace.points(onset, onset + samples)
   if points.size * 4 < (samples + 1) * 3 { none } else { fit_line(points) }
+}
+
+// Whether the frequency comes back by the threshold from the farthest that it has gone so far.
+pub fn turns_back(points: [Point], direction: Direction, threshold: Threshold) -> Bool {
+  var farthest = points.first()?.hertz else return false
+  for point in points {
+    if is_beyond(point.hertz, farthest, direction) { farthest = point.hertz }
+    back = (point.hertz - farthest).abs() * microhertz_per_hertz
+    if back.round() >= F64(threshold) { return true }
+  }
+
+  false
 }
 
 // What the analyst's ruler reads between two samples.

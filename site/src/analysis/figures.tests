@@ -451,3 +451,14 @@ test "wherever a kick takes readings from the slope, the findings say that it ma
   expect findings.contains("slope may be off")
     == (first <= 210 and first + Int(kick.length) % 2 >= 200)
 }
+
+test "turning back counts from just the threshold, and until just 0.5 s after the lowest point" {
+  (after, millihertz, is_warned) = each((0.5, 20.0, true), (0.5, 19.999, false), (0.6, 20.0, false))
+  way = each(1.0, -1.0)
+  found = first_study(record(3, 40, (_, time) => {
+    way * (trip(min(time - 20.0, 5.0)) + pulse(time, 25.0 + after, 40.0, millihertz))
+  }))
+
+  expect found.fall?.extreme.sample == 250 and found.has_dip_at_extreme(10) == is_warned
+  expect found.has_dip_in_slope(55) == is_warned
+}

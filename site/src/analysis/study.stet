@@ -2,7 +2,7 @@
 import ../readings/recording { Recording }
 import ./arrivals { Timing, calm_ends_seconds_before, is_between_readings, time_arrivals }
 import ./disturbances { Disturbance, find_disturbances }
-import ./fall { Fall, has_its_extreme, measure_fall }
+import ./fall { Fall, has_its_extreme, measure_fall, turns_back }
 import ./gaps { Gap, are_missed, first_long_gap, longest_short_gap, with_short_gaps_bridged }
 import ./kicks { Kick, Steadied, with_stand_ins_for_short_gaps }
 import ./members { LeftOut, common_of, has_readings, left_out_of, members_of }
@@ -19,6 +19,7 @@ const longest_recovery_seconds = 15 * 60
 // Only this file can make or change one, so its claims hold of whatever is shown or downloaded.
 pub type Study {
   pub readonly disturbance: Disturbance,
+  threshold: Threshold,
   // Times are counted from here, though its fall may have a start of its own. For a
   // grid-wide disturbance it's the sample before the first arrival, and for others the one at which
   // it was noticed.
@@ -33,6 +34,8 @@ pub type Study {
   pub readonly is_fall_timed: Bool = false,
   // The first sample of each kick that was passed over.
   pub readonly kicks: List<Int> = [],
+  // Every sample that the common frequency lost to one.
+  passed_over: List<Int> = [],
   pub readonly is_only_kick: Bool = false,
   // Each station's first long gap that may have moved the lowest point or the recovery.
   pub readonly gaps: List<Gap> = [],
@@ -49,6 +52,23 @@ pub type Study {
   }
 
 pub fn Study.modes(self) -> List<Mode> { @swings?.modes else [] }
+
+// A dip that's too long for a kick is measured as the fall, but it shows by turning back so soon.
+pub fn Study.has_dip_in_slope(self, slope_samples: Int) -> Bool {
+  fall = @fall else return false
+  turns_back(@common.points(fall.onset, fall.onset + slope_samples), fall.direction, @threshold)
+}
+
+pub fn Study.has_dip_at_extreme(self, rate: Int) -> Bool {
+  fall = @fall else return false
+  half_second = @common.points(fall.extreme.sample, fall.extreme.sample + rate / 2)
+  turns_back(half_second, fall.direction, @threshold)
+}
+
+pub fn Study.has_kick_in_slope(self, slope_samples: Int) -> Bool {
+  fall = @fall else return false
+  @passed_over.any(sample => fall.onset <= sample <= fall.onset + slope_samples)
+}
 
 // `threshold` is the one by which the disturbances were found.
 pub fn study(
@@ -91,6 +111,7 @@ pub fn study(
   members = members_of(recording, left_out)
   var result = Study {
     disturbance,
+    threshold,
     onset: disturbance.first_sample,
     members,
     left_out,
@@ -100,7 +121,7 @@ pub fn study(
   if is_grid_wide(disturbance) {
     Start { onset, arrivals, band_hertz } = time_start(recording, disturbance, left_out)
     result = Study { ..result, onset, arrivals, band_hertz }
-    result.measure(recording, threshold)
+    result.measure(recording)
 
     // A fall has a reading, so the common frequency isn't empty and ends where it was asked to.
     prove if result.fall is not none { result.common.end() == min(to, recording.sample_count) }
@@ -257,7 +278,7 @@ fn timing_of(recording: Recording, disturbance: Disturbance, left_out: [LeftOut]
 
 // A kick can sway which way a disturbance seems to go, when it begins and which stations seem
 // sound. So it's found again, as `jump`, in a copy of the readings that has no kicks.
-fn Study.measure(edit self, recording: Recording, threshold: Threshold) {
+fn Study.measure(edit self, recording: Recording) {
   proved require @fall is none and @gaps.is_empty()
   proved require @common.first >= @disturbance.first_sample - 10 * recording.rate
   proved require @common.end() <= max(@common.first, recording.sample_count)
@@ -270,7 +291,7 @@ fn Study.measure(edit self, recording: Recording, threshold: Threshold) {
   (rate, quiet_from) = (recording.rate, @disturbance.quiet_from(recording.rate))
   steady = steadied(recording, @disturbance, @common.end())
   shared = steady.kicks.filter(kick => kick.is_shared())
-  found = find_disturbances(steady.recording, threshold)
+  found = find_disturbances(steady.recording, @threshold)
   position = found.find_where(is_grid_wide) else {
     // Meters' own spikes can line up as a grid-wide jump too.
     @kicks = starts_of(shared, quiet_from)
@@ -281,7 +302,8 @@ fn Study.measure(edit self, recording: Recording, threshold: Threshold) {
 
   (jump, offset) = (found[position], steady.offset)
   @choose_common(steady, jump, found[position + 1..])
-  @common.pass_over(shared.flat_map(kick => kick.samples))
+  @passed_over = shared.flat_map(kick => kick.samples)
+  @common.pass_over(@passed_over)
 
   // A station that's left out may have jumped first, but the common frequency hasn't.
   timing = time_arrivals(

@@ -80,7 +80,9 @@ view Methods() {
     <dt>"Kicks"</dt>
     <dd>
       "A short circuit can throw several meters off their course for an instant. If they're back within 0.2 s, "
-      "those readings are left out of the slope, the lowest point, the recovery and the swings, though the chart and the ruler still show them."
+      "those readings are left out of the slope, the lowest point, the recovery and the swings, though the chart and the ruler still show them. "
+      "A longer dip is measured, with a warning if the frequency turns back by the smallest jump within the slope's window, "
+      "or within 0.5 s after the lowest point."
     </dd>
     <dt>"Swings"</dt>
     <dd>

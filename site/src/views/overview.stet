@@ -83,7 +83,7 @@ pub view Figures(found: Study) {
       "There are no sound readings round its start, so it can't be measured."
     </p>
   }
-  for note in wording.notes(session.recording, found) { <p class="alert warning">{note}</p> }
+  for note in wording.notes(session.recording, found, session.slope_samples) { <p class="alert warning">{note}</p> }
 }
 
 fn since_onset(it: Fall, point: Point) -> Text {
