@@ -2,7 +2,7 @@
 import test_tabs { BrowserTab, css }
 import ./fixtures { csv_of, figures, findings, page_of, page_with, point_at_time, warnings }
 import ./readings/recording { Recording }
-import ./readings/signals { only_at, pulse, record, sag, swinging_trip }
+import ./readings/signals { only_at, pulse, record, sag, swinging_trip, trip }
 
 with test_tabs
 
@@ -245,7 +245,11 @@ test "a dip that's too long for a kick sets the figures, and is warned of" {
     (station, time) => swinging_trip(station, time) + kick(station, time, 20.1, 20.4),
   )
   expect figures(tab)[..2] == ["+308.2 mHz/s", "49.532 Hz"]
-  expect warnings(tab) == [slope_dip, lowest_dip]
+  expect warnings(tab) == [
+    slope_dip,
+    lowest_dip,
+    "Deal and Ayr were 600 mHz apart at the lowest point, at 49.782 Hz and 49.182 Hz, so a bad meter may have set it.",
+  ]
   expect findings(tab).get("Notes") == warnings(tab).join(" ")
 }
 
@@ -268,4 +272,16 @@ test "the warnings about the slope follow its window" {
   tab.type("Slope window", "2 s")
   expect warnings(tab) == before + [note]
   expect findings(tab).get("Notes") == warnings(tab).join(" ")
+}
+
+test "if one of two meters freezes, the page and the findings say how far apart they were" {
+  recording = record(
+    2,
+    150,
+    (station, time) => trip(if station == 1 { min(time - 20.0, 2.0) } else { time - 20.0 }),
+  )
+  tab = page_with(csv_of(recording))
+  note = "Bude and Ayr were 180 mHz apart at the lowest point, at 49.880 Hz and 49.700 Hz, so a bad meter may have set it."
+  expect figures(tab)[1] == "49.790 Hz" and warnings(tab) == [note]
+  expect findings(tab).get("Notes") == note
 }
