@@ -462,3 +462,53 @@ test "turning back counts from just the threshold, and until just 0.5 s after th
   expect found.fall?.extreme.sample == 250 and found.has_dip_at_extreme(10) == is_warned
   expect found.has_dip_in_slope(55) == is_warned
 }
+
+// The bad meters that can't be told from the grid, and so stay in the common frequency.
+type Unsound = one_of_two_freezes | two_jump_together | one_creeps_and_returns
+
+test "whatever bad meter stays in, stations that are over half the depth apart are named" (
+  fault: Unsound,
+  at: u8,
+  size: u8,
+  direction: Direction,
+) {
+  set_time_limit(120s)
+  (from, millihertz) = (21.0 + F64(at % 64) / 10.0, 4.0 * F64(size))
+  recording = record(if fault == :one_of_two_freezes { 2 } else { 4 }, 60, (station, time) => {
+    own = match fault {
+      :one_of_two_freezes => trip(min(time, from) - 20.0)
+      :two_jump_together => trip(time - 20.0) - pulse(time, from, from + 3.0, millihertz)
+      :one_creeps_and_returns =>
+        trip(time - 20.0) - millihertz / 16.0 * max(4.0 - (time - from - 4.0).abs(), 0.0)
+    }
+
+    is_bad = station == 1 or (station == 2 and fault == :two_jump_together)
+    -direction.sign() * if is_bad { own } else { trip(time - 20.0) }
+  })
+
+  found = first_study(recording)
+  fall = found.fall else panic("there's a fall")
+  readings = recording.stations.map(it => Int(it.readings[fall.extreme.sample]))
+  depth = (found.members.sum(it => readings[it]) - 50_000_000 * found.members.size).abs()
+  apart = if found.members.has(1) { (readings[1] - readings[0]).abs() } else { 0 }
+  pair = if readings[1] > readings[0] { "Bude and Ayr" } else { "Ayr and Bude" }
+  findings = findings_of(recording, found)
+  if 2 * apart * found.members.size > depth {
+    expect findings.contains("{pair} were {(F64(apart) / 1000.0).to_fixed(0)} mHz apart")
+  } else {
+    expect not findings.contains("apart")
+  }
+}
+
+test "a meter that was dropped before the lowest point isn't held against it" (
+  at: u8,
+  size: KickSize,
+) {
+  set_time_limit(120s)
+  recording = record(3, 300, (station, time) => {
+    slow_fall(time, 220.0, :fall)
+      + only_at(station, 1, pulse(time, 30.0 + F64(at), 300.0, -F64(size)))
+  }, rate: 5)
+
+  expect not findings_of(recording, first_study(recording)).contains("apart")
+}
