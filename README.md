@@ -182,6 +182,17 @@ was passed over in the slope's window, the slope may be off. The figures stay as
 - A dip that runs on past the end of the slope's window, or for over 0.5 s after its lowest reading,
   isn't warned of. Nor is one that comes back by less than the threshold.
 
+**A lowest point that the stations disagree on is warned of.** If the stations in the common
+frequency are further apart there than half of the fall's depth, the page names the highest and the
+lowest, with their readings and how far apart they were. The figures stay as they're measured.
+
+- *Proved:* given the stations' readings and the depth, two are picked just when any two are that
+  far apart, and they're the highest and the lowest.
+- *Only tested:* which readings those are, and the depth. A station that has been dropped by then
+  doesn't count.
+- Meters that are off by less, or are all off alike, still move the lowest point with no warning. A
+  wide swing on a shallow fall, or a meter that always reads high, can bring one on a sound figure.
+
 **A missed reading never counts as seeing a jump or fixes an arrival, and a long gap that may have
 moved the lowest point or the recovery is warned of.** In the common frequency, a straight line
 bridges a station's gap of up to 0.2 s. For a longer one in the stretch that's searched for the

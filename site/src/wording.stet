@@ -118,6 +118,14 @@ pub fn notes(recording: Recording, found: Study, slope_samples: Int) -> List<Tex
     all.push("A brief {dip} may have set the {extreme} point and the recovery.")
   }
 
+  if found.spread is some(it) {
+    (high, low) = (it.highest.hertz(), it.lowest.hertz())
+    names = list(recording.names([it.highest.station, it.lowest.station]))
+    all.push(
+      "{names} were {(1000.0 * (high - low)).to_fixed(0)} mHz apart at the {extreme} point, at {hertz(high)} and {hertz(low)}, so a bad meter may have set it."
+    )
+  }
+
   if found.fall is not none and not found.is_fall_timed {
     all.push(
       "No arrival could be timed, so the figures count from when it was noticed, which may be late."

@@ -490,7 +490,12 @@ test "whatever bad meter stays in, stations that are over half the depth apart a
   fall = found.fall else panic("there's a fall")
   readings = recording.stations.map(it => Int(it.readings[fall.extreme.sample]))
   depth = (found.members.sum(it => readings[it]) - 50_000_000 * found.members.size).abs()
-  apart = if found.members.has(1) { (readings[1] - readings[0]).abs() } else { 0 }
+  apart = if found.members.has(0) and found.members.has(1) {
+    (readings[1] - readings[0]).abs()
+  } else {
+    0
+  }
+
   pair = if readings[1] > readings[0] { "Bude and Ayr" } else { "Ayr and Bude" }
   findings = findings_of(recording, found)
   if 2 * apart * found.members.size > depth {
@@ -511,4 +516,13 @@ test "a meter that was dropped before the lowest point isn't held against it" (
   }, rate: 5)
 
   expect not findings_of(recording, first_study(recording)).contains("apart")
+}
+
+test "stations that are just half the depth apart aren't warned of" {
+  (off, is_warned) = each((75.0, false), (75.001, true))
+  found = first_study(record(2, 40, (station, time) => {
+    trip(min(time - 20.0, 5.0)) + [off, -off][station]
+  }))
+
+  expect found.fall?.extreme.sample == 250 and (found.spread is not none) == is_warned
 }

@@ -36,6 +36,9 @@ pub fn members_of(recording: Recording, left_out: [LeftOut]) -> List<Int> {
   recording.every_station().filter(station => not left_out.any(it => it.station == station))
 }
 
+// `dropped` has the members that are only in the trace for a time.
+pub data Common { trace: Trace, dropped: List<Watched> }
+
 // A meter that jumps by itself or leaves the others later on is dropped from then on, or it could
 // pass for the lowest point or the recovery. The swings have died down by then, so the average
 // doesn't miss it.
@@ -46,11 +49,11 @@ pub fn common_of(
   from: Int,
   to: Int,
   later: [Disturbance],
-) -> Trace {
-  claim result.covers(recording, from, to)
+) -> Common {
+  claim result.trace.covers(recording, from, to)
 
   var common = common_frequency(recording, members, from, to)
-  var sound: List<Int> = members
+  var sound: List<Int> = members, dropped = List<Watched>()
   watched = members.map(station => Watched {
     station,
     until: own_jump(recording, station, common, later) else common.end(),
@@ -68,10 +71,11 @@ pub fn common_of(
     }
 
     sound.retain(station => station != jumper)
+    dropped.push(Watched { station: jumper, until: dropped_at })
     common.continue_with(common_frequency(recording, sound, dropped_at, to))
   }
 
-  common
+  Common { trace: common, dropped }
 }
 
 // When a station's first jump of its own may have begun. One that's under the threshold, or that

@@ -1,13 +1,15 @@
 // Everything that's measured about one disturbance.
-import ../readings/recording { Recording }
+import ../readings/recording { Recording, microhertz_per_hertz }
 import ./arrivals { Timing, calm_ends_seconds_before, is_between_readings, time_arrivals }
 import ./disturbances { Disturbance, find_disturbances }
 import ./fall { Fall, has_its_extreme, measure_fall, turns_back }
-import ./gaps { Gap, are_missed, first_long_gap, longest_short_gap, with_short_gaps_bridged }
+import ./gaps { Gap, are_missed, bridged, first_long_gap, longest_short_gap, with_short_gaps_bridged }
 import ./kicks { Kick, Steadied, with_stand_ins_for_short_gaps }
 import ./members { LeftOut, common_of, has_readings, left_out_of, members_of }
+import ./parting { Watched }
 import ./ranking { Ranked, is_ranking, rank }
 import ./sighting { Threshold, jump_seconds }
+import ./spread { Reading, Spread, wide_spread }
 import ./swings { Mode, Swings, find_swings }
 import ./trace { Trace, common_frequency }
 
@@ -28,10 +30,14 @@ pub type Study {
   pub readonly members: List<Int>,
   pub readonly left_out: List<LeftOut>,
   pub readonly common: Trace,
+  // The members that it only has for a time, since they go wrong later on.
+  dropped: List<Watched> = [],
   // Only a grid-wide disturbance has a fall and arrivals, and one station's jump has no swings.
   pub readonly fall: Fall? = none,
   // The fall's onset comes from an arrival, and not just from when it was noticed.
   pub readonly is_fall_timed: Bool = false,
+  // The common frequency's stations were too far apart at the lowest point.
+  pub readonly spread: Spread? = none,
   // The first sample of each kick that was passed over.
   pub readonly kicks: List<Int> = [],
   // Every sample that the common frequency lost to one.
@@ -319,8 +325,22 @@ fn Study.measure(edit self, recording: Recording) {
   @fall = measure_fall(@common, onset, through, jump.sighting.direction, rate)
   fall = @fall else return
   @kicks = starts_of(shared, fall.measured_through(@common, rate))
+  @spread = @spread_at_extreme(steady, fall)
   @unseen = @members.filter(station => @may_have_been_first(recording, station))
   @gaps = recording.every_station().filter_map(station => @gap_at(recording, station, jump, offset))
+}
+
+// It goes by just the readings that the lowest point is the average of.
+fn Study.spread_at_extreme(self, steady: Steadied, fall: Fall) -> Spread? {
+  (sample, longest) = (fall.extreme.sample, longest_short_gap(steady.recording.rate))
+  readings = @members
+    .filter(station => not @dropped.any(it => it.station == station and it.until <= sample))
+    .filter_map(station => Reading {
+      station,
+      microhertz: try bridged(steady.recording.stations[station], sample - steady.offset, longest),
+    })
+
+  wide_spread(readings, (fall.change_hertz().abs() * microhertz_per_hertz).round().to_int_clamped())
 }
 
 // The first arrival is the sample after the onset, and one more would still be a tie.
@@ -351,7 +371,9 @@ fn Study.choose_common(edit self, steady: Steadied, jump: Disturbance, later: [D
     .filter(it => not spiked.any(own => own.station == it.station))
   @left_out = (spiked + others.map(it => it.moved(steady.offset))).sorted_by(it => it.station)
   @members = members_of(mended, @left_out)
-  @common = common_of(mended, jump, @members, from, to, later).moved(steady.offset)
+  common = common_of(mended, jump, @members, from, to, later)
+  @common = common.trace.moved(steady.offset)
+  @dropped = common.dropped.map(it => Watched { ..it, until: it.until + steady.offset })
 }
 
 // A member's gap matters if it's in the stretch that was measured. A gap can also be why a station

@@ -76,7 +76,10 @@ view Methods() {
       "and a recovery counts once it has held for 3 s."
     </dd>
     <dt>"Lowest point"</dt>
-    <dd>"The search for it goes on for as long as a new low has come within the last minute."</dd>
+    <dd>
+      "The search for it goes on for as long as a new low has come within the last minute. "
+      "There's a warning if the stations are further apart there than half of the fall's depth."
+    </dd>
     <dt>"Kicks"</dt>
     <dd>
       "A short circuit can throw several meters off their course for an instant. If they're back within 0.2 s, "
