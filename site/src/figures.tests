@@ -145,26 +145,30 @@ test "a kick by itself is listed, but has no figures or size" {
   tab = page_of(150, (station, time) => kick(station, time, 20.1, 20.2))
   note = "This was only a kick, at 12:00:20.1, so there's no slope, lowest point or recovery."
   expect tab.texts(css(".entry strong, .entry small"))
-    == ["Grid-wide fall", "12:00:20 · 4 of 4 stations"]
+    == ["Only a kick", "12:00:20 · 4 of 4 stations"]
   expect tab.count(css(".figure, .mark, .entry .size, line.slope")) == 0 and warnings(tab) == [note]
-  expect tab.has_text(css(".entry"), "only a kick")
+  expect tab.texts(css(".heading h2")) == ["Only a kick at 12:00:20.0"]
+  expect tab.attribute("Go to disturbance 1", "data-tip") == "Only a kick at 12:00:20"
   row = findings(tab)
-  expect measured(row) == ",,,,,," and row.get("Notes") == note
+  expect measured(row) == ",,,,,," and row.get("Notes") == note and row.get("Kind") == "Only a kick"
 }
 
-test "an upward kick keeps its label, but the figures are those of the fall" {
-  tab = page_of(
-    150,
-    (station, time) => swinging_trip(station, time) - kick(station, time, 20.1, 20.2),
-  )
-  expect tab.texts(css(".heading h2")) == ["Grid-wide rise at 12:00:20.0"]
+test "a fall whose kick went up is named for the fall, and has its time and its arrivals" {
+  (from, to) = each((20.0, 20.1), (20.1, 20.2), (12.0, 12.2))
+  tab = page_of(150, (station, time) => swinging_trip(station, time) + pulse(time, from, to, 200.0))
+  expect tab.texts(css(".entry strong, .entry small, .entry .size"))
+    == ["Grid-wide fall", "12:00:20 · 4 of 4 stations", "−300 mHz"]
+  expect tab.texts(css(".heading h2")) == ["Grid-wide fall at 12:00:20.0"]
+  expect tab.has_text(css(".heading"), "4 of 4 stations fell together")
+  expect tab.attribute("Go to disturbance 1", "data-tip") == "Grid-wide fall at 12:00:20"
   expect figures(tab) == trip_figures and tab.texts(css(".figures dt"))[1] == "Lowest point"
   expect tab.texts(css(".mark"))[0] == "Lowest 49.700 Hz"
-    and tab.texts(css(".entry .size")) == ["−300 mHz"]
-  expect warnings(tab) == [
-    "A kick at 12:00:20.1 was passed over. The figures are for the fall that began at 12:00:20.0, and count from then.",
-    slope_kick,
-  ]
+  expect tab.texts(css(".place")) == ["=1", "=1", "=1", "=1"]
+  kicked = "A kick at 12:00:{from.to_fixed(1)} was passed over."
+  expect warnings(tab).join(" ") == if from < 20.0 { kicked } else { "{kicked} {slope_kick}" }
+  row = findings(tab)
+  expect row.values()[1..4] == ["12:00:20.000", "Grid-wide fall", "4 of 4 stations"]
+  expect row.get("First arrival") == "Ayr, Bude, Crewe and Deal (tied)"
 }
 
 test "a kick well before a trip isn't where the figures count from" {
