@@ -168,13 +168,15 @@ test "a kick of any size, either way, before or during a trip, leaves its figure
   found = first_study(recording)
   expect_the_trip(found, direction, recording.rate)
   expect findings_of(recording, found).contains("kick at {recording.clock_at(first)}")
+  expect findings_of(recording, found).contains("Grid-wide {direction.name}")
 }
 
 test "a kick on a steady grid never has a lowest point" (kick: Throw) {
   set_time_limit(120s)
   var recording = record(4, 60, (station, time) => hiss(station, time), rate: each(5, 10, 60))
   _ = throw_off(edit recording, kick, 20)
-  expect first_study(recording).fall is none
+  found = first_study(recording)
+  expect found.fall is none and not findings_of(recording, found).contains("Grid-wide")
 }
 
 type Steepness = Int where 60 <= it <= 300
@@ -525,4 +527,22 @@ test "stations that are just half the depth apart aren't warned of" {
   }))
 
   expect found.fall?.extreme.sample == 250 and (found.spread is not none) == is_warned
+}
+
+test "a trip that's first seen as a kick the other way has the arrivals that it has without one" (
+  kick: Throw,
+  direction: Direction,
+) {
+  set_time_limit(120s)
+  var recording = spreading_trip(-direction.sign())
+  way: Direction = if direction == :fall { :rise } else { :fall }
+  _ = throw_off(
+    edit recording,
+    Throw { ..kick, at: kick.at % 109, crewe: kick.crewe else 100, direction: way },
+    10,
+  )
+  found = first_study(recording)
+  expect found.onset == 200 and found.unseen.is_empty()
+  expect found.arrivals.map(it => (it.arrival.station, Int(it.arrival.sample)))
+    == [(0, 201), (1, 205), (2, 209), (3, 213)]
 }
