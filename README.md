@@ -153,8 +153,8 @@ page says that it hadn't been seen to turn. A rise is treated like a fall, upsid
 readings, at two stations or more, that stray from the straight line across them: by at least 5 mHz,
 by more than the meter's noise or rounding can, and three times as far as the readings for 0.2 s on
 either side do, other kicks apart. The slope, the lowest point, the recovery and the swings pass
-over it, and the page and the findings' Notes say when it was. With no grid-wide jump left, there
-are no figures.
+over it, and the page and the findings' Notes say when it was. With no grid-wide jump left, it's
+named "Only a kick", and there are no figures.
 
 - *Proved:* once a kick has been found, the common frequency has no value in it, so the lowest point
   isn't there. If it begins before the search ends, the notes for the page give its time.
@@ -169,9 +169,19 @@ are no figures.
   sample, four times any other station's nearby.
 - A meter that freezes, creeps off or is cut off from the grid is left out if it stays 20 mHz to one
   side of most stations for 10 s. That takes three stations, most of which are still moving.
-- A disturbance keeps the label, the time and the arrivals that its kick gave it. If the fall itself
-  goes the other way or begins at another moment, the figures and the swings are the fall's, and the
-  note says so. The chart and the ruler still show the kick.
+- The chart and the ruler still show a kick.
+
+**A disturbance is never named against its fall.** If it was first seen as a kick that went the
+other way, its name, time, stations and arrivals are the fall's, from the readings without the kick.
+
+- *Proved:* a disturbance with figures is a "Grid-wide fall" just when they're those of a fall, one
+  is "Only a kick" just when it was found to be, and the findings give that name. One that's renamed
+  has the stations and all the timed arrivals of a jump in the readings without kicks.
+- *Only tested:* finding that it's only a kick, which jump is the fall's, and that the list and the
+  heading agree.
+- If it was first seen going the fall's way, it keeps the time and the arrivals that its kick gave
+  it. If the fall begins at another moment, the figures and the swings count from then, and a note
+  says so. A kick that too few stations saw for it to be grid-wide is still a regional disturbance.
 
 **A figure that a brief dip or a kick may have set is warned of.** If the common frequency turns
 back by the threshold or more within the slope's window, a brief dip may have set the slope. If it

@@ -62,7 +62,14 @@ fn rows_of(
   slope_samples: Int,
 ) -> List<List<Text>> {
   claim result.size >= 1 and every row in result { row.size == columns.size }
-  claim every row in result { is_under(row, "Kind", wording.kind(disturbance.sighting)) }
+  claim every row in result {
+    is_under(
+      row,
+      "Kind",
+      if found is some(it) { wording.title(it) } else { wording.kind(disturbance.sighting) },
+    )
+  }
+
   claim if found is some(it) {
     every row in result { is_under(row, "First arrival", first_arrival(recording, it)) }
   }
@@ -81,7 +88,7 @@ fn rows_of(
     }
   }
 
-  var cells = disturbance_cells(recording, disturbance, found?.onset else disturbance.first_sample)
+  var cells = disturbance_cells(recording, disturbance, found)
   cells.append(fall_cells(recording, found, slope_samples) else List.filled(fall_column_count, ""))
   cells.push(if found is some(it) { first_arrival(recording, it) } else { "" })
   notes = if found is some(it) { wording.notes(recording, it, slope_samples).join(" ") } else { "" }
@@ -110,14 +117,13 @@ spec fn gives_decay(row: [Text], finding: Finding) -> Bool {
   }
 }
 
-fn disturbance_cells(recording: Recording, disturbance: Disturbance, onset: Int) -> List<Text> {
-  sighting = disturbance.sighting
-  [
-    "{disturbance.id + 1}",
-    timestamp(recording, onset),
-    wording.kind(sighting),
-    wording.seen_at(recording, sighting),
-  ]
+fn disturbance_cells(
+  recording: Recording,
+  disturbance: Disturbance,
+  found: read Study?,
+) -> List<Text> {
+  label = wording.Label(recording, disturbance, found)
+  ["{disturbance.id + 1}", timestamp(recording, label.onset), label.title, label.seen_at]
 }
 
 fn fall_cells(recording: Recording, maybe: read Study?, slope_samples: Int) -> List<Text>? {

@@ -10,6 +10,7 @@ import ./plot/series { Outline }
 import ./plot/span { Span }
 import ./readings/made_up_day { Incident }
 import ./readings/recording { Recording, clock }
+import ./wording { Label }
 
 // Where the readings came from. Only a made-up day has `incidents`.
 pub data Source { title: Text, notes: List<Text> = [], incidents: List<Incident> = [] }
@@ -71,10 +72,15 @@ fn study_of(id: Int) -> Study {
   @studies.get(id) else study.study(@recording, @disturbances, id, @threshold)
 }
 
-// When a disturbance began, to the second. Its study knows that better than the search does.
+// The selected disturbance may be studied ahead of its turn.
+pub fn label_of(disturbance: Disturbance) -> Label {
+  if @selected == disturbance.id { return Label(@recording, disturbance, @current) }
+  Label(@recording, disturbance, @studies.get(disturbance.id))
+}
+
+// When a disturbance began, to the second.
 pub fn start_of(disturbance: Disturbance) -> Text {
-  sample = @studies.get(disturbance.id)?.onset else disturbance.first_sample
-  clock(@recording.ms_at(sample), 0)
+  clock(@recording.ms_at(label_of(disturbance).onset), 0)
 }
 
 pub fn open(take from: Source, take readings: Recording) {

@@ -1,5 +1,6 @@
 // How figures and findings are put into words, so that every part of the page says them alike.
 import ./analysis/decay { Decay, Pace, Verdict, fewest_good_swings }
+import ./analysis/disturbances { Disturbance }
 import ./analysis/gaps { Gap }
 import ./analysis/members { LeftOut }
 import ./analysis/sighting { Sighting, jump_seconds }
@@ -54,7 +55,33 @@ pub fn kind(sighting: Sighting) -> Str {
   }
 }
 
-pub fn seen_at(recording: Recording, sighting: Sighting) -> Text {
+// What a disturbance is called once it's been studied.
+pub fn title(found: Study) -> Str {
+  claim (result == "Only a kick") == found.is_only_kick
+  claim if not found.is_only_kick { result == kind(found.sighting) }
+
+  // The harms to rule out: a fall that's called a rise, and grid-wide with too few stations.
+  claim if found.fall is some(fall) and result.starts_with("Grid-wide") {
+    (result == "Grid-wide fall") == (fall.direction == :fall)
+  }
+
+  claim if result.starts_with("Grid-wide") { found.disturbance.sighting.scope == :grid_wide }
+
+  if found.is_only_kick { "Only a kick" } else { kind(found.sighting) }
+}
+
+// How the list and the findings give a disturbance. Its study knows better than the search does.
+pub data Label { onset: Int, title: Text, seen_at: Text }
+
+pub fn Label.new(recording: Recording, disturbance: Disturbance, found: read Study?) -> Label {
+  Label {
+    onset: found?.onset else disturbance.first_sample,
+    title: if found is some(it) { title(it) } else { kind(disturbance.sighting) },
+    seen_at: seen_at(recording, found?.sighting else disturbance.sighting),
+  }
+}
+
+fn seen_at(recording: Recording, sighting: Sighting) -> Text {
   match sighting.scope {
     :grid_wide => "{sighting.along.size} of {sighting.reporting} stations"
     :regional => "{sighting.witnesses().size} of {sighting.reporting} stations"
@@ -96,7 +123,7 @@ pub fn notes(recording: Recording, found: Study, slope_samples: Int) -> List<Tex
     any note in result { tells_of(note, recording, gap) }
   }
 
-  is_fall = (found.fall?.direction else found.disturbance.sighting.direction) == :fall
+  is_fall = found.sighting.direction == :fall
   (extreme, dip) = if is_fall { ("lowest", "dip") } else { ("highest", "surge") }
   var all = List<Text>()
   times = list(found.kicks.map(sample => recording.clock_at(sample)))
@@ -160,12 +187,10 @@ pub spec fn tells_of(text: Str, recording: Recording, gap: Gap) -> Bool {
   text.contains("{name} has a gap in its readings from {began}")
 }
 
-// The heading goes by what the meters gave, so the figures may be of another direction or moment.
+// The heading goes by what the meters gave, so the figures may count from another moment.
 fn own_start(recording: Recording, found: Study) -> Text? {
   fall = try found.fall
-  if fall.onset == found.onset and fall.direction == found.disturbance.sighting.direction {
-    return none
-  }
+  if fall.onset == found.onset { return none }
 
   "The figures are for the {fall.direction.name} that began at {recording.clock_at(fall.onset)}, and count from then."
 }

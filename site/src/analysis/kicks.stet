@@ -26,6 +26,7 @@ pub data Steadied { recording: Recording, offset: Int, kicks: List<Kick> }
 pub fn Steadied.new(recording: Recording, from: Int, to: Int) -> Steadied {
   claim result.offset == max(from, 0)
   claim result.offset + result.recording.sample_count == min(to, recording.sample_count)
+  claim result.keeps_gaps_of(recording)
 
   (offset, longest) = (max(from, 0), longest_kick(recording.rate))
   var excerpt = recording.excerpt(offset, min(to, recording.sample_count))
@@ -47,6 +48,16 @@ pub fn Steadied.new(recording: Recording, from: Int, to: Int) -> Steadied {
   }
 
   Steadied { recording: excerpt, offset, kicks }
+}
+
+// A missed reading gets no stand-in.
+pub spec fn Steadied.keeps_gaps_of(self, whole: Recording) -> Bool {
+  @recording.stations.size == whole.stations.size
+    and every position, station in @recording.stations {
+      every sample, reading in station.readings {
+        reading == 0 or whole.stations[position].microhertz(@offset + sample) is not none
+      }
+    }
 }
 
 // One calm side isn't enough, or the first crest of a fast swing would do. But two kicks close

@@ -73,6 +73,11 @@ pub fn Sighting.new(
   Sighting { sample, direction, along, against, reporting, scope }
 }
 
+// The same, with its sample counted from `samples` earlier.
+pub fn Sighting.moved(self, samples: Size) -> Sighting {
+  Sighting { ..self, sample: @sample + samples }
+}
+
 // Every station that jumped, either way.
 pub fn Sighting.witnesses(self) -> List<Int> {
   claim is_permutation(result, @along + @against)

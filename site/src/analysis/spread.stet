@@ -22,5 +22,9 @@ pub fn wide_spread(readings: [Reading], depth: Int) -> Spread? {
 
   highest = try readings.max_by(it => it.microhertz)
   lowest = try readings.min_by(it => it.microhertz)
-  if 2 * (highest.microhertz - lowest.microhertz) > depth { Spread { highest, lowest } } else { none }
+  if 2 * (highest.microhertz - lowest.microhertz) > depth {
+    Spread { highest, lowest }
+  } else {
+    none
+  }
 }

@@ -3,12 +3,14 @@ import ../readings/recording { Recording, microhertz_per_hertz }
 import ./arrivals { Timing, calm_ends_seconds_before, is_between_readings, time_arrivals }
 import ./disturbances { Disturbance, find_disturbances }
 import ./fall { Fall, has_its_extreme, measure_fall, turns_back }
-import ./gaps { Gap, are_missed, bridged, first_long_gap, longest_short_gap, with_short_gaps_bridged }
+import ./gaps {
+  Gap, are_missed, bridged, first_long_gap, longest_short_gap, with_short_gaps_bridged,
+}
 import ./kicks { Kick, Steadied, with_stand_ins_for_short_gaps }
 import ./members { LeftOut, common_of, has_readings, left_out_of, members_of }
 import ./parting { Watched }
-import ./ranking { Ranked, is_ranking, rank }
-import ./sighting { Threshold, jump_seconds }
+import ./ranking { Arrival, Ranked, is_ranking, rank }
+import ./sighting { Sighting, Threshold, jump_seconds }
 import ./spread { Reading, Spread, wide_spread }
 import ./swings { Mode, Swings, find_swings }
 import ./trace { Trace, common_frequency }
@@ -22,6 +24,8 @@ const longest_recovery_seconds = 15 * 60
 pub type Study {
   pub readonly disturbance: Disturbance,
   threshold: Threshold,
+  // What it's named for. It's the disturbance's own, unless that was a kick against its fall.
+  pub readonly sighting: Sighting,
   // Times are counted from here, though its fall may have a start of its own. For a
   // grid-wide disturbance it's the sample before the first arrival, and for others the one at which
   // it was noticed.
@@ -52,7 +56,11 @@ pub type Study {
   pub readonly swings: Swings? = none,
 }
   claim is_ranking(@arrivals)
-  claim if @fall is some(fall) { has_its_extreme(fall, @common) }
+  claim @sighting.scope == @disturbance.sighting.scope
+  claim if @is_only_kick { @sighting.scope == :grid_wide and @fall is none }
+  claim if @fall is some(fall) {
+    has_its_extreme(fall, @common) and fall.direction == @sighting.direction
+  }
   claim every station in @members {
     every it in @left_out { it.station != station }
   }
@@ -88,13 +96,19 @@ pub fn study(
   claim result.disturbance == chosen
 
   // Every arrival that was timed is ranked, once, and no gap fixes one.
-  claim if chosen.sighting.scope == :grid_wide {
+  claim if chosen.sighting.scope == :grid_wide and not result.is_renamed() {
     lead = chosen.first_sample - lead_seconds * recording.rate
     unsound = left_out_of(recording, chosen, lead, end_of(recording, chosen, later, threshold))
     is_permutation(
       result.arrivals.map(row => row.arrival),
       timing_of(recording, chosen, unsound).arrivals,
     )
+  }
+
+  claim if result.is_renamed() {
+    has_arrivals_past_kicks(result, recording)
+  } else {
+    result.sighting == chosen.sighting
   }
 
   claim every row in result.arrivals { is_between_readings(recording, row.arrival) }
@@ -118,6 +132,7 @@ pub fn study(
   var result = Study {
     disturbance,
     threshold,
+    sighting: disturbance.sighting,
     onset: disturbance.first_sample,
     members,
     left_out,
@@ -125,8 +140,7 @@ pub fn study(
   }
 
   if is_grid_wide(disturbance) {
-    Start { onset, arrivals, band_hertz } = time_start(recording, disturbance, left_out)
-    result = Study { ..result, onset, arrivals, band_hertz }
+    result.start_with(timing_of(recording, disturbance, left_out), disturbance.first_sample)
     result.measure(recording)
 
     // A fall has a reading, so the common frequency isn't empty and ends where it was asked to.
@@ -138,7 +152,30 @@ pub fn study(
       find_swings(recording, result.members, result.fall?.onset else result.onset, threshold)
   }
 
+  prove result.sighting.scope == result.disturbance.sighting.scope
+  prove if result.is_only_kick { result.sighting.scope == :grid_wide and result.fall is none }
+  prove if result.fall is some(fall) { fall.direction == result.sighting.direction }
+  prove if result.fall is some(fall) { has_its_extreme(fall, result.common) }
+  prove is_ranking(result.arrivals)
+  prove every station in result.members {
+    every it in result.left_out { it.station != station }
+  }
+
   result
+}
+
+spec fn Study.is_renamed(self) -> Bool { @sighting.direction != @disturbance.sighting.direction }
+
+// Its stations and its arrivals are those of a jump that's left without the kicks.
+spec fn has_arrivals_past_kicks(found: Study, recording: Recording) -> Bool {
+  steady = steadied(recording, found.disturbance, found.common.end())
+  any jump in find_disturbances(steady.recording, found.threshold) {
+    found.sighting.along == jump.sighting.along
+      and is_permutation(
+        found.arrivals.map(row => row.arrival),
+        timing_past_kicks(steady, jump, found.left_out).arrivals,
+      )
+  }
 }
 
 // The search for the lowest point covers the disturbance, 10 s more, and a minute after the point,
@@ -247,26 +284,15 @@ fn steadied(recording: Recording, disturbance: Disturbance, to: Int) -> Steadied
   )
 }
 
-data Start { onset: Int, arrivals: List<Ranked>, band_hertz: F64 }
-
-fn time_start(recording: Recording, disturbance: Disturbance, left_out: [LeftOut]) -> Start {
-  claim is_ranking(result.arrivals)
-  claim is_permutation(
-    result.arrivals.map(row => row.arrival),
-    timing_of(recording, disturbance, left_out).arrivals,
-  )
-
-  claim every row in result.arrivals {
-    is_between_readings(recording, row.arrival) and result.onset < row.arrival.sample
+fn Study.start_with(edit self, timing: Timing, noticed: Int) {
+  claim is_permutation(@arrivals.map(row => row.arrival), timing.arrivals)
+  claim every row in @arrivals {
+    timing.arrivals.has(row.arrival) and @onset < row.arrival.sample
   }
 
-  timing = timing_of(recording, disturbance, left_out)
-  arrivals = rank(timing.arrivals)
-  Start {
-    onset: (arrivals.first()?.arrival.sample else disturbance.first_sample) - 1,
-    arrivals,
-    band_hertz: timing.band_hertz,
-  }
+  @arrivals = rank(timing.arrivals)
+  @onset = (@arrivals.first()?.arrival.sample else noticed) - 1
+  @band_hertz = timing.band_hertz
 }
 
 // A glitch only spoils an arrival if it comes first. The station nearest a trip often spikes as
@@ -282,13 +308,30 @@ fn timing_of(recording: Recording, disturbance: Disturbance, left_out: [LeftOut]
   time_arrivals(recording, members_of(recording, spoiled), noticed, disturbance.sighting.direction)
 }
 
+fn timing_past_kicks(steady: Steadied, jump: Disturbance, left_out: [LeftOut]) -> Timing {
+  timing = timing_of(steady.recording, jump, left_out.map(it => it.moved(-steady.offset)))
+  arrivals = timing.arrivals.map(it => Arrival { ..it, sample: it.sample + steady.offset })
+  Timing { ..timing, arrivals }
+}
+
 // A kick can sway which way a disturbance seems to go, when it begins and which stations seem
 // sound. So it's found again, as `jump`, in a copy of the readings that has no kicks.
 fn Study.measure(edit self, recording: Recording) {
   proved require @fall is none and @gaps.is_empty()
   proved require @common.first >= @disturbance.first_sample - 10 * recording.rate
   proved require @common.end() <= max(@common.first, recording.sample_count)
-  claim @arrivals == old @arrivals and @disturbance == old @disturbance
+  proved require @sighting == @disturbance.sighting
+    and @sighting.scope == :grid_wide
+    and not @is_only_kick
+  proved require every row in @arrivals { is_between_readings(recording, row.arrival) }
+  claim @disturbance == old @disturbance
+  claim if @is_renamed() {
+    has_arrivals_past_kicks(self, recording)
+  } else {
+    @sighting == old @sighting and @arrivals == old @arrivals
+  }
+
+  claim every row in @arrivals { is_between_readings(recording, row.arrival) }
   claim @common.end() == old @common.end()
   claim is_searched_far_enough(self, recording.rate)
   claim has_every_long_gap(self, recording) and has_no_false_gap(self, recording)
@@ -308,8 +351,18 @@ fn Study.measure(edit self, recording: Recording) {
 
   (jump, offset) = (found[position], steady.offset)
   @choose_common(steady, jump, found[position + 1..])
+  if jump.sighting.direction != @sighting.direction {
+    @sighting = jump.sighting.moved(offset)
+    @start_with(timing_past_kicks(steady, jump, @left_out), offset + jump.first_sample)
+  }
+
   @passed_over = shared.flat_map(kick => kick.samples)
   @common.pass_over(@passed_over)
+  prove every kick in steady.kicks {
+    if kick.stations.size >= 2 {
+      every sample in kick.samples { @passed_over.has(sample) }
+    }
+  }
 
   // A station that's left out may have jumped first, but the common frequency hasn't.
   timing = time_arrivals(

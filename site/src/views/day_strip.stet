@@ -4,7 +4,6 @@ import ../plot/axes { Scale, path_of, time_ticks }
 import ../plot/series { station_series }
 import ../plot/span { Span }
 import ../session
-import ../wording
 import ./plot_parts { Drawing, TimeAxis }
 
 // Pins that are closer than this share of the strip would run together. The list has them all.
@@ -45,7 +44,7 @@ pub view DayStrip() {
           style.left="{@whole.percent(disturbance.first_sample)}%"
           aria-label="Go to disturbance {disturbance.id + 1}"
           aria-pressed={session.selected == disturbance.id}
-          data-tip="{wording.kind(disturbance.sighting)} at {session.start_of(disturbance)}"
+          data-tip="{session.label_of(disturbance).title} at {session.start_of(disturbance)}"
           on.click={session.select(disturbance.id)}
         >
           "{disturbance.id + 1}"

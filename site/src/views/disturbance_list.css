@@ -8,7 +8,7 @@ li { margin: 0; padding-bottom: 2px }
 .entry .pin { grid-row: 1 / 3 }
 .entry strong { font-weight: 600; white-space: nowrap }
 .entry small { grid-area: 2 / 2 / 3 / 4; color: var(--muted-foreground); overflow-wrap: anywhere }
-.size, .only-kick { grid-area: 1 / 3; font-size: 0.85rem; white-space: nowrap }
+.size { grid-area: 1 / 3; font-size: 0.85rem; white-space: nowrap }
 .badge { grid-area: 3 / 2 / 4 / 4; justify-self: start; margin-top: 0.25rem }
 
 @media (width < 62rem) {

@@ -56,18 +56,16 @@ fn choose(disturbance: Disturbance) {
 }
 
 view Entry(disturbance: Disturbance) {
-  sighting = disturbance.sighting
+  label = session.label_of(disturbance)
 
   <button
     class="plain entry"
     aria-current={session.selected == disturbance.id}
     on.click={choose(disturbance)}
   >
-    <span class="pin {sighting.scope.name}">"{disturbance.id + 1}"</span>
-    <strong>{wording.kind(sighting)}</strong>
-    <small>
-      "{session.start_of(disturbance)} · {wording.seen_at(session.recording, sighting)}"
-    </small>
+    <span class="pin {disturbance.sighting.scope.name}">"{disturbance.id + 1}"</span>
+    <strong>{label.title}</strong>
+    <small>"{session.start_of(disturbance)} · {label.seen_at}"</small>
     if session.studies.get(disturbance.id) is some(found) { <Highlights found={found}/> }
   </button>
 }
@@ -75,8 +73,6 @@ view Entry(disturbance: Disturbance) {
 view Highlights(found: Study) {
   if found.fall is some(fall) {
     <span class="size">{wording.change(fall.change_hertz())}</span>
-  } else if found.is_only_kick {
-    <span class="only-kick">"only a kick"</span>
   }
 
   paces = found.modes().filter_map(mode => mode.verdict.decay()?.pace())

@@ -17,10 +17,8 @@ pub view Heading(found: Study) {
 
   <header class="heading">
     <hgroup>
-      <h2>
-        "{wording.kind(found.disturbance.sighting)} at {session.recording.clock_at(found.onset)}"
-      </h2>
-      <p>{wording.explanation(session.recording, found.disturbance.sighting, session.threshold)}</p>
+      <h2>"{wording.title(found)} at {session.recording.clock_at(found.onset)}"</h2>
+      <p>{wording.explanation(session.recording, found.sighting, session.threshold)}</p>
       if session.source is some(source) {
         for incident in source.incidents key incident.sample {
           if (incident.sample - found.onset).abs() <= story_seconds * session.recording.rate {
@@ -83,7 +81,9 @@ pub view Figures(found: Study) {
       "There are no sound readings round its start, so it can't be measured."
     </p>
   }
-  for note in wording.notes(session.recording, found, session.slope_samples) { <p class="alert warning">{note}</p> }
+  for note in wording.notes(session.recording, found, session.slope_samples) {
+    <p class="alert warning">{note}</p>
+  }
 }
 
 fn since_onset(it: Fall, point: Point) -> Text {
