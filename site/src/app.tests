@@ -1,6 +1,6 @@
 import test_tabs { css, open_tab, role, wait }
-import ./fixtures { csv_of, open_file, page_with, style_percent, trip_file }
-import ./readings/signals { hiss, only_at, pulse, record, trip }
+import ./fixtures { csv_of, open_file, page_of, page_with, style_percent, trip_file }
+import ./readings/signals { hiss, only_at, pulse, record, swinging_trip, trip }
 
 with test_tabs
 
@@ -105,6 +105,27 @@ test "noisy readings open with a larger threshold, and a smaller one brings a wa
   expect tab.count(css(".found .alert")) == 0
   tab.type("Smallest jump", "20 mHz in 2 s")
   expect tab.has_text(css(".found .alert"), "some of these may be chance")
+}
+
+test "a trip that's lost in a gap at every station isn't listed, but the gap is told of" {
+  tab = page_of(
+    150,
+    (station, time) => swinging_trip(station, time) + pulse(time, 19.0, 30.1, F64.nan()),
+  )
+  expect tab.texts(css(".found .alert")) == [
+    "There's 1 stretch of over 2 s with no readings at any station, which may hide a disturbance. It began at 12:00:19.0 and lasted 11.1 s.",
+  ]
+  expect not tab.texts(css(".entry strong")).has("Grid-wide fall")
+}
+
+test "a gap at one station, or a short one at all of them, isn't told of beside the list" {
+  (stations, from, to) = each((1, 19.0, 30.1), (4, 100.0, 101.1), (4, 100.0, 102.0))
+  tab = page_of(150, (station, time) => {
+    swinging_trip(station, time)
+      + if station < stations { pulse(time, from, to, F64.nan()) } else { 0.0 }
+  })
+
+  expect tab.count(css(".found .alert")) == 0 and tab.count(css(".entry")) == 1
 }
 
 test "a bad file is refused with the reason, and what was open stays" {
