@@ -128,6 +128,34 @@ test "a gap at one station, or a short one at all of them, isn't told of beside 
   expect tab.count(css(".found .alert")) == 0 and tab.count(css(".entry")) == 1
 }
 
+data Hole { at: u8, samples: u8, is_only_at_ayr: Bool }
+
+test "wherever the gaps are, those of over 2 s at every station are counted, with the longest" (
+  holes: List<Hole>,
+) {
+  set_time_limit(120s)
+  var recording = record(2, 60, (station, _) => F64(station))
+  for hole in holes[..min(holes.size, 6)] {
+    first = 2 * Int(hole.at)
+    for station in 0..if hole.is_only_at_ayr { 1 } else { 2 } {
+      recording.stations[station].readings[first..first + 15 + Int(hole.samples) % 30].fill(0)
+    }
+  }
+
+  // Bude only has a gap where Ayr has one too.
+  marks = recording.stations[1].readings.map(it => if it == 0 { "-" } else { " " }).join("")
+  long = marks.words().list().filter(it => it.size > 20)
+  told = page_with(csv_of(recording)).texts(css(".found .alert")).join(" ")
+  longest = long.max_by(it => it.size) else {
+    expect told == ""
+    return
+  }
+
+  began = recording.clock_at(marks.cut_text(longest).0.size)
+  expect told.contains(" {long.size.with_noun("stretch", "stretches")} of over 2 s")
+  expect told.ends_with("began at {began} and lasted {(F64(longest.size) / 10.0).to_fixed(1)} s.")
+}
+
 test "a bad file is refused with the reason, and what was open stays" {
   tab = page_with(trip_file())
   open_file(tab, "bad.csv", "time,Ayr\n0,50\nsoon,50\n")
