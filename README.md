@@ -222,6 +222,15 @@ the station was silent throughout.
   followed across a gap of up to 0.2 s. If one of them missed readings that may hide an earlier
   arrival than the first that's listed, the page and the Notes name it.
 
+**A stretch of over 2 s in which no station has a reading is told of beside the list.** The page
+says how many there are, and when the longest began and how long it was. They aren't listed as
+disturbances or put in the findings, and a trip whose whole fall is in one still isn't found.
+
+- *Proved:* every such stretch is found, once and whole, and no other is.
+- *Only tested:* the sentence. Of two that are equally long, it gives the earlier.
+- Its length is that of the missed readings, so 21 at 10 a second are 2.1 s. Blank rows at either
+  end of a file count too.
+
 The proofs stop at the values and sentences that are handed to the views, and at the findings' rows.
 No claim covers what's drawn, which study the page picks, the slope and the recovery, or reading and
 writing files. Page tests read those back and compare them with answers worked out by hand, and

@@ -3,6 +3,7 @@ import ./analysis/disturbances { Disturbance, find_disturbances }
 import ./analysis/fall { first_slope }
 import ./analysis/noise { noise_jump, threshold_above }
 import ./analysis/sighting { Threshold }
+import ./analysis/silences { long_silences }
 import ./analysis/study { Study }
 import ./analysis/trace { Line }
 import ./framing { Framing, most_notable }
@@ -22,6 +23,7 @@ pub var outlines = List<Outline>()
 pub live noise_microhertz = noise_jump(@recording)
 pub var threshold: Threshold = 20_000
 pub live disturbances = find_disturbances(@recording, @threshold)
+pub live silences = long_silences(@recording)
 
 pub var current: Study? = none
 pub live selected = @current?.disturbance.id

@@ -4,6 +4,7 @@ import ./analysis/disturbances { Disturbance }
 import ./analysis/gaps { Gap }
 import ./analysis/members { LeftOut }
 import ./analysis/sighting { Sighting, jump_seconds }
+import ./analysis/silences { Silence, short_silence_seconds }
 import ./analysis/study { Study }
 import ./analysis/swings { Mode }
 import ./readings/recording { Recording }
@@ -193,6 +194,19 @@ fn own_start(recording: Recording, found: Study) -> Text? {
   if fall.onset == found.onset { return none }
 
   "The figures are for the {fall.direction.name} that began at {recording.clock_at(fall.onset)}, and count from then."
+}
+
+pub fn silence_note(recording: Recording, silences: [Silence]) -> Text? {
+  longest = try silences.max_by(it => it.samples)
+  (count, which) = if silences.size == 1 {
+    ("There's 1 stretch", "It")
+  } else {
+    ("There are {silences.size.with_commas()} stretches", "The longest")
+  }
+
+  began = recording.clock_at(longest.first_sample)
+  "{count} of over {short_silence_seconds} s with no readings at any station, which may hide a disturbance. "
+    + "{which} began at {began} and lasted {duration(recording.seconds_in(longest.samples))}."
 }
 
 pub fn percent(permille: Int) -> Text { (F64(permille) / 10.0).to_fixed(1) }

@@ -22,6 +22,9 @@ pub view DisturbanceList() {
 
   <aside class="found" aria-label="Disturbances">
     <h2>{session.disturbances.size.with_noun("disturbance", "disturbances")}</h2>
+    if wording.silence_note(session.recording, session.silences) is some(note) {
+      <p class="alert warning">{note}</p>
+    }
     <ol id="entries">
       for disturbance in session.disturbances row_height 64 {
         <li><Entry disturbance={disturbance}/></li>
