@@ -33,3 +33,92 @@ test "if two bad meters have the sound ones left out, the notes say so" {
 
   expect notes_of(tab).contains("leaves out Ayr, which hardly moved; and Deal, which hardly moved.")
 }
+
+// The page's warnings about the selected disturbance, wherever they are. One that's only a phrase
+// beside a figure is cut down to the words that the notes have to share.
+fn shown(tab: BrowserTab) -> List<Text> {
+  sentences = tab.texts(css("main .warning:not(.badge), main .left-out, main .footnote"))
+    .map(it => it.replace("So far. ", ""))
+  screen = tab.screen()
+  phrases: List<Text> = [
+    "too few readings remain",
+    "readings are missing",
+    "out of the fit",
+    "There aren't enough unbroken readings",
+    "too poor to quote a decay",
+    "may be chance",
+    "exactly the same readings",
+    "nothing bears it out",
+    "may be the meter",
+  ]
+
+  sentences + phrases.filter(it => screen.contains(it))
+}
+
+type Trouble =
+  | spike
+  | frozen
+  | copied
+  | gap
+  | blank_start
+  | blank_before
+  | blank_slope
+  | blank_swings
+  | kick
+  | dip
+  | chained_ties
+  | second_shock
+  | cut_short
+  | noise
+  | alone
+  | unwitnessed
+
+fn troubled(station: Int, time: F64, troubles: [Trouble]) -> F64 {
+  source = if troubles.has(:copied) and station == 1 { 0 } else { station }
+  late = if troubles.has(:chained_ties) { 0.1 * F64(source) } else { 0.0 }
+  sound = swinging_trip(source, time - late) + F64(source)
+  sound + troubles.sum(trouble => match trouble {
+    :spike => only_at(station, 2, pulse(time, 40.0, 41.1, -900.0))
+    :frozen => only_at(station, 3, -sound)
+    :gap => only_at(station, 2, pulse(time, 30.0, 35.0, F64.nan()))
+    :blank_start => pulse(time, 20.1, 20.5, F64.nan())
+    :blank_before => pulse(time, 19.0, 20.9, F64.nan())
+    :blank_slope => pulse(time, 20.6, 21.0, F64.nan())
+    :blank_swings => pulse(time, 23.0, 24.0, F64.nan())
+    :kick => pulse(time, 20.6, 20.8, 200.0)
+    :dip => pulse(time, 25.0, 25.3, -100.0)
+    :second_shock => [40.0, 20.0, -24.0, -36.0][source] * ringing(time - 38.0, 2.5, 0.03)
+    :cut_short => pulse(time, 24.0, 100.0, F64.nan())
+    :noise => 3.0 * hiss(source, time)
+    :alone => if station == 0 { 0.0 } else { -sound }
+    :unwitnessed => if station == 0 { 0.0 } else { F64.nan() }
+    :copied | :chained_ties => 0.0
+  })
+}
+
+fn expect_all_noted(troubles: [Trouble]) -> Int {
+  tab = page_of(70, (station, time) => troubled(station, time, troubles))
+  tab.type("Smallest jump", "20 mHz in 2 s")
+  if tab.count(css(".entry")) == 0 { return 0 }
+  while not tab.is_disabled("Previous disturbance") { tab.click("Previous disturbance") }
+  (warned, notes) = (shown(tab), notes_of(tab))
+  expect warned.filter(it => not notes.contains(it)) == []
+  warned.size
+}
+
+test "each trouble brings a warning, and every warning on the page is in the notes" {
+  set_time_limit(120s)
+  expect expect_all_noted([Trouble.all[each(0..Trouble.all.size)]]) > 0
+}
+
+// A copy that didn't see the disturbance has no place in its notes.
+type OtherTrouble = Trouble where it != :copied
+
+test "whatever troubles come together, every warning on the page is in the notes" (
+  first: OtherTrouble,
+  second: OtherTrouble,
+  third: OtherTrouble,
+) {
+  set_time_limit(300s)
+  _ = expect_all_noted([first, second, third])
+}
