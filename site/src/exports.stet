@@ -8,6 +8,7 @@ import ./analysis/study { Study }
 import ./analysis/swings { Mode }
 import ./analysis/trace { Point }
 import ./readings/recording { Recording, clock }
+import ./warnings
 import ./wording
 
 const excerpt_lead_seconds = 30
@@ -84,14 +85,19 @@ fn rows_of(
     every row in result {
       columns.last() == "Notes"
         and row.last() is some(cell)
-        and every gap in it.gaps { wording.tells_of(cell, recording, gap) }
+        and every gap in it.gaps { warnings.tells_of(cell, recording, gap) }
     }
   }
 
   var cells = disturbance_cells(recording, disturbance, found)
   cells.append(fall_cells(recording, found, slope_samples) else List.filled(fall_column_count, ""))
   cells.push(if found is some(it) { first_arrival(recording, it) } else { "" })
-  notes = if found is some(it) { wording.notes(recording, it, slope_samples).join(" ") } else { "" }
+  notes = if found is some(it) {
+    warnings.notes(recording, it, slope_samples).join(" ")
+  } else {
+    ""
+  }
+
   modes = found?.modes() else []
   if modes.is_empty() {
     return [cells + List.filled(swing_column_count, "") + [notes]]

@@ -1,6 +1,6 @@
 // Whatever the page warns of about a disturbance has to be in its findings' Notes too.
 import test_tabs { BrowserTab, css }
-import ./fixtures { csv_of, findings, page_of, page_with, warnings }
+import ./fixtures { csv_of, findings, page_of }
 import ./readings/signals { hiss, only_at, pulse, record, ringing, swinging_trip, trip }
 
 with test_tabs

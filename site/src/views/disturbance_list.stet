@@ -5,6 +5,7 @@ import ../analysis/noise { thresholds }
 import ../analysis/sighting { jump_seconds }
 import ../analysis/study { Study }
 import ../session
+import ../warnings
 import ../wording
 
 // A list that's no longer than this hardly scrolls, and is left where it is.
@@ -22,7 +23,7 @@ pub view DisturbanceList() {
 
   <aside class="found" aria-label="Disturbances">
     <h2>{session.disturbances.size.with_noun("disturbance", "disturbances")}</h2>
-    if wording.silence_note(session.recording, session.silences) is some(note) {
+    if warnings.silence_note(session.recording, session.silences) is some(note) {
       <p class="alert warning">{note}</p>
     }
     <ol id="entries">

@@ -5,6 +5,7 @@ import ../analysis/sighting { jump_seconds }
 import ../analysis/study { Study }
 import ../analysis/trace { Point }
 import ../session
+import ../warnings
 import ../wording
 
 const slope_windows_ms: List<Int> = [500, 1000, 2000]
@@ -81,7 +82,7 @@ pub view Figures(found: Study) {
       "There are no sound readings round its start, so it can't be measured."
     </p>
   }
-  for note in wording.notes(session.recording, found, session.slope_samples) {
+  for note in warnings.notes(session.recording, found, session.slope_samples) {
     <p class="alert warning">{note}</p>
   }
 }
@@ -134,7 +135,7 @@ view Recovery(it: Fall, end: Int, label: Str, reached: Point?) {
 
 pub view LeftOutNote(found: Study) {
   if not found.left_out.is_empty() {
-    reasons = found.left_out.map(it => wording.left_out(session.recording, it))
+    reasons = found.left_out.map(it => warnings.left_out(session.recording, it))
     <p class="left-out">"The common frequency leaves out {reasons.join("; and ")}."</p>
   }
 }
