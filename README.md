@@ -82,7 +82,7 @@ from a spike isn't a second jump: at least half of the change has to have come s
   spreading, unless one has only come back from a spike of up to 1 s. A spike isn't listed if its
   meter has no reading 2 s before it.
 - The page takes each name to be a meter of its own. If two agree wherever both have a reading, it
-  warns you, though the findings don't.
+  warns you.
 
 **Decay is quoted only when enough full swings fit the model well.** A full swing fits well if the
 model accounts for 85% of it. At least four have to, and they have to be three quarters of the
@@ -111,7 +111,7 @@ to the late ones. The height is taken as at least that of the ringing that the m
 and at most ten times that, since any more was the swing itself as it built up.
 
 - *Proved:* given its range, a decay gets just that verdict, and the findings give the range's ends
-  and say "Too close to call" exactly when it spans 5%. That a range includes its figure is checked
+  and that verdict, which is "Too close to call" if it spans 5%. That a range includes its figure is checked
   on every call.
 - *Only tested:* the margin. Of 2,707 ranges on drawn trips, **98% held the true ratio**, and two
   swings were put on the wrong side of 5%. The swings were 20 to 60 mHz high, with periods of 1 to
@@ -231,6 +231,17 @@ disturbances or put in the findings, and a trip whose whole fall is in one still
 - Its length is that of the missed readings, so 21 at 10 a second are 2.1 s. Blank rows at either
   end of a file count too.
 
+**Whatever the page warns of about a disturbance, its findings' Notes say too.** Besides the alerts
+under the figures, that's an unknown slope, a fall that hadn't turned, the stations left out of the
+common frequency or the fit, a period that's only rough, the footnotes to the arrivals, the doubts
+about one station's jump, and a threshold that's under the noise. It's also any two stations that
+may be one meter, if each jumped or has an arrival. A swing's verdict has its own column.
+
+- *Proved:* each of a disturbance's rows has the alerts under its figures, and the sentences about
+  the stations left out, the fit and the arrivals.
+- *Only tested:* the rest, and that the views have no others. A page test draws troubles of sixteen
+  kinds and looks in the Notes for each warning that shows.
+
 The proofs stop at the values and sentences that are handed to the views, and at the findings' rows.
 No claim covers what's drawn, which study the page picks, the slope and the recovery, or reading and
 writing files. Page tests read those back and compare them with answers worked out by hand, and
@@ -256,8 +267,10 @@ indexes, sums and `require` lines that the compiler can't prove are checked as t
 In site/src, readings/ makes and reads recordings, analysis/ has the rules and the measurements, and
 plot/ has the charts' geometry. None of those has any state. session.stet and loading.stet hold the
 state, and views/ draws it. The rules are in sighting.stet, decay.stet, periods.stet, ranking.stet,
-fall.stet, kicks.stet, parting.stet and gaps.stet. The claims in disturbances.stet, swings.stet,
-study.stet, wording.stet and exports.stet carry them to what's shown and downloaded.
+margin.stet, fall.stet, kicks.stet, parting.stet, spread.stet, gaps.stet and silences.stet. The
+claims in disturbances.stet, swings.stet, study.stet, wording.stet, warnings.stet and exports.stet
+carry them to what's shown and downloaded. A new warning goes in warnings.stet, and in its
+`every_warning`, so that the findings have it.
 
 The page uses Stet's look, data table, gestures, uploads, dialog, menus, shortcuts, tooltips and
 icons. It leaves out extra/zoomable, which magnifies a picture where a chart has to be redrawn along

@@ -4,11 +4,12 @@ import ./analysis/decay { Finding }
 import ./analysis/fall { Fall, first_slope }
 import ./analysis/disturbances { Disturbance }
 import ./analysis/ranking { first_stations }
+import ./analysis/sighting { Threshold }
 import ./analysis/study { Study }
 import ./analysis/swings { Mode }
 import ./analysis/trace { Point }
 import ./readings/recording { Recording, clock }
-import ./warnings
+import ./warnings { Context, every_warning }
 import ./wording
 
 const excerpt_lead_seconds = 30
@@ -42,12 +43,14 @@ pub fn findings_csv(
   recording: Recording,
   disturbances: [Disturbance],
   studies: Map<Int, Study>,
+  threshold: Threshold,
   slope_samples: Int,
 ) -> Text {
+  context = Context(recording, threshold, slope_samples)
   var out = csv.Writer.for_people(',')
   out.write_row(columns)
   for disturbance in disturbances {
-    for row in rows_of(recording, disturbance, studies.get(disturbance.id), slope_samples) {
+    for row in rows_of(recording, disturbance, studies.get(disturbance.id), context) {
       out.write_row(row)
     }
   }
@@ -60,7 +63,7 @@ fn rows_of(
   recording: Recording,
   disturbance: Disturbance,
   found: read Study?,
-  slope_samples: Int,
+  context: Context,
 ) -> List<List<Text>> {
   claim result.size >= 1 and every row in result { row.size == columns.size }
   claim every row in result {
@@ -89,15 +92,19 @@ fn rows_of(
     }
   }
 
-  var cells = disturbance_cells(recording, disturbance, found)
-  cells.append(fall_cells(recording, found, slope_samples) else List.filled(fall_column_count, ""))
-  cells.push(if found is some(it) { first_arrival(recording, it) } else { "" })
-  notes = if found is some(it) {
-    warnings.notes(recording, it, slope_samples).join(" ")
-  } else {
-    ""
+  claim every row in result {
+    row.last() is some(cell)
+      and every warning in every_warning(recording, disturbance, found, context) {
+        cell.contains(warning)
+      }
   }
 
+  var cells = disturbance_cells(recording, disturbance, found)
+  cells.append(
+    fall_cells(recording, found, context.slope_samples) else List.filled(fall_column_count, "")
+  )
+  cells.push(if found is some(it) { first_arrival(recording, it) } else { "" })
+  notes = notes_cell(recording, disturbance, found, context)
   modes = found?.modes() else []
   if modes.is_empty() {
     return [cells + List.filled(swing_column_count, "") + [notes]]
@@ -119,7 +126,10 @@ spec fn gives_decay(row: [Text], finding: Finding) -> Bool {
       and is_under(row, "Decay", "Decay not quoted")
     :quoted(it) => is_under(row, "Damping from (%)", wording.percent(it.low_permille))
       and is_under(row, "Damping to (%)", wording.percent(it.high_permille))
-      and is_under(row, "Decay", "Too close to call") == (it.low_permille < 50 <= it.high_permille)
+      and is_under(row, "Decay", wording.pace(it.pace()))
+      and if it.low_permille < 50 <= it.high_permille {
+        is_under(row, "Decay", "Too close to call")
+      }
   }
 }
 
@@ -128,11 +138,17 @@ fn disturbance_cells(
   disturbance: Disturbance,
   found: read Study?,
 ) -> List<Text> {
+  claim result.size == 4
+    and result[2]
+      == if found is some(it) { wording.title(it) } else { wording.kind(disturbance.sighting) }
+
   label = wording.Label(recording, disturbance, found)
   ["{disturbance.id + 1}", timestamp(recording, label.onset), label.title, label.seen_at]
 }
 
 fn fall_cells(recording: Recording, maybe: read Study?, slope_samples: Int) -> List<Text>? {
+  claim if result is some(cells) { cells.size == fall_column_count }
+
   found = try maybe
   it = try found.fall
   slope = first_slope(found.common, it.onset, slope_samples)?.hertz_per_second(recording.rate)
@@ -181,6 +197,23 @@ fn swing_cells(recording: Recording, mode: Mode) -> List<Text> {
     wording.pace(decay?.pace()),
     wording.sides(recording, mode),
   ]
+}
+
+fn notes_cell(
+  recording: Recording,
+  disturbance: Disturbance,
+  found: read Study?,
+  context: Context,
+) -> Text {
+  claim every warning in every_warning(recording, disturbance, found, context) {
+    result.contains(warning)
+  }
+
+  claim if found is some(it) {
+    every gap in it.gaps { warnings.tells_of(result, recording, gap) }
+  }
+
+  every_warning(recording, disturbance, found, context).join(" ")
 }
 
 // The page can open this again, so it's also an example of the format.

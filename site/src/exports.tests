@@ -9,7 +9,7 @@ import ./readings/signals { record, ringing, trip }
 fn findings_of(recording: Recording) -> List<List<Text>> {
   found = find_disturbances(recording, 20_000)
   studies = Map.of(found, it => (it.id, study(recording, found, it.id, 20_000)))
-  csv.rows(findings_csv(recording, found, studies, 10), ',')
+  csv.rows(findings_csv(recording, found, studies, 20_000, 10), ',')
 }
 
 test "the findings have a row for each swing, and no figure for a decay that's withheld"
@@ -24,7 +24,10 @@ test "the findings have a row for each swing, and no figure for a decay that's w
   expect rows[1]
     == "1,12:00:20.000,Grid-wide fall,4 of 4 stations,-60.0,1.00,49.700,5.0,yes,35.0,59.0,"
       + "Ayr, Bude, Crewe and Deal (tied),2.50,{decay},Ayr and Bude swing against Crewe and Deal.,"
-  expect rows[2] == "2,12:02:10.000,Jump at one station,Crewe only,,,,,,,,,,,,,,,"
+  expect rows[2]
+    == "2,12:02:10.000,Jump at one station,Crewe only,,,,,,,,,,,,,,,"
+      + "Only Crewe moved by 20 mHz or more in 2 s. It may be the meter or something close by, so it isn't called grid-wide. "
+      + "The common frequency leaves out Crewe, to show what the rest did."
 }
 
 test "the first arrival is one station, or all that share first place, and no others" {

@@ -109,7 +109,7 @@ test "a long gap in the search is warned of, on the page and in the findings" {
   tab = trip_with_ayr_blank(23.0, 28.0)
   note = "Ayr has a gap in its readings from 12:00:23.0, which may have moved the lowest point."
   expect warnings(tab) == [note] and figures(tab).size == 4
-  expect findings(tab).get("Notes") == note
+  expect findings(tab).get("Notes") == "{note} Gaps in the readings keep Ayr out of the fit."
 }
 
 test "a long gap that hides the recovery is warned of, on the page and in the findings" {
@@ -117,7 +117,13 @@ test "a long gap that hides the recovery is warned of, on the page and in the fi
 
   note = "Ayr has a gap in its readings from 12:03:30.0, which may have moved the recovery."
   expect warnings(tab).size == 4 and warnings(tab)[0] == note
-  expect findings(tab).get("Notes") == warnings(tab).join(" ")
+  copies = ["Bude", "Crewe", "Deal"]
+  originals = ["Ayr", "Ayr and Bude", "Ayr, Bude and Crewe"]
+  alike = List.filled_by(
+    3,
+    i => "{copies[i]} has exactly the same readings as {originals[i]}, wherever both have one, so they may be one meter.",
+  )
+  expect findings(tab).get("Notes") == (warnings(tab) + alike).join(" ")
 }
 
 test "a long gap after the search and the recovery isn't warned of" {
@@ -150,7 +156,9 @@ test "a kick by itself is listed, but has no figures or size" {
   expect tab.texts(css(".heading h2")) == ["Only a kick at 12:00:20.0"]
   expect tab.attribute("Go to disturbance 1", "data-tip") == "Only a kick at 12:00:20"
   row = findings(tab)
-  expect measured(row) == ",,,,,," and row.get("Notes") == note and row.get("Kind") == "Only a kick"
+  expect measured(row) == ",,,,,," and row.get("Kind") == "Only a kick"
+  expect row.get("Notes")
+    == "{note} The readings can't fix an arrival at Ayr, Bude, Crewe and Deal."
 }
 
 test "a fall whose kick went up is named for the fall, and has its time and its arrivals" {
@@ -233,7 +241,9 @@ test "a kick and two stations' gaps are all told of, on the page and in the find
     "Ayr has a gap in its readings from 12:01:00.0, which may have moved the lowest point.",
     "Crewe has a gap in its readings from 12:00:40.0, which may have moved the lowest point.",
   ]
-  expect warnings(tab) == notes and findings(tab).get("Notes") == notes.join(" ")
+  expect warnings(tab) == notes
+  expect findings(tab).get("Notes")
+    == "{notes.join(" ")} Gaps in the readings keep Crewe out of the fit."
 }
 
 fn trip_with_dip(from: F64, through: F64) -> BrowserTab {

@@ -1,13 +1,76 @@
-// The warnings that go with the figures.
+// The warnings that go with the figures. Each view shows its own, and the findings have them all.
+import ./analysis/disturbances { Disturbance }
+import ./analysis/fall { first_slope }
 import ./analysis/gaps { Gap }
-import ./analysis/members { LeftOut }
+import ./analysis/members { LeftOut, left_out_of }
+import ./analysis/noise { noise_jump }
+import ./analysis/sighting { Threshold }
 import ./analysis/silences { Silence, short_silence_seconds }
 import ./analysis/study { Study }
+import ./readings/copies { originals_of }
 import ./readings/recording { Recording }
-import ./wording { duration, hertz, list }
+import ./wording { duration, explanation, hertz, list }
 
-// What has to be read along with a disturbance's figures, on the page and in the findings.
-pub fn notes(recording: Recording, found: Study, slope_samples: Int) -> List<Text> {
+// What the warnings rest on besides the disturbance, which is worked out once for all of them.
+pub type Context {
+  threshold: Threshold,
+  pub readonly slope_samples: Int,
+  noise_microhertz: Int,
+  originals: List<List<Int>>,
+}
+
+pub fn Context.new(recording: Recording, threshold: Threshold, slope_samples: Int) -> Context {
+  Context {
+    threshold,
+    slope_samples,
+    noise_microhertz: noise_jump(recording),
+    originals: originals_of(recording.stations),
+  }
+}
+
+// Every warning that the page gives about a disturbance. One station's jump needs no study.
+pub fn every_warning(
+  recording: Recording,
+  disturbance: Disturbance,
+  found: read Study?,
+  context: Context,
+) -> List<Text> {
+  claim if found is some(it) {
+    every warning in under_figures(recording, it, context.slope_samples) { result.has(warning) }
+  }
+
+  claim if found is some(it) {
+    (every warning in about_left_out(recording, it.left_out) { result.has(warning) })
+      and (every warning in about_fit(recording, it) { result.has(warning) })
+      and every warning in about_arrivals(recording, it) { result.has(warning) }
+  }
+
+  var all = List<Text>()
+  if disturbance.sighting.scope == :one_station {
+    all.push(explanation(recording, disturbance.sighting, context.threshold))
+  }
+
+  if found is some(it) {
+    all.append(under_figures(recording, it, context.slope_samples))
+    all.append(beside_figures(it, context.slope_samples))
+    all.append(about_left_out(recording, it.left_out))
+    all.append(about_fit(recording, it))
+    all.append(about_periods(it))
+    all.append(about_arrivals(recording, it))
+  } else {
+    alone = left_out_of(recording, disturbance, disturbance.first_sample, disturbance.last_sample)
+    all.append(about_left_out(recording, alone))
+  }
+
+  saw_it = (found?.sighting else disturbance.sighting).witnesses()
+    + (found?.arrivals.map(row => row.arrival.station) else [])
+  all.append(about_copies(recording, saw_it, context.originals))
+  all.append(about_noise(context.threshold, context.noise_microhertz))
+  all
+}
+
+// What has to be read along with a disturbance's figures.
+pub fn under_figures(recording: Recording, found: Study, slope_samples: Int) -> List<Text> {
   claim every kick in found.kicks {
     result.size >= 1 and result[0].contains(recording.clock_at(kick))
   }
@@ -16,8 +79,8 @@ pub fn notes(recording: Recording, found: Study, slope_samples: Int) -> List<Tex
     any note in result { tells_of(note, recording, gap) }
   }
 
-  is_fall = found.sighting.direction == :fall
-  (extreme, dip) = if is_fall { ("lowest", "dip") } else { ("highest", "surge") }
+  (extreme, dip) =
+    (extreme_of(found), if found.sighting.direction == :fall { "dip" } else { "surge" })
   var all = List<Text>()
   times = list(found.kicks.map(sample => recording.clock_at(sample)))
   if found.is_only_kick {
@@ -27,6 +90,10 @@ pub fn notes(recording: Recording, found: Study, slope_samples: Int) -> List<Tex
     all.push("{kicks} passed over.{own_start(recording, found).map(it => " {it}") else ""}")
   } else if own_start(recording, found) is some(note) {
     all.push(note)
+  }
+
+  if found.sighting.scope == :grid_wide and found.fall is none and not found.is_only_kick {
+    all.push("There are no sound readings round its start, so it can't be measured.")
   }
 
   if found.has_kick_in_slope(slope_samples) {
@@ -74,6 +141,10 @@ pub fn notes(recording: Recording, found: Study, slope_samples: Int) -> List<Tex
   all
 }
 
+fn extreme_of(found: Study) -> Str {
+  if found.sighting.direction == :fall { "lowest" } else { "highest" }
+}
+
 pub spec fn tells_of(text: Str, recording: Recording, gap: Gap) -> Bool {
   if not (0 <= gap.station < recording.stations.size) { return false }
   (name, began) = (recording.stations[gap.station].name, recording.clock_at(gap.first_sample))
@@ -88,7 +159,35 @@ fn own_start(recording: Recording, found: Study) -> Text? {
   "The figures are for the {fall.direction.name} that began at {recording.clock_at(fall.onset)}, and count from then."
 }
 
-pub fn left_out(recording: Recording, it: LeftOut) -> Text {
+pub const unturned = "It hadn't been seen to turn."
+
+pub fn why_no_slope(found: Study) -> Str {
+  if found.kicks.is_empty() { "readings are missing" } else { "too few readings remain" }
+}
+
+// The page has just the ends of these, each under its own figure.
+fn beside_figures(found: Study, slope_samples: Int) -> List<Text> {
+  fall = found.fall else return []
+  var all = List<Text>()
+  if first_slope(found.common, fall.onset, slope_samples) is none {
+    all.push("The slope is unknown, as {why_no_slope(found)} in its window.")
+  }
+
+  if fall.is_cut_short {
+    all.push("The {extreme_of(found)} point is only that so far. {unturned}")
+  }
+
+  all
+}
+
+pub fn about_left_out(recording: Recording, left_out: [LeftOut]) -> List<Text> {
+  if left_out.is_empty() { return [] }
+  [
+    "The common frequency leaves out {left_out.map(it => with_reason(recording, it)).join("; and ")}.",
+  ]
+}
+
+fn with_reason(recording: Recording, it: LeftOut) -> Text {
   name = recording.stations[it.station].name
   match it.reason {
     :no_readings => "{name}, which had no readings"
@@ -99,7 +198,62 @@ pub fn left_out(recording: Recording, it: LeftOut) -> Text {
   }
 }
 
-pub fn silence_note(recording: Recording, silences: [Silence]) -> Text? {
+pub fn about_fit(recording: Recording, found: Study) -> List<Text> {
+  if found.sighting.scope == :one_station { return [] }
+  swings = found.swings
+    else return ["There aren't enough unbroken readings from two stations to fit a swing."]
+  gapped = recording.names(found.members.filter(station => not swings.stations.has(station)))
+  if gapped.is_empty() { [] } else { ["Gaps in the readings keep {list(gapped)} out of the fit."] }
+}
+
+// A swing's card says "roughly", but the findings have only a number for its period.
+fn about_periods(found: Study) -> List<Text> {
+  found.modes().filter(mode => mode.verdict.finding == :withheld(:poor_fit)).map(mode => {
+    "The period of {mode.period_seconds.to_fixed(1)} s is only rough, as the fit is too poor to quote a decay."
+  })
+}
+
+pub fn about_arrivals(recording: Recording, found: Study) -> List<Text> {
+  if found.sighting.scope != :grid_wide { return [] }
+  var all = List<Text>()
+  rows = found.arrivals
+  if rows.any(it => rows.count(other => other.place == it.place) > it.tied_with.size + 1) {
+    all.push(
+      "Where one tie overlaps the next, the whole chain shares a place, though its ends are farther apart."
+    )
+  }
+
+  untimed =
+    recording.every_station().filter(station => not rows.any(it => it.arrival.station == station))
+  if not untimed.is_empty() {
+    all.push("The readings can't fix an arrival at {list(recording.names(untimed))}.")
+  }
+
+  all
+}
+
+// The page says this once, for the whole recording.
+fn about_copies(recording: Recording, saw_it: [Int], originals: [List<Int>]) -> List<Text> {
+  var all = List<Text>()
+  for station, earlier in originals {
+    names = recording.names(earlier.filter(other => saw_it.has(other)))
+    if not saw_it.has(station) or names.is_empty() { continue }
+    all.push(
+      "{recording.stations[station].name} has exactly the same readings as {list(names)}, wherever both have one, so they may be one meter."
+    )
+  }
+
+  all
+}
+
+pub fn about_noise(threshold: Threshold, noise_microhertz: Int) -> List<Text> {
+  if threshold >= noise_microhertz { return [] }
+  [
+    "Noise alone can make jumps of about {noise_microhertz.ceil_div(1000)} mHz in these readings, so some of these may be chance.",
+  ]
+}
+
+pub fn about_silences(recording: Recording, silences: [Silence]) -> Text? {
   longest = try silences.max_by(it => it.samples)
   (count, which) = if silences.size == 1 {
     ("There's 1 stretch", "It")

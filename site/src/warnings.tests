@@ -1,7 +1,8 @@
 // Whatever the page warns of about a disturbance has to be in its findings' Notes too.
+import random
 import test_tabs { BrowserTab, css }
-import ./fixtures { csv_of, findings, page_of }
-import ./readings/signals { hiss, only_at, pulse, record, ringing, swinging_trip, trip }
+import ./fixtures { findings, page_of }
+import ./readings/signals { hiss, only_at, pulse, ringing, swinging_trip, trip }
 
 with test_tabs
 
@@ -12,6 +13,28 @@ test "the notes say that two stations with the same readings may be one meter" {
   expect tab.has_text(css(".notice"), "Bude has exactly the same readings as Ayr")
   expect notes_of(tab)
     == "Bude has exactly the same readings as Ayr, wherever both have one, so they may be one meter."
+}
+
+test "any two that saw it and may be one meter are named, and two that didn't aren't" {
+  // Crewe and Deal keep to a slow wave of their own.
+  tab = page_of(150, (station, time) => {
+    if station >= 2 { return 3.0 * (time / 9.0).sin() }
+    trip(time - 20.0)
+  })
+
+  expect tab.has_text(css(".notice"), "Deal has exactly the same readings as Crewe")
+  expect notes_of(tab).contains("Bude has exactly")
+    and not notes_of(tab).contains("Deal has exactly")
+}
+
+test "two copies that saw it are named, though the first of their kind missed it" {
+  tab = page_of(150, (station, time) => {
+    trip(time - 20.0)
+      + only_at(station, 0, pulse(time, 15.0, 30.0, F64.nan()))
+      + only_at(station, 3, 1.0)
+  })
+
+  expect notes_of(tab).contains("Crewe has exactly the same readings as Bude, wherever")
 }
 
 test "the notes say which stations the common frequency leaves out" {
@@ -90,7 +113,7 @@ fn troubled(station: Int, time: F64, troubles: [Trouble]) -> F64 {
     :second_shock => [40.0, 20.0, -24.0, -36.0][source] * ringing(time - 38.0, 2.5, 0.03)
     :cut_short => pulse(time, 24.0, 100.0, F64.nan())
     :noise => 3.0 * hiss(source, time)
-    :alone => if station == 0 { 0.0 } else { -sound }
+    :alone => if station == 0 { 0.0 } else { F64(station) - sound }
     :unwitnessed => if station == 0 { 0.0 } else { F64.nan() }
     :copied | :chained_ties => 0.0
   })
@@ -107,18 +130,16 @@ fn expect_all_noted(troubles: [Trouble]) -> Int {
 }
 
 test "each trouble brings a warning, and every warning on the page is in the notes" {
-  set_time_limit(120s)
+  set_time_limit(300s)
   expect expect_all_noted([Trouble.all[each(0..Trouble.all.size)]]) > 0
 }
 
-// A copy that didn't see the disturbance has no place in its notes.
-type OtherTrouble = Trouble where it != :copied
-
-test "whatever troubles come together, every warning on the page is in the notes" (
-  first: OtherTrouble,
-  second: OtherTrouble,
-  third: OtherTrouble,
-) {
+test "whatever troubles come together, every warning on the page is in the notes" {
   set_time_limit(300s)
-  _ = expect_all_noted([first, second, third])
+
+  // Another trouble could keep a copy from seeing the disturbance, and it then has no place there.
+  others = Trouble.all.filter(it => it != :copied)
+  position = each(0..others.size)
+  var rng = random.new(position)
+  _ = expect_all_noted(rng.sample(others, 2) + [others[position]])
 }

@@ -14,7 +14,13 @@ fn first_study(recording: Recording) -> Study {
 }
 
 fn findings_of(recording: Recording, found: Study) -> Text {
-  findings_csv(recording, [found.disturbance], Map.of([found], it => (0, it)), recording.rate)
+  findings_csv(
+    recording,
+    [found.disturbance],
+    Map.of([found], it => (0, it)),
+    20_000,
+    recording.rate,
+  )
 }
 
 // Expects the figures of `swinging_trip`, or of that upside down, as nearly as two lost samples

@@ -57,7 +57,7 @@ fn quote_for(seed: Int, background: Background, loudness: F64) -> Quote? {
 
   found = find_disturbances(recording, 20_000)
   studies = Map.of(found, it => (it.id, study(recording, found, it.id, 20_000)))
-  rows = csv.rows(findings_csv(recording, found, studies, 10), ',')
+  rows = csv.rows(findings_csv(recording, found, studies, 20_000, 10), ',')
   row = try rows[1..].first_where(it => {
     number_in(rows[0], it, "Swing period (s)") is some(fitted)
       and fitted.is_near(period, 0.1 * period)

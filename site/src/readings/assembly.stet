@@ -1,5 +1,6 @@
 // Puts the rows of one or more files onto a single clock, as a recording.
 import time
+import ./copies { is_copy }
 import ./recording { Rate, Recording, Station, fastest_rate, missed, slowest_rate }
 import ./sheet {
   Sheet, Unreadable, day_of, earliest_unix_seconds, is_same_name, problem_at, seconds_per_day,
@@ -164,7 +165,6 @@ fn place(edit stations: List<Station>, sheet: Sheet, extent: Extent, start: F64,
   }
 }
 
-// One meter under two names would be its own second witness.
 fn copies_among(stations: [Station]) -> List<Text> {
   var notes = List<Text>()
   for position, station in stations {
@@ -175,19 +175,6 @@ fn copies_among(stations: [Station]) -> List<Text> {
   }
 
   notes
-}
-
-// They agree at every sample that both have. One sample, or a level stretch, may be chance.
-fn is_copy(a: Station, b: Station) -> Bool {
-  var shared = missed, has_varied = false
-  for sample, reading in a.readings {
-    if reading == missed or b.readings[sample] == missed { continue }
-    if reading != b.readings[sample] { return false }
-    has_varied = has_varied or (shared != missed and shared != reading)
-    shared = reading
-  }
-
-  has_varied
 }
 
 fn shared_nominal(stations: [Station]) -> F64 {

@@ -5,6 +5,7 @@ import ../analysis/ranking { Ranked }
 import ../analysis/study { Study }
 import ../readings/recording { Recording }
 import ../session
+import ../warnings
 import ../wording
 import ./plot_parts { StationName, hue_of }
 
@@ -51,7 +52,7 @@ pub view Arrivals(found: Study) {
     >
       view cell(row, field) { <Cell row={row} field={field} longest={@longest}/> }
     </data_table.Table>
-    <Footnotes found={found}/>
+    for note in warnings.about_arrivals(session.recording, found) { <p class="footnote">{note}</p> }
   </section>
 }
 
@@ -74,26 +75,5 @@ view Cell(row: Row, field: Str, longest: Int) {
     else => <span class="ties">
       if row.tied_with.is_empty() { "—" } else { {row.tied_with} }
     </span>
-  }
-}
-
-view Footnotes(found: Study) {
-  is_chained = found.arrivals.any(
-    it => found.arrivals.count(other => other.place == it.place) > it.tied_with.size + 1
-  )
-
-  if is_chained {
-    <p class="footnote">
-      "Where one tie overlaps the next, the whole chain shares a place, though its ends are farther apart."
-    </p>
-  }
-
-  untimed = session.recording.every_station()
-    .filter(station => not found.arrivals.any(it => it.arrival.station == station))
-
-  if not untimed.is_empty() {
-    <p class="footnote">
-      "The readings can't fix an arrival at {wording.list(session.recording.names(untimed))}."
-    </p>
   }
 }

@@ -23,7 +23,7 @@ pub view DisturbanceList() {
 
   <aside class="found" aria-label="Disturbances">
     <h2>{session.disturbances.size.with_noun("disturbance", "disturbances")}</h2>
-    if warnings.silence_note(session.recording, session.silences) is some(note) {
+    if warnings.about_silences(session.recording, session.silences) is some(note) {
       <p class="alert warning">{note}</p>
     }
     <ol id="entries">
@@ -39,10 +39,8 @@ pub view DisturbanceList() {
         }
       </select>
     </label>
-    if session.threshold < session.noise_microhertz {
-      <p class="alert warning">
-        "Noise alone can make jumps of about {session.noise_microhertz.ceil_div(1000)} mHz in these readings, so some of these may be chance."
-      </p>
+    for note in warnings.about_noise(session.threshold, session.noise_microhertz) {
+      <p class="alert warning">{note}</p>
     }
   </aside>
 }

@@ -44,7 +44,8 @@ view Downloads() {
 
 fn download_findings() {
   text = exports.findings_csv(
-    session.recording, session.disturbances, session.studies, session.slope_samples,
+    session.recording, session.disturbances, session.studies, session.threshold,
+    session.slope_samples,
   )
   Files.download(Files.from_bytes("findings.csv", "text/csv", text.bytes))
 }

@@ -63,7 +63,7 @@ pub view NothingFound() {
 pub view Figures(found: Study) {
   if found.fall is some(it) {
     <dl class="figures">
-      <Slope has_kick={not found.kicks.is_empty()}/>
+      <Slope found={found}/>
       <div>
         <dt>
           if it.direction == :fall { "Lowest point" } else { "Highest point" }
@@ -71,18 +71,14 @@ pub view Figures(found: Study) {
         <dd class="figure">{wording.hertz(it.extreme.hertz)}</dd>
         <dd>"{wording.change(it.change_hertz())}, after {since_onset(it, it.extreme)}"</dd>
         if it.is_cut_short {
-          <dd class="warning">"So far. It hadn't been seen to turn."</dd>
+          <dd class="warning">"So far. {warnings.unturned}"</dd>
         }
       </div>
       <Recovery it={it} end={found.common.end()} label="Halfway back" reached={it.half_back}/>
       <Recovery it={it} end={found.common.end()} label="90% back" reached={it.nine_tenths_back}/>
     </dl>
-  } else if found.disturbance.sighting.scope == :grid_wide and not found.is_only_kick {
-    <p class="alert warning">
-      "There are no sound readings round its start, so it can't be measured."
-    </p>
   }
-  for note in warnings.notes(session.recording, found, session.slope_samples) {
+  for note in warnings.under_figures(session.recording, found, session.slope_samples) {
     <p class="alert warning">{note}</p>
   }
 }
@@ -91,7 +87,7 @@ fn since_onset(it: Fall, point: Point) -> Text {
   wording.duration(session.recording.seconds_in(point.sample - it.onset))
 }
 
-view Slope(has_kick: Bool) {
+view Slope(found: Study) {
   <div>
     <dt>"Initial slope"</dt>
     <dd class="figure">
@@ -104,10 +100,8 @@ view Slope(has_kick: Bool) {
     <dd>
       if session.slope is not none {
         "over the first "
-      } else if has_kick {
-        "too few readings remain in the first "
       } else {
-        "readings are missing in the first "
+        "{warnings.why_no_slope(found)} in the first "
       }
       <select
         aria-label="Slope window"
@@ -134,8 +128,7 @@ view Recovery(it: Fall, end: Int, label: Str, reached: Point?) {
 }
 
 pub view LeftOutNote(found: Study) {
-  if not found.left_out.is_empty() {
-    reasons = found.left_out.map(it => warnings.left_out(session.recording, it))
-    <p class="left-out">"The common frequency leaves out {reasons.join("; and ")}."</p>
+  for note in warnings.about_left_out(session.recording, found.left_out) {
+    <p class="left-out">{note}</p>
   }
 }

@@ -70,7 +70,12 @@ test "a dip that begins in a long gap at every station is measured, with a warni
   })))
 
   expect tab.texts(css(".figure"))[1] == "49.800 Hz"
-  expect tab.texts(css("main .alert"))[0].starts_with("No arrival could be timed")
+  expect tab.texts(css("main .alert")) == [
+    "A brief dip may have set the slope.",
+    "A brief dip may have set the lowest point and the recovery.",
+    "No arrival could be timed, so the figures count from when it was noticed, which may be late.",
+    "Ayr, Bude and Crewe missed readings as it began, and may have been reached first.",
+  ]
 }
 
 test "the page says which stations it left out, and when a fall was still going at the end" {

@@ -3,6 +3,7 @@ import icons { Icon }
 import ../analysis/study { Study }
 import ../analysis/swings { Mode }
 import ../session
+import ../warnings
 import ../wording
 import ./swing_pictures { FitPicture, ShapePicture }
 
@@ -12,7 +13,7 @@ pub view SwingCards(found: Study) {
   <section class="sheet modes">
     <hgroup>
       <h2>"How the regions swung"</h2>
-      <p>{introduction(found)}</p>
+      <p>{(introduction(found) + warnings.about_fit(session.recording, found)).join(" ")}</p>
     </hgroup>
     if found.swings is some(swings) and not swings.modes.is_empty() {
       <button
@@ -33,22 +34,17 @@ pub view SwingCards(found: Study) {
   </section>
 }
 
-fn introduction(found: Study) -> Text {
-  swings = found.swings
-    else return "There aren't enough unbroken readings from two stations to fit a swing."
-  gapped =
-    session.recording.names(found.members.filter(station => not swings.stations.has(station)))
-  without = if gapped.is_empty() {
-    ""
-  } else {
-    " Gaps in the readings keep {wording.list(gapped)} out of the fit."
-  }
-
+fn introduction(found: Study) -> List<Text> {
+  swings = found.swings else return []
   seconds = "{swings.seconds.to_fixed(0)} s"
   if swings.modes.is_empty() {
-    "With the common frequency taken out, no swing stands clear of the noise in the next {seconds}.{without}"
+    [
+      "With the common frequency taken out, no swing stands clear of the noise in the next {seconds}.",
+    ]
   } else {
-    "With the common frequency taken out, {swings.modes.size.with_noun("pattern of swinging stands", "patterns of swinging stand")} clear of the noise in the next {seconds}. One with a damping ratio under 5% dies out too slowly.{without}"
+    [
+      "With the common frequency taken out, {swings.modes.size.with_noun("pattern of swinging stands", "patterns of swinging stand")} clear of the noise in the next {seconds}. One with a damping ratio under 5% dies out too slowly.",
+    ]
   }
 }
 
