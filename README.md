@@ -12,38 +12,6 @@ whose pages are experimental, and it has only been tried in Chromium.
     stet prove             # proves the claims
     stet test --scripts    # runs the tests, most of which need Chromium
 
-## Questions for the owner
-
-Each of these can give a wrong or missing answer, and SPEC.md doesn't say what's wanted.
-
-1. **Should a decay come with a margin?** It's judged against 5% as if it were exact. On a grid that
-   also rings by itself at 2 mHz, a true 6% was quoted as anything from 3.4% to 7.2%. A burst of
-   over 0.2 s among the swings can do as much. The alternative is a range, and no verdict if it
-   spans 5%.
-2. **Should a second trip be listed by itself?** One that comes within a minute, or while most
-   stations are still swinging, is part of the disturbance before. After 15 minutes of that, it
-   isn't measured at all. Past the first minute, a note says how long the disturbance ran.
-3. **Should a dip of over 0.2 s count as the fall?** One of 0.3 s at a trip's start gives a lowest
-   point of 49.482 Hz for a fall to 49.700, and a slope of the wrong sign, with no warning. A kick
-   that's missed beside a very steep fall gave −527 mHz/s for −600. A longer or looser limit would
-   pass over some real dips.
-4. **Should the page warn when it can't tell a bad meter from the grid?** The lowest point is wrong,
-   with no warning, if one of only two meters freezes, if two jump within 2 s of each other, or if
-   one creeps off and is back within 10 s. It could say so whenever the stations disagree.
-5. **Should one station's swing be fitted?** One that's seen only there isn't, and at 10 readings a
-   second a fast, wide one during a trip is left out as the meter's own jump. Either could be a
-   plant whose swings die too slowly.
-6. **Should a gap be listed?** A trip whose whole fall is in a gap at every station isn't found, and
-   nor is a spike whose meter missed the reading 2 s before.
-7. **Should files with only times of day follow one another across midnight?** One for 23:00 and one
-   for 00:00 are taken as the two ends of one day, so a trip at midnight is cut in two.
-8. **Should a file be named for its station if it has other columns too?** Two that are headed
-   `time,frequency,kV` are taken for one station, and refused if they disagree.
-9. **Should "only a kick" still be called grid-wide?** With three stations, one meter's step and
-   another's spike within 2 s are a "Grid-wide fall", though it has no figures and says why.
-10. **May the findings' Notes tell of more than kicks and long gaps?** They were to be empty
-    otherwise. They now also have the page's warnings about a start and a disturbance that ran on.
-
 ## Using it
 
 The page opens on a made-up day, from a small simulated grid, and says what was planted in it so
@@ -61,7 +29,10 @@ The grid may be at 50 or 60 Hz, with a whole number of readings a second from 5 
 stations, 50 million readings and 400 MB. A file's earliest row goes to the nearest sample, and the
 rest are counted from it. Columns with the same name in different files are one station. Files with
 only times of day begin on the same day, unless one mostly overlaps another that runs across
-midnight. Nothing is kept after a reload.
+midnight. So one for 23:00 and one for 00:00 are the two ends of one day, and a trip at midnight is
+cut in two. A file is only named for its station if it has no other columns, so two that are headed
+`time,frequency,kV` are one station, and are refused if they disagree. Nothing is kept after a
+reload.
 
 ## The rules that it keeps
 
@@ -164,6 +135,8 @@ named "Only a kick", and there are no figures.
   measured as a fall. So is a kick right beside a sharp bend, if it's smaller than about 0.6 s of
   the fall, or 1.2 s at 5 readings a second. The first crest of a swing that's over 1.7 Hz and dies
   at once can be taken for a kick.
+- One that's missed beside a very steep fall moves the slope, as from −600 mHz/s to −527, and is
+  only warned of if the frequency turns back by the threshold.
 - If a kick hides the start of a fall, the start is found by following the fall back into the kick.
 - In the first 70 s, a meter's own jump that lasts over 0.2 s is known by a step of 20 mHz in one
   sample, four times any other station's nearby.
@@ -202,6 +175,8 @@ lowest, with their readings and how far apart they were. The figures stay as the
   doesn't count.
 - Meters that are off by less, or are all off alike, still move the lowest point with no warning. A
   wide swing on a shallow fall, or a meter that always reads high, can bring one on a sound figure.
+- Two meters of four that jump far together can have the sound two left out, as having hardly
+  moved. The page and the Notes then name those, but not the two that jumped.
 
 **A missed reading never counts as seeing a jump or fixes an arrival, and a long gap that may have
 moved the lowest point or the recovery is warned of.** In the common frequency, a straight line
@@ -254,8 +229,12 @@ indexes, sums and `require` lines that the compiler can't prove are checked as t
 - The common frequency is a plain average of the stations, and swings are measured from it. If most
   of the stations are in one region, that region will seem to swing less than it does.
 - Whatever happens in the minute after a grid-wide disturbance is part of it, and it goes on until
-  there's been no grid-wide jump for 10 s. A second trip then deepens the lowest point, and usually
-  spoils the fit.
+  there's been no grid-wide jump for 10 s. A second trip then isn't listed by itself. It deepens the
+  lowest point and usually spoils the fit, and after 15 minutes it isn't measured at all. Past the
+  first minute, a note says how long the disturbance ran.
+- A swing that's seen at only one station isn't fitted, and at 10 readings a second a fast, wide one
+  during a trip is left out as the meter's own jump. Either could be a plant whose swings die too
+  slowly.
 - A recovery is followed for 15 minutes, or until the next grid-wide disturbance that isn't only a
   kick.
 - Swings are only looked for after a jump, and only from 0.1 to 2 Hz. One that's just outside that
