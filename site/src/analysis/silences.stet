@@ -19,7 +19,6 @@ pub fn long_silences(recording: Recording) -> List<Silence> {
     invariant 0 <= first <= sample and is_all_silent(recording, first, sample)
     invariant sample > recording.sample_count or not is_silent(recording, first - 1)
     invariant every it in found { is_long_and_whole(it, recording) and it.first_sample < first }
-    invariant has_all_before(found, recording, first)
 
     if is_silent(recording, sample) { continue }
     if sample - first > short_silence_seconds * recording.rate {

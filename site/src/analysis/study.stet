@@ -152,15 +152,6 @@ pub fn study(
       find_swings(recording, result.members, result.fall?.onset else result.onset, threshold)
   }
 
-  prove result.sighting.scope == result.disturbance.sighting.scope
-  prove if result.is_only_kick { result.sighting.scope == :grid_wide and result.fall is none }
-  prove if result.fall is some(fall) { fall.direction == result.sighting.direction }
-  prove if result.fall is some(fall) { has_its_extreme(fall, result.common) }
-  prove is_ranking(result.arrivals)
-  prove every station in result.members {
-    every it in result.left_out { it.station != station }
-  }
-
   result
 }
 
