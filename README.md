@@ -43,7 +43,8 @@ from a spike isn't a second jump: at least half of the change has to have come s
 
 - *Proved:* whatever the readings, a listed disturbance has just the stations whose own readings
   jump at its sample, each way. It's grid-wide just when at least two, and more than half of those
-  with readings, jump its way. Otherwise it's regional just when two or more jump either way.
+  with readings, jump its way. Otherwise it's regional just when two or more jump either way. One
+  that's renamed after a kick (below) was grid-wide by this rule first.
 - *Proved:* on a level grid, spikes that never come at two stations at once are never grid-wide or
   regional. That covers any number of spikes of any size, with missed readings and with noise of
   under a quarter of the threshold, so long as a meter is never off its level a second after it was.
@@ -82,16 +83,16 @@ to the late ones. The height is taken as at least that of the ringing that the m
 and at most ten times that, since any more was the swing itself as it built up.
 
 - *Proved:* given its range, a decay gets just that verdict, and the findings give the range's ends
-  and that verdict, which is "Too close to call" if it spans 5%. That a range includes its figure is checked
-  on every call.
+  and that verdict, which is "Too close to call" if it spans 5%. That a range includes its figure is
+  checked on every call.
 - *Only tested:* the margin. Of 2,707 ranges on drawn trips, **98% held the true ratio**, and two
   swings were put on the wrong side of 5%. The swings were 20 to 60 mHz high, with periods of 1 to
   5 s and 1 to 9% damping, under 0.5 or 2 mHz rms of random ringing of three kinds. The worst share
   was 96%, for 2 mHz that hardly dies away. analysis/margin.tests draws more of the same.
 - The range is cautious: at 2 mHz, about half of those swings were too close to call. It's no
-  guarantee, though. It's the same width on both sides, it can miss if steady ringing is over about
-  a seventh of the swing's height, and it doesn't allow for two swings whose periods are too near to
-  be told apart. With no readings before the disturbance, it rests on what's left over alone.
+  guarantee, though. It's the same width on both sides, it can miss if the ringing is a large share
+  of the swing's height, and it doesn't allow for two swings whose periods are too near to be told
+  apart. With no readings before the disturbance, it rests on what's left over alone.
 
 **Stations whose arrivals fall within one sample of each other are shown as tied.**
 
@@ -214,8 +215,10 @@ may be one meter, if each jumped or has an arrival. A swing's verdict has its ow
 
 - *Proved:* each of a disturbance's rows has the alerts under its figures, and the sentences about
   the stations left out, the fit and the arrivals.
-- *Only tested:* the rest, and that the views have no others. A page test draws troubles of sixteen
+- *Only tested:* the rest, and that the views have no others. A page test plants troubles of sixteen
   kinds and looks in the Notes for each warning that shows.
+- A station that's only dropped from the common frequency after the first 70 s isn't named, on the
+  page or in the Notes.
 
 The proofs stop at the values and sentences that are handed to the views, and at the findings' rows.
 No claim covers what's drawn, which study the page picks, the slope and the recovery, or reading and

@@ -59,8 +59,8 @@ pub fn title(found: Study) -> Str {
   claim if not found.is_only_kick { result == kind(found.sighting) }
 
   // The harms to rule out: a fall that's called a rise, and grid-wide with too few stations.
-  claim if found.fall is some(fall) and result.starts_with("Grid-wide") {
-    (result == "Grid-wide fall") == (fall.direction == :fall)
+  claim if found.fall is some(fall) {
+    result == if fall.direction == :fall { "Grid-wide fall" } else { "Grid-wide rise" }
   }
 
   claim if result.starts_with("Grid-wide") { found.disturbance.sighting.scope == :grid_wide }

@@ -59,7 +59,9 @@ pub type Study {
   claim @sighting.scope == @disturbance.sighting.scope
   claim if @is_only_kick { @sighting.scope == :grid_wide and @fall is none }
   claim if @fall is some(fall) {
-    has_its_extreme(fall, @common) and fall.direction == @sighting.direction
+    has_its_extreme(fall, @common)
+      and fall.direction == @sighting.direction
+      and @sighting.scope == :grid_wide
   }
   claim every station in @members {
     every it in @left_out { it.station != station }
@@ -147,12 +149,12 @@ pub fn study(
     prove if result.fall is not none { result.common.end() == min(to, recording.sample_count) }
   }
 
-  if disturbance.sighting.scope != :one_station {
-    result.swings =
-      find_swings(recording, result.members, result.fall?.onset else result.onset, threshold)
-  }
-
+  if disturbance.sighting.scope != :one_station { result.fit_swings(recording) }
   result
+}
+
+fn Study.fit_swings(edit self, recording: Recording) {
+  @swings = find_swings(recording, @members, @fall?.onset else @onset, @threshold)
 }
 
 spec fn Study.is_renamed(self) -> Bool { @sighting.direction != @disturbance.sighting.direction }
