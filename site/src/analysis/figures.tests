@@ -444,8 +444,15 @@ test "a dip of up to 0.5 s leaves the slope and the lowest point alone, or each 
   expect slope.is_near(direction.sign() * 0.060, 0.001)
     or findings.contains("may have set the slope")
     or first <= 210 < end
-  is_true = fall.extreme.hertz.is_near(50.0 + direction.sign() * 0.3, 1e-6)
+  is_true =
+    fall.extreme.sample == 250 and fall.extreme.hertz.is_near(50.0 + direction.sign() * 0.3, 1e-6)
   expect findings.contains("point and the recovery") == not is_true
+}
+
+test "a dip that's just as deep as the trip sets the time of its lowest point, and is warned of" {
+  found =
+    first_study(record(4, 100, (_, time) => trip(time - 20.0) + pulse(time, 21.3, 21.6, -210.0)))
+  expect found.fall?.extreme.sample == 215 and found.has_dip_at_extreme(10)
 }
 
 test "wherever a kick takes readings from the slope, the findings say that it may be off" (
