@@ -34,6 +34,19 @@ cut in two. A file is only named for its station if it has no other columns, so 
 `time,frequency,kV` are one station, and are refused if they disagree. Nothing is kept after a
 reload.
 
+**Regions** puts each station in a named region, and gives each region its inertia, from 0.1 to
+10,000 GW·s. They can be changed, cleared, downloaded, or opened there as CSV:
+
+    station,region,inertia
+    Ayr,North,100
+    Bude,North,100
+    Deal,South,200
+
+They stay when other readings are opened, and are used only while every open station has one.
+Otherwise the page names the stations that have none, and measures without regions. A station that
+isn't open counts as having no readings. A made-up day offers its own three regions, and says how
+far each shock's inertia was from theirs.
+
 ## The rules that it keeps
 
 **A jump seen at only one station is never called grid-wide.** A jump is a change over 2 s of at
@@ -206,6 +219,29 @@ disturbances or put in the findings, and a trip whose whole fall is in one still
 - *Only tested:* the sentence. Of two that are equally long, it gives the earlier.
 - Its length is that of the missed readings, so 21 at 10 a second are 2.1 s. Blank rows at either
   end of a file count too.
+
+**Regions with a blank name, a station given twice, a bad inertia or two inertias for one region are
+refused.** The page says where, and keeps the regions that it had.
+
+**A region counts by its inertia alone, however many of its stations are in the common frequency, so
+long as one is.** A region's frequency is the plain average of those stations at that moment, and
+the common frequency is the regions' average, weighted by inertia. The figures, the chart, the ruler
+and the swings use it. Finding and naming disturbances, timing arrivals and leaving out stations
+still go by stations.
+
+**A region with no station in the common frequency is missing, and the rest are weighted without
+it.** It's warned of by name if that happens in the stretch that's searched for the lowest point, or
+before the recovery is seen. A kick that's passed over doesn't make a region missing.
+
+**Each region has its own slope and lowest point,** over the same window and in the same stretch,
+without kicks and meters' own jumps. The lowest region is marked, or all that tie as shown. A figure
+that a region lacks the readings for is blank. The sentence on who swings against whom names a
+region if all of its stations in the fit are on one side.
+
+**Power lost is never quoted from a slope that lacks a region, or that a dip may have set.** It's
+2 × the total inertia × the slope ÷ 50 or 60 Hz, to the nearest 10 MW. It's withheld, and the page
+and the Notes say why, if the slope is unknown, goes against the fall or may have been set by a dip,
+or if a region is missing at any moment in the window. With a kick in the window, it may be off.
 
 **Whatever the page warns of about a disturbance, its findings' Notes say too.** Besides the alerts
 under the figures, that's an unknown slope, a fall that hadn't turned, the stations left out of the
