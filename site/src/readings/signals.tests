@@ -65,3 +65,11 @@ pub fn hiss(station: Int, time: F64) -> F64 {
   var rng = random.stream(station, (time * 1000.0).round().to_int_clamped())
   rng.normal()
 }
+
+pub const north_and_south = """
+  station,region,inertia
+  Ayr,North,100
+  Bude,North,100
+  Crewe,North,100
+  Deal,South,200
+  """
