@@ -1,8 +1,10 @@
 // Takes the common fall out of the stations' readings, which leaves their swings.
 import math { tau }
 import ../readings/recording { Recording }
+import ../readings/roster { Region }
 import ./ringdown { Signals }
 import ./trace { Trace, average, common_frequency, mean_hertz }
+import ./weighting { common_value }
 
 // Faster readings are averaged in blocks down to about this rate, which is plenty for a swing.
 const fitting_rate = 10
@@ -17,11 +19,11 @@ const longest_bridge = 2
 
 const shortest_seconds = 3
 
-// Row `i` of the signals is how far `stations[i]` is from the average of them all, in hertz.
+// Row `i` of the signals is how far `stations[i]` is from their common frequency, in hertz.
 pub data Separated { stations: List<Int>, signals: Signals }
 
 // Uses the longest stretch after `from` that most of the stations, and at least two, cover.
-pub fn separate(recording: Recording, stations: [Int], from: Int, seconds: Int) -> Separated? {
+pub fn separate(recording: Recording, stations: [Int], from: Int, seconds: Int, regions: [Region]) -> Separated? {
   block = max(recording.rate / fitting_rate, 1)
   runs =
     stations.map(station => unbroken_run(recording, station, from, seconds * recording.rate, block))
@@ -35,17 +37,14 @@ pub fn separate(recording: Recording, stations: [Int], from: Int, seconds: Int) 
     rows.push(run[..count])
   }
 
-  remove_common(edit rows, count)
+  for i in 0..count {
+    common = common_value(regions, kept, rows.map(row => row[i]))
+    for edit row in rows { row[i] -= common }
+  }
+
   Separated {
     stations: kept,
     signals: Signals { rows, count, step_seconds: recording.seconds_in(block) },
-  }
-}
-
-fn remove_common(edit rows: List<List<F64>>, count: Size) {
-  for i in 0..count {
-    common = rows.sum(row => row[i]) / F64(rows.size)
-    for edit row in rows { row[i] -= common }
   }
 }
 

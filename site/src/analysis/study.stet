@@ -1,5 +1,6 @@
 // Everything that's measured about one disturbance.
 import ../readings/recording { Recording, microhertz_per_hertz }
+import ../readings/roster { Region }
 import ./arrivals { Timing, calm_ends_seconds_before, is_between_readings, time_arrivals }
 import ./disturbances { Disturbance, find_disturbances }
 import ./fall { Fall, has_its_extreme, measure_fall, turns_back }
@@ -13,7 +14,8 @@ import ./ranking { Arrival, Ranked, is_ranking, rank }
 import ./sighting { Sighting, Threshold, jump_seconds }
 import ./spread { Reading, Spread, wide_spread }
 import ./swings { Mode, Swings, find_swings }
-import ./trace { Trace, common_frequency }
+import ./trace { Trace }
+import ./weighting { RegionTrace, blend, region_traces, weighted_frequency }
 
 // The common frequency is followed from a little before a disturbance for this long, or until the
 // next grid-wide one that isn't only a kick.
@@ -34,6 +36,8 @@ pub type Study {
   pub readonly members: List<Int>,
   pub readonly left_out: List<LeftOut>,
   pub readonly common: Trace,
+  // With regions, a disturbance that has a fall has each one's own frequency too.
+  pub readonly regions: List<RegionTrace> = [],
   // The members that it only has for a time, since they go wrong later on.
   dropped: List<Watched> = [],
   // Only a grid-wide disturbance has a fall and arrivals, and one station's jump has no swings.
@@ -86,12 +90,14 @@ pub fn Study.has_kick_in_slope(self, slope_samples: Int) -> Bool {
   @passed_over.any(sample => fall.onset <= sample <= fall.onset + slope_samples)
 }
 
-// `threshold` is the one by which the disturbances were found.
+// `threshold` is the one by which the disturbances were found. With no `regions`, every station
+// counts alike.
 pub fn study(
   recording: Recording,
   disturbances: [Disturbance],
   position: Size,
   threshold: Threshold,
+  regions: [Region] = [],
 ) -> Study {
   spec chosen = disturbances[position]
   spec later = disturbances[position + 1..]
@@ -138,23 +144,23 @@ pub fn study(
     onset: disturbance.first_sample,
     members,
     left_out,
-    common: common_frequency(recording, members, from, to),
+    common: weighted_frequency(recording, regions, members, from, to),
   }
 
   if is_grid_wide(disturbance) {
     result.start_with(timing_of(recording, disturbance, left_out), disturbance.first_sample)
-    result.measure(recording)
+    result.measure(recording, regions)
 
     // A fall has a reading, so the common frequency isn't empty and ends where it was asked to.
     prove if result.fall is not none { result.common.end() == min(to, recording.sample_count) }
   }
 
-  if disturbance.sighting.scope != :one_station { result.fit_swings(recording) }
+  if disturbance.sighting.scope != :one_station { result.fit_swings(recording, regions) }
   result
 }
 
-fn Study.fit_swings(edit self, recording: Recording) {
-  @swings = find_swings(recording, @members, @fall?.onset else @onset, @threshold)
+fn Study.fit_swings(edit self, recording: Recording, regions: [Region]) {
+  @swings = find_swings(recording, @members, @fall?.onset else @onset, @threshold, regions)
 }
 
 spec fn Study.is_renamed(self) -> Bool { @sighting.direction != @disturbance.sighting.direction }
@@ -309,7 +315,7 @@ fn timing_past_kicks(steady: Steadied, jump: Disturbance, left_out: [LeftOut]) -
 
 // A kick can sway which way a disturbance seems to go, when it begins and which stations seem
 // sound. So it's found again, as `jump`, in a copy of the readings that has no kicks.
-fn Study.measure(edit self, recording: Recording) {
+fn Study.measure(edit self, recording: Recording, regions: [Region]) {
   proved require @fall is none and @gaps.is_empty()
   proved require @common.first >= @disturbance.first_sample - 10 * recording.rate
   proved require @common.end() <= max(@common.first, recording.sample_count)
@@ -343,7 +349,7 @@ fn Study.measure(edit self, recording: Recording) {
   }
 
   (jump, offset) = (found[position], steady.offset)
-  @choose_common(steady, jump, found[position + 1..])
+  @choose_common(steady, jump, found[position + 1..], regions)
   if jump.sighting.direction != @sighting.direction {
     @sighting = jump.sighting.moved(offset)
     @start_with(timing_past_kicks(steady, jump, @left_out), offset + jump.first_sample)
@@ -351,6 +357,7 @@ fn Study.measure(edit self, recording: Recording) {
 
   @passed_over = shared.flat_map(kick => kick.samples)
   @common.pass_over(@passed_over)
+  for edit it in @regions { it.trace.pass_over(@passed_over) }
   prove every kick in steady.kicks {
     if kick.stations.size >= 2 {
       every sample in kick.samples { @passed_over.has(sample) }
@@ -401,7 +408,13 @@ fn starts_of(kicks: [Kick], through: Int) -> List<Int> {
 }
 
 // Neither a kick nor a short gap may put a station in or out. Its own spike still keeps it out.
-fn Study.choose_common(edit self, steady: Steadied, jump: Disturbance, later: [Disturbance]) {
+fn Study.choose_common(
+  edit self,
+  steady: Steadied,
+  jump: Disturbance,
+  later: [Disturbance],
+  regions: [Region],
+) {
   proved require @fall is none and steady.offset <= @common.first
   proved require @common.end() <= max(@common.first, steady.offset + steady.recording.sample_count)
   claim @common.first == old @common.first and @common.end() == old @common.end()
@@ -418,7 +431,10 @@ fn Study.choose_common(edit self, steady: Steadied, jump: Disturbance, later: [D
   @left_out = (spiked + others.map(it => it.moved(steady.offset))).sorted_by(it => it.station)
   @members = members_of(mended, @left_out)
   common = common_of(mended, jump, @members, from, to, later)
-  @common = common.trace.moved(steady.offset)
+  own = region_traces(mended, regions, @members, common.dropped, from, to)
+  whole = if regions.is_empty() { common.trace } else { blend(own, mended, from, to) }
+  @common = whole.moved(steady.offset)
+  @regions = own.map(it => RegionTrace { region: it.region, trace: it.trace.moved(steady.offset) })
   @dropped = common.dropped.map(it => Watched { ..it, until: it.until + steady.offset })
 }
 

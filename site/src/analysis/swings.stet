@@ -1,6 +1,7 @@
 // The swings that follow a disturbance: their periods, who moves with whom, and how well each fits.
 import math { tau }
 import ../readings/recording { Recording, microhertz_per_hertz }
+import ../readings/roster { Region }
 import ./decay { Decay, FullSwing, Verdict }
 import ./kicks { Steadied }
 import ./margin { damping_margin, ringing_among, ringing_height }
@@ -9,6 +10,7 @@ import ./ringdown { FittedWave, Phasor, fit_ringdown }
 import ./separation { Separated, separate }
 import ./sighting { Threshold }
 import ./trace { Point, fit_line, scatter }
+import ./weighting { common_value }
 
 // The fit begins once the shock has spread, and covers this long.
 pub const settling_seconds = 2
@@ -74,18 +76,27 @@ pub fn find_swings(
   stations: [Int],
   onset: Int,
   threshold: Threshold,
+  regions: [Region] = [],
 ) -> Swings? {
   (rate, fit_begins) = (recording.rate, onset + settling_seconds * recording.rate)
 
   // A kick spoils only one swing's score, which the rule allows, but it would bend the whole fit.
   steady =
     Steadied(recording, onset - noise_seconds * rate, fit_begins + (fitted_seconds + 1) * rate)
-  separated = try separate(steady.recording, stations, fit_begins - steady.offset, fitted_seconds)
+  separated =
+    try separate(steady.recording, stations, fit_begins - steady.offset, fitted_seconds, regions)
   fit = fit_ringdown(separated.signals)
   var modes = List<Mode>()
   for strength, wave in fit.waves {
-    mode =
-      describe(steady.recording, separated, wave, fit.leftovers, onset - steady.offset, threshold)
+    mode = describe(
+      steady.recording,
+      separated,
+      wave,
+      fit.leftovers,
+      onset - steady.offset,
+      threshold,
+      regions,
+    )
 
     // A lesser wave that can't fit two full swings is only patching up the others.
     good = mode.verdict.count(:good)
@@ -108,6 +119,7 @@ fn describe(
   leftovers: [List<F64>],
   onset: Int,
   threshold: Threshold,
+  regions: [Region],
 ) -> Mode {
   (wave, step_seconds) = (fit.wave, separated.signals.step_seconds)
   parts = parts_of(separated.stations, fit.phasors)
@@ -120,7 +132,7 @@ fn describe(
   fitted = List.filled_by(separated.signals.count, i => wave.at(blend, F64(i) * step_seconds))
   seen =
     List.filled_by(fitted.size, i => fitted[i] + math.dot(weights, leftovers.map(row => row[i])))
-  before = blend_before(recording, separated.stations, weights, onset)
+  before = blend_before(recording, separated.stations, weights, onset, regions)
   noise = if fit_line(before) is some(line) { scatter(before, line) } else { 0.0 }
   (period_seconds, faintest) = (1.0 / wave.hertz, faintest_clear(seen, fitted, noise, threshold))
   stretches = full_periods(seen.size, period_of(period_seconds, step_seconds))
@@ -178,14 +190,21 @@ fn weights_of(parts: [Part]) -> List<F64> {
   parts.map(part => part.lean() / total)
 }
 
-// The weights add up to nothing, so the common frequency drops out of this by itself.
-fn blend_before(recording: Recording, stations: [Int], weights: [F64], onset: Int) -> List<Point> {
+// With no regions the weights add up to nothing, so the common frequency drops out by itself. With
+// them it has to be taken out, or the grid's own wandering would pass for noise.
+fn blend_before(
+  recording: Recording,
+  stations: [Int],
+  weights: [F64],
+  onset: Int,
+  regions: [Region],
+) -> List<Point> {
   var points = List<Point>()
   for sample in onset - noise_seconds * recording.rate..onset - recording.rate {
     readings = stations.filter_map(station => recording.stations[station].hertz(sample))
-    if readings.size == stations.size {
-      points.push(Point { sample, hertz: math.dot(weights, readings) })
-    }
+    if readings.size < stations.size { continue }
+    common = if regions.is_empty() { 0.0 } else { common_value(regions, stations, readings) }
+    points.push(Point { sample, hertz: math.dot(weights, readings) - weights.sum() * common })
   }
 
   points

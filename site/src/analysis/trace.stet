@@ -7,6 +7,13 @@ pub data Point { sample: Int, hertz: F64 }
 // A value is NaN where there was no reading. `at` and `points` keep that from spreading.
 pub type Trace { pub readonly first: Size, values: List<F64> }
 
+// It has the samples from `from` until just before `to`, as far as the recording does.
+pub fn Trace.of(recording: Recording, from: Int, to: Int, hertz_at: fn(Int) -> F64?) -> Trace {
+  first = max(from, 0)
+  size = max(min(to, recording.sample_count) - first, 0)
+  Trace { first, values: List.filled_by(size, offset => hertz_at(first + offset) else F64.nan()) }
+}
+
 // The average of some stations, from sample `from` until just before `to`. A station counts at
 // the samples where it has a reading, and through any gap of up to `bridge` samples.
 pub fn average(
@@ -23,13 +30,7 @@ pub fn average(
     if bridge == 0 and result.at(sample) is not none { has_reading(recording, stations, sample) }
   }
 
-  first = max(from, 0)
-  size = max(min(to, recording.sample_count) - first, 0)
-  values = List.filled_by(
-    size,
-    offset => average_at(recording, stations, first + offset, bridge) else F64.nan(),
-  )
-  Trace { first, values }
+  Trace.of(recording, from, to, sample => average_at(recording, stations, sample, bridge))
 }
 
 pub fn common_frequency(recording: Recording, stations: [Int], from: Int, to: Int) -> Trace {

@@ -44,6 +44,13 @@ pub fn swinging_trip(station: Int, time: F64) -> F64 {
   trip(time - 20.0) + [40.0, 20.0, -24.0, -36.0][station] * swing
 }
 
+// A trip at 20 s, near the three stations of the north, which swing against the one in the south.
+pub fn northern_trip(station: Int, time: F64) -> F64 {
+  since = max(time - 20.0, 0.0)
+  swing = (-0.08 * since).exp() * (tau * since / 2.5).sin()
+  trip(time - 20.0) + [-56.0, -48.0, -40.0, 24.0][station] * swing
+}
+
 // A swing of height 1 that begins at time 0. `damping` is its damping ratio.
 pub fn ringing(time: F64, period: F64, damping: F64) -> F64 {
   if time <= 0.0 { return 0.0 }

@@ -1,0 +1,75 @@
+// Weighs the regions by their inertia, so that it doesn't matter how many meters each one has.
+import ../readings/recording { Recording }
+import ../readings/roster { Region }
+import ./parting { Watched }
+import ./trace { Trace, common_frequency }
+
+// A region and its own frequency. It's missing wherever that has no value.
+pub data RegionTrace { region: Region, trace: Trace }
+
+// The regions' average, weighted by inertia, without those that have no value.
+pub fn weighted(regions: [Region], value_of: fn(Int) -> F64?) -> F64? {
+  var total = 0.0, inertia = 0.0
+  for position, region in regions {
+    total += region.inertia * (value_of(position) else continue)
+    inertia += region.inertia
+  }
+
+  if inertia > 0.0 { total / inertia } else { none }
+}
+
+// The common frequency of `members`. With no regions, it's their plain average.
+pub fn weighted_frequency(
+  recording: Recording,
+  regions: [Region],
+  members: [Int],
+  from: Int,
+  to: Int,
+) -> Trace {
+  claim result.covers(recording, from, to)
+
+  if regions.is_empty() { return common_frequency(recording, members, from, to) }
+  blend(region_traces(recording, regions, members, [], from, to), recording, from, to)
+}
+
+// The common value at one moment, from a value for each of `stations`. Each has a region, if any
+// do.
+pub fn common_value(regions: [Region], stations: [Int], values: [F64]) -> F64 {
+  if regions.is_empty() { return values.sum() / F64(values.size) }
+  weighted(regions, position => {
+    own = regions[position].stations.filter_map(station => values[try stations.find(station)])
+    if own.is_empty() { none } else { own.sum() / F64(own.size) }
+  }) else panic("every station has a region")
+}
+
+pub fn blend(traces: [RegionTrace], recording: Recording, from: Int, to: Int) -> Trace {
+  claim result.covers(recording, from, to)
+
+  regions = traces.map(it => it.region)
+  Trace.of(recording, from, to, sample => weighted(regions, i => traces[i].trace.at(sample)))
+}
+
+// Each region's plain average of its members. `dropped` has those that only count for a time, in
+// the order in which they go.
+pub fn region_traces(
+  recording: Recording,
+  regions: [Region],
+  members: [Int],
+  dropped: [Watched],
+  from: Int,
+  to: Int,
+) -> List<RegionTrace> {
+  regions.map(region => {
+    var sound = region.stations.filter(station => members.has(station))
+
+    // A file may have any number of regions that aren't open, so those take no room.
+    var own = common_frequency(recording, sound, from, if sound.is_empty() { from } else { to })
+    for leaver in dropped {
+      if not sound.has(leaver.station) { continue }
+      sound.retain(station => station != leaver.station)
+      own.continue_with(common_frequency(recording, sound, leaver.until, to))
+    }
+
+    RegionTrace { region, trace: own }
+  })
+}
