@@ -9,11 +9,14 @@ import ./views/day_strip { DayStrip }
 import ./views/disturbance_list { DisturbanceList }
 import ./views/help { Help, Shortcut }
 import ./views/masthead { Masthead }
-import ./views/overview { Figures, Heading, LeftOutNote, NothingFound }
+import ./views/overview { Figures, Heading, LeftOutNote, NothingFound, WeightingNote }
+import ./views/regions_dialog { RegionsDialog }
 import ./views/ruler
 import ./views/swing_cards { SwingCards }
+import ./warnings
 
 var is_help_open = false
+var is_setting_regions = false
 
 fn run(shortcut: Shortcut) {
   match shortcut {
@@ -33,7 +36,7 @@ view Page() {
     on.files={loading.open(value)}
     on.keydown={if @keys.press(event, help.commands) is some(shortcut) { run(shortcut) }}
   >
-    <Masthead on.help={run(:help)}/>
+    <Masthead on.help={run(:help)} on.regions={@is_setting_regions = true}/>
     <Notices/>
     if session.source is not none {
       <DayStrip/>
@@ -45,6 +48,9 @@ view Page() {
     if @is_help_open { <Help on.close={@is_help_open = false}/> }
     <tooltips.Tooltips/>
   </uploads.DropZone>
+
+  // It's outside the page's drop zone, so that a file that's dropped on it isn't taken for readings.
+  if @is_setting_regions { <RegionsDialog on.close={@is_setting_regions = false}/> }
 }
 
 view Findings() {
@@ -56,6 +62,7 @@ view Findings() {
       } else {
         <NothingFound/>
       }
+      <WeightingNote/>
       <Chart/>
       if session.current is some(found) { <LeftOutNote found={found}/> }
     </section>
@@ -86,6 +93,12 @@ view Notices() {
       <ul>
         for i, note in source.notes key i { <li>{note}</li> }
       </ul>
+    </div>
+  }
+  if warnings.about_unplaced(session.recording, session.roster) is some(note) {
+    <div class="alert warning notice">
+      <span class="unplaced">{note}</span>
+      <button class="ghost small" on.click={@is_setting_regions = true}>"Set regions"</button>
     </div>
   }
 }

@@ -2,7 +2,7 @@
 import csv
 import test_tabs { BrowserTab, css, open_tab, wait }
 import ./readings/recording { Recording }
-import ./readings/signals { only_at, pulse, record, ringing, trip }
+import ./readings/signals { north_and_south, northern_trip, only_at, pulse, record, ringing, trip }
 
 pub fn csv_of(recording: Recording) -> Text {
   var text = "time,{recording.names(recording.every_station()).join(",")}\n"
@@ -44,15 +44,43 @@ pub fn page_of(seconds: Size, offset: fn(Int, F64) -> F64) -> BrowserTab {
   page_with(csv_of(Recording { ..recording, sample_count: seconds * 10 + 1, start_ms: 43_200_000 }))
 }
 
+// The northern trip from noon, with `extra` millihertz added.
+pub fn northern(extra: fn(Int, F64) -> F64) -> Recording {
+  recording = record(4, 150, (station, time) => northern_trip(station, time) + extra(station, time))
+  Recording { ..recording, start_ms: 43_200_000 }
+}
+
+pub fn northern_file(stations: [Int] = [0, 1, 2, 3]) -> Text {
+  whole = northern((_, _) => 0.0)
+  csv_of(Recording { ..whole, stations: stations.map(station => whole.stations[station]) })
+}
+
+pub fn open_regions(tab: BrowserTab, text: Str = north_and_south) {
+  tab.click("Regions")
+  tab.add_file("regions.csv", "text/csv", text.bytes)
+  tab.drop_files(css(".regions-zone"), ["regions.csv"])
+  wait(200ms)
+}
+
+pub fn page_with_regions(text: Str) -> BrowserTab {
+  tab = page_with(text)
+  open_regions(tab)
+  tab
+}
+
 pub fn figures(tab: BrowserTab) -> List<Text> { tab.texts(css(".figure")) }
 
 pub fn warnings(tab: BrowserTab) -> List<Text> { tab.texts(css("main .warning")) }
 
+pub fn download(tab: BrowserTab, item: Str) -> Text {
+  tab.click("Download")
+  tab.click(item)
+  tab.downloads().last()?.text() else panic("a file was downloaded")
+}
+
 // The downloaded findings' first row, under each column's name.
 pub fn findings(tab: BrowserTab) -> Map<Text, Text> {
-  tab.click("Download")
-  tab.click("Findings for every disturbance")
-  rows = csv.rows(tab.downloads()[0].text(), ',')
+  rows = csv.rows(download(tab, "Findings for every disturbance"), ',')
   var cells = Map<Text, Text>()
   for position, name in rows[0] { cells[name] = rows[1][position] }
 

@@ -11,6 +11,7 @@ import ./plot/series { Outline }
 import ./plot/span { Span }
 import ./readings/made_up_day { Incident }
 import ./readings/recording { Recording, clock }
+import ./readings/roster { Roster }
 import ./wording { Label }
 
 // Where the readings came from. Only a made-up day has `incidents`.
@@ -24,6 +25,10 @@ pub live noise_microhertz = noise_jump(@recording)
 pub var threshold: Threshold = 20_000
 pub live disturbances = find_disturbances(@recording, @threshold)
 pub live silences = long_silences(@recording)
+
+// What the analyst has set, and the regions that are in use for these readings.
+pub var roster = Roster()
+pub live regions = @roster.regions_of(@recording)
 
 pub var current: Study? = none
 pub live selected = @current?.disturbance.id
@@ -71,7 +76,7 @@ task study_each {
 }
 
 fn study_of(id: Int) -> Study {
-  @studies.get(id) else study.study(@recording, @disturbances, id, @threshold)
+  @studies.get(id) else study.study(@recording, @disturbances, id, @threshold, @regions)
 }
 
 // The selected disturbance may be studied ahead of its turn.
@@ -103,6 +108,13 @@ pub fn set_threshold(microhertz: Threshold) {
   forget_findings()
   nearest = was_at.map(sample => nearest_to(sample)) else none
   select(nearest else most_notable(@recording, @disturbances))
+}
+
+// The regions have no say in what's found, so the chart and the ruler stay where they are.
+pub fn set_roster(take given: Roster) {
+  @roster = given
+  forget_findings()
+  @current = @selected.map(id => study_of(id))
 }
 
 fn forget_findings() {

@@ -9,6 +9,7 @@ import ./analysis/silences { Silence, short_silence_seconds }
 import ./analysis/study { Study }
 import ./readings/copies { originals_of }
 import ./readings/recording { Recording }
+import ./readings/roster { Roster }
 import ./wording { duration, explanation, hertz, list }
 
 // What the warnings rest on besides the disturbance, which is worked out once for all of them.
@@ -251,6 +252,13 @@ pub fn about_noise(threshold: Threshold, noise_microhertz: Int) -> List<Text> {
   [
     "Noise alone can make jumps of about {noise_microhertz.ceil_div(1000)} mHz in these readings, so some of these may be chance.",
   ]
+}
+
+pub fn about_unplaced(recording: Recording, given: Roster) -> Text? {
+  names = recording.names(given.unplaced(recording))
+  if given.is_empty() or names.is_empty() { return none }
+
+  "{list(names)} {if names.size == 1 { "has" } else { "have" }} no region, so the regions aren't used, and every station counts alike."
 }
 
 pub fn about_silences(recording: Recording, silences: [Silence]) -> Text? {

@@ -18,6 +18,9 @@ pub fn change(in_hertz: F64) -> Text { "{signed(1000.0 * in_hertz, 0)} mHz" }
 
 pub fn slope(hertz_per_second: F64) -> Text { "{signed(1000.0 * hertz_per_second, 1)} mHz/s" }
 
+// In GW·s. A sum of decimals is rounded, or 0.1 and 0.2 would come to 0.30000000000000004.
+pub fn inertia(value: F64) -> Text { "{value.round_to(6)}" }
+
 // A count of samples, in seconds, with the decimals that it takes to tell samples apart.
 pub fn exact_seconds(recording: Recording, samples: Int) -> Text {
   "{recording.seconds_in(samples).to_fixed(recording.decimals())} s".replace("-", "−")

@@ -1,7 +1,8 @@
 // The lines of the two charts: the stations with their common frequency, and below that each
 // station's distance from the common frequency.
-import ../analysis/trace { common_frequency }
+import ../analysis/weighting { weighted_frequency }
 import ../readings/recording { Recording }
+import ../readings/roster { Region }
 import ./axes { Scale, path_of }
 import ./series { Outline, Series, station_series, thin }
 import ./span { Span }
@@ -20,6 +21,7 @@ pub fn scene_of(
   outlines: [Outline],
   shown: [Int],
   members: [Int],
+  regions: [Region],
   span: Span,
 ) -> Scene {
   stations = shown.map(it => station_series(recording.stations[it], outlines[it], span))
@@ -29,7 +31,7 @@ pub fn scene_of(
     }
   }
 
-  common = common_frequency(recording, members, span.first(), span.last() + 1)
+  common = weighted_frequency(recording, regions, members, span.first(), span.last() + 1)
   common_series = thin(span, sample => common.at(sample))
   scale = Scale.around(stations + [common_series], recording.nominal_hertz)
   swings = shown.map(station => {

@@ -4,10 +4,11 @@ import uploads
 import widgets/menus
 import ../exports
 import ../loading
+import ../readings/roster_file { roster_csv }
 import ../session
 import ../wording
 
-pub view Masthead(on.help) {
+pub view Masthead(on.help, on.regions) {
   <header class="masthead">
     <hgroup>
       <h1>"After the Generator Trips"</h1>
@@ -19,6 +20,7 @@ pub view Masthead(on.help) {
       <button class="ghost" on.click={on.help()}>
         <Icon name={icons.book_open}/>"How it works"
       </button>
+      <button class="ghost" on.click={on.regions()}><Icon name={icons.map}/>"Regions"</button>
       <Downloads/>
       <button class="ghost" on.click={loading.make_up_day()}>
         <Icon name={icons.dices}/>"Make up a day"
@@ -31,13 +33,16 @@ pub view Masthead(on.help) {
 }
 
 view Downloads() {
-  <menus.Menu class="ghost" disabled={session.current is none}>
+  <menus.Menu class="ghost" disabled={session.current is none and session.roster.is_empty()}>
     view label() { <Icon name={icons.download}/>"Download" }
-    <menus.MenuItem disabled={not session.is_studied} on.click={download_findings()}>
+    <menus.MenuItem disabled={session.current is none or not session.is_studied} on.click={download_findings()}>
       "Findings for every disturbance"
     </menus.MenuItem>
-    <menus.MenuItem on.click={download_readings()}>
+    <menus.MenuItem disabled={session.current is none} on.click={download_readings()}>
       "Readings round this disturbance"
+    </menus.MenuItem>
+    <menus.MenuItem disabled={session.roster.is_empty()} on.click={download_regions()}>
+      "Regions and their inertia"
     </menus.MenuItem>
   </menus.Menu>
 }
@@ -48,6 +53,10 @@ fn download_findings() {
     session.slope_samples,
   )
   Files.download(Files.from_bytes("findings.csv", "text/csv", text.bytes))
+}
+
+fn download_regions() {
+  Files.download(Files.from_bytes("regions.csv", "text/csv", roster_csv(session.roster).bytes))
 }
 
 fn download_readings() {

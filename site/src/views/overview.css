@@ -10,6 +10,7 @@
 .figures .warning { color: var(--warning) }
 .figures select { display: inline-block; width: auto; height: auto; min-height: 0; padding-block: 0; padding-inline-start: 0.4rem; font-size: inherit; line-height: 1.25 }
 .alert { margin-bottom: 1rem }
+.weighting { margin: 0 0 0.75rem; color: var(--muted-foreground); font-size: 0.85rem; overflow-wrap: anywhere }
 .left-out { margin: 0.25rem 0 0; color: var(--muted-foreground); font-size: 0.85rem; text-align: center }
 
 @media (width < 46rem) {

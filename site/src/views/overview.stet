@@ -127,6 +127,15 @@ view Recovery(it: Fall, end: Int, label: Str, reached: Point?) {
   </div>
 }
 
+pub view WeightingNote() {
+  if not session.regions.is_empty() {
+    weights = session.regions.map(it => "{it.name} {wording.inertia(it.inertia)} GW·s")
+    <p class="weighting">
+      "The figures, chart, ruler and swings use a common frequency that's weighted by inertia: {wording.list(weights)}."
+    </p>
+  }
+}
+
 pub view LeftOutNote(found: Study) {
   for note in warnings.about_left_out(session.recording, found.left_out) {
     <p class="left-out">{note}</p>
