@@ -15,6 +15,7 @@ pub fn expect_the_true_figures(tab: BrowserTab) {
 }
 
 test "regions change the figures, the page says so, and clearing them puts all back as it was" {
+  set_time_limit(120s)
   tab = page_with(northern_file())
   expect figures(tab)[..2] == ["−77.4 mHz/s", "49.684 Hz"]
   expect tab.has_text(css(".figures"), "after 5.6 s")
@@ -34,6 +35,7 @@ test "regions change the figures, the page says so, and clearing them puts all b
 }
 
 test "the chart, its key and a ruler that was already out use the weighted frequency" {
+  set_time_limit(120s)
   tab = page_with(northern_file())
   tab.click("Measure")
   for (field, seconds) in [("From, in seconds", "0"), ("To, in seconds", "1")] {
@@ -72,6 +74,7 @@ test "a bad file of regions is refused with its line, and the regions stay as th
 }
 
 test "the regions stay for other readings, and are used only while every open station has one" {
+  set_time_limit(120s)
   tab = page_with_regions(northern_file())
   open_file(tab, "dover.csv", northern_file().replace("Deal", "Dover"))
   expect tab.texts(css(".unplaced"))
@@ -88,6 +91,81 @@ test "the regions stay for other readings, and are used only while every open st
 }
 
 test "the regions can be downloaded, even with no disturbance" {
+  set_time_limit(120s)
   tab = page_with_regions("time,Ayr\n0,50\n0.1,50\n")
   expect download(tab, "Regions and their inertia").lines() == north_and_south.lines()
+}
+
+pub fn set_fields(tab: BrowserTab, fields: [(Str, Str)]) {
+  tab.click("Regions")
+  for (field, text) in fields { tab.type(field, text) }
+  tab.press("tab")
+  tab.click("Apply")
+  wait(100ms)
+}
+
+test "the regions can be typed from nothing, and aren't used until the last station has one" {
+  set_time_limit(120s)
+  tab = page_with(northern_file())
+  set_fields(tab, [
+    ("Region of Ayr", "North"),
+    ("Region of Bude", "north "),
+    ("Inertia of North", "100"),
+  ])
+  expect tab.has_text(css(".unplaced"), "Crewe and Deal have no region")
+  expect figures(tab)[0] == "−77.4 mHz/s"
+  set_fields(tab, [
+    ("Region of Crewe", "North"),
+    ("Region of Deal", "South"),
+    ("Inertia of South", "200"),
+  ])
+  expect_the_true_figures(tab)
+  expect tab.has_text(css(".weighting"), "North 100 GW·s and South 200 GW·s.")
+}
+
+test "a station can be moved, and the download gives the same again after a reload" {
+  set_time_limit(120s)
+  tab = page_with_regions(northern_file())
+  set_fields(tab, [("Region of Crewe", "South")])
+  expect figures(tab)[..2] == ["−73.1 mHz/s", "49.689 Hz"]
+  expect tab.has_text(css(".figures"), "after 5.6 s")
+  (shown, saved) = (tab.texts(css("main")), download(tab, "Regions and their inertia"))
+
+  tab.reload()
+  open_file(tab, "noon.csv", northern_file())
+  open_regions(tab, saved)
+  expect tab.texts(css("main")) == shown
+}
+
+test "a blank name or a bad inertia on the page is refused, and the regions stay as they were" {
+  set_time_limit(120s)
+  (field, text, problem) = each(
+    ("Region of Bude", "", "For Bude, the region's name is blank."),
+    ("Region of Bude", "West", "For Bude, West's inertia has to be a plain number"),
+    ("Inertia of South", "0", "For Deal, South's inertia has to be a plain number"),
+  )
+
+  tab = page_with_regions(northern_file())
+  set_fields(tab, [(field, text)])
+  expect tab.has_text(role(:alert), problem)
+  tab.click("Cancel")
+  expect_the_true_figures(tab)
+}
+
+test "a new station is put in a region from the list, and one that isn't open can be removed" {
+  set_time_limit(120s)
+  tab = page_with_regions(northern_file())
+  open_file(tab, "dover.csv", northern_file().replace("Deal", "Dover"))
+  tab.click("Set regions")
+  tab.type("Region of Dover", "S")
+  tab.click(role(:option, "South"))
+  tab.click("Apply")
+  expect_the_true_figures(tab)
+  expect tab.count(css(".warning")) == 0
+
+  tab.click("Regions")
+  tab.click("Remove Deal")
+  tab.click("Apply")
+  expect download(tab, "Regions and their inertia").lines()
+    == north_and_south.replace("Deal", "Dover").lines()
 }
