@@ -6,7 +6,7 @@ h2, p { margin: 0; overflow-wrap: anywhere }
 form { max-width: none }
 .lists { display: grid; grid-template-columns: 3fr 2fr; gap: 1rem 1.5rem; align-items: start }
 fieldset { display: grid; gap: 0.35rem; min-width: 0; margin: 0 }
-.field { display: grid; grid-template-columns: minmax(0, 1fr) minmax(0, 1fr); grid-auto-flow: column; gap: 0.25rem; align-items: center; overflow-wrap: anywhere }
+.field { display: grid; grid-template-columns: 40% minmax(0, 1fr); grid-auto-flow: column; gap: 0.25rem; align-items: center; overflow-wrap: anywhere }
 .field small { color: var(--muted-foreground) }
 footer { display: flex; flex-wrap: wrap; gap: 0.5rem; justify-content: end }
 footer .ghost { margin-inline-end: auto }
