@@ -10,6 +10,7 @@ import ./views/disturbance_list { DisturbanceList }
 import ./views/help { Help, Shortcut }
 import ./views/masthead { Masthead }
 import ./views/overview { Figures, Heading, LeftOutNote, NothingFound, WeightingNote }
+import ./views/region_table { RegionTable }
 import ./views/regions_dialog { RegionsDialog }
 import ./views/ruler
 import ./views/swing_cards { SwingCards }
@@ -68,6 +69,9 @@ view Findings() {
     </section>
     if session.current is some(found) {
       scope = found.disturbance.sighting.scope
+      if found.fall is some(fall) and not found.regions.is_empty() {
+        <RegionTable found={found} fall={fall}/>
+      }
       if scope != :one_station { <SwingCards found={found}/> }
       if scope == :grid_wide { <Arrivals found={found}/> }
     }

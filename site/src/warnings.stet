@@ -139,7 +139,21 @@ pub fn under_figures(recording: Recording, found: Study, slope_samples: Int) -> 
     all.push("{name} has a gap in its readings from {began}, which may have moved the {figure}.")
   }
 
-  all
+  all + about_missing(recording, found)
+}
+
+// The regions that are missing in the stretch that was searched, or before the recovery was seen.
+fn about_missing(recording: Recording, found: Study) -> List<Text> {
+  fall = found.fall else return []
+  (from, through) = (fall.onset + 1, fall.measured_through(found.common, recording.rate))
+  found.regions.filter_map(it => {
+    first = try found.first_missing(it, from, through)
+    if it.trace.points(from, through).is_empty() {
+      "{it.region.name} is missing, as it has no station in the common frequency, so the figures are without it."
+    } else {
+      "{it.region.name} is missing for a time from {recording.clock_at(first)}, which may have moved its figures and the common ones."
+    }
+  })
 }
 
 fn extreme_of(found: Study) -> Str {

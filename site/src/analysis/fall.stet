@@ -169,7 +169,25 @@ fn find_extreme(
   (try extreme, min(last, common.end() - 1))
 }
 
-fn is_beyond(hertz: F64, other: F64, direction: Direction) -> Bool {
+// Another frequency's extreme, in the stretch that was searched for a fall's.
+pub fn extreme_within(trace: Trace, fall: Fall) -> Point? {
+  claim (result is none) == trace.is_blank(fall.onset + 1, fall.searched_through)
+  claim if result is some(point) {
+    fall.onset < point.sample <= fall.searched_through
+      and is_unbeaten(trace, point, fall.onset, fall.searched_through, fall.direction)
+  }
+
+  var extreme: Point? = none
+  for sample in max(fall.onset + 1, trace.first)..min(fall.searched_through + 1, trace.end()) {
+    hertz = trace.at(sample) else continue
+    if extreme is some(so_far) and not is_beyond(hertz, so_far.hertz, fall.direction) { continue }
+    extreme = Point { sample, hertz }
+  }
+
+  extreme
+}
+
+pub fn is_beyond(hertz: F64, other: F64, direction: Direction) -> Bool {
   if direction == :fall { hertz < other } else { hertz > other }
 }
 

@@ -90,6 +90,27 @@ pub fn Study.has_kick_in_slope(self, slope_samples: Int) -> Bool {
   @passed_over.any(sample => fall.onset <= sample <= fall.onset + slope_samples)
 }
 
+// The first sample from `from` to `through` at which a region has no station in the common frequency.
+// A kick that's passed over leaves every region without a value, but doesn't make one missing.
+pub fn Study.first_missing(self, region: RegionTrace, from: Int, through: Int) -> Int? {
+  claim (result is none) == every sample in from..=through { not @lacks(region, sample) }
+  claim if result is some(first) {
+    from <= first <= through
+      and @lacks(region, first)
+      and every sample in from..first { not @lacks(region, sample) }
+  }
+
+  for sample in from..=through {
+    if region.trace.at(sample) is none and not @passed_over.has(sample) { return sample }
+  }
+
+  none
+}
+
+pub spec fn Study.lacks(self, region: RegionTrace, sample: Int) -> Bool {
+  region.trace.at(sample) is none and not @passed_over.has(sample)
+}
+
 // `threshold` is the one by which the disturbances were found. With no `regions`, every station
 // counts alike.
 pub fn study(

@@ -2,8 +2,10 @@ import math { tau }
 import random
 import ../readings/roster_file { read_roster }
 import ../readings/signals { north_and_south, northern_trip, only_at, pulse, record, sag }
+import ../warnings { under_figures }
 import ./disturbances { find_disturbances }
 import ./fall { first_slope }
+import ./regional { region_figures }
 import ./study { Study, study }
 
 pub fn weighed(recording: Recording, given: Str = north_and_south) -> Study {
@@ -80,6 +82,8 @@ test "a meter that jumps late in a slow fall is dropped from its region too" {
   }))
 
   expect found.members.size == 4 and figures_of(found) == "-50.0 49.600 1240"
+  expect region_figures(found, 10).map(it => it.extreme?.hertz)
+    == [some(49.6), if jumper == 3 { none } else { some(49.6) }]
 }
 
 test "the grid's own wandering before a trip isn't taken for noise in the swings" {
@@ -91,4 +95,36 @@ test "the grid's own wandering before a trip isn't taken for noise in the swings
 
   expect verdicts[0].swings == verdicts[1].swings
   expect verdicts.map(it => it.decay()?.high_permille) == [some(32), some(32)]
+}
+
+// When the notes say that a region first went missing.
+fn missing_from(recording: Recording) -> List<Text> {
+  under_figures(recording, weighed(recording), 10)
+    .filter(note => note.contains("is missing"))
+    .map(note => note.cut(',').0.replace(" is missing for a time from 00:", " "))
+}
+
+test "a region is warned of just when all its stations have a long gap that the figures rest on" {
+  // The search ends at 90.2 s, which is after the recovery has been seen.
+  (blank, from, to, told) = each<(List<Int>, F64, F64, List<Text>)>(
+    ([3], 50.0, 50.2, []),
+    ([3], 50.0, 50.3, ["South 00:50.0"]),
+    ([3], 90.2, 95.0, ["South 01:30.2"]),
+    ([3], 90.3, 95.0, []),
+    ([3], 5.0, 15.0, []),
+    ([0, 1], 50.0, 60.0, []),
+    ([0, 1, 2], 50.0, 60.0, ["North 00:50.0"]),
+    ([0, 1, 2, 3], 50.0, 51.0, ["North 00:50.0", "South 00:50.0"]),
+  )
+
+  expect told == missing_from(record(4, 150, (station, time) => {
+    northern_trip(station, time)
+      + if blank.has(station) { pulse(time, from, to, F64.nan()) } else { 0.0 }
+  }))
+}
+
+test "a region whose last meter is dropped before the recovery is warned of" {
+  expect ["South 03:18.0"] == missing_from(record(4, 300, (station, time) => {
+    sag(time - 20.0) + only_at(station, 3, pulse(time, 200.0, 205.0, -900.0))
+  }))
 }

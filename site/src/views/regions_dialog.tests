@@ -79,7 +79,7 @@ test "the regions stay for other readings, and are used only while every open st
   open_file(tab, "dover.csv", northern_file().replace("Deal", "Dover"))
   expect tab.texts(css(".unplaced"))
     == ["Dover has no region, so the regions aren't used, and every station counts alike."]
-  expect figures(tab)[0] == "−77.4 mHz/s" and tab.count(css(".weighting")) == 0
+  expect figures(tab)[0] == "−77.4 mHz/s" and tab.count(css(".weighting, .region-table")) == 0
 
   open_file(tab, "two.csv", northern_file([1, 3]))
   expect_the_true_figures(tab)

@@ -1,0 +1,110 @@
+// What the page and the findings say of the northern trip, with its regions.
+import test_tabs { BrowserTab, css }
+import ./fixtures {
+  csv_of, figures, findings, northern, northern_file, page_with_regions, warnings,
+}
+import ./readings/signals { northern_trip, only_at, pulse, trip }
+import ./views/regions_dialog { expect_the_true_figures, set_fields }
+
+with test_tabs
+
+fn page_plus(extra: fn(Int, F64) -> F64) -> BrowserTab {
+  page_with_regions(csv_of(northern(extra)))
+}
+
+fn kick(station: Int, time: F64, at: F64) -> F64 {
+  pulse(time, at, at + 0.1, [-800.0, -500.0, -300.0, -200.0][station])
+}
+
+fn expect_told(tab: BrowserTab, sentence: Str) {
+  expect warnings(tab).has(sentence)
+  expect findings(tab).get("Notes")?.contains(sentence) == true
+}
+
+fn table_of(tab: BrowserTab) -> List<Text> {
+  tab.texts(css(".region-table td")).chunks(4).list().map(cells => cells.join("|"))
+}
+
+const north_row: Text = "North Lowest|−87.8 mHz/s|49.672 Hz|5.6 s"
+const both_rows: List<Text> = [north_row, "South|−46.1 mHz/s|49.695 Hz|6.8 s"]
+
+const no_south =
+  "South is missing, as it has no station in the common frequency, so the figures are without it."
+
+test "each region has its slope and its lowest point, however many of its stations are open" {
+  tab = page_with_regions(northern_file(each<List<Int>>([0, 1, 2, 3], [1, 3])))
+  expect table_of(tab) == both_rows and warnings(tab) == []
+}
+
+test "a station that's moved counts in its new region" {
+  tab = page_with_regions(northern_file())
+  set_fields(tab, [("Region of Crewe", "South")])
+  expect table_of(tab).map(row => row.cut_last('|').0)
+    == ["North Lowest|−90.1 mHz/s|49.670 Hz", "South|−64.6 mHz/s|49.698 Hz"]
+}
+
+fn upside_down_at_sixty() -> Text {
+  csv_of(northern((station, time) => 10_000.0 - 2.0 * northern_trip(station, time)))
+}
+
+test "in a rise the highest region is marked, and the slopes follow the window" {
+  tab = page_with_regions(upside_down_at_sixty())
+  expect figures(tab)[0] == "+60.0 mHz/s"
+  expect table_of(tab)
+    == ["North Highest|+87.8 mHz/s|60.328 Hz|5.6 s", "South|+46.1 mHz/s|60.305 Hz|6.8 s"]
+  tab.type("Slope window", "2 s")
+  expect table_of(tab)
+    == ["North Highest|+19.4 mHz/s|60.328 Hz|5.6 s", "South|+80.3 mHz/s|60.305 Hz|6.8 s"]
+}
+
+test "regions that tie as shown are all marked" {
+  (south, marked) = each((0.4, 2), (-0.4, 2), (0.6, 1))
+  tab = page_plus((station, time) => {
+    trip(time - 20.0) - northern_trip(station, time) + only_at(station, 3, south)
+  })
+
+  expect tab.count(css(".region-table .badge")) == marked
+  expect table_of(tab)[0] == "North Lowest|−60.0 mHz/s|49.700 Hz|5.0 s"
+}
+
+test "a figure that a region lacks the readings for is blank, and the other one stands" {
+  (blank, from, to, rows) = each<(List<Int>, F64, F64, List<Text>)>(
+    ([3], 20.5, 20.9, [north_row, "South||49.695 Hz|6.8 s"]),
+    ([3], 23.0, 40.0, [north_row, "South|−46.1 mHz/s||"]),
+    ([0, 1, 2], 26.5, 27.5, both_rows),
+  )
+
+  expect rows == table_of(page_plus((station, time) => {
+    if blank.has(station) { pulse(time, from, to, F64.nan()) } else { 0.0 }
+  }))
+}
+
+test "a region with no open station is missing, and the figures are the other's" {
+  tab = page_with_regions(northern_file([0, 1, 2]))
+  expect figures(tab)[..2] == ["−87.8 mHz/s", "49.672 Hz"]
+  expect table_of(tab) == [north_row, "South|||"]
+  expect_told(tab, no_south)
+}
+
+test "a region whose one station is left out is missing" {
+  tab = page_plus((station, time) => only_at(station, 3, pulse(time, 40.0, 41.1, -900.0)))
+  expect tab.has_text(css(".left-out"), "leaves out Deal, which jumped by itself at 12:00:40.0")
+  expect table_of(tab) == [north_row, "South|||"]
+  expect_told(tab, no_south)
+}
+
+test "a region that's blank for a second is warned of, and the figures stand" {
+  tab = page_plus((station, time) => only_at(station, 3, pulse(time, 45.0, 46.1, F64.nan())))
+  expect_the_true_figures(tab)
+  expect table_of(tab) == both_rows
+  expect_told(
+    tab,
+    "South is missing for a time from 12:00:45.0, which may have moved its figures and the common ones.",
+  )
+}
+
+test "a kick is told of, and makes no region missing" {
+  tab = page_plus((station, time) => kick(station, time, 30.0))
+  expect warnings(tab) == ["A kick at 12:00:30.0 was passed over."] and table_of(tab) == both_rows
+  expect_the_true_figures(tab)
+}
