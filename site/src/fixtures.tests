@@ -70,6 +70,8 @@ pub fn page_with_regions(text: Str) -> BrowserTab {
 
 pub fn figures(tab: BrowserTab) -> List<Text> { tab.texts(css(".figure")) }
 
+pub fn power(tab: BrowserTab) -> Text { tab.texts(css(".power")).join("") }
+
 pub fn warnings(tab: BrowserTab) -> List<Text> { tab.texts(css("main .warning")) }
 
 pub fn download(tab: BrowserTab, item: Str) -> Text {

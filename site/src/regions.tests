@@ -1,7 +1,7 @@
 // What the page and the findings say of the northern trip, with its regions.
 import test_tabs { BrowserTab, css }
 import ./fixtures {
-  csv_of, figures, findings, northern, northern_file, page_with_regions, warnings,
+  csv_of, figures, findings, northern, northern_file, page_with_regions, power, warnings,
 }
 import ./readings/signals { northern_trip, only_at, pulse, trip }
 import ./views/regions_dialog { expect_the_true_figures, set_fields }
@@ -21,6 +21,11 @@ fn expect_told(tab: BrowserTab, sentence: Str) {
   expect findings(tab).get("Notes")?.contains(sentence) == true
 }
 
+fn expect_withheld(tab: BrowserTab, why: Str) {
+  expect power(tab) == "Power lost is withheld"
+  expect_told(tab, "The power lost is withheld, as {why}.")
+}
+
 fn table_of(tab: BrowserTab) -> List<Text> {
   tab.texts(css(".region-table td")).chunks(4).list().map(cells => cells.join("|"))
 }
@@ -32,6 +37,7 @@ const no_south =
   "South is missing, as it has no station in the common frequency, so the figures are without it."
 
 test "each region has its slope and its lowest point, however many of its stations are open" {
+  set_time_limit(120s)
   tab = page_with_regions(northern_file(each<List<Int>>([0, 1, 2, 3], [1, 3])))
   expect table_of(tab) == both_rows and warnings(tab) == []
 }
@@ -49,15 +55,17 @@ fn upside_down_at_sixty() -> Text {
 
 test "in a rise the highest region is marked, and the slopes follow the window" {
   tab = page_with_regions(upside_down_at_sixty())
-  expect figures(tab)[0] == "+60.0 mHz/s"
+  expect figures(tab)[0] == "+60.0 mHz/s" and power(tab) == "About 600 MW of load lost"
   expect table_of(tab)
     == ["North Highest|+87.8 mHz/s|60.328 Hz|5.6 s", "South|+46.1 mHz/s|60.305 Hz|6.8 s"]
   tab.type("Slope window", "2 s")
+  expect power(tab) == "About 600 MW of load lost"
   expect table_of(tab)
     == ["North Highest|+19.4 mHz/s|60.328 Hz|5.6 s", "South|+80.3 mHz/s|60.305 Hz|6.8 s"]
 }
 
 test "regions that tie as shown are all marked" {
+  set_time_limit(120s)
   (south, marked) = each((0.4, 2), (-0.4, 2), (0.6, 1))
   tab = page_plus((station, time) => {
     trip(time - 20.0) - northern_trip(station, time) + only_at(station, 3, south)
@@ -68,6 +76,7 @@ test "regions that tie as shown are all marked" {
 }
 
 test "a figure that a region lacks the readings for is blank, and the other one stands" {
+  set_time_limit(120s)
   (blank, from, to, rows) = each<(List<Int>, F64, F64, List<Text>)>(
     ([3], 20.5, 20.9, [north_row, "South||49.695 Hz|6.8 s"]),
     ([3], 23.0, 40.0, [north_row, "South|−46.1 mHz/s||"]),
@@ -84,6 +93,7 @@ test "a region with no open station is missing, and the figures are the other's"
   expect figures(tab)[..2] == ["−87.8 mHz/s", "49.672 Hz"]
   expect table_of(tab) == [north_row, "South|||"]
   expect_told(tab, no_south)
+  expect_withheld(tab, "South is missing in the slope's window")
 }
 
 test "a region whose one station is left out is missing" {
@@ -91,6 +101,7 @@ test "a region whose one station is left out is missing" {
   expect tab.has_text(css(".left-out"), "leaves out Deal, which jumped by itself at 12:00:40.0")
   expect table_of(tab) == [north_row, "South|||"]
   expect_told(tab, no_south)
+  expect_withheld(tab, "South is missing in the slope's window")
 }
 
 test "a region that's blank for a second is warned of, and the figures stand" {
@@ -107,4 +118,23 @@ test "a kick is told of, and makes no region missing" {
   tab = page_plus((station, time) => kick(station, time, 30.0))
   expect warnings(tab) == ["A kick at 12:00:30.0 was passed over."] and table_of(tab) == both_rows
   expect_the_true_figures(tab)
+}
+
+test "with a kick in the slope's window, the power is given but may be off" {
+  tab = page_plus((station, time) => kick(station, time, 20.5))
+  expect power(tab) == "About 720 MW of generation lost"
+  expect_told(tab, "With a kick in the slope's window, the power lost may be off too.")
+}
+
+test "power is withheld if a dip turns the slope against the fall" {
+  tab = page_plus((_, time) => pulse(time, 20.1, 20.4, -100.0))
+  expect figures(tab)[0] == "+21.8 mHz/s"
+  expect_withheld(tab, "a brief dip may have set the slope, and the slope goes against the fall")
+}
+
+test "power follows the window, and is withheld only while that lacks a region" {
+  tab = page_plus((station, time) => only_at(station, 3, pulse(time, 21.2, 21.5, F64.nan())))
+  expect power(tab) == "About 720 MW of generation lost"
+  tab.type("Slope window", "2 s")
+  expect_withheld(tab, "South is missing in the slope's window")
 }

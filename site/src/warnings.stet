@@ -4,6 +4,7 @@ import ./analysis/fall { first_slope }
 import ./analysis/gaps { Gap }
 import ./analysis/members { LeftOut, left_out_of }
 import ./analysis/noise { noise_jump }
+import ./analysis/power { Doubt, power_lost }
 import ./analysis/sighting { Threshold }
 import ./analysis/silences { Silence, short_silence_seconds }
 import ./analysis/study { Study }
@@ -80,8 +81,7 @@ pub fn under_figures(recording: Recording, found: Study, slope_samples: Int) -> 
     any note in result { tells_of(note, recording, gap) }
   }
 
-  (extreme, dip) =
-    (extreme_of(found), if found.sighting.direction == :fall { "dip" } else { "surge" })
+  (extreme, dip) = (extreme_of(found), dip_of(found))
   var all = List<Text>()
   times = list(found.kicks.map(sample => recording.clock_at(sample)))
   if found.is_only_kick {
@@ -139,7 +139,7 @@ pub fn under_figures(recording: Recording, found: Study, slope_samples: Int) -> 
     all.push("{name} has a gap in its readings from {began}, which may have moved the {figure}.")
   }
 
-  all + about_missing(recording, found)
+  all + about_missing(recording, found) + about_power(recording, found, slope_samples)
 }
 
 // The regions that are missing in the stretch that was searched, or before the recovery was seen.
@@ -154,6 +154,29 @@ fn about_missing(recording: Recording, found: Study) -> List<Text> {
       "{it.region.name} is missing for a time from {recording.clock_at(first)}, which may have moved its figures and the common ones."
     }
   })
+}
+
+fn about_power(recording: Recording, found: Study, slope_samples: Int) -> List<Text> {
+  match power_lost(recording, found, slope_samples) {
+    some(:withheld(doubts)) =>
+      ["The power lost is withheld, as {doubts.map(it => why_withheld(found, it)).join(", and ")}."]
+    some(:quoted(_)) if found.has_kick_in_slope(slope_samples) =>
+      ["With a kick in the slope's window, the power lost may be off too."]
+    else => []
+  }
+}
+
+fn why_withheld(found: Study, doubt: Doubt) -> Text {
+  match doubt {
+    :missing(names) => "{list(names)} {if names.size == 1 { "is" } else { "are" }} missing in the slope's window"
+    :unknown_slope => "the slope is unknown"
+    :dip => "a brief {dip_of(found)} may have set the slope"
+    :against_fall => "the slope goes against the {found.sighting.direction.name}"
+  }
+}
+
+fn dip_of(found: Study) -> Str {
+  if found.sighting.direction == :fall { "dip" } else { "surge" }
 }
 
 fn extreme_of(found: Study) -> Str {

@@ -1,7 +1,8 @@
 // How figures and findings are put into words, so that every part of the page says them alike.
 import ./analysis/decay { Decay, Pace, Verdict, fewest_good_swings }
 import ./analysis/disturbances { Disturbance }
-import ./analysis/sighting { Sighting, jump_seconds }
+import ./analysis/power { Power }
+import ./analysis/sighting { Direction, Sighting, jump_seconds }
 import ./analysis/study { Study }
 import ./analysis/swings { Mode }
 import ./readings/recording { Recording }
@@ -20,6 +21,14 @@ pub fn slope(hertz_per_second: F64) -> Text { "{signed(1000.0 * hertz_per_second
 
 // In GW·s. A sum of decimals is rounded, or 0.1 and 0.2 would come to 0.30000000000000004.
 pub fn inertia(value: F64) -> Text { "{value.round_to(6)}" }
+
+pub fn loss(lost: Power, direction: Direction) -> Text {
+  match lost {
+    :quoted(megawatts) =>
+      "About {megawatts.with_commas()} MW of {if direction == :fall { "generation" } else { "load" }} lost"
+    :withheld(_) => "Power lost is withheld"
+  }
+}
 
 // A count of samples, in seconds, with the decimals that it takes to tell samples apart.
 pub fn exact_seconds(recording: Recording, samples: Int) -> Text {

@@ -79,6 +79,24 @@ pub fn Study.has_dip_in_slope(self, slope_samples: Int) -> Bool {
   turns_back(@common.points(fall.onset, fall.onset + slope_samples), fall.direction, @threshold)
 }
 
+// A dip that the slope's window ends in only turns back after it. One that begins after the window
+// doesn't count, as it comes back no further than the fall's course. It has to come back within
+// 0.2 s, with every region there, or a swing or a region's gap would pass for one.
+pub fn Study.has_dip_past_slope(self, slope_samples: Int, rate: Int) -> Bool {
+  fall = @fall else return false
+  end = fall.onset + slope_samples
+  farthest = @common.points(fall.onset, end).max_by(it => fall.direction.sign() * it.hertz)
+    else return false
+  after = @common.points(end, end + rate / 2)
+    .filter(point => @regions.all(it => it.trace.at(point.sample) is not none))
+  for i, point in after {
+    is_sudden = turns_back(after[max(i - rate / 5, 0)..=i], fall.direction, @threshold)
+    if is_sudden and turns_back([farthest, point], fall.direction, @threshold) { return true }
+  }
+
+  false
+}
+
 pub fn Study.has_dip_at_extreme(self, rate: Int) -> Bool {
   fall = @fall else return false
   half_second = @common.points(fall.extreme.sample, fall.extreme.sample + rate / 2)

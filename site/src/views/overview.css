@@ -7,6 +7,7 @@
 .figures > div { padding-inline: 0.9rem 0.25rem; border-inline-start: 2px solid color-mix(in oklab, var(--measure) 45%, transparent) }
 .figures dt, .figures dd { margin: 0; color: var(--muted-foreground); font-size: 0.85rem; font-weight: 400 }
 .figures .figure { color: var(--foreground); font-size: 1.5rem; font-weight: 600; letter-spacing: -0.02em; line-height: 1.25 }
+.figures .power { margin-top: 0.15rem; color: var(--foreground); font-weight: 600 }
 .figures .warning { color: var(--warning) }
 .figures select { display: inline-block; width: auto; height: auto; min-height: 0; padding-block: 0; padding-inline-start: 0.4rem; font-size: inherit; line-height: 1.25 }
 .alert { margin-bottom: 1rem }

@@ -1,6 +1,7 @@
 // The heading of the selected disturbance, and its main figures.
 import icons { Icon }
 import ../analysis/fall { Fall }
+import ../analysis/power { power_lost }
 import ../analysis/sighting { jump_seconds }
 import ../analysis/study { Study }
 import ../analysis/trace { Point }
@@ -111,6 +112,9 @@ view Slope(found: Study) {
         for ms in slope_windows_ms { <option value="{ms}">"{F64(ms) / 1000.0} s"</option> }
       </select>
     </dd>
+    if power_lost(session.recording, found, session.slope_samples) is some(lost) {
+      <dd class="power">{wording.loss(lost, found.sighting.direction)}</dd>
+    }
   </div>
 }
 

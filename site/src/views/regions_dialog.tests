@@ -1,7 +1,7 @@
 import test_tabs { BrowserTab, css, role, wait }
 import ../fixtures {
   corners, down, download, figures, northern_file, open_file, open_regions, page_with,
-  page_with_regions, point_at_time,
+  page_with_regions, point_at_time, power,
 }
 import ../readings/signals { north_and_south }
 
@@ -12,6 +12,7 @@ pub fn expect_the_true_figures(tab: BrowserTab) {
   expect figures(tab)[..2] == ["−60.0 mHz/s", "49.700 Hz"]
   expect tab.has_text(css(".figures"), "−300 mHz, after 5.0 s")
   expect figures(tab)[2] is "35.0 s" | "35.1 s" and figures(tab)[3] is "59.0 s" | "59.1 s"
+  expect power(tab) == "About 720 MW of generation lost"
 }
 
 test "regions change the figures, the page says so, and clearing them puts all back as it was" {
@@ -79,7 +80,8 @@ test "the regions stay for other readings, and are used only while every open st
   open_file(tab, "dover.csv", northern_file().replace("Deal", "Dover"))
   expect tab.texts(css(".unplaced"))
     == ["Dover has no region, so the regions aren't used, and every station counts alike."]
-  expect figures(tab)[0] == "−77.4 mHz/s" and tab.count(css(".weighting, .region-table")) == 0
+  expect figures(tab)[0] == "−77.4 mHz/s"
+    and tab.count(css(".weighting, .region-table, .power")) == 0
 
   open_file(tab, "two.csv", northern_file([1, 3]))
   expect_the_true_figures(tab)
@@ -128,6 +130,7 @@ test "a station can be moved, and the download gives the same again after a relo
   tab = page_with_regions(northern_file())
   set_fields(tab, [("Region of Crewe", "South")])
   expect figures(tab)[..2] == ["−73.1 mHz/s", "49.689 Hz"]
+  expect power(tab) == "About 880 MW of generation lost"
   expect tab.has_text(css(".figures"), "after 5.6 s")
   (shown, saved) = (tab.texts(css("main")), download(tab, "Regions and their inertia"))
 

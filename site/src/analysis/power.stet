@@ -1,0 +1,55 @@
+// How much power was lost. By the swing equation, the grid first slows at a rate that's set by that
+// and by its inertia.
+import ../readings/recording { Recording }
+import ../readings/roster { total_inertia }
+import ./fall { first_slope }
+import ./study { Study }
+
+// Why a slope can't be turned into power.
+pub type Doubt = missing(regions: List<Text>) | unknown_slope | dip | against_fall
+
+pub type Power = quoted(megawatts: Int) | withheld(doubts: List<Doubt>)
+
+// It's none without regions, or for a disturbance that has no figures.
+pub fn power_lost(recording: Recording, found: Study, slope_samples: Int) -> Power? {
+  claim (result is none) == (found.fall is none or found.regions.is_empty())
+  claim if result is some(:withheld(doubts)) { not doubts.is_empty() }
+  claim if result is some(power) {
+    (power is :quoted(_)) == is_sound(found, slope_samples, recording.rate)
+  }
+
+  fall = try found.fall
+  if found.regions.is_empty() { return none }
+
+  var doubts = List<Doubt>()
+  missing = found.regions.filter(
+    it => found.first_missing(it, fall.onset, fall.onset + slope_samples) is not none
+  )
+  if not missing.is_empty() { doubts.push(:missing(missing.map(it => it.region.name))) }
+  if found.has_dip_in_slope(slope_samples)
+      or found.has_dip_past_slope(slope_samples, recording.rate) {
+    doubts.push(:dip)
+  }
+
+  line = first_slope(found.common, fall.onset, slope_samples)
+    else return :withheld(doubts + [Doubt.unknown_slope])
+  pace = fall.direction.sign() * line.hertz_per_second(recording.rate)
+  if pace < 0.0 { doubts.push(:against_fall) }
+  if not doubts.is_empty() { return :withheld(doubts) }
+
+  gigawatts =
+    2.0 * total_inertia(found.regions.map(it => it.region)) * pace / recording.nominal_hertz
+  :quoted(10 * ((100.0 * gigawatts).round().to_int() else panic("a slope is finite")))
+}
+
+// The slope is known, doesn't go against the fall, shows no dip and lacks no region.
+pub spec fn is_sound(found: Study, slope_samples: Int, rate: Int) -> Bool {
+  fall = found.fall else return false
+  line = first_slope(found.common, fall.onset, slope_samples) else return false
+  not (fall.direction.sign() * line.hertz_per_second(rate) < 0.0)
+    and not found.has_dip_in_slope(slope_samples)
+    and not found.has_dip_past_slope(slope_samples, rate)
+    and every it in found.regions {
+      every sample in fall.onset..=fall.onset + slope_samples { not found.lacks(it, sample) }
+    }
+}

@@ -1,0 +1,69 @@
+// The northern trip lost 720 MW. However its readings are spoiled, no other figure is given unless
+// it's warned of.
+import ../readings/signals { north_and_south, northern_trip, only_at, pulse, record, trip }
+import ./weighting { weighed }
+
+fn power_plus(extra: fn(Int, F64) -> F64, slope_samples: Int = 10) -> Power? {
+  // The readings end before a swing could be fitted, which keeps this quick.
+  recording = record(4, 24, (station, time) => northern_trip(station, time) + extra(station, time))
+  power_lost(recording, weighed(recording), slope_samples)
+}
+
+test "power is twice the inertia times the slope over the grid's frequency, to the nearest 10 MW" {
+  (north, south, megawatts) = each(
+    (0.1, 0.1, 0),
+    (2.0, 0.2, 10),
+    (101.0, 201.0, 720),
+    (101.0, 201.2, 730),
+    (1e4, 1e4, 48_000),
+  )
+  recording = record(2, 24, (_, time) => trip(time - 20.0))
+  found = weighed(recording, "station,region,inertia\nAyr,North,{north}\nBude,South,{south}")
+  expect power_lost(recording, found, 10) == :quoted(megawatts)
+}
+
+test "a region's gap withholds power just when it's over 0.2 s and reaches into the window" {
+  set_time_limit(120s)
+  (first, samples, window) = (each(190..224), each(3, 6), each(5, 10, 20))
+  lost = power_plus((station, time) => {
+    only_at(station, 3, pulse(time, F64(first) / 10.0, F64(first + samples) / 10.0, F64.nan()))
+  }, slope_samples: window)
+
+  if first + samples > 200 and first <= 200 + window {
+    expect lost is some(:withheld(doubts)) and doubts.has(:missing(["South"]))
+  } else {
+    expect lost == :quoted(720)
+  }
+}
+
+test "a short gap, or a gap at one of a region's stations, doesn't withhold power" {
+  (blank, to) = each((3, 20.7), (1, 21.5))
+  expect power_plus((station, time) => only_at(station, blank, pulse(time, 20.5, to, F64.nan())))
+    == :quoted(720)
+}
+
+test "power is never quoted from a slope that a brief dip or surge has moved" {
+  set_time_limit(120s)
+  (first, samples, window) = (each(201..226), each(3, 5), each(5, 10, 20))
+  height = each(-300.0, -100.0, 100.0)
+  lost = power_plus((_, time) => {
+    pulse(time, F64(first) / 10.0, F64(first + samples) / 10.0, height)
+  }, slope_samples: window)
+
+  if first <= 200 + window {
+    expect lost is some(:withheld(doubts)) and doubts.has(:dip)
+  } else if height < 0.0 or first > 205 + window {
+    expect lost == :quoted(720)
+  }
+}
+
+test "a swing that turns back just after the window isn't taken for a dip" {
+  recording = record(4, 24, northern_trip)
+  found = weighed(recording, north_and_south.replace("100", "10000").replace("200", "0.1"))
+  expect power_lost(recording, found, 10) is some(:quoted(_))
+}
+
+test "power is withheld if the slope is unknown" {
+  lost = power_plus((_, time) => pulse(time, 20.3, 20.5, -500.0), slope_samples: 5)
+  expect lost == :withheld([:unknown_slope])
+}
