@@ -9,6 +9,7 @@ import ./analysis/study { Study }
 import ./analysis/swings { Mode }
 import ./analysis/trace { Point }
 import ./readings/recording { Recording, clock }
+import ./readings/roster { Region }
 import ./warnings { Context, every_warning }
 import ./wording
 
@@ -45,12 +46,13 @@ pub fn findings_csv(
   studies: Map<Int, Study>,
   threshold: Threshold,
   slope_samples: Int,
+  regions: [Region] = [],
 ) -> Text {
   context = Context(recording, threshold, slope_samples)
   var out = csv.Writer.for_people(',')
   out.write_row(columns)
   for disturbance in disturbances {
-    for row in rows_of(recording, disturbance, studies.get(disturbance.id), context) {
+    for row in rows_of(recording, disturbance, studies.get(disturbance.id), context, regions) {
       out.write_row(row)
     }
   }
@@ -64,6 +66,7 @@ fn rows_of(
   disturbance: Disturbance,
   found: read Study?,
   context: Context,
+  regions: [Region],
 ) -> List<List<Text>> {
   claim result.size >= 1 and every row in result { row.size == columns.size }
   claim every row in result {
@@ -110,7 +113,7 @@ fn rows_of(
     return [cells + List.filled(swing_column_count, "") + [notes]]
   }
 
-  modes.map(mode => (copy cells) + swing_cells(recording, mode) + [notes])
+  modes.map(mode => (copy cells) + swing_cells(recording, mode, regions) + [notes])
 }
 
 spec fn is_under(row: [Text], column: Str, cell: Str) -> Bool {
@@ -187,7 +190,7 @@ fn seconds_to(recording: Recording, fall: Fall, point: Point?) -> Text {
   point.map(it => recording.seconds_in(it.sample - fall.onset).to_fixed(1)) else ""
 }
 
-fn swing_cells(recording: Recording, mode: Mode) -> List<Text> {
+fn swing_cells(recording: Recording, mode: Mode, regions: [Region]) -> List<Text> {
   decay = mode.verdict.decay()
   [
     mode.period_seconds.to_fixed(2),
@@ -195,7 +198,7 @@ fn swing_cells(recording: Recording, mode: Mode) -> List<Text> {
     decay.map(it => wording.percent(it.low_permille)) else "",
     decay.map(it => wording.percent(it.high_permille)) else "",
     wording.pace(decay?.pace()),
-    wording.sides(recording, mode),
+    wording.sides(recording, mode, regions),
   ]
 }
 

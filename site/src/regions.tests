@@ -1,9 +1,10 @@
 // What the page and the findings say of the northern trip, with its regions.
 import test_tabs { BrowserTab, css }
 import ./fixtures {
-  csv_of, figures, findings, northern, northern_file, page_with_regions, power, warnings,
+  csv_of, figures, findings, northern, northern_file, open_regions, page_with, page_with_regions,
+  power, warnings,
 }
-import ./readings/signals { northern_trip, only_at, pulse, trip }
+import ./readings/signals { northern_trip, only_at, pulse, ringing, trip }
 import ./views/regions_dialog { expect_the_true_figures, set_fields }
 
 with test_tabs
@@ -137,4 +138,37 @@ test "power follows the window, and is withheld only while that lacks a region" 
   expect power(tab) == "About 720 MW of generation lost"
   tab.type("Slope window", "2 s")
   expect_withheld(tab, "South is missing in the slope's window")
+}
+
+fn sides(tab: BrowserTab) -> List<Text> { tab.texts(css(".sides")) }
+
+test "a region is named for its stations when they're all on one side, and the bars are by station" {
+  set_time_limit(120s)
+  tab = page_with(northern_file())
+  expect sides(tab) == ["Ayr and Bude swing against Deal. Crewe takes little part."]
+  open_regions(tab)
+  expect sides(tab) == ["North swings against South."]
+  expect tab.has_text(css(".mode h3"), "Every 2.50 s")
+  expect tab.texts(css(".mode .badge")) == ["Dies out too slowly"]
+  expect tab.texts(css(".parts .station-name")) == ["Ayr", "Bude", "Crewe", "Deal"]
+  heights = tab.texts(css(".parts .height")).map(it => it.replace("±", "").cut(' ').0.to_float())
+  expect heights.filter_map(it => it?.round()) == [48.0, 41.0, 34.0, 20.0]
+  set_fields(tab, [("Region of Crewe", "South")])
+  expect sides(tab) == ["North and Crewe swing against Deal."]
+  expect findings(tab).get("Sides") == "North and Crewe swing against Deal."
+}
+
+test "a station that's out of the fit doesn't keep its region from being named" {
+  tab = page_plus((station, time) => only_at(station, 0, pulse(time, 30.0, 35.0, F64.nan())))
+  expect sides(tab) == ["North swings against South."]
+}
+
+test "a region that takes little part is named too" {
+  tab = page_with(csv_of(northern((station, time) => {
+    swing = [40.0, 1.0, -1.0, -40.0][station] * ringing(time - 20.0, 2.5, 0.03)
+    trip(time - 20.0) - northern_trip(station, time) + swing
+  })))
+
+  open_regions(tab, "station,region,inertia\nAyr,North,9\nBude,Mid,5\nCrewe,Mid,5\nDeal,South,9")
+  expect sides(tab) == ["North swings against South. Mid takes little part."]
 }

@@ -6,6 +6,7 @@ import ./analysis/sighting { Direction, Sighting, jump_seconds }
 import ./analysis/study { Study }
 import ./analysis/swings { Mode }
 import ./readings/recording { Recording }
+import ./readings/roster { Region }
 
 // With a real minus sign, and none on a number that rounds to zero.
 pub fn signed(value: F64, decimals: Int) -> Text {
@@ -143,30 +144,41 @@ fn halving(it: Decay) -> Text {
 }
 
 // Who moves with whom. The group with the first station is named first, whichever is the wider.
-pub fn sides(recording: Recording, mode: Mode) -> Text {
-  groups =
-    [mode.stations_on(:along), mode.stations_on(:against)].filter(it => not it.is_empty()).sorted()
+pub fn sides(recording: Recording, mode: Mode, regions: [Region]) -> Text {
+  groups = [mode.stations_on(:along), mode.stations_on(:against)]
+    .filter(it => not it.is_empty())
+    .sorted()
+    .map(stations => names_of(recording, mode, regions, stations))
   main = match groups {
-    [first, second] =>
-      "{subject(recording, first, "swings", "swing")} against {list(recording.names(second))}."
-    else => "{subject(recording, mode.stations_on(:along), "swings by itself", "swing together")}."
+    [first, second] => "{subject(first, "swings", "swing")} against {list(second)}."
+    else => "{subject(groups[0], "swings by itself", "swing together")}."
   }
 
   var sentences: List<Text> = [main]
-  (between, still) = (mode.stations_on(:between), mode.stations_on(:still))
+  between = names_of(recording, mode, regions, mode.stations_on(:between))
+  still = names_of(recording, mode, regions, mode.stations_on(:still))
   if not between.is_empty() {
-    sentences.push("{subject(recording, between, "is", "are")} out of step with that.")
+    sentences.push("{subject(between, "is", "are")} out of step with that.")
   }
 
-  if not still.is_empty() {
-    sentences.push("{subject(recording, still, "takes", "take")} little part.")
-  }
+  if not still.is_empty() { sentences.push("{subject(still, "takes", "take")} little part.") }
 
   sentences.join(" ")
 }
 
-fn subject(recording: Recording, stations: [Int], singular: Str, plural: Str) -> Text {
-  "{list(recording.names(stations))} {if stations.size == 1 { singular } else { plural }}"
+// A region is named in place of its stations if the group has all of them that are in the fit.
+fn names_of(recording: Recording, mode: Mode, regions: [Region], group: [Int]) -> List<Text> {
+  others = mode.parts.map(part => part.station).filter(station => not group.has(station))
+  whole = regions.filter(region => not region.stations.any(station => others.has(station)))
+  group.filter_map(station => {
+    region = whole.first_where(it => it.stations.has(station))
+      else return recording.stations[station].name
+    if group.first_where(it => region.stations.has(it)) == station { region.name } else { none }
+  })
+}
+
+fn subject(names: [Text], singular: Str, plural: Str) -> Text {
+  "{list(names)} {if names.size == 1 { singular } else { plural }}"
 }
 
 pub fn summary(recording: Recording) -> Text {

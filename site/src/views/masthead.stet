@@ -50,7 +50,7 @@ view Downloads() {
 fn download_findings() {
   text = exports.findings_csv(
     session.recording, session.disturbances, session.studies, session.threshold,
-    session.slope_samples,
+    session.slope_samples, session.regions,
   )
   Files.download(Files.from_bytes("findings.csv", "text/csv", text.bytes))
 }

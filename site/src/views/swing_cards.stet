@@ -84,7 +84,7 @@ view Card(mode: Mode, start_seconds: F64, is_moving: Bool) {
       <FitPicture mode={mode} start_seconds={start_seconds}/>
     </div>
     <div class="shape">
-      <p class="sides">{wording.sides(session.recording, mode)}</p>
+      <p class="sides">{wording.sides(session.recording, mode, session.regions)}</p>
       <ShapePicture mode={mode} is_moving={is_moving}/>
     </div>
   </article>
