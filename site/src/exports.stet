@@ -3,18 +3,21 @@ import csv
 import ./analysis/decay { Finding }
 import ./analysis/fall { Fall, first_slope }
 import ./analysis/disturbances { Disturbance }
+import ./analysis/power { power_lost }
 import ./analysis/ranking { first_stations }
+import ./analysis/regional { region_figures }
 import ./analysis/sighting { Threshold }
 import ./analysis/study { Study }
 import ./analysis/swings { Mode }
-import ./analysis/trace { Point }
+import ./analysis/trace { Line, Point }
 import ./readings/recording { Recording, clock }
-import ./readings/roster { Region }
+import ./readings/roster { Region, total_inertia }
 import ./warnings { Context, every_warning }
 import ./wording
 
 const excerpt_lead_seconds = 30
 
+// With regions, theirs come after these. The Notes are always last.
 const columns: List<Text> = [
   "Number",
   "Time",
@@ -34,12 +37,27 @@ const columns: List<Text> = [
   "Damping to (%)",
   "Decay",
   "Sides",
-  "Notes",
 ]
 
 const fall_column_count = 7
 const swing_column_count = 6
 
+fn heading_for(regions: [Region]) -> List<Text> {
+  var all: List<Text> = columns
+  if not regions.is_empty() { all.append(["Inertia (GW s)", "Power lost (MW)"]) }
+  for it in regions {
+    all.append(["{it.name} slope (mHz/s)", "{it.name} extreme (Hz)"])
+  }
+
+  all.push("Notes")
+  all
+}
+
+fn region_column_count(regions: [Region]) -> Size {
+  if regions.is_empty() { 0 } else { 2 + 2 * regions.size }
+}
+
+// The studies were made with these same `regions`.
 pub fn findings_csv(
   recording: Recording,
   disturbances: [Disturbance],
@@ -50,7 +68,7 @@ pub fn findings_csv(
 ) -> Text {
   context = Context(recording, threshold, slope_samples)
   var out = csv.Writer.for_people(',')
-  out.write_row(columns)
+  out.write_row(heading_for(regions))
   for disturbance in disturbances {
     for row in rows_of(recording, disturbance, studies.get(disturbance.id), context, regions) {
       out.write_row(row)
@@ -68,7 +86,7 @@ fn rows_of(
   context: Context,
   regions: [Region],
 ) -> List<List<Text>> {
-  claim result.size >= 1 and every row in result { row.size == columns.size }
+  claim result.size >= 1 and every row in result { row.size == heading_for(regions).size }
   claim every row in result {
     is_under(
       row,
@@ -89,7 +107,7 @@ fn rows_of(
 
   claim if found is some(it) {
     every row in result {
-      columns.last() == "Notes"
+      heading_for(regions).last() == "Notes"
         and row.last() is some(cell)
         and every gap in it.gaps { warnings.tells_of(cell, recording, gap) }
     }
@@ -108,12 +126,14 @@ fn rows_of(
   )
   cells.push(if found is some(it) { first_arrival(recording, it) } else { "" })
   notes = notes_cell(recording, disturbance, found, context)
+  own = region_cells(recording, found, context.slope_samples, regions)
+    else List<Text>.filled(region_column_count(regions), "")
   modes = found?.modes() else []
   if modes.is_empty() {
-    return [cells + List.filled(swing_column_count, "") + [notes]]
+    return [cells + List.filled(swing_column_count, "") + own + [notes]]
   }
 
-  modes.map(mode => (copy cells) + swing_cells(recording, mode, regions) + [notes])
+  modes.map(mode => (copy cells) + swing_cells(recording, mode, regions) + (copy own) + [notes])
 }
 
 spec fn is_under(row: [Text], column: Str, cell: Str) -> Bool {
@@ -154,9 +174,8 @@ fn fall_cells(recording: Recording, maybe: read Study?, slope_samples: Int) -> L
 
   found = try maybe
   it = try found.fall
-  slope = first_slope(found.common, it.onset, slope_samples)?.hertz_per_second(recording.rate)
   [
-    slope.map(value => (1000.0 * value).to_fixed(1)) else "",
+    slope_cell(recording, first_slope(found.common, it.onset, slope_samples)),
     recording.seconds_in(slope_samples).to_fixed(2),
     it.extreme.hertz.to_fixed(3),
     seconds_to(recording, it, it.extreme),
@@ -164,6 +183,35 @@ fn fall_cells(recording: Recording, maybe: read Study?, slope_samples: Int) -> L
     seconds_to(recording, it, it.half_back),
     seconds_to(recording, it, it.nine_tenths_back),
   ]
+}
+
+fn slope_cell(recording: Recording, slope: Line?) -> Text {
+  slope.map(it => (1000.0 * it.hertz_per_second(recording.rate)).to_fixed(1)) else ""
+}
+
+// It's none without regions, or for a disturbance that has no figures.
+fn region_cells(
+  recording: Recording,
+  maybe: read Study?,
+  slope_samples: Int,
+  regions: [Region],
+) -> List<Text>? {
+  claim if result is some(cells) { cells.size == region_column_count(regions) }
+
+  found = try maybe
+  lost = try power_lost(recording, found, slope_samples)
+  figures = region_figures(found, slope_samples)
+  if figures.size != regions.size { panic("a study is made again when the regions change") }
+  var cells: List<Text> = [
+    wording.inertia(total_inertia(regions)),
+    if lost is :quoted(megawatts) { "{megawatts}" } else { "" },
+  ]
+
+  for it in figures {
+    cells.append([slope_cell(recording, it.slope), it.extreme?.hertz.to_fixed(3) else ""])
+  }
+
+  cells
 }
 
 fn first_arrival(recording: Recording, found: Study) -> Text {

@@ -1,8 +1,9 @@
 // What the page and the findings say of the northern trip, with its regions.
+import csv
 import test_tabs { BrowserTab, css }
 import ./fixtures {
-  csv_of, figures, findings, northern, northern_file, open_regions, page_with, page_with_regions,
-  power, warnings,
+  csv_of, download, figures, findings, northern, northern_file, open_file, open_regions, page_with,
+  page_with_regions, power, warnings,
 }
 import ./readings/signals { northern_trip, only_at, pulse, ringing, trip }
 import ./views/regions_dialog { expect_the_true_figures, set_fields }
@@ -23,7 +24,7 @@ fn expect_told(tab: BrowserTab, sentence: Str) {
 }
 
 fn expect_withheld(tab: BrowserTab, why: Str) {
-  expect power(tab) == "Power lost is withheld"
+  expect power(tab) == "Power lost is withheld" and findings(tab).get("Power lost (MW)") == ""
   expect_told(tab, "The power lost is withheld, as {why}.")
 }
 
@@ -171,4 +172,28 @@ test "a region that takes little part is named too" {
 
   open_regions(tab, "station,region,inertia\nAyr,North,9\nBude,Mid,5\nCrewe,Mid,5\nDeal,South,9")
   expect sides(tab) == ["North swings against South. Mid takes little part."]
+}
+
+// The findings' rows, from the column after the sides.
+fn last_columns(tab: BrowserTab) -> List<Text> {
+  csv.rows(download(tab, "Findings for every disturbance"), ',').map(row => row[18..].join("|"))
+}
+
+test "the findings have the inertia, the power and each region's figures before the notes" {
+  set_time_limit(120s)
+  tab = page_plus((station, time) => only_at(station, 2, pulse(time, 130.0, 130.1, -60.0)))
+  rows = last_columns(tab)
+  expect rows[0]
+    == "Inertia (GW s)|Power lost (MW)|North slope (mHz/s)|North extreme (Hz)|"
+      + "South slope (mHz/s)|South extreme (Hz)|Notes"
+  expect rows[1] == "300|720|-87.8|49.672|-46.1|49.695|"
+  expect rows[2].starts_with("||||||Only Crewe moved") and rows.size == 3
+
+  open_file(tab, "north.csv", northern_file([0, 1, 2]))
+  expect last_columns(tab)[1].starts_with("300||-87.8|49.672|||")
+  open_file(tab, "rise.csv", upside_down_at_sixty())
+  tab.type("Slope window", "2 s")
+  expect last_columns(tab)[1] == "300|600|19.4|60.328|80.3|60.305|"
+  open_file(tab, "dover.csv", northern_file().replace("Deal", "Dover"))
+  expect last_columns(tab) == ["Notes", ""]
 }
