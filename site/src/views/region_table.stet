@@ -41,10 +41,10 @@ pub view RegionTable(found: Study, fall: Fall) {
     <data_table.Table table={@table} label="Each region's figures" cards={false}>
       view cell(row, field) {
         match field {
-          "name" => {
+          "name" => <span>
             {row.name}
             if row.is_farthest { " " <span class="badge primary">{@farthest}</span> }
-          }
+          </span>
           "slope" => "{row.slope.map(it => wording.slope(it)) else ""}"
           "hertz" => "{row.hertz.map(it => wording.hertz(it)) else ""}"
           else => "{row.seconds.map(it => wording.duration(it)) else ""}"
