@@ -50,7 +50,8 @@ view Page() {
     <tooltips.Tooltips/>
   </uploads.DropZone>
 
-  // It's outside the page's drop zone, so that a file that's dropped on it isn't taken for readings.
+  // It's outside the page's drop zone, so that a file that's dropped on it isn't taken for
+  // readings.
   if @is_setting_regions { <RegionsDialog on.close={@is_setting_regions = false}/> }
 }
 

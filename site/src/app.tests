@@ -1,5 +1,7 @@
 import test_tabs { css, open_tab, role, wait }
-import ./fixtures { csv_of, open_file, page_of, page_with, style_percent, trip_file }
+import ./fixtures {
+  csv_of, open_file, open_regions, page_of, page_with, power, style_percent, trip_file,
+}
 import ./readings/signals { hiss, only_at, pulse, record, swinging_trip, trip }
 
 with test_tabs
@@ -17,6 +19,23 @@ test "the page opens on a made-up day, with its largest trip selected" {
   expect tab.texts(css(".story")) == [
     "What was made up: 1,300 MW of generation tripped at Penhale, with the stabilizers almost off.",
   ]
+}
+
+test "a made-up day offers its regions, and says how far a shock's inertia was from theirs" {
+  set_time_limit(120s)
+  tab = open_tab("/")
+  wait(1s)
+  expect tab.texts(css(".inertia-story"))
+    == ["The inertia was then 265 GW·s, which is 32% above the 200 GW·s of the day's own regions."]
+  tab.click("Use its regions")
+  expect tab.has_text(css(".weighting"), "North 71.25 GW·s, Middle 53.75 GW·s and South 75 GW·s.")
+  expect power(tab) == "About 910 MW of generation lost" and tab.count(css(".offer")) == 0
+
+  open_regions(tab)
+  expect tab.has_text(css(".unplaced"), "Marlow Cross and Penhale have no region")
+  expect tab.is_visible("Use them in place of yours")
+  open_file(tab, "noon.csv", trip_file())
+  expect tab.count(css(".offer, .inertia-story")) == 0
 }
 
 test "a file's disturbances are listed, and one station's jump isn't called grid-wide" {

@@ -3,6 +3,7 @@ import math { tau }
 import random { Rng }
 import ./grid_model { Conditions, Place, Shock }
 import ./recording { Recording, Station, microhertz_per_hertz, missed }
+import ./roster { Entry, Roster }
 
 const rate = 10
 const samples_per_hour = 3600 * rate
@@ -21,6 +22,36 @@ pub type Mishap =
 
 // What was planted in the day, so that the page's findings can be checked against it.
 pub data Incident { sample: Int, story: Text, mishap: Mishap }
+
+// The model grid's own regions, with their usual inertia.
+pub fn own_regions() -> Roster {
+  var own = Roster()
+  for place in Place.all {
+    inertia = inertia_of(Place.all.filter(other => other.region == place.region))
+    own.add(Entry { station: place.label, region: place.region, inertia }) catch refusal {
+      panic("{refusal.problem}")
+    }
+  }
+
+  own
+}
+
+// In GW·s, which is half of the gigawatts that would stop these places from 50 Hz in a second.
+fn inertia_of(places: [Place]) -> F64 { places.sum(place => place.inertia) * 50.0 / 2000.0 }
+
+// Plant comes on and goes off through the day, so a shock meets more or less inertia than usual.
+pub fn Incident.inertia_story(self) -> Text? {
+  :shock(_, conditions) = @mishap else return none
+  usual = inertia_of(Place.all)
+  percent = (100.0 * (conditions.spinning - 1.0)).round().to_int_clamped()
+  apart = if percent == 0 {
+    "within 1% of"
+  } else {
+    "{percent.abs()}% {if percent > 0 { "above" } else { "below" }}"
+  }
+
+  "The inertia was then {(usual * conditions.spinning).to_fixed(0)} GW·s, which is {apart} the {usual} GW·s of the day's own regions."
+}
 
 pub fn incidents(seed: Int) -> List<Incident> {
   var rng = random.new(seed)

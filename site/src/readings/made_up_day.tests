@@ -1,4 +1,5 @@
 import ../analysis/disturbances { find_disturbances }
+import ../analysis/power { power_lost }
 import ../analysis/sighting { Scope }
 import ../analysis/study { study }
 
@@ -46,5 +47,22 @@ test "a made-up day has swings that are fast enough, too slow, too few and badly
     } else {
       expect verdict.decay()?.pace() == :fast_enough
     }
+  }
+}
+
+test "with its own regions, a shock's power is what was planted, allowing for its inertia" {
+  set_time_limit(120s)
+  seed = each(1, 2, 3)
+  day = made_up_day(seed)
+  (found, regions) = (find_disturbances(day, 20_000), own_regions().regions_of(day))
+  planted = incidents(seed).filter(it => expected_scope(it.mishap) is not none)
+  for position, incident in planted {
+    :shock(shocks, conditions) = incident.mishap else continue
+    if expected_scope(incident.mishap) != :grid_wide { continue }
+    lost = power_lost(day, study(day, found, position, 20_000, regions), rate)
+    some(:quoted(megawatts)) = lost else panic("power is quoted")
+
+    // Loads and batteries have begun to help within the second, so it's a little low.
+    expect 0.85 < F64(megawatts) * conditions.spinning / shocks[0].megawatts.abs() < 1.0
   }
 }

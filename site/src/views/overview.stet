@@ -5,6 +5,7 @@ import ../analysis/power { power_lost }
 import ../analysis/sighting { jump_seconds }
 import ../analysis/study { Study }
 import ../analysis/trace { Point }
+import ../readings/made_up_day { own_regions }
 import ../session
 import ../warnings
 import ../wording
@@ -25,6 +26,7 @@ pub view Heading(found: Study) {
         for incident in source.incidents key incident.sample {
           if (incident.sample - found.onset).abs() <= story_seconds * session.recording.rate {
             <p class="story">"What was made up: {incident.story}"</p>
+            if incident.inertia_story() is some(story) { <p class="inertia-story">{story}</p> }
           }
         }
       }
@@ -136,6 +138,16 @@ pub view WeightingNote() {
     weights = session.regions.map(it => "{it.name} {wording.inertia(it.inertia)} GW·s")
     <p class="weighting">
       "The figures, chart, ruler and swings use a common frequency that's weighted by inertia: {wording.list(weights)}."
+    </p>
+  }
+  if session.source is some(source)
+      and not source.incidents.is_empty()
+      and session.roster != own_regions() {
+    <p class="offer">
+      "This made-up day has three regions of its own. "
+      <button class="link" on.click={session.set_roster(own_regions())}>
+        if session.roster.is_empty() { "Use its regions" } else { "Use them in place of yours" }
+      </button>
     </p>
   }
 }
