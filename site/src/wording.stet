@@ -25,8 +25,7 @@ pub fn inertia(value: F64) -> Text { "{value.round_to(6)}" }
 
 pub fn loss(lost: Power, direction: Direction) -> Text {
   match lost {
-    :quoted(megawatts) =>
-      "About {megawatts.with_commas()} MW of {if direction == :fall { "generation" } else { "load" }} lost"
+    :quoted(megawatts) => "About {megawatts.with_commas()} MW of {if direction == :fall { "generation" } else { "load" }} lost"
     :withheld(_) => "Power lost is withheld"
   }
 }
@@ -161,7 +160,9 @@ pub fn sides(recording: Recording, mode: Mode, regions: [Region]) -> Text {
     sentences.push("{subject(between, "is", "are")} out of step with that.")
   }
 
-  if not still.is_empty() { sentences.push("{subject(still, "takes", "take")} little part.") }
+  if not still.is_empty() {
+    sentences.push("{subject(still, "takes", "take")} little part.")
+  }
 
   sentences.join(" ")
 }
@@ -171,8 +172,8 @@ fn names_of(recording: Recording, mode: Mode, regions: [Region], group: [Int]) -
   others = mode.parts.map(part => part.station).filter(station => not group.has(station))
   whole = regions.filter(region => not region.stations.any(station => others.has(station)))
   group.filter_map(station => {
-    region = whole.first_where(it => it.stations.has(station))
-      else return recording.stations[station].name
+    region =
+      whole.first_where(it => it.stations.has(station)) else return recording.stations[station].name
     if group.first_where(it => region.stations.has(it)) == station { region.name } else { none }
   })
 }

@@ -25,7 +25,7 @@ pub fn region_figures(found: Study, slope_samples: Int) -> List<RegionFigures> {
 // reading would only make it look safe.
 fn own_extreme(own: Trace, fall: Fall) -> Point? {
   point = try extreme_within(own, fall)
-  is_unseen =
-    own.at(fall.extreme.sample) is none and is_beyond(fall.extreme.hertz, point.hertz, fall.direction)
+  is_unseen = own.at(fall.extreme.sample) is none
+    and is_beyond(fall.extreme.hertz, point.hertz, fall.direction)
   if is_unseen { none } else { point }
 }

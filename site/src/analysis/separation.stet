@@ -23,7 +23,13 @@ const shortest_seconds = 3
 pub data Separated { stations: List<Int>, signals: Signals }
 
 // Uses the longest stretch after `from` that most of the stations, and at least two, cover.
-pub fn separate(recording: Recording, stations: [Int], from: Int, seconds: Int, regions: [Region]) -> Separated? {
+pub fn separate(
+  recording: Recording,
+  stations: [Int],
+  from: Int,
+  seconds: Int,
+  regions: [Region],
+) -> Separated? {
   block = max(recording.rate / fitting_rate, 1)
   runs =
     stations.map(station => unbroken_run(recording, station, from, seconds * recording.rate, block))

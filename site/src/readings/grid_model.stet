@@ -3,15 +3,15 @@
 import math { tau }
 
 // `inertia` is the megawatts that it takes to change the station's frequency by 1 Hz a second.
-pub table Place | label: Str | region: Str | inertia: F64 {
-  skail | "Skail" | "North" | 900.0
-  orrin_falls | "Orrin Falls" | "North" | 1000.0
-  kelder | "Kelder" | "North" | 950.0
-  thornby | "Thornby" | "Middle" | 1100.0
-  ashmoor | "Ashmoor" | "Middle" | 1050.0
-  wyvern | "Wyvern" | "South" | 1000.0
-  marlow_cross | "Marlow Cross" | "South" | 1100.0
-  penhale | "Penhale" | "South" | 900.0
+pub table Place | label: Str     | region: Str | inertia: F64 {
+  skail         | "Skail"        | "North"     | 900.0
+  orrin_falls   | "Orrin Falls"  | "North"     | 1000.0
+  kelder        | "Kelder"       | "North"     | 950.0
+  thornby       | "Thornby"      | "Middle"    | 1100.0
+  ashmoor       | "Ashmoor"      | "Middle"    | 1050.0
+  wyvern        | "Wyvern"       | "South"     | 1000.0
+  marlow_cross  | "Marlow Cross" | "South"     | 1100.0
+  penhale       | "Penhale"      | "South"     | 900.0
 }
 
 // `stiffness` is the megawatts that flow for each radian between the line's ends.

@@ -22,10 +22,7 @@ pub fn key_of(name: Str) -> Text { unicode.lower(unicode.trim(name)) }
 pub data Refusal { problem: Text }
 
 // `entries` are under their stations' keys, and each region's first entry is under its own.
-pub type Roster {
-  pub readonly entries: Map<Text, Entry>,
-  pub readonly firsts: Map<Text, Entry>,
-}
+pub type Roster { pub readonly entries: Map<Text, Entry>, pub readonly firsts: Map<Text, Entry> }
   // No station is given twice, and no region has two inertias.
   claim every station, entry in @entries { station == key_of(entry.station) }
   claim every _, entry in @entries {
@@ -37,8 +34,9 @@ pub fn Roster.new() -> Roster { Roster { entries: Map(), firsts: Map() } }
 pub fn Roster.is_empty(self) -> Bool { @entries.is_empty() }
 
 pub fn Roster.add(edit self, entry: Entry) fails Refusal {
-  claim fails == (old @entries.has(key_of(entry.station))
-    or (old @firsts.get(key_of(entry.region)) is some(first) and first.inertia != entry.inertia))
+  claim fails
+    == (old @entries.has(key_of(entry.station))
+      or (old @firsts.get(key_of(entry.region)) is some(first) and first.inertia != entry.inertia))
   claim if fails { identical(self, old self) } else { @entries.get(key_of(entry.station)) == entry }
 
   (station, region) = (key_of(entry.station), key_of(entry.region))
@@ -56,10 +54,10 @@ pub fn Roster.add(edit self, entry: Entry) fails Refusal {
 // Reads what was typed, or a file's cells. A comma in a number could mean thousands or decimals, so
 // it's refused.
 pub fn Entry.read(station: Str, region: Str, inertia: Str) -> Entry fails Refusal {
-  station_name =
-    Name.of(unicode.trim(station)) else fail Refusal { problem: "the station's name is blank" }
-  region_name =
-    Name.of(unicode.trim(region)) else fail Refusal { problem: "the region's name is blank" }
+  station_name = Name.of(unicode.trim(station))
+    else fail Refusal { problem: "the station's name is blank" }
+  region_name = Name.of(unicode.trim(region))
+    else fail Refusal { problem: "the region's name is blank" }
   number = unicode.trim(inertia).to_float().map(it => Inertia.of(it)) else none
   Entry {
     station: station_name,

@@ -14,7 +14,10 @@ import ./ruler { RulerLines, RulerReadout }
 const near_onset_seconds = 20 * 60
 
 live shown = session.recording.every_station().filter(station => not session.hidden.has(station))
-live picture = scene_of(session.recording, session.outlines, @shown, session.members, session.regions, session.span)
+
+live picture = scene_of(
+  session.recording, session.outlines, @shown, session.members, session.regions, session.span,
+)
 
 live origin: Int? = origin_for(
   session.current?.onset,
@@ -252,7 +255,13 @@ view Key() {
       <span class="station-name"><i></i>"Common"</span>
       <small>
         if @cursor is some(sample) {
-          common = weighted_frequency(session.recording, session.regions, session.members, sample, sample + 1)
+          common = weighted_frequency(
+            session.recording,
+            session.regions,
+            session.members,
+            sample,
+            sample + 1,
+          )
           {common.at(sample)?.to_fixed(3) else "missed"}
         }
       </small>

@@ -35,7 +35,10 @@ pub view Masthead(on.help, on.regions) {
 view Downloads() {
   <menus.Menu class="ghost" disabled={session.current is none and session.roster.is_empty()}>
     view label() { <Icon name={icons.download}/>"Download" }
-    <menus.MenuItem disabled={session.current is none or not session.is_studied} on.click={download_findings()}>
+    <menus.MenuItem
+      disabled={session.current is none or not session.is_studied}
+      on.click={download_findings()}
+    >
       "Findings for every disturbance"
     </menus.MenuItem>
     <menus.MenuItem disabled={session.current is none} on.click={download_readings()}>

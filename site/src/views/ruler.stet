@@ -17,7 +17,8 @@ var drag: Drag? = none
 
 live reading: Measurement? = {
   if session.ruler is some(it) {
-    common = weighted_frequency(session.recording, session.regions, session.members, it.from, it.to + 1)
+    common =
+      weighted_frequency(session.recording, session.regions, session.members, it.from, it.to + 1)
     measure_between(common, it.from, it.to)
   } else {
     none
