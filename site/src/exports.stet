@@ -3,7 +3,7 @@ import csv
 import ./analysis/decay { Finding }
 import ./analysis/fall { Fall, first_slope }
 import ./analysis/disturbances { Disturbance }
-import ./analysis/power { power_lost }
+import ./analysis/power { is_sound, power_lost }
 import ./analysis/ranking { first_stations }
 import ./analysis/regional { region_figures }
 import ./analysis/sighting { Threshold }
@@ -43,6 +43,10 @@ const fall_column_count = 7
 const swing_column_count = 6
 
 fn heading_for(regions: [Region]) -> List<Text> {
+  claim result.size == columns.size + region_column_count(regions) + 1 and result.last() == "Notes"
+  claim result[..columns.size] == columns
+  claim if not regions.is_empty() { result[columns.size + 1] == "Power lost (MW)" }
+
   var all: List<Text> = columns
   if not regions.is_empty() { all.append(["Inertia (GW s)", "Power lost (MW)"]) }
   for it in regions {
@@ -120,20 +124,48 @@ fn rows_of(
       }
   }
 
+  // The cell for the power lost is blank unless the slope is sound.
+  claim if not regions.is_empty() {
+    every row in result {
+      heading_for(regions)[columns.size + 1] == "Power lost (MW)"
+        and has_sound_power(row[columns.size + 1], recording, found, context.slope_samples)
+    }
+  }
+
   var cells = disturbance_cells(recording, disturbance, found)
   cells.append(
     fall_cells(recording, found, context.slope_samples) else List.filled(fall_column_count, "")
   )
   cells.push(if found is some(it) { first_arrival(recording, it) } else { "" })
-  notes = notes_cell(recording, disturbance, found, context)
   own = region_cells(recording, found, context.slope_samples, regions)
-    else List<Text>.filled(region_column_count(regions), "")
+  notes = notes_cell(recording, disturbance, found, context)
   modes = found?.modes() else []
   if modes.is_empty() {
-    return [cells + List.filled(swing_column_count, "") + own + [notes]]
+    return [row_of(cells, List.filled(swing_column_count, ""), own, notes)]
   }
 
-  modes.map(mode => (copy cells) + swing_cells(recording, mode, regions) + (copy own) + [notes])
+  modes.map(mode => row_of(cells, swing_cells(recording, mode, regions), own, notes))
+}
+
+fn row_of(first: [Text], swing: [Text], own: [Text], notes: Str) -> List<Text> {
+  proved require first.size == 12 and swing.size == swing_column_count
+  claim result.size == columns.size + own.size + 1 and result.last() == notes
+  claim result[2] == first[2] and result[11] == first[11]
+  claim every i in 13..17 { result[i] == swing[i - 12] }
+  claim if own.size >= 2 { result[columns.size + 1] == own[1] }
+
+  var row: List<Text> = first + swing + own
+  row.push(notes)
+  row
+}
+
+spec fn has_sound_power(
+  cell: Str,
+  recording: Recording,
+  found: read Study?,
+  slope_samples: Int,
+) -> Bool {
+  cell == "" or (found is some(it) and is_sound(it, slope_samples, recording.rate))
 }
 
 spec fn is_under(row: [Text], column: Str, cell: Str) -> Bool {
@@ -189,17 +221,19 @@ fn slope_cell(recording: Recording, slope: Line?) -> Text {
   slope.map(it => (1000.0 * it.hertz_per_second(recording.rate)).to_fixed(1)) else ""
 }
 
-// It's none without regions, or for a disturbance that has no figures.
+// They're blank for a disturbance that has no figures.
 fn region_cells(
   recording: Recording,
   maybe: read Study?,
   slope_samples: Int,
   regions: [Region],
-) -> List<Text>? {
-  claim if result is some(cells) { cells.size == region_column_count(regions) }
+) -> List<Text> {
+  claim result.size == region_column_count(regions)
+  claim if not regions.is_empty() { has_sound_power(result[1], recording, maybe, slope_samples) }
 
-  found = try maybe
-  lost = try power_lost(recording, found, slope_samples)
+  blanks = List<Text>.filled(region_column_count(regions), "")
+  found = maybe else return blanks
+  lost = power_lost(recording, found, slope_samples) else return blanks
   figures = region_figures(found, slope_samples)
   if figures.size != regions.size { panic("a study is made again when the regions change") }
   var cells: List<Text> = [

@@ -81,6 +81,25 @@ pub fn under_figures(recording: Recording, found: Study, slope_samples: Int) -> 
     any note in result { tells_of(note, recording, gap) }
   }
 
+  claim names_the_missing(result, recording, found)
+  claim if power_lost(recording, found, slope_samples) is some(:withheld(_)) {
+    any note in result { note.starts_with("The power lost is withheld, as ") }
+  }
+
+  about_figures(recording, found, slope_samples)
+    + about_missing(recording, found)
+    + about_power(recording, found, slope_samples)
+}
+
+fn about_figures(recording: Recording, found: Study, slope_samples: Int) -> List<Text> {
+  claim every kick in found.kicks {
+    result.size >= 1 and result[0].contains(recording.clock_at(kick))
+  }
+
+  claim every gap in found.gaps {
+    any note in result { tells_of(note, recording, gap) }
+  }
+
   (extreme, dip) = (extreme_of(found), dip_of(found))
   var all = List<Text>()
   times = list(found.kicks.map(sample => recording.clock_at(sample)))
@@ -139,11 +158,30 @@ pub fn under_figures(recording: Recording, found: Study, slope_samples: Int) -> 
     all.push("{name} has a gap in its readings from {began}, which may have moved the {figure}.")
   }
 
-  all + about_missing(recording, found) + about_power(recording, found, slope_samples)
+  all
 }
 
-// The regions that are missing in the stretch that was searched, or before the recovery was seen.
+// Each region that's missing in the stretch that was searched, or before the recovery was seen.
+spec fn names_the_missing(notes: [Text], recording: Recording, found: Study) -> Bool {
+  fall = found.fall else return true
+  recovered = if fall.nine_tenths_back is some(it) {
+    it.sample + 3 * recording.rate
+  } else {
+    found.common.end() - 1
+  }
+
+  every it in found.regions {
+    every sample in fall.onset + 1..=max(fall.searched_through, recovered) {
+      if found.lacks(it, sample) {
+        any note in notes { note.starts_with("{it.region.name} is missing") }
+      }
+    }
+  }
+}
+
 fn about_missing(recording: Recording, found: Study) -> List<Text> {
+  claim names_the_missing(result, recording, found)
+
   fall = found.fall else return []
   (from, through) = (fall.onset + 1, fall.measured_through(found.common, recording.rate))
   found.regions.filter_map(it => {
@@ -157,18 +195,25 @@ fn about_missing(recording: Recording, found: Study) -> List<Text> {
 }
 
 fn about_power(recording: Recording, found: Study, slope_samples: Int) -> List<Text> {
+  claim if power_lost(recording, found, slope_samples) is some(:withheld(_)) {
+    result.size == 1 and result[0].starts_with("The power lost is withheld, as ")
+  }
+
   match power_lost(recording, found, slope_samples) {
-    some(:withheld(doubts)) =>
-      ["The power lost is withheld, as {doubts.map(it => why_withheld(found, it)).join(", and ")}."]
-    some(:quoted(_)) if found.has_kick_in_slope(slope_samples) =>
-      ["With a kick in the slope's window, the power lost may be off too."]
+    some(:withheld(doubts)) => [
+      "The power lost is withheld, as {doubts.map(it => why_withheld(found, it)).join(", and ")}.",
+    ]
+    some(:quoted(_)) if found.has_kick_in_slope(slope_samples) => [
+      "With a kick in the slope's window, the power lost may be off too.",
+    ]
     else => []
   }
 }
 
 fn why_withheld(found: Study, doubt: Doubt) -> Text {
   match doubt {
-    :missing(names) => "{list(names)} {if names.size == 1 { "is" } else { "are" }} missing in the slope's window"
+    :missing(names) =>
+      "{list(names)} {if names.size == 1 { "is" } else { "are" }} missing in the slope's window"
     :unknown_slope => "the slope is unknown"
     :dip => "a brief {dip_of(found)} may have set the slope"
     :against_fall => "the slope goes against the {found.sighting.direction.name}"

@@ -18,6 +18,15 @@ pub fn power_lost(recording: Recording, found: Study, slope_samples: Int) -> Pow
     (power is :quoted(_)) == is_sound(found, slope_samples, recording.rate)
   }
 
+  // The harms to rule out: a figure from a slope that has a point without some region, or a dip.
+  claim if result is some(:quoted(_)) and found.fall is some(fall) {
+    not found.has_dip_in_slope(slope_samples)
+      and every sample in fall.onset..=fall.onset + slope_samples {
+        found.common.at(sample) is none
+          or every it in found.regions { it.trace.at(sample) is not none }
+      }
+  }
+
   fall = try found.fall
   if found.regions.is_empty() { return none }
 

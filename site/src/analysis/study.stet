@@ -15,7 +15,9 @@ import ./sighting { Sighting, Threshold, jump_seconds }
 import ./spread { Reading, Spread, wide_spread }
 import ./swings { Mode, Swings, find_swings }
 import ./trace { Trace }
-import ./weighting { RegionTrace, blend, region_traces, weighted_frequency }
+import ./weighting {
+  RegionTrace, blend, is_blank_without_members, region_traces, weighted_frequency,
+}
 
 // The common frequency is followed from a little before a disturbance for this long, or until the
 // next grid-wide one that isn't only a kick.
@@ -67,6 +69,8 @@ pub type Study {
       and fall.direction == @sighting.direction
       and @sighting.scope == :grid_wide
   }
+  claim every sample in @passed_over { @common.at(sample) is none }
+  claim every it in @regions { is_blank_without_members(it, @members) }
   claim every station in @members {
     every it in @left_out { it.station != station }
   }
@@ -85,8 +89,8 @@ pub fn Study.has_dip_in_slope(self, slope_samples: Int) -> Bool {
 pub fn Study.has_dip_past_slope(self, slope_samples: Int, rate: Int) -> Bool {
   fall = @fall else return false
   end = fall.onset + slope_samples
-  farthest = @common.points(fall.onset, end).max_by(it => fall.direction.sign() * it.hertz)
-    else return false
+  farthest =
+    @common.points(fall.onset, end).max_by(it => fall.direction.sign() * it.hertz) else return false
   after = @common.points(end, end + rate / 2)
     .filter(point => @regions.all(it => it.trace.at(point.sample) is not none))
   for i, point in after {
@@ -108,8 +112,9 @@ pub fn Study.has_kick_in_slope(self, slope_samples: Int) -> Bool {
   @passed_over.any(sample => fall.onset <= sample <= fall.onset + slope_samples)
 }
 
-// The first sample from `from` to `through` at which a region has no station in the common frequency.
-// A kick that's passed over leaves every region without a value, but doesn't make one missing.
+// The first sample from `from` to `through` at which a region has no station in the common
+// frequency. A kick that's passed over leaves every region without a value, but doesn't make one
+// missing.
 pub fn Study.first_missing(self, region: RegionTrace, from: Int, through: Int) -> Int? {
   claim (result is none) == every sample in from..=through { not @lacks(region, sample) }
   claim if result is some(first) {
@@ -171,6 +176,8 @@ pub fn study(
     passes_over(result, steadied(recording, chosen, result.common.end()).kicks)
   }
 
+  claim if result.fall is not none { result.has_each_of(regions) }
+
   disturbance = disturbances[position]
   from = disturbance.first_sample - lead_seconds * recording.rate
   to = end_of(recording, disturbance, disturbances[position + 1..], threshold)
@@ -200,6 +207,10 @@ pub fn study(
 
 fn Study.fit_swings(edit self, recording: Recording, regions: [Region]) {
   @swings = find_swings(recording, @members, @fall?.onset else @onset, @threshold, regions)
+}
+
+spec fn Study.has_each_of(self, regions: [Region]) -> Bool {
+  @regions.size == regions.size and every i, it in @regions { it.region == regions[i] }
 }
 
 spec fn Study.is_renamed(self) -> Bool { @sighting.direction != @disturbance.sighting.direction }
@@ -355,7 +366,7 @@ fn timing_past_kicks(steady: Steadied, jump: Disturbance, left_out: [LeftOut]) -
 // A kick can sway which way a disturbance seems to go, when it begins and which stations seem
 // sound. So it's found again, as `jump`, in a copy of the readings that has no kicks.
 fn Study.measure(edit self, recording: Recording, regions: [Region]) {
-  proved require @fall is none and @gaps.is_empty()
+  proved require @fall is none and @gaps.is_empty() and @passed_over.is_empty()
   proved require @common.first >= @disturbance.first_sample - 10 * recording.rate
   proved require @common.end() <= max(@common.first, recording.sample_count)
   proved require @sighting == @disturbance.sighting
@@ -371,6 +382,7 @@ fn Study.measure(edit self, recording: Recording, regions: [Region]) {
 
   claim every row in @arrivals { is_between_readings(recording, row.arrival) }
   claim @common.end() == old @common.end()
+  claim if @fall is not none { @has_each_of(regions) }
   claim is_searched_far_enough(self, recording.rate)
   claim has_every_long_gap(self, recording) and has_no_false_gap(self, recording)
   claim passes_over(self, steadied(recording, @disturbance, @common.end()).kicks)
@@ -454,9 +466,10 @@ fn Study.choose_common(
   later: [Disturbance],
   regions: [Region],
 ) {
-  proved require @fall is none and steady.offset <= @common.first
+  proved require @fall is none and @passed_over.is_empty() and steady.offset <= @common.first
   proved require @common.end() <= max(@common.first, steady.offset + steady.recording.sample_count)
   claim @common.first == old @common.first and @common.end() == old @common.end()
+  claim @has_each_of(regions)
 
   (from, to) = (@common.first - steady.offset, @common.end() - steady.offset)
   mended = with_short_gaps_bridged(steady.recording)

@@ -7,6 +7,11 @@ import ./trace { Trace, common_frequency }
 // A region and its own frequency. It's missing wherever that has no value.
 pub data RegionTrace { region: Region, trace: Trace }
 
+// A region whose stations are all left out or not open has no value at all.
+pub spec fn is_blank_without_members(it: RegionTrace, members: [Int]) -> Bool {
+  it.trace.first == it.trace.end() or any station in it.region.stations { members.has(station) }
+}
+
 // The regions' average, weighted by inertia, without those that have no value.
 pub fn weighted(regions: [Region], value_of: fn(Int) -> F64?) -> F64? {
   var total = 0.0, inertia = 0.0
@@ -59,17 +64,36 @@ pub fn region_traces(
   from: Int,
   to: Int,
 ) -> List<RegionTrace> {
-  regions.map(region => {
-    var sound = region.stations.filter(station => members.has(station))
+  claim result.size == regions.size and every i, it in result {
+    it.region == regions[i] and is_blank_without_members(it, members)
+  }
 
-    // A file may have any number of regions that aren't open, so those take no room.
-    var own = common_frequency(recording, sound, from, if sound.is_empty() { from } else { to })
-    for leaver in dropped {
-      if not sound.has(leaver.station) { continue }
-      sound.retain(station => station != leaver.station)
-      own.continue_with(common_frequency(recording, sound, leaver.until, to))
-    }
+  regions.map(region => region_trace(recording, region, members, dropped, from, to))
+}
 
-    RegionTrace { region, trace: own }
-  })
+fn region_trace(
+  recording: Recording,
+  region: Region,
+  members: [Int],
+  dropped: [Watched],
+  from: Int,
+  to: Int,
+) -> RegionTrace {
+  claim result.region == region and is_blank_without_members(result, members)
+
+  var sound = region.stations.filter(station => members.has(station))
+
+  // A file may have any number of regions that aren't open, so those take no room.
+  if sound.is_empty() {
+    return RegionTrace { region, trace: Trace.of(recording, from, from, _ => none) }
+  }
+
+  var own = common_frequency(recording, sound, from, to)
+  for leaver in dropped {
+    if not sound.has(leaver.station) { continue }
+    sound.retain(station => station != leaver.station)
+    own.continue_with(common_frequency(recording, sound, leaver.until, to))
+  }
+
+  RegionTrace { region, trace: own }
 }
