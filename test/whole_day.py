@@ -85,8 +85,12 @@ class Tab:
                 sys.exit(f"{selector} shows {shown}, and not {texts}. {self.texts('.alert.danger')}")
             time.sleep(0.1)
 
-    def choose_file(self, path):
-        field = self.call("Runtime.evaluate", expression="document.querySelector('input[type=file]')")
+    def click(self, label):
+        button = f"[...document.querySelectorAll('button')].find(it => it.textContent == {label!r})"
+        self.call("Runtime.evaluate", expression=f"{button}.click()")
+
+    def choose_file(self, path, within="body"):
+        field = self.call("Runtime.evaluate", expression=f"document.querySelector('{within} input[type=file]')")
         self.call("DOM.setFileInputFiles", files=[path], objectId=field["result"]["objectId"])
 
     def close(self):
@@ -106,6 +110,20 @@ def check(tab, path):
     tab.wait_for(".mode .sides", ["S0, S1 and S2 swing against S5, S6 and S7. S3 and S4 take little part."])
 
 
+def check_regions(tab, path):
+    """The swings cancel, so the slope is 60 mHz a second, and 2 × 300 GW·s × that ÷ 50 Hz is 720 MW."""
+    regions = ["North,100"] * 3 + ["Middle,100"] * 2 + ["South,100"] * 3
+    with open(path, "w") as out:
+        out.write("station,region,inertia\n" + "".join(f"S{i},{it}\n" for i, it in enumerate(regions)))
+    tab.click("Regions")
+    tab.wait_for("dialog h2", ["Regions"])
+    started = time.monotonic()
+    tab.choose_file(path, "dialog")
+    tab.wait_for(".power", ["About 720 MW of generation lost"])
+    print(f"The regions were used in {time.monotonic() - started:.1f} s.")
+    tab.wait_for(".mode .sides", ["North swings against South. Middle takes little part."])
+
+
 def main():
     chromium = os.environ.get("CHROME_PATH") or shutil.which("chromium") or shutil.which("google-chrome")
     if not chromium:
@@ -122,6 +140,7 @@ def main():
         tab = Tab(chromium, folder, f"http://127.0.0.1:{server.server_port}/")
         try:
             check(tab, path)
+            check_regions(tab, os.path.join(folder, "regions.csv"))
         finally:
             tab.close()
 

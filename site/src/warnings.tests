@@ -1,7 +1,7 @@
 // Whatever the page warns of about a disturbance has to be in its findings' Notes too.
 import random
 import test_tabs { BrowserTab, css }
-import ./fixtures { findings, page_of }
+import ./fixtures { findings, open_regions, page_of }
 import ./readings/signals { hiss, only_at, pulse, ringing, swinging_trip, trip }
 
 with test_tabs
@@ -119,8 +119,9 @@ fn troubled(station: Int, time: F64, troubles: [Trouble]) -> F64 {
   })
 }
 
-fn expect_all_noted(troubles: [Trouble]) -> Int {
+fn expect_all_noted(troubles: [Trouble], has_regions: Bool = false) -> Int {
   tab = page_of(70, (station, time) => troubled(station, time, troubles))
+  if has_regions { open_regions(tab) }
   tab.type("Smallest jump", "20 mHz in 2 s")
   if tab.count(css(".entry")) == 0 { return 0 }
   while not tab.is_disabled("Previous disturbance") { tab.click("Previous disturbance") }
@@ -132,6 +133,11 @@ fn expect_all_noted(troubles: [Trouble]) -> Int {
 test "each trouble brings a warning, and every warning on the page is in the notes" {
   set_time_limit(300s)
   expect expect_all_noted([Trouble.all[each(0..Trouble.all.size)]]) > 0
+}
+
+test "with regions too, every warning that a trouble brings is in the notes" {
+  set_time_limit(300s)
+  expect expect_all_noted([Trouble.all[each(0..Trouble.all.size)]], has_regions: true) > 0
 }
 
 test "whatever troubles come together, every warning on the page is in the notes" {

@@ -1,6 +1,10 @@
 // The northern trip lost 720 MW. However its readings are spoiled, no other figure is given unless
 // it's warned of.
+import ../readings/roster { Region }
 import ../readings/signals { north_and_south, northern_trip, only_at, pulse, record, trip }
+import ./disturbances { find_disturbances }
+import ./regional { region_figures }
+import ./study { study }
 import ./weighting { weighed }
 
 fn power_plus(extra: fn(Int, F64) -> F64, slope_samples: Int = 10) -> Power? {
@@ -66,4 +70,33 @@ test "a swing that turns back just after the window isn't taken for a dip" {
 test "power is withheld if the slope is unknown" {
   lost = power_plus((_, time) => pulse(time, 20.3, 20.5, -500.0), slope_samples: 5)
   expect lost == :withheld([:unknown_slope])
+}
+
+test "no readings, however wild or full of holes, stop a study with regions" (
+  levels: List<i8>,
+  step: u8,
+) {
+  set_time_limit(120s)
+  recording = record(3, 15, (station, time) => {
+    level = levels.get((time * F64(1 + step % 4)).to_int_clamped() + station * Int(step % 2)) else 0
+    if level % 5 == 1 { F64.nan() } else { 10.0 * F64(level) }
+  }, rate: 5)
+
+  regions: List<Region> = [
+    Region { name: "North", inertia: 0.1, stations: [0, 2] },
+    Region { name: "South", inertia: 10_000.0, stations: [1] },
+  ]
+
+  found = find_disturbances(recording, 20_000)
+  for position in 0..found.size {
+    it = study(recording, found, position, 20_000, regions)
+    expect (power_lost(recording, it, 5) is none) == (it.fall is none)
+    expect it.modes().all(mode => mode.seen.all(value => value.is_finite()))
+
+    // The common frequency is an average of the regions', so one of them went at least as far.
+    fall = it.fall else continue
+    farthest = region_figures(it, 5).first_where(own => own.is_farthest)?.extreme
+    expect farthest is some(point)
+      and fall.direction.sign() * (point.hertz - fall.extreme.hertz) > -0.0011
+  }
 }

@@ -70,6 +70,18 @@ view Methods() {
       "A station's gap of up to 0.2 s is bridged by a straight line. "
       "The slope, the lowest point and the recovery are all measured on it."
     </dd>
+    <dt>"Regions"</dt>
+    <dd>
+      "Once every station has a region, a region's frequency is the plain average of its stations, "
+      "and the common frequency is the regions' average, weighted by inertia. "
+      "A region with no station in it is missing, and the rest are weighted without it."
+    </dd>
+    <dt>"Power lost"</dt>
+    <dd>
+      "With regions, it's 2 × the total inertia × the slope ÷ 50 or 60 Hz. It's only as good as the inertia, "
+      "and it's low if loads and batteries respond within the slope's window. "
+      "It's withheld if the slope is unknown, goes against the fall, lacks a region or may have been set by a dip."
+    </dd>
     <dt>"Slope and recovery"</dt>
     <dd>
       "The slope is that of the best straight line. Times are counted from the sample before the common frequency's first arrival, "
