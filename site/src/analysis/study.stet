@@ -206,7 +206,8 @@ pub fn study(
 }
 
 fn Study.fit_swings(edit self, recording: Recording, regions: [Region]) {
-  @swings = find_swings(recording, @members, @fall?.onset else @onset, @threshold, regions)
+  open = regions.filter(it => not it.stations.is_empty())
+  @swings = find_swings(recording, @members, @fall?.onset else @onset, @threshold, open)
 }
 
 spec fn Study.has_each_of(self, regions: [Region]) -> Bool {

@@ -50,8 +50,16 @@ pub fn common_value(regions: [Region], stations: [Int], values: [F64]) -> F64 {
 pub fn blend(traces: [RegionTrace], recording: Recording, from: Int, to: Int) -> Trace {
   claim result.covers(recording, from, to)
 
-  regions = traces.map(it => it.region)
-  Trace.of(recording, from, to, sample => weighted(regions, i => traces[i].trace.at(sample)))
+  // Those that have no station at all are passed over once, and not at every sample.
+  present =
+    List.filled_by(traces.size, i => i).filter(i => traces[i].trace.end() > traces[i].trace.first)
+  regions = present.map(i => traces[i].region)
+  Trace.of(
+    recording,
+    from,
+    to,
+    sample => weighted(regions, i => traces[present[i]].trace.at(sample)),
+  )
 }
 
 // Each region's plain average of its members. `dropped` has those that only count for a time, in
