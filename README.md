@@ -35,7 +35,8 @@ cut in two. A file is only named for its station if it has no other columns, so 
 reload.
 
 **Regions** puts each station in a named region, and gives each region its inertia, from 0.1 to
-10,000 GW·s. They can be changed, cleared, downloaded, or opened there as CSV:
+10,000 GW·s. They can be changed, cleared, downloaded, or opened as CSV. That file is opened
+or dropped in **Regions**, and not with the readings:
 
     station,region,inertia
     Ayr,North,100
@@ -223,25 +224,74 @@ disturbances or put in the findings, and a trip whose whole fall is in one still
 **Regions with a blank name, a station given twice, a bad inertia or two inertias for one region are
 refused.** The page says where, and keeps the regions that it had.
 
+- *Proved:* the regions that are kept never have an empty name, an inertia out of range, a station
+  twice or two inertias for one region. A row with sound cells is refused just when it would repeat
+  a station or change a region's inertia. There are no regions to measure by while an open station
+  has none, and otherwise there are as many as she gave.
+- *Only tested:* reading the cells, the file and the form, which stations each region gets, and
+  keeping what she had.
+- Names that differ only in their capitals are the same. An inertia with a comma is refused, since
+  1,200 could be read two ways. So is a file with no stations. In the form, a station that has no
+  region yet may be left blank, and one that isn't open may be removed.
+
 **A region counts by its inertia alone, however many of its stations are in the common frequency, so
 long as one is.** A region's frequency is the plain average of those stations at that moment, and
 the common frequency is the regions' average, weighted by inertia. The figures, the chart, the ruler
 and the swings use it. Finding and naming disturbances, timing arrivals and leaving out stations
-still go by stations.
+still go by stations. Without regions, every station counts alike, and there's no power or table.
+
+- *Only tested:* all of it, against a plain model on drawn regions and gaps, and with one to five
+  meters in a region.
+- The swings are measured from the common frequency of the stations in the fit. So if gaps keep a
+  whole region out of the fit, the others are measured without it. The page names those stations.
 
 **A region with no station in the common frequency is missing, and the rest are weighted without
 it.** It's warned of by name if that happens in the stretch that's searched for the lowest point, or
 before the recovery is seen. A kick that's passed over doesn't make a region missing.
 
+- *Proved:* a disturbance with figures has a frequency for every region, and it has no values if all
+  of the region's stations are left out or not open. If it lacks a value in that time, other than in
+  a kick, the notes for the page and the findings name the region.
+- *Only tested:* that a long gap, or a meter that's dropped later, leaves a region without a value,
+  and that no other region is named.
+
 **Each region has its own slope and lowest point,** over the same window and in the same stretch,
-without kicks and meters' own jumps. The lowest region is marked, or all that tie as shown. A figure
-that a region lacks the readings for is blank. The sentence on who swings against whom names a
-region if all of its stations in the fit are on one side.
+without kicks and meters' own jumps. The lowest region is marked, or all that tie as shown. The
+sentence on who swings against whom names a region if all of its stations in the fit are on one
+side, or all take little part, or all are out of step.
+
+- *Proved:* the search for a region's lowest point gives a value of its frequency in that stretch,
+  and none there is lower.
+- *Only tested:* all the rest.
+- A slope is blank if over a quarter of its window is. A lowest point is blank if the region was
+  missing at the common frequency's lowest point and has no reading as low, since it would then only
+  make the region look safe. After any other gap it's given, and the region is warned of.
+- A dip is only looked for in the common frequency, so one in a light region can set that region's
+  figures with no warning.
 
 **Power lost is never quoted from a slope that lacks a region, or that a dip may have set.** It's
 2 × the total inertia × the slope ÷ 50 or 60 Hz, to the nearest 10 MW. It's withheld, and the page
 and the Notes say why, if the slope is unknown, goes against the fall or may have been set by a dip,
 or if a region is missing at any moment in the window. With a kick in the window, it may be off.
+
+A dip counts here if the slope is warned of for it. So does one that the window ends in: within
+0.5 s afterward, the frequency comes back by the threshold in 0.2 s, and to at least that far above
+its lowest in the window.
+
+- *Proved:* with regions and figures, power is quoted just when none of those reasons was found.
+  Then every region's frequency has a value at each point that the slope is fitted to. Otherwise the
+  findings' cell is blank, and the notes for the page and the findings say that it's withheld.
+- *Only tested:* finding dips, the sum, the words for each reason and the warning about a kick.
+- It's an estimate, and is off by as much as the inertia is. That changes through the day as plant
+  comes on and goes off, but the page has one figure for each region. Any part of the grid that's in
+  no region is left out, and makes it low.
+- It's the imbalance over the window, and not what tripped. Loads, batteries and governors that
+  respond within the window make it low, and more so over 2 s. On made-up days, it's up to 15% low
+  over 1 s, after allowing for the inertia. A second trip in the window adds to it.
+- Swings only cancel if the regions' inertias are in the right proportion, and each region's meters
+  are typical of it. Otherwise it can be off either way, and most of all over 0.5 s.
+- A dip that's under the threshold, or that lasts over 0.5 s past the window or fades slowly there,
+  can't be told from the fall, and power is quoted from it.
 
 **Whatever the page warns of about a disturbance, its findings' Notes say too.** Besides the alerts
 under the figures, that's an unknown slope, a fall that hadn't turned, the stations left out of the
@@ -252,9 +302,9 @@ may be one meter, if each jumped or has an arrival. A swing's verdict has its ow
 - *Proved:* each of a disturbance's rows has the alerts under its figures, and the sentences about
   the stations left out, the fit and the arrivals.
 - *Only tested:* the rest, and that the views have no others. A page test plants troubles of sixteen
-  kinds and looks in the Notes for each warning that shows.
+  kinds, with regions and without, and looks in the Notes for each warning that shows.
 - A station that's only dropped from the common frequency after the first 70 s isn't named, on the
-  page or in the Notes.
+  page or in the Notes. Its region is, if that leaves it missing.
 
 The proofs stop at the values and sentences that are handed to the views, and at the findings' rows.
 No claim covers what's drawn, which study the page picks, the slope and the recovery, or reading and
@@ -265,8 +315,9 @@ indexes, sums and `require` lines that the compiler can't prove are checked as t
 
 ## What to bear in mind
 
-- The common frequency is a plain average of the stations, and swings are measured from it. If most
-  of the stations are in one region, that region will seem to swing less than it does.
+- Without regions, the common frequency is a plain average of the stations, and swings are measured
+  from it. If most of the stations are in one region, that region will seem to swing less than it
+  does. With regions, a heavy region's only meter counts for a lot, and so do its faults.
 - Whatever happens in the minute after a grid-wide disturbance is part of it, and it goes on until
   there's been no grid-wide jump for 10 s. A second trip then isn't listed by itself. It deepens the
   lowest point and usually spoils the fit, and after 15 minutes it isn't measured at all. Past the
@@ -285,13 +336,16 @@ indexes, sums and `require` lines that the compiler can't prove are checked as t
 In site/src, readings/ makes and reads recordings, analysis/ has the rules and the measurements, and
 plot/ has the charts' geometry. None of those has any state. session.stet and loading.stet hold the
 state, and views/ draws it. The rules are in sighting.stet, decay.stet, periods.stet, ranking.stet,
-margin.stet, fall.stet, kicks.stet, parting.stet, spread.stet, gaps.stet and silences.stet. The
-claims in disturbances.stet, swings.stet, study.stet, wording.stet, warnings.stet and exports.stet
-carry them to what's shown and downloaded. A new warning goes in warnings.stet, and in its
-`every_warning`, so that the findings have it.
+margin.stet, fall.stet, kicks.stet, parting.stet, spread.stet, gaps.stet and silences.stet, and
+those for regions in roster.stet, weighting.stet, regional.stet and power.stet. The claims in
+disturbances.stet, swings.stet, study.stet, wording.stet, warnings.stet and exports.stet carry them
+to what's shown and downloaded. A new warning goes in warnings.stet, and in its `every_warning`, so
+that the findings have it.
 
-The page uses Stet's look, data table, gestures, uploads, dialog, menus, shortcuts, tooltips and
-icons. It leaves out extra/zoomable, which magnifies a picture where a chart has to be redrawn along
-one axis, and widgets/range_slider, whose thumbs can't pick a second out of a day. The ready-made
-views are buttons and not tabs, since they all move the same chart. A refused file is an alert and
-not a toast, so that it stays while the file is mended.
+The page uses Stet's look, data table, gestures, uploads, dialog, combobox, menus, shortcuts,
+tooltips and icons. The regions are set in a form and not in the data table's grid, which takes each
+cell by itself, where a new region and its inertia have to be taken together. It leaves out
+extra/zoomable, which magnifies a picture where a chart has to be redrawn along one axis, and
+widgets/range_slider, whose thumbs can't pick a second out of a day. The ready-made views are
+buttons and not tabs, since they all move the same chart. A refused file is an alert and not a
+toast, so that it stays while the file is mended.
