@@ -227,9 +227,9 @@ refused.** The page says where, and keeps the regions that it had.
 - *Proved:* the regions that are kept never have an empty name, an inertia out of range, a station
   twice or two inertias for one region. A row with sound cells is refused just when it would repeat
   a station or change a region's inertia. There are no regions to measure by while an open station
-  has none, and otherwise there are as many as she gave.
-- *Only tested:* reading the cells, the file and the form, which stations each region gets, and
-  keeping what she had.
+  has none, and otherwise there's one for each that's kept.
+- *Only tested:* reading the cells, the file and the form, which names count as the same, which
+  stations and inertia each region is measured with, and keeping what she had.
 - Names that differ only in their capitals are the same. An inertia with a comma is refused, since
   1,200 could be read two ways. So is a file with no stations. In the form, a station that has no
   region yet may be left blank, and one that isn't open may be removed.

@@ -13,7 +13,7 @@ pub spec fn is_blank_without_members(it: RegionTrace, members: [Int]) -> Bool {
 }
 
 // The regions' average, weighted by inertia, without those that have no value.
-pub fn weighted(regions: [Region], value_of: fn(Int) -> F64?) -> F64? {
+fn weighted(regions: [Region], value_of: fn(Int) -> F64?) -> F64? {
   var total = 0.0, inertia = 0.0
   for position, region in regions {
     total += region.inertia * (value_of(position) else continue)
