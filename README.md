@@ -234,10 +234,30 @@ refused.** The page says where, and keeps the regions that it had.
   1,200 could be read two ways. So is a file with no stations. In the form, a station that has no
   region yet may be left blank, and one that isn't open may be removed.
 
+**With regions, the majority that makes a jump grid-wide is one of inertia, and a region has no more
+say in it for having more meters.** At each moment, a region's inertia is split equally among its
+stations that have the readings to show a jump, which are that moment's and the one 2 s before. A
+region with none is left out of the total. The inertia that jumps one way, less any that jumps the
+other, has to be more than half of the total. It still takes two stations that jump that way, so a
+heavy region's only meter can't make a jump grid-wide by itself.
+
+The sentence under the heading gives the shares that fell and rose, to the nearest 1%, at the moment
+when the stations were counted. Setting, changing or clearing the regions finds the disturbances
+again, and the selected one stays selected if it's still found. If it has become part of another,
+that one is selected.
+
+- A small region's wide swing can still move a large one enough to be grid-wide.
+- A heavy region's frozen meters can make a real trip regional, since they still have readings.
+- If all of a heavy region's meters miss a reading, the rest are the whole total at that moment and
+  2 s later, so their swing can be grid-wide. The sentence then gives shares of the inertia "that
+  was reporting".
+- The majority is exact for inertias of up to nine decimals. It goes by the shares before they're
+  rounded, so one that's shown as 50% may be just enough.
+
 **A region counts by its inertia alone, however many of its stations are in the common frequency, so
 long as one is.** A region's frequency is the plain average of those stations at that moment, and
 the common frequency is the regions' average, weighted by inertia. The figures, the chart, the ruler
-and the swings use it. Finding and naming disturbances, timing arrivals and leaving out stations
+and the swings use it. Timing arrivals, leaving out stations and counts such as "4 of 6 stations"
 still go by stations. Without regions, every station counts alike, and there's no power or table.
 
 - *Only tested:* all of it, against a plain model on drawn regions and gaps, and with one to five
