@@ -7,7 +7,7 @@ import ./sheet {
 }
 
 // These keep the charts legible, and the readings within about 200 MB.
-const most_stations = 24
+pub const most_stations = 24
 const most_readings = 50_000_000
 
 // `notes` tells the analyst of anything that was left out or looks wrong.
