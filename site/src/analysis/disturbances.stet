@@ -1,6 +1,7 @@
 // Finds a recording's disturbances. The search here only proposes moments to look at. What each
 // one is called comes from `Sighting`, which asks the stations again.
 import ../readings/recording { Recording, Station }
+import ../readings/roster { Region }
 import ./sighting { Direction, Sighting, Threshold, is_borne_out, is_true_to, motion_of }
 
 // Jumps belong to one disturbance until this long has passed without any.
@@ -27,17 +28,22 @@ data Tally { falling: List<u16>, rising: List<u16> }
 
 data Episode { first: Size, last: Size }
 
-pub fn find_disturbances(recording: Recording, threshold: Threshold) -> List<Disturbance> {
+// With no `regions`, every station counts alike.
+pub fn find_disturbances(
+  recording: Recording,
+  threshold: Threshold,
+  regions: [Region] = [],
+) -> List<Disturbance> {
   claim every disturbance in result { is_true_to(disturbance.sighting, recording, threshold) }
   claim every disturbance in result { is_borne_out(disturbance.sighting, recording, threshold) }
 
   var found = List<Disturbance>()
-  for proposal in propose(recording, threshold) {
+  for proposal in propose(recording, threshold, regions.filter(it => not it.stations.is_empty())) {
     found.push(Disturbance {
       id: found.size,
       first_sample: proposal.episode.first,
       last_sample: proposal.episode.last,
-      sighting: Sighting(recording, proposal.peak, proposal.direction, threshold),
+      sighting: Sighting(recording, proposal.peak, proposal.direction, threshold, regions),
     })
   }
 
@@ -48,19 +54,24 @@ pub fn find_disturbances(recording: Recording, threshold: Threshold) -> List<Dis
 data Proposal { episode: Episode, peak: Size, direction: Direction }
 
 // Wider disturbances are found first, so that a faulty meter can never hide one.
-fn propose(recording: Recording, threshold: Threshold) -> List<Proposal> {
+fn propose(recording: Recording, threshold: Threshold, regions: [Region]) -> List<Proposal> {
   jumps = recording.every_station().map(station => jumps_at(recording, station, threshold))
   tally = count_jumps(jumps, recording.sample_count)
   shared = samples_with_several_jumps(tally)
-  everywhere = shared.filter(sample => is_grid_wide(recording, tally, sample, threshold))
+  everywhere =
+    shared.filter(sample => grid_wide_way(recording, tally, sample, threshold, regions) is not none)
 
   var proposals = List<Proposal>()
   for episode in episodes_in(everywhere, recording.rate, shortest_grid_wide_seconds) {
-    proposals.push(widest_moment(tally, episode, everywhere, recording.rate))
+    proposals.push(widest_moment(tally, episode, everywhere, recording.rate, sample => {
+      grid_wide_way(recording, tally, sample, threshold, regions) else panic("it's grid-wide")
+    }))
   }
 
   for episode in apart_from(proposals, episodes_in(shared, recording.rate, 0), recording.rate) {
-    proposals.push(widest_moment(tally, episode, shared, recording.rate))
+    proposals.push(
+      widest_moment(tally, episode, shared, recording.rate, sample => tally.direction(sample))
+    )
   }
 
   // In the lasting swings of a wider disturbance, several stations may propose the same moment.
@@ -101,7 +112,9 @@ fn Tally.direction(self, sample: Size) -> Direction {
   if @falling[sample] >= @rising[sample] { :fall } else { :rise }
 }
 
-fn Tally.agreeing(self, sample: Size) -> Int { max(@falling[sample], @rising[sample]) }
+fn Tally.jumping(self, sample: Size, direction: Direction) -> Int {
+  if direction == :fall { @falling[sample] } else { @rising[sample] }
+}
 
 fn samples_with_several_jumps(tally: Tally) -> List<Size> {
   var samples = List<Size>()
@@ -112,8 +125,24 @@ fn samples_with_several_jumps(tally: Tally) -> List<Size> {
   samples
 }
 
-fn is_grid_wide(recording: Recording, tally: Tally, sample: Size, threshold: Threshold) -> Bool {
-  Sighting(recording, sample, tally.direction(sample), threshold).scope == :grid_wide
+// Which way the jump at a sample is grid-wide, if it is. With regions, that may be the way that
+// fewer stations go.
+fn grid_wide_way(
+  recording: Recording,
+  tally: Tally,
+  sample: Size,
+  threshold: Threshold,
+  regions: [Region],
+) -> Direction? {
+  most = tally.direction(sample)
+  if Sighting(recording, sample, most, threshold, regions).scope == :grid_wide { return most }
+  other = most.opposite()
+  if regions.is_empty() or tally.jumping(sample, other) == 0 { return none }
+  if Sighting(recording, sample, other, threshold, regions).scope == :grid_wide {
+    other
+  } else {
+    none
+  }
 }
 
 // Joins samples, which are in order, into stretches that have quiet between them.
@@ -141,14 +170,19 @@ fn apart_from(wider: [Proposal], episodes: [Episode], rate: Int) -> List<Episode
 }
 
 // Picks the sample, of those that opened the episode, at which the most stations agree.
-fn widest_moment(tally: Tally, episode: Episode, samples: [Size], rate: Int) -> Proposal {
-  direction = tally.direction(episode.first)
+fn widest_moment(
+  tally: Tally,
+  episode: Episode,
+  samples: [Size],
+  rate: Int,
+  way_at: fn(Size) -> Direction,
+) -> Proposal {
+  direction = way_at(episode.first)
   var peak = episode.first
   for sample in samples[samples.partition_point(it => it < episode.first)..] {
     if sample > episode.first + spread_seconds * rate { break }
-    if tally.direction(sample) == direction and tally.agreeing(sample) > tally.agreeing(peak) {
-      peak = sample
-    }
+    is_wider = tally.jumping(sample, direction) > tally.jumping(peak, direction)
+    if is_wider and way_at(sample) == direction { peak = sample }
   }
 
   Proposal { episode, peak, direction }
@@ -169,6 +203,7 @@ pub proof fn spikes_in_turn_are_not_shared(
   recording: Recording,
   levels: [Int],
   threshold: Threshold,
+  regions: [Region],
 ) {
   require levels.size == recording.stations.size
   require every i, station in recording.stations {
@@ -185,7 +220,7 @@ pub proof fn spikes_in_turn_are_not_shared(
     }
   }
 
-  claim if find_disturbances(recording, threshold) returns found {
+  claim if find_disturbances(recording, threshold, regions) returns found {
     every disturbance in found { disturbance.sighting.scope == :one_station }
   }
 }

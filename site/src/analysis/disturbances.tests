@@ -1,3 +1,4 @@
+import random
 import ../readings/signals { only_at, pulse, record, ringing, trip }
 import ./sighting { Scope }
 
@@ -202,4 +203,76 @@ test "however many stations jump then, together or in turn, no moment is listed 
   starts = found_in(steps_amid_swinging(each(1..5), each(0..4))).map(it => it.0)
   expect starts.has(2000)
   for next in 1..starts.size { expect starts[next - 1] < starts[next] }
+}
+
+// The first `count` of six stations are North, with 100 GW·s, and the rest are South.
+fn regions_with(count: Int, south: F64) -> List<Region> {
+  stations = List.filled_by(6, station => station)
+  [
+    Region { name: "North", inertia: 100.0, stations: stations[..count] },
+    Region { name: "South", inertia: south, stations: stations[count..] },
+  ]
+}
+
+// Each station has the trip so many times over, so one with -1 rises.
+fn sightings_of(sizes: [F64], regions: [Region]) -> List<(Scope, Direction, List<Int>)> {
+  recording = record(6, 150, (station, time) => sizes[station] * trip(time - 20.0))
+  find_disturbances(recording, 20_000, regions)
+    .map(it => (it.sighting.scope, it.sighting.direction, it.sighting.along))
+}
+
+test "with regions, a jump is grid-wide the way that the inertia goes, though most stations don't" {
+  sizes = [-1.0, -1.0, -1.0, -1.0, 1.0, 1.0]
+  expect sightings_of(sizes, []) == [(:grid_wide, :rise, [0, 1, 2, 3])]
+  expect sightings_of(sizes, regions_with(4, 301.0)) == [(:grid_wide, :fall, [4, 5])]
+  expect sightings_of(sizes, regions_with(4, 300.0)) == [(:regional, :rise, [0, 1, 2, 3])]
+}
+
+test "a heavy region's only meter isn't grid-wide until another station jumps its way" {
+  regions = regions_with(5, 10_000.0)
+  expect sightings_of([0.0, 0.0, 0.0, 0.0, 0.0, 1.0], regions) == [(:one_station, :fall, [5])]
+  expect sightings_of([-1.0, 0.0, 0.0, 0.0, 0.0, 1.0], regions) == [(:regional, :fall, [5])]
+  expect sightings_of([1.0, 0.0, 0.0, 0.0, 0.0, 1.0], regions) == [(:grid_wide, :fall, [0, 5])]
+}
+
+// The ticket's rule, in sixtieths of the inertias' own unit. A move is -1, 0 or 1, or else none for
+// a station with no readings.
+fn way_by_inertia(moves: [Int?], homes: [Int], inertias: [Int]) -> Direction? {
+  var left = 0, total = 0
+  for station, move in moves {
+    way = move else continue
+    peers =
+      List.filled_by(6, it => it).count(it => homes[it] == homes[station] and moves[it] is not none)
+    share = 60 * inertias[homes[station]] / peers
+    left += way * share
+    total += share
+  }
+
+  if 2 * left > total and moves.count(it => it == 1) >= 2 { return :rise }
+  if -2 * left > total and moves.count(it => it == -1) >= 2 { :fall } else { none }
+}
+
+test "with any regions, a step is grid-wide just when a plain model says so" (seed: Int) {
+  var rng = random.new(seed)
+  (homes, tenths) =
+    (List.filled_by(6, _ => rng.below(3)), List.filled_by(3, _ => rng.between(1, 6)))
+  lean = if rng.chance(0.5) { 1 } else { -1 }
+  moves: List<Int?> = List.filled_by(
+    6,
+    _ => [some(lean), some(lean), some(lean), some(-lean), some(0), none][rng.below(6)],
+  )
+  recording = record(6, 12, (station, time) => {
+    pulse(time, 6.0, 12.0, 100.0 * F64(moves[station] else return F64.nan()))
+  }, rate: 5)
+
+  regions = List.filled_by(3, home => Region {
+    name: "{home}",
+    inertia: F64(tenths[home]) / 10.0,
+    stations: recording.every_station().filter(station => homes[station] == home),
+  })
+
+  found = find_disturbances(recording, 20_000, regions)
+  expect found.size == if moves.any(it => it == 1 or it == -1) { 1 } else { 0 }
+  expect found.first_where(it => it.sighting.scope == :grid_wide)?.sighting.direction
+    == way_by_inertia(moves, homes, tenths)
 }

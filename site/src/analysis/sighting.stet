@@ -1,5 +1,7 @@
 // Which stations saw a jump at one moment, and what that lets it be called.
 import ../readings/recording { Rate, Recording, Station }
+import ../readings/roster { Region }
+import ./shares { Shares }
 
 // A jump is a change of at least the threshold over this long.
 pub const jump_seconds = 2
@@ -15,7 +17,7 @@ pub fn Direction.sign(self) -> F64 {
   if self == :fall { -1.0 } else { 1.0 }
 }
 
-fn Direction.opposite(self) -> Direction {
+pub fn Direction.opposite(self) -> Direction {
   if self == :fall { :rise } else { :fall }
 }
 
@@ -37,9 +39,10 @@ fn bears_out(station: Station, sample: Int, before: Int, now: Int) -> Bool {
   station.microhertz(sample) is some(it) and (it - before).abs() <= (it - now).abs()
 }
 
-// `along` stations jumped one way and `against` jumped the other, of those that were `reporting`.
-pub fn scope_of(along: Size, against: Size, reporting: Size) -> Scope {
-  if along >= 2 and along * 2 > reporting { return :grid_wide }
+// `along` stations jumped one way and `against` jumped the other. One station may hold a majority
+// of the inertia, but it's never enough.
+pub fn scope_of(along: Size, against: Size, is_majority: Bool) -> Scope {
+  if along >= 2 and is_majority { return :grid_wide }
   if along + against >= 2 { :regional } else { :one_station }
 }
 
@@ -50,9 +53,17 @@ pub type Sighting {
   pub readonly along: List<Int>,
   pub readonly against: List<Int>,
   pub readonly reporting: Size,
+  // It has these just when it was judged with regions.
+  pub readonly shares: Shares?,
   pub readonly scope: Scope,
 }
-  claim (@scope == :grid_wide) == (@along.size >= 2 and @along.size * 2 > @reporting)
+  claim if @shares is none {
+    (@scope == :grid_wide) == (@along.size >= 2 and @along.size * 2 > @reporting)
+  }
+  claim if @shares is some(it) {
+    (along, against) = if @direction == :fall { (it.fell, it.rose) } else { (it.rose, it.fell) }
+    (@scope == :grid_wide) == (@along.size >= 2 and (along - against) * 2 > it.total)
+  }
   claim (@scope == :one_station) == (@along.size + @against.size <= 1)
 
 pub fn Sighting.new(
@@ -60,6 +71,7 @@ pub fn Sighting.new(
   sample: Size,
   direction: Direction,
   threshold: Threshold,
+  regions: [Region] = [],
 ) -> Sighting {
   claim result.sample == sample and result.direction == direction
   claim is_true_to(result, recording, threshold)
@@ -69,8 +81,10 @@ pub fn Sighting.new(
   along = positions_of(motions, :jumped(direction))
   against = positions_of(motions, :jumped(direction.opposite()))
   reporting = motions.count(motion => motion != :unknown)
-  scope = scope_of(along.size, against.size, reporting)
-  Sighting { sample, direction, along, against, reporting, scope }
+  shares: Shares? = if regions.is_empty() { none } else { Shares(regions, motions) }
+  is_majority = shares?.is_majority(direction) else (along.size * 2 > reporting)
+  scope = scope_of(along.size, against.size, is_majority)
+  Sighting { sample, direction, along, against, reporting, shares, scope }
 }
 
 // The same, with its sample counted from `samples` earlier.
