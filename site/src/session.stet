@@ -1,5 +1,5 @@
 // What's open, what was found in it, and what the analyst is looking at.
-import ./analysis/disturbances { Disturbance, find_disturbances }
+import ./analysis/disturbances { Disturbance, find_disturbances, successor_of }
 import ./analysis/fall { first_slope }
 import ./analysis/noise { noise_jump, threshold_above }
 import ./analysis/sighting { Threshold }
@@ -23,7 +23,7 @@ pub var outlines = List<Outline>()
 
 pub live noise_microhertz = noise_jump(@recording)
 pub var threshold: Threshold = 20_000
-pub live disturbances = find_disturbances(@recording, @threshold)
+pub live disturbances = find_disturbances(@recording, @threshold, @regions)
 pub live silences = long_silences(@recording)
 
 // What the analyst has set, and the regions that are in use for these readings.
@@ -110,11 +110,17 @@ pub fn set_threshold(microhertz: Threshold) {
   select(nearest else most_notable(@recording, @disturbances))
 }
 
-// The regions have no say in what's found, so the chart and the ruler stay where they are.
+// Stays with the same disturbance if it's still found, and so do the chart and the ruler.
 pub fn set_roster(take given: Roster) {
   @roster = given
   forget_findings()
-  @current = @selected.map(id => study_of(id))
+  was = @current?.disturbance else return
+  id = successor_of(was, @disturbances, @recording.rate) else nearest_to(was.first_sample)
+  if id is some(it) and @disturbances[it].begins_with(was, @recording.rate) {
+    @current = study_of(it)
+  } else {
+    select(id)
+  }
 }
 
 fn forget_findings() {

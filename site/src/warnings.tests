@@ -2,7 +2,7 @@
 import random
 import test_tabs { BrowserTab, css }
 import ./fixtures { findings, open_regions, page_of }
-import ./readings/signals { hiss, only_at, pulse, ringing, swinging_trip, trip }
+import ./readings/signals { hiss, north_and_south, only_at, pulse, ringing, swinging_trip, trip }
 
 with test_tabs
 
@@ -119,9 +119,9 @@ fn troubled(station: Int, time: F64, troubles: [Trouble]) -> F64 {
   })
 }
 
-fn expect_all_noted(troubles: [Trouble], has_regions: Bool = false) -> Int {
+fn expect_all_noted(troubles: [Trouble], regions: Str? = none) -> Int {
   tab = page_of(70, (station, time) => troubled(station, time, troubles))
-  if has_regions { open_regions(tab) }
+  if regions is some(text) { open_regions(tab, text) }
   tab.type("Smallest jump", "20 mHz in 2 s")
   if tab.count(css(".entry")) == 0 { return 0 }
   while not tab.is_disabled("Previous disturbance") { tab.click("Previous disturbance") }
@@ -137,7 +137,18 @@ test "each trouble brings a warning, and every warning on the page is in the not
 
 test "with regions too, every warning that a trouble brings is in the notes" {
   set_time_limit(300s)
-  expect expect_all_noted([Trouble.all[each(0..Trouble.all.size)]], has_regions: true) > 0
+  trouble = Trouble.all[each(0..Trouble.all.size)]
+
+  // The frozen meter is South's only one, so the trip is only grid-wide if South is light.
+  regions = north_and_south.replace("200", if trouble == :frozen { "50" } else { "200" })
+  expect expect_all_noted([trouble], regions: regions) > 0
+}
+
+test "a heavy region's frozen meter makes a trip regional, with no figures to warn of" {
+  tab = page_of(70, (station, time) => troubled(station, time, [:frozen]))
+  open_regions(tab)
+  expect tab.texts(css(".entry strong")) == ["Regional disturbance"]
+  expect tab.count(css(".figure")) == 0 and shown(tab) == [] and notes_of(tab) == ""
 }
 
 test "whatever troubles come together, every warning on the page is in the notes" {

@@ -23,6 +23,24 @@ pub fn Disturbance.runs_on(self, rate: Int) -> Bool {
   @sighting.scope == :grid_wide and @last_sample > @first_sample + shortest_grid_wide_seconds * rate
 }
 
+// What has become of `was` among those that were `found` with other regions: itself, or else one
+// that several stations saw and that takes in its start. That start can move, so the nearest may only
+// be one station's jump beside it.
+pub fn successor_of(was: Disturbance, found: [Disturbance], rate: Int) -> Int? {
+  start = was.first_sample
+  covering = found.filter(it => {
+    if it.sighting.scope == :one_station { return it.first_sample == start }
+    it.first_sample - spread_seconds * rate <= start <= it.quiet_from(rate)
+  })
+
+  covering.min_by(it => (it.first_sample - start).abs())?.id
+}
+
+// They may be one disturbance, noticed at two moments as it spread.
+pub fn Disturbance.begins_with(self, other: Disturbance, rate: Int) -> Bool {
+  (@first_sample - other.first_sample).abs() <= spread_seconds * rate
+}
+
 // How many stations are jumping each way, at every sample.
 data Tally { falling: List<u16>, rising: List<u16> }
 

@@ -87,7 +87,7 @@ test "no readings, however wild or full of holes, stop a study with regions" (
     Region { name: "South", inertia: 10_000.0, stations: [1] },
   ]
 
-  found = find_disturbances(recording, 20_000)
+  found = find_disturbances(recording, 20_000, regions)
   for position in 0..found.size {
     it = study(recording, found, position, 20_000, regions)
     expect (power_lost(recording, it, 5) is none) == (it.fall is none)

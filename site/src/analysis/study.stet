@@ -134,8 +134,8 @@ pub spec fn Study.lacks(self, region: RegionTrace, sample: Int) -> Bool {
   region.trace.at(sample) is none and not @passed_over.has(sample)
 }
 
-// `threshold` is the one by which the disturbances were found. With no `regions`, every station
-// counts alike.
+// `threshold` and `regions` are those by which the disturbances were found. With no regions, every
+// station counts alike.
 pub fn study(
   recording: Recording,
   disturbances: [Disturbance],
@@ -150,7 +150,8 @@ pub fn study(
   // Every arrival that was timed is ranked, once, and no gap fixes one.
   claim if chosen.sighting.scope == :grid_wide and not result.is_renamed() {
     lead = chosen.first_sample - lead_seconds * recording.rate
-    unsound = left_out_of(recording, chosen, lead, end_of(recording, chosen, later, threshold))
+    unsound =
+      left_out_of(recording, chosen, lead, end_of(recording, chosen, later, threshold, regions))
     is_permutation(
       result.arrivals.map(row => row.arrival),
       timing_of(recording, chosen, unsound).arrivals,
@@ -158,7 +159,7 @@ pub fn study(
   }
 
   claim if result.is_renamed() {
-    has_arrivals_past_kicks(result, recording)
+    has_arrivals_past_kicks(result, recording, regions)
   } else {
     result.sighting == chosen.sighting
   }
@@ -180,7 +181,7 @@ pub fn study(
 
   disturbance = disturbances[position]
   from = disturbance.first_sample - lead_seconds * recording.rate
-  to = end_of(recording, disturbance, disturbances[position + 1..], threshold)
+  to = end_of(recording, disturbance, disturbances[position + 1..], threshold, regions)
   left_out = left_out_of(recording, disturbance, from, to)
   members = members_of(recording, left_out)
   var result = Study {
@@ -217,9 +218,9 @@ spec fn Study.has_each_of(self, regions: [Region]) -> Bool {
 spec fn Study.is_renamed(self) -> Bool { @sighting.direction != @disturbance.sighting.direction }
 
 // Its stations and its arrivals are those of a jump that's left without the kicks.
-spec fn has_arrivals_past_kicks(found: Study, recording: Recording) -> Bool {
+spec fn has_arrivals_past_kicks(found: Study, recording: Recording, regions: [Region]) -> Bool {
   steady = steadied(recording, found.disturbance, found.common.end())
-  any jump in find_disturbances(steady.recording, found.threshold) {
+  any jump in find_disturbances(steady.recording, found.threshold, regions) {
     found.sighting.along == jump.sighting.along
       and is_permutation(
         found.arrivals.map(row => row.arrival),
@@ -309,6 +310,7 @@ fn end_of(
   disturbance: Disturbance,
   later: [Disturbance],
   threshold: Threshold,
+  regions: [Region],
 ) -> Int {
   claim is_recovery_end(result, recording, disturbance, later)
 
@@ -318,7 +320,7 @@ fn end_of(
     if end >= latest { break }
     if not is_grid_wide(next) { continue }
     steady = steadied(recording, next, next.last_sample)
-    if find_disturbances(steady.recording, threshold).any(is_grid_wide) { return end }
+    if find_disturbances(steady.recording, threshold, regions).any(is_grid_wide) { return end }
   }
 
   latest
@@ -376,7 +378,7 @@ fn Study.measure(edit self, recording: Recording, regions: [Region]) {
   proved require every row in @arrivals { is_between_readings(recording, row.arrival) }
   claim @disturbance == old @disturbance
   claim if @is_renamed() {
-    has_arrivals_past_kicks(self, recording)
+    has_arrivals_past_kicks(self, recording, regions)
   } else {
     @sighting == old @sighting and @arrivals == old @arrivals
   }
@@ -391,7 +393,7 @@ fn Study.measure(edit self, recording: Recording, regions: [Region]) {
   (rate, quiet_from) = (recording.rate, @disturbance.quiet_from(recording.rate))
   steady = steadied(recording, @disturbance, @common.end())
   shared = steady.kicks.filter(kick => kick.is_shared())
-  found = find_disturbances(steady.recording, @threshold)
+  found = find_disturbances(steady.recording, @threshold, regions)
   position = found.find_where(is_grid_wide) else {
     // Meters' own spikes can line up as a grid-wide jump too.
     @kicks = starts_of(shared, quiet_from)

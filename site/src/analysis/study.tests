@@ -245,3 +245,35 @@ test "two frozen meters don't outvote one that still moves" {
 
   expect found.members.has(0)
 }
+
+// Four stations with 100 GW·s between them, and two with 200.
+fn studied_by_inertia(recording: Recording) -> List<Study> {
+  regions: List<Region> = [
+    Region { name: "North", inertia: 100.0, stations: [0, 1, 2, 3] },
+    Region { name: "South", inertia: 200.0, stations: [4, 5] },
+  ]
+
+  found = find_disturbances(recording, 20_000, regions)
+  List.filled_by(found.size, position => study(recording, found, position, 20_000, regions))
+}
+
+test "with regions, a recovery is followed until the next fall of most of the inertia" {
+  (first, last, end) = each((4, 5, 1104), (0, 3, 2000))
+  all = studied_by_inertia(record(6, 200, (station, time) => {
+    trip(time - 20.0) + if first <= station <= last { trip(time - 120.0) } else { 0.0 }
+  }))
+
+  expect all.size == 2 and all[0].common.end() == end
+}
+
+test "with regions, what's left without a kick is judged by inertia too" {
+  (first, last, is_only_kick) = each((4, 5, false), (0, 3, true))
+  [found] = studied_by_inertia(record(6, 150, (station, time) => {
+    pulse(time, 20.0, 20.1, 300.0) + if first <= station <= last { trip(time - 21.0) } else { 0.0 }
+  })) else panic("there's one disturbance")
+
+  expect found.disturbance.sighting.direction == :rise and found.is_only_kick == is_only_kick
+  if is_only_kick { return }
+  expect found.sighting.direction == :fall and found.sighting.along == [4, 5]
+  expect found.sighting.shares is some(it) and 3 * it.fell == 2 * it.total and it.rose == 0
+}

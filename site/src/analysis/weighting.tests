@@ -10,7 +10,7 @@ import ./study { Study, study }
 
 pub fn weighed(recording: Recording, given: Str = north_and_south) -> Study {
   regions = read_roster("regions.csv", given).regions_of(recording)
-  study(recording, find_disturbances(recording, 20_000), 0, 20_000, regions)
+  study(recording, find_disturbances(recording, 20_000, regions), 0, 20_000, regions)
 }
 
 fn figures_of(found: Study) -> Text {
@@ -105,12 +105,13 @@ fn missing_from(recording: Recording) -> List<Text> {
 }
 
 test "a region is warned of just when all its stations have a long gap that the figures rest on" {
-  // The search ends at 90.2 s, which is after the recovery has been seen.
+  // The fall is grid-wide once Deal has jumped, at 20.8 s. So the search ends at 90.8 s, which is
+  // after the recovery has been seen.
   (blank, from, to, told) = each<(List<Int>, F64, F64, List<Text>)>(
     ([3], 50.0, 50.2, []),
     ([3], 50.0, 50.3, ["South 00:50.0"]),
-    ([3], 90.2, 95.0, ["South 01:30.2"]),
-    ([3], 90.3, 95.0, []),
+    ([3], 90.8, 95.0, ["South 01:30.8"]),
+    ([3], 90.9, 95.0, []),
     ([3], 5.0, 15.0, []),
     ([0, 1], 50.0, 60.0, []),
     ([0, 1, 2], 50.0, 60.0, ["North 00:50.0"]),

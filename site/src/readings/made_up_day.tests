@@ -54,7 +54,8 @@ test "with its own regions, a shock's power is what was planted, allowing for it
   set_time_limit(120s)
   seed = each(1, 2, 3)
   day = made_up_day(seed)
-  (found, regions) = (find_disturbances(day, 20_000), own_regions().regions_of(day))
+  regions = own_regions().regions_of(day)
+  found = find_disturbances(day, 20_000, regions)
   planted = incidents(seed).filter(it => expected_scope(it.mishap) is not none)
   for position, incident in planted {
     :shock(shocks, conditions) = incident.mishap else continue
