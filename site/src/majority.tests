@@ -76,6 +76,14 @@ fn expect_named(tab: BrowserTab, name: Str, seen_at: Str) {
   }
 }
 
+// What the sentence under the heading says after the size of the jump.
+fn why(tab: BrowserTab) -> Text {
+  tab.texts(css(".heading p"))[0].cut_text("in 2 s.").1?.trim() else ""
+}
+
+const is_enough = "more than half, so it's called grid-wide."
+const is_too_little = "no more than half, so it isn't called grid-wide."
+
 fn expect_without(tab: BrowserTab, region: Str) {
   expect warnings(tab).any(it => it.starts_with("{region} is missing, as it has no station"))
   expect power(tab) == "Power lost is withheld"
@@ -85,10 +93,12 @@ test "a swing where most meters are is only regional with regions, and as it was
   set_time_limit(120s)
   tab = page_with(file_of(swing))
   expect_named(tab, "Grid-wide rise", "4 of 6")
+  expect why(tab) == ""
   before = download(tab, "Findings for every disturbance")
 
   open_regions(tab, four_and_two)
   expect_named(tab, "Regional disturbance", "4 of 6")
+  expect why(tab) == "33% of the inertia rose, which is {is_too_little}"
   expect tab.texts(css(".sides")) == ["North swings against South."]
   expect tab.has_text(css(".mode h3"), "Every 3.00 s")
 
@@ -102,6 +112,9 @@ test "a fall at every station is grid-wide through a swing, and has its figures"
   tab = with_regions(file_of((station, time) => trip(time - 20.0) + swing(station, time)))
   expect_named(tab, "Grid-wide fall", "6 of 6")
   expect heading(tab) == "Grid-wide fall at 12:00:20.0"
+  expect tab.texts(css(".heading p")) == [
+    "6 of 6 stations fell together, by 20 mHz or more in 2 s. 100% of the inertia fell, which is {is_enough}",
+  ]
   expect figures(tab)[..2] == ["−60.0 mHz/s", "49.700 Hz"]
   expect tab.has_text(css(".figures"), "after 5.0 s")
   expect power(tab) == "About 720 MW of generation lost"
@@ -115,14 +128,17 @@ test "two stations' fall is grid-wide while they have over half of the inertia" 
   open_regions(tab, four_and_two)
   expect_named(tab, "Grid-wide fall", "2 of 6")
   expect figures(tab)[..2] == ["−60.0 mHz/s", "49.700 Hz"]
+  expect why(tab) == "67% of the inertia fell, which is {is_enough}"
   left_out = ["Ayr", "Bude", "Crewe", "Deal"].map(name => "{name}, which hardly moved")
   expect tab.has_text(css(".left-out"), "leaves out {left_out.join("; and ")}.")
   expect_without(tab, "North")
 
   set_fields(tab, [("Inertia of South", "100")])
   expect_named(tab, "Regional disturbance", "2 of 6")
+  expect why(tab) == "50% of the inertia fell, which is {is_too_little}"
   set_fields(tab, [("Inertia of South", "100.1")])
   expect_named(tab, "Grid-wide fall", "2 of 6")
+  expect why(tab) == "50% of the inertia fell, which is {is_enough}"
 }
 
 test "a light region's fall is regional, but only while the regions are in use" {
@@ -131,6 +147,7 @@ test "a light region's fall is regional, but only while the regions are in use" 
   expect_named(tab, "Grid-wide fall", "4 of 6")
   open_regions(tab, four_and_two)
   expect_named(tab, "Regional disturbance", "4 of 6")
+  expect why(tab) == "33% of the inertia fell, which is {is_too_little}"
   open_file(tab, "frome.csv", file_with("ffff--").replace("Fleet", "Frome"))
   expect_named(tab, "Grid-wide fall", "4 of 6")
 }
@@ -140,16 +157,38 @@ test "each station has its share of its region's inertia, and exactly half isn't
   tab = with_regions(file_with("fff-f-"))
   expect_named(tab, "Grid-wide fall", "4 of 6")
   expect power(tab) == "About 720 MW of generation lost"
+  expect why(tab) == "58% of the inertia fell, which is {is_enough}"
   open_file(tab, "half.csv", file_with("ff--f-"))
   expect_named(tab, "Regional disturbance", "3 of 6")
+  expect why(tab) == "50% of the inertia fell, which is {is_too_little}"
 }
 
 test "the inertia that rises is taken off what falls" {
   set_time_limit(120s)
   tab = with_regions(file_with("r---ff"))
   expect_named(tab, "Grid-wide fall", "2 of 6")
+  expect why(tab) == "67% of the inertia fell and 8% rose, and the difference is {is_enough}"
   open_file(tab, "two.csv", file_with("rr--ff"))
   expect_named(tab, "Regional disturbance", "4 of 6")
+  expect why(tab) == "67% of the inertia fell and 17% rose, and the difference is {is_too_little}"
+}
+
+test "one station with most of the inertia isn't grid-wide, and the sentence says why" {
+  set_time_limit(120s)
+  tab = page_with(file_with("ff---r"))
+  open_regions(tab, four_and_two.replace("Ely,South,200", "Ely,North,100").replace("200", "900"))
+  expect_named(tab, "Regional disturbance", "3 of 6")
+  expect why(tab)
+    == "4% of the inertia fell and 90% rose, but only one station rose, so it isn't called grid-wide."
+}
+
+test "when two stations keep a disturbance going, its note doesn't call them most of the stations" {
+  set_time_limit(120s)
+  tab = with_regions(file_of((station, time) => {
+    moved("----ff", station, time) + moved("----ff", station, time - 65.0)
+  }))
+
+  expect warnings(tab).any(it => it.starts_with("Most of the inertia kept jumping until 12:01:31."))
 }
 
 test "a region with no readings is left out of the total" {
@@ -159,6 +198,7 @@ test "a region with no readings is left out of the total" {
   }))
 
   expect_named(tab, "Grid-wide fall", "4 of 4")
+  expect why(tab) == "100% of the inertia that was reporting fell, which is {is_enough}"
   expect_without(tab, "South")
 }
 

@@ -146,8 +146,9 @@ fn about_figures(recording: Recording, found: Study, slope_samples: Int) -> List
   }
 
   if found.disturbance.runs_on(recording.rate) {
+    most = if found.sighting.shares is none { "Most stations" } else { "Most of the inertia" }
     all.push(
-      "Most stations kept jumping until {recording.clock_at(found.disturbance.last_sample)}. Anything that happened by then, even another trip, isn't listed by itself."
+      "{most} kept jumping until {recording.clock_at(found.disturbance.last_sample)}. Anything that happened by then, even another trip, isn't listed by itself."
     )
   }
 

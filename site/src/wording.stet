@@ -2,7 +2,8 @@
 import ./analysis/decay { Decay, Pace, Verdict, fewest_good_swings }
 import ./analysis/disturbances { Disturbance }
 import ./analysis/power { Power }
-import ./analysis/sighting { Direction, Sighting, jump_seconds }
+import ./analysis/shares { Shares }
+import ./analysis/sighting { Direction, Scope, Sighting, jump_seconds }
 import ./analysis/study { Study }
 import ./analysis/swings { Mode }
 import ./readings/recording { Recording }
@@ -104,12 +105,37 @@ pub fn explanation(recording: Recording, sighting: Sighting, threshold: Int) -> 
   jump = "by {threshold / 1000} mHz or more in {jump_seconds} s"
   names = list(recording.names(sighting.witnesses()))
   match sighting.scope {
-    :grid_wide => "{seen_at(recording, sighting)} {if sighting.direction == :fall { "fell" } else { "rose" }} together, {jump}."
-    :regional => "{names} moved {jump}. No more than half of the stations moved the same way, so it isn't called grid-wide."
+    :grid_wide => "{seen_at(recording, sighting)} {went(sighting.direction)} together, {jump}."
+      + (sighting.shares.map(it => " {by_inertia(it, sighting.scope)}") else "")
+    :regional => "{names} moved {jump}. "
+      + (sighting.shares.map(it => by_inertia(it, sighting.scope))
+        else "No more than half of the stations moved the same way, so it isn't called grid-wide.")
     :one_station if sighting.reporting == 1 =>
       "{names} moved {jump}, but no other station was reporting, so nothing bears it out."
     :one_station => "Only {names} moved {jump}. It may be the meter or something close by, so it isn't called grid-wide."
   }
+}
+
+fn went(direction: Direction) -> Str {
+  if direction == :fall { "fell" } else { "rose" }
+}
+
+// Such as "67% of the inertia fell and 8% rose", and what follows from that.
+fn by_inertia(shares: Shares, scope: Scope) -> Text {
+  whole = if shares.is_partial { "the inertia that was reporting" } else { "the inertia" }
+  (fell, rose) = (shares.percent(shares.fell), shares.percent(shares.rose))
+  (moved, which_is) = if shares.rose == 0 {
+    ("{fell}% of {whole} fell", "which is")
+  } else if shares.fell == 0 {
+    ("{rose}% of {whole} rose", "which is")
+  } else {
+    ("{fell}% of {whole} fell and {rose}% rose", "and the difference is")
+  }
+
+  if scope == :grid_wide { return "{moved}, {which_is} more than half, so it's called grid-wide." }
+  way = Direction.all.first_where(it => shares.is_majority(it))
+    else return "{moved}, {which_is} no more than half, so it isn't called grid-wide."
+  "{moved}, but only one station {went(way)}, so it isn't called grid-wide."
 }
 
 pub fn percent(permille: Int) -> Text { (F64(permille) / 10.0).to_fixed(1) }

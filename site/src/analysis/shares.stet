@@ -40,6 +40,13 @@ fn parts_of(inertia: Inertia) -> i128 {
   parts_per_joule * joules
 }
 
+// To the nearest whole number. Some station has to have been reporting.
+pub fn Shares.percent(self, part: i128) -> Int {
+  require @total > 0
+
+  Int((200 * part + @total) / (2 * @total))
+}
+
 // What jumps the other way is taken off, since a swing cancels.
 pub fn Shares.is_majority(self, direction: Direction) -> Bool {
   left = if direction == :fall { @fell - @rose } else { @rose - @fell }

@@ -61,6 +61,8 @@ view Methods() {
     <dt>"Grid-wide"</dt>
     <dd>
       "At least two stations, and more than half of those reporting, have moved the same way over the same {jump_seconds} s. "
+      "With regions, it takes two stations and more than half of the inertia, after taking off any that moved the other way. "
+      "A region's inertia is split equally among its stations that are reporting, and a region with none is left out. "
       "A station that has only come back from a spike of up to 1 s doesn't count. "
       "Whatever follows in the next minute is part of the same disturbance, which goes on until there's been no grid-wide jump for 10 s."
     </dd>
