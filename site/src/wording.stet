@@ -132,7 +132,10 @@ fn by_inertia(shares: Shares, scope: Scope) -> Text {
     ("{fell}% of {whole} fell and {rose}% rose", "and the difference is")
   }
 
-  if scope == :grid_wide { return "{moved}, {which_is} more than half, so it's called grid-wide." }
+  if scope == :grid_wide {
+    return "{moved}, {which_is} more than half, so it's called grid-wide."
+  }
+
   way = Direction.all.first_where(it => shares.is_majority(it))
     else return "{moved}, {which_is} no more than half, so it isn't called grid-wide."
   "{moved}, but only one station {went(way)}, so it isn't called grid-wide."

@@ -2,7 +2,10 @@
 // one is called comes from `Sighting`, which asks the stations again.
 import ../readings/recording { Recording, Station }
 import ../readings/roster { Region }
-import ./sighting { Direction, Sighting, Threshold, is_borne_out, is_true_to, motion_of }
+import ./sighting {
+  Direction, Sighting, Threshold, has_true_shares, is_backed_by_inertia, is_borne_out, is_true_to,
+  motion_of,
+}
 
 // Jumps belong to one disturbance until this long has passed without any.
 const quiet_seconds = 10
@@ -24,8 +27,8 @@ pub fn Disturbance.runs_on(self, rate: Int) -> Bool {
 }
 
 // What has become of `was` among those that were `found` with other regions: itself, or else one
-// that several stations saw and that takes in its start. That start can move, so the nearest may only
-// be one station's jump beside it.
+// that several stations saw and that takes in its start. That start can move, so the nearest may
+// only be one station's jump beside it.
 pub fn successor_of(was: Disturbance, found: [Disturbance], rate: Int) -> Int? {
   start = was.first_sample
   covering = found.filter(it => {
@@ -54,6 +57,13 @@ pub fn find_disturbances(
 ) -> List<Disturbance> {
   claim every disturbance in result { is_true_to(disturbance.sighting, recording, threshold) }
   claim every disturbance in result { is_borne_out(disturbance.sighting, recording, threshold) }
+  claim every disturbance in result {
+    has_true_shares(disturbance.sighting, recording, threshold, regions)
+  }
+
+  claim every disturbance in result {
+    is_backed_by_inertia(disturbance.sighting, recording, threshold, regions)
+  }
 
   var found = List<Disturbance>()
   for proposal in propose(recording, threshold, regions.filter(it => not it.stations.is_empty())) {

@@ -17,6 +17,12 @@ pub data Shares { fell: i128, rose: i128, total: i128, is_partial: Bool }
 
 // `motions` has one for each station.
 pub fn Shares.new(regions: [Region], motions: [Motion]) -> Shares {
+  claim result.total == regions.sum(it => counted(it, showing(it, motions)))
+  claim result.fell
+    == regions.sum(it => portion(it, jumping(it, motions, :fall), showing(it, motions)))
+  claim result.rose
+    == regions.sum(it => portion(it, jumping(it, motions, :rise), showing(it, motions)))
+
   var shares = Shares { fell: 0, rose: 0, total: 0, is_partial: false }
   for region in regions {
     reporting = region.stations.count(it => motions[it] != :unknown)
@@ -35,14 +41,43 @@ pub fn Shares.new(regions: [Region], motions: [Motion]) -> Shares {
   shares
 }
 
+pub spec fn showing(region: Region, motions: [Motion]) -> Int {
+  region.stations.count(it => motions.get(it) is some(motion) and motion != :unknown)
+}
+
+pub spec fn jumping(region: Region, motions: [Motion], way: Direction) -> Int {
+  region.stations.count(it => motions.get(it) is some(motion) and motion == :jumped(way))
+}
+
+// A region's whole inertia, so long as it has any of the `stations` in question.
+pub spec fn counted(region: Region, stations: Int) -> Int {
+  if stations == 0 { 0 } else { parts_of(region.inertia) }
+}
+
+// The inertia that `stations` of a region have, when it's split equally among `reporting`.
+pub spec fn portion(region: Region, stations: Int, reporting: Int) -> Int {
+  claim if 0 <= stations <= reporting { 0 <= result <= counted(region, stations) }
+
+  if reporting == 0 { 0 } else { parts_of(region.inertia) / reporting * stations }
+}
+
+// The split loses nothing, so a region's say goes by the share of its meters that jump, and not by
+// how many it has.
+pub proof fn more_meters_have_no_more_say(region: Region, stations: Int, reporting: Int) {
+  require 1 <= reporting <= most_stations
+  claim portion(region, stations, reporting) * reporting == counted(region, reporting) * stations
+}
+
 fn parts_of(inertia: Inertia) -> i128 {
-  joules = (inertia * joules_per_gigawatt_second).round().to_int() else panic("an inertia is small")
+  joules =
+    (inertia * joules_per_gigawatt_second).round().to_int(low: 1) else panic("an inertia is small")
   parts_per_joule * joules
 }
 
 // To the nearest whole number. Some station has to have been reporting.
 pub fn Shares.percent(self, part: i128) -> Int {
-  require @total > 0
+  require @total > 0 and part >= 0
+  claim 2 * (100 * part - result * @total).abs() <= @total
 
   Int((200 * part + @total) / (2 * @total))
 }

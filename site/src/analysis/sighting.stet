@@ -1,7 +1,7 @@
 // Which stations saw a jump at one moment, and what that lets it be called.
 import ../readings/recording { Rate, Recording, Station }
 import ../readings/roster { Region }
-import ./shares { Shares }
+import ./shares { Shares, counted, jumping, portion, showing }
 
 // A jump is a change of at least the threshold over this long.
 pub const jump_seconds = 2
@@ -76,12 +76,17 @@ pub fn Sighting.new(
   claim result.sample == sample and result.direction == direction
   claim is_true_to(result, recording, threshold)
   claim is_borne_out(result, recording, threshold)
+  claim has_true_shares(result, recording, threshold, regions)
+  claim is_backed_by_inertia(result, recording, threshold, regions)
 
   motions = recording.stations.map(station => motion_of(station, sample, recording.rate, threshold))
   along = positions_of(motions, :jumped(direction))
   against = positions_of(motions, :jumped(direction.opposite()))
   reporting = motions.count(motion => motion != :unknown)
   shares: Shares? = if regions.is_empty() { none } else { Shares(regions, motions) }
+  proof motions_give_true_sums(recording, sample, threshold, regions, motions)
+  proof portions_are_bounded(recording, sample, threshold, regions, :fall)
+  proof portions_are_bounded(recording, sample, threshold, regions, :rise)
   is_majority = shares?.is_majority(direction) else (along.size * 2 > reporting)
   scope = scope_of(along.size, against.size, is_majority)
   Sighting { sample, direction, along, against, reporting, shares, scope }
@@ -168,6 +173,131 @@ spec fn lists_who_saw(
       if saw(recording, station, sample, direction, threshold) { listed.has(station) }
     })
     and every i in 1..listed.size { listed[i - 1] < listed[i] }
+}
+
+// It has shares just when there are regions, and they're those that the stations' own readings
+// give.
+pub spec fn has_true_shares(
+  sighting: Sighting,
+  recording: Recording,
+  threshold: Int,
+  regions: [Region],
+) -> Bool {
+  shares = sighting.shares else return regions.is_empty()
+  sample = sighting.sample
+  not regions.is_empty()
+    and shares.total == regions.sum(it => counted(it, able_in(it, recording, sample)))
+    and shares.fell == regions.sum(
+      it => portion(
+        it,
+        seeing_in(it, recording, sample, :fall, threshold),
+        able_in(it, recording, sample),
+      )
+    )
+    and shares.rose == regions.sum(
+      it => portion(
+        it,
+        seeing_in(it, recording, sample, :rise, threshold),
+        able_in(it, recording, sample),
+      )
+    )
+}
+
+// The harm to rule out: a light region's many meters outvote the rest. However many stations saw a
+// grid-wide jump, their regions have more than half of the inertia that was reporting.
+pub spec fn is_backed_by_inertia(
+  sighting: Sighting,
+  recording: Recording,
+  threshold: Int,
+  regions: [Region],
+) -> Bool {
+  if regions.is_empty() or sighting.scope != :grid_wide { return true }
+  (sample, way) = (sighting.sample, sighting.direction)
+  2 * regions.sum(it => counted(it, seeing_in(it, recording, sample, way, threshold)))
+    > regions.sum(it => counted(it, able_in(it, recording, sample)))
+}
+
+spec fn able_in(region: Region, recording: Recording, sample: Int) -> Int {
+  region.stations.count(it => {
+    0 <= it < recording.stations.size and has_both(recording.stations[it], sample, recording.rate)
+  })
+}
+
+spec fn seeing_in(
+  region: Region,
+  recording: Recording,
+  sample: Int,
+  way: Direction,
+  threshold: Int,
+) -> Int {
+  region.stations.count(it => saw(recording, it, sample, way, threshold))
+}
+
+// Sums that go by the stations' motions are the same as those that go by their readings.
+proof fn motions_give_true_sums(
+  recording: Recording,
+  sample: Size,
+  threshold: Threshold,
+  regions: [Region],
+  motions: [Motion],
+) {
+  require motions.size == recording.stations.size
+  require every i, motion in motions {
+    (motion != :unknown) == has_both(recording.stations[i], sample, recording.rate)
+      and (motion == :jumped(:fall)) == saw(recording, i, sample, :fall, threshold)
+      and (motion == :jumped(:rise)) == saw(recording, i, sample, :rise, threshold)
+  }
+
+  claim regions.sum(it => counted(it, showing(it, motions)))
+    == regions.sum(it => counted(it, able_in(it, recording, sample)))
+  claim regions.sum(it => portion(it, jumping(it, motions, :fall), showing(it, motions)))
+    == regions.sum(
+      it => portion(
+        it,
+        seeing_in(it, recording, sample, :fall, threshold),
+        able_in(it, recording, sample),
+      )
+    )
+  claim regions.sum(it => portion(it, jumping(it, motions, :rise), showing(it, motions)))
+    == regions.sum(
+      it => portion(
+        it,
+        seeing_in(it, recording, sample, :rise, threshold),
+        able_in(it, recording, sample),
+      )
+    )
+
+  prove every it in regions { showing(it, motions) == able_in(it, recording, sample) }
+  prove every it in regions {
+    jumping(it, motions, :fall) == seeing_in(it, recording, sample, :fall, threshold)
+  }
+
+  prove every it in regions {
+    jumping(it, motions, :rise) == seeing_in(it, recording, sample, :rise, threshold)
+  }
+}
+
+// No more inertia jumps one way than the regions that saw it have.
+proof fn portions_are_bounded(
+  recording: Recording,
+  sample: Size,
+  threshold: Threshold,
+  regions: [Region],
+  way: Direction,
+) {
+  claim 0
+    <= regions.sum(
+      it => portion(
+        it,
+        seeing_in(it, recording, sample, way, threshold),
+        able_in(it, recording, sample),
+      )
+    )
+    <= regions.sum(it => counted(it, seeing_in(it, recording, sample, way, threshold)))
+
+  prove every it in regions {
+    0 <= seeing_in(it, recording, sample, way, threshold) <= able_in(it, recording, sample)
+  }
 }
 
 // The harms to rule out: nothing is grid-wide or regional unless two different stations really saw

@@ -217,11 +217,12 @@ spec fn Study.has_each_of(self, regions: [Region]) -> Bool {
 
 spec fn Study.is_renamed(self) -> Bool { @sighting.direction != @disturbance.sighting.direction }
 
-// Its stations and its arrivals are those of a jump that's left without the kicks.
+// Its stations, its shares and its arrivals are those of a jump that's left without the kicks.
 spec fn has_arrivals_past_kicks(found: Study, recording: Recording, regions: [Region]) -> Bool {
   steady = steadied(recording, found.disturbance, found.common.end())
   any jump in find_disturbances(steady.recording, found.threshold, regions) {
     found.sighting.along == jump.sighting.along
+      and found.sighting.shares == jump.sighting.shares
       and is_permutation(
         found.arrivals.map(row => row.arrival),
         timing_past_kicks(steady, jump, found.left_out).arrivals,
