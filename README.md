@@ -56,12 +56,14 @@ from a spike isn't a second jump: at least half of the change has to have come s
 1 s ago, or since that of 3 s ago.
 
 - *Proved:* whatever the readings, a listed disturbance has just the stations whose own readings
-  jump at its sample, each way. It's grid-wide just when at least two, and more than half of those
-  with readings, jump its way. Otherwise it's regional just when two or more jump either way. One
-  that's renamed after a kick (below) was grid-wide by this rule first.
+  jump at its sample, each way. It's grid-wide just when at least two jump its way, and they're a
+  majority. Without regions, that's more than half of those with readings, and with them it goes by
+  inertia (below). Otherwise it's regional just when two or more jump either way. One that's renamed
+  after a kick (below) was grid-wide by this rule first.
 - *Proved:* on a level grid, spikes that never come at two stations at once are never grid-wide or
-  regional. That covers any number of spikes of any size, with missed readings and with noise of
-  under a quarter of the threshold, so long as a meter is never off its level a second after it was.
+  regional. That covers any regions and any number of spikes of any size, with missed readings and
+  with noise of under a quarter of the threshold, so long as a meter is never off its level a second
+  after it was.
 - *Only tested:* the same on a drifting grid, and finding the moments and the direction to look at,
   and so that no disturbance is missed.
 - Two meters that each move the same way within 2 s can't be told from a disturbance that's
@@ -169,7 +171,8 @@ other way, its name, time, stations and arrivals are the fall's, from the readin
   heading agree.
 - If it was first seen going the fall's way, it keeps the time and the arrivals that its kick gave
   it. If the fall begins at another moment, the figures and the swings count from then, and a note
-  says so. A kick that too few stations saw for it to be grid-wide is still a regional disturbance.
+  says so. A kick that too few stations saw for it to be grid-wide, or too little of the inertia, is
+  still a regional disturbance.
 
 **A figure that a brief dip or a kick may have set is warned of.** If the common frequency turns
 back by the threshold or more within the slope's window, a brief dip may have set the slope. If it
@@ -246,8 +249,21 @@ when the stations were counted. Setting, changing or clearing the regions finds 
 again, and the selected one stays selected if it's still found. If it has become part of another,
 that one is selected.
 
+- *Proved:* with regions, a listed disturbance has just the shares that its stations' own readings
+  give at its sample, and it's grid-wide just when two stations and such a majority jump its way.
+  The split loses nothing, for up to 24 stations in a region. However many stations saw a grid-wide
+  jump, their regions have more than half of the inertia that was reporting. A share is rounded to
+  the nearest 1%.
+- *Only tested:* turning an inertia into whole joules, finding the moment and the direction to look
+  at (against a plain model), the sentence, finding the disturbances again and keeping the
+  selection.
 - A small region's wide swing can still move a large one enough to be grid-wide.
 - A heavy region's frozen meters can make a real trip regional, since they still have readings.
+- A swing that cancels can still be grid-wide if the meters are noisy. At one point in each swing, a
+  station is on the edge of having only come back from a spike, and noise can count the heavy
+  region's jump there but not the light one's. Of 40 such swings, with periods of 1.2 to 5.1 s, none
+  was grid-wide without noise. With 0.4 mHz rms, one was at 10 readings a second and eight were at
+  50. With 1 mHz, six and eleven were.
 - If all of a heavy region's meters miss a reading, the rest are the whole total at that moment and
   2 s later, so their swing can be grid-wide. The sentence then gives shares of the inertia "that
   was reporting".
@@ -357,10 +373,10 @@ In site/src, readings/ makes and reads recordings, analysis/ has the rules and t
 plot/ has the charts' geometry. None of those has any state. session.stet and loading.stet hold the
 state, and views/ draws it. The rules are in sighting.stet, decay.stet, periods.stet, ranking.stet,
 margin.stet, fall.stet, kicks.stet, parting.stet, spread.stet, gaps.stet and silences.stet, and
-those for regions in roster.stet, weighting.stet, regional.stet and power.stet. The claims in
-disturbances.stet, swings.stet, study.stet, wording.stet, warnings.stet and exports.stet carry them
-to what's shown and downloaded. A new warning goes in warnings.stet, and in its `every_warning`, so
-that the findings have it.
+those for regions in roster.stet, shares.stet, weighting.stet, regional.stet and power.stet. The
+claims in disturbances.stet, swings.stet, study.stet, wording.stet, warnings.stet and exports.stet
+carry them to what's shown and downloaded. A new warning goes in warnings.stet, and in its
+`every_warning`, so that the findings have it.
 
 The page uses Stet's look, data table, gestures, uploads, dialog, combobox, menus, shortcuts,
 tooltips and icons. The regions are set in a form and not in the data table's grid, which takes each
