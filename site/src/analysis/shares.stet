@@ -41,6 +41,7 @@ pub fn Shares.new(regions: [Region], motions: [Motion]) -> Shares {
   shares
 }
 
+// How many of a region's stations have the readings to show a jump.
 pub spec fn showing(region: Region, motions: [Motion]) -> Int {
   region.stations.count(it => motions.get(it) is some(motion) and motion != :unknown)
 }
@@ -69,8 +70,7 @@ pub proof fn more_meters_have_no_more_say(region: Region, stations: Int, reporti
 }
 
 fn parts_of(inertia: Inertia) -> i128 {
-  joules =
-    (inertia * joules_per_gigawatt_second).round().to_int(low: 1) else panic("an inertia is small")
+  joules = (inertia * joules_per_gigawatt_second).round().to_int(low: 1) else panic("it's in range")
   parts_per_joule * joules
 }
 
