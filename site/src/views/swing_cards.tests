@@ -72,7 +72,12 @@ test "with too few full swings, the period is given and the decay is nowhere to 
 
 test "the keyboard can read each full swing's score too" {
   tab = page_with(trip_file(damping: 0.2))
-  tab.press_in("Set them swinging", "tab")
+
+  // Going to the button scrolls the page, and a scroll that's reported late would close the
+  // tooltip.
+  tab.focus("Set them swinging")
+  wait(1s)
+  tab.press("tab")
   wait(1s)
   expect tab.has_text(
     role(:tooltip),
