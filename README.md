@@ -50,22 +50,35 @@ far each shock's inertia was from theirs.
 
 ## The rules that it keeps
 
+Under each rule is the part of it that's proved, and the part that's only tested. REVIEWS.md has the
+cases in which the page is known to go wrong. Three gaps are shared by many of the rules:
+
+- The proofs stop at the values and sentences that are handed to the page, and at the findings'
+  rows. What's drawn, which disturbance's figures are shown, and reading and writing files are only
+  tested.
+- When a fall starts is only tested, and so are its slope, its depth and its recovery. They all
+  count from that start, as does the power lost. If a station was swinging or noisy just before a
+  trip, the start can be over a second late, and those figures are then off with no warning.
+- A proof says nothing about a calculation that stops with an error. Whatever the compiler can't
+  prove safe, such as an index or a sum, is checked as the page runs.
+
 **A jump seen at only one station is never called grid-wide.** A jump is a change over 2 s of at
 least the chosen threshold. That starts at 20 mHz, or higher if the meters are noisy. Coming back
 from a spike isn't a second jump: at least half of the change has to have come since the reading of
 1 s ago, or since that of 3 s ago.
 
-- *Proved:* whatever the readings, a listed disturbance has just the stations whose own readings
-  jump at its sample, each way. It's grid-wide just when at least two jump its way, and they're a
-  majority. Without regions, that's more than half of those with readings, and with them it goes by
-  inertia (below). Otherwise it's regional just when two or more jump either way. One that's renamed
-  after a kick (below) was grid-wide by this rule first.
+- *Proved:* each listed disturbance is judged at one moment, by just the stations whose own readings
+  jump then. It's grid-wide exactly when at least two jump its way, and they're a majority. Without
+  regions, that's more than half of the stations that have readings. With regions, it goes by
+  inertia (below). Failing that, it's regional exactly when two or more jump either way. One that's
+  renamed after a kick (below) was grid-wide by this rule first.
 - *Proved:* on a level grid, spikes that never come at two stations at once are never grid-wide or
   regional. That covers any regions and any number of spikes of any size, with missed readings and
   with noise of under a quarter of the threshold, so long as a meter is never off its level a second
   after it was.
-- *Only tested:* the same on a drifting grid, and finding the moments and the direction to look at,
-  and so that no disturbance is missed.
+- *Only tested:* the same on a drifting grid, and choosing the moment and the direction to judge. So
+  it isn't proved that every disturbance is listed, or that a grid-wide one is never called
+  regional.
 - Two meters that each move the same way within 2 s can't be told from a disturbance that's
   spreading, unless one has only come back from a spike of up to 1 s. A spike isn't listed if its
   meter has no reading 2 s before it.
@@ -131,11 +144,10 @@ page says that it hadn't been seen to turn. A rise is treated like a fall, upsid
 
 - *Proved:* it's a value of the common frequency, and none from the fall's start to the search's end
   is lower. The search runs at least until 10 s after the disturbance ends and a minute after the
-  lowest point. Only the end of the readings, the 15 minutes or a later grid-wide disturbance cuts
-  it short. Given how far it has to go at least, it stops at the first low that stands for a minute.
-- *Only tested:* the common frequency's stations and values, whether there's a fall to measure and
-  when it starts, that the least search is 70 s, which later disturbance ends it, and whether it was
-  seen to turn.
+  lowest point. Only the end of the readings, a limit of 15 minutes or a later grid-wide disturbance
+  cuts it short. Past its least length, it stops at the first low that stands for a minute.
+- *Only tested:* the common frequency's stations and values, whether there's a fall to measure, that
+  the least search is 70 s, which later disturbance ends it, and whether it was seen to turn.
 
 **A kick, or one meter's own jump, is never given as the lowest point.** A kick is up to 0.2 s of
 readings, at two stations or more, that stray from the straight line across them: by at least 5 mHz,
@@ -164,11 +176,14 @@ named "Only a kick", and there are no figures.
 **A disturbance is never named against its fall.** If it was first seen as a kick that went the
 other way, its name, time, stations and arrivals are the fall's, from the readings without the kick.
 
-- *Proved:* a disturbance with figures is a "Grid-wide fall" just when they're those of a fall, one
-  is "Only a kick" just when it was found to be, and the findings give that name. One that's renamed
-  has the stations and all the timed arrivals of a jump in the readings without kicks.
-- *Only tested:* finding that it's only a kick, which jump is the fall's, and that the list and the
-  heading agree.
+- *Proved:* the name agrees with the figures, in the findings too. A "Grid-wide fall" is measured
+  downward and a "Grid-wide rise" upward, and "Only a kick" has no figures. One that's renamed has
+  the stations and all the timed arrivals of a jump in the readings without kicks.
+- *Only tested:* that it's measured the way the frequency really went, finding that it's only a
+  kick, and that the list and the heading agree.
+- The page doesn't always keep this rule. If a trip's first grid-wide jump is upward and isn't found
+  to be a kick, as in a swing or a surge of 0.3 s, it's named and measured as a rise. Its fall then
+  shows only on the chart.
 - If it was first seen going the fall's way, it keeps the time and the arrivals that its kick gave
   it. If the fall begins at another moment, the figures and the swings count from then, and a note
   says so. A kick that too few stations saw for it to be grid-wide, or too little of the inertia, is
@@ -204,13 +219,14 @@ first began. They do the same for a gap that kept its station out of the common 
 the station was silent throughout.
 
 - *Proved:* a listed jump has real readings at both ends, and a listed arrival has them at its
-  sample and the one before. Bridging changes no real reading and fills in no gap of over 0.2 s.
-- *Proved:* if a station in the common frequency has a longer gap that reaches into the stretch that
-  was searched, or comes before 90% back has held, the notes for the page and every one of the
-  disturbance's rows in the findings name the station and when that gap or an earlier one began.
+  sample and the one before. The bridging step changes no real reading, and fills in no gap that's
+  longer than the limit that it's given.
+- *Proved:* if a station in the common frequency has a gap of over 0.2 s that reaches into the
+  stretch that was searched, or comes before 90% back has held, the notes for the page and each of
+  the disturbance's rows in the findings name the station and when that gap or an earlier one began.
   Each gap that's named is real and that long.
-- *Only tested:* the bridge's values, the warning for a gap that kept its station out, and timing a
-  fall's start.
+- *Only tested:* that the common frequency is bridged with a limit of 0.2 s, the bridge's values,
+  and the warning for a gap that kept its station out.
 - The figures count from the first arrival among the common frequency's stations, which for this is
   followed across a gap of up to 0.2 s. If one of them missed readings that may hide an earlier
   arrival than the first that's listed, the page and the Notes name it.
@@ -249,11 +265,11 @@ when the stations were counted. Setting, changing or clearing the regions finds 
 again, and the selected one stays selected if it's still found. If it has become part of another,
 that one is selected.
 
-- *Proved:* with regions, a listed disturbance has just the shares that its stations' own readings
-  give at its sample, and it's grid-wide just when two stations and such a majority jump its way.
-  The split loses nothing, for up to 24 stations in a region. However many stations saw a grid-wide
-  jump, their regions have more than half of the inertia that was reporting. A share is rounded to
-  the nearest 1%.
+- *Proved:* a listed disturbance's shares are those that the stations' own readings give at the
+  moment when it's judged. It's grid-wide exactly when two stations and such a majority jump its
+  way. A region's inertia is split exactly, among up to 24 stations. However many stations saw a
+  grid-wide jump, their regions have more than half of the inertia that was reporting. A share is
+  rounded to the nearest 1%.
 - *Only tested:* turning an inertia into whole joules, finding the moment and the direction to look
   at (against a plain model), the sentence, finding the disturbances again and keeping the
   selection.
@@ -314,10 +330,11 @@ A dip counts here if the slope is warned of for it. So does one that the window 
 0.5 s afterward, the frequency comes back by the threshold in 0.2 s, and to at least that far above
 its lowest in the window.
 
-- *Proved:* with regions and figures, power is quoted just when none of those reasons was found.
-  Then every region's frequency has a value at each point that the slope is fitted to. Otherwise the
-  findings' cell is blank, and the notes for the page and the findings say that it's withheld.
-- *Only tested:* finding dips, the sum, the words for each reason and the warning about a kick.
+- *Proved:* with regions and figures, power is withheld exactly when one of those reasons was found.
+  The findings' cell is then blank, and the notes for the page and the findings say so. When it's
+  quoted, no region was found to be missing at any point that the slope is fitted to.
+- *Only tested:* finding dips, that a long gap makes a region missing, and that the slope takes in
+  every region. So are the figure itself, the words for each reason and the warning about a kick.
 - It's an estimate, and is off by as much as the inertia is. That changes through the day as plant
   comes on and goes off, but the page has one figure for each region. Any part of the grid that's in
   no region is left out, and makes it low.
@@ -342,12 +359,9 @@ may be one meter, if each jumped or has an arrival. A swing's verdict has its ow
 - A station that's only dropped from the common frequency after the first 70 s isn't named, on the
   page or in the Notes. Its region is, if that leaves it missing.
 
-The proofs stop at the values and sentences that are handed to the views, and at the findings' rows.
-No claim covers what's drawn, which study the page picks, the slope and the recovery, or reading and
-writing files. Page tests read those back and compare them with answers worked out by hand, and
+Page tests read back what's shown and downloaded, and compare it with answers worked out by hand.
 test/whole_day.py opens a 74 MB day in the built page. All of the test readings are synthetic, and
-none came from a real grid. No claim is only tested, and none says anything of a call that panics:
-indexes, sums and `require` lines that the compiler can't prove are checked as the page runs.
+none came from a real grid.
 
 ## What to bear in mind
 
@@ -355,9 +369,9 @@ indexes, sums and `require` lines that the compiler can't prove are checked as t
   from it. If most of the stations are in one region, that region will seem to swing less than it
   does. With regions, a heavy region's only meter counts for a lot, and so do its faults.
 - Whatever happens in the minute after a grid-wide disturbance is part of it, and it goes on until
-  there's been no grid-wide jump for 10 s. A second trip then isn't listed by itself. It deepens the
-  lowest point and usually spoils the fit, and after 15 minutes it isn't measured at all. Past the
-  first minute, a note says how long the disturbance ran.
+  there's been no grid-wide jump for 10 s. A second trip then isn't listed by itself. After a fall,
+  it deepens the lowest point and usually spoils the fit. After a rise, or after 15 minutes, it
+  isn't measured at all. Past the first minute, a note says how long the disturbance ran.
 - A swing that's seen at only one station isn't fitted, and at 10 readings a second a fast, wide one
   during a trip is left out as the meter's own jump. Either could be a plant whose swings die too
   slowly.
