@@ -124,3 +124,121 @@ README.md names each of these gaps. I tried them, and each could mislead an anal
    fall" at 2 of 2 stations, though that's warned of.
 10. **Should files on either side of midnight be joined?** With only times of day, a trip at 23:59:58
     is two grid-wide falls, nearly a day apart, to 49.886 and 49.700 Hz. Each has a warning.
+
+## 2027-01-09, a second look, of 4a0c3e0
+
+The code is as it was for the review above, so I looked where that one didn't. I drove the built page
+in Chromium, with synthetic readings. These showed nothing wrong:
+
+- Reopening the downloaded readings at seven rates from 5 to 240. The findings were the same.
+- 300 drawn trips with a swing of up to 10 mHz in 2 mHz rms of ringing, and 64 with readings rounded
+  to two or three decimals. No decay was put on the wrong side of 5%.
+- Changing the regions, the threshold and the readings while 648 disturbances were being studied.
+- Naming regions in the form by keyboard, and the page at a phone's width.
+- Five files of 63 to 347 MB with drift, noisy meters or a day-long swing, at 20 and 5 mHz. Each
+  opened in under 35 s, and none panicked.
+
+The inputs are written as in the review above.
+
+### Bugs, worst first
+
+**1. A swing that never dies out isn't listed or warned of if it begins 42 to 70 s after a trip.**
+
+- Input: Ayr, Bude, Crewe and Deal for 700 s, without regions, with H = 44, 42, −44 and −42. All
+  fall, with the swing added, but fading by 0.17 a second in place of 0.08. From t = 89 to the end,
+  add 3 × H × sin(2π (t − 89) / 3) mHz.
+- Right: a swing that "Doesn't die out", or at least a note that the stations kept jumping. They
+  swing by ±130 mHz for ten minutes, long after the trip's minute, and SPEC.md says that the page
+  shows which swings die out too slowly. From t = 91, it's listed as a regional disturbance with that
+  verdict.
+- Seen: one disturbance, whose one swing is "8.0%, Dies out fast enough". The Notes are empty.
+
+The same comes of one that builds up over a minute from t = 65 or 80, with or without two equal
+regions.
+
+**2. A meter that repeats each reading gives a wrong slope and power, with no warning.**
+
+- Input: case 2 with regions, but Ely and Fleet take a reading on each whole second and repeat it in
+  the next nine rows, as when an export fills a slower meter forward.
+- Right: −60.0 mHz/s and 720 MW, or else a warning. A file of one reading a second is refused.
+- Seen: a start at 12:00:20.6, −99.9 mHz/s and "About 1,200 MW of generation lost". North is given as
+  reached first, where it was South. The only note is that the swing's period is rough.
+
+If all six repeat, it's −27.3 mHz/s and 330 MW, and the Notes are empty.
+
+**3. A file that begins just before a trip gives wrong figures, with no warning.**
+
+- Input: with regions and 0.3 mHz rms of noise, all six fall by 100 × s × exp(−s / 5) mHz, where
+  s = t − 20. The first row is at t = 19.3, as from a recorder that the trip sets off.
+- Right: the figures that it has from t = 19.0, since the whole fall and 0.7 s before it are there.
+  Or else the warning that it has from t = 19.5, that the start may be late. README.md only allows
+  for a late start if a station was swinging or noisy.
+
+| First row | Start | Slope | Power | Depth | 90% back | Notes |
+|-|-|-|-|-|-|-|
+| t = 19.0 | 12:00:20.0 | −81.7 mHz/s | 980 MW | 184 mHz | 24.4 s | none |
+| t = 19.3 | 12:00:20.6 | −62.8 mHz/s | 750 MW | 167 mHz | 19.9 s | none |
+
+**4. The ruler gives one meter's own jump as the lowest point, and the chart draws it as "Common".**
+
+- Input: Ayr, Bude, Crewe and Deal for 400 s, with 0.1 mHz rms of noise. From t = 20 all fall at
+  50 mHz/s to 49.800 Hz, sink at 2 mHz/s to 49.600 Hz at t = 124, and climb at 2 mHz/s. Crewe is
+  900 mHz low from t = 110. Select the fall, choose **Recovery**, and measure from 0 to 200 s.
+- Right: 49.600 Hz, as in the figures. The help says that the common frequency is without a station
+  that jumped by itself, and README.md excuses the chart and the ruler only for a kick.
+- Seen: the ruler says "Lowest 49.375 Hz at 104.0 s", just under a lowest point of 49.600 Hz at that
+  same moment. The marks for the lowest point and the recovery float 225 mHz above the Common line,
+  which never gets 90% back. Nothing says that the two differ.
+
+If Crewe is only low from t = 110 through 111, the ruler says 49.401 Hz.
+
+**5. On a 60 Hz grid, a column of voltages near 69 kV is taken for a station.**
+
+- Input: a file headed `time,frequency,kV`, as in README.md, at 60 Hz and 69.0 kV. From t = 20 until
+  21 they're 59.950 Hz and 68.9 kV.
+- Right: a "Jump at one station", with the voltage left out, as it is at 138 kV. SPEC.md says that a
+  jump seen at only one station is never called grid-wide.
+- Seen: a "Grid-wide fall" at "2 of 2 stations", with a lowest point of 64.425 Hz. The only warning
+  is that a bad meter may have set that.
+
+With two stations that fall, each with a level 69.0 kV, the trip is regional and has no figures or
+notes. At 50 Hz, columns of temperatures near 45 do the same, and ones of 66 kV have the file refused.
+
+**6. Readings with two decimals can give "A swing grows" when nothing swings.**
+
+- Input: Ayr, Bude, Crewe and Deal all fall, with no swing. They always read 0, 1, 4 and 5 mHz high,
+  and are rounded to 0.01 Hz.
+- Right: no swing, as with six decimals. The stations never move against one another.
+- Seen: the list says "A swing grows". "Ayr and Bude swing against Crewe and Deal" every 2.00 s, and
+  "Its height doubles every 1 min 27 s". Nothing mentions the rounding.
+
+It takes quiet meters and an even recovery. With offsets of 0, 2, 4 and 6 mHz and a climb of 2 mHz/s,
+it came in five of six draws with 0.1 mHz rms of noise, and in none with 0.3.
+
+**7. A trip is only a "Jump at one station" if the stations' rows take turns in one file.**
+
+- Input: Ayr and Bude fall, each at 10 readings a second, but Bude's times are 0.05 s later. They're
+  merged into one file, so each row has one of them and a blank.
+- Right: a "Grid-wide fall" to 49.700 Hz, as the same rows give in two files.
+- Seen: two jumps at one station, 0.05 s apart, with no figures. Each says that "no other station was
+  reporting". Five stations that take turns give five such jumps.
+
+### For the owner to decide
+
+README.md names the first three of these gaps.
+
+1. **Should a lasting swing be grid-wide again and again?** With regions, take case 1's swing with no
+   fading, for ten minutes. It's one regional disturbance without noise. With just 0.3 mHz rms it's
+   seven grid-wide falls and rises, four of them with 0 MW lost, and nothing regional. README.md's
+   one in 40 doesn't hold for a swing that lasts.
+2. **What should a grid that splits be called?** With regions, let South fall and North rise half as
+   far. It's a "Grid-wide fall" of 2 mHz with a slope of +30.0 mHz/s, since South, whose inertia
+   named it, is left out as having parted. That's warned of, but no figure has its 300 mHz. The other
+   way round, it's regional as "33% of the inertia fell", and South's rise of 150 mHz goes unsaid.
+3. **Should a slow swing be able to hide beside a fast one?** Of 150 drawn trips with one swing
+   damped by 6% or more and another by under 3%, 25 had no warning of a slow swing but a decay that
+   wasn't quoted. Four had only "Dies out fast enough", all with periods within 10% of each other.
+4. **Should a few noisy meters be warned of?** With 7 mHz rms at two of eight meters, at 50 readings
+   a second, a day with nine trips lists 2,771 disturbances. Its findings took 90 s on a busy machine.
+5. **Should the ruler's fields swap as she types?** With the ruler from 10.4 to 24.8 s, typing 30
+   under From and then 40 under To measures from 24.8 to 40 s. The fields do show that.
