@@ -68,6 +68,31 @@ pub fn page_with_regions(text: Str) -> BrowserTab {
   tab
 }
 
+pub const four_and_two = """
+  station,region,inertia
+  Ayr,North,100
+  Bude,North,100
+  Crewe,North,100
+  Deal,North,100
+  Ely,South,200
+  Fleet,South,200
+  """
+
+// Six stations from noon.
+pub fn file_of(offset: fn(Int, F64) -> F64, seconds: Size = 150) -> Text {
+  csv_of(Recording { ..record(6, seconds, offset), start_ms: 43_200_000 }).replace("Filey", "Fleet")
+}
+
+pub fn with_regions(file: Str) -> BrowserTab {
+  tab = page_with(file)
+  open_regions(tab, four_and_two)
+  tab
+}
+
+pub fn heading(tab: BrowserTab) -> Text { tab.texts(css(".heading h2")).join("") }
+
+pub fn listed(tab: BrowserTab) -> List<Text> { tab.texts(css(".entry strong")) }
+
 pub fn figures(tab: BrowserTab) -> List<Text> { tab.texts(css(".figure")) }
 
 pub fn power(tab: BrowserTab) -> Text { tab.texts(css(".power")).join("") }

@@ -1,28 +1,13 @@
 // What the page and the findings call a disturbance, when regions make the majority one of inertia.
-import math { tau }
 import test_tabs { BrowserTab, css, open_tab, wait }
 import ./fixtures {
-  csv_of, download, figures, findings, open_file, open_regions, page_with, power, warnings,
+  download, figures, file_of, findings, four_and_two, heading, listed, open_file, open_regions,
+  page_with, power, warnings, with_regions,
 }
-import ./readings/recording { Recording }
-import ./readings/signals { only_at, pulse, record, trip }
+import ./readings/signals { only_at, pulse, trip, wide_swing }
 import ./views/regions_dialog { set_fields }
 
 with test_tabs
-
-const four_and_two = """
-  station,region,inertia
-  Ayr,North,100
-  Bude,North,100
-  Crewe,North,100
-  Deal,North,100
-  Ely,South,200
-  Fleet,South,200
-  """
-
-fn file_of(offset: fn(Int, F64) -> F64) -> Text {
-  csv_of(Recording { ..record(6, 150, offset), start_ms: 43_200_000 }).replace("Filey", "Fleet")
-}
 
 // Each station has a letter, by which it falls or rises at 20 s, or stays level.
 fn moved(letters: Str, station: Int, time: F64) -> F64 {
@@ -35,27 +20,11 @@ fn moved(letters: Str, station: Int, time: F64) -> F64 {
 
 fn file_with(letters: Str) -> Text { file_of((station, time) => moved(letters, station, time)) }
 
-fn swing(station: Int, time: F64) -> F64 {
-  since = max(time - 20.0, 0.0)
-  [44.0, 42.0, 38.0, 36.0, -21.0, -19.0][station] * (-0.08 * since).exp()
-    * (tau * since / 3.0).sin()
-}
-
-fn with_regions(file: Str) -> BrowserTab {
-  tab = page_with(file)
-  open_regions(tab, four_and_two)
-  tab
-}
-
 fn clear_regions(tab: BrowserTab) {
   tab.click("Regions")
   tab.click("Clear regions")
   wait(100ms)
 }
-
-fn heading(tab: BrowserTab) -> Text { tab.texts(css(".heading h2")).join("") }
-
-fn listed(tab: BrowserTab) -> List<Text> { tab.texts(css(".entry strong")) }
 
 fn selected(tab: BrowserTab) -> List<Text> { tab.texts(css(".entry[aria-current=true] .pin")) }
 
@@ -91,7 +60,7 @@ fn expect_without(tab: BrowserTab, region: Str) {
 
 test "a swing where most meters are is only regional with regions, and as it was once they're cleared" {
   set_time_limit(120s)
-  tab = page_with(file_of(swing))
+  tab = page_with(file_of((station, time) => wide_swing(station, time - 20.0)))
   expect_named(tab, "Grid-wide rise", "4 of 6")
   expect why(tab) == ""
   before = download(tab, "Findings for every disturbance")
@@ -109,7 +78,9 @@ test "a swing where most meters are is only regional with regions, and as it was
 
 test "a fall at every station is grid-wide through a swing, and has its figures" {
   set_time_limit(120s)
-  tab = with_regions(file_of((station, time) => trip(time - 20.0) + swing(station, time)))
+  tab = with_regions(
+    file_of((station, time) => trip(time - 20.0) + wide_swing(station, time - 20.0))
+  )
   expect_named(tab, "Grid-wide fall", "6 of 6")
   expect heading(tab) == "Grid-wide fall at 12:00:20.0"
   expect tab.texts(css(".heading p")) == [

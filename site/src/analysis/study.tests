@@ -1,4 +1,4 @@
-import ../readings/signals { hiss, only_at, pulse, record, ringing, sag, trip }
+import ../readings/signals { hiss, only_at, pulse, record, ringing, sag, six_in_regions, trip }
 import ./disturbances { find_disturbances }
 import ./trace { Point }
 
@@ -246,15 +246,9 @@ test "two frozen meters don't outvote one that still moves" {
   expect found.members.has(0)
 }
 
-// Four stations with 100 GW·s between them, and two with 200.
 fn studied_by_inertia(recording: Recording) -> List<Study> {
-  regions: List<Region> = [
-    Region { name: "North", inertia: 100.0, stations: [0, 1, 2, 3] },
-    Region { name: "South", inertia: 200.0, stations: [4, 5] },
-  ]
-
-  found = find_disturbances(recording, 20_000, regions)
-  List.filled_by(found.size, position => study(recording, found, position, 20_000, regions))
+  found = find_disturbances(recording, 20_000, six_in_regions)
+  List.filled_by(found.size, position => study(recording, found, position, 20_000, six_in_regions))
 }
 
 test "with regions, a recovery is followed until the next fall of most of the inertia" {

@@ -3,6 +3,7 @@
 import math { tau }
 import random
 import ./recording { Recording, Station, missed, to_reading }
+import ./roster { Region }
 
 pub const station_names: List<Text> = ["Ayr", "Bude", "Crewe", "Deal", "Ely", "Filey"]
 
@@ -51,6 +52,13 @@ pub fn northern_trip(station: Int, time: F64) -> F64 {
   trip(time - 20.0) + [-56.0, -48.0, -40.0, 24.0][station] * swing
 }
 
+// From time 0, North's four stations swing against South's two. It cancels in `six_in_regions`.
+pub fn wide_swing(station: Int, time: F64, period: F64 = 3.0, fading: F64 = 0.08) -> F64 {
+  since = max(time, 0.0)
+  [44.0, 42.0, 38.0, 36.0, -21.0, -19.0][station] * (-fading * since).exp()
+    * (tau * since / period).sin()
+}
+
 // A swing of height 1 that begins at time 0. `damping` is its damping ratio.
 pub fn ringing(time: F64, period: F64, damping: F64) -> F64 {
   if time <= 0.0 { return 0.0 }
@@ -80,3 +88,8 @@ pub const north_and_south = """
   Crewe,North,100
   Deal,South,200
   """
+
+pub const six_in_regions: List<Region> = [
+  Region { name: "North", inertia: 100.0, stations: [0, 1, 2, 3] },
+  Region { name: "South", inertia: 200.0, stations: [4, 5] },
+]
