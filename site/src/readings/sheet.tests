@@ -45,6 +45,33 @@ test "other columns and stray cells are left out, and the analyst is told" {
   ]
 }
 
+type Hundredths = Int where 3900 <= it <= 7100
+
+// A cell that's none is blank.
+fn expect_kept_just_if_near(cells: [Hundredths?]) {
+  rows = cells.map(cell => "0,50,{cell.map(it => (F64(it) / 100.0).to_fixed(2)) else ""}\n")
+  sheet = read_sheet("a.csv", "t,Ayr,Other\n{rows.join("")}0,50,\n0,50,\n")
+  readings = cells.filter_map(it => it)
+  is_kept = 2 * readings.count(it => it is 4700..=5300 | 5700..=6300) > readings.size
+  expect sheet.notes.has("Other doesn't hold frequencies, so it's left out.") == not is_kept
+  expect sheet.stations.size == if is_kept { 2 } else { 1 }
+  if not is_kept { return }
+  expect sheet.stations[1].readings.filter(it => it != missed).map(it => Int(it) / 10_000)
+    == readings.filter(it => it is 4000..=7000).map(it => Int(it))
+}
+
+test "a column is a station just if most of its readings are within 3 Hz of 50 or 60" (
+  usual: Hundredths,
+  others: List<Hundredths?>,
+) {
+  expect_kept_just_if_near(List<Hundredths?>.filled(each(0, others.size), usual) + others)
+}
+
+test "3 Hz off is near enough, and half of the readings aren't most" {
+  edge = each<Hundredths>(4699, 4700, 5300, 5301, 5699, 5700, 6300, 6301)
+  expect_kept_just_if_near([edge, none, 5000, each<Hundredths?>(none, 4000, 7100)])
+}
+
 test "a file that can't be used is refused with the reason" {
   expect refusal("") == "a.csv is empty."
   expect refusal("t,Ayr\n0,50\n") == "a.csv has fewer than two rows of readings."
