@@ -34,6 +34,11 @@ cut in two. A file is only named for its station if it has no other columns, so 
 `time,frequency,kV` are one station, and are refused if they disagree. Nothing is kept after a
 reload.
 
+A column is left out, with a note, unless most of its readings are within 3 Hz of 50 or 60. One
+that's kept keeps all of its readings from 40 to 70 Hz. Only the numbers are looked at, a file at a
+time. So a column of 48 kV is still taken for a station, and a station is left out of a file that
+mostly has it at 46 Hz.
+
 **Regions** puts each station in a named region, and gives each region its inertia, from 0.1 to
 10,000 GW·s. They can be changed, cleared, downloaded, or opened as CSV. That file is opened
 or dropped in **Regions**, and not with the readings:

@@ -8,6 +8,9 @@ import ./recording { Station, missed, to_reading }
 const lowest_hertz = 40.0
 const highest_hertz = 70.0
 
+// A grid spends most of its time this near to 50 or 60 Hz, and a voltage such as 66 kV doesn't.
+const usual_hertz_off = 3.0
+
 // A plain number this large is a Unix time, in seconds or else in milliseconds.
 pub const earliest_unix_seconds = 1e8
 const earliest_unix_ms = 1e11
@@ -36,8 +39,9 @@ pub data Sheet {
   notes: List<Text> = [],
 }
 
-// `strays` counts the cells that held something other than a frequency.
-data Column { station: Station, frequencies: Int = 0, strays: Int = 0 }
+// `usual` counts the frequencies that were near 50 or 60 Hz, and `strays` the cells that held
+// something other than a frequency.
+data Column { station: Station, frequencies: Int = 0, usual: Int = 0, strays: Int = 0 }
 
 pub fn read_sheet(name: Str, text: Str) -> Sheet fails Unreadable {
   read_rows(name, text) catch csv.ParseError(error) {
@@ -171,6 +175,7 @@ fn Column.add(edit self, cell: Str) {
   if number is some(hertz) and lowest_hertz <= hertz <= highest_hertz {
     @station.readings.push(to_reading(hertz))
     @frequencies += 1
+    if min((hertz - 50.0).abs(), (hertz - 60.0).abs()) <= usual_hertz_off { @usual += 1 }
     return
   }
 
@@ -183,7 +188,7 @@ fn Column.add(edit self, cell: Str) {
 // Exports often have other columns too, such as a voltage, an angle or a status.
 fn Sheet.keep_if_frequency(edit self, take column: Column) {
   name = column.station.name
-  if column.frequencies <= column.strays {
+  if 2 * column.usual <= column.frequencies + column.strays {
     @notes.push("{name} doesn't hold frequencies, so it's left out.")
     return
   }
