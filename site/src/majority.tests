@@ -173,6 +173,18 @@ test "a region with no readings is left out of the total" {
   expect_without(tab, "South")
 }
 
+test "a swing that cancels isn't grid-wide for the heavy region's missing a reading" {
+  set_time_limit(120s)
+  every_other = each(false, true)
+  tab = with_regions(file_of((station, time) => {
+    sample = (10.0 * time).round().to_int_clamped()
+    is_blank = station >= 4 and if every_other { sample % 2 == 1 } else { sample == 205 }
+    if is_blank { F64.nan() } else { wide_swing(station, time - 20.0) }
+  }))
+
+  expect listed(tab) == ["Regional disturbance"] and power(tab) == ""
+}
+
 test "with its own regions, the first made-up day has the same eight disturbances" {
   set_time_limit(300s)
   tab = open_tab("/")

@@ -1,5 +1,7 @@
 import random
-import ../readings/signals { only_at, pulse, record, ringing, trip }
+import ../readings/signals {
+  hiss, only_at, pulse, record, ringing, six_in_regions, trip, wide_swing,
+}
 import ./sighting { Scope }
 
 // Each disturbance's first sample, its scope and the stations that saw it.
@@ -275,4 +277,25 @@ test "with any regions, a step is grid-wide just when a plain model says so" (se
   expect found.size == if moves.any(it => it == 1 or it == -1) { 1 } else { 0 }
   expect found.first_where(it => it.sighting.scope == :grid_wide)?.sighting.direction
     == way_by_inertia(moves, homes, tenths)
+}
+
+fn scopes_in(recording: Recording, regions: [Region] = six_in_regions) -> List<Scope> {
+  find_disturbances(recording, 20_000, regions).map(it => it.sighting.scope)
+}
+
+test "a noisy swing that cancels and lasts ten minutes is one regional disturbance" {
+  noise = each(0.3, 1.0)
+  expect [Scope.regional] == scopes_in(record(6, 620, (station, time) => {
+    wide_swing(station, time - 20.0, fading: 0.0) + noise * hiss(station, time)
+  }))
+}
+
+test "a light region's wide swing that cancels is regional, though it moves the heavy one" {
+  meters = 6 * each(0..10)
+  recording = record(6, 150, (station, time) => {
+    [88.0, 84.0, 76.0, 72.0, -17.0, -15.0][station] * wide_swing(0, time - 20.0) / 44.0
+      + 0.1 * hiss(meters + station, time)
+  })
+
+  expect scopes_in(recording, regions_with(4, 500.0)) == [:regional]
 }
