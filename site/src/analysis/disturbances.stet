@@ -3,8 +3,8 @@
 import ../readings/recording { Recording, Station }
 import ../readings/roster { Region }
 import ./sighting {
-  Direction, Sighting, Threshold, has_true_shares, is_backed_by_inertia, is_borne_out, is_true_to,
-  motion_of,
+  Direction, Sighting, Threshold, has_true_shares, is_backed_by_frequency, is_backed_by_inertia,
+  is_borne_out, is_true_to, motion_of,
 }
 
 // Jumps belong to one disturbance until this long has passed without any.
@@ -63,6 +63,10 @@ pub fn find_disturbances(
 
   claim every disturbance in result {
     is_backed_by_inertia(disturbance.sighting, recording, threshold, regions)
+  }
+
+  claim every disturbance in result {
+    is_backed_by_frequency(disturbance.sighting, recording, threshold, regions)
   }
 
   var found = List<Disturbance>()

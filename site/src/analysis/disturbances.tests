@@ -299,3 +299,20 @@ test "a light region's wide swing that cancels is regional, though it moves the 
 
   expect scopes_in(recording, regions_with(4, 500.0)) == [:regional]
 }
+
+test "no swing that cancels is grid-wide, whatever its noise and its short gaps" (seed: Int) {
+  var rng = random.new(seed)
+  (south, height) = (100.0 + 500.0 * rng.float(), 25.0 + 100.0 * rng.float())
+  (period, noise) = (2.5 + 3.0 * rng.float(), rng.float())
+
+  // A gap of up to 0.2 s may begin at every third sample, at all of a region's stations.
+  gaps = List.filled_by(200, _ => if rng.chance(0.2) { rng.between(1, 2) } else { 0 })
+  recording = record(6, 30, (station, time) => {
+    sample = (10.0 * time).round().to_int_clamped()
+    if sample % 3 < gaps[sample / 3 * 2 + station / 4] { return F64.nan() }
+    side = if station < 4 { 1.0 } else { -100.0 / south }
+    side * height * ringing(time - 10.0, period, 0.0) + noise * rng.normal()
+  })
+
+  expect not scopes_in(recording, regions_with(4, south)).has(:grid_wide)
+}

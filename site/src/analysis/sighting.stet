@@ -1,6 +1,7 @@
 // Which stations saw a jump at one moment, and what that lets it be called.
 import ../readings/recording { Rate, Recording, Station }
 import ../readings/roster { Region }
+import ./gaps { bridged }
 import ./shares { Shares, counted, jumping, portion, showing }
 
 // A jump is a change of at least the threshold over this long.
@@ -78,6 +79,7 @@ pub fn Sighting.new(
   claim is_borne_out(result, recording, threshold)
   claim has_true_shares(result, recording, threshold, regions)
   claim is_backed_by_inertia(result, recording, threshold, regions)
+  claim is_backed_by_frequency(result, recording, threshold, regions)
 
   motions = recording.stations.map(station => motion_of(station, sample, recording.rate, threshold))
   along = positions_of(motions, :jumped(direction))
@@ -215,6 +217,47 @@ pub spec fn is_backed_by_inertia(
   (sample, way) = (sighting.sample, sighting.direction)
   2 * regions.sum(it => counted(it, seeing_in(it, recording, sample, way, threshold)))
     > regions.sum(it => counted(it, able_in(it, recording, sample)))
+}
+
+// The harm to rule out: the grid is said to have lost power though its frequency stayed where it
+// was. With regions, that has gone a grid-wide jump's way by over half the threshold.
+pub spec fn is_backed_by_frequency(
+  sighting: Sighting,
+  recording: Recording,
+  threshold: Int,
+  regions: [Region],
+) -> Bool {
+  if regions.is_empty() or sighting.scope != :grid_wide { return true }
+  has_moved(recording, sighting.sample, sighting.direction, threshold, regions)
+}
+
+spec fn has_moved(
+  recording: Recording,
+  sample: Int,
+  way: Direction,
+  threshold: Int,
+  regions: [Region],
+) -> Bool {
+  moved = regions.sum(
+    it => portion(it, changed_in(it, recording, sample), followed_in(it, recording, sample))
+  )
+
+  2 * (if way == :fall { -moved } else { moved })
+    > threshold * regions.sum(it => counted(it, followed_in(it, recording, sample)))
+}
+
+// How many of a region's stations can be followed through the 2 s, and the sum of their changes.
+spec fn followed_in(region: Region, recording: Recording, sample: Int) -> Int {
+  region.stations.count(it => change_at(recording, it, sample) is not none)
+}
+
+spec fn changed_in(region: Region, recording: Recording, sample: Int) -> Int {
+  region.stations.sum(it => change_at(recording, it, sample) else 0)
+}
+
+spec fn change_at(recording: Recording, station: Int, sample: Int) -> Int? {
+  (source, rate) = (try recording.stations.get(station), recording.rate)
+  (try bridged(source, sample, rate / 5)) - (try bridged(source, sample - 2 * rate, rate / 5))
 }
 
 spec fn able_in(region: Region, recording: Recording, sample: Int) -> Int {
