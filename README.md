@@ -75,8 +75,9 @@ from a spike isn't a second jump: at least half of the change has to have come s
 - *Proved:* each listed disturbance is judged at one moment, by just the stations whose own readings
   jump then. It's grid-wide exactly when at least two jump its way, and they're a majority. Without
   regions, that's more than half of the stations that have readings. With regions, it goes by
-  inertia (below). Failing that, it's regional exactly when two or more jump either way. One that's
-  renamed after a kick (below) was grid-wide by this rule first.
+  inertia, and the weighted frequency has to move too (below). Failing that, it's regional exactly
+  when two or more jump either way. One that's renamed after a kick (below) was grid-wide by this
+  rule first.
 - *Proved:* on a level grid, spikes that never come at two stations at once are never grid-wide or
   regional. That covers any regions and any number of spikes of any size, with missed readings and
   with noise of under a quarter of the threshold, so long as a meter is never off its level a second
@@ -272,24 +273,31 @@ that one is selected.
 
 - *Proved:* a listed disturbance's shares are those that the stations' own readings give at the
   moment when it's judged. It's grid-wide exactly when two stations and such a majority jump its
-  way. A region's inertia is split exactly, among up to 24 stations. However many stations saw a
-  grid-wide jump, their regions have more than half of the inertia that was reporting. A share is
-  rounded to the nearest 1%.
+  way, and the weighted frequency bears them out (below). A region's inertia is split exactly, among
+  up to 24 stations. However many stations saw a grid-wide jump, their regions have more than half
+  of the inertia that was reporting. A share is rounded to the nearest 1%.
 - *Only tested:* turning an inertia into whole joules, finding the moment and the direction to look
   at (against a plain model), the sentence, finding the disturbances again and keeping the
   selection.
-- A small region's wide swing can still move a large one enough to be grid-wide.
 - A heavy region's frozen meters can make a real trip regional, since they still have readings.
-- A swing that cancels can still be grid-wide if the meters are noisy. At one point in each swing, a
-  station is on the edge of having only come back from a spike, and noise can count the heavy
-  region's jump there but not the light one's. Of 40 such swings, with periods of 1.2 to 5.1 s, none
-  was grid-wide without noise. With 0.4 mHz rms, one was at 10 readings a second and eight were at
-  50. With 1 mHz, six and eleven were.
-- If all of a heavy region's meters miss a reading, the rest are the whole total at that moment and
-  2 s later, so their swing can be grid-wide. The sentence then gives shares of the inertia "that
-  was reporting".
 - The majority is exact for inertias of up to nine decimals. It goes by the shares before they're
   rounded, so one that's shown as 50% may be just enough.
+
+**With regions, nothing is called grid-wide unless the weighted frequency moved its way.** In the
+same 2 s, the stations' frequency, weighted by inertia, has to move by over half the threshold. It
+goes by every station that has a value at both ends once gaps of up to 0.2 s are bridged. A region
+with none is left out. If that's all that a jump lacks, the sentence under the heading says so.
+
+- *Proved:* with regions, the weighted frequency has moved so at the moment when a grid-wide
+  disturbance is judged. The proof takes the bridge's values as they're given.
+- *Only tested:* those values and the sentence. One that's renamed after a kick is held to the same
+  rule in the readings without the kick.
+- If all of a heavy region's meters miss over 0.2 s, the rest are the whole grid then and 2 s later,
+  so their swing can be grid-wide. The sentence then gives shares of the inertia "that was
+  reporting".
+- A swing only cancels if the inertias are in the right proportion, and each region's meters are
+  typical of it. A wide one that doesn't can still be grid-wide.
+- No meter is left out for this, so a bad one can hold back a jump's name or help to give it.
 
 **A region counts by its inertia alone, however many of its stations are in the common frequency, so
 long as one is.** A region's frequency is the plain average of those stations at that moment, and

@@ -122,7 +122,8 @@ def check_regions(tab, path):
     tab.wait_for(".power", ["About 720 MW of generation lost"])
     print(f"The regions were used in {time.monotonic() - started:.1f} s.")
     tab.wait_for(".heading p", ["8 of 8 stations fell together, by 20 mHz or more in 2 s. "
-                                "100% of the inertia fell, which is more than half, so it's called grid-wide."])
+                                "100% of the inertia fell, which is more than half, and the weighted "
+                                "frequency fell by over 10 mHz, so it's called grid-wide."])
     tab.wait_for(".mode .sides", ["North swings against South. Middle takes little part."])
 
 

@@ -50,7 +50,9 @@ fn why(tab: BrowserTab) -> Text {
   tab.texts(css(".heading p"))[0].cut_text("in 2 s.").1?.trim() else ""
 }
 
-const is_enough = "more than half, so it's called grid-wide."
+const is_enough =
+  "more than half, and the weighted frequency fell by over 10 mHz, so it's called grid-wide."
+
 const is_too_little = "no more than half, so it isn't called grid-wide."
 
 fn expect_without(tab: BrowserTab, region: Str) {
@@ -183,6 +185,20 @@ test "a swing that cancels isn't grid-wide for the heavy region's missing a read
   }))
 
   expect listed(tab) == ["Regional disturbance"] and power(tab) == ""
+}
+
+test "if a majority isn't enough, the sentence says that the weighted frequency didn't move" {
+  set_time_limit(120s)
+
+  // The whole of North has jumped at 20.3 s, when South's readings are missed.
+  tab = with_regions(file_of((station, time) => {
+    wide_swing(station, time - 20.0)
+      + if station >= 4 { pulse(time, 20.3, 20.4, F64.nan()) } else { 0.0 }
+  }))
+
+  expect_named(tab, "Regional disturbance", "4 of 4")
+  expect why(tab)
+    == "100% of the inertia that was reporting rose, but the weighted frequency didn't rise by over 10 mHz, so it isn't called grid-wide."
 }
 
 test "with its own regions, the first made-up day has the same eight disturbances" {

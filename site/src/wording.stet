@@ -3,7 +3,7 @@ import ./analysis/decay { Decay, Pace, Verdict, fewest_good_swings }
 import ./analysis/disturbances { Disturbance }
 import ./analysis/power { Power }
 import ./analysis/shares { Shares }
-import ./analysis/sighting { Direction, Scope, Sighting, jump_seconds }
+import ./analysis/sighting { Direction, Sighting, jump_seconds }
 import ./analysis/study { Study }
 import ./analysis/swings { Mode }
 import ./readings/recording { Recording }
@@ -106,9 +106,9 @@ pub fn explanation(recording: Recording, sighting: Sighting, threshold: Int) -> 
   names = list(recording.names(sighting.witnesses()))
   match sighting.scope {
     :grid_wide => "{seen_at(recording, sighting)} {went(sighting.direction)} together, {jump}."
-      + (sighting.shares.map(it => " {by_inertia(it, sighting.scope)}") else "")
+      + (sighting.shares.map(it => " {by_inertia(sighting, it, threshold)}") else "")
     :regional => "{names} moved {jump}. "
-      + (sighting.shares.map(it => by_inertia(it, sighting.scope))
+      + (sighting.shares.map(it => by_inertia(sighting, it, threshold))
         else "No more than half of the stations moved the same way, so it isn't called grid-wide.")
     :one_station if sighting.reporting == 1 =>
       "{names} moved {jump}, but no other station was reporting, so nothing bears it out."
@@ -121,7 +121,7 @@ fn went(direction: Direction) -> Str {
 }
 
 // Such as "67% of the inertia fell and 8% rose", and what follows from that.
-fn by_inertia(shares: Shares, scope: Scope) -> Text {
+fn by_inertia(sighting: Sighting, shares: Shares, threshold: Int) -> Text {
   whole = if shares.is_partial { "the inertia that was reporting" } else { "the inertia" }
   (fell, rose) = (shares.percent(shares.fell), shares.percent(shares.rose))
   (moved, which_is) = if shares.rose == 0 {
@@ -132,13 +132,18 @@ fn by_inertia(shares: Shares, scope: Scope) -> Text {
     ("{fell}% of {whole} fell and {rose}% rose", "and the difference is")
   }
 
-  if scope == :grid_wide {
-    return "{moved}, {which_is} more than half, so it's called grid-wide."
-  }
-
   way = Direction.all.first_where(it => shares.is_majority(it))
     else return "{moved}, {which_is} no more than half, so it isn't called grid-wide."
-  "{moved}, but only one station {went(way)}, so it isn't called grid-wide."
+  far_enough = "by over {F64(threshold) / 2000.0} mHz"
+  if sighting.scope == :grid_wide {
+    return "{moved}, {which_is} more than half, and the weighted frequency {went(way)} {far_enough}, so it's called grid-wide."
+  }
+
+  if (if way == sighting.direction { sighting.along.size } else { sighting.against.size }) < 2 {
+    return "{moved}, but only one station {went(way)}, so it isn't called grid-wide."
+  }
+
+  "{moved}, but the weighted frequency didn't {way.name} {far_enough}, so it isn't called grid-wide."
 }
 
 pub fn percent(permille: Int) -> Text { (F64(permille) / 10.0).to_fixed(1) }

@@ -316,3 +316,12 @@ test "no swing that cancels is grid-wide, whatever its noise and its short gaps"
 
   expect not scopes_in(recording, regions_with(4, south)).has(:grid_wide)
 }
+
+test "with regions, the weighted frequency has to move by over half the threshold" {
+  // South's step moves it by 20 mHz, and Ayr's takes a twelfth of its own size off that.
+  (ayr, scope) = each((119.999, Scope.grid_wide), (120.0, Scope.regional))
+  way = each(1.0, -1.0)
+  expect [scope] == scopes_in(record(6, 12, (station, time) => {
+    pulse(time, 6.0, 12.0, way * [-ayr, 0.0, 0.0, 0.0, 30.0, 30.0][station])
+  }))
+}

@@ -1,6 +1,6 @@
 // Missed readings. A short gap is bridged, so that the average doesn't lurch while a station is out
 // of it. A long one can't be made good, and is only found.
-import ../readings/recording { Rate, Recording, Station, missed }
+import ../readings/recording { Rate, Recording, Station, fastest_rate, missed }
 
 // The most missed readings that fit in 0.2 s.
 pub fn longest_short_gap(rate: Rate) -> Size {
@@ -15,6 +15,7 @@ pub data Gap { key station: Int, first_sample: Int }
 // The reading in microhertz. In a gap of up to `longest` samples it's on the line between the
 // readings on either side, or at an end of the recording it's the one reading beside the gap.
 pub fn bridged(station: Station, sample: Int, longest: Size) -> Int? {
+  require longest <= fastest_rate
   claim if station.microhertz(sample) is some(own) { result == own }
   claim every first in sample - longest..=sample {
     if are_missed(station, first, first + longest) { result is none }

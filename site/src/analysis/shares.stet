@@ -1,8 +1,8 @@
-// How much of the grid's inertia is jumping each way at one moment. It's counted in whole numbers,
-// since floats would put exactly half on either side of a majority.
+// How much of the grid's inertia is jumping each way at one moment, and which way it has moved as a
+// whole. It's counted in whole numbers, since floats would put exactly half on either side.
 import ../readings/assembly { most_stations }
 import ../readings/roster { Inertia, Region }
-import ./sighting { Direction, Motion }
+import ./sighting { Direction, Motion, Threshold }
 
 const joules_per_gigawatt_second = 1_000_000_000.0
 
@@ -39,6 +39,39 @@ pub fn Shares.new(regions: [Region], motions: [Motion]) -> Shares {
   }
 
   shares
+}
+
+// Which way the stations' changes go by over half the threshold, when they're weighted by inertia.
+// `changes` has one for each station, in microhertz. A region that has none is left out.
+pub fn weighted_way(regions: [Region], changes: [Int?], threshold: Threshold) -> Direction? {
+  spec moved_in_all = regions.sum(it => portion(it, changed(it, changes), followed(it, changes)))
+  spec least = threshold * regions.sum(it => counted(it, followed(it, changes)))
+  claim (result == :rise) == (2 * moved_in_all > least)
+  claim (result == :fall) == (-2 * moved_in_all > least)
+
+  var moved: i128 = 0, total: i128 = 0
+  for at, region in regions {
+    invariant moved
+      == regions[..at].sum(it => portion(it, changed(it, changes), followed(it, changes)))
+    invariant total == regions[..at].sum(it => counted(it, followed(it, changes))) and total >= 0
+
+    reporting = region.stations.count(it => changes[it] is not none)
+    if reporting == 0 { continue }
+    whole = parts_of(region.inertia)
+    moved += whole / reporting * region.stations.sum(it => changes[it] else 0)
+    total += whole
+  }
+
+  if 2 * moved.abs() <= threshold * total { return none }
+  if moved < 0 { :fall } else { :rise }
+}
+
+pub spec fn followed(region: Region, changes: [Int?]) -> Int {
+  region.stations.count(it => changes.get(it) is some(change) and change is not none)
+}
+
+pub spec fn changed(region: Region, changes: [Int?]) -> Int {
+  region.stations.sum(it => if changes.get(it) is some(some(change)) { change } else { 0 })
 }
 
 // How many of a region's stations have the readings to show a jump.

@@ -1,8 +1,8 @@
 // Which stations saw a jump at one moment, and what that lets it be called.
 import ../readings/recording { Rate, Recording, Station }
 import ../readings/roster { Region }
-import ./gaps { bridged }
-import ./shares { Shares, counted, jumping, portion, showing }
+import ./gaps { bridged, longest_short_gap }
+import ./shares { Shares, changed, counted, followed, jumping, portion, showing, weighted_way }
 
 // A jump is a change of at least the threshold over this long.
 pub const jump_seconds = 2
@@ -40,10 +40,17 @@ fn bears_out(station: Station, sample: Int, before: Int, now: Int) -> Bool {
   station.microhertz(sample) is some(it) and (it - before).abs() <= (it - now).abs()
 }
 
-// `along` stations jumped one way and `against` jumped the other. One station may hold a majority
-// of the inertia, but it's never enough.
-pub fn scope_of(along: Size, against: Size, is_majority: Bool) -> Scope {
-  if along >= 2 and is_majority { return :grid_wide }
+// How far a station has moved in the last 2 s, in microhertz, with its short gaps bridged.
+fn change_of(station: Station, sample: Size, rate: Rate) -> Int? {
+  longest = longest_short_gap(rate)
+  (try bridged(station, sample, longest))
+    - (try bridged(station, sample - jump_seconds * rate, longest))
+}
+
+// `along` stations jumped one way and `against` jumped the other. One station may carry the grid by
+// its inertia, but it's never enough.
+pub fn scope_of(along: Size, against: Size, carries_grid: Bool) -> Scope {
+  if along >= 2 and carries_grid { return :grid_wide }
   if along + against >= 2 { :regional } else { :one_station }
 }
 
@@ -56,6 +63,8 @@ pub type Sighting {
   pub readonly reporting: Size,
   // It has these just when it was judged with regions.
   pub readonly shares: Shares?,
+  // With regions, which way the weighted frequency had moved by over half the threshold, if it had.
+  pub readonly weighted_way: Direction?,
   pub readonly scope: Scope,
 }
   claim if @shares is none {
@@ -63,7 +72,8 @@ pub type Sighting {
   }
   claim if @shares is some(it) {
     (along, against) = if @direction == :fall { (it.fell, it.rose) } else { (it.rose, it.fell) }
-    (@scope == :grid_wide) == (@along.size >= 2 and (along - against) * 2 > it.total)
+    (@scope == :grid_wide)
+      == (@along.size >= 2 and (along - against) * 2 > it.total and @weighted_way == @direction)
   }
   claim (@scope == :one_station) == (@along.size + @against.size <= 1)
 
@@ -89,9 +99,32 @@ pub fn Sighting.new(
   proof motions_give_true_sums(recording, sample, threshold, regions, motions)
   proof portions_are_bounded(recording, sample, threshold, regions, :fall)
   proof portions_are_bounded(recording, sample, threshold, regions, :rise)
-  is_majority = shares?.is_majority(direction) else (along.size * 2 > reporting)
-  scope = scope_of(along.size, against.size, is_majority)
-  Sighting { sample, direction, along, against, reporting, shares, scope }
+  way = weighted_way_at(recording, sample, threshold, regions)
+  carries_grid = if shares is some(it) {
+    it.is_majority(direction) and way == direction
+  } else {
+    along.size * 2 > reporting
+  }
+
+  scope = scope_of(along.size, against.size, carries_grid)
+  Sighting { sample, direction, along, against, reporting, shares, weighted_way: way, scope }
+}
+
+fn weighted_way_at(
+  recording: Recording,
+  sample: Size,
+  threshold: Threshold,
+  regions: [Region],
+) -> Direction? {
+  claim every way: Direction {
+    (result == way) == has_moved(recording, sample, way, threshold, regions)
+  }
+
+  if regions.is_empty() { return none }
+  changes = recording.stations.map(station => change_of(station, sample, recording.rate))
+  prove every it in regions { followed(it, changes) == followed_in(it, recording, sample) }
+  prove every it in regions { changed(it, changes) == changed_in(it, recording, sample) }
+  weighted_way(regions, changes, threshold)
 }
 
 // The same, with its sample counted from `samples` earlier.
@@ -220,20 +253,24 @@ pub spec fn is_backed_by_inertia(
 }
 
 // The harm to rule out: the grid is said to have lost power though its frequency stayed where it
-// was. With regions, that has gone a grid-wide jump's way by over half the threshold.
+// was. With regions, that has gone a grid-wide jump's way by over half the threshold, and whichever
+// way it has gone so far is on record.
 pub spec fn is_backed_by_frequency(
   sighting: Sighting,
   recording: Recording,
   threshold: Int,
   regions: [Region],
 ) -> Bool {
-  if regions.is_empty() or sighting.scope != :grid_wide { return true }
-  has_moved(recording, sighting.sample, sighting.direction, threshold, regions)
+  regions.is_empty() or every way: Direction {
+    moved = has_moved(recording, sighting.sample, way, threshold, regions)
+    (sighting.weighted_way == way) == moved
+      and if sighting.scope == :grid_wide and sighting.direction == way { moved }
+  }
 }
 
 spec fn has_moved(
   recording: Recording,
-  sample: Int,
+  sample: Size,
   way: Direction,
   threshold: Int,
   regions: [Region],
@@ -247,15 +284,15 @@ spec fn has_moved(
 }
 
 // How many of a region's stations can be followed through the 2 s, and the sum of their changes.
-spec fn followed_in(region: Region, recording: Recording, sample: Int) -> Int {
+spec fn followed_in(region: Region, recording: Recording, sample: Size) -> Int {
   region.stations.count(it => change_at(recording, it, sample) is not none)
 }
 
-spec fn changed_in(region: Region, recording: Recording, sample: Int) -> Int {
+spec fn changed_in(region: Region, recording: Recording, sample: Size) -> Int {
   region.stations.sum(it => change_at(recording, it, sample) else 0)
 }
 
-spec fn change_at(recording: Recording, station: Int, sample: Int) -> Int? {
+spec fn change_at(recording: Recording, station: Int, sample: Size) -> Int? {
   (source, rate) = (try recording.stations.get(station), recording.rate)
   (try bridged(source, sample, rate / 5)) - (try bridged(source, sample - 2 * rate, rate / 5))
 }

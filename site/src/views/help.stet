@@ -62,6 +62,7 @@ view Methods() {
     <dd>
       "At least two stations, and more than half of those reporting, have moved the same way over the same {jump_seconds} s. "
       "With regions, it takes two stations and more than half of the inertia, after taking off any that moved the other way. "
+      "The frequency, weighted by inertia, also has to have moved that way by over half of the smallest jump. "
       "A region's inertia is split equally among its stations that are reporting, and a region with none is left out. "
       "A station that has only come back from a spike of up to 1 s doesn't count. "
       "Whatever follows in the next minute is part of the same disturbance, which goes on until there's been no grid-wide jump for 10 s."
