@@ -325,3 +325,35 @@ test "with regions, the weighted frequency has to move by over half the threshol
     pulse(time, 6.0, 12.0, way * [-ayr, 0.0, 0.0, 0.0, 30.0, 30.0][station])
   }))
 }
+
+// Ayr and Bude swing against each other from `at` seconds, for three times `lasting`.
+data Bout { at: u8, lasting: u8 }
+
+test "whenever two stations jump, it's in a listed disturbance's time, and none is listed twice" (
+  first: Bout,
+  second: Bout?,
+  trip_at: u8,
+  later_trip: u8?,
+) {
+  set_time_limit(120s)
+  bouts = [some(first), second].filter_map(it => it)
+  recording = record(5, 400, (station, time) => {
+    is_swinging = bouts.any(it => 0.0 <= time - F64(it.at) < 3.0 * F64(it.lasting))
+    swing = if is_swinging { 60.0 * ringing(time, 3.0, 0.0) } else { 0.0 }
+    trip(time - 10.0 - F64(trip_at))
+      + (later_trip.map(it => trip(time - 100.0 - F64(it))) else 0.0)
+      + [swing, -swing, 0.0, 0.0, 0.0][station]
+  }, rate: 5)
+
+  // A disturbance takes in the 3 s before it, and the 10 s after its last sample.
+  found = find_disturbances(recording, 20_000).filter(it => it.sighting.scope != :one_station)
+  for sample in 0..recording.sample_count {
+    if Sighting(recording, sample, :fall, 20_000).scope == :one_station { continue }
+    expect found.any(it => it.first_sample - 15 <= sample <= it.last_sample + 50)
+  }
+
+  for next in 1..found.size {
+    if found[next].sighting.scope == :grid_wide { continue }
+    expect found[next].first_sample > found[next - 1].last_sample + 50
+  }
+}
