@@ -91,6 +91,20 @@ from a spike isn't a second jump: at least half of the change has to have come s
 - The page takes each name to be a meter of its own. If two agree wherever both have a reading, it
   warns you.
 
+**Stations that are still jumping when a grid-wide disturbance's time is up are listed, once, as a
+regional disturbance.** That time is up 70 s after it was noticed, or 10 s after its last grid-wide
+jump if that's later. The regional one begins when two stations next jump together, and its swing is
+fitted from then.
+
+- *Only tested:* all of it, on drawn swings and trips.
+- A swing that comes and goes between the end of the trip's fit, 42 s in, and then isn't fitted. Nor
+  is one that only a single station keeps up.
+- A swing that's grid-wide itself keeps the trip's time from being up. It isn't fitted, and there's
+  only a note that the stations kept jumping.
+- The trip's own swing is listed again if it lasts that long, and so is one from before the trip.
+- As in any regional disturbance, other jumps are part of it until no two stations have jumped
+  together for 10 s, unless they're grid-wide.
+
 **Decay is quoted only when enough full swings fit the model well.** A full swing fits well if the
 model accounts for 85% of it. At least four have to, and they have to be three quarters of the
 swings that stand clear of the noise.

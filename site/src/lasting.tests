@@ -1,6 +1,5 @@
 // A swing that outlasts a trip's time, as the page lists it and as it's downloaded.
 import csv
-import math { tau }
 import test_tabs { css }
 import ./fixtures { download, heading, listed, page_of }
 import ./readings/signals { trip, wide_swing }
@@ -19,7 +18,9 @@ test "a swing that begins late in a trip's time and never dies out is listed by 
   expect listed(tab) == ["Grid-wide fall", "Regional disturbance"]
   expect tab.has_text(css(".mode"), "8.0% damping") and tab.is_visible("Dies out fast enough")
   tab.click("Next disturbance")
-  expect heading(tab).starts_with("Regional disturbance at 12:01:30.")
+
+  // The swing keeps the fall from being grid-wide until 21 s, so its time is up at 91 s.
+  expect heading(tab).starts_with("Regional disturbance at 12:01:31.")
   expect tab.has_text(css(".mode h3"), "Every 3.00 s")
   expect tab.texts(css(".sides")) == ["Ayr and Bude swing against Crewe and Deal."]
   verdicts = csv.rows(download(tab, "Findings for every disturbance"), ',').map(row => row[16])

@@ -100,16 +100,15 @@ fn propose(recording: Recording, threshold: Threshold, regions: [Region]) -> Lis
     }))
   }
 
-  for episode in apart_from(proposals, episodes_in(shared, recording.rate, 0), recording.rate) {
+  // Stations that are still jumping when a grid-wide disturbance's time is up begin a new one.
+  for episode in episodes_in(outside(proposals, shared, recording.rate), recording.rate, 0) {
     proposals.push(
       widest_moment(tally, episode, shared, recording.rate, sample => tally.direction(sample))
     )
   }
 
-  // In the lasting swings of a wider disturbance, several stations may propose the same moment.
-  lone =
-    Map.of(jumps.flat_map(own => lone_jumps(own, proposals, recording.rate)), it => (it.peak, it))
-  (proposals + lone.values()).sorted_by(proposal => proposal.episode.first)
+  lone = jumps.flat_map(own => lone_jumps(own, proposals, recording.rate))
+  (proposals + lone).sorted_by(proposal => proposal.episode.first)
 }
 
 // The samples at which one station is jumping.
@@ -191,13 +190,16 @@ fn episodes_in(samples: [Size], rate: Int, shortest_seconds: Int) -> List<Episod
   episodes
 }
 
-// Leaves out the episodes that are only the leading edge or the tail of a wider disturbance.
-fn apart_from(wider: [Proposal], episodes: [Episode], rate: Int) -> List<Episode> {
-  episodes.filter(episode => {
-    not wider.any(other => {
-      from = other.episode.first - spread_seconds * rate
-      from <= episode.first <= other.episode.last + quiet_seconds * rate
-    })
+// Whether a jump is part of it, or else its leading edge or its tail.
+fn Episode.takes_in(self, sample: Int, rate: Int) -> Bool {
+  @first - spread_seconds * rate <= sample <= @last + quiet_seconds * rate
+}
+
+// The samples that none of `wider` takes in. Those are in order.
+fn outside(wider: [Proposal], samples: [Size], rate: Int) -> List<Size> {
+  samples.filter(sample => {
+    next = wider.partition_point(it => it.episode.last + quiet_seconds * rate < sample)
+    not (wider.get(next)?.episode.takes_in(sample, rate) else false)
   })
 }
 
@@ -222,7 +224,7 @@ fn widest_moment(
 
 fn lone_jumps(jumps: Jumps, wider: [Proposal], rate: Int) -> List<Proposal> {
   episodes = episodes_in((jumps.falls + jumps.rises).sorted(), rate, 0)
-  apart_from(wider, episodes, rate).map(episode => {
+  episodes.filter(own => not wider.any(it => it.episode.takes_in(own.first, rate))).map(episode => {
     direction: Direction = if jumps.falls.has(episode.first) { :fall } else { :rise }
     Proposal { episode, peak: episode.first, direction }
   })

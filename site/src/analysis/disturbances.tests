@@ -52,7 +52,7 @@ test "a meter that jumps all day hides no trip" {
     == [(23, :one_station), (1004, :grid_wide), (3004, :grid_wide)]
 }
 
-test "swings that outlast the first minute belong to their trip" {
+test "grid-wide swings that outlast the first minute belong to their trip" {
   recording = record(4, 400, (station, time) => {
     side = if station == 0 { 3.0 } else { -1.0 }
     trip(time - 30.0) + side * 30.0 * ringing(time - 30.0, 4.0, 0.006)
@@ -197,14 +197,9 @@ fn steps_amid_swinging(steppers: Int, apart: Int) -> Recording {
   })
 }
 
-test "a regional jump during a trip's lasting swings is listed once" {
-  expect found_in(steps_amid_swinging(2, 0))[1..] == [(2000, :regional, [2, 3])]
-}
-
-test "however many stations jump then, together or in turn, no moment is listed twice" {
-  starts = found_in(steps_amid_swinging(each(1..5), each(0..4))).map(it => it.0)
-  expect starts.has(2000)
-  for next in 1..starts.size { expect starts[next - 1] < starts[next] }
+test "a trip's lasting swings are listed once, however many other stations jump during them" {
+  // The trip's time is up at 90.4 s, and the swing's next jump is at 91 s.
+  expect found_in(steps_amid_swinging(each(0..5), each(0..4)))[1..] == [(910, :regional, [0, 1])]
 }
 
 // The first `count` of six stations are North, with 100 GW·s, and the rest are South.

@@ -65,7 +65,8 @@ view Methods() {
       "The frequency, weighted by inertia, also has to have moved that way by over half of the smallest jump. "
       "A region's inertia is split equally among its stations that are reporting, and a region with none is left out. "
       "A station that has only come back from a spike of up to 1 s doesn't count. "
-      "Whatever follows in the next minute is part of the same disturbance, which goes on until there's been no grid-wide jump for 10 s."
+      "Whatever follows in the next minute is part of the same disturbance, which goes on until there's been no grid-wide jump for 10 s. "
+      "If two stations or more are still jumping then, that's listed as a regional disturbance."
     </dd>
     <dt>"Common frequency"</dt>
     <dd>
