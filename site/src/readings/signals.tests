@@ -38,6 +38,9 @@ pub fn sag(time: F64) -> F64 {
   if time <= 4.0 { -50.0 * max(time, 0.0) } else { min(-400.0 + 2.0 * (time - 104.0).abs(), 0.0) }
 }
 
+// From time 0, this falls at 100 mHz a second, and curves round to turn 184 mHz down at 5 s.
+pub fn curved_trip(time: F64) -> F64 { -100.0 * max(time, 0.0) * (-max(time, 0.0) / 5.0).exp() }
+
 // A trip at 20 s. From 22 s four stations swing, by amounts that add up to nothing.
 pub fn swinging_trip(station: Int, time: F64) -> F64 {
   since = max(time - 22.0, 0.0)
