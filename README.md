@@ -62,8 +62,7 @@ cases in which the page is known to go wrong. Three gaps are shared by many of t
   rows. What's drawn, which disturbance's figures are shown, and reading and writing files are only
   tested.
 - When a fall starts is only tested, and so are its slope, its depth and its recovery. They all
-  count from that start, as does the power lost. If a station was swinging or noisy just before a
-  trip, the start can be over a second late, and those figures are then off with no warning.
+  count from that start, as does the power lost.
 - A proof says nothing about a calculation that stops with an error. Whatever the compiler can't
   prove safe, such as an index or a sum, is checked as the page runs.
 
@@ -157,6 +156,30 @@ and at most ten times that, since any more was the swing itself as it built up.
 - Ties can overlap, as at samples 0, 1 and 2. The whole chain then shares a place, and each row
   names only its own ties.
 
+**A trip counts from where the common frequency leaves its course, and a start that may be late is
+warned of.** On a calm grid, the start is the sample before the first arrival among the common
+frequency's stations. Otherwise it's the corner in the common frequency, if there's a plain one,
+which is where that takes up half of the pace of its steepest second. The corner is used if:
+
+- No arrival could be timed, or the trip began in the readings' first second.
+- The common frequency fell by over 10 mHz from the corner until the arrivals' start.
+- In the 10 s before, a station went the other way by over 10 mHz in 2 s, and by more than its noise.
+- The stations began to swing just before the corner, and the common frequency stayed within 5 mHz.
+
+The heading's time moves with the start, but the arrivals stay as they're timed. Whichever start is
+given, the page and the Notes say that it may be late if the common frequency is by then over half
+the threshold below its highest in the 2 s before, or in as much of them as there is.
+
+- *Only tested:* all of it, on drawn trips amid swings, near a file's beginning and on a calm grid.
+- A corner is plain if there are 0.2 s of readings before it and one just after, and the frequency
+  hadn't fallen as fast for 0.5 s in the 5 s before. So a wide swing that doesn't cancel, as it may
+  not without regions, leaves the start to the arrivals.
+- Such a start can be late, which is only warned of past half the threshold. It can also be early,
+  with no warning, if that swing began in the last 3 s.
+- The corner of a trip that spreads slowly comes after its first arrival.
+- The figures and the power lost are still given from a start that may be late. A grid that was
+  sinking by over 5 mHz/s, at the usual threshold, brings the warning on a sound start.
+
 **The lowest point is the lowest in the stretch that's searched.** It's looked for over the first
 70 s at least, and then for as long as a new low has come within the last minute, but no further
 than a recovery is followed. If that limit or the readings end the search as it's still falling, the
@@ -247,9 +270,9 @@ the station was silent throughout.
   Each gap that's named is real and that long.
 - *Only tested:* that the common frequency is bridged with a limit of 0.2 s, the bridge's values,
   and the warning for a gap that kept its station out.
-- The figures count from the first arrival among the common frequency's stations, which for this is
-  followed across a gap of up to 0.2 s. If one of them missed readings that may hide an earlier
-  arrival than the first that's listed, the page and the Notes name it.
+- For a trip's start, the common frequency's stations are followed across a gap of up to 0.2 s. If
+  one of them missed readings that may hide an earlier arrival than the first that's listed, the
+  page and the Notes name it.
 
 **A stretch of over 2 s in which no station has a reading is told of beside the list.** The page
 says how many there are, and when the longest began and how long it was. They aren't listed as
@@ -413,7 +436,7 @@ none came from a real grid.
 In site/src, readings/ makes and reads recordings, analysis/ has the rules and the measurements, and
 plot/ has the charts' geometry. None of those has any state. session.stet and loading.stet hold the
 state, and views/ draws it. The rules are in sighting.stet, decay.stet, periods.stet, ranking.stet,
-margin.stet, fall.stet, kicks.stet, parting.stet, spread.stet, gaps.stet and silences.stet, and
+margin.stet, starts.stet, fall.stet, kicks.stet, parting.stet, spread.stet, gaps.stet and silences.stet, and
 those for regions in roster.stet, shares.stet, weighting.stet, regional.stet and power.stet. The
 claims in disturbances.stet, swings.stet, study.stet, wording.stet, warnings.stet and exports.stet
 carry them to what's shown and downloaded. A new warning goes in warnings.stet, and in its

@@ -39,9 +39,9 @@ test "if the file begins after the trip did, the page and the Notes say that the
   set_time_limit(120s)
   tab = trip_in_file_from(605)
 
-  // It's 45 mHz down at 60.5 s, and 149 at 62.4 s, which is just before a jump can first be seen.
+  // It's first seen as a jump at 63.5 s, and is 106 mHz down at 61.4 s and 172 at 63.4 s.
   note =
-    "The start may be late, as the frequency had already fallen by 103 mHz in the 2 s before it."
+    "The start may be late, as the frequency had already fallen by 66 mHz in the 2 s before it."
   expect warnings(tab).has(note) and findings(tab).get("Notes")?.contains(note) == true
 }
 

@@ -5,7 +5,7 @@ import ./analysis/gaps { Gap }
 import ./analysis/members { LeftOut, left_out_of }
 import ./analysis/noise { noise_jump }
 import ./analysis/power { Doubt, power_lost }
-import ./analysis/sighting { Threshold }
+import ./analysis/sighting { Threshold, jump_seconds }
 import ./analysis/silences { Silence, short_silence_seconds }
 import ./analysis/study { Study }
 import ./readings/copies { originals_of }
@@ -136,6 +136,13 @@ fn about_figures(recording: Recording, found: Study, slope_samples: Int) -> List
   if found.fall is not none and not found.is_fall_timed {
     all.push(
       "No arrival could be timed, so the figures count from when it was noticed, which may be late."
+    )
+  }
+
+  if found.head_start_hertz(recording.rate) is some(gone) {
+    went = if found.sighting.direction == :fall { "fallen" } else { "risen" }
+    all.push(
+      "The start may be late, as the frequency had already {went} by {(1000.0 * gone).to_fixed(0)} mHz in the {jump_seconds} s before it."
     )
   }
 

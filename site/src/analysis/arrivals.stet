@@ -5,7 +5,7 @@ import ./ranking { Arrival }
 import ./sighting { Direction }
 import ./trace { Line, Trace, average, fit_line, has_reading, scatter }
 
-const narrowest_band_hertz = 0.005
+pub const narrowest_band_hertz = 0.005
 const band_over_noise = 5.0
 
 // These are counted from the moment when the disturbance was noticed, which is after it began.
@@ -13,7 +13,11 @@ const calm_begins_seconds_before = 9
 pub const calm_ends_seconds_before = 3
 const latest_arrival_seconds_after = 6
 
-pub data Timing { band_hertz: F64, arrivals: List<Arrival> }
+// A heavy region swings less than a light one, so it takes less than the band to show a swing.
+const least_swing_hertz = 0.002
+
+// `first_against` is the first sample at which a station left its course the other way.
+pub data Timing { band_hertz: F64, arrivals: List<Arrival>, first_against: Int? }
 
 // A station's readings, and the line that they followed while all was calm.
 data Course { station: Int, trace: Trace, line: Line, noise_hertz: F64 }
@@ -34,7 +38,10 @@ pub fn time_arrivals(
   band_hertz = max(narrowest_band_hertz, band_over_noise * noise)
   from = after_false_starts(courses, calm_end, band_hertz, direction)
   arrivals = courses.filter_map(course => course.arrival(from, band_hertz, direction))
-  Timing { band_hertz, arrivals }
+  swing_band = max(least_swing_hertz, band_over_noise * noise) / 2.0
+  against =
+    courses.filter_map(it => it.first_well_outside(calm_end, swing_band, direction.opposite()))
+  Timing { band_hertz, arrivals, first_against: against.min() }
 }
 
 // A station that's back on its course before any other has left hadn't been reached yet.

@@ -45,6 +45,22 @@ test "whenever a swing that cancels began, a trip counts from its own start" (
   expect start_of(recording, found).is_near(20.0, 0.101) and not may_be_late(recording, found)
 }
 
+test "a swing that has only just begun isn't the start, though the heavy region has hardly moved" {
+  recording = record(6, 24, (station, time) => {
+    curved_trip(time - 20.0) - 0.5 * wide_swing(station, time - 19.0, period: 6.0)
+  })
+
+  expect start_of(recording, trip_study(recording)) == 20.0
+}
+
+test "a start is warned of just when over half the threshold was gone in the 2 s before it" {
+  (drift, is_warned) = each((5.0, false), (5.001, true))
+  way = each(1.0, -1.0)
+  recording = record(6, 24, (_, time) => way * (trip(time - 20.0) - drift * time))
+  found = trip_study(recording)
+  expect start_of(recording, found) == 20.0 and may_be_late(recording, found) == is_warned
+}
+
 test "wherever a file begins, a trip counts from its own start, or is warned of if it can't" {
   (tenths_before, way) = (each(-15..35), each(1.0, -1.0))
   (start, is_curved) = (F64(tenths_before) / 10.0, each(true, false))

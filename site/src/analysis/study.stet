@@ -7,12 +7,13 @@ import ./fall { Fall, has_its_extreme, measure_fall, turns_back }
 import ./gaps {
   Gap, are_missed, bridged, first_long_gap, longest_short_gap, with_short_gaps_bridged,
 }
-import ./kicks { Kick, Steadied, with_stand_ins_for_short_gaps }
+import ./kicks { Kick, Steadied }
 import ./members { LeftOut, common_of, has_readings, left_out_of, members_of }
 import ./parting { Watched }
 import ./ranking { Arrival, Ranked, is_ranking, rank }
 import ./sighting { Sighting, Threshold, jump_seconds }
 import ./spread { Reading, Spread, wide_spread }
+import ./starts { Start }
 import ./swings { Mode, Swings, find_swings }
 import ./trace { Trace }
 import ./weighting {
@@ -30,9 +31,9 @@ pub type Study {
   threshold: Threshold,
   // What it's named for. It's the disturbance's own, unless that was a kick against its fall.
   pub readonly sighting: Sighting,
-  // Times are counted from here, though its fall may have a start of its own. For a
-  // grid-wide disturbance it's the sample before the first arrival, and for others the one at which
-  // it was noticed.
+  // Times are counted from here, though its fall may have a start of its own. For a grid-wide
+  // disturbance it's the sample before the first arrival, unless the common frequency shows better,
+  // and for others the one at which it was noticed.
   pub readonly onset: Int,
   // The stations whose average is the common frequency.
   pub readonly members: List<Int>,
@@ -44,7 +45,7 @@ pub type Study {
   dropped: List<Watched> = [],
   // Only a grid-wide disturbance has a fall and arrivals, and one station's jump has no swings.
   pub readonly fall: Fall? = none,
-  // The fall's onset comes from an arrival, and not just from when it was noticed.
+  // The fall's onset comes from an arrival or a corner, and not just from when it was noticed.
   pub readonly is_fall_timed: Bool = false,
   // The common frequency's stations were too far apart at the lowest point.
   pub readonly spread: Spread? = none,
@@ -76,6 +77,16 @@ pub type Study {
   }
 
 pub fn Study.modes(self) -> List<Mode> { @swings?.modes else [] }
+
+// How far the common frequency had already gone in the 2 s before the fall's start, if that's over
+// half the threshold.
+pub fn Study.head_start_hertz(self, rate: Int) -> F64? {
+  fall = try @fall
+  before = @common.points(fall.onset - jump_seconds * rate, fall.onset)
+  highest = try before.min_by(it => fall.direction.sign() * it.hertz)
+  hertz = ((try before.last()).hertz - highest.hertz).abs()
+  if 2.0 * (hertz * microhertz_per_hertz).round() > F64(@threshold) { hertz } else { none }
+}
 
 // A dip that's too long for a kick is measured as the fall, but it shows by turning back so soon.
 pub fn Study.has_dip_in_slope(self, slope_samples: Int) -> Bool {
@@ -419,15 +430,9 @@ fn Study.measure(edit self, recording: Recording, regions: [Region]) {
     }
   }
 
-  // A station that's left out may have jumped first, but the common frequency hasn't.
-  timing = time_arrivals(
-    with_stand_ins_for_short_gaps(steady.recording),
-    @members,
-    jump.first_sample,
-    jump.sighting.direction,
-  )
-  onset = offset + (timing.arrivals.map(it => Int(it.sample)).min() else jump.first_sample) - 1
-  @is_fall_timed = not timing.arrivals.is_empty()
+  start = Start(steady.recording, regions, @members, jump)
+  onset = offset + start.sample
+  @is_fall_timed = start.is_timed
 
   through = max(quiet_from, offset + jump.quiet_from(rate))
   @fall = measure_fall(@common, onset, through, jump.sighting.direction, rate)
@@ -436,6 +441,7 @@ fn Study.measure(edit self, recording: Recording, regions: [Region]) {
   @spread = @spread_at_extreme(steady, fall)
   @unseen = @members.filter(station => @may_have_been_first(recording, station))
   @gaps = recording.every_station().filter_map(station => @gap_at(recording, station, jump, offset))
+  if @onset == offset + start.by_arrivals { @onset = onset }
 }
 
 // It goes by just the readings that the lowest point is the average of.

@@ -32,7 +32,8 @@ live columns = [
 ]
 
 pub view Arrivals(found: Study) {
-  live rows = found.arrivals.map(it => row_of(session.recording, it, found.onset + 1))
+  live rows =
+    found.arrivals.map(it => row_of(session.recording, it, found.arrivals[0].arrival.sample))
   live longest = max(@rows.map(row => row.delay).max() else 0, 4)
   live table = data_table.table(@rows, row => "{row.station}", @columns, default_sort: "delay")
 

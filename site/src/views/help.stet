@@ -88,8 +88,10 @@ view Methods() {
     </dd>
     <dt>"Slope and recovery"</dt>
     <dd>
-      "The slope is that of the best straight line. Times are counted from the sample before the common frequency's first arrival, "
-      "and a recovery counts once it has held for 3 s."
+      "The slope is that of the best straight line. Times are counted from the sample before the common frequency's first arrival. "
+      "If the stations weren't calm before it, they're counted from where the common frequency left its course, so long as that's plain. "
+      "There's a warning if it had already fallen by over half of the smallest jump in the {jump_seconds} s before. "
+      "A recovery counts once it has held for 3 s."
     </dd>
     <dt>"Lowest point"</dt>
     <dd>

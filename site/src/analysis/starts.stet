@@ -1,0 +1,104 @@
+// When a fall began. The stations' first arrival tells that, so long as they were calm until then.
+// If they weren't, it's the corner in their common frequency, where swings cancel.
+import ../readings/recording { Rate, Recording, microhertz_per_hertz }
+import ../readings/roster { Region }
+import ./arrivals { Timing, narrowest_band_hertz, time_arrivals }
+import ./disturbances { Disturbance }
+import ./fall { turns_back }
+import ./kicks { with_stand_ins_for_short_gaps }
+import ./noise { noise_jump_at }
+import ./sighting { Direction, jump_seconds }
+import ./study { lead_seconds }
+import ./trace { Trace, average }
+import ./weighting { weighted_frequency }
+
+// A corner is looked for from this long before the fall was noticed, and the course before it is
+// followed back for as long again.
+const look_back_seconds = 5
+
+const well_off_course_hertz = 2.0 * narrowest_band_hertz
+
+// Each is the last sample before the fall. `by_arrivals` is the one that the stations give. If it
+// isn't timed, both are just before it was noticed.
+pub data Start { sample: Int, by_arrivals: Int, is_timed: Bool }
+
+// `steady` has no kicks. A station that's left out may have jumped first, but the common frequency
+// hasn't, so this only goes by the `members`.
+pub fn Start.new(steady: Recording, regions: [Region], members: [Int], jump: Disturbance) -> Start {
+  recording = with_stand_ins_for_short_gaps(steady)
+  (noticed, seen, rate) = (jump.first_sample, jump.sighting.sample, recording.rate)
+  direction = jump.sighting.direction
+  timing = time_arrivals(recording, members, noticed, direction)
+  by_arrivals = (timing.arrivals.map(it => Int(it.sample)).min() else noticed) - 1
+  usual = Start { sample: by_arrivals, by_arrivals, is_timed: not timing.arrivals.is_empty() }
+  common =
+    weighted_frequency(recording, regions, members, noticed - lead_seconds * rate, seen + 2 * rate)
+  corner = corner_of(common, noticed, seen, direction, rate) else return usual
+  is_sound = usual.is_timed
+    and were_calm(recording, members, min(by_arrivals, corner), direction)
+    and if by_arrivals < corner {
+      not is_only_swing(common, timing, corner, rate)
+    } else {
+      not is_late(common, by_arrivals, corner, direction, rate)
+    }
+
+  if is_sound { usual } else { Start { sample: corner, by_arrivals, is_timed: true } }
+}
+
+// The stations began to move against one another before the corner, and it all canceled.
+fn is_only_swing(common: Trace, timing: Timing, corner: Int, rate: Rate) -> Bool {
+  level = common.points(corner - rate, corner).map(it => it.hertz)
+  timing.first_against is some(sample)
+    and sample <= corner
+    and (level.max() else 0.0) - (level.min() else 0.0) <= narrowest_band_hertz
+}
+
+// A station's course takes in the readings' first second, even if the fall began in it.
+fn is_late(common: Trace, start: Int, corner: Int, direction: Direction, rate: Rate) -> Bool {
+  corner < rate or (gone(common, corner, start, direction) else 0.0) > well_off_course_hertz
+}
+
+// In the lead up to a sample, no station went against the fall, as one does in a swing or a rise.
+fn were_calm(recording: Recording, members: [Int], until: Int, direction: Direction) -> Bool {
+  rate = recording.rate
+  members.all(station => {
+    own = average(recording, [station], until - lead_seconds * rate, until + 1)
+    well_off = (well_off_course_hertz * microhertz_per_hertz).round().to_int_clamped()
+    least = max(well_off, noise_jump_at(recording.stations[station])) + 1
+    for seconds in 0..=lead_seconds - jump_seconds {
+      end = until - seconds * rate
+      if turns_back(own.points(end - jump_seconds * rate, end), direction, least) { return false }
+    }
+
+    true
+  })
+}
+
+// Where the frequency takes up half of the pace that it has in its steepest second. It's none
+// unless that's plain: it takes 0.2 s of readings before the corner and one just after, and the
+// frequency mustn't have gone as fast before. The fall was first `noticed`, and most widely `seen`,
+// as a jump.
+pub fn corner_of(common: Trace, noticed: Int, seen: Int, direction: Direction, rate: Rate) -> Int? {
+  (steepest, pace) = try common.points(noticed - jump_seconds * rate, seen + rate)
+    .filter_map(it => (it.sample, try gone(common, it.sample - rate, it.sample, direction)))
+    .max_by(it => it.1)
+  if pace < narrowest_band_hertz { return none }
+
+  per_sample = pace / 2.0 / F64(rate)
+  corner = try common.points(noticed - look_back_seconds * rate, steepest)
+    .min_by(it => direction.sign() * it.hertz - per_sample * F64(it.sample - steepest))?.sample
+  if common.at(corner - rate / 5) is none or common.at(corner + 1) is none { return none }
+
+  half_second = rate / 2
+  has_gone_as_fast = common.points(corner - look_back_seconds * rate, corner).any(it => {
+    gone(common, it.sample - half_second, it.sample, direction) is some(hertz)
+      and hertz > per_sample * F64(half_second)
+  })
+
+  if has_gone_as_fast { none } else { corner }
+}
+
+// How far the frequency went the fall's way between two samples.
+fn gone(common: Trace, from: Int, to: Int, direction: Direction) -> F64? {
+  direction.sign() * ((try common.at(to)) - (try common.at(from)))
+}
