@@ -41,6 +41,9 @@ pub fn sag(time: F64) -> F64 {
 // From time 0, this falls at 100 mHz a second, and curves round to turn 184 mHz down at 5 s.
 pub fn curved_trip(time: F64) -> F64 { -100.0 * max(time, 0.0) * (-max(time, 0.0) / 5.0).exp() }
 
+// From time 0, this rises at 15 mHz a second for 2 s, and comes back at 1 mHz a second.
+pub fn small_rise(time: F64) -> F64 { max(min(15.0 * time, 32.0 - time), 0.0) }
+
 // A trip at 20 s. From 22 s four stations swing, by amounts that add up to nothing.
 pub fn swinging_trip(station: Int, time: F64) -> F64 {
   since = max(time - 22.0, 0.0)
