@@ -164,7 +164,8 @@ which is where that takes up half of the pace of its steepest second. The corner
 - No arrival could be timed, or the trip began in the readings' first second.
 - The common frequency fell by over 10 mHz from the corner until the arrivals' start.
 - In the 10 s before, a station went the other way by over 10 mHz in 2 s, and by more than its noise.
-- The stations began to swing just before the corner, and the common frequency stayed within 5 mHz.
+- The stations began to swing just before the corner, and the common frequency stayed within 5 mHz,
+  or rose by over 10 mHz in a rise that the fall takes in (below).
 
 The heading's time moves with the start, but the arrivals stay as they're timed. Whichever start is
 given, the page and the Notes say that it may be late if the common frequency is by then over half
@@ -224,13 +225,31 @@ other way, its name, time, stations and arrivals are the fall's, from the readin
   the stations and all the timed arrivals of a jump in the readings without kicks.
 - *Only tested:* that it's measured the way the frequency really went, finding that it's only a
   kick, and that the list and the heading agree.
-- The page doesn't always keep this rule. If a trip's first grid-wide jump is upward and isn't found
-  to be a kick, as in a swing or a surge of 0.3 s, it's named and measured as a rise. Its fall then
-  shows only on the chart.
 - If it was first seen going the fall's way, it keeps the time and the arrivals that its kick gave
   it. If the fall begins at another moment, the figures and the swings count from then, and a note
   says so. A kick that too few stations saw for it to be grid-wide, or too little of the inertia, is
   still a regional disturbance.
+
+**A trip is never lost because a smaller rise came first.** If a rise is followed in its time by a
+grid-wide jump downward, and the common frequency goes farther below its earlier level than it went
+above, that's listed as a fall. It's measured from its own start, and has a minute of its own. The
+rise is listed too, and followed until the fall begins, unless they began within 2 s of each other.
+The same goes upside down. A kick that's found is neither the rise nor the fall.
+
+- *Only tested:* all of it, on drawn rises, surges, swings, kicks and meters' own jumps.
+- A fall that goes no farther below the earlier level than the rise went above is part of the rise,
+  and shows only on the chart. So is one of 150 mHz from a rise of 100 that has stayed, and one of
+  300 after a surge of 400. The rise counts until 10 s after the fall's lowest point.
+- The fall has to stay that low for over 0.5 s, so a brief dip in a rise isn't listed. It also has
+  to go below by over half the threshold, and by that much more than a swing that had already gone
+  as far both ways. A grid that drifts under a lasting grid-wide swing can still have a fall listed.
+- For this, the common frequency only leaves out meters that jump by themselves. One that creeps off
+  can hide a fall, or make one of a quick return from a rise.
+- A trip that runs on from such a return, with no pause, counts from where the return began.
+- A trip that begins on top of a surge has that in its slope, and in the level that its depth counts
+  from. That's warned of, and power is withheld, if the surge was of the threshold or more, and its
+  end is steeper than the rest of the slope's window by the threshold in 0.2 s.
+- The rise's swings are fitted over the usual 40 s, so the trip's may spoil the fit or be given twice.
 
 **A figure that a brief dip or a kick may have set is warned of.** If the common frequency turns
 back by the threshold or more within the slope's window, a brief dip may have set the slope. If it
@@ -376,7 +395,7 @@ side, or all take little part, or all are out of step.
 and the Notes say why, if the slope is unknown, goes against the fall or may have been set by a dip,
 or if a region is missing at any moment in the window. With a kick in the window, it may be off.
 
-A dip counts here if the slope is warned of for it. So does one that the window ends in: within
+A dip or a surge counts here if the slope is warned of for it. So does one that the window ends in: within
 0.5 s afterward, the frequency comes back by the threshold in 0.2 s, and to at least that far above
 its lowest in the window.
 
@@ -420,8 +439,8 @@ none came from a real grid.
   does. With regions, a heavy region's only meter counts for a lot, and so do its faults.
 - Whatever happens in the minute after a grid-wide disturbance is part of it, and it goes on until
   there's been no grid-wide jump for 10 s. A second trip then isn't listed by itself. After a fall,
-  it deepens the lowest point and usually spoils the fit. After a rise, or after 15 minutes, it
-  isn't measured at all. Past the first minute, a note says how long the disturbance ran.
+  it deepens the lowest point and usually spoils the fit. After a larger rise, or after 15 minutes,
+  it isn't measured at all. Past the first minute, a note says how long the disturbance ran.
 - A swing that's seen at only one station isn't fitted, and at 10 readings a second a fast, wide one
   during a trip is left out as the meter's own jump. Either could be a plant whose swings die too
   slowly.
@@ -436,7 +455,7 @@ none came from a real grid.
 In site/src, readings/ makes and reads recordings, analysis/ has the rules and the measurements, and
 plot/ has the charts' geometry. None of those has any state. session.stet and loading.stet hold the
 state, and views/ draws it. The rules are in sighting.stet, decay.stet, periods.stet, ranking.stet,
-margin.stet, starts.stet, fall.stet, kicks.stet, parting.stet, spread.stet, gaps.stet and silences.stet, and
+margin.stet, starts.stet, fall.stet, kicks.stet, reversals.stet, parting.stet, spread.stet, gaps.stet and silences.stet, and
 those for regions in roster.stet, shares.stet, weighting.stet, regional.stet and power.stet. The
 claims in disturbances.stet, swings.stet, study.stet, wording.stet, warnings.stet and exports.stet
 carry them to what's shown and downloaded. A new warning goes in warnings.stet, and in its

@@ -22,6 +22,7 @@ test "a trip that begins with a surge is one fall, and no power is quoted from t
   tab = with_regions(file_of((_, time) => trip(time - 20.3) + pulse(time, 20.1, 20.4, 50.0)))
   expect listed(tab) == ["Grid-wide fall"] and figures(tab)[1] == "49.700 Hz"
   expect heading(tab) == "Grid-wide fall at 12:00:20.3" and power(tab) == "Power lost is withheld"
+  expect warnings(tab)[0].starts_with("It began on a brief surge, which may have set the slope")
 }
 
 test "a trip after a small rise is listed after it, and each has its own figures" {

@@ -121,6 +121,13 @@ fn about_figures(recording: Recording, found: Study, slope_samples: Int) -> List
   }
 
   if found.has_dip_in_slope(slope_samples) { all.push("A brief {dip} may have set the slope.") }
+  if found.has_surge_before_slope(slope_samples, recording.rate) {
+    surge = if found.sighting.direction == :fall { "surge" } else { "dip" }
+    all.push(
+      "It began on a brief {surge}, which may have set the slope and moved the other figures."
+    )
+  }
+
   if found.has_dip_at_extreme(recording.rate) {
     all.push("A brief {dip} may have set the {extreme} point and the recovery.")
   }

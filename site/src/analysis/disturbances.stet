@@ -2,10 +2,12 @@
 // one is called comes from `Sighting`, which asks the stations again.
 import ../readings/recording { Recording, Station }
 import ../readings/roster { Region }
+import ./reversals { Legs, Moment }
 import ./sighting {
   Direction, Sighting, Threshold, has_true_shares, is_backed_by_frequency, is_backed_by_inertia,
   is_borne_out, is_true_to, motion_of,
 }
+import ./study { lead_seconds, longest_recovery_seconds }
 
 // Jumps belong to one disturbance until this long has passed without any.
 const quiet_seconds = 10
@@ -16,7 +18,27 @@ const shortest_grid_wide_seconds = 60
 // The time that a disturbance is given to reach the farthest station.
 const spread_seconds = 3
 
-pub data Disturbance { key id: Int, first_sample: Int, last_sample: Int, sighting: Sighting }
+pub data Disturbance {
+  key id: Int,
+  first_sample: Int,
+  last_sample: Int,
+  sighting: Sighting,
+  // It was weighed against a jump the other way, so its sighting is known not to be a kick.
+  is_past_kicks: Bool = false,
+  // If it cuts a smaller one short, that one's last sample.
+  cuts_in_after: Int? = none,
+}
+
+// The same, with its samples counted from `samples` earlier.
+pub fn Disturbance.moved(self, samples: Int) -> Disturbance {
+  Disturbance {
+    ..self,
+    first_sample: @first_sample + samples,
+    last_sample: @last_sample + samples,
+    sighting: @sighting.moved(samples),
+    cuts_in_after: @cuts_in_after.map(it => it + samples),
+  }
+}
 
 // Until this sample, a jump at one station is taken as part of the disturbance, and isn't listed.
 pub fn Disturbance.quiet_from(self, rate: Int) -> Int { @last_sample + quiet_seconds * rate }
@@ -76,6 +98,8 @@ pub fn find_disturbances(
       first_sample: proposal.episode.first,
       last_sample: proposal.episode.last,
       sighting: Sighting(recording, proposal.peak, proposal.direction, threshold, regions),
+      is_past_kicks: proposal.is_past_kicks,
+      cuts_in_after: proposal.cuts_in_after,
     })
   }
 
@@ -83,32 +107,80 @@ pub fn find_disturbances(
 }
 
 // `peak` is the sample at which the most stations are jumping.
-data Proposal { episode: Episode, peak: Size, direction: Direction }
+data Proposal {
+  episode: Episode,
+  peak: Size,
+  direction: Direction,
+  is_past_kicks: Bool = false,
+  cuts_in_after: Int? = none,
+}
 
 // Wider disturbances are found first, so that a faulty meter can never hide one.
 fn propose(recording: Recording, threshold: Threshold, regions: [Region]) -> List<Proposal> {
   jumps = recording.every_station().map(station => jumps_at(recording, station, threshold))
   tally = count_jumps(jumps, recording.sample_count)
   shared = samples_with_several_jumps(tally)
-  everywhere =
-    shared.filter(sample => grid_wide_way(recording, tally, sample, threshold, regions) is not none)
+  everywhere = shared.filter_map(sample => Moment {
+    sample,
+    direction: try grid_wide_way(recording, tally, sample, threshold, regions),
+  })
 
-  var proposals = List<Proposal>()
-  for episode in episodes_in(everywhere, recording.rate, shortest_grid_wide_seconds) {
-    proposals.push(widest_moment(tally, episode, everywhere, recording.rate, sample => {
-      grid_wide_way(recording, tally, sample, threshold, regions) else panic("it's grid-wide")
-    }))
-  }
+  var proposals = propose_grid_wide(recording, tally, everywhere, threshold, regions)
 
   // Stations that are still jumping when a grid-wide disturbance's time is up begin a new one.
-  for episode in episodes_in(outside(proposals, shared, recording.rate), recording.rate, 0) {
-    proposals.push(
-      widest_moment(tally, episode, shared, recording.rate, sample => tally.direction(sample))
-    )
+  rest = outside(proposals, shared, recording.rate)
+  moments = rest.map(sample => Moment { sample, direction: tally.direction(sample) })
+  for episode in episodes_in(rest, recording.rate) {
+    proposals.push(widest_moment(tally, episode, since(moments, episode.first), recording.rate))
   }
 
   lone = jumps.flat_map(own => lone_jumps(own, proposals, recording.rate))
   (proposals + lone).sorted_by(proposal => proposal.episode.first)
+}
+
+fn propose_grid_wide(
+  recording: Recording,
+  tally: Tally,
+  moments: [Moment],
+  threshold: Threshold,
+  regions: [Region],
+) -> List<Proposal> {
+  rate = recording.rate
+  var proposals = List<Proposal>(), rest = moments, cuts_in_after: Int? = none
+  while not rest.is_empty() {
+    var episode = first_grid_wide_episode(rest, rate)
+    later = since(rest, episode.last + 1)
+    next_lead = later.first().map(it => it.sample - lead_seconds * rate) else recording.sample_count
+    to = min(next_lead, episode.last + longest_recovery_seconds * rate)
+    legs = Legs(recording, rest[..rest.size - later.size], to, threshold, regions)
+    if legs.next is some(it) { episode.last = it.start }
+    named = since(rest, legs.own?.noticed.sample else episode.first)
+    proposals.push(Proposal {
+      ..widest_moment(tally, episode, named, rate),
+      is_past_kicks: legs.own is not none or cuts_in_after is not none,
+      cuts_in_after,
+    })
+
+    cuts_in_after = legs.next?.start
+    rest = if legs.next is some(it) { since(rest, it.noticed.sample) } else { later }
+  }
+
+  proposals
+}
+
+fn first_grid_wide_episode(moments: [Moment], rate: Int) -> Episode {
+  first = moments[0].sample
+  var last: Size = first + shortest_grid_wide_seconds * rate
+  for moment in moments {
+    if moment.sample > last + quiet_seconds * rate { break }
+    last = max(last, moment.sample)
+  }
+
+  Episode { first, last }
+}
+
+fn since(moments: [Moment], sample: Int) -> [Moment] {
+  moments[moments.partition_point(it => it.sample < sample)..]
 }
 
 // The samples at which one station is jumping.
@@ -177,13 +249,13 @@ fn grid_wide_way(
 }
 
 // Joins samples, which are in order, into stretches that have quiet between them.
-fn episodes_in(samples: [Size], rate: Int, shortest_seconds: Int) -> List<Episode> {
+fn episodes_in(samples: [Size], rate: Int) -> List<Episode> {
   var episodes = List<Episode>()
   for sample in samples {
     if episodes.last() is some(latest) and sample <= latest.last + quiet_seconds * rate {
-      episodes[episodes.size - 1].last = max(latest.last, sample)
+      episodes[episodes.size - 1].last = sample
     } else {
-      episodes.push(Episode { first: sample, last: sample + shortest_seconds * rate })
+      episodes.push(Episode { first: sample, last: sample })
     }
   }
 
@@ -203,27 +275,21 @@ fn outside(wider: [Proposal], samples: [Size], rate: Int) -> List<Size> {
   })
 }
 
-// Picks the sample, of those that opened the episode, at which the most stations agree.
-fn widest_moment(
-  tally: Tally,
-  episode: Episode,
-  samples: [Size],
-  rate: Int,
-  way_at: fn(Size) -> Direction,
-) -> Proposal {
-  direction = way_at(episode.first)
-  var peak = episode.first
-  for sample in samples[samples.partition_point(it => it < episode.first)..] {
-    if sample > episode.first + spread_seconds * rate { break }
-    is_wider = tally.jumping(sample, direction) > tally.jumping(peak, direction)
-    if is_wider and way_at(sample) == direction { peak = sample }
+// Picks the sample, of those that open `moments`, at which the most stations agree with the first.
+fn widest_moment(tally: Tally, episode: Episode, moments: [Moment], rate: Int) -> Proposal {
+  (first, direction) = (moments[0].sample, moments[0].direction)
+  var peak = first
+  for it in moments {
+    if it.sample > min(first + spread_seconds * rate, episode.last) { break }
+    is_wider = tally.jumping(it.sample, direction) > tally.jumping(peak, direction)
+    if is_wider and it.direction == direction { peak = it.sample }
   }
 
   Proposal { episode, peak, direction }
 }
 
 fn lone_jumps(jumps: Jumps, wider: [Proposal], rate: Int) -> List<Proposal> {
-  episodes = episodes_in((jumps.falls + jumps.rises).sorted(), rate, 0)
+  episodes = episodes_in((jumps.falls + jumps.rises).sorted(), rate)
   episodes.filter(own => not wider.any(it => it.episode.takes_in(own.first, rate))).map(episode => {
     direction: Direction = if jumps.falls.has(episode.first) { :fall } else { :rise }
     Proposal { episode, peak: episode.first, direction }

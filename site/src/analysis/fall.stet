@@ -133,7 +133,7 @@ spec fn is_first_to_last(
 }
 
 // Gives the last sample that was searched too.
-fn find_extreme(
+pub fn find_extreme(
   common: Trace,
   onset: Int,
   through: Int,

@@ -36,6 +36,7 @@ pub fn power_lost(recording: Recording, found: Study, slope_samples: Int) -> Pow
   )
   if not missing.is_empty() { doubts.push(:missing(missing.map(it => it.region.name))) }
   if found.has_dip_in_slope(slope_samples)
+      or found.has_surge_before_slope(slope_samples, recording.rate)
       or found.has_dip_past_slope(slope_samples, recording.rate) {
     doubts.push(:dip)
   }
@@ -57,6 +58,7 @@ pub spec fn is_sound(found: Study, slope_samples: Int, rate: Int) -> Bool {
   line = first_slope(found.common, fall.onset, slope_samples) else return false
   not (fall.direction.sign() * line.hertz_per_second(rate) < 0.0)
     and not found.has_dip_in_slope(slope_samples)
+    and not found.has_surge_before_slope(slope_samples, rate)
     and not found.has_dip_past_slope(slope_samples, rate)
     and every it in found.regions {
       every sample in fall.onset..=fall.onset + slope_samples { not found.lacks(it, sample) }

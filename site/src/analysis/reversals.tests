@@ -1,6 +1,5 @@
 // Draws trips that come after a rise. Each test is tried upside down too.
 import random
-import ../readings/recording { Recording }
 import ../readings/roster { Region }
 import ../readings/signals {
   only_at, pulse, record, ringing, sag, six_in_regions, small_rise, trip, wide_swing,
@@ -81,8 +80,23 @@ test "a trip counts from its own start, and the rise is listed if it began over 
 
   expect all.map(it => it.sighting.direction)
     == if start > 120 { [direction.opposite(), direction] } else { [direction] }
-  expect all.last()?.fall?.onset == start and all.last()?.onset == start
+
+  // Once the grid is calm again the arrivals give the start, which can be a sample later.
+  found = all[all.size - 1]
+  expect found.fall?.onset == found.onset
+  expect start <= found.onset <= start + Int(start > 220)
   if start > 120 { expect all[0].common.end() == start + 1 }
+}
+
+test "a trip at a swing's first crest doesn't count from where the swing began" (
+  direction: Direction,
+) {
+  all = studies_of(
+    direction,
+    30,
+    (station, time) => trip(time - 11.0) + wide_swing(station, time - 10.0),
+  )
+  expect all.map(it => it.fall?.onset) == [some(110)]
 }
 
 test "a fall is only listed after a rise if it goes farther below than that went above" (

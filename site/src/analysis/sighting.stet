@@ -128,7 +128,7 @@ fn weighted_way_at(
 }
 
 // The same, with its sample counted from `samples` earlier.
-pub fn Sighting.moved(self, samples: Size) -> Sighting {
+pub fn Sighting.moved(self, samples: Int) -> Sighting {
   Sighting { ..self, sample: @sample + samples }
 }
 

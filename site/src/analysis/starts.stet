@@ -38,6 +38,7 @@ pub fn Start.new(steady: Recording, regions: [Region], members: [Int], jump: Dis
     and were_calm(recording, members, min(by_arrivals, corner), direction)
     and if by_arrivals < corner {
       not is_only_swing(common, timing, corner, rate)
+        and not (jump.is_past_kicks and rises_first(common, by_arrivals, corner, direction))
     } else {
       not is_late(common, by_arrivals, corner, direction, rate)
     }
@@ -47,10 +48,14 @@ pub fn Start.new(steady: Recording, regions: [Region], members: [Int], jump: Dis
 
 // The stations began to move against one another before the corner, and it all canceled.
 fn is_only_swing(common: Trace, timing: Timing, corner: Int, rate: Rate) -> Bool {
-  level = common.points(corner - rate, corner).map(it => it.hertz)
-  timing.first_against is some(sample)
-    and sample <= corner
-    and (level.max() else 0.0) - (level.min() else 0.0) <= narrowest_band_hertz
+  timing.first_against is some(sample) and sample <= corner and was_level(common, corner, rate)
+}
+
+// Some stations fell from the start, but the common frequency went up before it came down.
+fn rises_first(common: Trace, start: Int, corner: Int, direction: Direction) -> Bool {
+  common.points(start, corner).any(it => {
+    gone(common, start, it.sample, direction) is some(hertz) and hertz < -well_off_course_hertz
+  })
 }
 
 // A station's course takes in the readings' first second, even if the fall began in it.
@@ -74,28 +79,38 @@ fn were_calm(recording: Recording, members: [Int], until: Int, direction: Direct
   })
 }
 
-// Where the frequency takes up half of the pace that it has in its steepest second. It's none
-// unless that's plain: it takes 0.2 s of readings before the corner and one just after, and the
-// frequency mustn't have gone as fast before. The fall was first `noticed`, and most widely `seen`,
-// as a jump.
+// Where the frequency takes up half of the pace that it has in its steepest second. The fall was
+// first `noticed`, and most widely `seen`, as a jump. It's none unless the corner is plain.
 pub fn corner_of(common: Trace, noticed: Int, seen: Int, direction: Direction, rate: Rate) -> Int? {
-  (steepest, pace) = try common.points(noticed - jump_seconds * rate, seen + rate)
+  (steepest, pace) = try common.points(noticed, seen + rate)
     .filter_map(it => (it.sample, try gone(common, it.sample - rate, it.sample, direction)))
     .max_by(it => it.1)
   if pace < narrowest_band_hertz { return none }
 
-  per_sample = pace / 2.0 / F64(rate)
-  corner = try common.points(noticed - look_back_seconds * rate, steepest)
-    .min_by(it => direction.sign() * it.hertz - per_sample * F64(it.sample - steepest))?.sample
+  // A pause of half a second ends the search, since what came before that was something else.
+  (per_sample, half_second) = (pace / 2.0 / F64(rate), rate / 2)
+  var corner = steepest
+  for sample in reverse noticed - look_back_seconds * rate..steepest {
+    if sample < min(corner - half_second, steepest - rate) { break }
+    hertz = gone(common, sample, corner, direction) else continue
+    if hertz > per_sample * F64(corner - sample) { corner = sample }
+  }
+
   if common.at(corner - rate / 5) is none or common.at(corner + 1) is none { return none }
 
-  half_second = rate / 2
+  // If it had gone as fast before, this may only be one stroke of a swing.
   has_gone_as_fast = common.points(corner - look_back_seconds * rate, corner).any(it => {
     gone(common, it.sample - half_second, it.sample, direction) is some(hertz)
       and hertz > per_sample * F64(half_second)
   })
 
-  if has_gone_as_fast { none } else { corner }
+  if has_gone_as_fast and not was_level(common, corner, rate) { none } else { corner }
+}
+
+// In the second before a sample.
+fn was_level(common: Trace, until: Int, rate: Rate) -> Bool {
+  values = common.points(until - rate, until).map(it => it.hertz)
+  (values.max() else 0.0) - (values.min() else 0.0) <= narrowest_band_hertz
 }
 
 // How far the frequency went the fall's way between two samples.

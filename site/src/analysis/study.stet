@@ -23,7 +23,7 @@ import ./weighting {
 // The common frequency is followed from a little before a disturbance for this long, or until the
 // next grid-wide one that isn't only a kick.
 pub const lead_seconds = 10
-const longest_recovery_seconds = 15 * 60
+pub const longest_recovery_seconds = 15 * 60
 
 // Only this file can make or change one, so its claims hold of whatever is shown or downloaded.
 pub type Study {
@@ -92,6 +92,20 @@ pub fn Study.head_start_hertz(self, rate: Int) -> F64? {
 pub fn Study.has_dip_in_slope(self, slope_samples: Int) -> Bool {
   fall = @fall else return false
   turns_back(@common.points(fall.onset, fall.onset + slope_samples), fall.direction, @threshold)
+}
+
+// The window begins on top of a surge, whose end is steeper than the rest by the threshold in 0.2
+// s.
+pub fn Study.has_surge_before_slope(self, slope_samples: Int, rate: Int) -> Bool {
+  fall = @fall else return false
+  before = @common.points(fall.onset - jump_seconds * rate, fall.onset)
+  lowest = before.max_by(it => fall.direction.sign() * it.hertz) else return false
+  if not turns_back([lowest, before[before.size - 1]], fall.direction, @threshold) { return false }
+  drops = @common.points(fall.onset, fall.onset + slope_samples - rate / 5)
+    .filter_map(it => fall.direction.sign() * ((try @common.at(it.sample + rate / 5)) - it.hertz))
+    .sorted_by(it => it)
+  steepest = drops.last() else return false
+  (steepest - drops[(drops.size - 1) / 2]) * microhertz_per_hertz >= F64(@threshold)
 }
 
 // A dip that the slope's window ends in only turns back after it. One that begins after the window
@@ -260,7 +274,12 @@ spec fn is_recovery_end(
   latest = disturbance.first_sample + 15 * 60 * recording.rate
   end <= latest
     and (end == latest or end == recording.sample_count or any next in later {
-      next.sighting.scope == :grid_wide and end == next.first_sample - 10 * recording.rate
+      next.sighting.scope == :grid_wide
+        and if next.cuts_in_after is some(last) {
+          end == last + 1
+        } else {
+          end == next.first_sample - 10 * recording.rate
+        }
     })
 }
 
@@ -328,7 +347,8 @@ fn end_of(
 
   latest = disturbance.first_sample + longest_recovery_seconds * recording.rate
   for next in later {
-    end = next.first_sample - lead_seconds * recording.rate
+    end = next.cuts_in_after.map(it => it + 1)
+      else (next.first_sample - lead_seconds * recording.rate)
     if end >= latest { break }
     if not is_grid_wide(next) { continue }
     steady = steadied(recording, next, next.last_sample)
@@ -379,7 +399,8 @@ fn timing_past_kicks(steady: Steadied, jump: Disturbance, left_out: [LeftOut]) -
 }
 
 // A kick can sway which way a disturbance seems to go, when it begins and which stations seem
-// sound. So it's found again, as `jump`, in a copy of the readings that has no kicks.
+// sound. So it's found again, as `jump`, in a copy of the readings that has no kicks, unless
+// the search has already seen past them.
 fn Study.measure(edit self, recording: Recording, regions: [Region]) {
   proved require @fall is none and @gaps.is_empty() and @passed_over.is_empty()
   proved require @common.first >= @disturbance.first_sample - 10 * recording.rate
@@ -406,7 +427,8 @@ fn Study.measure(edit self, recording: Recording, regions: [Region]) {
   steady = steadied(recording, @disturbance, @common.end())
   shared = steady.kicks.filter(kick => kick.is_shared())
   found = find_disturbances(steady.recording, @threshold, regions)
-  position = found.find_where(is_grid_wide) else {
+  offset = steady.offset
+  jump = past_kicks(@disturbance, found, offset) else {
     // Meters' own spikes can line up as a grid-wide jump too.
     @kicks = starts_of(shared, quiet_from)
     if @kicks.is_empty() { @kicks = starts_of(steady.kicks, quiet_from) }
@@ -414,8 +436,7 @@ fn Study.measure(edit self, recording: Recording, regions: [Region]) {
     return
   }
 
-  (jump, offset) = (found[position], steady.offset)
-  @choose_common(steady, jump, found[position + 1..], regions)
+  @choose_common(steady, jump, found.filter(it => it.first_sample > jump.first_sample), regions)
   if jump.sighting.direction != @sighting.direction {
     @sighting = jump.sighting.moved(offset)
     @start_with(timing_past_kicks(steady, jump, @left_out), offset + jump.first_sample)
@@ -442,6 +463,12 @@ fn Study.measure(edit self, recording: Recording, regions: [Region]) {
   @unseen = @members.filter(station => @may_have_been_first(recording, station))
   @gaps = recording.every_station().filter_map(station => @gap_at(recording, station, jump, offset))
   if @onset == offset + start.by_arrivals { @onset = onset }
+}
+
+// What it is in readings that have no kicks, and that begin at `offset`. `found` are theirs.
+fn past_kicks(disturbance: Disturbance, found: [Disturbance], offset: Int) -> Disturbance? {
+  if disturbance.is_past_kicks { return disturbance.moved(-offset) }
+  found.first_where(is_grid_wide)
 }
 
 // It goes by just the readings that the lowest point is the average of.

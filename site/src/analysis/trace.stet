@@ -111,6 +111,21 @@ pub spec fn Trace.is_blank(self, from: Int, through: Int) -> Bool {
   every sample in max(from, @first)..min(through + 1, @end()) { @at(sample) is none }
 }
 
+// The samples from `from` until just before `to`, without anything that lasts no more than
+// `longest`. Each is the middle one of itself and the values that far to either side.
+pub fn Trace.despiked(self, from: Int, to: Int, longest: Size) -> Trace {
+  first = max(from, @first)
+  Trace {
+    first,
+    values: List.filled_by(max(min(to, @end()) - first, 0), offset => {
+      here = @at(first + offset) else return F64.nan()
+      (before, after) = (@at(first + offset - longest), @at(first + offset + longest))
+      (a, b) = (before else after else here, after else before else here)
+      here.clamp(min(a, b), max(a, b))
+    }),
+  }
+}
+
 // The distance between the lowest reading and the highest.
 pub fn Trace.reach(self) -> F64 {
   values = @values.filter(value => not value.is_nan())

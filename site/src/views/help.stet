@@ -68,6 +68,11 @@ view Methods() {
       "Whatever follows in the next minute is part of the same disturbance, which goes on until there's been no grid-wide jump for 10 s. "
       "If two stations or more are still jumping then, that's listed as a regional disturbance."
     </dd>
+    <dt>"A fall after a rise"</dt>
+    <dd>
+      "If the frequency then goes farther below its earlier level than it went above, the fall is listed, and measured from its own start. "
+      "The rise is listed too, unless they began within 2 s of each other. The same goes upside down."
+    </dd>
     <dt>"Common frequency"</dt>
     <dd>
       "The average of the stations, without any that was stuck, jumped by itself or parted from the others. "
