@@ -146,6 +146,20 @@ test "the inertia that rises is taken off what falls" {
   expect why(tab) == "67% of the inertia fell and 17% rose, and the difference is {is_too_little}"
 }
 
+test "if the light region rises as the heavy one falls, the figures are the heavy one's" {
+  set_time_limit(120s)
+  tab = with_regions(
+    file_of((station, time) => trip(time - 20.0) * if station < 4 { -0.5 } else { 1.0 })
+  )
+  expect_named(tab, "Grid-wide fall", "2 of 6")
+  expect figures(tab)[..2] == ["−60.0 mHz/s", "49.700 Hz"]
+  for name in ["Ayr", "Bude", "Crewe", "Deal"] {
+    expect tab.has_text(css(".left-out"), "{name}, which parted from the others")
+  }
+
+  expect_without(tab, "North")
+}
+
 test "one station with most of the inertia isn't grid-wide, and the sentence says why" {
   set_time_limit(120s)
   tab = page_with(file_with("ff---r"))
