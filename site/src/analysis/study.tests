@@ -1,3 +1,4 @@
+import random
 import ../readings/signals { hiss, only_at, pulse, record, ringing, sag, six_in_regions, trip }
 import ./disturbances { find_disturbances }
 import ./trace { Point }
@@ -270,4 +271,37 @@ test "with regions, what's left without a kick is judged by inertia too" {
   if is_only_kick { return }
   expect found.sighting.direction == :fall and found.sighting.along == [4, 5]
   expect found.sighting.shares is some(it) and 3 * it.fell == 2 * it.total and it.rose == 0
+}
+
+test "whatever the light region does instead, a fall has the figures of the stations that named it" (
+  seed: Int,
+  has_spike: Bool,
+) {
+  set_time_limit(120s)
+  var rng = random.new(seed)
+  (north, way) = (rng.between(1, 4), if rng.chance(0.5) { 1.0 } else { -1.0 })
+  (against, sinking) = if rng.chance(0.5) {
+    (2.0 * rng.float(), 0.0)
+  } else {
+    (0.0, 9.0 * rng.float())
+  }
+
+  recording = record(6, 45, (station, time) => {
+    way
+      * if station < north {
+        -against * trip(time - 20.0) - sinking * (time - 20.0).clamp(0.0, 10.0)
+      } else {
+        trip(time - 20.0)
+          + if has_spike { only_at(station, 5, pulse(time, 40.0, 41.0, 900.0)) } else { 0.0 }
+      }
+  })
+
+  regions: List<Region> = [
+    Region { name: "North", inertia: 100.0, stations: recording.every_station()[..north] },
+    Region { name: "South", inertia: 900.0, stations: recording.every_station()[north..] },
+  ]
+
+  found = study(recording, find_disturbances(recording, 20_000, regions), 0, 20_000, regions)
+  expect found.members == found.sighting.along.filter(it => not (has_spike and it == 5))
+  expect found.fall?.onset == 200 and lowest_of(found) == (50.0 - 0.3 * way).to_fixed(3)
 }
