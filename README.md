@@ -366,6 +366,16 @@ still go by stations. Without regions, every station counts alike, and there's n
 - The swings are measured from the common frequency of the stations in the fit. So if gaps keep a
   whole region out of the fit, the others are measured without it. The page names those stations.
 
+**With regions, a grid-wide disturbance has the figures of the stations that gave it its name.** Any
+other station is left out, and named, if it hardly moves, or stays 20 mHz to one side of those for
+10 s. So if the grid splits, the more numerous meters can't outvote the inertia.
+
+- *Only tested:* all of it, on drawn grids in which a light region rises, stays level or sinks.
+- A region that's back within 10 s, or is off by less, stays in the weighted average.
+- If the grid only splits after both sides have jumped the same way, they both gave it its name. The
+  side with fewer stations is then left out, whatever its inertia.
+- What the other side did is in no figure, and shows only on the chart.
+
 **A region with no station in the common frequency is missing, and the rest are weighted without
 it.** It's warned of by name if that happens in the stretch that's searched for the lowest point, or
 before the recovery is seen. A kick that's passed over doesn't make a region missing.

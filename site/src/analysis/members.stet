@@ -110,10 +110,24 @@ pub fn left_out_of(
 
   if disturbance.sighting.scope != :grid_wide { return faulty }
   watched = members_of(recording, faulty).map(station => Watched { station, until: watch_end })
-  parted = with_the_others(recording, disturbance, watched)
+  parted = with_the_others(recording, disturbance, with_the_namers(recording, disturbance, watched))
     .filter(it => it.until < watch_end)
     .map(it => LeftOut { station: it.station, reason: :parted(it.until) })
   (faulty + parted).sorted_by(it => it.station)
+}
+
+// With regions, a few stations can name a disturbance, and the rest mustn't outvote them. So each of
+// the rest is first set against those alone. They count twice, since there may be only one left.
+fn with_the_namers(
+  recording: Recording,
+  disturbance: Disturbance,
+  watched: [Watched],
+) -> List<Watched> {
+  if disturbance.sighting.shares is none { return watched }
+  namers = watched.filter(it => disturbance.sighting.along.has(it.station))
+  watched.map(it => {
+    if namers.has(it) { it } else { with_the_others(recording, disturbance, [it] + namers + namers)[0] }
+  })
 }
 
 fn with_the_others(
