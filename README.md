@@ -159,7 +159,8 @@ and at most ten times that, since any more was the swing itself as it built up.
 **A trip counts from where the common frequency leaves its course, and a start that may be late is
 warned of.** On a calm grid, the start is the sample before the first arrival among the common
 frequency's stations. Otherwise it's the corner in the common frequency, if there's a plain one,
-which is where that takes up half of the pace of its steepest second. The corner is used if:
+which is where that takes up half of the pace of its steepest second. If it had been level for 3 s
+until shortly before, the start is where it left that level by 5 mHz. The corner is used if:
 
 - No arrival could be timed, or the trip began in the readings' first second.
 - The common frequency fell by over 10 mHz from the corner until the arrivals' start.
@@ -177,7 +178,8 @@ the threshold below its highest in the 2 s before, or in as much of them as ther
   not without regions, leaves the start to the arrivals.
 - Such a start can be late, which is only warned of past half the threshold. It can also be early,
   with no warning, if that swing began in the last 3 s.
-- The corner of a trip that spreads slowly comes after its first arrival.
+- A trip that spreads slowly leaves its course after its first arrival, so it counts from later
+  than it would on a calm grid.
 - The figures and the power lost are still given from a start that may be late. A grid that was
   sinking by over 5 mHz/s, at the usual threshold, brings the warning on a sound start.
 

@@ -16,6 +16,9 @@ import ./weighting { weighted_frequency }
 // followed back for as long again.
 const look_back_seconds = 5
 
+// A swing's crest can be level for a second, but not for this long.
+const plainly_level_seconds = 3
+
 const well_off_course_hertz = 2.0 * narrowest_band_hertz
 
 // Each is the last sample before the fall. `by_arrivals` is the one that the stations give. If it
@@ -43,7 +46,24 @@ pub fn Start.new(steady: Recording, regions: [Region], members: [Int], jump: Dis
       not is_late(common, by_arrivals, corner, direction, rate)
     }
 
-  if is_sound { usual } else { Start { sample: corner, by_arrivals, is_timed: true } }
+  if is_sound { return usual }
+  Start {
+    sample: lead_in(common, corner, direction, rate) else corner,
+    by_arrivals,
+    is_timed: true,
+  }
+}
+
+// A fall that gathers pace may have left a course that was plainly level some time before its
+// corner.
+fn lead_in(common: Trace, corner: Int, direction: Direction, rate: Rate) -> Int? {
+  samples = plainly_level_seconds * rate
+  last_level = try common.points(corner - jump_seconds * rate, corner).last_where(it => {
+    common.at(it.sample - samples) is not none and was_level(common, it.sample, samples)
+  })
+
+  is_falling = (try gone(common, last_level.sample, corner, direction)) > narrowest_band_hertz
+  if is_falling { last_level.sample } else { none }
 }
 
 // The stations began to move against one another before the corner, and it all canceled.
@@ -107,9 +127,9 @@ pub fn corner_of(common: Trace, noticed: Int, seen: Int, direction: Direction, r
   if has_gone_as_fast and not was_level(common, corner, rate) { none } else { corner }
 }
 
-// In the second before a sample.
-fn was_level(common: Trace, until: Int, rate: Rate) -> Bool {
-  values = common.points(until - rate, until).map(it => it.hertz)
+// Whether it kept within the narrowest band for so many samples.
+fn was_level(common: Trace, until: Int, samples: Int) -> Bool {
+  values = common.points(until - samples, until).map(it => it.hertz)
   (values.max() else 0.0) - (values.min() else 0.0) <= narrowest_band_hertz
 }
 

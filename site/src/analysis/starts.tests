@@ -53,6 +53,21 @@ test "a swing that has only just begun isn't the start, though the heavy region 
   expect start_of(recording, trip_study(recording)) == 20.0
 }
 
+test "amid a swing, a trip that gathers pace counts from where it left a level course" {
+  recording = record(6, 24, (station, time) => {
+    wide_swing(station, time - 8.0) - 20.0 * max(time - 20.0, 0.0).powi(2)
+  })
+
+  // It's 5 mHz down at 20.5 s, and only reaches half of its pace after 21 s.
+  found = trip_study(recording)
+  expect start_of(recording, found).is_near(20.45, 0.051) and not may_be_late(recording, found)
+}
+
+test "a file's first row isn't taken for a level course" {
+  recording = record(6, 6, (_, time) => -20.0 * (time + 0.6).powi(2))
+  expect may_be_late(recording, trip_study(recording))
+}
+
 test "a start is warned of just when over half the threshold was gone in the 2 s before it" {
   (drift, is_warned) = each((5.0, false), (5.001, true))
   way = each(1.0, -1.0)
