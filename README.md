@@ -96,8 +96,8 @@ jump if that's later. The regional one begins when two stations next jump togeth
 fitted from then.
 
 - *Only tested:* all of it, on drawn swings and trips.
-- A swing that comes and goes between the end of the trip's fit, 42 s in, and then isn't fitted. Nor
-  is one that only a single station keeps up.
+- A swing that begins after the trip's fit, which ends 42 s in, and is over before that time is up,
+  isn't fitted. Nor is one that only a single station keeps up.
 - A swing that's grid-wide itself keeps the trip's time from being up. It isn't fitted, and there's
   only a note that the stations kept jumping.
 - The trip's own swing is listed again if it lasts that long, and so is one from before the trip.
@@ -164,18 +164,20 @@ until shortly before, the start is where it left that level by 5 mHz. The corner
 
 - No arrival could be timed, or the trip began in the readings' first second.
 - The common frequency fell by over 10 mHz from the corner until the arrivals' start.
-- In the 10 s before, a station went the other way by over 10 mHz in 2 s, and by more than its noise.
+- In the 10 s before, a station went the other way by over 10 mHz in 2 s, and by more than its
+  noise.
 - The stations began to swing just before the corner, and the common frequency stayed within 5 mHz,
   or rose by over 10 mHz in a rise that the fall takes in (below).
 
-The heading's time moves with the start, but the arrivals stay as they're timed. Whichever start is
-given, the page and the Notes say that it may be late if the common frequency is by then over half
-the threshold below its highest in the 2 s before, or in as much of them as there is.
+The arrivals stay as they're timed. The heading's time moves with the start, or else a note gives
+it. Whichever start is given, the page and the Notes say that it may be late if the common frequency
+is by then over half the threshold below its highest in the 2 s before, or in as much of them as
+there is.
 
 - *Only tested:* all of it, on drawn trips amid swings, near a file's beginning and on a calm grid.
 - A corner is plain if there are 0.2 s of readings before it and one just after, and the frequency
-  hadn't fallen as fast for 0.5 s in the 5 s before. So a wide swing that doesn't cancel, as it may
-  not without regions, leaves the start to the arrivals.
+  was level for the second before, or hadn't fallen as fast for 0.5 s in the 5 s before. So a wide
+  swing that doesn't cancel, as it may not without regions, leaves the start to the arrivals.
 - Such a start can be late, which is only warned of past half the threshold. It can also be early,
   with no warning, if that swing began in the last 3 s.
 - A trip that spreads slowly leaves its course after its first arrival, so it counts from later
@@ -251,7 +253,8 @@ The same goes upside down. A kick that's found is neither the rise nor the fall.
 - A trip that begins on top of a surge has that in its slope, and in the level that its depth counts
   from. That's warned of, and power is withheld, if the surge was of the threshold or more, and its
   end is steeper than the rest of the slope's window by the threshold in 0.2 s.
-- The rise's swings are fitted over the usual 40 s, so the trip's may spoil the fit or be given twice.
+- The rise's swings are fitted over the usual 40 s, so the trip's may spoil the fit or be given
+  twice.
 
 **A figure that a brief dip or a kick may have set is warned of.** If the common frequency turns
 back by the threshold or more within the slope's window, a brief dip may have set the slope. If it
@@ -344,7 +347,8 @@ that one is selected.
 **With regions, nothing is called grid-wide unless the weighted frequency moved its way.** In the
 same 2 s, the stations' frequency, weighted by inertia, has to move by over half the threshold. It
 goes by every station that has a value at both ends once gaps of up to 0.2 s are bridged. A region
-with none is left out. If that's all that a jump lacks, the sentence under the heading says so.
+with none is left out. If that's all that's lacking when the stations are counted, the sentence
+under the heading says so.
 
 - *Proved:* with regions, the weighted frequency has moved so at the moment when a grid-wide
   disturbance is judged. The proof takes the bridge's values as they're given.
@@ -407,9 +411,9 @@ side, or all take little part, or all are out of step.
 and the Notes say why, if the slope is unknown, goes against the fall or may have been set by a dip,
 or if a region is missing at any moment in the window. With a kick in the window, it may be off.
 
-A dip or a surge counts here if the slope is warned of for it. So does one that the window ends in: within
-0.5 s afterward, the frequency comes back by the threshold in 0.2 s, and to at least that far above
-its lowest in the window.
+A dip or a surge counts here if the slope is warned of for it. So does one that the window ends in:
+within 0.5 s afterward, the frequency comes back by the threshold in 0.2 s, and to at least that far
+above its lowest in the window.
 
 - *Proved:* with regions and figures, power is withheld exactly when one of those reasons was found.
   The findings' cell is then blank, and the notes for the page and the findings say so. When it's
@@ -449,10 +453,11 @@ none came from a real grid.
 - Without regions, the common frequency is a plain average of the stations, and swings are measured
   from it. If most of the stations are in one region, that region will seem to swing less than it
   does. With regions, a heavy region's only meter counts for a lot, and so do its faults.
-- Whatever happens in the minute after a grid-wide disturbance is part of it, and it goes on until
-  there's been no grid-wide jump for 10 s. A second trip then isn't listed by itself. After a fall,
-  it deepens the lowest point and usually spoils the fit. After a larger rise, or after 15 minutes,
-  it isn't measured at all. Past the first minute, a note says how long the disturbance ran.
+- Whatever happens in the minute after a grid-wide disturbance is part of it, but for a larger one
+  the other way, and it goes on until there's been no grid-wide jump for 10 s. A second trip then
+  isn't listed by itself. After a fall, it deepens the lowest point and usually spoils the fit.
+  After a larger rise, or 15 minutes into a fall, it isn't measured at all. Past the first minute, a
+  note says how long the disturbance ran.
 - A swing that's seen at only one station isn't fitted, and at 10 readings a second a fast, wide one
   during a trip is left out as the meter's own jump. Either could be a plant whose swings die too
   slowly.
@@ -467,11 +472,11 @@ none came from a real grid.
 In site/src, readings/ makes and reads recordings, analysis/ has the rules and the measurements, and
 plot/ has the charts' geometry. None of those has any state. session.stet and loading.stet hold the
 state, and views/ draws it. The rules are in sighting.stet, decay.stet, periods.stet, ranking.stet,
-margin.stet, starts.stet, fall.stet, kicks.stet, reversals.stet, parting.stet, spread.stet, gaps.stet and silences.stet, and
-those for regions in roster.stet, shares.stet, weighting.stet, regional.stet and power.stet. The
-claims in disturbances.stet, swings.stet, study.stet, wording.stet, warnings.stet and exports.stet
-carry them to what's shown and downloaded. A new warning goes in warnings.stet, and in its
-`every_warning`, so that the findings have it.
+margin.stet, starts.stet, fall.stet, kicks.stet, reversals.stet, parting.stet, spread.stet,
+gaps.stet and silences.stet, and those for regions in roster.stet, shares.stet, weighting.stet,
+regional.stet and power.stet. The claims in disturbances.stet, swings.stet, study.stet,
+wording.stet, warnings.stet and exports.stet carry them to what's shown and downloaded. A new
+warning goes in warnings.stet, and in its `every_warning`, so that the findings have it.
 
 The page uses Stet's look, data table, gestures, uploads, dialog, combobox, menus, shortcuts,
 tooltips and icons. The regions are set in a form and not in the data table's grid, which takes each

@@ -1,5 +1,8 @@
 # Reviews
 
+Mended since: bugs 1 and 2 and questions 1 and 2 of the first review, and bugs 1, 3 and 5 and
+questions 1 and 2 of the second. README.md has the rules for those, and their limits.
+
 ## 2027-01-09, of 73bb25b
 
 I drove the built page in Chromium, and read back the page and its downloads. All readings were
