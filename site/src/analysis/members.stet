@@ -116,17 +116,20 @@ pub fn left_out_of(
   (faulty + parted).sorted_by(it => it.station)
 }
 
-// With regions, a few stations can name a disturbance, and the rest mustn't outvote them. So each of
-// the rest is first set against those alone. They count twice, since there may be only one left.
+// With regions, a few stations can name a disturbance, and the rest mustn't outvote them. So each
+// of the rest is first set against those alone. They count twice, since there may be only one left.
 fn with_the_namers(
   recording: Recording,
   disturbance: Disturbance,
   watched: [Watched],
 ) -> List<Watched> {
   if disturbance.sighting.shares is none { return watched }
-  namers = watched.filter(it => disturbance.sighting.along.has(it.station))
+  namers = watched.filter(it => disturbance.sighting.along.has(it.station)).flat_map(it => [it, it])
   watched.map(it => {
-    if namers.has(it) { it } else { with_the_others(recording, disturbance, [it] + namers + namers)[0] }
+    if namers.has(it) { return it }
+    var compared: List<Watched> = [it]
+    compared.extend(namers)
+    with_the_others(recording, disturbance, compared)[0]
   })
 }
 
