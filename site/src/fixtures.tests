@@ -79,8 +79,9 @@ pub const four_and_two = """
   """
 
 // Six stations from noon.
-pub fn file_of(offset: fn(Int, F64) -> F64, seconds: Size = 150) -> Text {
-  csv_of(Recording { ..record(6, seconds, offset), start_ms: 43_200_000 }).replace("Filey", "Fleet")
+pub fn file_of(offset: fn(Int, F64) -> F64, seconds: Size = 150, rate: Int = 10) -> Text {
+  recording = record(6, seconds, offset, rate: rate)
+  csv_of(Recording { ..recording, start_ms: 43_200_000 }).replace("Filey", "Fleet")
 }
 
 pub fn with_regions(file: Str) -> BrowserTab {

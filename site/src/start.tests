@@ -1,7 +1,9 @@
 // Where a trip's figures count from, when the stations' arrivals can't say.
 import test_tabs { BrowserTab, css }
-import ./fixtures { figures, file_of, findings, heading, listed, power, warnings, with_regions }
-import ./readings/signals { curved_trip, trip, wide_swing }
+import ./fixtures {
+  figures, file_of, findings, heading, listed, page_with, power, warnings, with_regions,
+}
+import ./readings/signals { curved_trip, drift, ringing, trip, wide_swing }
 
 with test_tabs
 
@@ -51,4 +53,96 @@ test "a trip that sets the stations swinging has no warning about its start" {
     file_of((station, time) => trip(time - 20.0) + wide_swing(station, time - 20.0))
   )
   expect heading(tab) == "Grid-wide fall at 12:00:20.0" and warnings(tab) == []
+  expect figures(tab)[0] == "−60.0 mHz/s" and power(tab) == "About 720 MW of generation lost"
+}
+
+fn drifting_trip(time: F64) -> F64 { drift(time - 20.0) + trip(time - 20.0) }
+
+fn expect_the_drifting_trip(tab: BrowserTab, start: Str = "12:00:20.0") {
+  expect listed(tab) == ["Grid-wide fall"] and heading(tab) == "Grid-wide fall at {start}"
+  expect figures(tab)[..2] == ["−60.0 mHz/s", "49.690 Hz"] and figures(tab)[3] == "59.3 s"
+  expect tab.screen().contains("mHz, after 5.0 s") and warnings(tab) == []
+}
+
+test "a trip counts from its break, and not from the drift before it" {
+  set_time_limit(120s)
+  (rate, start) = each((10, "12:00:20.0"), (50, "12:00:20.00"))
+  tab = with_regions(file_of((_, time) => drifting_trip(time), rate: rate))
+  expect_the_drifting_trip(tab, start: start)
+  expect power(tab) == "About 720 MW of generation lost"
+}
+
+test "so does a rise" {
+  set_time_limit(120s)
+  tab = with_regions(file_of((_, time) => -drifting_trip(time)))
+  expect heading(tab) == "Grid-wide rise at 12:00:20.0" and warnings(tab) == []
+  expect figures(tab)[..2] == ["+60.0 mHz/s", "50.310 Hz"]
+  expect power(tab) == "About 720 MW of load lost"
+}
+
+test "so does a trip after a drift of just half the threshold in 2 s" {
+  set_time_limit(120s)
+  tab = with_regions(file_of((_, time) => {
+    drift(time - 20.0, pace: 5.0, seconds: 2.4) + trip(time - 20.0)
+  }))
+
+  expect heading(tab) == "Grid-wide fall at 12:00:20.0" and warnings(tab) == []
+  expect figures(tab)[..2] == ["−60.0 mHz/s", "49.688 Hz"]
+  expect power(tab) == "About 720 MW of generation lost"
+}
+
+test "so does a trip after a drift, amid a small swing that cancels" {
+  set_time_limit(120s)
+  tab = with_regions(file_of((station, time) => {
+    drifting_trip(time) + 0.15 * wide_swing(station, time, fading: 0.0)
+  }))
+
+  expect_the_drifting_trip(tab)
+  expect power(tab) == "About 720 MW of generation lost"
+}
+
+test "it's the same without regions, if the swing cancels in a plain average" {
+  set_time_limit(120s)
+  expect_the_drifting_trip(page_with(file_of((station, time) => {
+    drifting_trip(time) + ringing(time, 3.0, 0.0) * if station < 3 { 6.0 } else { -6.0 }
+  })))
+}
+
+test "a trip after a drift counts from its break amid a wide swing, which is still listed" {
+  set_time_limit(120s)
+  tab = with_regions(file_of((station, time) => {
+    wide_swing(station, time - 8.0) + drift(time - 20.0) + curved_trip(time - 20.0)
+  }))
+
+  expect listed(tab) == ["Regional disturbance", "Grid-wide fall"]
+  expect heading(tab) == "Grid-wide fall at 12:00:20.0" and warnings(tab) == []
+  expect figures(tab)[..2] == ["−81.7 mHz/s", "49.806 Hz"] and figures(tab)[3] == "25.0 s"
+  expect power(tab) == "About 980 MW of generation lost"
+}
+
+test "a trip that spreads counts from its first arrival" {
+  set_time_limit(120s)
+  tab = with_regions(file_of((station, time) => trip(time - 20.0 - 0.1 * F64(station))))
+  expect heading(tab) == "Grid-wide fall at 12:00:20.0" and warnings(tab) == []
+  expect figures(tab)[0] == "−40.7 mHz/s" and tab.texts(css(".arrivals .station-name"))[0] == "Ayr"
+}
+
+test "so does a slow trip" {
+  set_time_limit(120s)
+  tab = with_regions(file_of((_, time) => {
+    min(max(-12.0 * (time - 20.0), 5.0 * (time - 40.0) - 240.0), 0.0)
+  }))
+
+  expect heading(tab) == "Grid-wide fall at 12:00:20.4" and warnings(tab) == []
+  expect figures(tab)[0] == "−12.0 mHz/s"
+}
+
+test "the first of a trip that gathers pace isn't taken for a drift" {
+  set_time_limit(120s)
+  tab = with_regions(file_of((station, time) => {
+    wide_swing(station, time - 8.0) - 20.0 * (time - 20.0).clamp(0.0, 3.0).powi(2)
+  }))
+
+  expect heading(tab) == "Grid-wide fall at 12:00:20.4" and warnings(tab) == []
+  expect figures(tab)[0] == "−36.0 mHz/s"
 }

@@ -44,6 +44,11 @@ pub fn curved_trip(time: F64) -> F64 { -100.0 * max(time, 0.0) * (-max(time, 0.0
 // From time 0, this rises at 15 mHz a second for 2 s, and comes back at 1 mHz a second.
 pub fn small_rise(time: F64) -> F64 { max(min(15.0 * time, 32.0 - time), 0.0) }
 
+// This sinks at `pace` mHz a second for the `seconds` before time 0, and then stays there.
+pub fn drift(time: F64, pace: F64 = 3.0, seconds: F64 = 3.4) -> F64 {
+  -pace * (time + seconds).clamp(0.0, seconds)
+}
+
 // A trip at 20 s. From 22 s four stations swing, by amounts that add up to nothing.
 pub fn swinging_trip(station: Int, time: F64) -> F64 {
   since = max(time - 22.0, 0.0)
