@@ -3,17 +3,21 @@ import random
 import ../readings/recording { Recording }
 import ../readings/roster { Region }
 import ../readings/signals {
-  curved_trip, only_at, record, ringing, six_in_regions, trip, wide_swing,
+  curved_trip, drift, only_at, record, ringing, six_in_regions, trip, wide_swing,
 }
 import ../warnings { under_figures }
 import ./disturbances { find_disturbances }
-import ./sighting { Direction }
+import ./sighting { Direction, Threshold }
 import ./study { Study, study }
 
-fn trip_study(recording: Recording, regions: [Region] = six_in_regions) -> Study {
-  found = find_disturbances(recording, 20_000, regions)
+fn trip_study(
+  recording: Recording,
+  regions: [Region] = six_in_regions,
+  threshold: Threshold = 20_000,
+) -> Study {
+  found = find_disturbances(recording, threshold, regions)
   position = found.find_last_where(it => it.sighting.scope == :grid_wide) else panic("it's listed")
-  study(recording, found, position, 20_000, regions)
+  study(recording, found, position, threshold, regions)
 }
 
 fn start_of(recording: Recording, found: Study) -> F64 {
@@ -69,9 +73,9 @@ test "a file's first row isn't taken for a level course" {
 }
 
 test "a start is warned of just when over half the threshold was gone in the 2 s before it" {
-  (drift, is_warned) = each((5.0, false), (5.001, true))
+  (pace, is_warned) = each((5.0, false), (5.001, true))
   way = each(1.0, -1.0)
-  recording = record(6, 24, (_, time) => way * (trip(time - 20.0) - drift * time))
+  recording = record(6, 24, (_, time) => way * (trip(time - 20.0) - pace * time))
   found = trip_study(recording)
   expect start_of(recording, found) == 20.0 and may_be_late(recording, found) == is_warned
 }
@@ -112,14 +116,85 @@ test "on a calm grid, a trip counts from its first arrival, however it spreads a
   set_time_limit(120s)
   var rng = random.new(seed)
   (spread, steepness) = (0.4 * rng.float(), 0.5 + 3.0 * rng.float())
-  (height, noise, drift) = (rng.float() - 0.5, rng.float(), 4.0 * rng.float() - 2.0)
+  (height, noise, pace) = (rng.float() - 0.5, rng.float(), 4.0 * rng.float() - 2.0)
   recording = record(6, 24, (station, time) => {
     since = time - 20.0 - spread * F64(station)
     steepness * (trip(since) + height * wide_swing(station, since))
-      + drift * time
+      + pace * time
       + noise * rng.normal()
   })
 
   found = trip_study(recording, regions: if has_regions { six_in_regions } else { [] })
   expect found.fall?.onset == found.arrivals[0].arrival.sample - 1
+}
+
+// It changes its pace twice in the 12 s before time 0, and keeps within 5 mHz a second either way.
+data Wander { paces: List<F64>, turns: List<F64> }
+
+fn Wander.new(seed: Int) -> Wander {
+  var rng = random.stream(seed, 1)
+  last_turn = 5.0 * rng.float()
+  Wander {
+    paces: List.filled_by(3, _ => (14.0 * rng.float() - 7.0).clamp(-5.0, 5.0)),
+    turns: [-last_turn - 7.0 * rng.float(), -last_turn],
+  }
+}
+
+fn Wander.at(self, time: F64) -> F64 {
+  @paces[0] * min(time, @turns[0])
+    + @paces[1] * time.clamp(@turns[0], @turns[1])
+    + @paces[2] * time.clamp(@turns[1], 0.0)
+}
+
+type Swing = absent | steady | wide | just_begun
+
+test "no slow drift moves the start of a sharp trip, on a calm grid or amid a swing that cancels" (
+  seed: Int,
+  swing: Swing,
+  direction: Direction,
+  is_noisy: Bool,
+) {
+  set_time_limit(300s)
+  var rng = random.new(seed)
+  (wander, scale) = (Wander(seed), [0.5, 1.0, 1.0, 4.0][rng.below(4)])
+  (size, is_curved) = (1.0 + 3.0 * rng.float().powi(3), rng.chance(0.5))
+  (period, noise) = (1.0 + 5.0 * rng.float(), if is_noisy { 0.4 * rng.float() } else { 0.0 })
+  (height, begins) = match swing {
+    :absent => (0.0, 0.0)
+    :steady => (0.4 * rng.float() - 0.2, 0.0)
+    :wide => (3.0 * rng.float() - 1.5, 17.0 * rng.float())
+    :just_begun => (3.0 * rng.float() - 1.5, 17.0 + 3.0 * rng.float())
+  }
+
+  recording = record(6, 24, (station, time) => {
+    fall = size * if is_curved { curved_trip(time - 20.0) / 2.0 } else { trip(time - 20.0) / 1.5 }
+    swung = height * wide_swing(station, time - begins, period: period, fading: 0.02)
+    -direction.sign() * scale * (fall + wander.at(time - 20.0) + swung + noise * rng.normal())
+  }, rate: [5, 10, 25, 50][rng.below(4)])
+
+  found = trip_study(recording, threshold: (20_000.0 * scale).to_int_clamped())
+  expect start_of(recording, found).is_near(20.0, if is_noisy { 0.101 } else { 0.0 })
+}
+
+test "a steep trip that spreads or gathers pace starts about where it would with no drift" (
+  seed: Int,
+  has_regions: Bool,
+) {
+  set_time_limit(300s)
+  var rng = random.new(seed)
+  (pace, seconds) = (5.0 * rng.float(), 4.0 * rng.float())
+  (size, spread, power) = (2.0 + 2.0 * rng.float(), 0.15 * rng.float(), 1 + rng.below(2))
+  starts = [0.0, pace].map(it => {
+    recording = record(6, 24, (station, time) => {
+      since = max(time - 20.0 - spread * F64(station), 0.0)
+      size * trip(since.powi(power)) + drift(time - 20.0, pace: it, seconds: seconds)
+    })
+
+    start_of(
+      recording,
+      trip_study(recording, regions: if has_regions { six_in_regions } else { [] }),
+    )
+  })
+
+  expect starts[1].is_near(starts[0], 0.201)
 }
