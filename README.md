@@ -157,10 +157,11 @@ and at most ten times that, since any more was the swing itself as it built up.
   names only its own ties.
 
 **A trip counts from where the common frequency leaves its course, and a start that may be late is
-warned of.** On a calm grid, the start is the sample before the first arrival among the common
-frequency's stations. Otherwise it's the corner in the common frequency, if there's a plain one,
-which is where that takes up half of the pace of its steepest second. If it had been level for 3 s
-until shortly before, the start is where it left that level by 5 mHz. The corner is used if:
+warned of.** A sharp trip counts from its break (below). For any other on a calm grid, the start is
+the sample before the first arrival among the common frequency's stations. Otherwise it's the corner
+in the common frequency, if there's a plain one, which is where that takes up half of the pace of its
+steepest second. If it had been level for 3 s until shortly before, the start is where it left that
+level by 5 mHz. The corner is used if:
 
 - No arrival could be timed, or the trip began in the readings' first second.
 - The common frequency fell by over 10 mHz from the corner until the arrivals' start.
@@ -184,6 +185,27 @@ there is.
   than it would on a calm grid.
 - The figures and the power lost are still given from a start that may be late. A grid that was
   sinking by over 5 mHz/s, at the usual threshold, brings the warning on a sound start.
+
+**A slow drift before a sharp trip doesn't change where its figures count from.** A drift of up to
+half the threshold in 2 s is part of the frequency's course, however late it begins. A trip that
+breaks from that course by twice the threshold in its first second counts from the break, on a calm
+grid or amid a swing that cancels. So does one with no drift before it, which can be a few samples
+before its first arrival. One that spreads still begins at its first station. A rise is the same,
+upside down.
+
+- *Only tested:* all of it, on drawn drifts, swings and trips, at thresholds of 10 to 80 mHz and 5 to
+  50 readings a second.
+- Both limits allow for the noise, so it can tip a drift or a trip that's near one either way. With
+  up to 0.4 mHz rms, 3 of 12,000 drawn sharp trips were still over 0.1 s out.
+- The start stays where the frequency left its course if the drift is larger, or the trip falls by
+  less in its first second, as one that's slow, spreads or gathers pace may. So it does if a swing
+  doesn't cancel, or a gap hides the corner. A drift can then make it early or late.
+- A drift the other way can still delay the start of a steep trip that spreads or gathers pace.
+- Anything under half the threshold a second can pass for a drift. So the slow first part of a trip
+  isn't in its figures, if it's under half the threshold in all and a sharp break follows.
+- A swing can make a drift grid-wide, if it's right at the limit or the meters are noisy. A sharp trip
+  in its time still counts from its own break. But if the drift went the other way, and farther, the
+  trip is part of that rise (below).
 
 **The lowest point is the lowest in the stretch that's searched.** It's looked for over the first
 70 s at least, and then for as long as a new low has come within the last minute, but no further
@@ -472,11 +494,11 @@ none came from a real grid.
 In site/src, readings/ makes and reads recordings, analysis/ has the rules and the measurements, and
 plot/ has the charts' geometry. None of those has any state. session.stet and loading.stet hold the
 state, and views/ draws it. The rules are in sighting.stet, decay.stet, periods.stet, ranking.stet,
-margin.stet, starts.stet, fall.stet, kicks.stet, reversals.stet, parting.stet, spread.stet,
-gaps.stet and silences.stet, and those for regions in roster.stet, shares.stet, weighting.stet,
-regional.stet and power.stet. The claims in disturbances.stet, swings.stet, study.stet,
-wording.stet, warnings.stet and exports.stet carry them to what's shown and downloaded. A new
-warning goes in warnings.stet, and in its `every_warning`, so that the findings have it.
+margin.stet, starts.stet, drift.stet, fall.stet, kicks.stet, reversals.stet, parting.stet,
+spread.stet, gaps.stet and silences.stet, and those for regions in roster.stet, shares.stet,
+weighting.stet, regional.stet and power.stet. The claims in disturbances.stet, swings.stet,
+study.stet, wording.stet, warnings.stet and exports.stet carry them to what's shown and downloaded.
+A new warning goes in warnings.stet, and in its `every_warning`, so that the findings have it.
 
 The page uses Stet's look, data table, gestures, uploads, dialog, combobox, menus, shortcuts,
 tooltips and icons. The regions are set in a form and not in the data table's grid, which takes each

@@ -1,13 +1,15 @@
 // When a fall began. The stations' first arrival tells that, so long as they were calm until then.
-// If they weren't, it's the corner in their common frequency, where swings cancel.
+// If they weren't, it's the corner in their common frequency, where swings cancel. Either way, a
+// steep fall counts from its break, and not from a drift before it.
 import ../readings/recording { Rate, Recording, microhertz_per_hertz }
 import ../readings/roster { Region }
 import ./arrivals { Timing, narrowest_band_hertz, time_arrivals }
 import ./disturbances { Disturbance }
+import ./drift { Approach }
 import ./fall { turns_back }
 import ./kicks { with_stand_ins_for_short_gaps }
 import ./noise { noise_jump_at }
-import ./sighting { Direction, jump_seconds }
+import ./sighting { Direction, Threshold, jump_seconds }
 import ./study { lead_seconds }
 import ./trace { Trace, average }
 import ./weighting { weighted_frequency }
@@ -27,7 +29,13 @@ pub data Start { sample: Int, by_arrivals: Int, is_timed: Bool }
 
 // `steady` has no kicks. A station that's left out may have jumped first, but the common frequency
 // hasn't, so this only goes by the `members`.
-pub fn Start.new(steady: Recording, regions: [Region], members: [Int], jump: Disturbance) -> Start {
+pub fn Start.new(
+  steady: Recording,
+  regions: [Region],
+  members: [Int],
+  jump: Disturbance,
+  threshold: Threshold,
+) -> Start {
   recording = with_stand_ins_for_short_gaps(steady)
   (noticed, seen, rate) = (jump.first_sample, jump.sighting.sample, recording.rate)
   direction = jump.sighting.direction
@@ -36,6 +44,12 @@ pub fn Start.new(steady: Recording, regions: [Region], members: [Int], jump: Dis
   usual = Start { sample: by_arrivals, by_arrivals, is_timed: not timing.arrivals.is_empty() }
   common =
     weighted_frequency(recording, regions, members, noticed - lead_seconds * rate, seen + 2 * rate)
+  approach = Approach(common, noticed, direction, rate, threshold)
+  if approach.only_drifts_until(noticed)
+      and later_break(recording, regions, members, jump, threshold) is some(sample) {
+    return Start { sample, by_arrivals, is_timed: true }
+  }
+
   corner = corner_of(common, noticed, seen, direction, rate) else return usual
   is_sound = usual.is_timed
     and were_calm(recording, members, min(by_arrivals, corner), direction)
@@ -46,12 +60,63 @@ pub fn Start.new(steady: Recording, regions: [Region], members: [Int], jump: Dis
       not is_late(common, by_arrivals, corner, direction, rate)
     }
 
-  if is_sound { return usual }
-  Start {
-    sample: lead_in(common, corner, direction, rate) else corner,
-    by_arrivals,
-    is_timed: true,
+  off_course = if is_sound {
+    by_arrivals
+  } else {
+    lead_in(common, corner, direction, rate) else corner
   }
+
+  past_drift = if is_sound {
+    stations = timing.arrivals.map(it => {
+      own = average(recording, [it.station], common.first, common.end())
+      Approach(own, noticed, direction, rate, threshold)
+    })
+
+    first_past_drift(stations, timing, approach, corner)
+  } else {
+    approach.start_past_drift(off_course, corner, narrowest_band_hertz)
+  }
+
+  sample = if approach.breaks_at(past_drift) { past_drift } else { off_course }
+  Start { sample, by_arrivals, is_timed: true }
+}
+
+// A trip that spreads begins at its first station, however little that moves the common frequency.
+// But that station was only swinging if another went the other way, or they all bend at the corner.
+// There's one of `stations` for each arrival.
+fn first_past_drift(stations: [Approach], timing: Timing, common: Approach, corner: Int) -> Int {
+  band = timing.band_hertz
+  var first = corner
+  for i, arrival in timing.arrivals {
+    first = min(first, stations[i].start_past_drift(arrival.sample - 1, corner, band))
+  }
+
+  is_swing = stations.any(it => it.swings_back(common, first, corner))
+    or stations.all(it => it.bends_with(common, first, corner))
+  if is_swing and common.is_slow(first, corner) { corner } else { first }
+}
+
+// A swing that cancels can make a drift grid-wide. A trip in its time then breaks after it's
+// noticed.
+fn later_break(
+  recording: Recording,
+  regions: [Region],
+  members: [Int],
+  jump: Disturbance,
+  threshold: Threshold,
+) -> Int? {
+  (noticed, direction, rate) = (jump.first_sample, jump.sighting.direction, recording.rate)
+  common = weighted_frequency(
+    recording,
+    regions,
+    members,
+    noticed - lead_seconds * rate,
+    jump.quiet_from(rate),
+  )
+  approach = Approach(common, noticed, direction, rate, threshold)
+  jumped = try approach.first_jump(noticed, jump.last_sample)
+  corner = try corner_of(common, jumped, jumped, direction, rate)
+  if corner >= noticed and approach.breaks_at(corner) { corner } else { none }
 }
 
 // A fall that gathers pace may have left a course that was plainly level some time before its

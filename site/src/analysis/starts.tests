@@ -125,17 +125,26 @@ test "on a calm grid, a trip counts from its first arrival, however it spreads a
   })
 
   found = trip_study(recording, regions: if has_regions { six_in_regions } else { [] })
-  expect found.fall?.onset == found.arrivals[0].arrival.sample - 1
+  (start, by_arrivals) = (found.fall?.onset else 0, found.arrivals[0].arrival.sample - 1)
+
+  // One that hardly spreads may break sharply, just before its first arrival or at it. And if its
+  // swing nearly holds the first station level, that station's first 10 mHz may pass for a drift.
+  since = recording.seconds_in(start) - 20.0
+  is_sharp = spread < 0.1 and 200 <= start <= by_arrivals + 1
+  is_held = height > 0.4
+    and start > by_arrivals
+    and steepness * (trip(since) + height * wide_swing(0, since)) > -10.0
+  expect start == by_arrivals or is_sharp or is_held
 }
 
-// It changes its pace twice in the 12 s before time 0, and keeps within 5 mHz a second either way.
+// It changes its pace twice in the 12 s before time 0, and sinks by no more than 5 mHz a second.
 data Wander { paces: List<F64>, turns: List<F64> }
 
-fn Wander.new(seed: Int) -> Wander {
+fn Wander.new(seed: Int, fastest_rise: F64) -> Wander {
   var rng = random.stream(seed, 1)
   last_turn = 5.0 * rng.float()
   Wander {
-    paces: List.filled_by(3, _ => (14.0 * rng.float() - 7.0).clamp(-5.0, 5.0)),
+    paces: List.filled_by(3, _ => (14.0 * rng.float() - 7.0).clamp(-5.0, fastest_rise)),
     turns: [-last_turn - 7.0 * rng.float(), -last_turn],
   }
 }
@@ -156,7 +165,10 @@ test "no slow drift moves the start of a sharp trip, on a calm grid or amid a sw
 ) {
   set_time_limit(300s)
   var rng = random.new(seed)
-  (wander, scale) = (Wander(seed), [0.5, 1.0, 1.0, 4.0][rng.below(4)])
+
+  // With a swing, a drift that's at its limit can be a grid-wide rise, which keeps a smaller fall.
+  wander = Wander(seed, if swing == :absent { 5.0 } else { 4.0 })
+  scale = [0.5, 1.0, 1.0, 4.0][rng.below(4)]
   (size, is_curved) = (1.0 + 3.0 * rng.float().powi(3), rng.chance(0.5))
   (period, noise) = (1.0 + 5.0 * rng.float(), if is_noisy { 0.4 * rng.float() } else { 0.0 })
   (height, begins) = match swing {
@@ -197,4 +209,49 @@ test "a steep trip that spreads or gathers pace starts about where it would with
   })
 
   expect starts[1].is_near(starts[0], 0.201)
+}
+
+test "a drift that a swing makes grid-wide isn't the start of a trip that comes in its time" {
+  recording = record(6, 44, (station, time) => {
+    wide_swing(station, time - 8.0, fading: 0.0)
+      + drift(time - 16.0, pace: 5.001, seconds: 6.0)
+      + trip(time - 40.0)
+  })
+
+  found = trip_study(recording)
+  expect found.disturbance.first_sample < 160 and start_of(recording, found) == 40.0
+}
+
+test "one station's drift isn't the start, but its trip is, though the others are a second later" {
+  (is_trip, start) = each((false, 21.0), (true, 20.0))
+  recording = record(6, 26, (station, time) => {
+    if station == 0 and is_trip { return trip(time - 20.0) }
+    trip(time - 21.0) + only_at(station, 0, drift(time - 21.0))
+  })
+
+  expect start_of(recording, trip_study(recording)) == start
+}
+
+test "it takes twice the threshold in a second to break from a drift" {
+  (pace, start) = each((40.0, 20.0), (39.9, 18.5))
+  recording = record(6, 26, (_, time) => drift(time - 20.0) + pace / 60.0 * trip(time - 20.0))
+  expect start_of(recording, trip_study(recording)) == start
+}
+
+test "a drift is up to half the threshold in 2 s, however late it begins" {
+  (pace, seconds, start) =
+    each((5.0, 2.5, 20.0), (10.0, 1.0, 20.0), (5.5, 2.5, 18.4), (15.0, 1.0, 19.3))
+  recording =
+    record(6, 26, (_, time) => drift(time - 20.0, pace: pace, seconds: seconds) + trip(time - 20.0))
+  expect start_of(recording, trip_study(recording)) == start
+}
+
+test "a small, fast swing on top of a drift isn't taken for a trip that spreads" {
+  recording = record(6, 24, (station, time) => {
+    0.42 * trip(time - 20.0)
+      + drift(time - 20.0, pace: 2.5, seconds: 5.0)
+      - 0.105 * wide_swing(station, time - 18.8, period: 1.02)
+  }, rate: 50)
+
+  expect start_of(recording, trip_study(recording, threshold: 10_000)) == 20.0
 }

@@ -451,7 +451,7 @@ fn Study.measure(edit self, recording: Recording, regions: [Region]) {
     }
   }
 
-  start = Start(steady.recording, regions, @members, jump)
+  start = Start(steady.recording, regions, @members, jump, @threshold)
   onset = offset + start.sample
   @is_fall_timed = start.is_timed
 
