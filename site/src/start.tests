@@ -146,3 +146,13 @@ test "the first of a trip that gathers pace isn't taken for a drift" {
   expect heading(tab) == "Grid-wide fall at 12:00:20.4" and warnings(tab) == []
   expect figures(tab)[0] == "−36.0 mHz/s"
 }
+
+const drift_note = "A drift may have set the arrivals, so a station may only be first by chance."
+
+test "the page and the Notes say when a drift may have set the arrivals" {
+  set_time_limit(120s)
+  pace = each(3.0, 0.0)
+  tab = with_regions(file_of((_, time) => drift(time - 20.0, pace: pace) + trip(time - 20.0)))
+  expect tab.texts(css(".arrivals .footnote")).has(drift_note) == (pace > 0.0)
+  expect findings(tab).get("Notes")?.contains(drift_note) == (pace > 0.0)
+}
