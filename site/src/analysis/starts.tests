@@ -5,7 +5,7 @@ import ../readings/roster { Region }
 import ../readings/signals {
   curved_trip, drift, only_at, record, ringing, six_in_regions, trip, wide_swing,
 }
-import ../warnings { under_figures }
+import ../warnings { about_arrivals, under_figures }
 import ./disturbances { find_disturbances }
 import ./sighting { Direction, Threshold }
 import ./study { Study, study }
@@ -254,4 +254,47 @@ test "a small, fast swing on top of a drift isn't taken for a trip that spreads"
   }, rate: 50)
 
   expect start_of(recording, trip_study(recording, threshold: 10_000)) == 20.0
+}
+
+fn tells_of_drift(recording: Recording, found: Study) -> Bool {
+  about_arrivals(recording, found).any(it => it.starts_with("A drift may have set the arrivals"))
+}
+
+test "an arrival from before the trip is put down to a drift, wherever that was" (
+  seed: Int,
+  direction: Direction,
+  is_slow: Bool,
+) {
+  set_time_limit(300s)
+  var rng = random.new(seed)
+  (wander, drifting) = (Wander(seed, 5.0), [1, 4, 6, 6][rng.below(4)])
+  (size, noise) = (if is_slow { 0.3 } else { 1.0 + rng.float() }, 0.3 * rng.float())
+  height = if is_slow { 0.0 } else { 0.1 * F64(rng.below(2)) }
+  recording = record(6, 26, (station, time) => {
+    drifted = if station < drifting { wander.at(time - 20.0) } else { 0.0 }
+    swung = height * wide_swing(station, time, fading: 0.0)
+    -direction.sign() * (size * trip(time - 20.0) + drifted + swung + noise * rng.normal())
+  })
+
+  // A slow trip keeps the drift's start, so only a second of drift after an arrival gives that
+  // away.
+  found = trip_study(recording)
+  is_early = found.arrivals.any(it => it.arrival.sample <= if is_slow { 190 } else { 199 })
+  if is_early { expect tells_of_drift(recording, found) }
+}
+
+test "with no drift, no trip's arrivals are put down to one" (seed: Int, has_regions: Bool) {
+  set_time_limit(300s)
+  var rng = random.new(seed)
+  (size, spread) = (0.2 + 3.0 * rng.float().powi(2), 0.3 * F64(rng.below(2)) * rng.float())
+  (height, begins) = (F64(rng.below(3) - 1), 17.0 + 2.0 * rng.float())
+  recording = record(6, 26, (station, time) => {
+    size * trip(time - 20.0 - spread * F64(station))
+      + height * wide_swing(station, time - begins)
+      + 0.3 * rng.normal()
+  })
+
+  found =
+    trip_study(recording, regions: if has_regions or height != 0.0 { six_in_regions } else { [] })
+  expect not tells_of_drift(recording, found)
 }
