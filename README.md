@@ -207,6 +207,16 @@ upside down.
   in its time still counts from its own break. But if the drift went the other way, and farther, the
   trip is part of that rise (below).
 
+**Arrivals that a drift may have set are warned of.** They stay as they're timed, with a footnote. It's
+given if the first station was falling by under 30% of the threshold a second over the 0.6 s round its
+arrival. If that arrival is before the trip's start, anything under the threshold a second will do,
+and so will a drift in the common frequency in the 3 s before.
+
+- *Only tested:* all of it, on drawn drifts at one station, one region or all of them.
+- A slow swing, or a trip that gathers pace slowly, can bring the warning with no drift.
+- If the start stays with the drift, as a slow trip's does, an arrival in the last 0.3 s before the
+  trip or amid a swing may not be warned of. Nor is one that a drift only delayed.
+
 **The lowest point is the lowest in the stretch that's searched.** It's looked for over the first
 70 s at least, and then for as long as a new low has come within the last minute, but no further
 than a recovery is followed. If that limit or the readings end the search as it's still falling, the

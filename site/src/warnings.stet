@@ -314,6 +314,10 @@ fn about_periods(found: Study) -> List<Text> {
 pub fn about_arrivals(recording: Recording, found: Study) -> List<Text> {
   if found.sighting.scope != :grid_wide { return [] }
   var all = List<Text>()
+  if found.may_have_drifted_first(recording) {
+    all.push("A drift may have set the arrivals, so a station may only be first by chance.")
+  }
+
   rows = found.arrivals
   if rows.any(it => rows.count(other => other.place == it.place) > it.tied_with.size + 1) {
     all.push(

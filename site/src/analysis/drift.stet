@@ -1,6 +1,7 @@
 // Every grid wanders. This tells a trip from a drift before it, which is part of the frequency's
 // course.
 import ../readings/recording { Rate, microhertz_per_hertz }
+import ./arrivals { calm_ends_seconds_before }
 import ./sighting { Direction, Threshold, jump_seconds }
 import ./trace { Trace }
 
@@ -33,8 +34,7 @@ pub fn Approach.new(
 
 // In the 2 s before a sample, it moved by no more than half the threshold.
 pub fn Approach.only_drifts_until(self, sample: Int) -> Bool {
-  values = @trace.points(sample - jump_seconds * @rate, sample).map(it => it.hertz)
-  in_microhertz((values.max() else 0.0) - (values.min() else 0.0)) <= @threshold / 2.0 + @noise
+  @reach(sample - jump_seconds * @rate, sample) <= @threshold / 2.0 + @noise
 }
 
 // It breaks from a drift by twice the threshold in a second. A break is seldom right on a sample,
@@ -48,8 +48,8 @@ pub fn Approach.breaks_at(self, sample: Int) -> Bool {
 }
 
 // It left its course by `band_hertz` just after `start`. If it did so by drifting, this is where it
-// then began to fall by half the threshold a second, so long as that took it as far again before the
-// common frequency's `corner`. It's never later than that corner.
+// then began to fall by half the threshold a second, so long as that took it as far again before
+// the common frequency's `corner`. It's never later than that corner.
 pub fn Approach.start_past_drift(self, start: Int, corner: Int, band_hertz: F64) -> Int {
   if start >= corner { return corner }
   per_sample = @threshold / 2.0 / microhertz_per_hertz / F64(@rate)
@@ -86,6 +86,26 @@ pub fn Approach.bends_with(self, common: Approach, from: Int, corner: Int) -> Bo
 pub fn Approach.first_jump(self, from: Int, through: Int) -> Int? {
   @trace.points(from, through)
     .first_where(it => @fallen(it.sample - jump_seconds * @rate, it.sample) >= @threshold)?.sample
+}
+
+// Whether a drift may have set this station's arrival. It's then going hardly faster than one, over
+// the 0.6 s round the arrival. Before the fall's `start`, a small swing may have helped it along,
+// and a wide one only leaves the drift to be seen in the `common` frequency.
+pub fn Approach.drifts_at(self, common: Approach, arrival: Int, start: Int) -> Bool {
+  (is_early, steps) = (arrival <= start, 3 * @rate / 5)
+  to = if is_early { min(arrival + steps / 2, start) } else { arrival + steps / 2 }
+  per_second = @threshold * if is_early { 1.0 } else { 0.3 }
+  is_slow = [to - steps, to].all(it => @trace.at(it) is not none)
+    and @fallen(to - steps, to) < per_second * F64(steps) / F64(@rate) + @noise / 2.0
+  has_drifted = common.only_drifts_until(start)
+    and common.reach(arrival - calm_ends_seconds_before * @rate, arrival - 1)
+      > 0.15 * @threshold + common.noise
+  is_slow or (is_early and has_drifted)
+}
+
+fn Approach.reach(self, from: Int, through: Int) -> F64 {
+  values = @trace.points(from, through).map(it => it.hertz)
+  in_microhertz((values.max() else 0.0) - (values.min() else 0.0))
 }
 
 fn Approach.bend(self, sample: Int, steps: Int) -> F64 {

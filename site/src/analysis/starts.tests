@@ -287,7 +287,10 @@ test "with no drift, no trip's arrivals are put down to one" (seed: Int, has_reg
   set_time_limit(300s)
   var rng = random.new(seed)
   (size, spread) = (0.2 + 3.0 * rng.float().powi(2), 0.3 * F64(rng.below(2)) * rng.float())
-  (height, begins) = (F64(rng.below(3) - 1), 17.0 + 2.0 * rng.float())
+
+  // A swing can pass for a drift if it holds a station nearly level as the trip reaches it.
+  height = if size > 1.0 and spread == 0.0 { F64(rng.below(3) - 1) } else { 0.0 }
+  begins = 17.5 + 1.5 * rng.float()
   recording = record(6, 26, (station, time) => {
     size * trip(time - 20.0 - spread * F64(station))
       + height * wide_swing(station, time - begins)

@@ -3,6 +3,7 @@ import ../readings/recording { Recording, microhertz_per_hertz }
 import ../readings/roster { Region }
 import ./arrivals { Timing, calm_ends_seconds_before, is_between_readings, time_arrivals }
 import ./disturbances { Disturbance, find_disturbances }
+import ./drift { Approach }
 import ./fall { Fall, has_its_extreme, measure_fall, turns_back }
 import ./gaps {
   Gap, are_missed, bridged, first_long_gap, longest_short_gap, with_short_gaps_bridged,
@@ -15,7 +16,7 @@ import ./sighting { Sighting, Threshold, jump_seconds }
 import ./spread { Reading, Spread, wide_spread }
 import ./starts { Start }
 import ./swings { Mode, Swings, find_swings }
-import ./trace { Trace }
+import ./trace { Trace, average }
 import ./weighting {
   RegionTrace, blend, is_blank_without_members, region_traces, weighted_frequency,
 }
@@ -86,6 +87,20 @@ pub fn Study.head_start_hertz(self, rate: Int) -> F64? {
   highest = try before.min_by(it => fall.direction.sign() * it.hertz)
   hertz = ((try before.last()).hertz - highest.hertz).abs()
   if 2.0 * (hertz * microhertz_per_hertz).round() > F64(@threshold) { hertz } else { none }
+}
+
+// Whether the first station may only have drifted off its course.
+pub fn Study.may_have_drifted_first(self, recording: Recording) -> Bool {
+  (fall, first) = (@fall else return false, @arrivals.first()?.arrival else return false)
+  (noticed, rate) = (@disturbance.first_sample, recording.rate)
+  to = max(Int(first.sample) + rate, fall.onset) + 1
+  own = average(recording, [first.station], @common.first, to)
+  common = Trace.of(recording, @common.first, to, sample => @common.at(sample))
+  Approach(own, noticed, fall.direction, rate, @threshold).drifts_at(
+    Approach(common, noticed, fall.direction, rate, @threshold),
+    first.sample,
+    fall.onset,
+  )
 }
 
 // A dip that's too long for a kick is measured as the fall, but it shows by turning back so soon.
