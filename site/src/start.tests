@@ -156,3 +156,41 @@ test "the page and the Notes say when a drift may have set the arrivals" {
   expect tab.texts(css(".arrivals .footnote")).has(drift_note) == (pace > 0.0)
   expect findings(tab).get("Notes")?.contains(drift_note) == (pace > 0.0)
 }
+
+const early_note =
+  "The start may be early, and the slope and power too small, as the fall only got going later."
+
+fn slow_then_steep(pace: F64) -> BrowserTab {
+  with_regions(
+    file_of((_, time) => drift(time - 22.0, pace: pace, seconds: 2.0) + trip(time - 22.0))
+  )
+}
+
+test "a fall that only gets going later is warned of, whichever slope window is chosen" {
+  set_time_limit(120s)
+  tab = slow_then_steep(19.0)
+  expect heading(tab) == "Grid-wide fall at 12:00:20.2" and figures(tab)[0] == "−19.0 mHz/s"
+  expect power(tab) == "About 230 MW of generation lost"
+  for window in ["1 s", "0.5 s", "2 s"] {
+    tab.type("Slope window", window)
+    expect warnings(tab) == [early_note]
+      and findings(tab).get("Notes")?.contains(early_note) == true
+  }
+}
+
+test "one whose first second is over a third of its steepest isn't" {
+  set_time_limit(120s)
+  tab = slow_then_steep(21.0)
+  expect figures(tab)[0] == "−21.0 mHz/s" and power(tab) == "About 250 MW of generation lost"
+  expect warnings(tab) == []
+}
+
+test "a start that's set by a swing that doesn't cancel is warned of" {
+  set_time_limit(120s)
+  tab = page_with(
+    file_of((station, time) => trip(time - 20.0) - 0.5 * wide_swing(station, time - 18.0))
+  )
+  note = "The start may be early, and the slope too small, as the fall only got going later."
+  expect heading(tab) == "Grid-wide fall at 12:00:18.1" and warnings(tab).has(note)
+  expect findings(tab).get("Notes")?.contains(note) == true
+}
