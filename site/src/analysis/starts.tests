@@ -3,7 +3,7 @@ import random
 import ../readings/recording { Recording }
 import ../readings/roster { Region }
 import ../readings/signals {
-  curved_trip, drift, only_at, record, ringing, six_in_regions, trip, wide_swing,
+  curved_trip, drift, only_at, pulse, record, ringing, six_in_regions, trip, wide_swing,
 }
 import ../warnings { about_arrivals, under_figures }
 import ./disturbances { find_disturbances }
@@ -300,4 +300,63 @@ test "with no drift, no trip's arrivals are put down to one" (seed: Int, has_reg
   found =
     trip_study(recording, regions: if has_regions or height != 0.0 { six_in_regions } else { [] })
   expect not tells_of_drift(recording, found)
+}
+
+fn may_be_early(recording: Recording, found: Study) -> Bool {
+  under_figures(recording, found, recording.rate)
+    .any(it => it.starts_with("The start may be early"))
+}
+
+test "whatever sets a start 1 to 3 s before a trip, a slope that's far too small is warned of" (
+  seed: Int,
+  direction: Direction,
+) {
+  set_time_limit(300s)
+  var rng = random.new(seed)
+  (pace, seconds) = (15.0 * rng.float(), 1.0 + 2.0 * rng.float())
+  (height, begins) = (F64(rng.below(2)) * (rng.float() - 0.5), 17.0 + 2.0 * rng.float())
+  recording = record(6, 26, (station, time) => {
+    lead =
+      drift(time - 20.0, pace: pace, seconds: seconds) + height * wide_swing(station, time - begins)
+    -direction.sign() * (lead + 4.0 * trip(time - 20.0))
+  })
+
+  found = trip_study(recording, regions: [])
+  if 17.0 <= start_of(recording, found) <= 19.0 { expect may_be_early(recording, found) }
+}
+
+test "a start may be early just when a later second falls over three times as far, whatever is missed" (
+  direction: Direction,
+) {
+  set_time_limit(300s)
+  (later, is_warned) = each((57.0, false), (57.01, true))
+
+  // It starts at 20.2 s, and falls by 19 mHz in its first second.
+  (from, to, fault) =
+    each((0.0, 0.0, 0.0), (20.9, 21.5, F64.nan()), (21.2, 21.3, 300.0), (23.1, 26.0, F64.nan()))
+  recording = record(6, 26, (_, time) => {
+    fall = drift(time - 22.0, pace: 19.0, seconds: 2.0) - later * max(time - 22.0, 0.0)
+    -direction.sign() * (fall + pulse(time, from, to, fault))
+  })
+
+  found = trip_study(recording)
+  expect start_of(recording, found) == 20.2 and may_be_early(recording, found) == is_warned
+}
+
+test "only the first 4 s count toward an early start" {
+  (steepens, is_warned) = each((24.1, true), (24.2, false))
+  recording =
+    record(6, 28, (_, time) => -19.0 * max(time - 20.0, 0.0) - 400.0 * max(time - steepens, 0.0))
+  found = trip_study(recording)
+  expect start_of(recording, found) == 20.2 and may_be_early(recording, found) == is_warned
+}
+
+test "a later second has to fall by over half the threshold for the start to be early" {
+  (later, is_warned) = each((10.0, false), (10.01, true))
+  recording = record(6, 28, (_, time) => {
+    pulse(time, 20.1, 20.7, -30.0) + drift(time - 23.0, pace: later, seconds: 1.0)
+  })
+
+  found = trip_study(recording)
+  expect start_of(recording, found) == 20.0 and may_be_early(recording, found) == is_warned
 }
