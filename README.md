@@ -180,7 +180,7 @@ there is.
   was level for the second before, or hadn't fallen as fast for 0.5 s in the 5 s before. So a wide
   swing that doesn't cancel, as it may not without regions, leaves the start to the arrivals.
 - Such a start can be late, which is only warned of past half the threshold. It can also be early,
-  with no warning, if that swing began in the last 3 s.
+  if that swing began in the last 3 s, which is only warned of if the fall gets going later (below).
 - A trip that spreads slowly leaves its course after its first arrival, so it counts from later
   than it would on a calm grid.
 - The figures and the power lost are still given from a start that may be late. A grid that was
@@ -206,6 +206,18 @@ upside down.
 - A swing can make a drift grid-wide, if it's right at the limit or the meters are noisy. A sharp trip
   in its time still counts from its own break. But if the drift went the other way, and farther, the
   trip is part of that rise (below).
+
+**A start that may be early is warned of, whichever start is given.** That's when the common frequency
+falls, in some second within the first 4 s, by over half the threshold and over three times as far as
+in the first second. The slope and the power may then be too small. They stay as they're measured, and
+the slope's window makes no difference to the warning.
+
+- *Only tested:* all of it, on drawn leads and swings, and on each side of each limit.
+- A second's fall is from its first value to its last. If the first second lacks one at either end,
+  its pace is taken from the rest, and with under two values there's no warning.
+- A start that's under about 0.7 s early, or over 4 s, isn't warned of, though its slope is too small.
+  A second trip in the first 4 s, a swing that doesn't cancel or a dip can bring the warning on a sound
+  start.
 
 **Arrivals that a drift may have set are warned of.** They stay as they're timed, with a footnote. It's
 given if the first station was falling by under 30% of the threshold a second over the 0.6 s round its

@@ -153,6 +153,13 @@ fn about_figures(recording: Recording, found: Study, slope_samples: Int) -> List
     )
   }
 
+  if found.may_start_early(recording.rate) {
+    figures = if found.regions.is_empty() { "the slope" } else { "the slope and power" }
+    all.push(
+      "The start may be early, and {figures} too small, as the {found.sighting.direction.name} only got going later."
+    )
+  }
+
   if not found.unseen.is_empty() {
     all.push(
       "{list(recording.names(found.unseen))} missed readings as it began, and may have been reached first."

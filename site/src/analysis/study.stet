@@ -89,6 +89,10 @@ pub fn Study.head_start_hertz(self, rate: Int) -> F64? {
   if 2.0 * (hertz * microhertz_per_hertz).round() > F64(@threshold) { hertz } else { none }
 }
 
+pub fn Study.may_start_early(self, rate: Int) -> Bool {
+  @fall is some(fall) and fall.gets_going_later(@common, rate, @threshold)
+}
+
 // Whether the first station may only have drifted off its course.
 pub fn Study.may_have_drifted_first(self, recording: Recording) -> Bool {
   (fall, first) = (@fall else return false, @arrivals.first()?.arrival else return false)

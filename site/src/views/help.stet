@@ -96,7 +96,8 @@ view Methods() {
       "The slope is that of the best straight line. Times are counted from the sample before the common frequency's first arrival. "
       "If the stations weren't calm before it, they're counted from where the common frequency left its course, so long as that's plain. "
       "A drift of up to half the smallest jump in {jump_seconds} s is part of that course, and a trip that breaks sharply from it counts from the break. "
-      "There's a warning if it had already fallen by over half of the smallest jump in the {jump_seconds} s before. "
+      "There's a warning if it had already fallen by over half of the smallest jump in the {jump_seconds} s before, "
+      "or if a later second of the first four falls by that much, and over three times as far as the first. "
       "A recovery counts once it has held for 3 s."
     </dd>
     <dt>"Lowest point"</dt>
