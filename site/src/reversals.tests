@@ -2,7 +2,7 @@
 import csv
 import test_tabs { css }
 import ./fixtures {
-  download, figures, file_of, heading, listed, page_with, power, warnings, with_regions,
+  download, figures, file_of, findings, heading, listed, page_with, power, warnings, with_regions,
 }
 import ./readings/signals { pulse, small_rise, trip, wide_swing }
 
@@ -23,6 +23,22 @@ test "a trip that begins with a surge is one fall, and no power is quoted from t
   expect listed(tab) == ["Grid-wide fall"] and figures(tab)[1] == "49.700 Hz"
   expect heading(tab) == "Grid-wide fall at 12:00:20.3" and power(tab) == "Power lost is withheld"
   expect warnings(tab)[0].starts_with("It began on a brief surge, which may have set the slope")
+}
+
+test "the reason for withholding power names the surge or the dip that was found" {
+  set_time_limit(120s)
+  (way, late, from, height, found) = each(
+    (1.0, 0.3, 20.1, 50.0, "surge"),
+    (-1.0, 0.3, 20.1, 50.0, "dip"),
+    (1.0, 0.0, 20.5, -100.0, "dip"),
+  )
+
+  tab = with_regions(file_of((_, time) => {
+    way * (trip(time - 20.0 - late) + pulse(time, from, from + 0.3, height))
+  }))
+
+  note = "The power lost is withheld, as a brief {found} may have set the slope."
+  expect warnings(tab).has(note) and findings(tab).get("Notes")?.contains(note) == true
 }
 
 test "a trip after a small rise is listed after it, and each has its own figures" {
