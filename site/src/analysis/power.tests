@@ -2,6 +2,7 @@
 // it's warned of.
 import ../readings/roster { Region }
 import ../readings/signals { north_and_south, northern_trip, only_at, pulse, record, trip }
+import ../warnings { under_figures }
 import ./disturbances { find_disturbances }
 import ./regional { region_figures }
 import ./study { study }
@@ -59,6 +60,23 @@ test "power is never quoted from a slope that a brief dip or surge has moved" {
   } else if height < 0.0 or first > 205 + window {
     expect lost == :quoted(720)
   }
+}
+
+test "the reason for withholding power names each thing that was planted, and nothing else" {
+  set_time_limit(120s)
+  (way, height, window) = (each(1.0, -1.0), each(30.0, 120.0), each(10, 20))
+  (has_surge, dip_at) = (each(true, false), each<F64?>(none, 20.8, 20.2 + F64(window) / 10.0))
+  recording = record(4, 30, (_, time) => {
+    surge = if has_surge { pulse(time, 20.1, 20.4, height) } else { 0.0 }
+    way
+      * (trip(time - 20.3) + surge + (dip_at.map(it => pulse(time, it, it + 0.3, -100.0)) else 0.0))
+  })
+
+  reason = under_figures(recording, weighed(recording), window)
+    .filter(it => it.starts_with("The power lost is withheld"))
+    .join("")
+  (surge, dip) = if way > 0.0 { ("surge", "dip") } else { ("dip", "surge") }
+  expect reason.contains(surge) == has_surge and reason.contains(dip) == (dip_at is not none)
 }
 
 test "a swing that turns back just after the window isn't taken for a dip" {
