@@ -457,11 +457,13 @@ or if a region is missing at any moment in the window. With a kick in the window
 
 A dip or a surge counts here if the slope is warned of for it. So does one that the window ends in:
 within 0.5 s afterward, the frequency comes back by the threshold in 0.2 s, and to at least that far
-above its lowest in the window.
+above its lowest in the window. The reason names a surge if the fall began on one, a dip if the
+frequency turned back, and both if both were found. In a rise, the two words change places.
 
 - *Proved:* with regions and figures, power is withheld exactly when one of those reasons was found.
   The findings' cell is then blank, and the notes for the page and the findings say so. When it's
-  quoted, no region was found to be missing at any point that the slope is fitted to.
+  quoted, no region was found to be missing at any point that the slope is fitted to. A surge or a dip
+  is among the reasons just when it was found.
 - *Only tested:* finding dips, that a long gap makes a region missing, and that the slope takes in
   every region. So are the figure itself, the words for each reason and the warning about a kick.
 - It's an estimate, and is off by as much as the inertia is. That changes through the day as plant
@@ -472,6 +474,8 @@ above its lowest in the window.
   over 1 s, after allowing for the inertia. A second trip in the window adds to it.
 - Swings only cancel if the regions' inertias are in the right proportion, and each region's meters
   are typical of it. Otherwise it can be off either way, and most of all over 0.5 s.
+- A surge that comes once the fall is under way only shows by turning back, so it's called a dip, in
+  the warning and in the reason.
 - A dip that's under the threshold, or that lasts over 0.5 s past the window or fades slowly there,
   can't be told from the fall, and power is quoted from it.
 

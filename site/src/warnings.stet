@@ -122,9 +122,8 @@ fn about_figures(recording: Recording, found: Study, slope_samples: Int) -> List
 
   if found.has_dip_in_slope(slope_samples) { all.push("A brief {dip} may have set the slope.") }
   if found.has_surge_before_slope(slope_samples, recording.rate) {
-    surge = if found.sighting.direction == :fall { "surge" } else { "dip" }
     all.push(
-      "It began on a brief {surge}, which may have set the slope and moved the other figures."
+      "It began on a brief {surge_of(found)}, which may have set the slope and moved the other figures."
     )
   }
 
@@ -237,6 +236,7 @@ fn why_withheld(found: Study, doubt: Doubt) -> Text {
     :missing(names) =>
       "{list(names)} {if names.size == 1 { "is" } else { "are" }} missing in the slope's window"
     :unknown_slope => "the slope is unknown"
+    :surge => "a brief {surge_of(found)} may have set the slope"
     :dip => "a brief {dip_of(found)} may have set the slope"
     :against_fall => "the slope goes against the {found.sighting.direction.name}"
   }
@@ -244,6 +244,10 @@ fn why_withheld(found: Study, doubt: Doubt) -> Text {
 
 fn dip_of(found: Study) -> Str {
   if found.sighting.direction == :fall { "dip" } else { "surge" }
+}
+
+fn surge_of(found: Study) -> Str {
+  if found.sighting.direction == :fall { "surge" } else { "dip" }
 }
 
 fn extreme_of(found: Study) -> Str {

@@ -5,8 +5,8 @@ import ../readings/roster { total_inertia }
 import ./fall { first_slope }
 import ./study { Study }
 
-// Why a slope can't be turned into power.
-pub type Doubt = missing(regions: List<Text>) | unknown_slope | dip | against_fall
+// Why a slope can't be turned into power. A surge and a dip are named as they are in a fall.
+pub type Doubt = missing(regions: List<Text>) | unknown_slope | surge | dip | against_fall
 
 pub type Power = quoted(megawatts: Int) | withheld(doubts: List<Doubt>)
 
@@ -16,6 +16,14 @@ pub fn power_lost(recording: Recording, found: Study, slope_samples: Int) -> Pow
   claim if result is some(:withheld(doubts)) { not doubts.is_empty() }
   claim if result is some(power) {
     (power is :quoted(_)) == is_sound(found, slope_samples, recording.rate)
+  }
+
+  // A surge or a dip is given as a reason just when it was found.
+  claim if result is some(:withheld(doubts)) {
+    doubts.has(:surge) == found.has_surge_before_slope(slope_samples, recording.rate)
+      and doubts.has(:dip)
+        == (found.has_dip_in_slope(slope_samples)
+          or found.has_dip_past_slope(slope_samples, recording.rate))
   }
 
   // The harms to rule out: a figure from a slope that has a point without some region, or a dip.
@@ -35,8 +43,8 @@ pub fn power_lost(recording: Recording, found: Study, slope_samples: Int) -> Pow
     it => found.first_missing(it, fall.onset, fall.onset + slope_samples) is not none
   )
   if not missing.is_empty() { doubts.push(:missing(missing.map(it => it.region.name))) }
+  if found.has_surge_before_slope(slope_samples, recording.rate) { doubts.push(:surge) }
   if found.has_dip_in_slope(slope_samples)
-      or found.has_surge_before_slope(slope_samples, recording.rate)
       or found.has_dip_past_slope(slope_samples, recording.rate) {
     doubts.push(:dip)
   }

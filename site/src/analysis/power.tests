@@ -56,7 +56,9 @@ test "power is never quoted from a slope that a brief dip or surge has moved" {
   }, slope_samples: window)
 
   if first <= 200 + window {
-    expect lost is some(:withheld(doubts)) and doubts.has(:dip)
+    // The fall counts from the top of an early surge. A later one only shows by turning back.
+    is_on_surge = height > 0.0 and first <= if samples == 3 { 207 } else { 208 }
+    expect lost is some(:withheld(doubts)) and doubts.has(if is_on_surge { :surge } else { :dip })
   } else if height < 0.0 or first > 205 + window {
     expect lost == :quoted(720)
   }

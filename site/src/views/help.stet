@@ -89,7 +89,7 @@ view Methods() {
     <dd>
       "With regions, it's 2 × the total inertia × the slope ÷ 50 or 60 Hz. It's only as good as the inertia, "
       "and it's low if loads and batteries respond within the slope's window. "
-      "It's withheld if the slope is unknown, goes against the fall, lacks a region or may have been set by a dip."
+      "It's withheld if the slope is unknown, goes against the fall, lacks a region or may have been set by a dip or a surge."
     </dd>
     <dt>"Slope and recovery"</dt>
     <dd>
