@@ -159,9 +159,9 @@ and at most ten times that, since any more was the swing itself as it built up.
 **A trip counts from where the common frequency leaves its course, and a start that may be late is
 warned of.** A sharp trip counts from its break (below). For any other on a calm grid, the start is
 the sample before the first arrival among the common frequency's stations. Otherwise it's the corner
-in the common frequency, if there's a plain one, which is where that takes up half of the pace of its
-steepest second. If it had been level for 3 s until shortly before, the start is where it left that
-level by 5 mHz. The corner is used if:
+in the common frequency, if there's a plain one, which is where that takes up half of the pace of
+its steepest second. If it had been level for 3 s until shortly before, the start is where it left
+that level by 5 mHz. The corner is used if:
 
 - No arrival could be timed, or the trip began in the readings' first second.
 - The common frequency fell by over 10 mHz from the corner until the arrivals' start.
@@ -193,36 +193,36 @@ grid or amid a swing that cancels. So does one with no drift before it, which ca
 before its first arrival. One that spreads still begins at its first station. A rise is the same,
 upside down.
 
-- *Only tested:* all of it, on drawn drifts, swings and trips, at thresholds of 10 to 80 mHz and 5 to
-  50 readings a second.
-- Both limits allow for the noise, so it can tip a drift or a trip that's near one either way. With
-  up to 0.4 mHz rms, 3 of 12,000 drawn sharp trips were still over 0.1 s out.
+- *Only tested:* all of it, on drawn drifts, swings and trips, at thresholds of 10 to 80 mHz and 5
+  to 50 readings a second.
+- The sizes of the drift and the break allow for noise, which can still tip one that's near its
+  limit. With up to 0.4 mHz rms, 3 of 12,000 drawn sharp trips were over 0.1 s out.
 - The start stays where the frequency left its course if the drift is larger, or the trip falls by
   less in its first second, as one that's slow, spreads or gathers pace may. So it does if a swing
   doesn't cancel, or a gap hides the corner. A drift can then make it early or late.
 - A drift the other way can still delay the start of a steep trip that spreads or gathers pace.
 - Anything under half the threshold a second can pass for a drift. So the slow first part of a trip
   isn't in its figures, if it's under half the threshold in all and a sharp break follows.
-- A swing can make a drift grid-wide, if it's right at the limit or the meters are noisy. A sharp trip
-  in its time still counts from its own break. But if the drift went the other way, and farther, the
-  trip is part of that rise (below).
+- A swing can make a drift grid-wide, if it's right at the limit or the meters are noisy. A sharp
+  trip in its time still counts from its own break. But if the drift went the other way, and
+  farther, the trip is part of that rise (below).
 
-**A start that may be early is warned of, whichever start is given.** That's when the common frequency
-falls, in some second within the first 4 s, by over half the threshold and over three times as far as
-in the first second. The slope and the power may then be too small. They stay as they're measured, and
-the slope's window makes no difference to the warning.
+**A start that may be early is warned of, whichever start is given.** That's when the common
+frequency falls, in some second within the first 4 s, by over half the threshold and over three
+times as far as in the first second. The slope and the power may then be too small. They stay as
+they're measured, and the slope's window makes no difference to the warning.
 
 - *Only tested:* all of it, on drawn leads and swings, and on each side of each limit.
 - A second's fall is from its first value to its last. If the first second lacks one at either end,
   its pace is taken from the rest, and with under two values there's no warning.
-- A start that's under about 0.7 s early, or over 4 s, isn't warned of, though its slope is too small.
-  A second trip in the first 4 s, a swing that doesn't cancel or a dip can bring the warning on a sound
-  start.
+- A start that's under about 0.7 s early, or over 4 s, isn't warned of, though its slope is too
+  small. A second trip in the first 4 s, a swing that doesn't cancel or a dip can bring the warning
+  on a sound start.
 
-**Arrivals that a drift may have set are warned of.** They stay as they're timed, with a footnote. It's
-given if the first station was falling by under 30% of the threshold a second over the 0.6 s round its
-arrival. If that arrival is before the trip's start, anything under the threshold a second will do,
-and so will a drift in the common frequency in the 3 s before.
+**Arrivals that a drift may have set are warned of.** They stay as they're timed, with a footnote.
+It's given if the first station was falling by under 30% of the threshold a second over the 0.6 s
+round its arrival. If that arrival is before the trip's start, anything under the threshold a second
+will do, and so will a drift in the common frequency in the 3 s before.
 
 - *Only tested:* all of it, on drawn drifts at one station, one region or all of them.
 - A slow swing, or a trip that gathers pace slowly, can bring the warning with no drift.
@@ -278,16 +278,17 @@ other way, its name, time, stations and arrivals are the fall's, from the readin
   says so. A kick that too few stations saw for it to be grid-wide, or too little of the inertia, is
   still a regional disturbance.
 
-**A trip is never lost because a smaller rise came first.** If a rise is followed in its time by a
-grid-wide jump downward, and the common frequency goes farther below its earlier level than it went
-above, that's listed as a fall. It's measured from its own start, and has a minute of its own. The
-rise is listed too, and followed until the fall begins, unless they began within 2 s of each other.
-The same goes upside down. A kick that's found is neither the rise nor the fall.
+**A fall after a rise is listed if it goes farther below the earlier level than the rise went
+above.** That takes a grid-wide jump downward in the rise's time, and goes by the common frequency.
+It's measured from its own start, and has a minute of its own. The rise is listed too, and followed
+until the fall begins, unless they began within 2 s of each other. The same goes upside down. A kick
+that's found is neither the rise nor the fall.
 
 - *Only tested:* all of it, on drawn rises, surges, swings, kicks and meters' own jumps.
 - A fall that goes no farther below the earlier level than the rise went above is part of the rise,
   and shows only on the chart. So is one of 150 mHz from a rise of 100 that has stayed, and one of
-  300 after a surge of 400. The rise counts until 10 s after the fall's lowest point.
+  300 after a surge of 400. There's no warning of it. The rise counts until 10 s after the fall's
+  lowest point.
 - The fall has to stay that low for over 0.5 s, so a brief dip in a rise isn't listed. It also has
   to go below by over half the threshold, and by that much more than a swing that had already gone
   as far both ways. A grid that drifts under a lasting grid-wide swing can still have a fall listed.
@@ -462,8 +463,8 @@ frequency turned back, and both if both were found. In a rise, the two words cha
 
 - *Proved:* with regions and figures, power is withheld exactly when one of those reasons was found.
   The findings' cell is then blank, and the notes for the page and the findings say so. When it's
-  quoted, no region was found to be missing at any point that the slope is fitted to. A surge or a dip
-  is among the reasons just when it was found.
+  quoted, no region was found to be missing at any point that the slope is fitted to. A surge or a
+  dip is among the reasons just when it was found.
 - *Only tested:* finding dips, that a long gap makes a region missing, and that the slope takes in
   every region. So are the figure itself, the words for each reason and the warning about a kick.
 - It's an estimate, and is off by as much as the inertia is. That changes through the day as plant

@@ -231,8 +231,9 @@ pub fn first_slope(trace: Trace, onset: Int, samples: Int) -> Line? {
   if points.size * 4 < (samples + 1) * 3 { none } else { fit_line(points) }
 }
 
-// In some second of the first four, it falls by over half the threshold, and over three times as far as
-// in the first. If the first lacks a value at either end, it's taken to keep the pace of the rest.
+// In some second of the first four, it falls by over half the threshold, and over three times as
+// far as in the first. If the first lacks a value at either end, it's taken to keep the pace of the
+// rest.
 pub fn Fall.gets_going_later(self, common: Trace, rate: Rate, threshold: Threshold) -> Bool {
   points = common.points(@onset, @onset + 4 * rate)
   (at_first, samples) = fallen_within(points, @onset, @onset + rate, @direction) else return false
@@ -247,7 +248,10 @@ pub fn Fall.gets_going_later(self, common: Trace, rate: Rate, threshold: Thresho
 // How many microhertz it falls from its first value to its last between two samples, and over how
 // many samples. It takes two values.
 fn fallen_within(points: [Point], from: Int, through: Int, direction: Direction) -> (Int, Int)? {
-  (start, end) = (points.partition_point(it => it.sample < from), points.partition_point(it => it.sample <= through))
+  (start, end) = (
+    points.partition_point(it => it.sample < from),
+    points.partition_point(it => it.sample <= through),
+  )
   [first, .., last] = points[start..end] else return none
   microhertz = direction.sign() * (last.hertz - first.hertz) * microhertz_per_hertz
   (microhertz.round().to_int_clamped(), last.sample - first.sample)

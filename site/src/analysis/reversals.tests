@@ -41,7 +41,7 @@ fn Rise.at(self, station: Int, time: F64, height: F64) -> F64 {
   }
 }
 
-test "a trip is never lost because a smaller rise came first" (
+test "a trip that goes farther below than a rise went above is listed, with its lowest point" (
   seed: Int,
   rise: Rise,
   direction: Direction,
