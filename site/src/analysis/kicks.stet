@@ -163,12 +163,13 @@ fn Course.strays(self, station: Station, least: F64) -> List<Int> {
 pub fn with_stand_ins_for_short_gaps(take recording: Recording) -> Recording {
   longest = longest_kick(recording.rate)
   for edit station in recording.stations {
-    samples = List
-      .filled_by(station.readings.size, sample => sample)
-      .filter(
-        sample => station.microhertz(sample) is none
-          and bridged(station, sample, longest) is not none
-      )
+    var samples = List<Int>()
+    for sample, reading in station.readings {
+      if reading == missed and bridged(station, sample, longest) is not none {
+        samples.push(sample)
+      }
+    }
+
     smooth_over(edit station, samples, longest)
   }
 

@@ -66,7 +66,7 @@ pub fn Start.new(
     lead_in(common, corner, direction, rate) else corner
   }
 
-  past_drift = if is_sound {
+  past_drift = if is_sound and by_arrivals < corner {
     stations = timing.arrivals.map(it => {
       own = average(recording, [it.station], common.first, common.end())
       Approach(own, noticed, direction, rate, threshold)
