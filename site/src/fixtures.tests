@@ -106,11 +106,11 @@ pub fn download(tab: BrowserTab, item: Str) -> Text {
   tab.downloads().last()?.text() else panic("a file was downloaded")
 }
 
-// The downloaded findings' first row, under each column's name.
-pub fn findings(tab: BrowserTab) -> Map<Text, Text> {
+// A row of the downloaded findings, under each column's name.
+pub fn findings(tab: BrowserTab, row: Size = 0) -> Map<Text, Text> {
   rows = csv.rows(download(tab, "Findings for every disturbance"), ',')
   var cells = Map<Text, Text>()
-  for position, name in rows[0] { cells[name] = rows[1][position] }
+  for position, name in rows[0] { cells[name] = rows[1 + row][position] }
 
   cells
 }
