@@ -1,14 +1,13 @@
 import csv
 import test_tabs { css }
 import time
-import ./analysis/disturbances { find_disturbances }
-import ./analysis/study { study }
+import ./analysis/studies { studies_of }
 import ./fixtures { open_file, page_with, trip_file }
 import ./readings/signals { record, ringing, trip }
 
 fn findings_of(recording: Recording) -> List<List<Text>> {
-  found = find_disturbances(recording, 20_000)
-  studies = Map.of(found, it => (it.id, study(recording, found, it.id, 20_000)))
+  all = studies_of(recording)
+  (found, studies) = (all.map(it => it.disturbance), Map.of(all, it => (it.disturbance.id, it)))
   csv.rows(findings_csv(recording, found, studies, 20_000, 10), ',')
 }
 

@@ -7,11 +7,8 @@ import ./disturbances { find_disturbances }
 import ./fall { Fall, first_slope }
 import ./ranking { Arrival }
 import ./sighting { Direction }
-import ./study { Study, study }
-
-fn first_study(recording: Recording) -> Study {
-  study(recording, find_disturbances(recording, 20_000), 0, 20_000)
-}
+import ./studies { study_of }
+import ./study { Study }
 
 fn findings_of(recording: Recording, found: Study) -> Text {
   findings_csv(
@@ -94,7 +91,7 @@ test "however late a fall turns, its lowest point is the turn, or else the last 
   set_time_limit(120s)
   (turn, seconds) = (25 + Int(sinking), 25 + 2 * Int(lasting))
   recording = record(2, seconds, (_, time) => slow_fall(time, F64(turn), direction), rate: 5)
-  fall = first_study(recording).fall else panic("there's a fall")
+  fall = study_of(recording).fall else panic("there's a fall")
   expect fall.extreme.sample == min(turn * 5, recording.sample_count - 1)
   expect fall.is_cut_short == (seconds <= turn)
 }
@@ -106,7 +103,7 @@ fn fall_with_jump(from: F64, seconds: F64, height: F64, direction: Direction) ->
     slow_fall(time, 220.0, direction) + only_at(station, 1, jump)
   }, rate: 5)
 
-  first_study(recording).fall else panic("there's a fall")
+  study_of(recording).fall else panic("there's a fall")
 }
 
 // The readings on either side of the turn are 0.4 mHz short of it, and one meter has only those.
@@ -143,7 +140,7 @@ test "a gap of up to 0.2 s, wherever it is, leaves the figures alone and isn't w
     recording.stations[station].readings[first..=first + Int(is_double)].fill(missed)
   }
 
-  found = first_study(recording)
+  found = study_of(recording)
   expect_the_trip(found, direction, 10)
   expect not findings_of(recording, found).contains("gap")
 }
@@ -157,7 +154,7 @@ test "a gap of any length either leaves the lowest point alone, or is named in t
   var recording = trip_in(:fall)
   first = 180 + Int(at)
   recording.stations[station].readings[first..first + Int(samples)].fill(missed)
-  found = first_study(recording)
+  found = study_of(recording)
   note =
     "{recording.stations[station].name} has a gap in its readings from {recording.clock_at(first)}"
   expect findings_of(recording, found).contains(note)
@@ -171,7 +168,7 @@ test "a kick of any size, either way, before or during a trip, leaves its figure
   set_time_limit(120s)
   var recording = trip_in(direction, rate: each(10, 25))
   first = throw_off(edit recording, kick, each(18, 54))
-  found = first_study(recording)
+  found = study_of(recording)
   expect_the_trip(found, direction, recording.rate)
   expect findings_of(recording, found).contains("kick at {recording.clock_at(first)}")
   expect findings_of(recording, found).contains("Grid-wide {direction.name}")
@@ -181,7 +178,7 @@ test "a kick on a steady grid never has a lowest point" (kick: Throw) {
   set_time_limit(120s)
   var recording = record(4, 60, (station, time) => hiss(station, time), rate: each(5, 10, 60))
   _ = throw_off(edit recording, kick, 20)
-  found = first_study(recording)
+  found = study_of(recording)
   expect found.fall is none and not findings_of(recording, found).contains("Grid-wide")
 }
 
@@ -207,7 +204,7 @@ test "a kick that ends, begins or lies anywhere near the start of a fall leaves 
   }
 
   first = throw_off(edit recording, kick, 19)
-  found = first_study(recording)
+  found = study_of(recording)
   fall = found.fall else panic("there's a fall")
   expect found.kicks == [first] and fall.onset == 20 * rate
   slope = first_slope(found.common, fall.onset, rate)?.hertz_per_second(rate)
@@ -221,10 +218,10 @@ test "a kick just before a noisy fall that levels off gives the start that it ha
     hiss(meters + station, time) - 4.0 * steepness * (1.0 - (-max(time - 20.0, 0.0) / 4.0).exp())
   }, rate: rate)
 
-  expect first_study(recording).fall?.onset == 20 * rate
+  expect study_of(recording).fall?.onset == 20 * rate
   kick = Throw { at: 0, length: 0, ayr: 800, bude: 500, crewe: 300, deal: 200, direction: :fall }
   _ = throw_off(edit recording, kick, 20)
-  expect first_study(recording).fall?.onset == 20 * rate
+  expect study_of(recording).fall?.onset == 20 * rate
 }
 
 // A trip at 60 s, and from 62 s a swing with a damping ratio of 4.05%.
@@ -234,14 +231,8 @@ fn slow_dying_trip() -> Recording {
   })
 }
 
-// A jump at only one or two stations may be listed by itself, ahead of the trip.
-fn last_study(recording: Recording) -> Study {
-  found = find_disturbances(recording, 20_000)
-  study(recording, found, found.size - 1, 20_000)
-}
-
 fn dampings_in(recording: Recording) -> List<Int?> {
-  last_study(recording).modes().map(mode => mode.verdict.decay()?.damping_permille)
+  study_of(recording, :last).modes().map(mode => mode.verdict.decay()?.damping_permille)
 }
 
 test "a kick among a trip's swings, or well before them, doesn't change their verdict" {
@@ -262,7 +253,7 @@ test "wherever a kick comes, before a trip or among its swings, the decay is the
 
 test "one meter's spike just before a trip isn't its first arrival, or where its slope begins" {
   (at, height) = each((19.5, -300.0), (18.0, -15.0))
-  found = first_study(record(4, 100, (station, time) => {
+  found = study_of(record(4, 100, (station, time) => {
     swinging_trip(station, time) + only_at(station, 3, pulse(time, at, at + 0.2, height))
   }))
 
@@ -289,7 +280,7 @@ test "whatever one meter does just before a trip, the slope begins with the trip
     )
   }
 
-  found = last_study(recording)
+  found = study_of(recording, :last)
 
   // Until 3 s before the trip is noticed, a jump counts as noise, which widens everyone's band.
   is_noise = first <= 174
@@ -306,7 +297,7 @@ fn spreading_trip(steepness: F64) -> Recording {
 test "one missed reading at the first station doesn't move the start, or go untold" {
   var recording = spreading_trip(1.0)
   recording.stations[0].readings[200] = missed
-  found = first_study(recording)
+  found = study_of(recording)
   expect found.fall?.onset == 200
   expect findings_of(recording, found).contains("Ayr missed readings as it began")
 }
@@ -316,7 +307,7 @@ test "a gap near the start leaves the first arrival alone, or else the findings 
   var recording = spreading_trip(1.0)
   (station, first, count) = (each(0, 1), each(192..206), each(1, 2, 3, 8))
   recording.stations[station].readings[first..first + count].fill(missed)
-  found = first_study(recording)
+  found = study_of(recording)
   findings = findings_of(recording, found)
   expect found.arrivals[0].arrival == Arrival { station: 0, sample: 201 }
     or findings.contains("Ayr missed readings as it began")
@@ -329,12 +320,12 @@ test "a gap of up to 0.2 s, at one station or all, leaves the start of a trip wh
     recording.stations[station].readings[first..first + count].fill(missed)
   }
 
-  expect first_study(recording).fall?.onset == 200
+  expect study_of(recording).fall?.onset == 200
 }
 
 test "if the start of a fall can't be timed at all, the findings say so" {
   recording = record(4, 30, (_, time) => trip(time - 20.0) + pulse(time, 19.9, 20.3, F64.nan()))
-  expect findings_of(recording, first_study(recording)).contains("No arrival could be timed")
+  expect findings_of(recording, study_of(recording)).contains("No arrival could be timed")
 }
 
 type Fault = frozen | creeping(Direction)
@@ -347,7 +338,7 @@ test "whenever one meter leaves the others for good, the figures are those of th
 ) {
   set_time_limit(120s)
   left = 21.0 + F64(at)
-  found = first_study(
+  found = study_of(
     record(each(3, 4), 450, (station, time) => {
       if station != 1 or time <= left { return slow_fall(time, 220.0, direction) }
       match fault {
@@ -365,7 +356,7 @@ test "whenever one meter leaves the others for good, the figures are those of th
 
 test "no swing, however slow or wide, and no meter that always reads off, leaves a station out" {
   (period, offset) = (each(4.0, 7.0, 10.0), each(0.0, 60.0))
-  found = first_study(record(3, 120, (station, time) => {
+  found = study_of(record(3, 120, (station, time) => {
     swing = [150.0, -75.0, -75.0][station] * ringing(time - 22.0, period, 0.01)
     trip(time - 20.0) + swing + only_at(station, 0, offset)
   }))
@@ -383,7 +374,7 @@ fn trip_amid_swinging(trip_at: F64, swing_ends: F64, seconds: Size) -> Recording
 
 test "a trip that comes in the middle of lasting swings isn't lost without a word" {
   recording = trip_amid_swinging(1200.0, 1300.0, 1400)
-  expect findings_of(recording, first_study(recording)).contains("kept jumping until 00:21:39.4")
+  expect findings_of(recording, study_of(recording)).contains("kept jumping until 00:21:39.4")
 }
 
 test "a trip over a minute after another disturbance is listed, or that one's notes reach to it" (
@@ -395,7 +386,7 @@ test "a trip over a minute after another disturbance is listed, or that one's no
   recording = trip_amid_swinging(F64(trip_at), 24.0 + 4.0 * F64(swinging / 3), 400)
   found = find_disturbances(recording, 20_000)
   is_listed = found.any(it => (it.first_sample - 5 * trip_at).abs() <= 10)
-  told_until = findings_of(recording, first_study(recording)).cut_text("kept jumping until ").1
+  told_until = findings_of(recording, study_of(recording)).cut_text("kept jumping until ").1
   expect is_listed or (told_until is some(time) and time > recording.clock_at(5 * trip_at))
 }
 
@@ -407,7 +398,7 @@ fn rounded_trip(level: F64, noise: F64, step: F64, rate: Int) -> Recording {
 }
 
 test "a last digit that flickers is no kick" {
-  expect first_study(rounded_trip(3.0, 1.0, 10.0, 50)).kicks == []
+  expect study_of(rounded_trip(3.0, 1.0, 10.0, 50)).kicks == []
 }
 
 test "however the readings are rounded, the only kick is a real one" (level: u8, noise: u8) {
@@ -415,7 +406,7 @@ test "however the readings are rounded, the only kick is a real one" (level: u8,
   var recording = rounded_trip(F64(level) / 25.0, F64(noise) / 128.0, each(1.0, 5.0, 10.0), 10)
   kick = Throw { at: 0, length: 0, ayr: 100, bude: 100, crewe: 100, deal: 100, direction: :fall }
   first = throw_off(edit recording, kick, 40)
-  expect first_study(recording).kicks == [first]
+  expect study_of(recording).kicks == [first]
 }
 
 test "a dip of up to 0.5 s leaves the slope and the lowest point alone, or each is warned of" (
@@ -434,7 +425,7 @@ test "a dip of up to 0.5 s leaves the slope and the lowest point alone, or each 
     }
   }
 
-  found = first_study(recording)
+  found = study_of(recording)
   fall = found.fall else panic("there's a fall")
   slope =
     first_slope(found.common, fall.onset, 10)?.hertz_per_second(10) else panic("there's a slope")
@@ -450,8 +441,7 @@ test "a dip of up to 0.5 s leaves the slope and the lowest point alone, or each 
 }
 
 test "a dip that's just as deep as the trip sets the time of its lowest point, and is warned of" {
-  found =
-    first_study(record(4, 100, (_, time) => trip(time - 20.0) + pulse(time, 21.3, 21.6, -210.0)))
+  found = study_of(record(4, 100, (_, time) => trip(time - 20.0) + pulse(time, 21.3, 21.6, -210.0)))
   expect found.fall?.extreme.sample == 215 and found.has_dip_at_extreme(10)
 }
 
@@ -462,7 +452,7 @@ test "wherever a kick takes readings from the slope, the findings say that it ma
   set_time_limit(120s)
   var recording = trip_in(direction)
   first = throw_off(edit recording, Throw { ..kick, at: kick.at % 30 }, 19)
-  findings = findings_of(recording, first_study(recording))
+  findings = findings_of(recording, study_of(recording))
   expect findings.contains("slope may be off")
     == (first <= 210 and first + Int(kick.length) % 2 >= 200)
 }
@@ -470,7 +460,7 @@ test "wherever a kick takes readings from the slope, the findings say that it ma
 test "turning back counts from just the threshold, and until just 0.5 s after the lowest point" {
   (after, millihertz, is_warned) = each((0.5, 20.0, true), (0.5, 19.999, false), (0.6, 20.0, false))
   way = each(1.0, -1.0)
-  found = first_study(record(3, 40, (_, time) => {
+  found = study_of(record(3, 40, (_, time) => {
     way * (trip(min(time - 20.0, 5.0)) + pulse(time, 25.0 + after, 40.0, millihertz))
   }))
 
@@ -501,7 +491,7 @@ test "whatever bad meter stays in, stations that are over half the depth apart a
     -direction.sign() * if is_bad { own } else { trip(time - 20.0) }
   })
 
-  found = first_study(recording)
+  found = study_of(recording)
   fall = found.fall else panic("there's a fall")
   readings = recording.stations.map(it => Int(it.readings[fall.extreme.sample]))
   depth = (found.members.sum(it => readings[it]) - 50_000_000 * found.members.size).abs()
@@ -530,12 +520,12 @@ test "a meter that was dropped before the lowest point isn't held against it" (
       + only_at(station, 1, pulse(time, 30.0 + F64(at), 300.0, -F64(size)))
   }, rate: 5)
 
-  expect not findings_of(recording, first_study(recording)).contains("apart")
+  expect not findings_of(recording, study_of(recording)).contains("apart")
 }
 
 test "stations that are just half the depth apart aren't warned of" {
   (off, is_warned) = each((75.0, false), (75.001, true))
-  found = first_study(record(2, 40, (station, time) => {
+  found = study_of(record(2, 40, (station, time) => {
     trip(min(time - 20.0, 5.0)) + [off, -off][station]
   }))
 
@@ -554,7 +544,7 @@ test "a trip that's first seen as a kick the other way has the arrivals that it 
     Throw { ..kick, at: kick.at % 109, crewe: kick.crewe else 100, direction: way },
     10,
   )
-  found = first_study(recording)
+  found = study_of(recording)
   expect found.onset == 200 and found.unseen.is_empty()
   expect found.arrivals.map(it => (it.arrival.station, Int(it.arrival.sample)))
     == [(0, 201), (1, 205), (2, 209), (3, 213)]

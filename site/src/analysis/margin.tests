@@ -4,8 +4,7 @@ import math { tau }
 import random { Rng }
 import ../exports { findings_csv }
 import ../readings/signals { hiss, record, ringing, trip }
-import ./disturbances { find_disturbances }
-import ./study { study }
+import ./studies { studies_of }
 
 const seconds = 80
 
@@ -55,8 +54,8 @@ fn quote_for(seed: Int, background: Background, loudness: F64) -> Quote? {
       + 0.3 * hiss(4 * seed + station, time)
   })
 
-  found = find_disturbances(recording, 20_000)
-  studies = Map.of(found, it => (it.id, study(recording, found, it.id, 20_000)))
+  all = studies_of(recording)
+  (found, studies) = (all.map(it => it.disturbance), Map.of(all, it => (it.disturbance.id, it)))
   rows = csv.rows(findings_csv(recording, found, studies, 20_000, 10), ',')
   row = try rows[1..].first_where(it => {
     number_in(rows[0], it, "Swing period (s)") is some(fitted)

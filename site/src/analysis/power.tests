@@ -1,17 +1,18 @@
 // The northern trip lost 720 MW. However its readings are spoiled, no other figure is given unless
 // it's warned of.
 import ../readings/roster { Region }
-import ../readings/signals { north_and_south, northern_trip, only_at, pulse, record, trip }
+import ../readings/roster_file { read_roster }
+import ../readings/signals {
+  four_in_regions, north_and_south, northern_trip, only_at, pulse, record, trip,
+}
 import ../warnings { under_figures }
-import ./disturbances { find_disturbances }
 import ./regional { region_figures }
-import ./study { study }
-import ./weighting { weighed }
+import ./studies { studies_of, study_of }
 
 fn power_plus(extra: fn(Int, F64) -> F64, slope_samples: Int = 10) -> Power? {
   // The readings end before a swing could be fitted, which keeps this quick.
   recording = record(4, 24, (station, time) => northern_trip(station, time) + extra(station, time))
-  power_lost(recording, weighed(recording), slope_samples)
+  power_lost(recording, study_of(recording, regions: four_in_regions), slope_samples)
 }
 
 test "power is twice the inertia times the slope over the grid's frequency, to the nearest 10 MW" {
@@ -23,7 +24,9 @@ test "power is twice the inertia times the slope over the grid's frequency, to t
     (1e4, 1e4, 48_000),
   )
   recording = record(2, 24, (_, time) => trip(time - 20.0))
-  found = weighed(recording, "station,region,inertia\nAyr,North,{north}\nBude,South,{south}")
+  roster =
+    read_roster("regions.csv", "station,region,inertia\nAyr,North,{north}\nBude,South,{south}")
+  found = study_of(recording, regions: roster.regions_of(recording))
   expect power_lost(recording, found, 10) == :quoted(megawatts)
 }
 
@@ -74,7 +77,7 @@ test "the reason for withholding power names each thing that was planted, and no
       * (trip(time - 20.3) + surge + (dip_at.map(it => pulse(time, it, it + 0.3, -100.0)) else 0.0))
   })
 
-  reason = under_figures(recording, weighed(recording), window)
+  reason = under_figures(recording, study_of(recording, regions: four_in_regions), window)
     .filter(it => it.starts_with("The power lost is withheld"))
     .join("")
   (surge, dip) = if way > 0.0 { ("surge", "dip") } else { ("dip", "surge") }
@@ -83,7 +86,8 @@ test "the reason for withholding power names each thing that was planted, and no
 
 test "a swing that turns back just after the window isn't taken for a dip" {
   recording = record(4, 24, northern_trip)
-  found = weighed(recording, north_and_south.replace("100", "10000").replace("200", "0.1"))
+  roster = read_roster("regions.csv", north_and_south.replace("100", "10000").replace("200", "0.1"))
+  found = study_of(recording, regions: roster.regions_of(recording))
   expect power_lost(recording, found, 10) is some(:quoted(_))
 }
 
@@ -107,9 +111,7 @@ test "no readings, however wild or full of holes, stop a study with regions" (
     Region { name: "South", inertia: 10_000.0, stations: [1] },
   ]
 
-  found = find_disturbances(recording, 20_000, regions)
-  for position in 0..found.size {
-    it = study(recording, found, position, 20_000, regions)
+  for it in studies_of(recording, regions: regions) {
     expect (power_lost(recording, it, 5) is none) == (it.fall is none)
     expect it.modes().all(mode => mode.seen.all(value => value.is_finite()))
 

@@ -1,26 +1,17 @@
 // Draws trips that come after a rise. Each test is tried upside down too.
 import random
+import ../readings/recording { Recording }
 import ../readings/roster { Region }
 import ../readings/signals {
   only_at, pulse, record, ringing, sag, six_in_regions, small_rise, trip, wide_swing,
 }
-import ./disturbances { find_disturbances }
 import ./sighting { Direction }
-import ./study { Study, study }
+import ./studies { studies_of }
+import ./study { Study }
 
 // Six stations, which are turned over if the trip's `direction` is a rise.
-fn studies_of(
-  direction: Direction,
-  seconds: Size,
-  offset: fn(Int, F64) -> F64,
-  regions: [Region] = [],
-) -> List<Study> {
-  recording = record(6, seconds, (station, time) => -direction.sign() * offset(station, time))
-  found = find_disturbances(recording, 20_000, regions)
-  List
-    .filled_by(found.size, position => position)
-    .filter(position => found[position].sighting.scope == :grid_wide)
-    .map(position => study(recording, found, position, 20_000, regions))
+fn facing(direction: Direction, seconds: Size, offset: fn(Int, F64) -> F64) -> Recording {
+  record(6, seconds, (station, time) => -direction.sign() * offset(station, time))
 }
 
 // Each one's extreme, in whole millihertz from 50 Hz, and the right way up.
@@ -51,9 +42,11 @@ test "a trip that goes farther below than a rise went above is listed, with its 
   var rng = random.new(seed)
   (height, at) = (25.0 + 110.0 * rng.float(), F64(100 + rng.below(each(40, 690))) / 10.0)
   regions: List<Region> = if has_regions { six_in_regions } else { [] }
-  all = studies_of(direction, at.to_int_clamped() + 9, (station, time) => {
+  recording = facing(direction, at.to_int_clamped() + 9, (station, time) => {
     trip(time - at) + rise.at(station, time - 10.0, height)
-  }, regions: regions)
+  })
+
+  all = studies_of(recording, regions: regions, only: :grid_wide)
 
   // A swing's stations are at 20 mHz for each 44 in a plain average, and cancel with regions.
   share = if rise != :swing { 1.0 } else if has_regions { 0.0 } else { 20.0 / 44.0 }
@@ -74,10 +67,11 @@ test "a trip counts from its own start, and the rise is listed if it began over 
   set_time_limit(300s)
   var rng = random.new(seed)
   (start, size) = (each(rng.between(115, 140), rng.between(140, 790)), 1.0 + 3.0 * rng.float())
-  all = studies_of(direction, start / 10 + 9, (_, time) => {
+  recording = facing(direction, start / 10 + 9, (_, time) => {
     size * (small_rise(time - 10.0) + trip(time - F64(start) / 10.0))
   })
 
+  all = studies_of(recording, only: :grid_wide)
   expect all.map(it => it.sighting.direction)
     == if start > 120 { [direction.opposite(), direction] } else { [direction] }
 
@@ -91,11 +85,9 @@ test "a trip counts from its own start, and the rise is listed if it began over 
 test "a trip at a swing's first crest doesn't count from where the swing began" (
   direction: Direction,
 ) {
-  all = studies_of(
-    direction,
-    30,
-    (station, time) => trip(time - 11.0) + wide_swing(station, time - 10.0),
-  )
+  recording =
+    facing(direction, 30, (station, time) => trip(time - 11.0) + wide_swing(station, time - 10.0))
+  all = studies_of(recording, only: :grid_wide)
   expect all.map(it => it.fall?.onset) == [some(110)]
 }
 
@@ -103,19 +95,20 @@ test "a fall is only listed after a rise if it goes farther below than that went
   direction: Direction,
 ) {
   (below, expected) = each<(F64, List<Int>)>((0.0, [100]), (99.0, [100]), (101.0, [100, -101]))
-  expect expected == extremes_of(
-    studies_of(direction, 60, (_, time) => {
-      100.0 * (time - 10.0).clamp(0.0, 1.0) - (100.0 + below) * (time - 20.0).clamp(0.0, 1.0)
-    }),
-    direction,
-  )
+  recording = facing(direction, 60, (_, time) => {
+    100.0 * (time - 10.0).clamp(0.0, 1.0) - (100.0 + below) * (time - 20.0).clamp(0.0, 1.0)
+  })
+
+  all = studies_of(recording, only: :grid_wide)
+  expect extremes_of(all, direction) == expected
 }
 
 test "a slow fall after a rise is followed to its turn" (direction: Direction) {
-  all = studies_of(direction, 200, (_, time) => {
+  recording = facing(direction, 200, (_, time) => {
     Rise.passing.at(0, time - 10.0, 380.0) + sag(time - 30.0)
   })
 
+  all = studies_of(recording, only: :grid_wide)
   expect extremes_of(all, direction) == [380, -400]
 }
 
@@ -123,10 +116,11 @@ test "a trip after a rise has a minute of its own, and may be followed by a larg
   direction: Direction,
 ) {
   (later, expected) = each<(F64, List<Int>)>((0.5, [30, -300]), (-3.0, [30, -300, 900]))
-  all = studies_of(direction, 150, (_, time) => {
+  recording = facing(direction, 150, (_, time) => {
     small_rise(time - 10.0) + trip(time - 50.0) + later * trip(time - 115.0)
   })
 
+  all = studies_of(recording, only: :grid_wide)
   expect extremes_of(all, direction) == expected
 }
 
@@ -140,7 +134,7 @@ test "a kick or one meter's jump, wherever it comes, neither hides a trip nor ma
   var rng = random.new(seed)
   at = F64(each(rng.between(20, 90), rng.between(140, 290), rng.between(310, 340))) / 10.0
   height = (500.0 + 2000.0 * rng.float()) * if rng.chance(0.5) { 1.0 } else { -1.0 }
-  all = studies_of(direction, 40, (station, time) => {
+  recording = facing(direction, 40, (station, time) => {
     fault = if is_kick {
       pulse(time, at, at + 0.2, height)
     } else {
@@ -150,6 +144,7 @@ test "a kick or one meter's jump, wherever it comes, neither hides a trip nor ma
     fault + Rise.passing.at(0, time - 10.0, 60.0) + if has_trip { trip(time - 30.0) } else { 0.0 }
   })
 
+  all = studies_of(recording, only: :grid_wide)
   expect extremes_of(all, direction) == if has_trip { [60, -300] } else { [60] }
 }
 
@@ -161,19 +156,18 @@ test "a brief surge in a trip, however high, doesn't cut it short" (
   set_time_limit(300s)
   at = 10.5 + F64(tenths % 40) / 10.0
   seconds = each(0.3, 0.5)
-  all = studies_of(direction, 20, (_, time) => {
+  recording = facing(direction, 20, (_, time) => {
     trip(time - 10.0) + pulse(time, at, at + seconds, 10.0 * F64(size))
   })
 
+  all = studies_of(recording, only: :grid_wide)
   expect extremes_of(all, direction) == [-300]
 }
 
 test "a grid-wide swing that lasts or grows isn't listed again for each of its turns" {
   (period, damping) = (each(3.0, 7.0), each(0.0, -0.004))
-  all = studies_of(
-    :fall,
-    300,
-    (_, time) => 30.0 * ringing(time - 10.0, period, damping) - 0.01 * time,
-  )
+  recording =
+    facing(:fall, 300, (_, time) => 30.0 * ringing(time - 10.0, period, damping) - 0.01 * time)
+  all = studies_of(recording, only: :grid_wide)
   expect all.size == 1
 }

@@ -1,24 +1,13 @@
 // Draws trips whose start is known, with all sorts of things going on before them.
 import random
 import ../readings/recording { Recording }
-import ../readings/roster { Region }
 import ../readings/signals {
   curved_trip, drift, only_at, pulse, record, ringing, six_in_regions, trip, wide_swing,
 }
 import ../warnings { about_arrivals, under_figures }
-import ./disturbances { find_disturbances }
-import ./sighting { Direction, Threshold }
-import ./study { Study, study }
-
-fn trip_study(
-  recording: Recording,
-  regions: [Region] = six_in_regions,
-  threshold: Threshold = 20_000,
-) -> Study {
-  found = find_disturbances(recording, threshold, regions)
-  position = found.find_last_where(it => it.sighting.scope == :grid_wide) else panic("it's listed")
-  study(recording, found, position, threshold, regions)
-}
+import ./sighting { Direction }
+import ./studies { study_of }
+import ./study { Study }
 
 fn start_of(recording: Recording, found: Study) -> F64 {
   recording.seconds_in(found.fall?.onset else panic("there's a fall"))
@@ -45,7 +34,7 @@ test "whenever a swing that cancels began, a trip counts from its own start" (
       + noise * rng.normal()
   }, rate: [10, 25, 50][rng.below(3)])
 
-  found = trip_study(recording)
+  found = study_of(recording, :last_grid_wide, six_in_regions)
   expect start_of(recording, found).is_near(20.0, 0.101) and not may_be_late(recording, found)
 }
 
@@ -54,7 +43,7 @@ test "a swing that has only just begun isn't the start, though the heavy region 
     curved_trip(time - 20.0) - 0.5 * wide_swing(station, time - 19.0, period: 6.0)
   })
 
-  expect start_of(recording, trip_study(recording)) == 20.0
+  expect start_of(recording, study_of(recording, :last_grid_wide, six_in_regions)) == 20.0
 }
 
 test "amid a swing, a trip that gathers pace counts from where it left a level course" {
@@ -63,20 +52,20 @@ test "amid a swing, a trip that gathers pace counts from where it left a level c
   })
 
   // It's 5 mHz down at 20.5 s, and only reaches half of its pace after 21 s.
-  found = trip_study(recording)
+  found = study_of(recording, :last_grid_wide, six_in_regions)
   expect start_of(recording, found).is_near(20.45, 0.051) and not may_be_late(recording, found)
 }
 
 test "a file's first row isn't taken for a level course" {
   recording = record(6, 6, (_, time) => -20.0 * (time + 0.6).powi(2))
-  expect may_be_late(recording, trip_study(recording))
+  expect may_be_late(recording, study_of(recording, :last_grid_wide, six_in_regions))
 }
 
 test "a start is warned of just when over half the threshold was gone in the 2 s before it" {
   (pace, is_warned) = each((5.0, false), (5.001, true))
   way = each(1.0, -1.0)
   recording = record(6, 24, (_, time) => way * (trip(time - 20.0) - pace * time))
-  found = trip_study(recording)
+  found = study_of(recording, :last_grid_wide, six_in_regions)
   expect start_of(recording, found) == 20.0 and may_be_late(recording, found) == is_warned
 }
 
@@ -87,7 +76,7 @@ test "wherever a file begins, a trip counts from its own start, or is warned of 
     way * if is_curved { curved_trip(time - start) } else { trip(time - start) }
   })
 
-  found = trip_study(recording)
+  found = study_of(recording, :last_grid_wide, six_in_regions)
   expect may_be_late(recording, found) == (tenths_before < 2)
   if tenths_before >= 2 { expect start_of(recording, found) == start }
 }
@@ -104,7 +93,7 @@ test "however one station swings, a start that has missed 15 mHz of the fall is 
       - steepness * max(time - 20.0, 0.0)
   })
 
-  found = trip_study(recording, regions: [])
+  found = study_of(recording, :last_grid_wide)
   missed = steepness * (start_of(recording, found) - 20.0)
   expect missed >= -15.0 and (missed <= 15.0 or may_be_late(recording, found))
 }
@@ -124,7 +113,7 @@ test "on a calm grid, a trip counts from its first arrival, however it spreads a
       + noise * rng.normal()
   })
 
-  found = trip_study(recording, regions: if has_regions { six_in_regions } else { [] })
+  found = study_of(recording, :last_grid_wide, if has_regions { six_in_regions } else { [] })
   (start, by_arrivals) = (found.fall?.onset else 0, found.arrivals[0].arrival.sample - 1)
 
   // One that hardly spreads may break sharply, just before its first arrival or at it. And if its
@@ -184,7 +173,12 @@ test "no slow drift moves the start of a sharp trip, on a calm grid or amid a sw
     -direction.sign() * scale * (fall + wander.at(time - 20.0) + swung + noise * rng.normal())
   }, rate: [5, 10, 25, 50][rng.below(4)])
 
-  found = trip_study(recording, threshold: (20_000.0 * scale).to_int_clamped())
+  found = study_of(
+    recording,
+    :last_grid_wide,
+    six_in_regions,
+    threshold: (20_000.0 * scale).to_int_clamped(),
+  )
   expect start_of(recording, found).is_near(20.0, if is_noisy { 0.101 } else { 0.0 })
 }
 
@@ -204,7 +198,7 @@ test "a steep trip that spreads or gathers pace starts about where it would with
 
     start_of(
       recording,
-      trip_study(recording, regions: if has_regions { six_in_regions } else { [] }),
+      study_of(recording, :last_grid_wide, if has_regions { six_in_regions } else { [] }),
     )
   })
 
@@ -218,7 +212,7 @@ test "a drift that a swing makes grid-wide isn't the start of a trip that comes 
       + trip(time - 40.0)
   })
 
-  found = trip_study(recording)
+  found = study_of(recording, :last_grid_wide, six_in_regions)
   expect found.disturbance.first_sample < 160 and start_of(recording, found) == 40.0
 }
 
@@ -229,13 +223,13 @@ test "one station's drift isn't the start, but its trip is, though the others ar
     trip(time - 21.0) + only_at(station, 0, drift(time - 21.0))
   })
 
-  expect start_of(recording, trip_study(recording)) == start
+  expect start_of(recording, study_of(recording, :last_grid_wide, six_in_regions)) == start
 }
 
 test "it takes twice the threshold in a second to break from a drift" {
   (pace, start) = each((40.0, 20.0), (39.9, 18.5))
   recording = record(6, 26, (_, time) => drift(time - 20.0) + pace / 60.0 * trip(time - 20.0))
-  expect start_of(recording, trip_study(recording)) == start
+  expect start_of(recording, study_of(recording, :last_grid_wide, six_in_regions)) == start
 }
 
 test "a drift is up to half the threshold in 2 s, however late it begins" {
@@ -243,7 +237,7 @@ test "a drift is up to half the threshold in 2 s, however late it begins" {
     each((5.0, 2.5, 20.0), (10.0, 1.0, 20.0), (5.5, 2.5, 18.4), (15.0, 1.0, 19.3))
   recording =
     record(6, 26, (_, time) => drift(time - 20.0, pace: pace, seconds: seconds) + trip(time - 20.0))
-  expect start_of(recording, trip_study(recording)) == start
+  expect start_of(recording, study_of(recording, :last_grid_wide, six_in_regions)) == start
 }
 
 test "a small, fast swing on top of a drift isn't taken for a trip that spreads" {
@@ -253,7 +247,10 @@ test "a small, fast swing on top of a drift isn't taken for a trip that spreads"
       - 0.105 * wide_swing(station, time - 18.8, period: 1.02)
   }, rate: 50)
 
-  expect start_of(recording, trip_study(recording, threshold: 10_000)) == 20.0
+  expect start_of(
+    recording,
+    study_of(recording, :last_grid_wide, six_in_regions, threshold: 10_000),
+  ) == 20.0
 }
 
 fn tells_of_drift(recording: Recording, found: Study) -> Bool {
@@ -278,7 +275,7 @@ test "an arrival from before the trip is put down to a drift, wherever that was"
 
   // A slow trip keeps the drift's start, so only a second of drift after an arrival gives that
   // away.
-  found = trip_study(recording)
+  found = study_of(recording, :last_grid_wide, six_in_regions)
   is_early = found.arrivals.any(it => it.arrival.sample <= if is_slow { 190 } else { 199 })
   if is_early { expect tells_of_drift(recording, found) }
 }
@@ -297,8 +294,11 @@ test "with no drift, no trip's arrivals are put down to one" (seed: Int, has_reg
       + 0.3 * rng.normal()
   })
 
-  found =
-    trip_study(recording, regions: if has_regions or height != 0.0 { six_in_regions } else { [] })
+  found = study_of(
+    recording,
+    :last_grid_wide,
+    if has_regions or height != 0.0 { six_in_regions } else { [] },
+  )
   expect not tells_of_drift(recording, found)
 }
 
@@ -321,7 +321,7 @@ test "whatever sets a start 1 to 3 s before a trip, a slope that's far too small
     -direction.sign() * (lead + 4.0 * trip(time - 20.0))
   })
 
-  found = trip_study(recording, regions: [])
+  found = study_of(recording, :last_grid_wide)
   if 17.0 <= start_of(recording, found) <= 19.0 { expect may_be_early(recording, found) }
 }
 
@@ -339,7 +339,7 @@ test "a start may be early just when a later second falls over three times as fa
     -direction.sign() * (fall + pulse(time, from, to, fault))
   })
 
-  found = trip_study(recording)
+  found = study_of(recording, :last_grid_wide, six_in_regions)
   expect start_of(recording, found) == 20.2 and may_be_early(recording, found) == is_warned
 }
 
@@ -347,7 +347,7 @@ test "only the first 4 s count toward an early start" {
   (steepens, is_warned) = each((24.1, true), (24.2, false))
   recording =
     record(6, 28, (_, time) => -19.0 * max(time - 20.0, 0.0) - 400.0 * max(time - steepens, 0.0))
-  found = trip_study(recording)
+  found = study_of(recording, :last_grid_wide, six_in_regions)
   expect start_of(recording, found) == 20.2 and may_be_early(recording, found) == is_warned
 }
 
@@ -357,6 +357,6 @@ test "a later second has to fall by over half the threshold for the start to be 
     pulse(time, 20.1, 20.7, -30.0) + drift(time - 23.0, pace: later, seconds: 1.0)
   })
 
-  found = trip_study(recording)
+  found = study_of(recording, :last_grid_wide, six_in_regions)
   expect start_of(recording, found) == 20.0 and may_be_early(recording, found) == is_warned
 }

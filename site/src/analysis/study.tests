@@ -1,12 +1,7 @@
 import random
 import ../readings/signals { hiss, only_at, pulse, record, ringing, sag, six_in_regions, trip }
-import ./disturbances { find_disturbances }
+import ./studies { studies_of, study_of }
 import ./trace { Point }
-
-fn studies_of(recording: Recording) -> List<Study> {
-  found = find_disturbances(recording, 20_000)
-  List.filled_by(found.size, position => study(recording, found, position, 20_000))
-}
 
 fn lowest_of(found: Study) -> Text { found.fall?.extreme.hertz.to_fixed(3) else "none" }
 
@@ -54,7 +49,7 @@ test "a late jump isn't the lowest point, even if it isn't listed, or its meter 
   })
 
   threshold = each(20_000, 80_000)
-  found = study(recording, find_disturbances(recording, threshold), 0, threshold)
+  found = study_of(recording, threshold: threshold)
   expect found.fall?.extreme == Point { sample: 1240, hertz: 49.6 }
 }
 
@@ -247,26 +242,23 @@ test "two frozen meters don't outvote one that still moves" {
   expect found.members.has(0)
 }
 
-fn studied_by_inertia(recording: Recording) -> List<Study> {
-  found = find_disturbances(recording, 20_000, six_in_regions)
-  List.filled_by(found.size, position => study(recording, found, position, 20_000, six_in_regions))
-}
-
 test "with regions, a recovery is followed until the next fall of most of the inertia" {
   (first, last, end) = each((4, 5, 1104), (0, 3, 2000))
-  all = studied_by_inertia(record(6, 200, (station, time) => {
+  recording = record(6, 200, (station, time) => {
     trip(time - 20.0) + if first <= station <= last { trip(time - 120.0) } else { 0.0 }
-  }))
+  })
 
+  all = studies_of(recording, regions: six_in_regions)
   expect all.size == 2 and all[0].common.end() == end
 }
 
 test "with regions, what's left without a kick is judged by inertia too" {
   (first, last, is_only_kick) = each((4, 5, false), (0, 3, true))
-  [found] = studied_by_inertia(record(6, 150, (station, time) => {
+  recording = record(6, 150, (station, time) => {
     pulse(time, 20.0, 20.1, 300.0) + if first <= station <= last { trip(time - 21.0) } else { 0.0 }
-  })) else panic("there's one disturbance")
+  })
 
+  [found] = studies_of(recording, regions: six_in_regions) else panic("there's one disturbance")
   expect found.disturbance.sighting.direction == :rise and found.is_only_kick == is_only_kick
   if is_only_kick { return }
   expect found.sighting.direction == :fall and found.sighting.along == [4, 5]
@@ -301,7 +293,7 @@ test "whatever the light region does instead, a fall has the figures of the stat
     Region { name: "South", inertia: 900.0, stations: recording.every_station()[north..] },
   ]
 
-  found = study(recording, find_disturbances(recording, 20_000, regions), 0, 20_000, regions)
+  found = study_of(recording, regions: regions)
   expect found.members == found.sighting.along.filter(it => not (has_spike and it == 5))
   expect found.fall?.onset == 200 and lowest_of(found) == (50.0 - 0.3 * way).to_fixed(3)
 }

@@ -1,17 +1,12 @@
 import math { tau }
 import random
 import ../readings/roster_file { read_roster }
-import ../readings/signals { north_and_south, northern_trip, only_at, pulse, record, sag }
+import ../readings/signals { four_in_regions, northern_trip, only_at, pulse, record, sag }
 import ../warnings { under_figures }
-import ./disturbances { find_disturbances }
 import ./fall { first_slope }
 import ./regional { region_figures }
-import ./study { Study, study }
-
-pub fn weighed(recording: Recording, given: Str = north_and_south) -> Study {
-  regions = read_roster("regions.csv", given).regions_of(recording)
-  study(recording, find_disturbances(recording, 20_000, regions), 0, 20_000, regions)
-}
+import ./studies { study_of }
+import ./study { Study }
 
 fn figures_of(found: Study) -> Text {
   fall = found.fall else panic("there's a fall")
@@ -25,8 +20,8 @@ fn heights_of(found: Study) -> List<Text> {
 
 test "the figures and the swings go by inertia, and the arrivals are as they were" {
   recording = record(4, 150, northern_trip)
-  plain = study(recording, find_disturbances(recording, 20_000), 0, 20_000)
-  found = weighed(recording)
+  plain = study_of(recording)
+  found = study_of(recording, regions: four_in_regions)
   expect figures_of(plain) == "-77.4 49.684 256" and figures_of(found) == "-60.0 49.700 250"
   expect heights_of(found) == ["48", "41", "34", "20"] and found.arrivals == plain.arrivals
 }
@@ -70,28 +65,32 @@ test "more meters in a region change neither the figures nor the swings" {
     "{recording.stations[station].name},{if station < north { "North,100" } else { "South,200" }}"
   })
 
-  found = weighed(recording, "station,region,inertia\n{rows.join("\n")}")
+  roster = read_roster("regions.csv", "station,region,inertia\n{rows.join("\n")}")
+  found = study_of(recording, regions: roster.regions_of(recording))
   expect figures_of(found) == "-60.0 49.700 250"
   expect heights_of(found) == List<Text>.filled(north, "41") + List<Text>.filled(south, "20")
 }
 
 test "a meter that jumps late in a slow fall is dropped from its region too" {
   jumper = each(0..4)
-  found = weighed(record(4, 300, (station, time) => {
+  recording = record(4, 300, (station, time) => {
     sag(time - 20.0) + only_at(station, jumper, pulse(time, 110.0, 115.0, -900.0))
-  }))
+  })
 
+  found = study_of(recording, regions: four_in_regions)
   expect found.members.size == 4 and figures_of(found) == "-50.0 49.600 1240"
   expect region_figures(found, 10).map(it => it.extreme?.hertz)
     == [some(49.6), if jumper == 3 { none } else { some(49.6) }]
 }
 
 test "the grid's own wandering before a trip isn't taken for noise in the swings" {
-  verdicts = [0.0, 4.0].map(
-    height => weighed(record(4, 80, (station, time) => {
+  verdicts = [0.0, 4.0].map(height => {
+    recording = record(4, 80, (station, time) => {
       northern_trip(station, time) + height * (tau * time / 2.5).sin()
-    })).modes()[0].verdict
-  )
+    })
+
+    study_of(recording, regions: four_in_regions).modes()[0].verdict
+  })
 
   expect verdicts[0].swings == verdicts[1].swings
   expect verdicts.map(it => it.decay()?.high_permille) == [some(32), some(32)]
@@ -99,7 +98,7 @@ test "the grid's own wandering before a trip isn't taken for noise in the swings
 
 // When the notes say that a region first went missing.
 fn missing_from(recording: Recording) -> List<Text> {
-  under_figures(recording, weighed(recording), 10)
+  under_figures(recording, study_of(recording, regions: four_in_regions), 10)
     .filter(note => note.contains("is missing"))
     .map(note => note.cut(',').0.replace(" is missing for a time from 00:", " "))
 }

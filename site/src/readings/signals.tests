@@ -100,6 +100,11 @@ pub const north_and_south = """
   Deal,South,200
   """
 
+pub const four_in_regions: List<Region> = [
+  Region { name: "North", inertia: 100.0, stations: [0, 1, 2] },
+  Region { name: "South", inertia: 200.0, stations: [3] },
+]
+
 pub const six_in_regions: List<Region> = [
   Region { name: "North", inertia: 100.0, stations: [0, 1, 2, 3] },
   Region { name: "South", inertia: 200.0, stations: [4, 5] },
