@@ -1,7 +1,7 @@
 // Exports often have columns that aren't frequencies, though their numbers are near enough to pass.
 import test_tabs { css }
-import ./fixtures { download, figures, file_of, listed, page_with, with_regions }
-import ./readings/signals { trip }
+import ./fixtures { download, figures, file_of, listed, page_with, page_with_regions }
+import ./readings/signals { four_and_two, trip }
 
 with test_tabs
 
@@ -30,7 +30,7 @@ test "columns at 66 and 45 are named as left out, and the findings are as they a
 
 test "stations that fall to 46 Hz keep all of their readings" {
   set_time_limit(120s)
-  tab = with_regions(file_of((_, time) => {
+  tab = page_with_regions(four_and_two, file_of((_, time) => {
     max(-400.0 * max(time - 20.0, 0.0), min(-4000.0 + 100.0 * (time - 30.0), 0.0))
   }))
 

@@ -2,7 +2,7 @@
 import test_tabs { BrowserTab, css }
 import ./fixtures { csv_of, figures, findings, page_of, page_with, point_at_time, warnings }
 import ./readings/recording { Recording }
-import ./readings/signals { only_at, pulse, record, sag, swinging_trip, trip }
+import ./readings/signals { kick, only_at, pulse, record, sag, swinging_trip, trip }
 
 with test_tabs
 
@@ -20,11 +20,6 @@ fn trip_with_ayr_blank(from: F64, through: F64) -> BrowserTab {
   page_of(150, (station, time) => {
     swinging_trip(station, time) + only_at(station, 0, pulse(time, from, through + 0.1, F64.nan()))
   })
-}
-
-// Downward, from one time until just before another.
-fn kick(station: Int, time: F64, from: F64, to: F64) -> F64 {
-  pulse(time, from, to, [-800.0, -500.0, -300.0, -200.0][station])
 }
 
 test "a slow fall is followed to its turn" {

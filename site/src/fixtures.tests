@@ -2,7 +2,7 @@
 import csv
 import test_tabs { BrowserTab, css, open_tab, wait }
 import ./readings/recording { Recording }
-import ./readings/signals { north_and_south, northern_trip, only_at, pulse, record, ringing, trip }
+import ./readings/signals { northern_trip, only_at, pulse, record, ringing, three_and_one, trip }
 
 pub fn csv_of(recording: Recording) -> Text {
   var text = "time,{recording.names(recording.every_station()).join(",")}\n"
@@ -55,39 +55,32 @@ pub fn northern_file(stations: [Int] = [0, 1, 2, 3]) -> Text {
   csv_of(Recording { ..whole, stations: stations.map(station => whole.stations[station]) })
 }
 
-pub fn open_regions(tab: BrowserTab, text: Str = north_and_south) {
+pub fn open_regions(tab: BrowserTab, text: Str = three_and_one) {
   tab.click("Regions")
   tab.add_file("regions.csv", "text/csv", text.bytes)
   tab.drop_files(css(".regions-zone"), ["regions.csv"])
   wait(200ms)
 }
 
-pub fn page_with_regions(text: Str) -> BrowserTab {
-  tab = page_with(text)
-  open_regions(tab)
+pub fn page_with_regions(regions: Str, readings: Str) -> BrowserTab {
+  tab = page_with(readings)
+  open_regions(tab, regions)
   tab
 }
 
-pub const four_and_two = """
-  station,region,inertia
-  Ayr,North,100
-  Bude,North,100
-  Crewe,North,100
-  Deal,North,100
-  Ely,South,200
-  Fleet,South,200
-  """
+// Types into the form for regions, and applies it.
+pub fn set_fields(tab: BrowserTab, fields: [(Str, Str)]) {
+  tab.click("Regions")
+  for (field, text) in fields { tab.type(field, text) }
+  tab.press("tab")
+  tab.click("Apply")
+  wait(100ms)
+}
 
 // Six stations from noon.
 pub fn file_of(offset: fn(Int, F64) -> F64, seconds: Size = 150, rate: Int = 10) -> Text {
   recording = record(6, seconds, offset, rate: rate)
-  csv_of(Recording { ..recording, start_ms: 43_200_000 }).replace("Filey", "Fleet")
-}
-
-pub fn with_regions(file: Str) -> BrowserTab {
-  tab = page_with(file)
-  open_regions(tab, four_and_two)
-  tab
+  csv_of(Recording { ..recording, start_ms: 43_200_000 })
 }
 
 pub fn heading(tab: BrowserTab) -> Text { tab.texts(css(".heading h2")).join("") }
@@ -99,6 +92,14 @@ pub fn figures(tab: BrowserTab) -> List<Text> { tab.texts(css(".figure")) }
 pub fn power(tab: BrowserTab) -> Text { tab.texts(css(".power")).join("") }
 
 pub fn warnings(tab: BrowserTab) -> List<Text> { tab.texts(css("main .warning")) }
+
+// They're those of `trip`, with 300 GW·s. A time of recovery may be off by one reading.
+pub fn expect_the_true_figures(tab: BrowserTab) {
+  expect figures(tab)[..2] == ["−60.0 mHz/s", "49.700 Hz"]
+  expect tab.has_text(css(".figures"), "−300 mHz, after 5.0 s")
+  expect figures(tab)[2] is "35.0 s" | "35.1 s" and figures(tab)[3] is "59.0 s" | "59.1 s"
+  expect power(tab) == "About 720 MW of generation lost"
+}
 
 pub fn download(tab: BrowserTab, item: Str) -> Text {
   tab.click("Download")

@@ -1,11 +1,10 @@
 // What the page and the findings call a disturbance, when regions make the majority one of inertia.
 import test_tabs { BrowserTab, css, open_tab, wait }
 import ./fixtures {
-  download, figures, file_of, findings, four_and_two, heading, listed, open_file, open_regions,
-  page_with, power, warnings, with_regions,
+  download, figures, file_of, findings, heading, listed, open_file, open_regions, page_with,
+  page_with_regions, power, set_fields, warnings,
 }
-import ./readings/signals { only_at, pulse, trip, wide_swing }
-import ./views/regions_dialog { set_fields }
+import ./readings/signals { four_and_two, only_at, pulse, trip, wide_swing }
 
 with test_tabs
 
@@ -80,8 +79,9 @@ test "a swing where most meters are is only regional with regions, and as it was
 
 test "a fall at every station is grid-wide through a swing, and has its figures" {
   set_time_limit(120s)
-  tab = with_regions(
-    file_of((station, time) => trip(time - 20.0) + wide_swing(station, time - 20.0))
+  tab = page_with_regions(
+    four_and_two,
+    file_of((station, time) => trip(time - 20.0) + wide_swing(station, time - 20.0)),
   )
   expect_named(tab, "Grid-wide fall", "6 of 6")
   expect heading(tab) == "Grid-wide fall at 12:00:20.0"
@@ -127,7 +127,7 @@ test "a light region's fall is regional, but only while the regions are in use" 
 
 test "each station has its share of its region's inertia, and exactly half isn't enough" {
   set_time_limit(120s)
-  tab = with_regions(file_with("fff-f-"))
+  tab = page_with_regions(four_and_two, file_with("fff-f-"))
   expect_named(tab, "Grid-wide fall", "4 of 6")
   expect power(tab) == "About 720 MW of generation lost"
   expect why(tab) == "58% of the inertia fell, which is {is_enough}"
@@ -138,7 +138,7 @@ test "each station has its share of its region's inertia, and exactly half isn't
 
 test "the inertia that rises is taken off what falls" {
   set_time_limit(120s)
-  tab = with_regions(file_with("r---ff"))
+  tab = page_with_regions(four_and_two, file_with("r---ff"))
   expect_named(tab, "Grid-wide fall", "2 of 6")
   expect why(tab) == "67% of the inertia fell and 8% rose, and the difference is {is_enough}"
   open_file(tab, "two.csv", file_with("rr--ff"))
@@ -148,8 +148,9 @@ test "the inertia that rises is taken off what falls" {
 
 test "if the light region rises as the heavy one falls, the figures are the heavy one's" {
   set_time_limit(120s)
-  tab = with_regions(
-    file_of((station, time) => trip(time - 20.0) * if station < 4 { -0.5 } else { 1.0 })
+  tab = page_with_regions(
+    four_and_two,
+    file_of((station, time) => trip(time - 20.0) * if station < 4 { -0.5 } else { 1.0 }),
   )
   expect_named(tab, "Grid-wide fall", "2 of 6")
   expect figures(tab)[..2] == ["−60.0 mHz/s", "49.700 Hz"]
@@ -171,7 +172,7 @@ test "one station with most of the inertia isn't grid-wide, and the sentence say
 
 test "when two stations keep a disturbance going, its note doesn't call them most of the stations" {
   set_time_limit(120s)
-  tab = with_regions(file_of((station, time) => {
+  tab = page_with_regions(four_and_two, file_of((station, time) => {
     moved("----ff", station, time) + moved("----ff", station, time - 65.0)
   }))
 
@@ -180,7 +181,7 @@ test "when two stations keep a disturbance going, its note doesn't call them mos
 
 test "a region with no readings is left out of the total" {
   set_time_limit(120s)
-  tab = with_regions(file_of((station, time) => {
+  tab = page_with_regions(four_and_two, file_of((station, time) => {
     if station >= 4 and time > 5.0 { F64.nan() } else { moved("ffff--", station, time) }
   }))
 
@@ -192,7 +193,7 @@ test "a region with no readings is left out of the total" {
 test "a swing that cancels isn't grid-wide for the heavy region's missing a reading" {
   set_time_limit(120s)
   every_other = each(false, true)
-  tab = with_regions(file_of((station, time) => {
+  tab = page_with_regions(four_and_two, file_of((station, time) => {
     sample = (10.0 * time).round().to_int_clamped()
     is_blank = station >= 4 and if every_other { sample % 2 == 1 } else { sample == 205 }
     if is_blank { F64.nan() } else { wide_swing(station, time - 20.0) }
@@ -205,7 +206,7 @@ test "if a majority isn't enough, the sentence says that the weighted frequency 
   set_time_limit(120s)
 
   // The whole of North has jumped at 20.3 s, when South's readings are missed.
-  tab = with_regions(file_of((station, time) => {
+  tab = page_with_regions(four_and_two, file_of((station, time) => {
     wide_swing(station, time - 20.0)
       + if station >= 4 { pulse(time, 20.3, 20.4, F64.nan()) } else { 0.0 }
   }))

@@ -2,20 +2,15 @@
 import csv
 import test_tabs { BrowserTab, css }
 import ./fixtures {
-  csv_of, download, figures, findings, northern, northern_file, open_file, open_regions, page_with,
-  page_with_regions, power, warnings,
+  csv_of, download, expect_the_true_figures, figures, findings, northern, northern_file, open_file,
+  open_regions, page_with, page_with_regions, power, set_fields, warnings,
 }
-import ./readings/signals { northern_trip, only_at, pulse, ringing, trip }
-import ./views/regions_dialog { expect_the_true_figures, set_fields }
+import ./readings/signals { kick, northern_trip, only_at, pulse, ringing, three_and_one, trip }
 
 with test_tabs
 
 fn page_plus(extra: fn(Int, F64) -> F64) -> BrowserTab {
-  page_with_regions(csv_of(northern(extra)))
-}
-
-fn kick(station: Int, time: F64, at: F64) -> F64 {
-  pulse(time, at, at + 0.1, [-800.0, -500.0, -300.0, -200.0][station])
+  page_with_regions(three_and_one, csv_of(northern(extra)))
 }
 
 fn expect_told(tab: BrowserTab, sentence: Str) {
@@ -40,12 +35,12 @@ const no_south =
 
 test "each region has its slope and its lowest point, however many of its stations are open" {
   set_time_limit(120s)
-  tab = page_with_regions(northern_file(each<List<Int>>([0, 1, 2, 3], [1, 3])))
+  tab = page_with_regions(three_and_one, northern_file(each<List<Int>>([0, 1, 2, 3], [1, 3])))
   expect table_of(tab) == both_rows and warnings(tab) == []
 }
 
 test "a station that's moved counts in its new region" {
-  tab = page_with_regions(northern_file())
+  tab = page_with_regions(three_and_one, northern_file())
   set_fields(tab, [("Region of Crewe", "South")])
   expect table_of(tab).map(row => row.cut_last('|').0)
     == ["North Lowest|−90.1 mHz/s|49.670 Hz", "South|−64.6 mHz/s|49.698 Hz"]
@@ -56,7 +51,7 @@ fn upside_down_at_sixty() -> Text {
 }
 
 test "in a rise the highest region is marked, and the slopes follow the window" {
-  tab = page_with_regions(upside_down_at_sixty())
+  tab = page_with_regions(three_and_one, upside_down_at_sixty())
   expect figures(tab)[0] == "+60.0 mHz/s" and power(tab) == "About 600 MW of load lost"
   expect table_of(tab)
     == ["North Highest|+87.8 mHz/s|60.328 Hz|5.6 s", "South|+46.1 mHz/s|60.305 Hz|6.8 s"]
@@ -91,7 +86,7 @@ test "a figure that a region lacks the readings for is blank, and the other one 
 }
 
 test "a region with no open station is missing, and the figures are the other's" {
-  tab = page_with_regions(northern_file([0, 1, 2]))
+  tab = page_with_regions(three_and_one, northern_file([0, 1, 2]))
   expect figures(tab)[..2] == ["−87.8 mHz/s", "49.672 Hz"]
   expect table_of(tab) == [north_row, "South|||"]
   expect_told(tab, no_south)
@@ -117,13 +112,13 @@ test "a region that's blank for a second is warned of, and the figures stand" {
 }
 
 test "a kick is told of, and makes no region missing" {
-  tab = page_plus((station, time) => kick(station, time, 30.0))
+  tab = page_plus((station, time) => kick(station, time, 30.0, 30.1))
   expect warnings(tab) == ["A kick at 12:00:30.0 was passed over."] and table_of(tab) == both_rows
   expect_the_true_figures(tab)
 }
 
 test "with a kick in the slope's window, the power is given but may be off" {
-  tab = page_plus((station, time) => kick(station, time, 20.5))
+  tab = page_plus((station, time) => kick(station, time, 20.5, 20.6))
   expect power(tab) == "About 720 MW of generation lost"
   expect_told(tab, "With a kick in the slope's window, the power lost may be off too.")
 }

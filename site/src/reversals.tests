@@ -2,9 +2,10 @@
 import csv
 import test_tabs { css }
 import ./fixtures {
-  download, figures, file_of, findings, heading, listed, page_with, power, warnings, with_regions,
+  download, figures, file_of, findings, heading, listed, page_with, page_with_regions, power,
+  warnings,
 }
-import ./readings/signals { pulse, small_rise, trip, wide_swing }
+import ./readings/signals { four_and_two, pulse, small_rise, trip, wide_swing }
 
 with test_tabs
 
@@ -19,7 +20,10 @@ test "a trip whose swing first takes most stations up is one fall" {
 
 test "a trip that begins with a surge is one fall, and no power is quoted from the surge" {
   set_time_limit(120s)
-  tab = with_regions(file_of((_, time) => trip(time - 20.3) + pulse(time, 20.1, 20.4, 50.0)))
+  tab = page_with_regions(
+    four_and_two,
+    file_of((_, time) => trip(time - 20.3) + pulse(time, 20.1, 20.4, 50.0)),
+  )
   expect listed(tab) == ["Grid-wide fall"] and figures(tab)[1] == "49.700 Hz"
   expect heading(tab) == "Grid-wide fall at 12:00:20.3" and power(tab) == "Power lost is withheld"
   expect warnings(tab)[0].starts_with("It began on a brief surge, which may have set the slope")
@@ -33,7 +37,7 @@ test "the reason for withholding power names the surge or the dip that was found
     (1.0, 0.0, 20.5, -100.0, "dip"),
   )
 
-  tab = with_regions(file_of((_, time) => {
+  tab = page_with_regions(four_and_two, file_of((_, time) => {
     way * (trip(time - 20.0 - late) + pulse(time, from, from + 0.3, height))
   }))
 
@@ -44,7 +48,10 @@ test "the reason for withholding power names the surge or the dip that was found
 test "a trip after a small rise is listed after it, and each has its own figures" {
   set_time_limit(120s)
   way = each(1.0, -1.0)
-  tab = with_regions(file_of((_, time) => way * (small_rise(time - 20.0) + trip(time - 30.0))))
+  tab = page_with_regions(
+    four_and_two,
+    file_of((_, time) => way * (small_rise(time - 20.0) + trip(time - 30.0))),
+  )
   rows = csv.rows(download(tab, "Findings for every disturbance"), ',')[1..]
     .map(row => [row[1], row[2], row[4], row[6], row[19]].join(" "))
   expect rows

@@ -1,9 +1,9 @@
 // Where a trip's figures count from, when the stations' arrivals can't say.
 import test_tabs { BrowserTab, css }
 import ./fixtures {
-  figures, file_of, findings, heading, listed, page_with, power, warnings, with_regions,
+  figures, file_of, findings, heading, listed, page_with, page_with_regions, power, warnings,
 }
-import ./readings/signals { curved_trip, drift, ringing, trip, wide_swing }
+import ./readings/signals { curved_trip, drift, four_and_two, ringing, trip, wide_swing }
 
 with test_tabs
 
@@ -16,13 +16,13 @@ fn expect_the_curved_trip(tab: BrowserTab) {
 
 fn trip_in_file_from(first_row: Size) -> BrowserTab {
   lines = file_of((_, time) => curved_trip(time - 60.0)).lines()
-  with_regions((lines[..1] + lines[1 + first_row..]).join("\n"))
+  page_with_regions(four_and_two, (lines[..1] + lines[1 + first_row..]).join("\n"))
 }
 
 test "a trip that comes while the stations are swinging has the figures that it has by itself" {
   set_time_limit(120s)
   begins = each(48.0, 40.0)
-  tab = with_regions(file_of((station, time) => {
+  tab = page_with_regions(four_and_two, file_of((station, time) => {
     curved_trip(time - 60.0) + wide_swing(station, time - begins)
   }))
 
@@ -49,8 +49,9 @@ test "if the file begins after the trip did, the page and the Notes say that the
 
 test "a trip that sets the stations swinging has no warning about its start" {
   set_time_limit(120s)
-  tab = with_regions(
-    file_of((station, time) => trip(time - 20.0) + wide_swing(station, time - 20.0))
+  tab = page_with_regions(
+    four_and_two,
+    file_of((station, time) => trip(time - 20.0) + wide_swing(station, time - 20.0)),
   )
   expect heading(tab) == "Grid-wide fall at 12:00:20.0" and warnings(tab) == []
   expect figures(tab)[0] == "−60.0 mHz/s" and power(tab) == "About 720 MW of generation lost"
@@ -67,14 +68,14 @@ fn expect_the_drifting_trip(tab: BrowserTab, start: Str = "12:00:20.0") {
 test "a trip counts from its break, and not from the drift before it" {
   set_time_limit(120s)
   (rate, start) = each((10, "12:00:20.0"), (50, "12:00:20.00"))
-  tab = with_regions(file_of((_, time) => drifting_trip(time), rate: rate))
+  tab = page_with_regions(four_and_two, file_of((_, time) => drifting_trip(time), rate: rate))
   expect_the_drifting_trip(tab, start: start)
   expect power(tab) == "About 720 MW of generation lost"
 }
 
 test "so does a rise" {
   set_time_limit(120s)
-  tab = with_regions(file_of((_, time) => -drifting_trip(time)))
+  tab = page_with_regions(four_and_two, file_of((_, time) => -drifting_trip(time)))
   expect heading(tab) == "Grid-wide rise at 12:00:20.0" and warnings(tab) == []
   expect figures(tab)[..2] == ["+60.0 mHz/s", "50.310 Hz"]
   expect power(tab) == "About 720 MW of load lost"
@@ -82,7 +83,7 @@ test "so does a rise" {
 
 test "so does a trip after a drift of just half the threshold in 2 s" {
   set_time_limit(120s)
-  tab = with_regions(file_of((_, time) => {
+  tab = page_with_regions(four_and_two, file_of((_, time) => {
     drift(time - 20.0, pace: 5.0, seconds: 2.4) + trip(time - 20.0)
   }))
 
@@ -93,7 +94,7 @@ test "so does a trip after a drift of just half the threshold in 2 s" {
 
 test "so does a trip after a drift, amid a small swing that cancels" {
   set_time_limit(120s)
-  tab = with_regions(file_of((station, time) => {
+  tab = page_with_regions(four_and_two, file_of((station, time) => {
     drifting_trip(time) + 0.15 * wide_swing(station, time, fading: 0.0)
   }))
 
@@ -110,7 +111,7 @@ test "it's the same without regions, if the swing cancels in a plain average" {
 
 test "a trip after a drift counts from its break amid a wide swing, which is still listed" {
   set_time_limit(120s)
-  tab = with_regions(file_of((station, time) => {
+  tab = page_with_regions(four_and_two, file_of((station, time) => {
     wide_swing(station, time - 8.0) + drift(time - 20.0) + curved_trip(time - 20.0)
   }))
 
@@ -122,14 +123,17 @@ test "a trip after a drift counts from its break amid a wide swing, which is sti
 
 test "a trip that spreads counts from its first arrival" {
   set_time_limit(120s)
-  tab = with_regions(file_of((station, time) => trip(time - 20.0 - 0.1 * F64(station))))
+  tab = page_with_regions(
+    four_and_two,
+    file_of((station, time) => trip(time - 20.0 - 0.1 * F64(station))),
+  )
   expect heading(tab) == "Grid-wide fall at 12:00:20.0" and warnings(tab) == []
   expect figures(tab)[0] == "−40.7 mHz/s" and tab.texts(css(".arrivals .station-name"))[0] == "Ayr"
 }
 
 test "so does a slow trip" {
   set_time_limit(120s)
-  tab = with_regions(file_of((_, time) => {
+  tab = page_with_regions(four_and_two, file_of((_, time) => {
     min(max(-12.0 * (time - 20.0), 5.0 * (time - 40.0) - 240.0), 0.0)
   }))
 
@@ -139,7 +143,7 @@ test "so does a slow trip" {
 
 test "the first of a trip that gathers pace isn't taken for a drift" {
   set_time_limit(120s)
-  tab = with_regions(file_of((station, time) => {
+  tab = page_with_regions(four_and_two, file_of((station, time) => {
     wide_swing(station, time - 8.0) - 20.0 * (time - 20.0).clamp(0.0, 3.0).powi(2)
   }))
 
@@ -152,7 +156,10 @@ const drift_note = "A drift may have set the arrivals, so a station may only be 
 test "the page and the Notes say when a drift may have set the arrivals" {
   set_time_limit(120s)
   pace = each(3.0, 0.0)
-  tab = with_regions(file_of((_, time) => drift(time - 20.0, pace: pace) + trip(time - 20.0)))
+  tab = page_with_regions(
+    four_and_two,
+    file_of((_, time) => drift(time - 20.0, pace: pace) + trip(time - 20.0)),
+  )
   expect tab.texts(css(".arrivals .footnote")).has(drift_note) == (pace > 0.0)
   expect findings(tab).get("Notes")?.contains(drift_note) == (pace > 0.0)
 }
@@ -161,8 +168,9 @@ const early_note =
   "The start may be early, and the slope and power too small, as the fall only got going later."
 
 fn slow_then_steep(pace: F64) -> BrowserTab {
-  with_regions(
-    file_of((_, time) => drift(time - 22.0, pace: pace, seconds: 2.0) + trip(time - 22.0))
+  page_with_regions(
+    four_and_two,
+    file_of((_, time) => drift(time - 22.0, pace: pace, seconds: 2.0) + trip(time - 22.0)),
   )
 }
 

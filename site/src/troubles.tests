@@ -1,7 +1,9 @@
 // Trips with several troubles at once. Each has all of its warnings, in their order.
 import test_tabs { BrowserTab, css }
-import ./fixtures { figures, file_of, findings, heading, listed, power, warnings, with_regions }
-import ./readings/signals { drift, only_at, pulse, small_rise, trip }
+import ./fixtures {
+  figures, file_of, findings, heading, listed, page_with_regions, power, warnings,
+}
+import ./readings/signals { drift, four_and_two, only_at, pulse, small_rise, trip }
 
 with test_tabs
 
@@ -13,7 +15,10 @@ fn expect_warned(tab: BrowserTab, expected: [Text], row: Size = 0) {
 
 test "a rise on a 60 Hz grid has the words for a rise throughout" {
   set_time_limit(120s)
-  tab = with_regions(file_of((_, time) => 9880.0 + 6.0 * min(time, 20.0) - trip(time - 20.0)))
+  tab = page_with_regions(
+    four_and_two,
+    file_of((_, time) => 9880.0 + 6.0 * min(time, 20.0) - trip(time - 20.0)),
+  )
   expect heading(tab) == "Grid-wide rise at 12:00:20.0"
   expect figures(tab)[..2] == ["+60.0 mHz/s", "60.300 Hz"]
   expect power(tab) == "About 600 MW of load lost"
@@ -27,7 +32,7 @@ test "a rise on a 60 Hz grid has the words for a rise throughout" {
 
 test "a trip that begins on a surge and has a dip is warned of for both" {
   set_time_limit(120s)
-  tab = with_regions(file_of((_, time) => {
+  tab = page_with_regions(four_and_two, file_of((_, time) => {
     pulse(time, 20.1, 20.4, 50.0) + trip(time - 20.3) + pulse(time, 20.8, 21.1, -100.0)
   }))
 
@@ -55,7 +60,7 @@ test "a trip's figures, times and warnings don't depend on how much of the file 
     (station, time) => troubled_trip(station, time - F64(later)),
     seconds: 150 + later,
   ).lines()
-  tab = with_regions((lines[..1] + lines[1 + first_row..]).join("\n"))
+  tab = page_with_regions(four_and_two, (lines[..1] + lines[1 + first_row..]).join("\n"))
   expect listed(tab) == ["Grid-wide fall"] and heading(tab) == "Grid-wide fall at {minute}:20.2"
   expect figures(tab)[..2] == ["−19.0 mHz/s", "49.662 Hz"]
   expect tab.has_text(css(".figures"), "after 6.8 s")
@@ -71,7 +76,7 @@ test "a trip's figures, times and warnings don't depend on how much of the file 
 
 test "a kick in a trip that follows a rise is only told of with the trip" {
   set_time_limit(120s)
-  tab = with_regions(file_of((_, time) => {
+  tab = page_with_regions(four_and_two, file_of((_, time) => {
     small_rise(time - 20.0) + trip(time - 30.0) + pulse(time, 33.0, 33.1, -200.0)
   }))
 
@@ -96,11 +101,12 @@ test "at 12 readings a second, a short gap or a kick is two of them, and not thr
     (false, 3.0, "49.525 Hz", ["A brief dip may have set the lowest point and the recovery."]),
   )
 
-  tab = with_regions(
+  tab = page_with_regions(
+    four_and_two,
     file_of((station, time) => {
       fault = if is_gap { only_at(station, 1, F64.nan()) } else { -200.0 }
       trip(time - 20.0) + pulse(time, 30.0, 30.0 + readings / 12.0, fault)
-    }, rate: 12)
+    }, rate: 12),
   )
 
   expect figures(tab)[..2] == ["−60.0 mHz/s", lowest]

@@ -2,7 +2,7 @@
 import random
 import test_tabs { BrowserTab, css }
 import ./fixtures { findings, open_regions, page_of }
-import ./readings/signals { hiss, north_and_south, only_at, pulse, ringing, swinging_trip, trip }
+import ./readings/signals { hiss, only_at, pulse, ringing, swinging_trip, three_and_one, trip }
 
 with test_tabs
 
@@ -140,7 +140,7 @@ test "with regions too, every warning that a trouble brings is in the notes" {
   trouble = Trouble.all[each(0..Trouble.all.size)]
 
   // The frozen meter is South's only one, so the trip is only grid-wide if South is light.
-  regions = north_and_south.replace("200", if trouble == :frozen { "50" } else { "200" })
+  regions = three_and_one.replace("200", if trouble == :frozen { "50" } else { "200" })
   expect expect_all_noted([trouble], regions: regions) > 0
 }
 

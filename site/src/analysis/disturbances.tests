@@ -232,8 +232,8 @@ test "a heavy region's only meter isn't grid-wide until another station jumps it
   expect sightings_of([1.0, 0.0, 0.0, 0.0, 0.0, 1.0], regions) == [(:grid_wide, :fall, [0, 5])]
 }
 
-// The ticket's rule, in sixtieths of the inertias' own unit. A move is -1, 0 or 1, or else none for
-// a station with no readings.
+// A plain model of the majority by inertia, in sixtieths of the inertias' own unit. A move is -1, 0
+// or 1, or else none for a station with no readings.
 fn way_by_inertia(moves: [Int?], homes: [Int], inertias: [Int]) -> Direction? {
   var left = 0, total = 0
   for station, move in moves {

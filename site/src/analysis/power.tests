@@ -3,7 +3,7 @@
 import ../readings/roster { Region }
 import ../readings/roster_file { read_roster }
 import ../readings/signals {
-  four_in_regions, north_and_south, northern_trip, only_at, pulse, record, trip,
+  four_in_regions, northern_trip, only_at, pulse, record, three_and_one, trip,
 }
 import ../warnings { under_figures }
 import ./regional { region_figures }
@@ -86,7 +86,7 @@ test "the reason for withholding power names each thing that was planted, and no
 
 test "a swing that turns back just after the window isn't taken for a dip" {
   recording = record(4, 24, northern_trip)
-  roster = read_roster("regions.csv", north_and_south.replace("100", "10000").replace("200", "0.1"))
+  roster = read_roster("regions.csv", three_and_one.replace("100", "10000").replace("200", "0.1"))
   found = study_of(recording, regions: roster.regions_of(recording))
   expect power_lost(recording, found, 10) is some(:quoted(_))
 }

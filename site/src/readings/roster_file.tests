@@ -1,5 +1,5 @@
 import ./roster { Region }
-import ./signals { north_and_south, record }
+import ./signals { record, three_and_one }
 
 fn refusal_of(text: Str) -> Text {
   _ = read_roster("r.csv", text) catch refusal { return refusal.message }
@@ -27,7 +27,7 @@ test "a bad row is refused with its line" {
     ("200", "1,200", "line 5: it has 4 cells, and the heading has 3"),
   )
 
-  expect refusal_of(north_and_south.replace(sound, bad)) == "r.csv, {problem}."
+  expect refusal_of(three_and_one.replace(sound, bad)) == "r.csv, {problem}."
 }
 
 test "a file with no heading, no stations or a broken quote is refused" {
@@ -46,7 +46,7 @@ test "a spreadsheet's file is read, with inertias at both limits and names in an
 }
 
 test "there are no regions to measure by while an open station has none" {
-  (given, six) = (read_roster("r.csv", north_and_south), record(6, 1, (_, _) => 0.0))
+  (given, six) = (read_roster("r.csv", three_and_one), record(6, 1, (_, _) => 0.0))
   expect given.regions_of(six).is_empty() and given.unplaced(six) == [4, 5]
 }
 

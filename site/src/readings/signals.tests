@@ -5,7 +5,7 @@ import random
 import ./recording { Recording, Station, missed, to_reading }
 import ./roster { Region }
 
-pub const station_names: List<Text> = ["Ayr", "Bude", "Crewe", "Deal", "Ely", "Filey"]
+pub const station_names: List<Text> = ["Ayr", "Bude", "Crewe", "Deal", "Ely", "Fleet"]
 
 // `offset` gives each station's millihertz from 50 Hz at each time, or NaN for a missed reading.
 pub fn record(
@@ -82,6 +82,12 @@ pub fn pulse(time: F64, from: F64, to: F64, height: F64) -> F64 {
   if from - 0.001 < time < to - 0.001 { height } else { 0.0 }
 }
 
+// Four stations are thrown downward, each by its own amount, from one time until just before
+// another.
+pub fn kick(station: Int, time: F64, from: F64, to: F64) -> F64 {
+  pulse(time, from, to, [-800.0, -500.0, -300.0, -200.0][station])
+}
+
 pub fn only_at(station: Int, wanted: Int, value: F64) -> F64 {
   if station == wanted { value } else { 0.0 }
 }
@@ -92,7 +98,8 @@ pub fn hiss(station: Int, time: F64) -> F64 {
   rng.normal()
 }
 
-pub const north_and_south = """
+// Files of regions, named for how many stations North and South have.
+pub const three_and_one = """
   station,region,inertia
   Ayr,North,100
   Bude,North,100
@@ -100,6 +107,17 @@ pub const north_and_south = """
   Deal,South,200
   """
 
+pub const four_and_two = """
+  station,region,inertia
+  Ayr,North,100
+  Bude,North,100
+  Crewe,North,100
+  Deal,North,100
+  Ely,South,200
+  Fleet,South,200
+  """
+
+// The same two, as they are measured by.
 pub const four_in_regions: List<Region> = [
   Region { name: "North", inertia: 100.0, stations: [0, 1, 2] },
   Region { name: "South", inertia: 200.0, stations: [3] },

@@ -1,19 +1,11 @@
 import test_tabs { BrowserTab, css, role, wait }
 import ../fixtures {
-  corners, down, download, figures, northern_file, open_file, open_regions, page_with,
-  page_with_regions, point_at_time, power,
+  corners, down, download, expect_the_true_figures, figures, northern_file, open_file, open_regions,
+  page_with, page_with_regions, point_at_time, power, set_fields,
 }
-import ../readings/signals { north_and_south }
+import ../readings/signals { three_and_one }
 
 with test_tabs
-
-// A time of recovery may be off by one reading.
-pub fn expect_the_true_figures(tab: BrowserTab) {
-  expect figures(tab)[..2] == ["−60.0 mHz/s", "49.700 Hz"]
-  expect tab.has_text(css(".figures"), "−300 mHz, after 5.0 s")
-  expect figures(tab)[2] is "35.0 s" | "35.1 s" and figures(tab)[3] is "59.0 s" | "59.1 s"
-  expect power(tab) == "About 720 MW of generation lost"
-}
 
 test "regions change the figures, the page says so, and clearing them puts all back as it was" {
   set_time_limit(120s)
@@ -55,7 +47,7 @@ test "the chart, its key and a ruler that was already out use the weighted frequ
 
 test "a bad file of regions is refused with its line, and the regions stay as they were" {
   set_time_limit(120s)
-  tab = page_with_regions(northern_file())
+  tab = page_with_regions(three_and_one, northern_file())
   for (sound, bad, line) in [
     ("Deal,South,200", "Deal,South,200\nAyr,South,200", 6),
     ("Bude,North,100", "Bude,North,150", 3),
@@ -63,20 +55,20 @@ test "a bad file of regions is refused with its line, and the regions stay as th
     ("200", "10000.1", 5),
     ("200", "high", 5),
   ] {
-    open_regions(tab, north_and_south.replace(sound, bad))
+    open_regions(tab, three_and_one.replace(sound, bad))
     expect tab.has_text(role(:alert), "regions.csv, line {line}: ")
     tab.click("Cancel")
     expect_the_true_figures(tab)
   }
 
-  open_regions(tab, north_and_south.replace("100", "0.1").replace("200", "10000"))
+  open_regions(tab, three_and_one.replace("100", "0.1").replace("200", "10000"))
   expect tab.has_text(css(".weighting"), "North 0.1 GW·s and South 10000 GW·s.")
   expect figures(tab)[..2] == ["−46.1 mHz/s", "49.695 Hz"]
 }
 
 test "the regions stay for other readings, and are used only while every open station has one" {
   set_time_limit(120s)
-  tab = page_with_regions(northern_file())
+  tab = page_with_regions(three_and_one, northern_file())
   open_file(tab, "dover.csv", northern_file().replace("Deal", "Dover"))
   expect tab.texts(css(".unplaced"))
     == ["Dover has no region, so the regions aren't used, and every station counts alike."]
@@ -94,16 +86,8 @@ test "the regions stay for other readings, and are used only while every open st
 
 test "the regions can be downloaded, even with no disturbance" {
   set_time_limit(120s)
-  tab = page_with_regions("time,Ayr\n0,50\n0.1,50\n")
-  expect download(tab, "Regions and their inertia").lines() == north_and_south.lines()
-}
-
-pub fn set_fields(tab: BrowserTab, fields: [(Str, Str)]) {
-  tab.click("Regions")
-  for (field, text) in fields { tab.type(field, text) }
-  tab.press("tab")
-  tab.click("Apply")
-  wait(100ms)
+  tab = page_with_regions(three_and_one, "time,Ayr\n0,50\n0.1,50\n")
+  expect download(tab, "Regions and their inertia").lines() == three_and_one.lines()
 }
 
 test "the regions can be typed from nothing, and aren't used until the last station has one" {
@@ -127,7 +111,7 @@ test "the regions can be typed from nothing, and aren't used until the last stat
 
 test "a station can be moved, and the download gives the same again after a reload" {
   set_time_limit(120s)
-  tab = page_with_regions(northern_file())
+  tab = page_with_regions(three_and_one, northern_file())
   set_fields(tab, [("Region of Crewe", "South")])
   expect figures(tab)[..2] == ["−73.1 mHz/s", "49.689 Hz"]
   expect power(tab) == "About 880 MW of generation lost"
@@ -148,7 +132,7 @@ test "a blank name or a bad inertia on the page is refused, and the regions stay
     ("Inertia of South", "0", "For Deal, South's inertia has to be a plain number"),
   )
 
-  tab = page_with_regions(northern_file())
+  tab = page_with_regions(three_and_one, northern_file())
   set_fields(tab, [(field, text)])
   expect tab.has_text(role(:alert), problem)
   tab.click("Cancel")
@@ -157,7 +141,7 @@ test "a blank name or a bad inertia on the page is refused, and the regions stay
 
 test "a new station is put in a region from the list, and one that isn't open can be removed" {
   set_time_limit(120s)
-  tab = page_with_regions(northern_file())
+  tab = page_with_regions(three_and_one, northern_file())
   open_file(tab, "dover.csv", northern_file().replace("Deal", "Dover"))
   tab.click("Set regions")
   tab.type("Region of Dover", "S")
@@ -170,5 +154,5 @@ test "a new station is put in a region from the list, and one that isn't open ca
   tab.click("Remove Deal")
   tab.click("Apply")
   expect download(tab, "Regions and their inertia").lines()
-    == north_and_south.replace("Deal", "Dover").lines()
+    == three_and_one.replace("Deal", "Dover").lines()
 }
