@@ -4,7 +4,7 @@ import ./analysis/fall { first_slope }
 import ./analysis/gaps { Gap }
 import ./analysis/members { LeftOut, left_out_of }
 import ./analysis/noise { noise_jump }
-import ./analysis/power { Doubt, power_lost }
+import ./analysis/power { SlopeFlaw, power_lost }
 import ./analysis/sighting { Threshold, jump_seconds }
 import ./analysis/silences { Silence, short_silence_seconds }
 import ./analysis/study { Study }
@@ -221,8 +221,8 @@ fn about_power(recording: Recording, found: Study, slope_samples: Int) -> List<T
   }
 
   match power_lost(recording, found, slope_samples) {
-    some(:withheld(doubts)) => [
-      "The power lost is withheld, as {doubts.map(it => why_withheld(found, it)).join(", and ")}.",
+    some(:withheld(flaws)) => [
+      "The power lost is withheld, as {flaws.map(it => why_withheld(found, it)).join(", and ")}.",
     ]
     some(:quoted(_)) if found.has_kick_in_slope(slope_samples) => [
       "With a kick in the slope's window, the power lost may be off too.",
@@ -231,8 +231,8 @@ fn about_power(recording: Recording, found: Study, slope_samples: Int) -> List<T
   }
 }
 
-fn why_withheld(found: Study, doubt: Doubt) -> Text {
-  match doubt {
+fn why_withheld(found: Study, flaw: SlopeFlaw) -> Text {
+  match flaw {
     :missing(names) =>
       "{list(names)} {if names.size == 1 { "is" } else { "are" }} missing in the slope's window"
     :unknown_slope => "the slope is unknown"

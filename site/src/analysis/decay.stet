@@ -50,8 +50,8 @@ pub fn Decay.pace(self) -> Pace {
   if @damping_permille < 0 { :growing } else { :too_slow }
 }
 
-pub type Doubt = too_few_swings | poor_fit
-pub type Finding = quoted(Decay) | withheld(Doubt)
+pub type FitFlaw = too_few_swings | poor_fit
+pub type Finding = quoted(Decay) | withheld(FitFlaw)
 
 // A decay that's withheld isn't kept, so there's nothing that a view could show by mistake.
 pub type Verdict { pub readonly swings: List<FullSwing>, pub readonly finding: Finding }

@@ -1,5 +1,5 @@
 import ../readings/signals { hiss, only_at, pulse, record, ringing, trip }
-import ./trace { average, common_frequency }
+import ./trace { average, bridged_average }
 
 fn trace_of(seconds: Size, offset: fn(F64) -> F64) -> Trace {
   average(record(1, seconds, (_, time) => offset(time)), [0], 0, seconds * 10)
@@ -25,7 +25,7 @@ test "the common frequency bridges a gap of 0.2 s, and does without a station in
   (until, hertz) = each((1.2, 50.05), (1.3, 50.0))
   recording =
     record(2, 3, (station, time) => only_at(station, 1, 100.0 + pulse(time, 1.0, until, F64.nan())))
-  expect (common_frequency(recording, [0, 1], 0, 30).at(11) else 0.0).is_near(hertz, 1e-9)
+  expect (bridged_average(recording, [0, 1], 0, 30).at(11) else 0.0).is_near(hertz, 1e-9)
 }
 
 test "a trip's slope, lowest point and recovery are those that it was made with" {

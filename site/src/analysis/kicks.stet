@@ -65,26 +65,26 @@ pub spec fn Steadied.keeps_gaps_of(self, whole: Recording) -> Bool {
 fn thrown_samples(station: Station, longest: Size) -> List<Int> {
   smallest = F64(max(smallest_kick_microhertz, noise_jump_at(station)))
   (width, nobody) = (max(longest, 2), Set<Int>())
-  var suspects = Set<Int>(), courses = List<Course>(), last_uneven = -longest
+  var suspects = Set<Int>(), chords = List<Chord>(), last_uneven = -longest
   for last in 0..station.readings.size {
     if not is_level(station, last, longest, smallest / 2.0) { last_uneven = last }
     if last - last_uneven >= longest { continue }
-    course = course_across(station, last - longest + 1, last, longest) else continue
-    strayed = course.farthest(station, course.from + 1, course.to, nobody) else continue
+    chord = chord_across(station, last - longest + 1, last, longest) else continue
+    strayed = chord.farthest(station, chord.from + 1, chord.to, nobody) else continue
     if strayed < smallest { continue }
-    calmer = course.beside(station, width, nobody).min() else continue
+    calmer = chord.beside(station, width, nobody).min() else continue
     if strayed < times_farther * calmer { continue }
-    for sample in course.strays(station, max(smallest, times_farther * calmer)) {
+    for sample in chord.strays(station, max(smallest, times_farther * calmer)) {
       _ = suspects.add(sample)
     }
 
-    courses.push(course)
+    chords.push(chord)
   }
 
   var thrown = Set<Int>()
-  for course in courses {
-    rougher = course.beside(station, width, suspects).max() else 0.0
-    for sample in course.strays(station, max(smallest, times_farther * rougher)) {
+  for chord in chords {
+    rougher = chord.beside(station, width, suspects).max() else 0.0
+    for sample in chord.strays(station, max(smallest, times_farther * rougher)) {
       _ = thrown.add(sample)
     }
   }
@@ -101,24 +101,24 @@ fn is_level(station: Station, sample: Int, longest: Size, band: F64) -> Bool {
 }
 
 // The straight line through two of a station's readings, in microhertz.
-data Course { from: Int, to: Int, start: F64, per_sample: F64 }
+data Chord { from: Int, to: Int, start: F64, per_sample: F64 }
 
-fn course_across(station: Station, first: Int, last: Int, longest: Size) -> Course? {
-  course_through(
+fn chord_across(station: Station, first: Int, last: Int, longest: Size) -> Chord? {
+  chord_through(
     try nearest_reading(station, first - 1, -1, longest),
     try nearest_reading(station, last + 1, 1, longest),
   )
 }
 
-// The course that the readings keep for 0.4 s on one side of a hole. It starts at the nearest.
-fn course_outside(station: Station, sample: Int, way: Int, longest: Size) -> Course? {
+// The chord over 0.4 s of the readings on one side of a hole. It starts at the nearest.
+fn chord_outside(station: Station, sample: Int, way: Int, longest: Size) -> Chord? {
   near = try nearest_reading(station, sample, way, 3 * longest)
-  course_through(near, try nearest_reading(station, near.0 + 2 * way * longest, way, longest))
+  chord_through(near, try nearest_reading(station, near.0 + 2 * way * longest, way, longest))
 }
 
-fn course_through(first: (Int, Int), second: (Int, Int)) -> Course {
+fn chord_through(first: (Int, Int), second: (Int, Int)) -> Chord {
   ((from, start), (to, end)) = (first, second)
-  Course { from, to, start: F64(start), per_sample: F64(end - start) / F64(to - from) }
+  Chord { from, to, start: F64(start), per_sample: F64(end - start) / F64(to - from) }
 }
 
 // The sample and its reading, looking earlier or later across a short gap.
@@ -130,14 +130,14 @@ fn nearest_reading(station: Station, sample: Int, way: Int, longest: Size) -> (I
   none
 }
 
-fn Course.at(self, sample: Int) -> F64 { @start + @per_sample * F64(sample - @from) }
+fn Chord.at(self, sample: Int) -> F64 { @start + @per_sample * F64(sample - @from) }
 
-fn Course.distance(self, station: Station, sample: Int) -> F64? {
+fn Chord.distance(self, station: Station, sample: Int) -> F64? {
   (F64(try station.microhertz(sample)) - @at(sample)).abs()
 }
 
 // It's none if there's no reading from `from` until just before `to`, but for those excused.
-fn Course.farthest(self, station: Station, from: Int, to: Int, excused: Set<Int>) -> F64? {
+fn Chord.farthest(self, station: Station, from: Int, to: Int, excused: Set<Int>) -> F64? {
   var most = -1.0
   for sample in from..to {
     distance = @distance(station, sample) else continue
@@ -147,13 +147,13 @@ fn Course.farthest(self, station: Station, from: Int, to: Int, excused: Set<Int>
   if most < 0.0 { none } else { most }
 }
 
-// How far the readings get from the course, on each side that has any.
-fn Course.beside(self, station: Station, width: Int, excused: Set<Int>) -> List<F64> {
+// How far the readings get from the chord, on each side that has any.
+fn Chord.beside(self, station: Station, width: Int, excused: Set<Int>) -> List<F64> {
   [@from - width, @to + 1].filter_map(first => @farthest(station, first, first + width, excused))
 }
 
 // The readings between its ends that are at least this far from it.
-fn Course.strays(self, station: Station, least: F64) -> List<Int> {
+fn Chord.strays(self, station: Station, least: F64) -> List<Int> {
   List
     .filled_by(@to - @from - 1, step => @from + 1 + step)
     .filter(sample => @distance(station, sample) is some(distance) and distance >= least)
@@ -186,12 +186,12 @@ fn smooth_over(edit station: Station, samples: [Int], longest: Size) {
 }
 
 // A straight line across a kick would cut the corner where a fall begins, and so start it early.
-// The middle one of that line and the courses on its two sides follows the corner. It's kept
+// The middle one of that line and the chords on its two sides follows the corner. It's kept
 // between the readings on either side, so that it can't make a new low.
 fn stand_in(station: Station, sample: Int, longest: Size) -> Int? {
   across = try bridged(station, sample, 3 * longest)
-  before = course_outside(station, sample, -1, longest) else return across
-  after = course_outside(station, sample, 1, longest) else return across
+  before = chord_outside(station, sample, -1, longest) else return across
+  after = chord_outside(station, sample, 1, longest) else return across
   middle = within(F64(across), before.at(sample), after.at(sample))
 
   // Under half a sample's worth of the fall may only be noise, or the fall's own curve.

@@ -7,7 +7,7 @@ import ./parting { Watched, until_parting }
 import ./sighting { jump_seconds }
 import ./study { lead_seconds }
 import ./swings { fitted_seconds, settling_seconds }
-import ./trace { Trace, average, common_frequency }
+import ./trace { Trace, average, bridged_average }
 
 // Why a station isn't part of the common frequency.
 pub type Reason =
@@ -52,7 +52,7 @@ pub fn common_of(
 ) -> Common {
   claim result.trace.covers(recording, from, to)
 
-  var common = common_frequency(recording, members, from, to)
+  var common = bridged_average(recording, members, from, to)
   var sound: List<Int> = members, dropped = List<Watched>()
   watched = members.map(station => Watched {
     station,
@@ -72,7 +72,7 @@ pub fn common_of(
 
     sound.retain(station => station != jumper)
     dropped.push(Watched { station: jumper, until: dropped_at })
-    common.continue_with(common_frequency(recording, sound, dropped_at, to))
+    common.continue_with(bridged_average(recording, sound, dropped_at, to))
   }
 
   Common { trace: common, dropped }

@@ -6,22 +6,22 @@ import ./fall { first_slope }
 import ./study { Study }
 
 // Why a slope can't be turned into power. A surge and a dip are named as they are in a fall.
-pub type Doubt = missing(regions: List<Text>) | unknown_slope | surge | dip | against_fall
+pub type SlopeFlaw = missing(regions: List<Text>) | unknown_slope | surge | dip | against_fall
 
-pub type Power = quoted(megawatts: Int) | withheld(doubts: List<Doubt>)
+pub type Power = quoted(megawatts: Int) | withheld(flaws: List<SlopeFlaw>)
 
 // It's none without regions, or for a disturbance that has no figures.
 pub fn power_lost(recording: Recording, found: Study, slope_samples: Int) -> Power? {
   claim (result is none) == (found.fall is none or found.regions.is_empty())
-  claim if result is some(:withheld(doubts)) { not doubts.is_empty() }
+  claim if result is some(:withheld(flaws)) { not flaws.is_empty() }
   claim if result is some(power) {
     (power is :quoted(_)) == is_sound(found, slope_samples, recording.rate)
   }
 
   // A surge or a dip is given as a reason just when it was found.
-  claim if result is some(:withheld(doubts)) {
-    doubts.has(:surge) == found.has_surge_before_slope(slope_samples, recording.rate)
-      and doubts.has(:dip)
+  claim if result is some(:withheld(flaws)) {
+    flaws.has(:surge) == found.has_surge_before_slope(slope_samples, recording.rate)
+      and flaws.has(:dip)
         == (found.has_dip_in_slope(slope_samples)
           or found.has_dip_past_slope(slope_samples, recording.rate))
   }
@@ -38,22 +38,22 @@ pub fn power_lost(recording: Recording, found: Study, slope_samples: Int) -> Pow
   fall = try found.fall
   if found.regions.is_empty() { return none }
 
-  var doubts = List<Doubt>()
+  var flaws = List<SlopeFlaw>()
   missing = found.regions.filter(
     it => found.first_missing(it, fall.onset, fall.onset + slope_samples) is not none
   )
-  if not missing.is_empty() { doubts.push(:missing(missing.map(it => it.region.name))) }
-  if found.has_surge_before_slope(slope_samples, recording.rate) { doubts.push(:surge) }
+  if not missing.is_empty() { flaws.push(:missing(missing.map(it => it.region.name))) }
+  if found.has_surge_before_slope(slope_samples, recording.rate) { flaws.push(:surge) }
   if found.has_dip_in_slope(slope_samples)
       or found.has_dip_past_slope(slope_samples, recording.rate) {
-    doubts.push(:dip)
+    flaws.push(:dip)
   }
 
   line = first_slope(found.common, fall.onset, slope_samples)
-    else return :withheld(doubts + [Doubt.unknown_slope])
+    else return :withheld(flaws + [SlopeFlaw.unknown_slope])
   pace = fall.direction.sign() * line.hertz_per_second(recording.rate)
-  if pace < 0.0 { doubts.push(:against_fall) }
-  if not doubts.is_empty() { return :withheld(doubts) }
+  if pace < 0.0 { flaws.push(:against_fall) }
+  if not flaws.is_empty() { return :withheld(flaws) }
 
   gigawatts =
     2.0 * total_inertia(found.regions.map(it => it.region)) * pace / recording.nominal_hertz

@@ -38,7 +38,7 @@ test "a region's gap withholds power just when it's over 0.2 s and reaches into 
   }, slope_samples: window)
 
   if first + samples > 200 and first <= 200 + window {
-    expect lost is some(:withheld(doubts)) and doubts.has(:missing(["South"]))
+    expect lost is some(:withheld(flaws)) and flaws.has(:missing(["South"]))
   } else {
     expect lost == :quoted(720)
   }
@@ -61,7 +61,7 @@ test "power is never quoted from a slope that a brief dip or surge has moved" {
   if first <= 200 + window {
     // The fall counts from the top of an early surge. A later one only shows by turning back.
     is_on_surge = height > 0.0 and first <= if samples == 3 { 207 } else { 208 }
-    expect lost is some(:withheld(doubts)) and doubts.has(if is_on_surge { :surge } else { :dip })
+    expect lost is some(:withheld(flaws)) and flaws.has(if is_on_surge { :surge } else { :dip })
   } else if height < 0.0 or first > 205 + window {
     expect lost == :quoted(720)
   }

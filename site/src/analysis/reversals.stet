@@ -9,7 +9,7 @@ import ./sighting { Direction, Sighting, Threshold, jump_seconds }
 import ./starts { corner_of }
 import ./study { lead_seconds }
 import ./trace { Trace, mean_hertz }
-import ./weighting { weighted_frequency }
+import ./weighting { common_frequency }
 
 // A rise and a fall that begin within this time of each other are one disturbance.
 const together_seconds = 2
@@ -41,12 +41,12 @@ pub fn Legs.new(
   if moments.all(it => it.direction == moments[0].direction) { return Legs {} }
   from = moments[0].sample - lead_seconds * recording.rate
   stations = sound_stations(recording, from, to)
-  common = weighted_frequency(recording, regions, stations, from, to)
+  common = common_frequency(recording, regions, stations, from, to)
   runs = runs_of(moments, recording.rate)
 
-  var legs = Legs {}, watch: Watch? = none, began_with_kick = false
+  var legs = Legs {}, excursion: Excursion? = none, began_with_kick = false
   for position, run in runs {
-    if edit watch is some(it) {
+    if edit excursion is some(it) {
       if run[0].direction == it.leg.noticed.direction { continue }
       after: read List<Moment>? =
         runs[position + 1..].first_where(other => other[0].direction == run[0].direction)
@@ -55,7 +55,7 @@ pub fn Legs.new(
     }
 
     leg = leg_of(recording, run, stations, threshold, regions) else continue
-    if watch is some(it) {
+    if excursion is some(it) {
       earlier = it.leg
       is_apart =
         leg.start > max(earlier.start + together_seconds * recording.rate, earlier.noticed.sample)
@@ -68,7 +68,7 @@ pub fn Legs.new(
       began_with_kick = leg.noticed != moments[0]
     }
 
-    watch = Watch { leg, through: leg.start }
+    excursion = Excursion { leg, through: leg.start }
   }
 
   legs
@@ -118,7 +118,7 @@ fn leg_of(
       == :grid_wide
   })
 
-  common = weighted_frequency(steady.recording, regions, stations, 0, steady.recording.sample_count)
+  common = common_frequency(steady.recording, regions, stations, 0, steady.recording.sample_count)
     .moved(steady.offset)
   corner = corner_of(common, noticed.sample, noticed.sample, noticed.direction, rate)
   before = corner else (noticed.sample - margin)
@@ -131,10 +131,10 @@ fn leg_of(
 
 // How far a rise has gone above its level, as far as the sample `through`, and how far the falls
 // since it began have gone below. Both are in microhertz.
-data Watch { leg: Leg, through: Int, above: F64 = 0.0, below: F64 = 0.0 }
+data Excursion { leg: Leg, through: Int, above: F64 = 0.0, below: F64 = 0.0 }
 
 // Whether a fall from `from` until just before `to` goes farther below than the rise goes above.
-fn Watch.is_outdone(
+fn Excursion.is_outdone(
   edit self,
   common: Trace,
   from: Int,
@@ -159,6 +159,6 @@ fn Watch.is_outdone(
   is_farther
 }
 
-fn Watch.height_of(self, hertz: F64) -> F64 {
+fn Excursion.height_of(self, hertz: F64) -> F64 {
   (@leg.noticed.direction.sign() * (hertz - @leg.level_hertz) * microhertz_per_hertz).round()
 }

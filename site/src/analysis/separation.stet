@@ -3,7 +3,7 @@ import math { tau }
 import ../readings/recording { Recording }
 import ../readings/roster { Region }
 import ./ringdown { Signals }
-import ./trace { Trace, average, common_frequency, mean_hertz }
+import ./trace { Trace, average, bridged_average, mean_hertz }
 import ./weighting { common_value }
 
 // Faster readings are averaged in blocks down to about this rate, which is plenty for a swing.
@@ -65,12 +65,12 @@ fn unbroken_run(
   trace = average(recording, [station], from, from + samples)
   weights = smoothing_weights(recording, block)
   margin = (weights.size - block) / 2
-  bridged = common_frequency(recording, [station], from - margin, from + samples + margin)
+  bridged = bridged_average(recording, [station], from - margin, from + samples + margin)
   var run = List<F64>()
   for position in 0..samples / block {
     start = from + position * block
     plain = mean_hertz(trace.points(start, start + block - 1)) else continue
-    value = weighted(bridged, start - margin, weights) else plain
+    value = smoothed(bridged, start - margin, weights) else plain
     empty = position - run.size
     if empty > longest_bridge { break }
     before = run.last() else value
@@ -101,7 +101,7 @@ fn smoothing_weights(recording: Recording, block: Int) -> List<F64> {
 }
 
 // It's none beside a long gap or an end of the readings.
-fn weighted(trace: Trace, first: Int, weights: [F64]) -> F64? {
+fn smoothed(trace: Trace, first: Int, weights: [F64]) -> F64? {
   var total = 0.0
   for i, weight in weights { total += weight * (try trace.at(first + i)) }
 

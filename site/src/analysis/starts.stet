@@ -12,7 +12,7 @@ import ./noise { noise_jump_at }
 import ./sighting { Direction, Threshold, jump_seconds }
 import ./study { lead_seconds }
 import ./trace { Trace, average }
-import ./weighting { weighted_frequency }
+import ./weighting { common_frequency }
 
 // A corner is looked for from this long before the fall was noticed, and the course before it is
 // followed back for as long again.
@@ -43,7 +43,7 @@ pub fn Start.new(
   by_arrivals = (timing.arrivals.map(it => Int(it.sample)).min() else noticed) - 1
   usual = Start { sample: by_arrivals, by_arrivals, is_timed: not timing.arrivals.is_empty() }
   common =
-    weighted_frequency(recording, regions, members, noticed - lead_seconds * rate, seen + 2 * rate)
+    common_frequency(recording, regions, members, noticed - lead_seconds * rate, seen + 2 * rate)
   approach = Approach(common, noticed, direction, rate, threshold)
   if approach.only_drifts_until(noticed)
       and later_break(recording, regions, members, jump, threshold) is some(sample) {
@@ -106,7 +106,7 @@ fn later_break(
   threshold: Threshold,
 ) -> Int? {
   (noticed, direction, rate) = (jump.first_sample, jump.sighting.direction, recording.rate)
-  common = weighted_frequency(
+  common = common_frequency(
     recording,
     regions,
     members,

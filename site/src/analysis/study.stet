@@ -17,9 +17,7 @@ import ./spread { Reading, Spread, wide_spread }
 import ./starts { Start }
 import ./swings { Mode, Swings, find_swings }
 import ./trace { Trace, average }
-import ./weighting {
-  RegionTrace, blend, is_blank_without_members, region_traces, weighted_frequency,
-}
+import ./weighting { RegionTrace, blend, is_blank_without_members, region_traces, common_frequency }
 
 // The common frequency is followed from a little before a disturbance for this long, or until the
 // next grid-wide one that isn't only a kick.
@@ -235,7 +233,7 @@ pub fn study(
     onset: disturbance.first_sample,
     members,
     left_out,
-    common: weighted_frequency(recording, regions, members, from, to),
+    common: common_frequency(recording, regions, members, from, to),
   }
 
   if is_grid_wide(disturbance) {

@@ -33,7 +33,8 @@ pub fn average(
   Trace.of(recording, from, to, sample => average_at(recording, stations, sample, bridge))
 }
 
-pub fn common_frequency(recording: Recording, stations: [Int], from: Int, to: Int) -> Trace {
+// Their plain average, with each short gap bridged.
+pub fn bridged_average(recording: Recording, stations: [Int], from: Int, to: Int) -> Trace {
   average(recording, stations, from, to, bridge: longest_short_gap(recording.rate))
 }
 

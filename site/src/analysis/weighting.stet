@@ -2,7 +2,7 @@
 import ../readings/recording { Recording }
 import ../readings/roster { Region }
 import ./parting { Watched }
-import ./trace { Trace, common_frequency }
+import ./trace { Trace, bridged_average }
 
 // A region and its own frequency. It's missing wherever that has no value.
 pub data RegionTrace { region: Region, trace: Trace }
@@ -12,8 +12,8 @@ pub spec fn is_blank_without_members(it: RegionTrace, members: [Int]) -> Bool {
   it.trace.first == it.trace.end() or any station in it.region.stations { members.has(station) }
 }
 
-// The regions' average, weighted by inertia, without those that have no value.
-fn weighted(regions: [Region], value_of: fn(Int) -> F64?) -> F64? {
+// The regions that have no value are left out.
+fn average_by_inertia(regions: [Region], value_of: fn(Int) -> F64?) -> F64? {
   var total = 0.0, inertia = 0.0
   for position, region in regions {
     total += region.inertia * (value_of(position) else continue)
@@ -24,7 +24,7 @@ fn weighted(regions: [Region], value_of: fn(Int) -> F64?) -> F64? {
 }
 
 // The common frequency of `members`. With no regions, it's their plain average.
-pub fn weighted_frequency(
+pub fn common_frequency(
   recording: Recording,
   regions: [Region],
   members: [Int],
@@ -33,7 +33,7 @@ pub fn weighted_frequency(
 ) -> Trace {
   claim result.covers(recording, from, to)
 
-  if regions.is_empty() { return common_frequency(recording, members, from, to) }
+  if regions.is_empty() { return bridged_average(recording, members, from, to) }
   blend(region_traces(recording, regions, members, [], from, to), recording, from, to)
 }
 
@@ -41,7 +41,7 @@ pub fn weighted_frequency(
 // do.
 pub fn common_value(regions: [Region], stations: [Int], values: [F64]) -> F64 {
   if regions.is_empty() { return values.sum() / F64(values.size) }
-  weighted(regions, position => {
+  average_by_inertia(regions, position => {
     own = regions[position].stations.filter_map(station => values[try stations.find(station)])
     if own.is_empty() { none } else { own.sum() / F64(own.size) }
   }) else panic("every station has a region")
@@ -58,7 +58,7 @@ pub fn blend(traces: [RegionTrace], recording: Recording, from: Int, to: Int) ->
     recording,
     from,
     to,
-    sample => weighted(regions, i => traces[present[i]].trace.at(sample)),
+    sample => average_by_inertia(regions, i => traces[present[i]].trace.at(sample)),
   )
 }
 
@@ -96,11 +96,11 @@ fn region_trace(
     return RegionTrace { region, trace: Trace.of(recording, from, from, _ => none) }
   }
 
-  var own = common_frequency(recording, sound, from, to)
+  var own = bridged_average(recording, sound, from, to)
   for leaver in dropped {
     if not sound.has(leaver.station) { continue }
     sound.retain(station => station != leaver.station)
-    own.continue_with(common_frequency(recording, sound, leaver.until, to))
+    own.continue_with(bridged_average(recording, sound, leaver.until, to))
   }
 
   RegionTrace { region, trace: own }

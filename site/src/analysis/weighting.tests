@@ -41,7 +41,7 @@ test "at every moment it's the average of the regions that have a reading, by in
     stations: recording.every_station().filter(station => homes[station] == home),
   })
 
-  common = weighted_frequency(recording, regions, members, 0, 50)
+  common = common_frequency(recording, regions, members, 0, 50)
   for sample in 0..50 {
     // Here each station has its region's inertia, shared with the others there.
     heard = members.filter(station => recording.stations[station].hertz(sample) is not none)

@@ -1,6 +1,6 @@
 // The lines of the two charts: the stations with their common frequency, and below that each
 // station's distance from the common frequency.
-import ../analysis/weighting { weighted_frequency }
+import ../analysis/weighting { common_frequency }
 import ../readings/recording { Recording }
 import ../readings/roster { Region }
 import ./axes { Scale, path_of }
@@ -31,7 +31,7 @@ pub fn scene_of(
     }
   }
 
-  common = weighted_frequency(recording, regions, members, span.first(), span.last() + 1)
+  common = common_frequency(recording, regions, members, span.first(), span.last() + 1)
   common_series = thin(span, sample => common.at(sample))
   scale = Scale.around(stations + [common_series], recording.nominal_hertz)
   swings = shown.map(station => {

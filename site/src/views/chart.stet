@@ -1,7 +1,7 @@
 // The chart that the analyst zooms into, with its toolbar and its key.
 import icons { Icon }
 import extra/gestures { Motion }
-import ../analysis/weighting { weighted_frequency }
+import ../analysis/weighting { common_frequency }
 import ../framing { Framing }
 import ../plot/axes { time_ticks }
 import ../plot/scene { Panel, scene_of }
@@ -255,7 +255,7 @@ view Key() {
       <span class="station-name"><i></i>"Common"</span>
       <small>
         if @cursor is some(sample) {
-          common = weighted_frequency(
+          common = common_frequency(
             session.recording,
             session.regions,
             session.members,

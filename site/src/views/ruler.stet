@@ -1,7 +1,7 @@
 // A ruler that the analyst lays over the chart, to measure the common frequency for herself.
 import ../analysis/fall { Measurement, measure_between }
 import ../analysis/trace { Point }
-import ../analysis/weighting { weighted_frequency }
+import ../analysis/weighting { common_frequency }
 import ../plot/axes { Scale }
 import ../session { Ruler }
 import ../wording
@@ -18,7 +18,7 @@ var drag: Drag? = none
 live reading: Measurement? = {
   if session.ruler is some(it) {
     common =
-      weighted_frequency(session.recording, session.regions, session.members, it.from, it.to + 1)
+      common_frequency(session.recording, session.regions, session.members, it.from, it.to + 1)
     measure_between(common, it.from, it.to)
   } else {
     none
