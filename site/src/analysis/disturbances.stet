@@ -2,18 +2,14 @@
 // one is called comes from `Sighting`, which asks the stations again.
 import ../readings/recording { Recording, Station }
 import ../readings/roster { Region }
+import ./durations {
+  lead_seconds, longest_recovery_seconds, quiet_seconds, shortest_grid_wide_seconds,
+}
 import ./reversals { Legs, Moment }
 import ./sighting {
   Direction, Sighting, Threshold, has_true_shares, is_backed_by_frequency, is_backed_by_inertia,
   is_borne_out, is_true_to, motion_of,
 }
-import ./study { lead_seconds, longest_recovery_seconds }
-
-// Jumps belong to one disturbance until this long has passed without any.
-const quiet_seconds = 10
-
-// The fall, its swings and the start of the recovery all belong to the trip that caused them.
-const shortest_grid_wide_seconds = 60
 
 // The time that a disturbance is given to reach the farthest station.
 const spread_seconds = 3

@@ -11,6 +11,9 @@ const noise_over_bend = 3.0
 // Even readings that have no noise are rounded.
 const least_noise_microhertz = 5.0
 
+// The samples in 0.2 s, over which the pace is taken on each side of a bend.
+fn longest_bend(rate: Rate) -> Size { rate / 5 }
+
 // A station's frequency or the common one, round the start of a fall. Amounts are in microhertz.
 pub type Approach { trace: Trace, direction: Direction, rate: Rate, threshold: F64, noise: F64 }
 
@@ -76,9 +79,9 @@ pub fn Approach.swings_back(self, common: Approach, from: Int, to: Int) -> Bool 
 }
 
 // Its pace changes at the corner by over half as much as the `common` one does, and by over the
-// threshold a second. That's judged over 0.2 s on each side, but from no earlier than `from`.
+// threshold a second. That's judged from no earlier than `from`.
 pub fn Approach.bends_with(self, common: Approach, from: Int, corner: Int) -> Bool {
-  steps = min(corner - from, @rate / 5)
+  steps = min(corner - from, longest_bend(@rate))
   @bend(corner, steps) > max(common.bend(corner, steps) / 2.0, @threshold * F64(steps) / F64(@rate))
 }
 

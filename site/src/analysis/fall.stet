@@ -13,6 +13,9 @@ const patience_seconds = 60
 // A climb that's under this many times the readings' scatter may only be noise.
 const climb_over_noise = 4.0
 
+// The samples in 0.5 s. A dip that's over by then is a brief one.
+pub fn longest_dip(rate: Rate) -> Size { rate / 2 }
+
 pub data Fall {
   // The last sample before anything moved.
   onset: Int,

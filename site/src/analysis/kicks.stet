@@ -1,7 +1,7 @@
 // Finds the readings that were thrown off for an instant, as by a short circuit, and makes a copy
 // of a stretch without them.
 import ../readings/recording { Rate, Recording, Station, missed }
-import ./gaps { bridged }
+import ./gaps { bridged, longest_short_gap }
 import ./noise { noise_jump_at }
 
 const smallest_kick_microhertz = 5000
@@ -11,7 +11,7 @@ const smallest_kick_microhertz = 5000
 const times_farther = 3.0
 
 // The samples in 0.2 s.
-fn longest_kick(rate: Rate) -> Size { rate / 5 }
+pub fn longest_kick(rate: Rate) -> Size { rate / 5 }
 
 // Readings that were thrown off within 0.2 s of one another. The samples are in order.
 pub data Kick { samples: List<Int>, stations: List<Int> }
@@ -161,7 +161,7 @@ fn Chord.strays(self, station: Station, least: F64) -> List<Int> {
 
 // For timing the start of a fall, which a straight line across a short gap would put early.
 pub fn with_stand_ins_for_short_gaps(take recording: Recording) -> Recording {
-  longest = longest_kick(recording.rate)
+  longest = longest_short_gap(recording.rate)
   for edit station in recording.stations {
     var samples = List<Int>()
     for sample, reading in station.readings {

@@ -2,10 +2,10 @@
 import ../readings/recording { Recording }
 import ./arrivals { calm_ends_seconds_before }
 import ./disturbances { Disturbance }
+import ./durations { lead_seconds }
 import ./glitches { first_glitch }
 import ./parting { Watched, until_parting }
 import ./sighting { jump_seconds }
-import ./study { lead_seconds }
 import ./swings { fitted_seconds, settling_seconds }
 import ./trace { Trace, average, bridged_average }
 

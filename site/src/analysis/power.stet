@@ -1,6 +1,6 @@
 // How much power was lost. By the swing equation, the grid first slows at a rate that's set by that
 // and by its inertia.
-import ../readings/recording { Recording }
+import ../readings/recording { Rate, Recording }
 import ../readings/roster { total_inertia }
 import ./fall { first_slope }
 import ./study { Study }
@@ -61,7 +61,7 @@ pub fn power_lost(recording: Recording, found: Study, slope_samples: Int) -> Pow
 }
 
 // The slope is known, doesn't go against the fall, shows no dip and lacks no region.
-pub spec fn is_sound(found: Study, slope_samples: Int, rate: Int) -> Bool {
+pub spec fn is_sound(found: Study, slope_samples: Int, rate: Rate) -> Bool {
   fall = found.fall else return false
   line = first_slope(found.common, fall.onset, slope_samples) else return false
   not (fall.direction.sign() * line.hertz_per_second(rate) < 0.0)

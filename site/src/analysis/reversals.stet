@@ -2,20 +2,17 @@
 // all the same upside down.
 import ../readings/recording { Rate, Recording, microhertz_per_hertz }
 import ../readings/roster { Region }
-import ./fall { find_extreme }
+import ./durations { lead_seconds, least_search_seconds }
+import ./fall { find_extreme, longest_dip }
 import ./glitches { first_glitch }
-import ./kicks { Steadied }
+import ./kicks { Steadied, longest_kick }
 import ./sighting { Direction, Sighting, Threshold, jump_seconds }
 import ./starts { corner_of }
-import ./study { lead_seconds }
 import ./trace { Trace, mean_hertz }
 import ./weighting { common_frequency }
 
 // A rise and a fall that begin within this time of each other are one disturbance.
 const together_seconds = 2
-
-// A fall's lowest point is looked for over this long at least, unless another fall comes first.
-const least_search_seconds = 70
 
 // The rise counts until this long after that point, or a surge or a swing could cut it in two.
 const look_on_seconds = 10
@@ -143,12 +140,12 @@ fn Excursion.is_outdone(
   threshold: Threshold,
 ) -> Bool {
   way = @leg.noticed.direction.opposite()
-  lasting = common.despiked(from, to, rate / 2)
+  lasting = common.despiked(from, to, longest_dip(rate))
   (lowest, _) =
     find_extreme(lasting, from - 1, from + least_search_seconds * rate, way, rate) else return false
 
   end = lowest.sample + look_on_seconds * rate
-  for point in common.despiked(@through, end, rate / 5).points(@through, end) {
+  for point in common.despiked(@through, end, longest_kick(rate)).points(@through, end) {
     @above = max(@above, @height_of(point.hertz))
   }
 

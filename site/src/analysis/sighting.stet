@@ -294,7 +294,8 @@ spec fn changed_in(region: Region, recording: Recording, sample: Size) -> Int {
 
 spec fn change_at(recording: Recording, station: Int, sample: Size) -> Int? {
   (source, rate) = (try recording.stations.get(station), recording.rate)
-  (try bridged(source, sample, rate / 5)) - (try bridged(source, sample - 2 * rate, rate / 5))
+  short_gap = rate / 5
+  (try bridged(source, sample, short_gap)) - (try bridged(source, sample - 2 * rate, short_gap))
 }
 
 spec fn able_in(region: Region, recording: Recording, sample: Int) -> Int {

@@ -6,11 +6,11 @@ import ../readings/roster { Region }
 import ./arrivals { Timing, narrowest_band_hertz, time_arrivals }
 import ./disturbances { Disturbance }
 import ./drift { Approach }
+import ./durations { lead_seconds }
 import ./fall { turns_back }
 import ./kicks { with_stand_ins_for_short_gaps }
 import ./noise { noise_jump_at }
 import ./sighting { Direction, Threshold, jump_seconds }
-import ./study { lead_seconds }
 import ./trace { Trace, average }
 import ./weighting { common_frequency }
 
@@ -20,6 +20,9 @@ const look_back_seconds = 5
 
 // A swing's crest can be level for a second, but not for this long.
 const plainly_level_seconds = 3
+
+// The samples in 0.2 s. With fewer readings before it, a corner may only be where the file begins.
+fn needed_before_corner(rate: Rate) -> Size { rate / 5 }
 
 const well_off_course_hertz = 2.0 * narrowest_band_hertz
 
@@ -181,7 +184,9 @@ pub fn corner_of(common: Trace, noticed: Int, seen: Int, direction: Direction, r
     if hertz > per_sample * F64(corner - sample) { corner = sample }
   }
 
-  if common.at(corner - rate / 5) is none or common.at(corner + 1) is none { return none }
+  if common.at(corner - needed_before_corner(rate)) is none or common.at(corner + 1) is none {
+    return none
+  }
 
   // If it had gone as fast before, this may only be one stroke of a swing.
   has_gone_as_fast = common.points(corner - look_back_seconds * rate, corner).any(it => {

@@ -1,10 +1,11 @@
 // Everything that's measured about one disturbance.
-import ../readings/recording { Recording, microhertz_per_hertz }
+import ../readings/recording { Rate, Recording, microhertz_per_hertz }
 import ../readings/roster { Region }
 import ./arrivals { Timing, calm_ends_seconds_before, is_between_readings, time_arrivals }
 import ./disturbances { Disturbance, find_disturbances }
 import ./drift { Approach }
-import ./fall { Fall, has_its_extreme, measure_fall, turns_back }
+import ./durations { lead_seconds, longest_recovery_seconds }
+import ./fall { Fall, has_its_extreme, longest_dip, measure_fall, turns_back }
 import ./gaps {
   Gap, are_missed, bridged, first_long_gap, longest_short_gap, with_short_gaps_bridged,
 }
@@ -19,10 +20,8 @@ import ./swings { Mode, Swings, find_swings }
 import ./trace { Trace, average }
 import ./weighting { RegionTrace, blend, is_blank_without_members, region_traces, common_frequency }
 
-// The common frequency is followed from a little before a disturbance for this long, or until the
-// next grid-wide one that isn't only a kick.
-pub const lead_seconds = 10
-pub const longest_recovery_seconds = 15 * 60
+// The samples in 0.2 s. A surge or a dip ends within that, which a fall or a swing can't.
+fn longest_edge(rate: Rate) -> Size { rate / 5 }
 
 // Only this file can make or change one, so its claims hold of whatever is shown or downloaded.
 pub type Study {
@@ -113,13 +112,15 @@ pub fn Study.has_dip_in_slope(self, slope_samples: Int) -> Bool {
 
 // The window begins on top of a surge, whose end is steeper than the rest by the threshold in 0.2
 // s.
-pub fn Study.has_surge_before_slope(self, slope_samples: Int, rate: Int) -> Bool {
+pub fn Study.has_surge_before_slope(self, slope_samples: Int, rate: Rate) -> Bool {
   fall = @fall else return false
   before = @common.points(fall.onset - jump_seconds * rate, fall.onset)
   lowest = before.max_by(it => fall.direction.sign() * it.hertz) else return false
   if not turns_back([lowest, before[before.size - 1]], fall.direction, @threshold) { return false }
-  drops = @common.points(fall.onset, fall.onset + slope_samples - rate / 5)
-    .filter_map(it => fall.direction.sign() * ((try @common.at(it.sample + rate / 5)) - it.hertz))
+  drops = @common.points(fall.onset, fall.onset + slope_samples - longest_edge(rate))
+    .filter_map(
+      it => fall.direction.sign() * ((try @common.at(it.sample + longest_edge(rate))) - it.hertz)
+    )
     .sorted_by(it => it)
   steepest = drops.last() else return false
   (steepest - drops[(drops.size - 1) / 2]) * microhertz_per_hertz >= F64(@threshold)
@@ -128,24 +129,24 @@ pub fn Study.has_surge_before_slope(self, slope_samples: Int, rate: Int) -> Bool
 // A dip that the slope's window ends in only turns back after it. One that begins after the window
 // doesn't count, as it comes back no further than the fall's course. It has to come back within
 // 0.2 s, with every region there, or a swing or a region's gap would pass for one.
-pub fn Study.has_dip_past_slope(self, slope_samples: Int, rate: Int) -> Bool {
+pub fn Study.has_dip_past_slope(self, slope_samples: Int, rate: Rate) -> Bool {
   fall = @fall else return false
   end = fall.onset + slope_samples
   farthest =
     @common.points(fall.onset, end).max_by(it => fall.direction.sign() * it.hertz) else return false
-  after = @common.points(end, end + rate / 2)
+  after = @common.points(end, end + longest_dip(rate))
     .filter(point => @regions.all(it => it.trace.at(point.sample) is not none))
   for i, point in after {
-    is_sudden = turns_back(after[max(i - rate / 5, 0)..=i], fall.direction, @threshold)
+    is_sudden = turns_back(after[max(i - longest_edge(rate), 0)..=i], fall.direction, @threshold)
     if is_sudden and turns_back([farthest, point], fall.direction, @threshold) { return true }
   }
 
   false
 }
 
-pub fn Study.has_dip_at_extreme(self, rate: Int) -> Bool {
+pub fn Study.has_dip_at_extreme(self, rate: Rate) -> Bool {
   fall = @fall else return false
-  half_second = @common.points(fall.extreme.sample, fall.extreme.sample + rate / 2)
+  half_second = @common.points(fall.extreme.sample, fall.extreme.sample + longest_dip(rate))
   turns_back(half_second, fall.direction, @threshold)
 }
 
@@ -305,7 +306,7 @@ spec fn is_recovery_end(
 // is listed.
 spec fn has_every_long_gap(found: Study, recording: Recording) -> Bool {
   fall = found.fall else return true
-  longest = recording.rate / 5
+  short_gap = recording.rate / 5
   recovered = if fall.nine_tenths_back is some(it) {
     it.sample + 3 * recording.rate
   } else {
@@ -313,9 +314,9 @@ spec fn has_every_long_gap(found: Study, recording: Recording) -> Bool {
   }
 
   every station, source in recording.stations {
-    every first in fall.onset + 1 - longest..=max(fall.searched_through, recovered) {
+    every first in fall.onset + 1 - short_gap..=max(fall.searched_through, recovered) {
       if found.left_out.all(it => it.station != station)
-          and are_missed(source, first, first + longest) {
+          and are_missed(source, first, first + short_gap) {
         any gap in found.gaps { gap.station == station and gap.first_sample <= first }
       }
     }
@@ -324,12 +325,13 @@ spec fn has_every_long_gap(found: Study, recording: Recording) -> Bool {
 
 // Each one that's listed is a gap of over 0.2 s, which began at just that sample.
 spec fn has_no_false_gap(found: Study, recording: Recording) -> Bool {
+  short_gap = recording.rate / 5
   every gap in found.gaps {
     0 <= gap.station < recording.stations.size
       and are_missed(
         recording.stations[gap.station],
         gap.first_sample,
-        gap.first_sample + recording.rate / 5,
+        gap.first_sample + short_gap,
       )
       and not are_missed(recording.stations[gap.station], gap.first_sample - 1, gap.first_sample)
   }
