@@ -59,7 +59,8 @@ pub fn common_of(
     until: own_jump(recording, station, common, later) else common.end(),
   })
 
-  leavers = with_the_others(recording, disturbance, watched).filter(it => it.until < common.end())
+  leavers =
+    while_with_the_others(recording, disturbance, watched).filter(it => it.until < common.end())
   for leaver in leavers.sorted_by(it => it.until) {
     (jumper, sample) = (leaver.station, max(leaver.until, common.first))
 
@@ -110,33 +111,37 @@ pub fn left_out_of(
 
   if disturbance.sighting.scope != :grid_wide { return faulty }
   watched = members_of(recording, faulty).map(station => Watched { station, until: watch_end })
-  parted = with_the_others(recording, disturbance, with_the_namers(recording, disturbance, watched))
+  with_namers = while_with_the_namers(recording, disturbance, watched)
+  parted = while_with_the_others(recording, disturbance, with_namers)
     .filter(it => it.until < watch_end)
     .map(it => LeftOut { station: it.station, reason: :parted(it.until) })
   (faulty + parted).sorted_by(it => it.station)
 }
 
 // With regions, a few stations can name a disturbance, and the rest mustn't outvote them. So each
-// of the rest is first set against those alone. They count twice, since there may be only one left.
-fn with_the_namers(
+// of the rest is first set against those alone, which are trusted, as there may be only one left.
+fn while_with_the_namers(
   recording: Recording,
   disturbance: Disturbance,
   watched: [Watched],
 ) -> List<Watched> {
   if disturbance.sighting.shares is none { return watched }
-  namers = watched.filter(it => disturbance.sighting.along.has(it.station)).flat_map(it => [it, it])
+  along = disturbance.sighting.along
+  namers = watched.filter(it => along.has(it.station))
   watched.map(it => {
     if namers.has(it) { return it }
     var compared: List<Watched> = [it]
     compared.extend(namers)
-    with_the_others(recording, disturbance, compared)[0]
+    while_with_the_others(recording, disturbance, compared, trusted: along)[0]
   })
 }
 
-fn with_the_others(
+// The same stations, each only until it parts from the others.
+fn while_with_the_others(
   recording: Recording,
   disturbance: Disturbance,
   watched: [Watched],
+  trusted: [Int] = [],
 ) -> List<Watched> {
   (noticed, rate) = (disturbance.first_sample, recording.rate)
   until_parting(
@@ -144,6 +149,7 @@ fn with_the_others(
     watched,
     noticed - lead_seconds * rate,
     noticed - calm_ends_seconds_before * rate,
+    trusted,
   )
 }
 
