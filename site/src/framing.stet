@@ -40,5 +40,5 @@ pub fn most_notable(recording: Recording, disturbances: [Disturbance]) -> Int? {
 fn reach(recording: Recording, disturbance: Disturbance) -> F64 {
   from = disturbance.first_sample - 3 * recording.rate
   to = min(from + 33 * recording.rate, disturbance.last_sample + 1)
-  average(recording, disturbance.sighting.along, from, to).reach()
+  average(recording, disturbance.sighting.along, from, to).reach(from, to - 1)
 }

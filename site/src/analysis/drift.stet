@@ -1,6 +1,6 @@
 // Every grid wanders. This tells a trip from a drift before it, which is part of the frequency's
 // course.
-import ../readings/recording { Rate, microhertz_per_hertz }
+import ../readings/recording { Rate, microhertz_per_hertz, whole_microhertz }
 import ./arrivals { calm_ends_seconds_before }
 import ./sighting { Direction, Threshold, jump_seconds }
 import ./trace { Trace }
@@ -29,7 +29,7 @@ pub fn Approach.new(
     .filter_map(
       it => (try trace.at(it.sample - 1)) - 2.0 * it.hertz + (try trace.at(it.sample + 1))
     )
-    .map(it => in_microhertz(it.abs()))
+    .map(it => whole_microhertz(it.abs()))
     .sorted_by(it => it)
   noise = max(noise_over_bend * (bends.get(bends.size / 2) else 0.0), least_noise_microhertz)
   Approach { trace, direction, rate, threshold: F64(threshold), noise }
@@ -37,13 +37,13 @@ pub fn Approach.new(
 
 // In the 2 s before a sample, it moved by no more than half the threshold.
 pub fn Approach.only_drifts_until(self, sample: Int) -> Bool {
-  @reach(sample - jump_seconds * @rate, sample) <= @threshold / 2.0 + @noise
+  whole_microhertz(@trace.reach(sample - jump_seconds * @rate, sample)) <= @threshold / 2.0 + @noise
 }
 
 // It breaks from a drift by twice the threshold in a second. A break is seldom right on a sample,
 // so it may be on either side of this one.
 pub fn Approach.breaks_at(self, sample: Int) -> Bool {
-  was_rising = max(-@fallen(sample - @rate, sample), 0.0)
+  was_rising = max(-@microhertz_fallen(sample - @rate, sample), 0.0)
   [sample - 1, sample].any(it => @only_drifts_until(it))
     and [sample, sample + 1].any(
       it => @farthest(it, it + @rate) + was_rising >= 2.0 * @threshold - @noise
@@ -59,7 +59,11 @@ pub fn Approach.start_past_drift(self, start: Int, corner: Int, band_hertz: F64)
   steepens = @trace.points(start, corner)
     .min_by(it => @direction.sign() * it.hertz - per_sample * F64(it.sample))
   end = steepens?.sample else start
-  if end == start or @fallen(end, corner) > in_microhertz(band_hertz) { end } else { corner }
+  if end == start or @microhertz_fallen(end, corner) > whole_microhertz(band_hertz) {
+    end
+  } else {
+    corner
+  }
 }
 
 // It falls by no more than half the threshold a second. The last of several steps doesn't count, as
@@ -73,8 +77,8 @@ pub fn Approach.is_slow(self, from: Int, to: Int) -> Bool {
 pub fn Approach.swings_back(self, common: Approach, from: Int, to: Int) -> Bool {
   least = @threshold / 20.0 + 1.5 * @noise
   @trace.points(from, to).any(it => {
-    drifted = common.fallen(from - (it.sample - from), from)
-    drifted - @fallen(from, it.sample) > least
+    drifted = common.microhertz_fallen(from - (it.sample - from), from)
+    drifted - @microhertz_fallen(from, it.sample) > least
   })
 }
 
@@ -88,7 +92,9 @@ pub fn Approach.bends_with(self, common: Approach, from: Int, corner: Int) -> Bo
 // The first sample at which it has fallen by the threshold in 2 s.
 pub fn Approach.first_jump(self, from: Int, through: Int) -> Int? {
   @trace.points(from, through)
-    .first_where(it => @fallen(it.sample - jump_seconds * @rate, it.sample) >= @threshold)?.sample
+    .first_where(
+      it => @microhertz_fallen(it.sample - jump_seconds * @rate, it.sample) >= @threshold
+    )?.sample
 }
 
 // Whether a drift may have set this station's arrival. It's then going hardly faster than one, over
@@ -99,30 +105,23 @@ pub fn Approach.drifts_at(self, common: Approach, arrival: Int, start: Int) -> B
   to = if is_early { min(arrival + steps / 2, start) } else { arrival + steps / 2 }
   per_second = @threshold * if is_early { 1.0 } else { 0.3 }
   is_slow = [to - steps, to].all(it => @trace.at(it) is not none)
-    and @fallen(to - steps, to) < per_second * F64(steps) / F64(@rate) + @noise / 2.0
+    and @microhertz_fallen(to - steps, to) < per_second * F64(steps) / F64(@rate) + @noise / 2.0
   has_drifted = common.only_drifts_until(start)
-    and common.reach(arrival - calm_ends_seconds_before * @rate, arrival - 1)
-      > 0.15 * @threshold + common.noise
+    and whole_microhertz(
+      common.trace.reach(arrival - calm_ends_seconds_before * @rate, arrival - 1)
+    ) > 0.15 * @threshold + common.noise
   is_slow or (is_early and has_drifted)
 }
 
-fn Approach.reach(self, from: Int, through: Int) -> F64 {
-  values = @trace.points(from, through).map(it => it.hertz)
-  in_microhertz((values.max() else 0.0) - (values.min() else 0.0))
-}
-
 fn Approach.bend(self, sample: Int, steps: Int) -> F64 {
-  @fallen(sample, sample + steps) - @fallen(sample - steps, sample)
+  @microhertz_fallen(sample, sample + steps) - @microhertz_fallen(sample - steps, sample)
 }
 
 fn Approach.farthest(self, from: Int, to: Int) -> F64 {
-  @trace.points(from, to).map(it => @fallen(from, it.sample)).max() else 0.0
+  @trace.points(from, to).map(it => @microhertz_fallen(from, it.sample)).max() else 0.0
 }
 
-// It isn't seen to fall unless it has a value at both ends.
-fn Approach.fallen(self, from: Int, to: Int) -> F64 {
-  (first, last) = (@trace.at(from) else return 0.0, @trace.at(to) else return 0.0)
-  in_microhertz(@direction.sign() * (last - first))
+// A blank at either end is no sign of a fall.
+fn Approach.microhertz_fallen(self, from: Int, to: Int) -> F64 {
+  whole_microhertz(@trace.fallen(from, to, @direction) else 0.0)
 }
-
-fn in_microhertz(hertz: F64) -> F64 { (hertz * microhertz_per_hertz).round() }

@@ -1,6 +1,6 @@
 // The first slope, the lowest point and the recovery of the common frequency. A rise is measured
 // in the same way, upside down.
-import ../readings/recording { Rate, microhertz_per_hertz }
+import ../readings/recording { Rate, whole_microhertz }
 import ./sighting { Direction, Threshold }
 import ./trace { Line, Point, Trace, fit_line, mean_hertz, scatter }
 
@@ -238,26 +238,16 @@ pub fn first_slope(trace: Trace, onset: Int, samples: Int) -> Line? {
 // far as in the first. If the first lacks a value at either end, it's taken to keep the pace of the
 // rest.
 pub fn Fall.gets_going_later(self, common: Trace, rate: Rate, threshold: Threshold) -> Bool {
-  points = common.points(@onset, @onset + 4 * rate)
-  (at_first, samples) = fallen_within(points, @onset, @onset + rate, @direction) else return false
-  for from in @onset + 1..=@onset + 3 * rate {
-    (later, _) = fallen_within(points, from, from + rate, @direction) else continue
-    if 2 * later > threshold and later * samples > 3 * at_first * rate { return true }
+  (from, to) = common.ends_within(@onset, @onset + rate) else return false
+  at_first = whole_microhertz(common.fallen(from, to, @direction) else return false)
+  for second in @onset + 1..=@onset + 3 * rate {
+    (first, last) = common.ends_within(second, second + rate) else continue
+    later = whole_microhertz(common.fallen(first, last, @direction) else continue)
+    is_far = 2.0 * later > F64(threshold)
+    if is_far and later * F64(to - from) > 3.0 * at_first * F64(rate) { return true }
   }
 
   false
-}
-
-// How many microhertz it falls from its first value to its last between two samples, and over how
-// many samples. It takes two values.
-fn fallen_within(points: [Point], from: Int, through: Int, direction: Direction) -> (Int, Int)? {
-  (start, end) = (
-    points.partition_point(it => it.sample < from),
-    points.partition_point(it => it.sample <= through),
-  )
-  [first, .., last] = points[start..end] else return none
-  microhertz = direction.sign() * (last.hertz - first.hertz) * microhertz_per_hertz
-  (microhertz.round().to_int_clamped(), last.sample - first.sample)
 }
 
 // Whether the frequency comes back by the threshold from the farthest that it has gone so far.
@@ -265,8 +255,7 @@ pub fn turns_back(points: [Point], direction: Direction, threshold: Threshold) -
   var farthest = points.first()?.hertz else return false
   for point in points {
     if is_beyond(point.hertz, farthest, direction) { farthest = point.hertz }
-    back = (point.hertz - farthest).abs() * microhertz_per_hertz
-    if back.round() >= F64(threshold) { return true }
+    if whole_microhertz((point.hertz - farthest).abs()) >= F64(threshold) { return true }
   }
 
   false

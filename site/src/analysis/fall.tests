@@ -28,6 +28,17 @@ test "the common frequency bridges a gap of 0.2 s, and does without a station in
   expect (bridged_average(recording, [0, 1], 0, 30).at(11) else 0.0).is_near(hertz, 1e-9)
 }
 
+test "a blank has no part in how far a trace falls or reaches" {
+  common = trace_of(2, time => -100.0 * time + pulse(time, 0.5, 1.0, F64.nan()))
+  expect (common.fallen(2, 12, :fall) else 0.0).is_near(0.1, 1e-9)
+  expect (common.fallen(2, 12, :rise) else 0.0).is_near(-0.1, 1e-9)
+  expect common.fallen(2, 7, :fall) is none and common.fallen(-1, 2, :fall) is none
+  expect common.ends_within(-5, 7) == (0, 4) and common.ends_within(7, 99) == (10, 19)
+  expect common.ends_within(4, 9) is none
+  expect common.reach(-5, 7).is_near(0.04, 1e-9) and common.reach(3, 99).is_near(0.16, 1e-9)
+  expect common.reach(5, 9) == 0.0 and common.reach(30, 40) == 0.0
+}
+
 test "a trip's slope, lowest point and recovery are those that it was made with" {
   common = trace_of(100, time => 20.0 + trip(time - 10.0))
   fall = fall_of(common)

@@ -192,5 +192,6 @@ fn has_moved(recording: Recording, station: Int, disturbance: Disturbance) -> Bo
 
 fn reach_of(recording: Recording, station: Int, disturbance: Disturbance) -> F64 {
   (noticed, lead) = (disturbance.first_sample, lead_seconds * recording.rate)
-  average(recording, [station], noticed - lead, noticed + lead).reach()
+  (from, to) = (noticed - lead, noticed + lead)
+  average(recording, [station], from, to).reach(from, to - 1)
 }

@@ -1,6 +1,6 @@
 // Finds a fall that comes in the time of a smaller rise, and would otherwise be in no figure. It's
 // all the same upside down.
-import ../readings/recording { Rate, Recording, microhertz_per_hertz }
+import ../readings/recording { Rate, Recording, whole_microhertz }
 import ../readings/roster { Region }
 import ./durations { lead_seconds, least_search_seconds }
 import ./fall { find_extreme, longest_dip }
@@ -157,5 +157,5 @@ fn Excursion.is_outdone(
 }
 
 fn Excursion.height_of(self, hertz: F64) -> F64 {
-  (@leg.noticed.direction.sign() * (hertz - @leg.level_hertz) * microhertz_per_hertz).round()
+  whole_microhertz(@leg.noticed.direction.sign() * (hertz - @leg.level_hertz))
 }

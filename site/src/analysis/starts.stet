@@ -1,7 +1,7 @@
 // When a fall began. The stations' first arrival tells that, so long as they were calm until then.
 // If they weren't, it's the corner in their common frequency, where swings cancel. Either way, a
 // steep fall counts from its break, and not from a drift before it.
-import ../readings/recording { Rate, Recording, microhertz_per_hertz }
+import ../readings/recording { Rate, Recording, whole_microhertz }
 import ../readings/roster { Region }
 import ./arrivals { Timing, narrowest_band_hertz, time_arrivals }
 import ./disturbances { Disturbance }
@@ -130,7 +130,7 @@ fn lead_in(common: Trace, corner: Int, direction: Direction, rate: Rate) -> Int?
     common.at(it.sample - samples) is not none and was_level(common, it.sample, samples)
   })
 
-  is_falling = (try gone(common, last_level.sample, corner, direction)) > narrowest_band_hertz
+  is_falling = (try common.fallen(last_level.sample, corner, direction)) > narrowest_band_hertz
   if is_falling { last_level.sample } else { none }
 }
 
@@ -142,13 +142,13 @@ fn is_only_swing(common: Trace, timing: Timing, corner: Int, rate: Rate) -> Bool
 // Some stations fell from the start, but the common frequency went up before it came down.
 fn rises_first(common: Trace, start: Int, corner: Int, direction: Direction) -> Bool {
   common.points(start, corner).any(it => {
-    gone(common, start, it.sample, direction) is some(hertz) and hertz < -well_off_course_hertz
+    common.fallen(start, it.sample, direction) is some(hertz) and hertz < -well_off_course_hertz
   })
 }
 
 // A station's course takes in the readings' first second, even if the fall began in it.
 fn is_late(common: Trace, start: Int, corner: Int, direction: Direction, rate: Rate) -> Bool {
-  corner < rate or (gone(common, corner, start, direction) else 0.0) > well_off_course_hertz
+  corner < rate or (common.fallen(corner, start, direction) else 0.0) > well_off_course_hertz
 }
 
 // In the lead up to a sample, no station went against the fall, as one does in a swing or a rise.
@@ -156,7 +156,7 @@ fn were_calm(recording: Recording, members: [Int], until: Int, direction: Direct
   rate = recording.rate
   members.all(station => {
     own = average(recording, [station], until - lead_seconds * rate, until + 1)
-    well_off = (well_off_course_hertz * microhertz_per_hertz).round().to_int_clamped()
+    well_off = whole_microhertz(well_off_course_hertz).to_int_clamped()
     least = max(well_off, noise_jump_at(recording.stations[station])) + 1
     for seconds in 0..=lead_seconds - jump_seconds {
       end = until - seconds * rate
@@ -171,7 +171,7 @@ fn were_calm(recording: Recording, members: [Int], until: Int, direction: Direct
 // first `noticed`, and most widely `seen`, as a jump. It's none unless the corner is plain.
 pub fn corner_of(common: Trace, noticed: Int, seen: Int, direction: Direction, rate: Rate) -> Int? {
   (steepest, pace) = try common.points(noticed, seen + rate)
-    .filter_map(it => (it.sample, try gone(common, it.sample - rate, it.sample, direction)))
+    .filter_map(it => (it.sample, try common.fallen(it.sample - rate, it.sample, direction)))
     .max_by(it => it.1)
   if pace < narrowest_band_hertz { return none }
 
@@ -180,7 +180,7 @@ pub fn corner_of(common: Trace, noticed: Int, seen: Int, direction: Direction, r
   var corner = steepest
   for sample in reverse noticed - look_back_seconds * rate..steepest {
     if sample < min(corner - half_second, steepest - rate) { break }
-    hertz = gone(common, sample, corner, direction) else continue
+    hertz = common.fallen(sample, corner, direction) else continue
     if hertz > per_sample * F64(corner - sample) { corner = sample }
   }
 
@@ -190,7 +190,7 @@ pub fn corner_of(common: Trace, noticed: Int, seen: Int, direction: Direction, r
 
   // If it had gone as fast before, this may only be one stroke of a swing.
   has_gone_as_fast = common.points(corner - look_back_seconds * rate, corner).any(it => {
-    gone(common, it.sample - half_second, it.sample, direction) is some(hertz)
+    common.fallen(it.sample - half_second, it.sample, direction) is some(hertz)
       and hertz > per_sample * F64(half_second)
   })
 
@@ -199,11 +199,5 @@ pub fn corner_of(common: Trace, noticed: Int, seen: Int, direction: Direction, r
 
 // Whether it kept within the narrowest band for so many samples.
 fn was_level(common: Trace, until: Int, samples: Int) -> Bool {
-  values = common.points(until - samples, until).map(it => it.hertz)
-  (values.max() else 0.0) - (values.min() else 0.0) <= narrowest_band_hertz
-}
-
-// How far the frequency went the fall's way between two samples.
-fn gone(common: Trace, from: Int, to: Int, direction: Direction) -> F64? {
-  direction.sign() * ((try common.at(to)) - (try common.at(from)))
+  common.reach(until - samples, until) <= narrowest_band_hertz
 }

@@ -1,5 +1,5 @@
 // Everything that's measured about one disturbance.
-import ../readings/recording { Rate, Recording, microhertz_per_hertz }
+import ../readings/recording { Rate, Recording, microhertz_per_hertz, whole_microhertz }
 import ../readings/roster { Region }
 import ./arrivals { Timing, calm_ends_seconds_before, is_between_readings, time_arrivals }
 import ./disturbances { Disturbance, find_disturbances }
@@ -83,7 +83,7 @@ pub fn Study.head_start_hertz(self, rate: Int) -> F64? {
   before = @common.points(fall.onset - jump_seconds * rate, fall.onset)
   highest = try before.min_by(it => fall.direction.sign() * it.hertz)
   hertz = ((try before.last()).hertz - highest.hertz).abs()
-  if 2.0 * (hertz * microhertz_per_hertz).round() > F64(@threshold) { hertz } else { none }
+  if 2.0 * whole_microhertz(hertz) > F64(@threshold) { hertz } else { none }
 }
 
 pub fn Study.may_start_early(self, rate: Int) -> Bool {
@@ -500,7 +500,7 @@ fn Study.spread_at_extreme(self, steady: Steadied, fall: Fall) -> Spread? {
       microhertz: try bridged(steady.recording.stations[station], sample - steady.offset, longest),
     })
 
-  wide_spread(readings, (fall.change_hertz().abs() * microhertz_per_hertz).round().to_int_clamped())
+  wide_spread(readings, whole_microhertz(fall.change_hertz().abs()).to_int_clamped())
 }
 
 // The first arrival is the sample after the onset, and one more would still be a tie.

@@ -1,6 +1,7 @@
 // A stretch of frequency in hertz, and the plain measurements that can be made on one.
 import ../readings/recording { Recording, microhertz_per_hertz }
 import ./gaps { bridged, longest_short_gap }
+import ./sighting { Direction }
 
 pub data Point { sample: Int, hertz: F64 }
 
@@ -127,9 +128,25 @@ pub fn Trace.despiked(self, from: Int, to: Int, longest: Size) -> Trace {
   }
 }
 
-// The distance between the lowest reading and the highest.
-pub fn Trace.reach(self) -> F64 {
-  values = @values.filter(value => not value.is_nan())
+// How many hertz it goes a fall's way, or a rise's, between two samples. It's none if either is
+// blank.
+pub fn Trace.fallen(self, from: Int, to: Int, direction: Direction) -> F64? {
+  direction.sign() * ((try @at(to)) - (try @at(from)))
+}
+
+// The first and the last samples from `from` to `through` that aren't blank. It takes two.
+pub fn Trace.ends_within(self, from: Int, through: Int) -> (Int, Int)? {
+  var first = from, last = through
+  while first < last and @at(first) is none { first += 1 }
+  while first < last and @at(last) is none { last -= 1 }
+  if first < last { (first, last) } else { none }
+}
+
+// The highest value less the lowest, from `from` to `through`, in hertz. It's 0 if there are none.
+pub fn Trace.reach(self, from: Int, through: Int) -> F64 {
+  start = (from - @first).clamp(0, @values.size)
+  end = (through + 1 - @first).clamp(start, @values.size)
+  values = @values[start..end].filter(value => not value.is_nan())
   (values.max() else 0.0) - (values.min() else 0.0)
 }
 

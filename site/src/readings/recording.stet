@@ -4,6 +4,10 @@ import time
 // Readings are whole microhertz, so that a comparison with a threshold is exact.
 pub const microhertz_per_hertz = 1_000_000.0
 
+// An amount that's worked out from readings is rounded like them, before it's set against a
+// threshold.
+pub fn whole_microhertz(hertz: F64) -> F64 { (hertz * microhertz_per_hertz).round() }
+
 // No running grid is at 0 Hz, so that stands for a missed reading, as it does in many meters.
 pub const missed: i32 = 0
 
