@@ -14,6 +14,25 @@ const least_noise_microhertz = 5.0
 // The samples in 0.2 s, over which the pace is taken on each side of a bend.
 fn longest_bend(rate: Rate) -> Size { rate / 5 }
 
+// It only takes a small swing to carry a drifting station out of its band, so one of 1 mHz counts
+// at the usual threshold.
+const threshold_over_least_swing = 20.0
+
+// A swing is seen in one change less another, which has about half as much noise again.
+const least_swing_over_noise = 1.5
+
+// The samples in 0.6 s. Round an arrival, that's enough to tell a drift's pace through the noise.
+fn pace_samples(rate: Rate) -> Size { 3 * rate / 5 }
+
+// These are paces, in thresholds a second. The first is a little over the quarter that a lasting
+// drift can have. Before the fall's start, a small swing may have helped a drift along.
+const drifting_pace = 0.3
+const early_drifting_pace = 1.0
+
+// The share of the threshold that shows a drift in the common frequency. It's usually 3 mHz, which
+// is most of the way out of an arrival's band.
+const least_drift_share = 0.15
+
 // A station's frequency or the common one, round the start of a fall. Amounts are in microhertz.
 pub type Approach { trace: Trace, direction: Direction, rate: Rate, threshold: F64, noise: F64 }
 
@@ -75,7 +94,7 @@ pub fn Approach.is_slow(self, from: Int, to: Int) -> Bool {
 
 // It goes against the fall, once the drift that the `common` frequency had before is taken off.
 pub fn Approach.swings_back(self, common: Approach, from: Int, to: Int) -> Bool {
-  least = @threshold / 20.0 + 1.5 * @noise
+  least = @threshold / threshold_over_least_swing + least_swing_over_noise * @noise
   @trace.points(from, to).any(it => {
     drifted = common.microhertz_fallen(from - (it.sample - from), from)
     drifted - @microhertz_fallen(from, it.sample) > least
@@ -97,20 +116,27 @@ pub fn Approach.first_jump(self, from: Int, through: Int) -> Int? {
     )?.sample
 }
 
-// Whether a drift may have set this station's arrival. It's then going hardly faster than one, over
-// the 0.6 s round the arrival. Before the fall's `start`, a small swing may have helped it along,
-// and a wide one only leaves the drift to be seen in the `common` frequency.
+// Whether a drift may have set this station's arrival. It's then going hardly faster than one.
+// Before the fall's `start`, a wide swing can hide that, and leave the drift to be seen only in the
+// `common` frequency.
 pub fn Approach.drifts_at(self, common: Approach, arrival: Int, start: Int) -> Bool {
-  (is_early, steps) = (arrival <= start, 3 * @rate / 5)
-  to = if is_early { min(arrival + steps / 2, start) } else { arrival + steps / 2 }
-  per_second = @threshold * if is_early { 1.0 } else { 0.3 }
-  is_slow = [to - steps, to].all(it => @trace.at(it) is not none)
-    and @microhertz_fallen(to - steps, to) < per_second * F64(steps) / F64(@rate) + @noise / 2.0
-  has_drifted = common.only_drifts_until(start)
-    and whole_microhertz(
-      common.trace.reach(arrival - calm_ends_seconds_before * @rate, arrival - 1)
-    ) > 0.15 * @threshold + common.noise
-  is_slow or (is_early and has_drifted)
+  just_after = arrival + pace_samples(@rate) / 2
+  if arrival > start { return @is_slower_than(drifting_pace, just_after) }
+  @is_slower_than(early_drifting_pace, min(just_after, start))
+    or (common.only_drifts_until(start) and common.has_drifted_before(arrival))
+}
+
+// Its pace is taken up to the sample `to`, and needs a value at both ends.
+fn Approach.is_slower_than(self, thresholds_a_second: F64, to: Int) -> Bool {
+  steps = pace_samples(@rate)
+  hertz = @trace.fallen(to - steps, to, @direction) else return false
+  whole_microhertz(hertz)
+    < @threshold * thresholds_a_second * F64(steps) / F64(@rate) + @noise / 2.0
+}
+
+fn Approach.has_drifted_before(self, arrival: Int) -> Bool {
+  hertz = @trace.reach(arrival - calm_ends_seconds_before * @rate, arrival - 1)
+  whole_microhertz(hertz) > least_drift_share * @threshold + @noise
 }
 
 fn Approach.bend(self, sample: Int, steps: Int) -> F64 {
