@@ -1,6 +1,7 @@
-// When a fall began. The stations' first arrival tells that, so long as they were calm until then.
-// If they weren't, it's the corner in their common frequency, where swings cancel. Either way, a
-// steep fall counts from its break, and not from a drift before it.
+// When a fall began. A sharp trip counts from its break, and not from a drift before it. Any other
+// counts from where the frequency left its course. The stations' first arrival tells that, so long
+// as they were calm until then. If they weren't, it's the corner in their common frequency, where
+// swings cancel.
 import ../readings/recording { Rate, Recording, whole_microhertz }
 import ../readings/roster { Region }
 import ./arrivals { Timing, narrowest_band_hertz, time_arrivals }
@@ -26,9 +27,14 @@ fn needed_before_corner(rate: Rate) -> Size { rate / 5 }
 
 const well_off_course_hertz = 2.0 * narrowest_band_hertz
 
-// Each is the last sample before the fall. `by_arrivals` is the one that the stations give. If it
-// isn't timed, both are just before it was noticed.
-pub data Start { sample: Int, by_arrivals: Int, is_timed: Bool }
+pub data Start {
+  // The last sample before the fall.
+  sample: Int,
+  // If it isn't, nothing showed when the fall began, and it counts from when it was noticed.
+  is_timed: Bool,
+  // What it would have been if it had gone by the arrivals alone.
+  before_arrivals: Int,
+}
 
 // `steady` has no kicks. A station that's left out may have jumped first, but the common frequency
 // hasn't, so this only goes by the `members`.
@@ -39,132 +45,165 @@ pub fn Start.new(
   jump: Disturbance,
   threshold: Threshold,
 ) -> Start {
-  recording = with_stand_ins_for_short_gaps(steady)
-  (noticed, seen, rate) = (jump.first_sample, jump.sighting.sample, recording.rate)
-  direction = jump.sighting.direction
-  timing = time_arrivals(recording, members, noticed, direction)
-  by_arrivals = (timing.arrivals.map(it => Int(it.sample)).min() else noticed) - 1
-  usual = Start { sample: by_arrivals, by_arrivals, is_timed: not timing.arrivals.is_empty() }
-  common =
-    common_frequency(recording, regions, members, noticed - lead_seconds * rate, seen + 2 * rate)
-  approach = Approach(common, noticed, direction, rate, threshold)
-  if approach.only_drifts_until(noticed)
-      and later_break(recording, regions, members, jump, threshold) is some(sample) {
-    return Start { sample, by_arrivals, is_timed: true }
+  run_up = RunUp(with_stand_ins_for_short_gaps(steady), regions, members, jump, threshold)
+  departure = run_up.departure()
+  timed = run_up.sharp_break(departure) else departure?.sample
+  before_noticed = jump.first_sample - 1
+  Start {
+    sample: timed else before_noticed,
+    is_timed: timed is not none,
+    before_arrivals: run_up.before_arrivals() else before_noticed,
   }
-
-  corner = corner_of(common, noticed, seen, direction, rate) else return usual
-  is_sound = usual.is_timed
-    and were_calm(recording, members, min(by_arrivals, corner), direction)
-    and if by_arrivals < corner {
-      not is_only_swing(common, timing, corner, rate)
-        and not (jump.is_past_kicks and rises_first(common, by_arrivals, corner, direction))
-    } else {
-      not is_late(common, by_arrivals, corner, direction, rate)
-    }
-
-  off_course = if is_sound {
-    by_arrivals
-  } else {
-    lead_in(common, corner, direction, rate) else corner
-  }
-
-  past_drift = if is_sound and by_arrivals < corner {
-    stations = timing.arrivals.map(it => {
-      own = average(recording, [it.station], common.first, common.end())
-      Approach(own, noticed, direction, rate, threshold)
-    })
-
-    first_past_drift(stations, timing, approach, corner)
-  } else {
-    approach.start_past_drift(off_course, corner, narrowest_band_hertz)
-  }
-
-  sample = if approach.breaks_at(past_drift) { past_drift } else { off_course }
-  Start { sample, by_arrivals, is_timed: true }
 }
 
-// A trip that spreads begins at its first station, however little that moves the common frequency.
-// But that station was only swinging if another went the other way, or they all bend at the corner.
-// There's one of `stations` for each arrival.
-fn first_past_drift(stations: [Approach], timing: Timing, common: Approach, corner: Int) -> Int {
-  band = timing.band_hertz
-  var first = corner
-  for i, arrival in timing.arrivals {
-    first = min(first, stations[i].start_past_drift(arrival.sample - 1, corner, band))
-  }
-
-  is_swing = stations.any(it => it.swings_back(common, first, corner))
-    or stations.all(it => it.bends_with(common, first, corner))
-  if is_swing and common.is_slow(first, corner) { corner } else { first }
-}
-
-// A swing that cancels can make a drift grid-wide. A trip in its time then breaks after it's
-// noticed.
-fn later_break(
+// What the members and their common frequency did as a jump came on.
+data RunUp {
   recording: Recording,
   regions: [Region],
   members: [Int],
   jump: Disturbance,
   threshold: Threshold,
-) -> Int? {
-  (noticed, direction, rate) = (jump.first_sample, jump.sighting.direction, recording.rate)
-  common = common_frequency(
-    recording,
-    regions,
-    members,
-    noticed - lead_seconds * rate,
-    jump.quiet_from(rate),
-  )
-  approach = Approach(common, noticed, direction, rate, threshold)
-  jumped = try approach.first_jump(noticed, jump.last_sample)
-  corner = try corner_of(common, jumped, jumped, direction, rate)
-  if corner >= noticed and approach.breaks_at(corner) { corner } else { none }
+  direction: Direction,
+  timing: Timing,
+  common: Trace,
+  corner: Int?,
 }
 
-// A fall that gathers pace may have left a course that was plainly level some time before its
-// corner.
-fn lead_in(common: Trace, corner: Int, direction: Direction, rate: Rate) -> Int? {
-  samples = plainly_level_seconds * rate
-  last_level = try common.points(corner - jump_seconds * rate, corner).last_where(it => {
-    common.at(it.sample - samples) is not none and was_level(common, it.sample, samples)
-  })
-
-  is_falling = (try common.fallen(last_level.sample, corner, direction)) > narrowest_band_hertz
-  if is_falling { last_level.sample } else { none }
+fn RunUp.new(
+  take recording: Recording,
+  regions: [Region],
+  members: [Int],
+  jump: Disturbance,
+  threshold: Threshold,
+) -> RunUp {
+  (noticed, seen, rate) = (jump.first_sample, jump.sighting.sample, recording.rate)
+  direction = jump.sighting.direction
+  timing = time_arrivals(recording, members, noticed, direction)
+  common =
+    common_frequency(recording, regions, members, noticed - lead_seconds * rate, seen + 2 * rate)
+  corner = corner_of(common, noticed, seen, direction, rate)
+  RunUp { recording, regions, members, jump, threshold, direction, timing, common, corner }
 }
 
-// The stations began to move against one another before the corner, and it all canceled.
-fn is_only_swing(common: Trace, timing: Timing, corner: Int, rate: Rate) -> Bool {
-  timing.first_against is some(sample) and sample <= corner and was_level(common, corner, rate)
+fn RunUp.before_arrivals(self) -> Int? { @timing.arrivals.map(it => Int(it.sample) - 1).min() }
+
+fn RunUp.approach(self, take trace: Trace) -> Approach {
+  Approach(trace, @jump.first_sample, @direction, @recording.rate, @threshold)
 }
 
-// Some stations fell from the start, but the common frequency went up before it came down.
-fn rises_first(common: Trace, start: Int, corner: Int, direction: Direction) -> Bool {
-  common.points(start, corner).any(it => {
-    common.fallen(start, it.sample, direction) is some(hertz) and hertz < -well_off_course_hertz
-  })
+// The last sample before the frequency left its course.
+data Departure { sample: Int, is_by_arrivals: Bool }
+
+// It's none if there's neither an arrival nor a plain corner.
+fn RunUp.departure(self) -> Departure? {
+  if @before_arrivals() is some(sample) and not @overrules_arrivals(sample) {
+    return Departure { sample, is_by_arrivals: true }
+  }
+
+  corner = try @corner
+  Departure { sample: @lead_in(corner) else corner, is_by_arrivals: false }
 }
 
-// A station's course takes in the readings' first second, even if the fall began in it.
-fn is_late(common: Trace, start: Int, corner: Int, direction: Direction, rate: Rate) -> Bool {
-  corner < rate or (common.fallen(corner, start, direction) else 0.0) > well_off_course_hertz
+// Whether there's a plain corner, and a reason to doubt the `start` that the arrivals give.
+fn RunUp.overrules_arrivals(self, start: Int) -> Bool {
+  corner = @corner else return false
+  if not @were_calm(min(start, corner)) { return true }
+  if start >= corner { return @is_late(start, corner) }
+  @is_only_swing(corner) or (@jump.is_past_kicks and @rises_first(start, corner))
 }
 
 // In the lead up to a sample, no station went against the fall, as one does in a swing or a rise.
-fn were_calm(recording: Recording, members: [Int], until: Int, direction: Direction) -> Bool {
-  rate = recording.rate
-  members.all(station => {
-    own = average(recording, [station], until - lead_seconds * rate, until + 1)
-    well_off = whole_microhertz(well_off_course_hertz).to_int_clamped()
-    least = max(well_off, noise_jump_at(recording.stations[station])) + 1
+fn RunUp.were_calm(self, until: Int) -> Bool {
+  rate = @recording.rate
+  well_off = whole_microhertz(well_off_course_hertz).to_int_clamped()
+  @members.all(station => {
+    own = average(@recording, [station], until - lead_seconds * rate, until + 1)
+    least = max(well_off, noise_jump_at(@recording.stations[station])) + 1
     for seconds in 0..=lead_seconds - jump_seconds {
       end = until - seconds * rate
-      if turns_back(own.points(end - jump_seconds * rate, end), direction, least) { return false }
+      if turns_back(own.points(end - jump_seconds * rate, end), @direction, least) { return false }
     }
 
     true
   })
+}
+
+// A station's course takes in the readings' first second, even if the fall began in it.
+fn RunUp.is_late(self, start: Int, corner: Int) -> Bool {
+  corner < @recording.rate
+    or (@common.fallen(corner, start, @direction) is some(hertz) and hertz > well_off_course_hertz)
+}
+
+// The stations began to move against one another before the corner, and it all canceled.
+fn RunUp.is_only_swing(self, corner: Int) -> Bool {
+  @timing.first_against is some(sample)
+    and sample <= corner
+    and was_level(@common, corner, @recording.rate)
+}
+
+// Some stations fell from the start, but the common frequency went up before it came down.
+fn RunUp.rises_first(self, start: Int, corner: Int) -> Bool {
+  @common.points(start, corner).any(it => {
+    @common.fallen(start, it.sample, @direction) is some(hertz) and hertz < -well_off_course_hertz
+  })
+}
+
+// A fall that gathers pace may have left a course that was plainly level some time before its
+// corner.
+fn RunUp.lead_in(self, corner: Int) -> Int? {
+  samples = plainly_level_seconds * @recording.rate
+  last_level = try @common.points(corner - jump_seconds * @recording.rate, corner)
+    .last_where(it => {
+      @common.at(it.sample - samples) is not none and was_level(@common, it.sample, samples)
+    })
+
+  is_falling = (try @common.fallen(last_level.sample, corner, @direction)) > narrowest_band_hertz
+  if is_falling { last_level.sample } else { none }
+}
+
+// Where the trip broke from a drift, or from a level course. It's none unless that was sharp.
+fn RunUp.sharp_break(self, departure: Departure?) -> Int? {
+  common = @approach(@common)
+  if common.only_drifts_until(@jump.first_sample) and @later_break() is some(sample) {
+    return sample
+  }
+
+  (left, corner) = (try departure, try @corner)
+  past_drift = if left.is_by_arrivals and left.sample < corner {
+    @first_past_drift(common, corner)
+  } else {
+    common.start_past_drift(left.sample, corner, narrowest_band_hertz)
+  }
+
+  if common.breaks_at(past_drift) { past_drift } else { none }
+}
+
+// A swing that cancels can make a drift grid-wide. A trip in its time then breaks after it's
+// noticed.
+fn RunUp.later_break(self) -> Int? {
+  (noticed, rate) = (@jump.first_sample, @recording.rate)
+  (from, to) = (noticed - lead_seconds * rate, @jump.quiet_from(rate))
+  longer = common_frequency(@recording, @regions, @members, from, to)
+  approach = @approach(longer)
+  jumped = try approach.first_jump(noticed, @jump.last_sample)
+  corner = try corner_of(longer, jumped, jumped, @direction, rate)
+  if corner >= noticed and approach.breaks_at(corner) { corner } else { none }
+}
+
+// A trip that spreads begins at its first station, however little that moves the common frequency.
+// But that station was only swinging if another went the other way, or they all bend at the corner.
+fn RunUp.first_past_drift(self, common: Approach, corner: Int) -> Int {
+  stations = @timing.arrivals.map(
+    it => @approach(average(@recording, [it.station], @common.first, @common.end()))
+  )
+  var first = corner
+  for i, arrival in @timing.arrivals {
+    first = min(first, stations[i].start_past_drift(arrival.sample - 1, corner, @timing.band_hertz))
+  }
+
+  is_swing = stations.any(it => it.swings_back(common, first, corner))
+    or stations.all(it => it.bends_with(common, first, corner))
+  if is_swing and common.is_slow(first, corner) { corner } else { first }
 }
 
 // Where the frequency takes up half of the pace that it has in its steepest second. The fall was

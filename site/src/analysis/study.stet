@@ -481,7 +481,7 @@ fn Study.measure(edit self, recording: Recording, regions: [Region]) {
   @spread = @spread_at_extreme(steady, fall)
   @unseen = @members.filter(station => @may_have_been_first(recording, station))
   @gaps = recording.every_station().filter_map(station => @gap_at(recording, station, jump, offset))
-  if @onset == offset + start.by_arrivals { @onset = onset }
+  if @onset == offset + start.before_arrivals { @onset = onset }
 }
 
 // What it is in readings that have no kicks, and that begin at `offset`. `found` are theirs.
