@@ -1,8 +1,10 @@
 // Finds the readings that were thrown off for an instant, as by a short circuit, and makes a copy
 // of a stretch without them.
 import ../readings/recording { Rate, Recording, Station, missed }
+import ./durations { lead_seconds }
 import ./gaps { bridged, longest_short_gap }
 import ./noise { noise_jump_at }
+import ./sighting { jump_seconds }
 
 const smallest_kick_microhertz = 5000
 
@@ -48,6 +50,13 @@ pub fn Steadied.new(recording: Recording, from: Int, to: Int) -> Steadied {
   }
 
   Steadied { recording: excerpt, offset, kicks }
+}
+
+// From the lead up to a jump that was `noticed`, until the sample `to`. The margins let a jump be
+// seen right up to each end, but are too short to show a neighbor's.
+pub fn Steadied.round_jump(recording: Recording, noticed: Int, to: Int) -> Steadied {
+  margin = jump_seconds * recording.rate
+  Steadied(recording, noticed - lead_seconds * recording.rate - margin, to + margin)
 }
 
 // A missed reading gets no stand-in.

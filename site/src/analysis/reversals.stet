@@ -20,8 +20,9 @@ const look_on_seconds = 10
 // A sample at which there's a grid-wide jump.
 pub data Moment { sample: Size, direction: Direction }
 
-// A rise or a fall that isn't just a kick. `start` is the last sample before it.
-pub data Leg { noticed: Moment, start: Int, level_hertz: F64 }
+// A rise or a fall that isn't just a kick. `start` is the last sample before it, and `run` is the
+// position of the run of jumps that it was noticed in.
+pub data Leg { noticed: Moment, start: Int, level_hertz: F64, run: Size }
 
 // `own` is what a disturbance is to be named for, and `next` is a larger one that cuts it short.
 // With no reversal it has neither. If it began with a kick, it's left to its study to name it.
@@ -36,39 +37,99 @@ pub fn Legs.new(
   regions: [Region],
 ) -> Legs {
   if moments.all(it => it.direction == moments[0].direction) { return Legs {} }
+  zigzag = Zigzag(recording, moments, to, threshold, regions)
+  first = zigzag.first_leg() else return Legs {}
+  (own, next) = zigzag.settle(first)
+  has_reversed = own.run != first.run or next is not none
+  began_with_kick = first.noticed != moments[0]
+  Legs { own: if has_reversed and not began_with_kick { own } else { none }, next }
+}
+
+// A disturbance that has grid-wide jumps both ways, and the common frequency of its sound stations.
+data Zigzag {
+  recording: read Recording,
+  regions: [Region],
+  threshold: Threshold,
+  runs: List<List<Moment>>,
+  to: Int,
+  stations: List<Int>,
+  common: Trace,
+}
+
+fn Zigzag.new(
+  recording: Recording,
+  moments: [Moment],
+  to: Int,
+  threshold: Threshold,
+  regions: [Region],
+) -> Zigzag {
   from = moments[0].sample - lead_seconds * recording.rate
+  runs = runs_of(moments, recording.rate)
   stations = sound_stations(recording, from, to)
   common = common_frequency(recording, regions, stations, from, to)
-  runs = runs_of(moments, recording.rate)
+  Zigzag { recording, regions, threshold, runs, to, stations, common }
+}
 
-  var legs = Legs {}, excursion: Excursion? = none, began_with_kick = false
-  for position, run in runs {
-    if edit excursion is some(it) {
-      if run[0].direction == it.leg.noticed.direction { continue }
-      after: read List<Moment>? =
-        runs[position + 1..].first_where(other => other[0].direction == run[0].direction)
-      end = after.map(other => other[0].sample - jump_seconds * recording.rate) else to
-      if not it.is_outdone(common, run[0].sample, end, recording.rate, threshold) { continue }
-    }
-
-    leg = leg_of(recording, run, stations, threshold, regions) else continue
-    if excursion is some(it) {
-      earlier = it.leg
-      is_apart =
-        leg.start > max(earlier.start + together_seconds * recording.rate, earlier.noticed.sample)
-      if not began_with_kick {
-        legs.own = if is_apart { earlier } else { leg }
-      }
-
-      if is_apart { return Legs { ..legs, next: leg } }
-    } else {
-      began_with_kick = leg.noticed != moments[0]
-    }
-
-    excursion = Excursion { leg, through: leg.start }
+fn Zigzag.first_leg(self) -> Leg? {
+  for run in 0..@runs.size {
+    if @leg_in(run) is some(leg) { return leg }
   }
 
-  legs
+  none
+}
+
+// A larger leg takes the place of one that it began together with. This gives the one that's left,
+// and any larger one that began apart from it.
+fn Zigzag.settle(self, first: Leg) -> (Leg, Leg?) {
+  var own = first
+  loop {
+    larger = @first_to_outdo(own) else return (own, none)
+    together_until = max(own.start + together_seconds * @recording.rate, own.noticed.sample)
+    if larger.start > together_until { return (own, larger) }
+    own = larger
+  }
+}
+
+// The first later leg that goes farther the other way.
+fn Zigzag.first_to_outdo(self, leg: Leg) -> Leg? {
+  var excursion = Excursion { leg, through: leg.start }
+  for run in leg.run + 1..@runs.size {
+    first = @runs[run][0]
+    if first.direction == leg.noticed.direction { continue }
+    is_outdone =
+      excursion.is_outdone(@common, first.sample, @end_of(run), @recording.rate, @threshold)
+    if is_outdone and @leg_in(run) is some(larger) { return larger }
+  }
+
+  none
+}
+
+// A run's fall is followed until the next one the same way may have begun.
+fn Zigzag.end_of(self, run: Size) -> Int {
+  next: read List<Moment>? =
+    @runs[run + 1..].first_where(it => it[0].direction == @runs[run][0].direction)
+  next.map(it => it[0].sample - jump_seconds * @recording.rate) else @to
+}
+
+// It's none if the run is only a kick.
+fn Zigzag.leg_in(self, run: Size) -> Leg? {
+  (moments, rate) = (@runs[run][..], @recording.rate)
+  steady = Steadied.round_jump(@recording, moments[0].sample, moments[moments.size - 1].sample)
+  noticed = try moments.first_where(it => {
+    Sighting(steady.recording, it.sample - steady.offset, it.direction, @threshold, @regions).scope
+      == :grid_wide
+  })
+
+  common = common_frequency(steady.recording, @regions, @stations, 0, steady.recording.sample_count)
+    .moved(steady.offset)
+  corner = corner_of(common, noticed.sample, noticed.sample, noticed.direction, rate)
+  before = corner else (noticed.sample - jump_seconds * rate)
+  Leg {
+    noticed,
+    start: corner else noticed.sample,
+    level_hertz: try mean_hertz(common.points(before - rate, before)),
+    run,
+  }
 }
 
 // A meter's own jump could pass for the rise or the fall. If they all have one, they're all kept.
@@ -93,37 +154,6 @@ fn runs_of(moments: [Moment], rate: Rate) -> List<List<Moment>> {
   }
 
   runs
-}
-
-// It's none if the run is only a kick.
-fn leg_of(
-  recording: Recording,
-  run: [Moment],
-  stations: [Int],
-  threshold: Threshold,
-  regions: [Region],
-) -> Leg? {
-  (rate, margin) = (recording.rate, jump_seconds * recording.rate)
-  steady = Steadied(
-    recording,
-    run[0].sample - lead_seconds * rate - margin,
-    run[run.size - 1].sample + margin,
-  )
-
-  noticed = try run.first_where(it => {
-    Sighting(steady.recording, it.sample - steady.offset, it.direction, threshold, regions).scope
-      == :grid_wide
-  })
-
-  common = common_frequency(steady.recording, regions, stations, 0, steady.recording.sample_count)
-    .moved(steady.offset)
-  corner = corner_of(common, noticed.sample, noticed.sample, noticed.direction, rate)
-  before = corner else (noticed.sample - margin)
-  Leg {
-    noticed,
-    start: corner else noticed.sample,
-    level_hertz: try mean_hertz(common.points(before - rate, before)),
-  }
 }
 
 // How far a rise has gone above its level, as far as the sample `through`, and how far the falls

@@ -217,7 +217,10 @@ pub fn study(
 
   claim has_every_long_gap(result, recording) and has_no_false_gap(result, recording)
   claim if result.fall is not none {
-    passes_over(result, steadied(recording, chosen, result.common.end()).kicks)
+    passes_over(
+      result,
+      Steadied.round_jump(recording, chosen.first_sample, result.common.end()).kicks,
+    )
   }
 
   claim if result.fall is not none { result.has_each_of(regions) }
@@ -262,7 +265,7 @@ spec fn Study.is_renamed(self) -> Bool { @sighting.direction != @disturbance.sig
 
 // Its stations, its shares and its arrivals are those of a jump that's left without the kicks.
 spec fn has_arrivals_past_kicks(found: Study, recording: Recording, regions: [Region]) -> Bool {
-  steady = steadied(recording, found.disturbance, found.common.end())
+  steady = Steadied.round_jump(recording, found.disturbance.first_sample, found.common.end())
   any jump in find_disturbances(steady.recording, found.threshold, regions) {
     found.sighting.along == jump.sighting.along
       and found.sighting.shares == jump.sighting.shares
@@ -370,21 +373,11 @@ fn end_of(
       else (next.first_sample - lead_seconds * recording.rate)
     if end >= latest { break }
     if not is_grid_wide(next) { continue }
-    steady = steadied(recording, next, next.last_sample)
+    steady = Steadied.round_jump(recording, next.first_sample, next.last_sample)
     if find_disturbances(steady.recording, threshold, regions).any(is_grid_wide) { return end }
   }
 
   latest
-}
-
-// The margins let a jump be seen right up to each end, but are too short to show a neighbor's.
-fn steadied(recording: Recording, disturbance: Disturbance, to: Int) -> Steadied {
-  margin = jump_seconds * recording.rate
-  Steadied(
-    recording,
-    disturbance.first_sample - lead_seconds * recording.rate - margin,
-    to + margin,
-  )
 }
 
 fn Study.start_with(edit self, timing: Timing, noticed: Int) {
@@ -440,10 +433,13 @@ fn Study.measure(edit self, recording: Recording, regions: [Region]) {
   claim if @fall is not none { @has_each_of(regions) }
   claim is_searched_far_enough(self, recording.rate)
   claim has_every_long_gap(self, recording) and has_no_false_gap(self, recording)
-  claim passes_over(self, steadied(recording, @disturbance, @common.end()).kicks)
+  claim passes_over(
+    self,
+    Steadied.round_jump(recording, @disturbance.first_sample, @common.end()).kicks,
+  )
 
   (rate, quiet_from) = (recording.rate, @disturbance.quiet_from(recording.rate))
-  steady = steadied(recording, @disturbance, @common.end())
+  steady = Steadied.round_jump(recording, @disturbance.first_sample, @common.end())
   shared = steady.kicks.filter(kick => kick.is_shared())
   found = find_disturbances(steady.recording, @threshold, regions)
   offset = steady.offset
