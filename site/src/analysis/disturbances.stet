@@ -15,15 +15,21 @@ import ./sighting {
 const spread_seconds = 3
 
 pub data Disturbance {
-  key id: Int,
+  // Its position among the recording's, which it's given once they've all been found.
+  key id: Int = 0,
   first_sample: Int,
   last_sample: Int,
   sighting: Sighting,
-  // It was weighed against a jump the other way, so its sighting is known not to be a kick.
-  is_past_kicks: Bool = false,
-  // If it cuts a smaller one short, that one's last sample.
-  cuts_in_after: Int? = none,
+  reversal: Reversal? = none,
 }
+
+// A disturbance's part in a rise that's outdone by a fall, or the same upside down. The search has
+// weighed the one against the other without their kicks, so neither is named for one.
+pub type Reversal =
+  // It's the rise, or else a fall that came too soon for its rise to be listed.
+  | opens
+  // It's the fall, and `after` is the last sample of the rise that it cuts short.
+  | cuts_in(after: Int)
 
 // The same, with its samples counted from `samples` earlier.
 pub fn Disturbance.moved(self, samples: Int) -> Disturbance {
@@ -32,12 +38,21 @@ pub fn Disturbance.moved(self, samples: Int) -> Disturbance {
     first_sample: @first_sample + samples,
     last_sample: @last_sample + samples,
     sighting: @sighting.moved(samples),
-    cuts_in_after: @cuts_in_after.map(it => it + samples),
+    reversal: if @reversal is some(:cuts_in(after)) {
+      :cuts_in(after + samples)
+    } else {
+      @reversal
+    },
   }
 }
 
 // Until this sample, a jump at one station is taken as part of the disturbance, and isn't listed.
 pub fn Disturbance.quiet_from(self, rate: Int) -> Int { @last_sample + quiet_seconds * rate }
+
+// Whether a jump is part of it, or else its leading edge or its tail.
+fn Disturbance.takes_in(self, sample: Int, rate: Int) -> Bool {
+  @first_sample - spread_seconds * rate <= sample <= @quiet_from(rate)
+}
 
 // It took in grid-wide jumps from after its first minute, which may have had causes of their own.
 pub fn Disturbance.runs_on(self, rate: Int) -> Bool {
@@ -51,7 +66,7 @@ pub fn successor_of(was: Disturbance, found: [Disturbance], rate: Int) -> Int? {
   start = was.first_sample
   covering = found.filter(it => {
     if it.sighting.scope == :one_station { return it.first_sample == start }
-    it.first_sample - spread_seconds * rate <= start <= it.quiet_from(rate)
+    it.takes_in(start, rate)
   })
 
   covering.min_by(it => (it.first_sample - start).abs())?.id
@@ -87,81 +102,98 @@ pub fn find_disturbances(
     is_backed_by_frequency(disturbance.sighting, recording, threshold, regions)
   }
 
-  var found = List<Disturbance>()
-  for proposal in propose(recording, threshold, regions.filter(it => not it.stations.is_empty())) {
-    found.push(Disturbance {
-      id: found.size,
-      first_sample: proposal.episode.first,
-      last_sample: proposal.episode.last,
-      sighting: Sighting(recording, proposal.peak, proposal.direction, threshold, regions),
-      is_past_kicks: proposal.is_past_kicks,
-      cuts_in_after: proposal.cuts_in_after,
-    })
+  jumps = recording.every_station().map(station => jumps_at(recording, station, threshold))
+  search = Search {
+    recording,
+    threshold,
+    regions,
+    tally: count_jumps(jumps, recording.sample_count),
+  }
+
+  shared = samples_with_several_jumps(search.tally)
+
+  // Wider disturbances are found first, so that a faulty meter can never hide one.
+  var found = search.grid_wide(shared)
+  regional = search.regional(outside(found, shared, recording.rate))
+  found.append(regional)
+  lone = jumps.flat_map(own => search.lone(own, found))
+  found.append(lone)
+  found.sort_by(it => it.first_sample)
+  for position, edit it in found { it.id = position }
+
+  found
+}
+
+data Search { recording: read Recording, threshold: Threshold, regions: [Region], tally: Tally }
+
+// Every disturbance is made here, by asking the stations again at its `peak`.
+fn Search.judge(self, episode: Episode, peak: Moment, reversal: Reversal? = none) -> Disturbance {
+  Disturbance {
+    first_sample: episode.first,
+    last_sample: episode.last,
+    sighting: Sighting(@recording, peak.sample, peak.direction, @threshold, @regions),
+    reversal,
+  }
+}
+
+// All that `find_disturbances` claims of a sighting.
+spec fn Search.has_judged(self, sighting: Sighting) -> Bool {
+  is_true_to(sighting, @recording, @threshold)
+    and is_borne_out(sighting, @recording, @threshold)
+    and has_true_shares(sighting, @recording, @threshold, @regions)
+    and is_backed_by_inertia(sighting, @recording, @threshold, @regions)
+    and is_backed_by_frequency(sighting, @recording, @threshold, @regions)
+}
+
+// `shared` has the samples at which several stations are jumping.
+fn Search.grid_wide(self, shared: [Size]) -> List<Disturbance> {
+  claim every it in result { @has_judged(it.sighting) }
+
+  (rate, open) = (@recording.rate, @regions.filter(it => not it.stations.is_empty()))
+  moments = shared.filter_map(sample => Moment {
+    sample,
+    direction: try grid_wide_way(@recording, @tally, sample, @threshold, open),
+  })
+
+  var found = List<Disturbance>(), rest = moments[..], cut_in: Reversal? = none
+  while not rest.is_empty() {
+    var episode = first_grid_wide_episode(rest, rate)
+    later = since(rest, episode.last + 1)
+    next_lead =
+      later.first().map(it => it.sample - lead_seconds * rate) else @recording.sample_count
+    to = min(next_lead, episode.last + longest_recovery_seconds * rate)
+    legs = Legs(@recording, rest[..rest.size - later.size], to, @threshold, open)
+    if legs.next is some(it) { episode.last = it.start }
+    named = since(rest, legs.own?.noticed.sample else episode.first)
+    reversal = cut_in else legs.own.map(_ => Reversal.opens)
+    found.push(@judge(episode, widest_moment(@tally, episode, named, rate), reversal))
+    cut_in = legs.next.map(it => Reversal.cuts_in(it.start))
+    rest = if legs.next is some(it) { since(rest, it.noticed.sample) } else { later }
   }
 
   found
 }
 
-// `peak` is the sample at which the most stations are jumping.
-data Proposal {
-  episode: Episode,
-  peak: Size,
-  direction: Direction,
-  is_past_kicks: Bool = false,
-  cuts_in_after: Int? = none,
-}
+// Stations that are still jumping when a grid-wide disturbance's time is up begin a new one.
+fn Search.regional(self, shared: [Size]) -> List<Disturbance> {
+  claim every it in result { @has_judged(it.sighting) }
 
-// Wider disturbances are found first, so that a faulty meter can never hide one.
-fn propose(recording: Recording, threshold: Threshold, regions: [Region]) -> List<Proposal> {
-  jumps = recording.every_station().map(station => jumps_at(recording, station, threshold))
-  tally = count_jumps(jumps, recording.sample_count)
-  shared = samples_with_several_jumps(tally)
-  everywhere = shared.filter_map(sample => Moment {
-    sample,
-    direction: try grid_wide_way(recording, tally, sample, threshold, regions),
+  moments = shared.map(sample => Moment { sample, direction: @tally.direction(sample) })
+  episodes_in(shared, @recording.rate).map(episode => {
+    @judge(episode, widest_moment(@tally, episode, since(moments, episode.first), @recording.rate))
   })
-
-  var proposals = propose_grid_wide(recording, tally, everywhere, threshold, regions)
-
-  // Stations that are still jumping when a grid-wide disturbance's time is up begin a new one.
-  rest = outside(proposals, shared, recording.rate)
-  moments = rest.map(sample => Moment { sample, direction: tally.direction(sample) })
-  for episode in episodes_in(rest, recording.rate) {
-    proposals.push(widest_moment(tally, episode, since(moments, episode.first), recording.rate))
-  }
-
-  lone = jumps.flat_map(own => lone_jumps(own, proposals, recording.rate))
-  (proposals + lone).sorted_by(proposal => proposal.episode.first)
 }
 
-fn propose_grid_wide(
-  recording: Recording,
-  tally: Tally,
-  moments: [Moment],
-  threshold: Threshold,
-  regions: [Region],
-) -> List<Proposal> {
-  rate = recording.rate
-  var proposals = List<Proposal>(), rest = moments, cuts_in_after: Int? = none
-  while not rest.is_empty() {
-    var episode = first_grid_wide_episode(rest, rate)
-    later = since(rest, episode.last + 1)
-    next_lead = later.first().map(it => it.sample - lead_seconds * rate) else recording.sample_count
-    to = min(next_lead, episode.last + longest_recovery_seconds * rate)
-    legs = Legs(recording, rest[..rest.size - later.size], to, threshold, regions)
-    if legs.next is some(it) { episode.last = it.start }
-    named = since(rest, legs.own?.noticed.sample else episode.first)
-    proposals.push(Proposal {
-      ..widest_moment(tally, episode, named, rate),
-      is_past_kicks: legs.own is not none or cuts_in_after is not none,
-      cuts_in_after,
+// One station's jumps, but for those that begin in a `wider` disturbance.
+fn Search.lone(self, jumps: Jumps, wider: [Disturbance]) -> List<Disturbance> {
+  claim every it in result { @has_judged(it.sighting) }
+
+  episodes_in((jumps.falls + jumps.rises).sorted(), @recording.rate)
+    .filter(own => not wider.any(it => it.takes_in(own.first, @recording.rate)))
+    .map(episode => {
+      direction: Direction = if jumps.falls.has(episode.first) { :fall } else { :rise }
+      @judge(episode, Moment { sample: episode.first, direction })
     })
-
-    cuts_in_after = legs.next?.start
-    rest = if legs.next is some(it) { since(rest, it.noticed.sample) } else { later }
-  }
-
-  proposals
 }
 
 fn first_grid_wide_episode(moments: [Moment], rate: Int) -> Episode {
@@ -258,21 +290,16 @@ fn episodes_in(samples: [Size], rate: Int) -> List<Episode> {
   episodes
 }
 
-// Whether a jump is part of it, or else its leading edge or its tail.
-fn Episode.takes_in(self, sample: Int, rate: Int) -> Bool {
-  @first - spread_seconds * rate <= sample <= @last + quiet_seconds * rate
-}
-
 // The samples that none of `wider` takes in. Those are in order.
-fn outside(wider: [Proposal], samples: [Size], rate: Int) -> List<Size> {
+fn outside(wider: [Disturbance], samples: [Size], rate: Int) -> List<Size> {
   samples.filter(sample => {
-    next = wider.partition_point(it => it.episode.last + quiet_seconds * rate < sample)
-    not (wider.get(next)?.episode.takes_in(sample, rate) else false)
+    next = wider.partition_point(it => it.quiet_from(rate) < sample)
+    not (wider.get(next)?.takes_in(sample, rate) else false)
   })
 }
 
 // Picks the sample, of those that open `moments`, at which the most stations agree with the first.
-fn widest_moment(tally: Tally, episode: Episode, moments: [Moment], rate: Int) -> Proposal {
+fn widest_moment(tally: Tally, episode: Episode, moments: [Moment], rate: Int) -> Moment {
   (first, direction) = (moments[0].sample, moments[0].direction)
   var peak = first
   for it in moments {
@@ -281,15 +308,7 @@ fn widest_moment(tally: Tally, episode: Episode, moments: [Moment], rate: Int) -
     if is_wider and it.direction == direction { peak = it.sample }
   }
 
-  Proposal { episode, peak, direction }
-}
-
-fn lone_jumps(jumps: Jumps, wider: [Proposal], rate: Int) -> List<Proposal> {
-  episodes = episodes_in((jumps.falls + jumps.rises).sorted(), rate)
-  episodes.filter(own => not wider.any(it => it.episode.takes_in(own.first, rate))).map(episode => {
-    direction: Direction = if jumps.falls.has(episode.first) { :fall } else { :rise }
-    Proposal { episode, peak: episode.first, direction }
-  })
+  Moment { sample: peak, direction }
 }
 
 // The harm to rule out, in words that owe nothing to the rule for a jump. Say that each meter keeps

@@ -109,7 +109,7 @@ fn RunUp.overrules_arrivals(self, start: Int) -> Bool {
   corner = @corner else return false
   if not @were_calm(min(start, corner)) { return true }
   if start >= corner { return @is_late(start, corner) }
-  @is_only_swing(corner) or (@jump.is_past_kicks and @rises_first(start, corner))
+  @is_only_swing(corner) or (@jump.reversal is not none and @rises_first(start, corner))
 }
 
 // In the lead up to a sample, no station went against the fall, as one does in a swing or a rise.

@@ -296,7 +296,7 @@ spec fn is_recovery_end(
   end <= latest
     and (end == latest or end == recording.sample_count or any next in later {
       next.sighting.scope == :grid_wide
-        and if next.cuts_in_after is some(last) {
+        and if next.reversal is some(:cuts_in(last)) {
           end == last + 1
         } else {
           end == next.first_sample - 10 * recording.rate
@@ -369,8 +369,12 @@ fn end_of(
 
   latest = disturbance.first_sample + longest_recovery_seconds * recording.rate
   for next in later {
-    end = next.cuts_in_after.map(it => it + 1)
-      else (next.first_sample - lead_seconds * recording.rate)
+    end = if next.reversal is some(:cuts_in(after)) {
+      after + 1
+    } else {
+      next.first_sample - lead_seconds * recording.rate
+    }
+
     if end >= latest { break }
     if not is_grid_wide(next) { continue }
     steady = Steadied.round_jump(recording, next.first_sample, next.last_sample)
@@ -482,7 +486,7 @@ fn Study.measure(edit self, recording: Recording, regions: [Region]) {
 
 // What it is in readings that have no kicks, and that begin at `offset`. `found` are theirs.
 fn past_kicks(disturbance: Disturbance, found: [Disturbance], offset: Int) -> Disturbance? {
-  if disturbance.is_past_kicks { return disturbance.moved(-offset) }
+  if disturbance.reversal is not none { return disturbance.moved(-offset) }
   found.first_where(is_grid_wide)
 }
 
