@@ -1,5 +1,6 @@
 // The warnings that go with the figures. Each view shows its own, and the findings have them all.
 import ./analysis/disturbances { Disturbance }
+import ./analysis/doubts
 import ./analysis/fall { first_slope }
 import ./analysis/gaps { Gap }
 import ./analysis/members { LeftOut, left_out_of }
@@ -116,18 +117,21 @@ fn about_figures(recording: Recording, found: Study, slope_samples: Int) -> List
     all.push("There are no sound readings round its start, so it can't be measured.")
   }
 
-  if found.has_kick_in_slope(slope_samples) {
+  if doubts.has_kick_in_slope(found, slope_samples) {
     all.push("A kick was passed over in the slope's window, so the slope may be off.")
   }
 
-  if found.has_dip_in_slope(slope_samples) { all.push("A brief {dip} may have set the slope.") }
-  if found.has_surge_before_slope(slope_samples, recording.rate) {
+  if doubts.has_dip_in_slope(found, slope_samples) {
+    all.push("A brief {dip} may have set the slope.")
+  }
+
+  if doubts.has_surge_before_slope(found, slope_samples, recording.rate) {
     all.push(
       "It began on a brief {surge_of(found)}, which may have set the slope and moved the other figures."
     )
   }
 
-  if found.has_dip_at_extreme(recording.rate) {
+  if doubts.has_dip_at_extreme(found, recording.rate) {
     all.push("A brief {dip} may have set the {extreme} point and the recovery.")
   }
 
@@ -145,14 +149,14 @@ fn about_figures(recording: Recording, found: Study, slope_samples: Int) -> List
     )
   }
 
-  if found.head_start_hertz(recording.rate) is some(gone) {
+  if doubts.head_start_hertz(found, recording.rate) is some(gone) {
     went = if found.sighting.direction == :fall { "fallen" } else { "risen" }
     all.push(
       "The start may be late, as the frequency had already {went} by {(1000.0 * gone).to_fixed(0)} mHz in the {jump_seconds} s before it."
     )
   }
 
-  if found.may_start_early(recording.rate) {
+  if doubts.may_start_early(found, recording.rate) {
     figures = if found.regions.is_empty() { "the slope" } else { "the slope and power" }
     all.push(
       "The start may be early, and {figures} too small, as the {found.sighting.direction.name} only got going later."
@@ -224,7 +228,7 @@ fn about_power(recording: Recording, found: Study, slope_samples: Int) -> List<T
     some(:withheld(flaws)) => [
       "The power lost is withheld, as {flaws.map(it => why_withheld(found, it)).join(", and ")}.",
     ]
-    some(:quoted(_)) if found.has_kick_in_slope(slope_samples) => [
+    some(:quoted(_)) if doubts.has_kick_in_slope(found, slope_samples) => [
       "With a kick in the slope's window, the power lost may be off too.",
     ]
     else => []
@@ -325,7 +329,7 @@ fn about_periods(found: Study) -> List<Text> {
 pub fn about_arrivals(recording: Recording, found: Study) -> List<Text> {
   if found.sighting.scope != :grid_wide { return [] }
   var all = List<Text>()
-  if found.may_have_drifted_first(recording) {
+  if doubts.may_have_drifted_first(found, recording) {
     all.push("A drift may have set the arrivals, so a station may only be first by chance.")
   }
 

@@ -234,22 +234,6 @@ pub fn first_slope(trace: Trace, onset: Int, samples: Int) -> Line? {
   if points.size * 4 < (samples + 1) * 3 { none } else { fit_line(points) }
 }
 
-// In some second of the first four, it falls by over half the threshold, and over three times as
-// far as in the first. If the first lacks a value at either end, it's taken to keep the pace of the
-// rest.
-pub fn Fall.gets_going_later(self, common: Trace, rate: Rate, threshold: Threshold) -> Bool {
-  (from, to) = common.ends_within(@onset, @onset + rate) else return false
-  at_first = whole_microhertz(common.fallen(from, to, @direction) else return false)
-  for second in @onset + 1..=@onset + 3 * rate {
-    (first, last) = common.ends_within(second, second + rate) else continue
-    later = whole_microhertz(common.fallen(first, last, @direction) else continue)
-    is_far = 2.0 * later > F64(threshold)
-    if is_far and later * F64(to - from) > 3.0 * at_first * F64(rate) { return true }
-  }
-
-  false
-}
-
 // Whether the frequency comes back by the threshold from the farthest that it has gone so far.
 pub fn turns_back(points: [Point], direction: Direction, threshold: Threshold) -> Bool {
   var farthest = points.first()?.hertz else return false

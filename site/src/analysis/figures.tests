@@ -4,6 +4,7 @@ import ../exports { findings_csv }
 import ../readings/recording { Recording, missed }
 import ../readings/signals { hiss, only_at, pulse, record, ringing, swinging_trip, trip }
 import ./disturbances { find_disturbances }
+import ./doubts { has_dip_at_extreme, has_dip_in_slope }
 import ./fall { Fall, first_slope }
 import ./ranking { Arrival }
 import ./sighting { Direction }
@@ -442,7 +443,7 @@ test "a dip of up to 0.5 s leaves the slope and the lowest point alone, or each 
 
 test "a dip that's just as deep as the trip sets the time of its lowest point, and is warned of" {
   found = study_of(record(4, 100, (_, time) => trip(time - 20.0) + pulse(time, 21.3, 21.6, -210.0)))
-  expect found.fall?.extreme.sample == 215 and found.has_dip_at_extreme(10)
+  expect found.fall?.extreme.sample == 215 and has_dip_at_extreme(found, 10)
 }
 
 test "wherever a kick takes readings from the slope, the findings say that it may be off" (
@@ -464,8 +465,8 @@ test "turning back counts from just the threshold, and until just 0.5 s after th
     way * (trip(min(time - 20.0, 5.0)) + pulse(time, 25.0 + after, 40.0, millihertz))
   }))
 
-  expect found.fall?.extreme.sample == 250 and found.has_dip_at_extreme(10) == is_warned
-  expect found.has_dip_in_slope(55) == is_warned
+  expect found.fall?.extreme.sample == 250 and has_dip_at_extreme(found, 10) == is_warned
+  expect has_dip_in_slope(found, 55) == is_warned
 }
 
 // The bad meters that can't be told from the grid, and so stay in the common frequency.

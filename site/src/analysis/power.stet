@@ -2,6 +2,7 @@
 // and by its inertia.
 import ../readings/recording { Rate, Recording }
 import ../readings/roster { total_inertia }
+import ./doubts { has_dip_in_slope, has_dip_past_slope, has_surge_before_slope }
 import ./fall { first_slope }
 import ./study { Study }
 
@@ -20,15 +21,15 @@ pub fn power_lost(recording: Recording, found: Study, slope_samples: Int) -> Pow
 
   // A surge or a dip is given as a reason just when it was found.
   claim if result is some(:withheld(flaws)) {
-    flaws.has(:surge) == found.has_surge_before_slope(slope_samples, recording.rate)
+    flaws.has(:surge) == has_surge_before_slope(found, slope_samples, recording.rate)
       and flaws.has(:dip)
-        == (found.has_dip_in_slope(slope_samples)
-          or found.has_dip_past_slope(slope_samples, recording.rate))
+        == (has_dip_in_slope(found, slope_samples)
+          or has_dip_past_slope(found, slope_samples, recording.rate))
   }
 
   // The harms to rule out: a figure from a slope that has a point without some region, or a dip.
   claim if result is some(:quoted(_)) and found.fall is some(fall) {
-    not found.has_dip_in_slope(slope_samples)
+    not has_dip_in_slope(found, slope_samples)
       and every sample in fall.onset..=fall.onset + slope_samples {
         found.common.at(sample) is none
           or every it in found.regions { it.trace.at(sample) is not none }
@@ -43,9 +44,9 @@ pub fn power_lost(recording: Recording, found: Study, slope_samples: Int) -> Pow
     it => found.first_missing(it, fall.onset, fall.onset + slope_samples) is not none
   )
   if not missing.is_empty() { flaws.push(:missing(missing.map(it => it.region.name))) }
-  if found.has_surge_before_slope(slope_samples, recording.rate) { flaws.push(:surge) }
-  if found.has_dip_in_slope(slope_samples)
-      or found.has_dip_past_slope(slope_samples, recording.rate) {
+  if has_surge_before_slope(found, slope_samples, recording.rate) { flaws.push(:surge) }
+  if has_dip_in_slope(found, slope_samples)
+      or has_dip_past_slope(found, slope_samples, recording.rate) {
     flaws.push(:dip)
   }
 
@@ -65,9 +66,9 @@ pub spec fn is_sound(found: Study, slope_samples: Int, rate: Rate) -> Bool {
   fall = found.fall else return false
   line = first_slope(found.common, fall.onset, slope_samples) else return false
   not (fall.direction.sign() * line.hertz_per_second(rate) < 0.0)
-    and not found.has_dip_in_slope(slope_samples)
-    and not found.has_surge_before_slope(slope_samples, rate)
-    and not found.has_dip_past_slope(slope_samples, rate)
+    and not has_dip_in_slope(found, slope_samples)
+    and not has_surge_before_slope(found, slope_samples, rate)
+    and not has_dip_past_slope(found, slope_samples, rate)
     and every it in found.regions {
       every sample in fall.onset..=fall.onset + slope_samples { not found.lacks(it, sample) }
     }

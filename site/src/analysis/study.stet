@@ -1,11 +1,10 @@
 // Everything that's measured about one disturbance.
-import ../readings/recording { Rate, Recording, microhertz_per_hertz, whole_microhertz }
+import ../readings/recording { Recording, whole_microhertz }
 import ../readings/roster { Region }
 import ./arrivals { Timing, calm_ends_seconds_before, is_between_readings, time_arrivals }
 import ./disturbances { Disturbance, find_disturbances }
-import ./drift { Approach }
 import ./durations { lead_seconds, longest_recovery_seconds }
-import ./fall { Fall, has_its_extreme, longest_dip, measure_fall, turns_back }
+import ./fall { Fall, has_its_extreme, measure_fall }
 import ./gaps {
   Gap, are_missed, bridged, first_long_gap, longest_short_gap, with_short_gaps_bridged,
 }
@@ -13,20 +12,17 @@ import ./kicks { Kick, Steadied }
 import ./members { LeftOut, common_of, has_readings, left_out_of, members_of }
 import ./parting { Watched }
 import ./ranking { Arrival, Ranked, is_ranking, rank }
-import ./sighting { Sighting, Threshold, jump_seconds }
+import ./sighting { Sighting, Threshold }
 import ./spread { Reading, Spread, wide_spread }
 import ./starts { Start }
 import ./swings { Mode, Swings, find_swings }
-import ./trace { Trace, average }
+import ./trace { Trace }
 import ./weighting { RegionTrace, blend, is_blank_without_members, region_traces, common_frequency }
-
-// The samples in 0.2 s. A surge or a dip ends within that, which a fall or a swing can't.
-fn longest_edge(rate: Rate) -> Size { rate / 5 }
 
 // Only this file can make or change one, so its claims hold of whatever is shown or downloaded.
 pub type Study {
   pub readonly disturbance: Disturbance,
-  threshold: Threshold,
+  pub readonly threshold: Threshold,
   // What it's named for. It's the disturbance's own, unless that was a kick against its fall.
   pub readonly sighting: Sighting,
   // Times are counted from here, though its fall may have a start of its own. For a grid-wide
@@ -50,7 +46,7 @@ pub type Study {
   // The first sample of each kick that was passed over.
   pub readonly kicks: List<Int> = [],
   // Every sample that the common frequency lost to one.
-  passed_over: List<Int> = [],
+  pub readonly passed_over: List<Int> = [],
   pub readonly is_only_kick: Bool = false,
   // Each station's first long gap that may have moved the lowest point or the recovery.
   pub readonly gaps: List<Gap> = [],
@@ -75,85 +71,6 @@ pub type Study {
   }
 
 pub fn Study.modes(self) -> List<Mode> { @swings?.modes else [] }
-
-// How far the common frequency had already gone in the 2 s before the fall's start, if that's over
-// half the threshold.
-pub fn Study.head_start_hertz(self, rate: Int) -> F64? {
-  fall = try @fall
-  before = @common.points(fall.onset - jump_seconds * rate, fall.onset)
-  highest = try before.min_by(it => fall.direction.sign() * it.hertz)
-  hertz = ((try before.last()).hertz - highest.hertz).abs()
-  if 2.0 * whole_microhertz(hertz) > F64(@threshold) { hertz } else { none }
-}
-
-pub fn Study.may_start_early(self, rate: Int) -> Bool {
-  @fall is some(fall) and fall.gets_going_later(@common, rate, @threshold)
-}
-
-// Whether the first station may only have drifted off its course.
-pub fn Study.may_have_drifted_first(self, recording: Recording) -> Bool {
-  (fall, first) = (@fall else return false, @arrivals.first()?.arrival else return false)
-  (noticed, rate) = (@disturbance.first_sample, recording.rate)
-  to = max(Int(first.sample) + rate, fall.onset) + 1
-  own = average(recording, [first.station], @common.first, to)
-  common = Trace.of(recording, @common.first, to, sample => @common.at(sample))
-  Approach(own, noticed, fall.direction, rate, @threshold).drifts_at(
-    Approach(common, noticed, fall.direction, rate, @threshold),
-    first.sample,
-    fall.onset,
-  )
-}
-
-// A dip that's too long for a kick is measured as the fall, but it shows by turning back so soon.
-pub fn Study.has_dip_in_slope(self, slope_samples: Int) -> Bool {
-  fall = @fall else return false
-  turns_back(@common.points(fall.onset, fall.onset + slope_samples), fall.direction, @threshold)
-}
-
-// The window begins on top of a surge, whose end is steeper than the rest by the threshold in 0.2
-// s.
-pub fn Study.has_surge_before_slope(self, slope_samples: Int, rate: Rate) -> Bool {
-  fall = @fall else return false
-  before = @common.points(fall.onset - jump_seconds * rate, fall.onset)
-  lowest = before.max_by(it => fall.direction.sign() * it.hertz) else return false
-  if not turns_back([lowest, before[before.size - 1]], fall.direction, @threshold) { return false }
-  drops = @common.points(fall.onset, fall.onset + slope_samples - longest_edge(rate))
-    .filter_map(
-      it => fall.direction.sign() * ((try @common.at(it.sample + longest_edge(rate))) - it.hertz)
-    )
-    .sorted_by(it => it)
-  steepest = drops.last() else return false
-  (steepest - drops[(drops.size - 1) / 2]) * microhertz_per_hertz >= F64(@threshold)
-}
-
-// A dip that the slope's window ends in only turns back after it. One that begins after the window
-// doesn't count, as it comes back no further than the fall's course. It has to come back within
-// 0.2 s, with every region there, or a swing or a region's gap would pass for one.
-pub fn Study.has_dip_past_slope(self, slope_samples: Int, rate: Rate) -> Bool {
-  fall = @fall else return false
-  end = fall.onset + slope_samples
-  farthest =
-    @common.points(fall.onset, end).max_by(it => fall.direction.sign() * it.hertz) else return false
-  after = @common.points(end, end + longest_dip(rate))
-    .filter(point => @regions.all(it => it.trace.at(point.sample) is not none))
-  for i, point in after {
-    is_sudden = turns_back(after[max(i - longest_edge(rate), 0)..=i], fall.direction, @threshold)
-    if is_sudden and turns_back([farthest, point], fall.direction, @threshold) { return true }
-  }
-
-  false
-}
-
-pub fn Study.has_dip_at_extreme(self, rate: Rate) -> Bool {
-  fall = @fall else return false
-  half_second = @common.points(fall.extreme.sample, fall.extreme.sample + longest_dip(rate))
-  turns_back(half_second, fall.direction, @threshold)
-}
-
-pub fn Study.has_kick_in_slope(self, slope_samples: Int) -> Bool {
-  fall = @fall else return false
-  @passed_over.any(sample => fall.onset <= sample <= fall.onset + slope_samples)
-}
 
 // The first sample from `from` to `through` at which a region has no station in the common
 // frequency. A kick that's passed over leaves every region without a value, but doesn't make one
