@@ -7,7 +7,7 @@ import ./glitches { first_glitch }
 import ./parting { Watched, until_parting }
 import ./sighting { jump_seconds }
 import ./swings { fitted_seconds, settling_seconds }
-import ./trace { Trace, average, bridged_average }
+import ./trace { average }
 
 // Why a station isn't part of the common frequency.
 pub type Reason =
@@ -36,60 +36,50 @@ pub fn members_of(recording: Recording, left_out: [LeftOut]) -> List<Int> {
   recording.every_station().filter(station => not left_out.any(it => it.station == station))
 }
 
-// `dropped` has the members that are only in the trace for a time.
-pub data Common { trace: Trace, dropped: List<Watched> }
-
-// A meter that jumps by itself or leaves the others later on is dropped from then on, or it could
-// pass for the lowest point or the recovery. The swings have died down by then, so the average
-// doesn't miss it.
-pub fn common_of(
+// The members that don't last from `from` until just before `to`, in the order in which they go.
+// A meter that jumps by itself or leaves the others later on is dropped from then
+// on, or it could pass for the lowest point or the recovery. The swings have died down by then, so
+// the average doesn't miss it.
+pub fn dropped_of(
   recording: Recording,
   disturbance: Disturbance,
   members: [Int],
   from: Int,
   to: Int,
   later: [Disturbance],
-) -> Common {
-  claim result.trace.covers(recording, from, to)
-
-  var common = bridged_average(recording, members, from, to)
-  var sound: List<Int> = members, dropped = List<Watched>()
+) -> List<Watched> {
   watched = members.map(station => Watched {
     station,
-    until: own_jump(recording, station, common, later) else common.end(),
+    until: own_jump(recording, station, from, to, later) else to,
   })
 
-  leavers =
-    while_with_the_others(recording, disturbance, watched).filter(it => it.until < common.end())
+  leavers = while_with_the_others(recording, disturbance, watched).filter(it => it.until < to)
+  var dropped = List<Watched>()
   for leaver in leavers.sorted_by(it => it.until) {
-    (jumper, sample) = (leaver.station, max(leaver.until, common.first))
+    sample = max(leaver.until, from)
 
     // Noise can have every station listed in turn, so it takes a glitch to drop the last one.
-    dropped_at = if sound.size > 1 {
+    until = if dropped.size + 1 < members.size {
       sample
     } else {
-      first_glitch(recording, jumper, sample, to) else break
+      first_glitch(recording, leaver.station, sample, to) else break
     }
 
-    sound.retain(station => station != jumper)
-    dropped.push(Watched { station: jumper, until: dropped_at })
-    common.continue_with(bridged_average(recording, sound, dropped_at, to))
+    dropped.push(Watched { station: leaver.station, until })
   }
 
-  Common { trace: common, dropped }
+  dropped
 }
 
 // When a station's first jump of its own may have begun. One that's under the threshold, or that
 // comes during another disturbance, isn't listed, so it's looked for as a glitch too.
-fn own_jump(recording: Recording, station: Int, common: Trace, later: [Disturbance]) -> Int? {
+fn own_jump(recording: Recording, station: Int, from: Int, to: Int, later: [Disturbance]) -> Int? {
   listed: read Disturbance? = later.first_where(it => {
-    it.first_sample < common.end()
-      and it.sighting.scope == :one_station
-      and it.sighting.along.has(station)
+    it.first_sample < to and it.sighting.scope == :one_station and it.sighting.along.has(station)
   })
 
-  began = listed.map(it => max(it.first_sample - jump_seconds * recording.rate, common.first))
-  first_glitch(recording, station, common.first, began else common.end()) else began
+  began = listed.map(it => max(it.first_sample - jump_seconds * recording.rate, from))
+  first_glitch(recording, station, from, began else to) else began
 }
 
 pub fn left_out_of(

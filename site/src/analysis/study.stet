@@ -9,7 +9,7 @@ import ./gaps {
   Gap, are_missed, bridged, first_long_gap, longest_short_gap, with_short_gaps_bridged,
 }
 import ./kicks { Kick, Steadied }
-import ./members { LeftOut, common_of, has_readings, left_out_of, members_of }
+import ./members { LeftOut, dropped_of, has_readings, left_out_of, members_of }
 import ./parting { Watched }
 import ./ranking { Arrival, Ranked, is_ranking, rank }
 import ./sighting { Sighting, Threshold }
@@ -17,7 +17,10 @@ import ./spread { Reading, Spread, wide_spread }
 import ./starts { Start }
 import ./swings { Mode, Swings, find_swings }
 import ./trace { Trace }
-import ./weighting { RegionTrace, blend, is_blank_without_members, region_traces, common_frequency }
+import ./weighting {
+  RegionTrace, average_until_dropped, blend, is_blank_without_members, region_traces,
+  common_frequency,
+}
 
 // Only this file can make or change one, so its claims hold of whatever is shown or downloaded.
 pub type Study {
@@ -455,12 +458,17 @@ fn Study.choose_common(
     .filter(it => not spiked.any(own => own.station == it.station))
   @left_out = (spiked + others.map(it => it.moved(steady.offset))).sorted_by(it => it.station)
   @members = members_of(mended, @left_out)
-  common = common_of(mended, jump, @members, from, to, later)
-  own = region_traces(mended, regions, @members, common.dropped, from, to)
-  whole = if regions.is_empty() { common.trace } else { blend(own, mended, from, to) }
+  dropped = dropped_of(mended, jump, @members, from, to, later)
+  own = region_traces(mended, regions, @members, dropped, from, to)
+  whole = if regions.is_empty() {
+    average_until_dropped(mended, @members, dropped, from, to)
+  } else {
+    blend(own, mended, from, to)
+  }
+
   @common = whole.moved(steady.offset)
   @regions = own.map(it => RegionTrace { region: it.region, trace: it.trace.moved(steady.offset) })
-  @dropped = common.dropped.map(it => Watched { ..it, until: it.until + steady.offset })
+  @dropped = dropped.map(it => Watched { ..it, until: it.until + steady.offset })
 }
 
 // A member's gap matters if it's in the stretch that was measured. A gap can also be why a station

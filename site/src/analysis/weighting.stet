@@ -89,19 +89,33 @@ fn region_trace(
 ) -> RegionTrace {
   claim result.region == region and is_blank_without_members(result, members)
 
-  var sound = region.stations.filter(station => members.has(station))
+  sound = region.stations.filter(station => members.has(station))
 
   // A file may have any number of regions that aren't open, so those take no room.
   if sound.is_empty() {
     return RegionTrace { region, trace: Trace.of(recording, from, from, _ => none) }
   }
 
-  var own = bridged_average(recording, sound, from, to)
+  RegionTrace { region, trace: average_until_dropped(recording, sound, dropped, from, to) }
+}
+
+// The stations' plain average, without each of those that are `dropped` from when it goes.
+pub fn average_until_dropped(
+  recording: Recording,
+  stations: [Int],
+  dropped: [Watched],
+  from: Int,
+  to: Int,
+) -> Trace {
+  claim result.covers(recording, from, to)
+
+  var sound: List<Int> = stations
+  var trace = bridged_average(recording, sound, from, to)
   for leaver in dropped {
     if not sound.has(leaver.station) { continue }
     sound.retain(station => station != leaver.station)
-    own.continue_with(bridged_average(recording, sound, leaver.until, to))
+    trace.continue_with(bridged_average(recording, sound, leaver.until, to))
   }
 
-  RegionTrace { region, trace: own }
+  trace
 }
