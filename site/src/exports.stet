@@ -198,7 +198,7 @@ fn disturbance_cells(
       == if found is some(it) { wording.title(it) } else { wording.kind(disturbance.sighting) }
 
   label = wording.Label(recording, disturbance, found)
-  ["{disturbance.id + 1}", timestamp(recording, label.onset), label.title, label.seen_at]
+  ["{disturbance.id + 1}", timestamp(recording, label.listed_at), label.title, label.seen_at]
 }
 
 fn fall_cells(recording: Recording, maybe: read Study?, slope_samples: Int) -> List<Text>? {
@@ -306,7 +306,10 @@ pub fn readings_csv(recording: Recording, found: Study) -> Text {
   var out = csv.Writer.for_people(',')
   heading: List<Text> = ["Time"]
   out.write_row(heading + recording.names(recording.every_station()))
-  for sample in max(found.onset - excerpt_lead_seconds * recording.rate, 0)..found.common.end() {
+  for sample in max(
+    found.listed_at - excerpt_lead_seconds * recording.rate,
+    0,
+  )..found.common.end() {
     out.write_cell(timestamp(recording, sample))
     for station in recording.stations { out.write_cell(station.hertz(sample)?.to_fixed(6) else "") }
     out.end_row()

@@ -21,14 +21,18 @@ pub fn Framing.span(self, recording: Recording, study: Study) -> Span {
     :everything => return Span.whole(recording.sample_count)
   }
 
-  (onset, rate) = (F64(study.onset), F64(recording.rate))
+  (listed_at, rate) = (F64(study.listed_at), F64(recording.rate))
   last = F64(recording.sample_count - 1)
-  Span(max(onset - before * rate, 0.0), min(onset + after * rate, last), recording.sample_count)
+  Span(
+    max(listed_at - before * rate, 0.0),
+    min(listed_at + after * rate, last),
+    recording.sample_count,
+  )
 }
 
 fn recovery_seconds(recording: Recording, study: Study) -> F64 {
   end = study.fall?.nine_tenths_back?.sample else study.common.end()
-  max(recording.seconds_in(end - study.onset), 60.0)
+  max(recording.seconds_in(end - study.listed_at), 60.0)
 }
 
 // The grid-wide disturbance that moves the frequency farthest, or else the first of any kind.

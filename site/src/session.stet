@@ -87,7 +87,7 @@ pub fn label_of(disturbance: Disturbance) -> Label {
 
 // When a disturbance began, to the second.
 pub fn start_of(disturbance: Disturbance) -> Text {
-  clock(@recording.ms_at(label_of(disturbance).onset), 0)
+  clock(@recording.ms_at(label_of(disturbance).listed_at), 0)
 }
 
 pub fn open(take from: Source, take readings: Recording) {
@@ -103,7 +103,7 @@ pub fn open(take from: Source, take readings: Recording) {
 
 // Stays with the same disturbance if it's still found.
 pub fn set_threshold(microhertz: Threshold) {
-  was_at = @current?.onset
+  was_at = @current?.listed_at
   @threshold = microhertz
   forget_findings()
   nearest = was_at.map(sample => nearest_to(sample)) else none

@@ -267,7 +267,7 @@ pub spec fn tells_of(text: Str, recording: Recording, gap: Gap) -> Bool {
 // The heading goes by what the meters gave, so the figures may count from another moment.
 fn own_start(recording: Recording, found: Study) -> Text? {
   fall = try found.fall
-  if fall.onset == found.onset { return none }
+  if fall.onset == found.listed_at { return none }
 
   "The figures are for the {fall.direction.name} that began at {recording.clock_at(fall.onset)}, and count from then."
 }

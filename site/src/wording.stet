@@ -82,11 +82,11 @@ pub fn title(found: Study) -> Str {
 }
 
 // How the list and the findings give a disturbance. Its study knows better than the search does.
-pub data Label { onset: Int, title: Text, seen_at: Text }
+pub data Label { listed_at: Int, title: Text, seen_at: Text }
 
 pub fn Label.new(recording: Recording, disturbance: Disturbance, found: read Study?) -> Label {
   Label {
-    onset: found?.onset else disturbance.first_sample,
+    listed_at: found?.listed_at else disturbance.first_sample,
     title: if found is some(it) { title(it) } else { kind(disturbance.sighting) },
     seen_at: seen_at(recording, found?.sighting else disturbance.sighting),
   }

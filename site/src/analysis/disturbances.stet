@@ -31,21 +31,6 @@ pub type Reversal =
   // It's the fall, and `after` is the last sample of the rise that it cuts short.
   | cuts_in(after: Int)
 
-// The same, with its samples counted from `samples` earlier.
-pub fn Disturbance.moved(self, samples: Int) -> Disturbance {
-  Disturbance {
-    ..self,
-    first_sample: @first_sample + samples,
-    last_sample: @last_sample + samples,
-    sighting: @sighting.moved(samples),
-    reversal: if @reversal is some(:cuts_in(after)) {
-      :cuts_in(after + samples)
-    } else {
-      @reversal
-    },
-  }
-}
-
 // Until this sample, a jump at one station is taken as part of the disturbance, and isn't listed.
 pub fn Disturbance.quiet_from(self, rate: Int) -> Int { @last_sample + quiet_seconds * rate }
 

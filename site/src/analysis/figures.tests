@@ -546,7 +546,7 @@ test "a trip that's first seen as a kick the other way has the arrivals that it 
     10,
   )
   found = study_of(recording)
-  expect found.onset == 200 and found.unseen.is_empty()
+  expect found.listed_at == 200 and found.unseen.is_empty()
   expect found.arrivals.map(it => (it.arrival.station, Int(it.arrival.sample)))
     == [(0, 201), (1, 205), (2, 209), (3, 213)]
 }

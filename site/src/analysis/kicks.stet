@@ -59,6 +59,11 @@ pub fn Steadied.round_jump(recording: Recording, noticed: Int, to: Int) -> Stead
   Steadied(recording, noticed - lead_seconds * recording.rate - margin, to + margin)
 }
 
+// A station's reading in the copy, at a sample of the whole recording. A short gap is bridged.
+pub fn Steadied.microhertz(self, station: Int, sample: Int) -> Int? {
+  bridged(@recording.stations[station], sample - @offset, longest_short_gap(@recording.rate))
+}
+
 // A missed reading gets no stand-in.
 pub spec fn Steadied.keeps_gaps_of(self, whole: Recording) -> Bool {
   @recording.stations.size == whole.stations.size

@@ -19,15 +19,6 @@ pub type Reason =
 
 pub data LeftOut { key station: Int, reason: Reason }
 
-// The same, with its samples counted from `samples` earlier.
-pub fn LeftOut.moved(self, samples: Int) -> LeftOut {
-  match @reason {
-    :glitched(sample) => LeftOut { station: @station, reason: :glitched(sample + samples) }
-    :parted(sample) => LeftOut { station: @station, reason: :parted(sample + samples) }
-    else => self
-  }
-}
-
 pub fn members_of(recording: Recording, left_out: [LeftOut]) -> List<Int> {
   claim every station in result {
     every it in left_out { it.station != station }

@@ -77,8 +77,8 @@ test "a trip counts from its own start, and the rise is listed if it began over 
 
   // Once the grid is calm again the arrivals give the start, which can be a sample later.
   found = all[all.size - 1]
-  expect found.fall?.onset == found.onset
-  expect start <= found.onset <= start + Int(start > 220)
+  expect found.fall?.onset == found.listed_at
+  expect start <= found.listed_at <= start + Int(start > 220)
   if start > 120 { expect all[0].common.end() == start + 1 }
 }
 

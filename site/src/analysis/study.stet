@@ -1,26 +1,20 @@
 // Everything that's measured about one disturbance.
 import ../readings/recording { Recording, whole_microhertz }
 import ../readings/roster { Region }
-import ./arrivals { Timing, calm_ends_seconds_before, is_between_readings, time_arrivals }
+import ./arrivals { calm_ends_seconds_before, is_between_readings }
 import ./disturbances { Disturbance, find_disturbances }
 import ./durations { lead_seconds, longest_recovery_seconds }
 import ./fall { Fall, has_its_extreme, measure_fall }
-import ./gaps {
-  Gap, are_missed, bridged, first_long_gap, longest_short_gap, with_short_gaps_bridged,
-}
+import ./gaps { Gap, are_missed, first_long_gap, longest_short_gap }
 import ./kicks { Kick, Steadied }
-import ./members { LeftOut, dropped_of, has_readings, left_out_of, members_of }
-import ./parting { Watched }
-import ./ranking { Arrival, Ranked, is_ranking, rank }
+import ./looks { FirstLook, SecondLook, is_jump_past_kicks, timing_of }
+import ./members { LeftOut, has_readings, left_out_of, members_of }
+import ./ranking { Ranked, is_ranking, rank }
 import ./sighting { Sighting, Threshold }
 import ./spread { Reading, Spread, wide_spread }
-import ./starts { Start }
 import ./swings { Mode, Swings, find_swings }
 import ./trace { Trace }
-import ./weighting {
-  RegionTrace, average_until_dropped, blend, is_blank_without_members, region_traces,
-  common_frequency,
-}
+import ./weighting { RegionTrace, common_frequency, is_blank_without_members }
 
 // Only this file can make or change one, so its claims hold of whatever is shown or downloaded.
 pub type Study {
@@ -28,18 +22,15 @@ pub type Study {
   pub readonly threshold: Threshold,
   // What it's named for. It's the disturbance's own, unless that was a kick against its fall.
   pub readonly sighting: Sighting,
-  // Times are counted from here, though its fall may have a start of its own. For a grid-wide
-  // disturbance it's the sample before the first arrival, unless the common frequency shows better,
-  // and for others the one at which it was noticed.
-  pub readonly onset: Int,
+  // The time that the heading, the list and the findings give it, and the chart counts from. The
+  // figures count from the fall's `onset`, which is usually the same.
+  pub readonly listed_at: Int,
   // The stations whose average is the common frequency.
   pub readonly members: List<Int>,
   pub readonly left_out: List<LeftOut>,
   pub readonly common: Trace,
   // With regions, a disturbance that has a fall has each one's own frequency too.
   pub readonly regions: List<RegionTrace> = [],
-  // The members that it only has for a time, since they go wrong later on.
-  dropped: List<Watched> = [],
   // Only a grid-wide disturbance has a fall and arrivals, and one station's jump has no swings.
   pub readonly fall: Fall? = none,
   // The fall's onset comes from an arrival or a corner, and not just from when it was noticed.
@@ -146,35 +137,198 @@ pub fn study(
   claim if result.fall is not none { result.has_each_of(regions) }
 
   disturbance = disturbances[position]
-  from = disturbance.first_sample - lead_seconds * recording.rate
-  to = end_of(recording, disturbance, disturbances[position + 1..], threshold, regions)
-  left_out = left_out_of(recording, disturbance, from, to)
-  members = members_of(recording, left_out)
-  var result = Study {
-    disturbance,
-    threshold,
-    sighting: disturbance.sighting,
-    onset: disturbance.first_sample,
-    members,
-    left_out,
-    common: common_frequency(recording, regions, members, from, to),
-  }
-
-  if is_grid_wide(disturbance) {
-    result.start_with(timing_of(recording, disturbance, left_out), disturbance.first_sample)
-    result.measure(recording, regions)
-
-    // A fall has a reading, so the common frequency isn't empty and ends where it was asked to.
-    prove if result.fall is not none { result.common.end() == min(to, recording.sample_count) }
+  end = end_of(recording, disturbance, disturbances[position + 1..], threshold, regions)
+  first = FirstLook(recording, disturbance, end, threshold)
+  var result = if is_grid_wide(disturbance) {
+    steady = Steadied.round_jump(recording, disturbance.first_sample, first.to)
+    match take SecondLook(steady, first, regions) {
+      some(second) => measured(recording, first, second, steady)
+      none => only_a_kick(recording, first, steady, regions)
+    }
+  } else {
+    unmeasured(recording, first, regions)
   }
 
   if disturbance.sighting.scope != :one_station { result.fit_swings(recording, regions) }
   result
 }
 
+fn is_grid_wide(disturbance: Disturbance) -> Bool { disturbance.sighting.scope == :grid_wide }
+
+fn end_of(
+  recording: Recording,
+  disturbance: Disturbance,
+  later: [Disturbance],
+  threshold: Threshold,
+  regions: [Region],
+) -> Int {
+  claim is_recovery_end(result, recording, disturbance, later)
+
+  latest = disturbance.first_sample + longest_recovery_seconds * recording.rate
+  for next in later {
+    end = if next.reversal is some(:cuts_in(after)) {
+      after + 1
+    } else {
+      next.first_sample - lead_seconds * recording.rate
+    }
+
+    if end >= latest { break }
+    if not is_grid_wide(next) { continue }
+    steady = Steadied.round_jump(recording, next.first_sample, next.last_sample)
+    if find_disturbances(steady.recording, threshold, regions).any(is_grid_wide) { return end }
+  }
+
+  latest
+}
+
+// With no second look, the first one's stations are the common frequency's.
+fn unmeasured(recording: Recording, first: FirstLook, regions: [Region]) -> Study {
+  members = members_of(recording, first.left_out)
+  Study {
+    disturbance: first.disturbance,
+    threshold: first.threshold,
+    sighting: first.disturbance.sighting,
+    listed_at: first.disturbance.first_sample,
+    members,
+    left_out: first.left_out,
+    common: common_frequency(recording, regions, members, first.from, first.to),
+  }
+}
+
+fn only_a_kick(
+  recording: Recording,
+  first: FirstLook,
+  steady: Steadied,
+  regions: [Region],
+) -> Study {
+  timing = timing_of(recording, first.disturbance, first.left_out)
+  arrivals = rank(timing.arrivals)
+  quiet_from = first.disturbance.quiet_from(recording.rate)
+  shared = starts_of(steady.kicks.filter(kick => kick.is_shared()), quiet_from)
+  Study {
+    ..unmeasured(recording, first, regions),
+    listed_at: before_first(arrivals, first.disturbance),
+    // Meters' own spikes can line up as a grid-wide jump too.
+    kicks: if shared.is_empty() { starts_of(steady.kicks, quiet_from) } else { shared },
+    is_only_kick: true,
+    arrivals,
+    band_hertz: timing.band_hertz,
+  }
+}
+
+// The stations and the figures are the second look's. The name and the arrivals are the first's,
+// unless that went the wrong way.
+fn measured(
+  recording: Recording,
+  first: FirstLook,
+  take second: SecondLook,
+  steady: Steadied,
+) -> Study {
+  (disturbance, start, rate) = (first.disturbance, second.start, recording.rate)
+  named = if second.renamed is none { disturbance } else { second.jump }
+  timing = second.renamed else timing_of(recording, disturbance, first.left_out)
+  arrivals = rank(timing.arrivals)
+  before_arrivals = before_first(arrivals, named)
+
+  kicks = steady.kicks.filter(kick => kick.is_shared())
+  passed_over = kicks.flat_map(kick => kick.samples)
+  second.common.pass_over(passed_over)
+  for edit it in second.regions { it.trace.pass_over(passed_over) }
+
+  through = max(disturbance.quiet_from(rate), second.jump.quiet_from(rate))
+  fall = measure_fall(second.common, start.sample, through, second.jump.sighting.direction, rate)
+
+  // The start is worked out from the members' arrivals, without kicks or short gaps. If the listed
+  // arrivals begin at the same sample, it's the better time for the same moment. If they don't, it
+  // was something else that came first, so the heading stays with them and a note gives the start.
+  is_listed_at_start = fall is not none and before_arrivals == start.before_arrivals
+  Study {
+    disturbance,
+    threshold: first.threshold,
+    sighting: named.sighting,
+    listed_at: if is_listed_at_start { start.sample } else { before_arrivals },
+    fall,
+    is_fall_timed: start.is_timed,
+    spread: spread_at_extreme(second, steady, fall),
+    kicks: fall.map(it => starts_of(kicks, it.measured_through(second.common, rate))) else [],
+    passed_over,
+    gaps: fall.map(it => gaps_of(recording, second, it)) else [],
+    unseen: if fall is none {
+      []
+    } else {
+      unseen_of(recording, disturbance, second.members, arrivals, before_arrivals)
+    },
+    arrivals,
+    band_hertz: timing.band_hertz,
+    members: second.members,
+    left_out: second.left_out,
+    common: second.common,
+    regions: second.regions,
+  }
+}
+
+// The sample before the first arrival, or with none, the one before the jump was noticed.
+fn before_first(arrivals: [Ranked], jump: Disturbance) -> Int {
+  (arrivals.first()?.arrival.sample else jump.first_sample) - 1
+}
+
+fn starts_of(kicks: [Kick], through: Int) -> List<Int> {
+  kicks.map(kick => kick.samples[0]).filter(sample => sample <= through)
+}
+
+// It goes by just the readings that the lowest point is the average of.
+fn spread_at_extreme(look: SecondLook, steady: Steadied, maybe: Fall?) -> Spread? {
+  fall = try maybe
+  sample = fall.extreme.sample
+  readings = look.members
+    .filter(station => not look.dropped.any(it => it.station == station and it.until <= sample))
+    .filter_map(station => Reading { station, microhertz: try steady.microhertz(station, sample) })
+  wide_spread(readings, whole_microhertz(fall.change_hertz().abs()).to_int_clamped())
+}
+
+// The first arrival is the sample after `before_arrivals`, and one more would still be a tie.
+fn unseen_of(
+  recording: Recording,
+  disturbance: Disturbance,
+  members: [Int],
+  arrivals: [Ranked],
+  before_arrivals: Int,
+) -> List<Int> {
+  calm_end = disturbance.first_sample - calm_ends_seconds_before * recording.rate
+  from = max(min(calm_end, before_arrivals), 0)
+  members.filter(station => {
+    not arrivals.any(row => row.arrival.station == station)
+      and first_long_gap(recording.stations[station], from, before_arrivals + 2, 0) is not none
+  })
+}
+
+fn gaps_of(recording: Recording, look: SecondLook, fall: Fall) -> List<Gap> {
+  recording.every_station().filter_map(station => gap_at(recording, station, look, fall))
+}
+
+// A member's gap matters if it's in the stretch that was measured. A gap can also be why a station
+// isn't a member, unless the station was silent throughout.
+fn gap_at(recording: Recording, station: Int, look: SecondLook, fall: Fall) -> Gap? {
+  (common, seen) = (look.common, look.jump.sighting.sample)
+  judged_until = look.jump.first_sample + lead_seconds * recording.rate - 1
+  (from, through) = match look.left_out.first_where(it => it.station == station)?.reason {
+    none => (fall.onset + 1, fall.measured_through(common, recording.rate))
+    some(:no_readings) if has_readings(recording, station, common.first, common.end()) =>
+      (seen, seen)
+    some(:saw_nothing) => (judged_until, judged_until)
+    else => return none
+  }
+
+  longest = longest_short_gap(recording.rate)
+  Gap {
+    station,
+    first_sample: try first_long_gap(recording.stations[station], from, through, longest),
+  }
+}
+
 fn Study.fit_swings(edit self, recording: Recording, regions: [Region]) {
   open = regions.filter(it => not it.stations.is_empty())
-  @swings = find_swings(recording, @members, @fall?.onset else @onset, @threshold, open)
+  @swings = find_swings(recording, @members, @fall?.onset else @listed_at, @threshold, open)
 }
 
 spec fn Study.has_each_of(self, regions: [Region]) -> Bool {
@@ -183,17 +337,15 @@ spec fn Study.has_each_of(self, regions: [Region]) -> Bool {
 
 spec fn Study.is_renamed(self) -> Bool { @sighting.direction != @disturbance.sighting.direction }
 
-// Its stations, its shares and its arrivals are those of a jump that's left without the kicks.
 spec fn has_arrivals_past_kicks(found: Study, recording: Recording, regions: [Region]) -> Bool {
-  steady = Steadied.round_jump(recording, found.disturbance.first_sample, found.common.end())
-  any jump in find_disturbances(steady.recording, found.threshold, regions) {
-    found.sighting.along == jump.sighting.along
-      and found.sighting.shares == jump.sighting.shares
-      and is_permutation(
-        found.arrivals.map(row => row.arrival),
-        timing_past_kicks(steady, jump, found.left_out).arrivals,
-      )
-  }
+  is_jump_past_kicks(
+    found.sighting,
+    found.arrivals.map(row => row.arrival),
+    found.left_out,
+    Steadied.round_jump(recording, found.disturbance.first_sample, found.common.end()),
+    found.threshold,
+    regions,
+  )
 }
 
 // The search for the lowest point covers the disturbance, 10 s more, and a minute after the point,
@@ -273,221 +425,5 @@ spec fn passes_over(found: Study, kicks: [Kick]) -> Bool {
           found.kicks.has(start)
         }
     }
-  }
-}
-
-fn is_grid_wide(disturbance: Disturbance) -> Bool { disturbance.sighting.scope == :grid_wide }
-
-fn end_of(
-  recording: Recording,
-  disturbance: Disturbance,
-  later: [Disturbance],
-  threshold: Threshold,
-  regions: [Region],
-) -> Int {
-  claim is_recovery_end(result, recording, disturbance, later)
-
-  latest = disturbance.first_sample + longest_recovery_seconds * recording.rate
-  for next in later {
-    end = if next.reversal is some(:cuts_in(after)) {
-      after + 1
-    } else {
-      next.first_sample - lead_seconds * recording.rate
-    }
-
-    if end >= latest { break }
-    if not is_grid_wide(next) { continue }
-    steady = Steadied.round_jump(recording, next.first_sample, next.last_sample)
-    if find_disturbances(steady.recording, threshold, regions).any(is_grid_wide) { return end }
-  }
-
-  latest
-}
-
-fn Study.start_with(edit self, timing: Timing, noticed: Int) {
-  claim is_permutation(@arrivals.map(row => row.arrival), timing.arrivals)
-  claim every row in @arrivals {
-    timing.arrivals.has(row.arrival) and @onset < row.arrival.sample
-  }
-
-  @arrivals = rank(timing.arrivals)
-  @onset = (@arrivals.first()?.arrival.sample else noticed) - 1
-  @band_hertz = timing.band_hertz
-}
-
-// A glitch only spoils an arrival if it comes first. The station nearest a trip often spikes as
-// the trip reaches it, and that's the very one whose arrival matters most.
-fn timing_of(recording: Recording, disturbance: Disturbance, left_out: [LeftOut]) -> Timing {
-  noticed = disturbance.first_sample
-  spoiled = left_out.filter(it => match it.reason {
-    :glitched(sample) => sample < noticed - recording.rate
-    :parted(_) => false
-    else => true
-  })
-
-  time_arrivals(recording, members_of(recording, spoiled), noticed, disturbance.sighting.direction)
-}
-
-fn timing_past_kicks(steady: Steadied, jump: Disturbance, left_out: [LeftOut]) -> Timing {
-  timing = timing_of(steady.recording, jump, left_out.map(it => it.moved(-steady.offset)))
-  arrivals = timing.arrivals.map(it => Arrival { ..it, sample: it.sample + steady.offset })
-  Timing { ..timing, arrivals }
-}
-
-// A kick can sway which way a disturbance seems to go, when it begins and which stations seem
-// sound. So it's found again, as `jump`, in a copy of the readings that has no kicks, unless
-// the search has already seen past them.
-fn Study.measure(edit self, recording: Recording, regions: [Region]) {
-  proved require @fall is none and @gaps.is_empty() and @passed_over.is_empty()
-  proved require @common.first >= @disturbance.first_sample - 10 * recording.rate
-  proved require @common.end() <= max(@common.first, recording.sample_count)
-  proved require @sighting == @disturbance.sighting
-    and @sighting.scope == :grid_wide
-    and not @is_only_kick
-  proved require every row in @arrivals { is_between_readings(recording, row.arrival) }
-  claim @disturbance == old @disturbance
-  claim if @is_renamed() {
-    has_arrivals_past_kicks(self, recording, regions)
-  } else {
-    @sighting == old @sighting and @arrivals == old @arrivals
-  }
-
-  claim every row in @arrivals { is_between_readings(recording, row.arrival) }
-  claim @common.end() == old @common.end()
-  claim if @fall is not none { @has_each_of(regions) }
-  claim is_searched_far_enough(self, recording.rate)
-  claim has_every_long_gap(self, recording) and has_no_false_gap(self, recording)
-  claim passes_over(
-    self,
-    Steadied.round_jump(recording, @disturbance.first_sample, @common.end()).kicks,
-  )
-
-  (rate, quiet_from) = (recording.rate, @disturbance.quiet_from(recording.rate))
-  steady = Steadied.round_jump(recording, @disturbance.first_sample, @common.end())
-  shared = steady.kicks.filter(kick => kick.is_shared())
-  found = find_disturbances(steady.recording, @threshold, regions)
-  offset = steady.offset
-  jump = past_kicks(@disturbance, found, offset) else {
-    // Meters' own spikes can line up as a grid-wide jump too.
-    @kicks = starts_of(shared, quiet_from)
-    if @kicks.is_empty() { @kicks = starts_of(steady.kicks, quiet_from) }
-    @is_only_kick = true
-    return
-  }
-
-  @choose_common(steady, jump, found.filter(it => it.first_sample > jump.first_sample), regions)
-  if jump.sighting.direction != @sighting.direction {
-    @sighting = jump.sighting.moved(offset)
-    @start_with(timing_past_kicks(steady, jump, @left_out), offset + jump.first_sample)
-  }
-
-  @passed_over = shared.flat_map(kick => kick.samples)
-  @common.pass_over(@passed_over)
-  for edit it in @regions { it.trace.pass_over(@passed_over) }
-  prove every kick in steady.kicks {
-    if kick.stations.size >= 2 {
-      every sample in kick.samples { @passed_over.has(sample) }
-    }
-  }
-
-  start = Start(steady.recording, regions, @members, jump, @threshold)
-  onset = offset + start.sample
-  @is_fall_timed = start.is_timed
-
-  through = max(quiet_from, offset + jump.quiet_from(rate))
-  @fall = measure_fall(@common, onset, through, jump.sighting.direction, rate)
-  fall = @fall else return
-  @kicks = starts_of(shared, fall.measured_through(@common, rate))
-  @spread = @spread_at_extreme(steady, fall)
-  @unseen = @members.filter(station => @may_have_been_first(recording, station))
-  @gaps = recording.every_station().filter_map(station => @gap_at(recording, station, jump, offset))
-  if @onset == offset + start.before_arrivals { @onset = onset }
-}
-
-// What it is in readings that have no kicks, and that begin at `offset`. `found` are theirs.
-fn past_kicks(disturbance: Disturbance, found: [Disturbance], offset: Int) -> Disturbance? {
-  if disturbance.reversal is not none { return disturbance.moved(-offset) }
-  found.first_where(is_grid_wide)
-}
-
-// It goes by just the readings that the lowest point is the average of.
-fn Study.spread_at_extreme(self, steady: Steadied, fall: Fall) -> Spread? {
-  (sample, longest) = (fall.extreme.sample, longest_short_gap(steady.recording.rate))
-  readings = @members
-    .filter(station => not @dropped.any(it => it.station == station and it.until <= sample))
-    .filter_map(station => Reading {
-      station,
-      microhertz: try bridged(steady.recording.stations[station], sample - steady.offset, longest),
-    })
-
-  wide_spread(readings, whole_microhertz(fall.change_hertz().abs()).to_int_clamped())
-}
-
-// The first arrival is the sample after the onset, and one more would still be a tie.
-fn Study.may_have_been_first(self, recording: Recording, station: Int) -> Bool {
-  from = max(min(@disturbance.first_sample - calm_ends_seconds_before * recording.rate, @onset), 0)
-  not @arrivals.any(row => row.arrival.station == station)
-    and first_long_gap(recording.stations[station], from, @onset + 2, 0) is not none
-}
-
-fn starts_of(kicks: [Kick], through: Int) -> List<Int> {
-  kicks.map(kick => kick.samples[0]).filter(sample => sample <= through)
-}
-
-// Neither a kick nor a short gap may put a station in or out. Its own spike still keeps it out.
-fn Study.choose_common(
-  edit self,
-  steady: Steadied,
-  jump: Disturbance,
-  later: [Disturbance],
-  regions: [Region],
-) {
-  proved require @fall is none and @passed_over.is_empty() and steady.offset <= @common.first
-  proved require @common.end() <= max(@common.first, steady.offset + steady.recording.sample_count)
-  claim @common.first == old @common.first and @common.end() == old @common.end()
-  claim @has_each_of(regions)
-
-  (from, to) = (@common.first - steady.offset, @common.end() - steady.offset)
-  mended = with_short_gaps_bridged(steady.recording)
-  spiked = @left_out.filter(it => {
-    it.reason is :glitched(sample)
-      and steady.kicks.any(kick => kick.stations == [it.station] and kick.samples.has(sample))
-  })
-
-  others = left_out_of(mended, jump, from, to)
-    .filter(it => not spiked.any(own => own.station == it.station))
-  @left_out = (spiked + others.map(it => it.moved(steady.offset))).sorted_by(it => it.station)
-  @members = members_of(mended, @left_out)
-  dropped = dropped_of(mended, jump, @members, from, to, later)
-  own = region_traces(mended, regions, @members, dropped, from, to)
-  whole = if regions.is_empty() {
-    average_until_dropped(mended, @members, dropped, from, to)
-  } else {
-    blend(own, mended, from, to)
-  }
-
-  @common = whole.moved(steady.offset)
-  @regions = own.map(it => RegionTrace { region: it.region, trace: it.trace.moved(steady.offset) })
-  @dropped = dropped.map(it => Watched { ..it, until: it.until + steady.offset })
-}
-
-// A member's gap matters if it's in the stretch that was measured. A gap can also be why a station
-// isn't a member, unless the station was silent throughout.
-fn Study.gap_at(self, recording: Recording, station: Int, jump: Disturbance, offset: Int) -> Gap? {
-  fall = try @fall
-  seen = offset + jump.sighting.sample
-  judged_until = offset + jump.first_sample + lead_seconds * recording.rate - 1
-  (from, through) = match @left_out.first_where(it => it.station == station)?.reason {
-    none => (fall.onset + 1, fall.measured_through(@common, recording.rate))
-    some(:no_readings) if has_readings(recording, station, @common.first, @common.end()) =>
-      (seen, seen)
-    some(:saw_nothing) => (judged_until, judged_until)
-    else => return none
-  }
-
-  longest = longest_short_gap(recording.rate)
-  Gap {
-    station,
-    first_sample: try first_long_gap(recording.stations[station], from, through, longest),
   }
 }

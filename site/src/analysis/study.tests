@@ -7,7 +7,7 @@ fn lowest_of(found: Study) -> Text { found.fall?.extreme.hertz.to_fixed(3) else 
 
 test "times are counted from the sample before the first arrival" {
   found = studies_of(record(3, 200, (station, time) => trip(time - 30.0 - 0.5 * F64(station))))[0]
-  expect found.onset == 300 and found.left_out.is_empty()
+  expect found.listed_at == 300 and found.left_out.is_empty()
   expect found.arrivals.map(it => Int(it.arrival.sample)) == [301, 306, 311]
 }
 
@@ -133,7 +133,7 @@ test "a meter that jumps just before a trip isn't taken for the first arrival" {
     trip(time - 30.0) + only_at(station, 2, pulse(time, 28.0, 34.0, -200.0))
   }))
 
-  expect found.size == 1 and found[0].onset == 300
+  expect found.size == 1 and found[0].listed_at == 300
   expect found[0].arrivals.map(it => it.arrival.station) == [0, 1, 3]
 }
 

@@ -10,8 +10,8 @@ import ./marks { ArrivalMarks, FallLines, FallMarks }
 import ./plot_parts { Drawing, StationName, TimeAxis, ValueAxis, hue_of }
 import ./ruler { RulerLines, RulerReadout }
 
-// Time is counted from the onset while the chart is within this of it.
-const near_onset_seconds = 20 * 60
+// Time is counted from the heading's time while the chart is within this of it.
+const nearby_seconds = 20 * 60
 
 live shown = session.recording.every_station().filter(station => not session.hidden.has(station))
 
@@ -20,7 +20,7 @@ live picture = scene_of(
 )
 
 live origin: Int? = origin_for(
-  session.current?.onset,
+  session.current?.listed_at,
   session.span.first(),
   session.span.last(),
   session.recording.rate,
@@ -32,9 +32,9 @@ var pointer_share: F64? = none
 var spotlit: Int? = none
 live cursor = @pointer_share.map(share => session.span.sample_at(share))
 
-fn origin_for(onset: Int?, first: Int, last: Int, rate: Int) -> Int? {
-  sample = try onset
-  if max(sample - first, last - sample) <= near_onset_seconds * rate { sample } else { none }
+fn origin_for(listed_at: Int?, first: Int, last: Int, rate: Int) -> Int? {
+  sample = try listed_at
+  if max(sample - first, last - sample) <= nearby_seconds * rate { sample } else { none }
 }
 
 pub view Chart() {
@@ -92,10 +92,11 @@ view Toolbar() {
   </div>
 }
 
-// The buttons close in on the onset while that's in sight, since it's what she came to see.
+// The buttons close in on the heading's time while that's in sight, since it's what she came to
+// see.
 fn zoom_anchor() -> F64 {
-  if session.current?.onset is some(onset) and session.span.shows(onset) {
-    session.span.percent(onset) / 100.0
+  if session.current?.listed_at is some(listed_at) and session.span.shows(listed_at) {
+    session.span.percent(listed_at) / 100.0
   } else {
     0.5
   }

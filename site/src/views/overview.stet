@@ -20,11 +20,11 @@ pub view Heading(found: Study) {
 
   <header class="heading">
     <hgroup>
-      <h2>"{wording.title(found)} at {session.recording.clock_at(found.onset)}"</h2>
+      <h2>"{wording.title(found)} at {session.recording.clock_at(found.listed_at)}"</h2>
       <p>{wording.explanation(session.recording, found.sighting, session.threshold)}</p>
       if session.source is some(source) {
         for incident in source.incidents key incident.sample {
-          if (incident.sample - found.onset).abs() <= story_seconds * session.recording.rate {
+          if (incident.sample - found.listed_at).abs() <= story_seconds * session.recording.rate {
             <p class="story">"What was made up: {incident.story}"</p>
             if incident.inertia_story() is some(story) { <p class="inertia-story">{story}</p> }
           }

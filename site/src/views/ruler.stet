@@ -25,8 +25,8 @@ live reading: Measurement? = {
   }
 }
 
-// The fields count seconds from the onset, or else from the start of the recording.
-live origin = session.current?.onset else 0
+// The fields count seconds from the heading's time, or else from the start of the recording.
+live origin = session.current?.listed_at else 0
 
 pub fn toggle() {
   @drag = none

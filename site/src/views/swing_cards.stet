@@ -26,7 +26,7 @@ pub view SwingCards(found: Study) {
       for i, mode in swings.modes key i {
         <Card
           mode={mode}
-          start_seconds={session.recording.seconds_in(swings.first_sample - found.onset)}
+          start_seconds={session.recording.seconds_in(swings.first_sample - found.listed_at)}
           is_moving={@is_moving}
         />
       }
