@@ -12,7 +12,7 @@ import ./analysis/study { Study }
 import ./readings/copies { originals_of }
 import ./readings/recording { Recording }
 import ./readings/roster { Roster }
-import ./wording { duration, explanation, hertz, list }
+import ./wording { duration, explanation, hertz, list, words_for }
 
 // What the warnings rest on besides the disturbance, which is worked out once for all of them.
 pub type Context {
@@ -87,62 +87,93 @@ pub fn under_figures(recording: Recording, found: Study, slope_samples: Int) -> 
     any note in result { note.starts_with("The power lost is withheld, as ") }
   }
 
-  about_figures(recording, found, slope_samples)
+  about_kicks(recording, found)
+    + about_no_figures(found)
+    + about_slope(recording, found, slope_samples)
+    + about_extreme(recording, found)
+    + about_start(recording, found)
+    + about_unseen(recording, found)
+    + about_running_on(recording, found)
+    + about_gaps(recording, found)
     + about_missing(recording, found)
     + about_power(recording, found, slope_samples)
 }
 
-fn about_figures(recording: Recording, found: Study, slope_samples: Int) -> List<Text> {
+// A kick is the usual reason for the figures to have a start of their own, so one note has both.
+fn about_kicks(recording: Recording, found: Study) -> List<Text> {
   claim every kick in found.kicks {
     result.size >= 1 and result[0].contains(recording.clock_at(kick))
   }
 
-  claim every gap in found.gaps {
-    any note in result { tells_of(note, recording, gap) }
-  }
-
-  (extreme, dip) = (extreme_of(found), dip_of(found))
-  var all = List<Text>()
   times = list(found.kicks.map(sample => recording.clock_at(sample)))
   if found.is_only_kick {
-    all.push("This was only a kick, at {times}, so there's no slope, {extreme} point or recovery.")
-  } else if not found.kicks.is_empty() {
-    kicks = if found.kicks.size == 1 { "A kick at {times} was" } else { "Kicks at {times} were" }
-    all.push("{kicks} passed over.{own_start(recording, found).map(it => " {it}") else ""}")
-  } else if own_start(recording, found) is some(note) {
-    all.push(note)
+    lowest = words_for(found.sighting.direction).lowest
+    return ["This was only a kick, at {times}, so there's no slope, {lowest} point or recovery."]
   }
 
-  if found.sighting.scope == :grid_wide and found.fall is none and not found.is_only_kick {
-    all.push("There are no sound readings round its start, so it can't be measured.")
+  start = own_start(recording, found)
+  if found.kicks.is_empty() { return [start else return []] }
+  kicks = if found.kicks.size == 1 { "A kick at {times} was" } else { "Kicks at {times} were" }
+  ["{kicks} passed over.{start.map(it => " {it}") else ""}"]
+}
+
+// The heading goes by what the meters gave, so the figures may count from another moment.
+fn own_start(recording: Recording, found: Study) -> Text? {
+  fall = try found.fall
+  if fall.onset == found.listed_at { return none }
+
+  "The figures are for the {fall.direction.name} that began at {recording.clock_at(fall.onset)}, and count from then."
+}
+
+fn about_no_figures(found: Study) -> List<Text> {
+  if found.sighting.scope != :grid_wide or found.fall is not none or found.is_only_kick {
+    return []
   }
 
+  ["There are no sound readings round its start, so it can't be measured."]
+}
+
+fn about_slope(recording: Recording, found: Study, slope_samples: Int) -> List<Text> {
+  words = words_for(found.sighting.direction)
+  var all = List<Text>()
   if doubts.has_kick_in_slope(found, slope_samples) {
     all.push("A kick was passed over in the slope's window, so the slope may be off.")
   }
 
   if doubts.has_dip_in_slope(found, slope_samples) {
-    all.push("A brief {dip} may have set the slope.")
+    all.push("A brief {words.dip} may have set the slope.")
   }
 
   if doubts.has_surge_before_slope(found, slope_samples, recording.rate) {
     all.push(
-      "It began on a brief {surge_of(found)}, which may have set the slope and moved the other figures."
+      "It began on a brief {words.surge}, which may have set the slope and moved the other figures."
     )
   }
 
+  all
+}
+
+fn about_extreme(recording: Recording, found: Study) -> List<Text> {
+  words = words_for(found.sighting.direction)
+  var all = List<Text>()
   if doubts.has_dip_at_extreme(found, recording.rate) {
-    all.push("A brief {dip} may have set the {extreme} point and the recovery.")
+    all.push("A brief {words.dip} may have set the {words.lowest} point and the recovery.")
   }
 
   if found.spread is some(it) {
     (high, low) = (it.highest.hertz(), it.lowest.hertz())
     names = list(recording.names([it.highest.station, it.lowest.station]))
     all.push(
-      "{names} were {(1000.0 * (high - low)).to_fixed(0)} mHz apart at the {extreme} point, at {hertz(high)} and {hertz(low)}, so a bad meter may have set it."
+      "{names} were {(1000.0 * (high - low)).to_fixed(0)} mHz apart at the {words.lowest} point, at {hertz(high)} and {hertz(low)}, so a bad meter may have set it."
     )
   }
 
+  all
+}
+
+fn about_start(recording: Recording, found: Study) -> List<Text> {
+  direction = found.sighting.direction
+  var all = List<Text>()
   if found.fall is not none and not found.is_fall_timed {
     all.push(
       "No arrival could be timed, so the figures count from when it was noticed, which may be late."
@@ -150,40 +181,53 @@ fn about_figures(recording: Recording, found: Study, slope_samples: Int) -> List
   }
 
   if doubts.head_start_hertz(found, recording.rate) is some(gone) {
-    went = if found.sighting.direction == :fall { "fallen" } else { "risen" }
     all.push(
-      "The start may be late, as the frequency had already {went} by {(1000.0 * gone).to_fixed(0)} mHz in the {jump_seconds} s before it."
+      "The start may be late, as the frequency had already {words_for(direction).fallen} by {(1000.0 * gone).to_fixed(0)} mHz in the {jump_seconds} s before it."
     )
   }
 
   if doubts.may_start_early(found, recording.rate) {
     figures = if found.regions.is_empty() { "the slope" } else { "the slope and power" }
     all.push(
-      "The start may be early, and {figures} too small, as the {found.sighting.direction.name} only got going later."
+      "The start may be early, and {figures} too small, as the {direction.name} only got going later."
     )
-  }
-
-  if not found.unseen.is_empty() {
-    all.push(
-      "{list(recording.names(found.unseen))} missed readings as it began, and may have been reached first."
-    )
-  }
-
-  if found.disturbance.runs_on(recording.rate) {
-    most = if found.sighting.shares is none { "Most stations" } else { "Most of the inertia" }
-    all.push(
-      "{most} kept jumping until {recording.clock_at(found.disturbance.last_sample)}. Anything that happened by then, even another trip, isn't listed by itself."
-    )
-  }
-
-  for gap in found.gaps {
-    (name, began) = (recording.stations[gap.station].name, recording.clock_at(gap.first_sample))
-    is_later = found.fall is some(fall) and gap.first_sample > fall.searched_through
-    figure = if is_later { "recovery" } else { "{extreme} point" }
-    all.push("{name} has a gap in its readings from {began}, which may have moved the {figure}.")
   }
 
   all
+}
+
+fn about_unseen(recording: Recording, found: Study) -> List<Text> {
+  if found.unseen.is_empty() { return [] }
+  names = list(recording.names(found.unseen))
+  ["{names} missed readings as it began, and may have been reached first."]
+}
+
+fn about_running_on(recording: Recording, found: Study) -> List<Text> {
+  if not found.disturbance.runs_on(recording.rate) { return [] }
+  most = if found.sighting.shares is none { "Most stations" } else { "Most of the inertia" }
+  [
+    "{most} kept jumping until {recording.clock_at(found.disturbance.last_sample)}. Anything that happened by then, even another trip, isn't listed by itself.",
+  ]
+}
+
+fn about_gaps(recording: Recording, found: Study) -> List<Text> {
+  claim every gap in found.gaps {
+    any note in result { tells_of(note, recording, gap) }
+  }
+
+  lowest = words_for(found.sighting.direction).lowest
+  found.gaps.map(gap => {
+    (name, began) = (recording.stations[gap.station].name, recording.clock_at(gap.first_sample))
+    is_later = found.fall is some(fall) and gap.first_sample > fall.searched_through
+    figure = if is_later { "recovery" } else { "{lowest} point" }
+    "{name} has a gap in its readings from {began}, which may have moved the {figure}."
+  })
+}
+
+pub spec fn tells_of(text: Str, recording: Recording, gap: Gap) -> Bool {
+  if not (0 <= gap.station < recording.stations.size) { return false }
+  (name, began) = (recording.stations[gap.station].name, recording.clock_at(gap.first_sample))
+  text.contains("{name} has a gap in its readings from {began}")
 }
 
 // Each region that's missing in the stretch that was searched, or before the recovery was seen.
@@ -236,40 +280,15 @@ fn about_power(recording: Recording, found: Study, slope_samples: Int) -> List<T
 }
 
 fn why_withheld(found: Study, flaw: SlopeFlaw) -> Text {
+  words = words_for(found.sighting.direction)
   match flaw {
     :missing(names) =>
       "{list(names)} {if names.size == 1 { "is" } else { "are" }} missing in the slope's window"
     :unknown_slope => "the slope is unknown"
-    :surge => "a brief {surge_of(found)} may have set the slope"
-    :dip => "a brief {dip_of(found)} may have set the slope"
+    :surge => "a brief {words.surge} may have set the slope"
+    :dip => "a brief {words.dip} may have set the slope"
     :against_fall => "the slope goes against the {found.sighting.direction.name}"
   }
-}
-
-fn dip_of(found: Study) -> Str {
-  if found.sighting.direction == :fall { "dip" } else { "surge" }
-}
-
-fn surge_of(found: Study) -> Str {
-  if found.sighting.direction == :fall { "surge" } else { "dip" }
-}
-
-fn extreme_of(found: Study) -> Str {
-  if found.sighting.direction == :fall { "lowest" } else { "highest" }
-}
-
-pub spec fn tells_of(text: Str, recording: Recording, gap: Gap) -> Bool {
-  if not (0 <= gap.station < recording.stations.size) { return false }
-  (name, began) = (recording.stations[gap.station].name, recording.clock_at(gap.first_sample))
-  text.contains("{name} has a gap in its readings from {began}")
-}
-
-// The heading goes by what the meters gave, so the figures may count from another moment.
-fn own_start(recording: Recording, found: Study) -> Text? {
-  fall = try found.fall
-  if fall.onset == found.listed_at { return none }
-
-  "The figures are for the {fall.direction.name} that began at {recording.clock_at(fall.onset)}, and count from then."
 }
 
 pub const unturned = "It hadn't been seen to turn."
@@ -287,7 +306,7 @@ fn beside_figures(found: Study, slope_samples: Int) -> List<Text> {
   }
 
   if fall.is_cut_short {
-    all.push("The {extreme_of(found)} point is only that so far. {unturned}")
+    all.push("The {words_for(fall.direction).lowest} point is only that so far. {unturned}")
   }
 
   all

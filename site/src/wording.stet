@@ -9,6 +9,47 @@ import ./analysis/swings { Mode }
 import ./readings/recording { Recording }
 import ./readings/roster { Region }
 
+// The words that change when a fall is turned upside down. Each is named for what a fall has.
+pub data Words {
+  title: Text,
+  fell: Text,
+  fallen: Text,
+  low: Text,
+  lowest: Text,
+  lowest_label: Text,
+  dip: Text,
+  surge: Text,
+  generation: Text,
+}
+
+const fall_words = Words {
+  title: "Grid-wide fall",
+  fell: "fell",
+  fallen: "fallen",
+  low: "low",
+  lowest: "lowest",
+  lowest_label: "Lowest",
+  dip: "dip",
+  surge: "surge",
+  generation: "generation",
+}
+
+const rise_words = Words {
+  title: "Grid-wide rise",
+  fell: "rose",
+  fallen: "risen",
+  low: "high",
+  lowest: "highest",
+  lowest_label: "Highest",
+  dip: "surge",
+  surge: "dip",
+  generation: "load",
+}
+
+pub fn words_for(direction: Direction) -> read Words {
+  if direction == :fall { fall_words } else { rise_words }
+}
+
 // With a real minus sign, and none on a number that rounds to zero.
 pub fn signed(value: F64, decimals: Int) -> Text {
   size = value.abs().to_fixed(decimals)
@@ -26,7 +67,8 @@ pub fn inertia(value: F64) -> Text { "{value.round_to(6)}" }
 
 pub fn loss(lost: Power, direction: Direction) -> Text {
   match lost {
-    :quoted(megawatts) => "About {megawatts.with_commas()} MW of {if direction == :fall { "generation" } else { "load" }} lost"
+    :quoted(megawatts) =>
+      "About {megawatts.with_commas()} MW of {words_for(direction).generation} lost"
     :withheld(_) => "Power lost is withheld"
   }
 }
@@ -60,7 +102,7 @@ pub fn kind(sighting: Sighting) -> Str {
   claim result.ends_with("one station") == (sighting.scope == :one_station)
 
   match sighting.scope {
-    :grid_wide => if sighting.direction == :fall { "Grid-wide fall" } else { "Grid-wide rise" }
+    :grid_wide => words_for(sighting.direction).title
     :regional => "Regional disturbance"
     :one_station => "Jump at one station"
   }
@@ -105,8 +147,9 @@ pub fn explanation(recording: Recording, sighting: Sighting, threshold: Int) -> 
   jump = "by {threshold / 1000} mHz or more in {jump_seconds} s"
   names = list(recording.names(sighting.witnesses()))
   match sighting.scope {
-    :grid_wide => "{seen_at(recording, sighting)} {went(sighting.direction)} together, {jump}."
-      + (sighting.shares.map(it => " {by_inertia(sighting, it, threshold)}") else "")
+    :grid_wide =>
+      "{seen_at(recording, sighting)} {words_for(sighting.direction).fell} together, {jump}."
+        + (sighting.shares.map(it => " {by_inertia(sighting, it, threshold)}") else "")
     :regional => "{names} moved {jump}. "
       + (sighting.shares.map(it => by_inertia(sighting, it, threshold))
         else "No more than half of the stations moved the same way, so it isn't called grid-wide.")
@@ -114,10 +157,6 @@ pub fn explanation(recording: Recording, sighting: Sighting, threshold: Int) -> 
       "{names} moved {jump}, but no other station was reporting, so nothing bears it out."
     :one_station => "Only {names} moved {jump}. It may be the meter or something close by, so it isn't called grid-wide."
   }
-}
-
-fn went(direction: Direction) -> Str {
-  if direction == :fall { "fell" } else { "rose" }
 }
 
 // Such as "67% of the inertia fell and 8% rose", and what follows from that.
@@ -136,11 +175,11 @@ fn by_inertia(sighting: Sighting, shares: Shares, threshold: Int) -> Text {
     else return "{moved}, {which_is} no more than half, so it isn't called grid-wide."
   far_enough = "by over {F64(threshold) / 2000.0} mHz"
   if sighting.scope == :grid_wide {
-    return "{moved}, {which_is} more than half, and the weighted frequency {went(way)} {far_enough}, so it's called grid-wide."
+    return "{moved}, {which_is} more than half, and the weighted frequency {words_for(way).fell} {far_enough}, so it's called grid-wide."
   }
 
   if (if way == sighting.direction { sighting.along.size } else { sighting.against.size }) < 2 {
-    return "{moved}, but only one station {went(way)}, so it isn't called grid-wide."
+    return "{moved}, but only one station {words_for(way).fell}, so it isn't called grid-wide."
   }
 
   "{moved}, but the weighted frequency didn't {way.name} {far_enough}, so it isn't called grid-wide."

@@ -50,8 +50,7 @@ pub view FittedLine(line: Line, from: Int, to: Int, scale: Scale, ...line) {
 }
 
 pub view FallMarks(it: Fall, scale: Scale) {
-  extreme =
-    "{if it.direction == :fall { "Lowest" } else { "Highest" }} {wording.hertz(it.extreme.hertz)}"
+  extreme = "{wording.words_for(it.direction).lowest_label} {wording.hertz(it.extreme.hertz)}"
   is_rise = it.direction == :rise
 
   <Mark label={extreme} point={it.extreme} onset={it.onset} scale={scale} is_above={is_rise}/>

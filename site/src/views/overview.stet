@@ -68,9 +68,7 @@ pub view Figures(found: Study) {
     <dl class="figures">
       <Slope found={found}/>
       <div>
-        <dt>
-          if it.direction == :fall { "Lowest point" } else { "Highest point" }
-        </dt>
+        <dt>"{wording.words_for(it.direction).lowest_label} point"</dt>
         <dd class="figure">{wording.hertz(it.extreme.hertz)}</dd>
         <dd>"{wording.change(it.change_hertz())}, after {since_onset(it, it.extreme)}"</dd>
         if it.is_cut_short {

@@ -21,11 +21,11 @@ fn row_of(it: RegionFigures, fall: Fall) -> Row {
 }
 
 pub view RegionTable(found: Study, fall: Fall) {
-  live farthest: Str = if fall.direction == :fall { "Lowest" } else { "Highest" }
+  live words = wording.words_for(fall.direction)
   live columns = [
     data_table.column("name", "Region", cell_class: "wrap"),
     data_table.column("slope", "Initial slope", numeric: true),
-    data_table.column("hertz", "{@farthest} point", numeric: true),
+    data_table.column("hertz", "{@words.lowest_label} point", numeric: true),
     data_table.column("seconds", "After", numeric: true),
   ]
   live rows = region_figures(found, session.slope_samples).map(it => row_of(it, fall))
@@ -33,7 +33,7 @@ pub view RegionTable(found: Study, fall: Fall) {
 
   <section class="sheet region-table">
     <hgroup>
-      <h2>"How {if fall.direction == :fall { "low" } else { "high" }} each region went"</h2>
+      <h2>"How {@words.low} each region went"</h2>
       <p>
         "A region's frequency is the plain average of its stations. A figure that it lacks the readings for is blank."
       </p>
@@ -43,7 +43,9 @@ pub view RegionTable(found: Study, fall: Fall) {
         match field {
           "name" => <span>
             {row.name}
-            if row.is_farthest { " " <span class="badge primary">{@farthest}</span> }
+            if row.is_farthest {
+              " " <span class="badge primary">{@words.lowest_label}</span>
+            }
           </span>
           "slope" => "{row.slope.map(it => wording.slope(it)) else ""}"
           "hertz" => "{row.hertz.map(it => wording.hertz(it)) else ""}"
