@@ -113,6 +113,8 @@ data Search { recording: read Recording, threshold: Threshold, regions: [Region]
 
 // Every disturbance is made here, by asking the stations again at its `peak`.
 fn Search.judge(self, episode: Episode, peak: Moment, reversal: Reversal? = none) -> Disturbance {
+  claim @has_judged(result.sighting)
+
   Disturbance {
     first_sample: episode.first,
     last_sample: episode.last,
@@ -164,21 +166,27 @@ fn Search.regional(self, shared: [Size]) -> List<Disturbance> {
   claim every it in result { @has_judged(it.sighting) }
 
   moments = shared.map(sample => Moment { sample, direction: @tally.direction(sample) })
-  episodes_in(shared, @recording.rate).map(episode => {
-    @judge(episode, widest_moment(@tally, episode, since(moments, episode.first), @recording.rate))
-  })
+  var found = List<Disturbance>()
+  for episode in episodes_in(shared, @recording.rate) {
+    peak = widest_moment(@tally, episode, since(moments, episode.first), @recording.rate)
+    found.push(@judge(episode, peak))
+  }
+
+  found
 }
 
 // One station's jumps, but for those that begin in a `wider` disturbance.
 fn Search.lone(self, jumps: Jumps, wider: [Disturbance]) -> List<Disturbance> {
   claim every it in result { @has_judged(it.sighting) }
 
-  episodes_in((jumps.falls + jumps.rises).sorted(), @recording.rate)
-    .filter(own => not wider.any(it => it.takes_in(own.first, @recording.rate)))
-    .map(episode => {
-      direction: Direction = if jumps.falls.has(episode.first) { :fall } else { :rise }
-      @judge(episode, Moment { sample: episode.first, direction })
-    })
+  var found = List<Disturbance>()
+  for episode in episodes_in((jumps.falls + jumps.rises).sorted(), @recording.rate) {
+    if wider.any(it => it.takes_in(episode.first, @recording.rate)) { continue }
+    direction: Direction = if jumps.falls.has(episode.first) { :fall } else { :rise }
+    found.push(@judge(episode, Moment { sample: episode.first, direction }))
+  }
+
+  found
 }
 
 fn first_grid_wide_episode(moments: [Moment], rate: Int) -> Episode {

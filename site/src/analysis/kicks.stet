@@ -23,7 +23,7 @@ pub fn Kick.is_shared(self) -> Bool { @stations.size >= 2 }
 
 // A stretch with a stand-in for each reading that was thrown off. Its `recording` counts
 // samples from `offset`, but its kicks have the samples of the whole recording.
-pub data Steadied { recording: Recording, offset: Int, kicks: List<Kick> }
+pub data Steadied { recording: Recording, offset: Size, kicks: List<Kick> }
 
 pub fn Steadied.new(recording: Recording, from: Int, to: Int) -> Steadied {
   claim result.offset == max(from, 0)

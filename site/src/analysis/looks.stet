@@ -15,7 +15,7 @@ import ./sighting { Sighting, Threshold }
 import ./starts { Start }
 import ./trace { Trace }
 import ./weighting {
-  RegionTrace, average_until_dropped, blend, is_blank_without_members, region_traces,
+  RegionTrace, average_until_dropped, blend, has_each, is_blank_without_members, region_traces,
 }
 
 // The disturbance is followed from the sample `from` until just before `to`.
@@ -48,6 +48,8 @@ pub fn FirstLook.new(
 // A glitch only spoils an arrival if it comes first. The station nearest a trip often spikes as
 // the trip reaches it, and that's the very one whose arrival matters most.
 pub fn timing_of(recording: Recording, disturbance: Disturbance, left_out: [LeftOut]) -> Timing {
+  claim every it in result.arrivals { is_between_readings(recording, it) }
+
   noticed = disturbance.first_sample
   spoiled = left_out.filter(it => match it.reason {
     :glitched(sample) => sample < noticed - recording.rate
@@ -75,6 +77,15 @@ pub data SecondLook {
 // It's none if no grid-wide jump is left. The copy counts its samples from its own first, so this
 // is where they're moved to that count and back. All that it takes and gives is in the recording's.
 pub fn SecondLook.new(steady: Steadied, first: FirstLook, regions: [Region]) -> SecondLook? {
+  proved require steady.offset <= first.from <= first.to
+  proved require first.to <= max(first.from, steady.offset + steady.recording.sample_count)
+  claim if result is some(it) { it.follows(first) and has_each(it.regions, regions) }
+  claim if result is some(it) and it.renamed is some(timing) {
+    is_jump_past_kicks(
+      it.jump.sighting, timing.arrivals, it.left_out, steady, first.threshold, regions,
+    ) and every own in timing.arrivals { has_readings_at(steady, own) }
+  }
+
   // A station's own spike isn't in the copy, but it still keeps the station out.
   spiked = first.left_out.filter(it => {
     it.reason is :glitched(sample)
@@ -87,6 +98,14 @@ pub fn SecondLook.new(steady: Steadied, first: FirstLook, regions: [Region]) -> 
 
 // The stations that the `first` look leaves out stay out.
 fn look_again(steady: Recording, first: FirstLook, regions: [Region]) -> SecondLook? {
+  proved require 0 <= first.from <= first.to <= max(first.from, steady.sample_count)
+  claim if result is some(it) { it.follows(first) and has_each(it.regions, regions) }
+  claim if result is some(it) and it.renamed is some(timing) {
+    find_disturbances(steady, first.threshold, regions).has(it.jump)
+      and timing.arrivals == timing_of(steady, it.jump, it.left_out).arrivals
+      and every own in timing.arrivals { is_between_readings(steady, own) }
+  }
+
   (disturbance, from, to) = (first.disturbance, first.from, first.to)
   found = find_disturbances(steady, first.threshold, regions)
 
@@ -134,7 +153,7 @@ fn SecondLook.moved(take self, samples: Int) -> SecondLook {
     jump: moved_disturbance(@jump, samples),
     renamed: @renamed.map(it => Timing {
       ..it,
-      arrivals: it.arrivals.map(own => Arrival { ..own, sample: own.sample + samples }),
+      arrivals: moved_arrivals(it.arrivals, samples),
       first_against: it.first_against.map(sample => sample + samples),
     }),
     left_out: moved_left_out(@left_out, samples),
@@ -163,12 +182,41 @@ fn moved_disturbance(it: Disturbance, samples: Int) -> Disturbance {
   }
 }
 
+fn moved_arrivals(arrivals: [Arrival], samples: Int) -> List<Arrival> {
+  claim arrive_later(result, arrivals, samples)
+
+  arrivals.map(it => Arrival { ..it, sample: it.sample + samples })
+}
+
 fn moved_left_out(left_out: [LeftOut], samples: Int) -> List<LeftOut> {
+  claim is_left_out_later(result, left_out, samples)
+
   left_out.map(it => match it.reason {
     :glitched(sample) => LeftOut { station: it.station, reason: :glitched(sample + samples) }
     :parted(sample) => LeftOut { station: it.station, reason: :parted(sample + samples) }
     else => it
   })
+}
+
+// It covers the same samples, is renamed just if it goes the other way, and has its stations right.
+pub spec fn SecondLook.follows(self, first: FirstLook) -> Bool {
+  @common.first == first.from
+    and @common.end() == first.to
+    and (@renamed is none) == (@jump.sighting.direction == first.disturbance.sighting.direction)
+    and (@renamed is none or @jump.sighting.scope == :grid_wide)
+    and (every it in @regions { is_blank_without_members(it, @members) })
+    and every station in @members {
+      every it in @left_out { it.station != station }
+    }
+}
+
+// The copy has a reading at the arrival, and just before it.
+pub spec fn has_readings_at(steady: Steadied, arrival: Arrival) -> Bool {
+  station = steady.recording.stations.get(arrival.station) else return false
+  in_copy = arrival.sample - steady.offset
+  1 <= in_copy < station.readings.size
+    and station.readings[in_copy - 1] != 0
+    and station.readings[in_copy] != 0
 }
 
 // These are the stations, the shares and the arrivals of a jump that's left without the kicks.
@@ -181,12 +229,32 @@ pub spec fn is_jump_past_kicks(
   regions: [Region],
 ) -> Bool {
   any jump in find_disturbances(steady.recording, threshold, regions) {
-    timing = timing_of(steady.recording, jump, moved_left_out(left_out, -steady.offset))
-    sighting.along == jump.sighting.along
-      and sighting.shares == jump.sighting.shares
-      and is_permutation(arrivals, timing.arrivals.map(it => Arrival {
-        ..it,
-        sample: it.sample + steady.offset,
-      }))
+    any in_copy: List<LeftOut> {
+      is_left_out_later(left_out, in_copy, steady.offset)
+        and sighting.along == jump.sighting.along
+        and sighting.shares == jump.sighting.shares
+        and arrive_later(
+          arrivals,
+          timing_of(steady.recording, jump, in_copy).arrivals,
+          steady.offset,
+        )
+    }
+  }
+}
+
+// They're the `earlier` ones, but for being so many `samples` later.
+spec fn arrive_later(arrivals: [Arrival], earlier: [Arrival], samples: Int) -> Bool {
+  arrivals.size == earlier.size and every i, it in arrivals {
+    it.station == earlier[i].station and it.sample == earlier[i].sample + samples
+  }
+}
+
+spec fn is_left_out_later(left_out: [LeftOut], earlier: [LeftOut], samples: Int) -> Bool {
+  left_out.size == earlier.size and every i, it in left_out {
+    it.station == earlier[i].station and match earlier[i].reason {
+      :glitched(was) => it.reason is :glitched(sample) and sample == was + samples
+      :parted(was) => it.reason is :parted(sample) and sample == was + samples
+      else => it.reason == earlier[i].reason
+    }
   }
 }

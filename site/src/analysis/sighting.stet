@@ -292,10 +292,10 @@ spec fn changed_in(region: Region, recording: Recording, sample: Size) -> Int {
   region.stations.sum(it => change_at(recording, it, sample) else 0)
 }
 
+// The fifth of a second is the longest gap that may be bridged.
 spec fn change_at(recording: Recording, station: Int, sample: Size) -> Int? {
   (source, rate) = (try recording.stations.get(station), recording.rate)
-  short_gap = rate / 5
-  (try bridged(source, sample, short_gap)) - (try bridged(source, sample - 2 * rate, short_gap))
+  (try bridged(source, sample, rate / 5)) - (try bridged(source, sample - 2 * rate, rate / 5))
 }
 
 spec fn able_in(region: Region, recording: Recording, sample: Int) -> Int {

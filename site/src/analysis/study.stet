@@ -1,7 +1,7 @@
 // Everything that's measured about one disturbance.
 import ../readings/recording { Recording, whole_microhertz }
 import ../readings/roster { Region }
-import ./arrivals { calm_ends_seconds_before, is_between_readings }
+import ./arrivals { Timing, calm_ends_seconds_before, is_between_readings }
 import ./disturbances { Disturbance, find_disturbances }
 import ./durations { lead_seconds, longest_recovery_seconds }
 import ./fall { Fall, has_its_extreme, measure_fall }
@@ -9,12 +9,12 @@ import ./gaps { Gap, are_missed, first_long_gap, longest_short_gap }
 import ./kicks { Kick, Steadied }
 import ./looks { FirstLook, SecondLook, is_jump_past_kicks, timing_of }
 import ./members { LeftOut, has_readings, left_out_of, members_of }
-import ./ranking { Ranked, is_ranking, rank }
+import ./ranking { Arrival, Ranked, is_ranking, rank }
 import ./sighting { Sighting, Threshold }
 import ./spread { Reading, Spread, wide_spread }
 import ./swings { Mode, Swings, find_swings }
 import ./trace { Trace }
-import ./weighting { RegionTrace, common_frequency, is_blank_without_members }
+import ./weighting { RegionTrace, common_frequency, has_each, is_blank_without_members }
 
 // Only this file can make or change one, so its claims hold of whatever is shown or downloaded.
 pub type Study {
@@ -134,17 +134,13 @@ pub fn study(
     )
   }
 
-  claim if result.fall is not none { result.has_each_of(regions) }
+  claim if result.fall is not none { has_each(result.regions, regions) }
 
   disturbance = disturbances[position]
   end = end_of(recording, disturbance, disturbances[position + 1..], threshold, regions)
   first = FirstLook(recording, disturbance, end, threshold)
   var result = if is_grid_wide(disturbance) {
-    steady = Steadied.round_jump(recording, disturbance.first_sample, first.to)
-    match take SecondLook(steady, first, regions) {
-      some(second) => measured(recording, first, second, steady)
-      none => only_a_kick(recording, first, steady, regions)
-    }
+    grid_wide_study(recording, first, regions)
   } else {
     unmeasured(recording, first, regions)
   }
@@ -195,12 +191,45 @@ fn unmeasured(recording: Recording, first: FirstLook, regions: [Region]) -> Stud
   }
 }
 
+fn grid_wide_study(recording: Recording, first: FirstLook, regions: [Region]) -> Study {
+  proved require first.disturbance.sighting.scope == :grid_wide
+  proved require first.from == max(first.disturbance.first_sample - 10 * recording.rate, 0)
+  proved require first.from <= first.to <= max(first.from, recording.sample_count)
+  claim result.disturbance == first.disturbance
+  claim result.common.first == first.from and result.common.end() == first.to
+  claim if result.is_renamed() {
+    has_arrivals_past_kicks(result, recording, regions)
+  } else {
+    result.sighting == first.disturbance.sighting
+      and has_ranked(result, timing_of(recording, first.disturbance, first.left_out))
+  }
+
+  claim every row in result.arrivals { is_between_readings(recording, row.arrival) }
+  claim is_searched_far_enough(result, recording.rate)
+  claim has_every_long_gap(result, recording) and has_no_false_gap(result, recording)
+  claim passes_over(
+    result,
+    Steadied.round_jump(recording, first.disturbance.first_sample, first.to).kicks,
+  )
+  claim if result.fall is not none { has_each(result.regions, regions) }
+
+  steady = Steadied.round_jump(recording, first.disturbance.first_sample, first.to)
+  second =
+    SecondLook(steady, first, regions) else return only_a_kick(recording, first, steady, regions)
+  measured(recording, first, second, steady)
+}
+
 fn only_a_kick(
   recording: Recording,
   first: FirstLook,
   steady: Steadied,
   regions: [Region],
 ) -> Study {
+  proved require first.disturbance.sighting.scope == :grid_wide
+  claim has_ranked(result, timing_of(recording, first.disturbance, first.left_out))
+  claim result.disturbance == first.disturbance and result.sighting == first.disturbance.sighting
+  claim result.fall is none and result.gaps.is_empty()
+
   timing = timing_of(recording, first.disturbance, first.left_out)
   arrivals = rank(timing.arrivals)
   quiet_from = first.disturbance.quiet_from(recording.rate)
@@ -224,6 +253,23 @@ fn measured(
   take second: SecondLook,
   steady: Steadied,
 ) -> Study {
+  proved require first.disturbance.sighting.scope == :grid_wide
+  proved require second.follows(first)
+  claim result.disturbance == first.disturbance and result.threshold == first.threshold
+  claim result.left_out == old second.left_out
+  claim result.common.first == first.from and result.common.end() == first.to
+  claim has_each(result.regions, old second.regions.map(it => it.region))
+  claim if old second.renamed is some(timing) {
+    result.sighting == old second.jump.sighting and has_ranked(result, timing)
+  } else {
+    result.sighting == first.disturbance.sighting
+      and has_ranked(result, timing_of(recording, first.disturbance, first.left_out))
+  }
+
+  claim is_searched_far_enough(result, recording.rate)
+  claim has_every_long_gap(result, recording) and has_no_false_gap(result, recording)
+  claim passes_over(result, steady.kicks)
+
   (disturbance, start, rate) = (first.disturbance, second.start, recording.rate)
   named = if second.renamed is none { disturbance } else { second.jump }
   timing = second.renamed else timing_of(recording, disturbance, first.left_out)
@@ -234,6 +280,11 @@ fn measured(
   passed_over = kicks.flat_map(kick => kick.samples)
   second.common.pass_over(passed_over)
   for edit it in second.regions { it.trace.pass_over(passed_over) }
+  prove every kick in steady.kicks {
+    if kick.stations.size >= 2 {
+      every sample in kick.samples { passed_over.has(sample) }
+    }
+  }
 
   through = max(disturbance.quiet_from(rate), second.jump.quiet_from(rate))
   fall = measure_fall(second.common, start.sample, through, second.jump.sighting.direction, rate)
@@ -269,6 +320,9 @@ fn measured(
 
 // The sample before the first arrival, or with none, the one before the jump was noticed.
 fn before_first(arrivals: [Ranked], jump: Disturbance) -> Int {
+  proved require is_ranking(arrivals)
+  claim every row in arrivals { result < row.arrival.sample }
+
   (arrivals.first()?.arrival.sample else jump.first_sample) - 1
 }
 
@@ -327,25 +381,27 @@ fn gap_at(recording: Recording, station: Int, look: SecondLook, fall: Fall) -> G
 }
 
 fn Study.fit_swings(edit self, recording: Recording, regions: [Region]) {
+  claim identical(self, Study { ..old self, swings: @swings })
+
   open = regions.filter(it => not it.stations.is_empty())
   @swings = find_swings(recording, @members, @fall?.onset else @listed_at, @threshold, open)
 }
 
-spec fn Study.has_each_of(self, regions: [Region]) -> Bool {
-  @regions.size == regions.size and every i, it in @regions { it.region == regions[i] }
+spec fn has_ranked(found: Study, timing: Timing) -> Bool {
+  is_permutation(found.arrivals.map(row => row.arrival), timing.arrivals)
+    and every row in found.arrivals { timing.arrivals.has(row.arrival) }
 }
 
 spec fn Study.is_renamed(self) -> Bool { @sighting.direction != @disturbance.sighting.direction }
 
 spec fn has_arrivals_past_kicks(found: Study, recording: Recording, regions: [Region]) -> Bool {
-  is_jump_past_kicks(
-    found.sighting,
-    found.arrivals.map(row => row.arrival),
-    found.left_out,
-    Steadied.round_jump(recording, found.disturbance.first_sample, found.common.end()),
-    found.threshold,
-    regions,
-  )
+  steady = Steadied.round_jump(recording, found.disturbance.first_sample, found.common.end())
+  any timed: List<Arrival> {
+    is_permutation(found.arrivals.map(row => row.arrival), timed)
+      and is_jump_past_kicks(
+        found.sighting, timed, found.left_out, steady, found.threshold, regions,
+      )
+  }
 }
 
 // The search for the lowest point covers the disturbance, 10 s more, and a minute after the point,

@@ -12,6 +12,10 @@ pub spec fn is_blank_without_members(it: RegionTrace, members: [Int]) -> Bool {
   it.trace.first == it.trace.end() or any station in it.region.stations { members.has(station) }
 }
 
+pub spec fn has_each(traces: [RegionTrace], regions: [Region]) -> Bool {
+  traces.size == regions.size and every i, it in traces { it.region == regions[i] }
+}
+
 // The regions that have no value are left out.
 fn average_by_inertia(regions: [Region], value_of: fn(Int) -> F64?) -> F64? {
   var total = 0.0, inertia = 0.0
