@@ -1,19 +1,20 @@
 // Everything that's measured about one disturbance.
-import ../readings/recording { Recording, whole_microhertz }
+import ../readings/recording { Recording }
 import ../readings/roster { Region }
-import ./arrivals { Timing, calm_ends_seconds_before, is_between_readings }
+import ./arrivals { Timing, is_between_readings }
 import ./disturbances { Disturbance, find_disturbances }
 import ./durations { lead_seconds, longest_recovery_seconds }
 import ./fall { Fall, has_its_extreme, measure_fall }
-import ./gaps { Gap, are_missed, first_long_gap, longest_short_gap }
+import ./gaps { Gap, are_missed }
 import ./kicks { Kick, Steadied }
 import ./looks { FirstLook, SecondLook, is_jump_past_kicks, timing_of }
-import ./members { LeftOut, has_readings, left_out_of, members_of }
+import ./members { LeftOut, left_out_of, members_of }
 import ./ranking { Arrival, Ranked, is_ranking, rank }
 import ./sighting { Sighting, Threshold }
-import ./spread { Reading, Spread, wide_spread }
+import ./spread { Spread }
 import ./swings { Mode, Swings, find_swings }
 import ./trace { Trace }
+import ./weak_spots { gaps_of, spread_at_extreme, unseen_of }
 import ./weighting { RegionTrace, common_frequency, has_each, is_blank_without_members }
 
 // Only this file can make or change one, so its claims hold of whatever is shown or downloaded.
@@ -216,6 +217,10 @@ fn grid_wide_study(recording: Recording, first: FirstLook, regions: [Region]) ->
   steady = Steadied.round_jump(recording, first.disturbance.first_sample, first.to)
   second =
     SecondLook(steady, first, regions) else return only_a_kick(recording, first, steady, regions)
+  prove if second.renamed is some(timing) {
+    every it in timing.arrivals { is_between_readings(recording, it) }
+  }
+
   measured(recording, first, second, steady)
 }
 
@@ -289,9 +294,9 @@ fn measured(
   through = max(disturbance.quiet_from(rate), second.jump.quiet_from(rate))
   fall = measure_fall(second.common, start.sample, through, second.jump.sighting.direction, rate)
 
-  // The start is worked out from the members' arrivals, without kicks or short gaps. If the listed
-  // arrivals begin at the same sample, it's the better time for the same moment. If they don't, it
-  // was something else that came first, so the heading stays with them and a note gives the start.
+  // The start was worked out from the members' arrivals, without kicks or short gaps. If the listed
+  // arrivals begin at the same sample, both tell of one moment, and the start tells it better. If
+  // they don't, as when a kick came first, the heading stays with them and a note gives the start.
   is_listed_at_start = fall is not none and before_arrivals == start.before_arrivals
   Study {
     disturbance,
@@ -300,7 +305,7 @@ fn measured(
     listed_at: if is_listed_at_start { start.sample } else { before_arrivals },
     fall,
     is_fall_timed: start.is_timed,
-    spread: spread_at_extreme(second, steady, fall),
+    spread: if fall is some(it) { spread_at_extreme(second, steady, it) } else { none },
     kicks: fall.map(it => starts_of(kicks, it.measured_through(second.common, rate))) else [],
     passed_over,
     gaps: fall.map(it => gaps_of(recording, second, it)) else [],
@@ -328,56 +333,6 @@ fn before_first(arrivals: [Ranked], jump: Disturbance) -> Int {
 
 fn starts_of(kicks: [Kick], through: Int) -> List<Int> {
   kicks.map(kick => kick.samples[0]).filter(sample => sample <= through)
-}
-
-// It goes by just the readings that the lowest point is the average of.
-fn spread_at_extreme(look: SecondLook, steady: Steadied, maybe: Fall?) -> Spread? {
-  fall = try maybe
-  sample = fall.extreme.sample
-  readings = look.members
-    .filter(station => not look.dropped.any(it => it.station == station and it.until <= sample))
-    .filter_map(station => Reading { station, microhertz: try steady.microhertz(station, sample) })
-  wide_spread(readings, whole_microhertz(fall.change_hertz().abs()).to_int_clamped())
-}
-
-// The first arrival is the sample after `before_arrivals`, and one more would still be a tie.
-fn unseen_of(
-  recording: Recording,
-  disturbance: Disturbance,
-  members: [Int],
-  arrivals: [Ranked],
-  before_arrivals: Int,
-) -> List<Int> {
-  calm_end = disturbance.first_sample - calm_ends_seconds_before * recording.rate
-  from = max(min(calm_end, before_arrivals), 0)
-  members.filter(station => {
-    not arrivals.any(row => row.arrival.station == station)
-      and first_long_gap(recording.stations[station], from, before_arrivals + 2, 0) is not none
-  })
-}
-
-fn gaps_of(recording: Recording, look: SecondLook, fall: Fall) -> List<Gap> {
-  recording.every_station().filter_map(station => gap_at(recording, station, look, fall))
-}
-
-// A member's gap matters if it's in the stretch that was measured. A gap can also be why a station
-// isn't a member, unless the station was silent throughout.
-fn gap_at(recording: Recording, station: Int, look: SecondLook, fall: Fall) -> Gap? {
-  (common, seen) = (look.common, look.jump.sighting.sample)
-  judged_until = look.jump.first_sample + lead_seconds * recording.rate - 1
-  (from, through) = match look.left_out.first_where(it => it.station == station)?.reason {
-    none => (fall.onset + 1, fall.measured_through(common, recording.rate))
-    some(:no_readings) if has_readings(recording, station, common.first, common.end()) =>
-      (seen, seen)
-    some(:saw_nothing) => (judged_until, judged_until)
-    else => return none
-  }
-
-  longest = longest_short_gap(recording.rate)
-  Gap {
-    station,
-    first_sample: try first_long_gap(recording.stations[station], from, through, longest),
-  }
 }
 
 fn Study.fit_swings(edit self, recording: Recording, regions: [Region]) {
