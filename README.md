@@ -1,16 +1,85 @@
 # After the Generator Trips
 
 When a power station drops out, the grid's frequency falls and distant regions swing against one
-another. This page takes a day of fast readings from several substations and finds those moments.
-For each, it measures the initial slope, the lowest point and the recovery, separates the swings
-from the common fall, and shows who moved with whom and which swings died out too slowly.
+another. This page is for the analyst who has to measure that. She gives it a day of fast readings
+from several substations, and it finds the disturbances. For each, it gives the initial slope, the
+lowest point and the recovery. It also shows which stations swung together, and which swings died
+out too slowly.
 
 It runs in the browser with no server, and readings never leave the device. It's written in Stet,
 whose pages are experimental, and it has only been tried in Chromium.
 
-    stet run --watch       # serves it at http://127.0.0.1:8080
-    stet prove             # proves the claims
-    stet test --scripts    # runs the tests, most of which need Chromium
+## Measure a trip
+
+Start the page from the project's folder, and go to http://127.0.0.1:8080.
+
+```sh
+stet run --watch
+```
+
+It opens on a made-up day from a small simulated grid, and says what was planted there, so that you
+can check its findings. To try a file, paste this into another shell. It writes trip.csv, in which
+four stations fall by 300 mHz at 12:00:20, swing and recover. It also writes regions.csv, which
+gives each station a region and each region its inertia in GW·s.
+
+```sh
+python3 - > trip.csv <<'END'
+from math import exp, sin, tau
+print("time,Ayr,Bude,Crewe,Deal")
+for row in range(1500):
+    t = row / 10
+    fall = min(max(-60 * (t - 20), 5 * (t - 85)), 0)
+    swing = exp(-0.082 * (t - 22)) * sin(tau * max(t - 22, 0) / 2.5)
+    cells = [f"{50 + (fall + height * swing) / 1000:.6f}" for height in (40, 20, -24, -36)]
+    print(f"12:{row // 600:02}:{t % 60:04.1f}", *cells, sep=",")
+END
+
+cat > regions.csv <<'END'
+station,region,inertia
+Ayr,North,150
+Bude,North,150
+Crewe,South,150
+Deal,South,150
+END
+```
+
+Press **Open readings** and choose trip.csv. The heading says "Grid-wide fall at 12:00:20.0", and
+these figures are under it:
+
+| Initial slope | Lowest point | Halfway back | 90% back |
+|-|-|-|-|
+| −60.0 mHz/s | 49.700 Hz (−300 mHz, after 5.0 s) | 35.0 s | 59.0 s |
+
+Below the chart, it says "Ayr and Bude swing against Crewe and Deal." They do so every 2.50 s with
+3.2% damping, so the swing is marked "Dies out too slowly".
+
+Now press **Regions** and open regions.csv there. The page adds "About 720 MW of generation lost",
+and the sentence on the swing becomes "North swings against South."
+
+## What is proved and what is only tested
+
+Stet proves the program's claims for every input. In brief, they say that:
+
+- A jump that only one station saw is never called grid-wide. It takes two, and a majority.
+- A decay is only quoted when enough full swings are scored as fitting the model well.
+- Arrivals that are within one sample of each other are tied.
+- The lowest point is the lowest in the stretch that was searched, and isn't in a kick that was
+  found.
+- Power is withheld when the slope was found to lack a region or to have a dip or a surge in it.
+- The warnings under a disturbance's figures are in the downloaded findings too.
+
+The measurements themselves are only tested. That includes when a fall starts, and so its slope,
+depth, recovery and power, which all count from there. So is finding the disturbances, the arrivals,
+the kicks and the dips, and fitting the swings. All of the test readings are synthetic, and none
+came from a real grid.
+
+The proofs stop at the values and sentences that are handed to the page, and at the findings' rows.
+What's drawn, which disturbance's figures are shown, and reading and writing files are only tested.
+A proof also says nothing about a calculation that stops with an error. Whatever the compiler can't
+prove safe, such as an index or a sum, is checked as the page runs.
+
+`stet prove` proves the claims, and `stet test --scripts` runs the tests, many of which need
+Chromium. Each rule below says just which part of it is proved, and then gives its limits.
 
 ## Using it
 
@@ -19,11 +88,7 @@ that you can check the findings. Pick a disturbance from the pins or the list. D
 move it, and double-click, pinch or Ctrl-scroll to zoom. **Measure** lays a ruler over it,
 **Download** gives the findings as CSV, and **How it works** has the methods and the keys.
 
-**Open readings** takes one CSV file or several, with a time and then a column for each station:
-
-    time,North,Middle,South
-    2027-01-09 14:05:09.0,50.002,50.001,50.002
-    2027-01-09 14:05:09.1,49.961,49.998,50.001
+**Open readings** takes one CSV file or several, with a time and then a column for each station.
 
 The grid may be at 50 or 60 Hz, with a whole number of readings a second from 5 to 240, up to 24
 stations, 50 million readings and 400 MB. A file's earliest row goes to the nearest sample, and the

@@ -1,23 +1,18 @@
 #!/usr/bin/env python3
 """Opens a whole day's CSV file, about 70 MB, in the built page, and reads back what it finds."""
-import functools
-import http.server
-import json
 import math
 import os
 import random
-import shutil
-import subprocess
 import sys
-import tempfile
-import threading
 import time
+
+sys.dont_write_bytecode = True
+from helpers.browser import built_page
 
 RATE = 10
 TRIP_AT = 15 * 3600
 SPIKE_AT = 3 * 3600
 SWING_HEIGHTS = [40, 35, 30, 5, -5, -30, -35, -40]
-PATIENCE_SECONDS = 180
 
 
 def millihertz(station, seconds):
@@ -42,60 +37,6 @@ def write_day(path):
             clock = f"{whole // 3600:02}:{whole // 60 % 60:02}:{whole % 60:02}.{sample % RATE}"
             offsets = (millihertz(it, sample / RATE) + 0.4 * noise.random() - 0.2 for it in stations)
             out.write(f"2027-01-09 {clock}," + ",".join(f"{50 + it / 1000:.4f}" for it in offsets) + "\n")
-
-
-class QuietHandler(http.server.SimpleHTTPRequestHandler):
-    def log_message(self, *_):
-        pass
-
-
-class Tab:
-    """A Chromium tab, driven through the DevTools protocol on a pair of pipes."""
-
-    def __init__(self, chromium, folder, address):
-        flags = ["--headless", "--no-sandbox", "--remote-debugging-pipe", f"--user-data-dir={folder}"]
-        self.browser = subprocess.Popen(
-            ["sh", "-c", 'exec "$@" 3<&0 4>&1 >/dev/null 2>&1', "sh", chromium, *flags],
-            stdin=subprocess.PIPE, stdout=subprocess.PIPE)
-        self.unread, self.calls, self.session = b"", 0, {}
-        target = self.call("Target.createTarget", url=address)
-        self.session = self.call("Target.attachToTarget", flatten=True, **target)
-
-    def call(self, method, **params):
-        self.calls += 1
-        request = {"id": self.calls, "method": method, "params": params, **self.session}
-        self.browser.stdin.write(json.dumps(request).encode() + b"\0")
-        self.browser.stdin.flush()
-        while True:
-            while b"\0" not in self.unread:
-                self.unread += self.browser.stdout.read1() or sys.exit("Chromium has gone.")
-            message, self.unread = self.unread.split(b"\0", 1)
-            reply = json.loads(message)
-            if reply.get("id") == self.calls:
-                return reply.get("result", {})
-
-    def texts(self, selector):
-        script = f"[...document.querySelectorAll({selector!r})].map(it => it.textContent)"
-        return self.call("Runtime.evaluate", expression=script, returnByValue=True).get("result", {}).get("value")
-
-    def wait_for(self, selector, texts):
-        deadline = time.monotonic() + PATIENCE_SECONDS
-        while (shown := self.texts(selector)) != texts:
-            if time.monotonic() > deadline or self.texts(".alert.danger"):
-                sys.exit(f"{selector} shows {shown}, and not {texts}. {self.texts('.alert.danger')}")
-            time.sleep(0.1)
-
-    def click(self, label):
-        button = f"[...document.querySelectorAll('button')].find(it => it.textContent == {label!r})"
-        self.call("Runtime.evaluate", expression=f"{button}.click()")
-
-    def choose_file(self, path, within="body"):
-        field = self.call("Runtime.evaluate", expression=f"document.querySelector('{within} input[type=file]')")
-        self.call("DOM.setFileInputFiles", files=[path], objectId=field["result"]["objectId"])
-
-    def close(self):
-        self.browser.stdin.close()  # Chromium exits when its pipe closes.
-        self.browser.wait(timeout=30)
 
 
 def check(tab, path):
@@ -128,24 +69,11 @@ def check_regions(tab, path):
 
 
 def main():
-    chromium = os.environ.get("CHROME_PATH") or shutil.which("chromium") or shutil.which("google-chrome")
-    if not chromium:
-        with open(os.environ["SKIP_FILE"], "w") as reason:
-            reason.write("Chromium isn't installed.")
-        return
-
-    handler = functools.partial(QuietHandler, directory=os.environ["SITE"])
-    server = http.server.ThreadingHTTPServer(("127.0.0.1", 0), handler)
-    threading.Thread(target=server.serve_forever, daemon=True).start()
-    with tempfile.TemporaryDirectory(ignore_cleanup_errors=True) as folder:
+    with built_page() as (tab, folder):
         path = os.path.join(folder, "day.csv")
         write_day(path)
-        tab = Tab(chromium, folder, f"http://127.0.0.1:{server.server_port}/")
-        try:
-            check(tab, path)
-            check_regions(tab, os.path.join(folder, "regions.csv"))
-        finally:
-            tab.close()
+        check(tab, path)
+        check_regions(tab, os.path.join(folder, "regions.csv"))
 
 
 if __name__ == "__main__":
