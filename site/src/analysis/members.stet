@@ -28,9 +28,9 @@ pub fn members_of(recording: Recording, left_out: [LeftOut]) -> List<Int> {
 }
 
 // The members that don't last from `from` until just before `to`, in the order in which they go.
-// A meter that jumps by itself or leaves the others later on is dropped from then
-// on, or it could pass for the lowest point or the recovery. The swings have died down by then, so
-// the average doesn't miss it.
+// A meter that jumps by itself or leaves the others later on is dropped from then on, or it could
+// pass for the lowest point or the recovery. The swings have died down by then, so the average
+// doesn't miss it.
 pub fn dropped_of(
   recording: Recording,
   disturbance: Disturbance,
